@@ -1,0 +1,95 @@
+// Points and straight lines on a flat grid, in whole centimeters.
+//
+// Whatever the decoder computes is in integers, so that it gives the same answer on every machine.
+
+// 10,000 km covers any UTM zone, and lets a squared distance fit in an Int.
+pub const max_coordinate = 1_000_000_000
+
+pub type Coordinate = i32 where -max_coordinate <= it <= max_coordinate
+
+// How far a decoded position may be from the logged one, in centimeters.
+pub type Tolerance = Int where 0 <= it <= max_coordinate
+
+pub data Point { x: Coordinate, y: Coordinate }
+
+// Returns none if either number is outside the grid.
+pub fn Point.of(x: Int, y: Int) -> Point? {
+  if not -max_coordinate <= x <= max_coordinate { return none }
+  if not -max_coordinate <= y <= max_coordinate { return none }
+  Point { x: i32(x), y: i32(y) }
+}
+
+pub fn Point.is_within(self, tolerance: Tolerance, other: Point) -> Bool {
+  @squared_distance(other) <= tolerance * tolerance
+}
+
+pub fn Point.distance(self, other: Point) -> F64 { F64(@squared_distance(other)).sqrt() }
+
+fn Point.squared_distance(self, other: Point) -> Int {
+  dx = Int(other.x) - @x
+  dy = Int(other.y) - @y
+  dx * dx + dy * dy
+}
+
+// Returns the point that is `part / whole` of the way to `end`.
+pub fn Point.toward(self, end: Point, part: Int, whole: Int) -> Point {
+  Point { x: i32(between(@x, end.x, part, whole)), y: i32(between(@y, end.y, part, whole)) }
+}
+
+// Returns the whole number nearest to `part / whole` of the way from `start` to `end`.
+pub fn between(start: Int, end: Int, part: Int, whole: Int) -> Int {
+  require 0 <= part <= whole, whole > 0
+
+  start + ((end - start).mul_div(part, whole, :half_up) else panic("a part is no larger than all"))
+}
+
+// The whole numbers from `low` to `high`, including both.
+pub data Span { low: Int, high: Int }
+
+// Returns none if the two have no number in common.
+pub fn Span.overlap(self, other: Span) -> Span? {
+  low = max(@low, other.low)
+  high = min(@high, other.high)
+  if low <= high { Span { low, high } } else { none }
+}
+
+// An offset along a line goes from 0 at its start to `length` at its end.
+pub type Line { pub readonly start: Point, pub readonly end: Point, pub readonly length: u32 }
+  where length > 0
+
+// Maps do have two nodes in one place, so the shortest line counts as a centimeter long.
+pub fn Line.new(start: Point, end: Point) -> Line {
+  Line { start, end, length: u32(max(start.squared_distance(end).isqrt(), 1)) }
+}
+
+pub fn Line.reversed(self) -> Line { Line { start: @end, end: @start, length: @length } }
+
+pub fn Line.point_at(self, offset: Int) -> Point { @start.toward(@end, offset, @length) }
+
+// Returns offsets whose points are all within `radius` of `center`, or none if there aren't any.
+// It can leave out those that are within by less than a centimeter.
+pub fn Line.offsets_near(self, center: Point, radius: Tolerance) -> Span? {
+  if @start == @end {
+    return if @start.is_within(radius, center) { Span { low: 0, high: @length } } else { none }
+  }
+
+  // Rounding moves a point by up to 0.71 cm, and the floats here err by far less than the rest.
+  reach = F64(radius) - 0.75
+  (along, across) = @project(center)
+  squared_length = F64(@start.squared_distance(@end))
+  slack = reach * reach * squared_length - across * across
+  if radius == 0 or slack < 0.0 { return none }
+
+  scale = F64(@length) / squared_length
+  half_width = slack.sqrt()
+  low = ((along - half_width) * scale).ceil().to_int_clamped(0, Int(@length) + 1)
+  high = ((along + half_width) * scale).floor().to_int_clamped(-1, @length)
+  if low <= high { Span { low, high } } else { none }
+}
+
+// Returns how far `point` is along the line and to one side of it, both times the line's length.
+fn Line.project(self, point: Point) -> (F64, F64) {
+  (dx, dy) = (Int(@end.x) - @start.x, Int(@end.y) - @start.y)
+  (px, py) = (Int(point.x) - @start.x, Int(point.y) - @start.y)
+  (F64(dx * px + dy * py), F64(dx * py - dy * px))
+}
