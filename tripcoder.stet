@@ -3,8 +3,13 @@
 pub module
 
 import ./coder/geometry
+import ./coder/road_map
 
 pub type Coordinate = geometry.Coordinate
 
 pub type Point = geometry.Point
 pub type Tolerance = geometry.Tolerance
+
+pub type RoadMap = road_map.RoadMap
+pub type Segment = road_map.Segment
+pub type MapError = road_map.MapError

@@ -26,10 +26,11 @@ pub fn Point.is_within(self, tolerance: Tolerance, other: Point) -> Bool {
 pub fn Point.distance(self, other: Point) -> F64 { F64(@squared_distance(other)).sqrt() }
 
 fn Point.squared_distance(self, other: Point) -> Int {
-  dx = Int(other.x) - @x
-  dy = Int(other.y) - @y
+  (dx, dy) = @vector_to(other)
   dx * dx + dy * dy
 }
+
+fn Point.vector_to(self, other: Point) -> (Int, Int) { (Int(other.x) - @x, Int(other.y) - @y) }
 
 // Returns the point that is `part / whole` of the way to `end`.
 pub fn Point.toward(self, end: Point, part: Int, whole: Int) -> Point {
@@ -66,6 +67,14 @@ pub fn Line.reversed(self) -> Line { Line { start: @end, end: @start, length: @l
 
 pub fn Line.point_at(self, offset: Int) -> Point { @start.toward(@end, offset, @length) }
 
+// Returns this line's length times the cosine of the turn onto `next`, so the straighter the
+// turn, the larger the result.
+pub fn Line.alignment(self, next: Line) -> Int {
+  (dx, dy) = @start.vector_to(@end)
+  (next_dx, next_dy) = next.start.vector_to(next.end)
+  (dx * next_dx + dy * next_dy) / next.length
+}
+
 // Returns offsets whose points are all within `radius` of `center`, or none if there aren't any.
 // It can leave out those that are within by less than a centimeter.
 pub fn Line.offsets_near(self, center: Point, radius: Tolerance) -> Span? {
@@ -89,7 +98,7 @@ pub fn Line.offsets_near(self, center: Point, radius: Tolerance) -> Span? {
 
 // Returns how far `point` is along the line and to one side of it, both times the line's length.
 fn Line.project(self, point: Point) -> (F64, F64) {
-  (dx, dy) = (Int(@end.x) - @start.x, Int(@end.y) - @start.y)
-  (px, py) = (Int(point.x) - @start.x, Int(point.y) - @start.y)
+  (dx, dy) = @start.vector_to(@end)
+  (px, py) = @start.vector_to(point)
   (F64(dx * px + dy * py), F64(dx * py - dy * px))
 }
