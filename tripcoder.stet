@@ -3,6 +3,7 @@
 pub module
 
 import ./coder/geometry
+import ./coder/log
 import ./coder/road_map
 
 pub type Coordinate = geometry.Coordinate
@@ -13,3 +14,7 @@ pub type Tolerance = geometry.Tolerance
 pub type RoadMap = road_map.RoadMap
 pub type Segment = road_map.Segment
 pub type MapError = road_map.MapError
+
+pub type Fix = log.Fix
+pub type Stop = log.Stop
+pub type LogError = log.LogError

@@ -1,6 +1,8 @@
 // Small maps and logs that the tests share. Their numbers are in meters and seconds.
 
+import random
 import ./geometry { Point }
+import ./log { Fix, Stop }
 import ./road_map { RoadMap, Segment }
 
 pub fn meters(x: Int, y: Int) -> Point { Point { x: i32(100 * x), y: i32(100 * y) } }
@@ -35,3 +37,37 @@ pub const village_segments = [
 ]
 
 pub fn village() -> RoadMap { RoadMap(village_nodes, village_segments) }
+
+pub fn second(seconds: Int) -> Moment { Moment.from_seconds(1_800_000_000 + seconds) }
+
+pub fn stop(farm: u32, arrived: Int, departed: Int) -> Stop {
+  Stop { farm, arrived: second(arrived), departed: second(departed) }
+}
+
+// Logs a fix each second, passing each `(second, x, y)` and moving steadily between them.
+pub fn journey(waypoints: [(Int, Int, Int)]) -> List<Fix> {
+  (start, start_x, start_y) = waypoints[0]
+  var fixes: List<Fix> = [Fix { time: second(start), position: meters(start_x, start_y) }]
+  for index in 1..waypoints.size {
+    (left, from_x, from_y) = waypoints[index - 1]
+    (reached, to_x, to_y) = waypoints[index]
+    for now in left + 1..=reached {
+      x = 100 * from_x + 100 * (to_x - from_x) * (now - left) / (reached - left)
+      y = 100 * from_y + 100 * (to_y - from_y) * (now - left) / (reached - left)
+      fixes.push(Fix { time: second(now), position: Point { x: i32(x), y: i32(y) } })
+    }
+  }
+
+  fixes
+}
+
+// Moves each fix by up to four meters along each axis.
+pub fn with_noise(fixes: [Fix], seed: Int) -> List<Fix> {
+  var rng = random.new(seed), noisy = copy fixes
+  for edit fix in noisy {
+    fix.position.x += i32(rng.below(801) - 400)
+    fix.position.y += i32(rng.below(801) - 400)
+  }
+
+  noisy
+}
