@@ -1,6 +1,6 @@
 // What a vehicle logs, and the stretches of it during which the vehicle stood still.
 
-import ./geometry { Point, Tolerance }
+import ./geometry { Line, Point, Span, Tolerance }
 
 // One logged position.
 pub data Fix { time: Moment, position: Point }
@@ -43,6 +43,16 @@ pub fn Sighting.is_halt(self) -> Bool { @fixes.size > 1 }
 
 pub fn Sighting.is_within(self, tolerance: Tolerance, place: Point) -> Bool {
   @fixes.all(fix => fix.position.is_within(tolerance, place))
+}
+
+// Returns offsets along `line` that are within `radius` of every fix, or none if there aren't any.
+pub fn Sighting.offsets_on(self, line: Line, radius: Tolerance) -> Span? {
+  var span = Span { low: 0, high: line.length }
+  for fix in @fixes {
+    span = try span.overlap(try line.offsets_near(fix.position, radius))
+  }
+
+  span
 }
 
 // A halt that nobody marked has to last this long and stay this close, in centimeters, so that

@@ -70,6 +70,10 @@ internal fn RoadMap.line(self, edge: Edge) -> Line { @edges[Int(edge)].line }
 // False for the wrong way along a one-way segment.
 internal fn RoadMap.is_open(self, edge: Edge) -> Bool { @edges[Int(edge)].is_open }
 
+internal fn RoadMap.leads_to(self, edge: Edge, next: Edge) -> Bool {
+  @is_open(next) and @start_node(next) == @edges[Int(edge)].end_node
+}
+
 // Returns the open edges that start where `edge` ends, which may include the way back.
 internal fn RoadMap.exits_after(self, edge: Edge) -> [Edge] {
   node = Int(@edges[Int(edge)].end_node)

@@ -1,0 +1,79 @@
+// A connected path along the roads, on which one number, the distance traveled, names a point.
+
+import ./geometry { Line, Point, Span, Tolerance }
+import ./log { Sighting }
+import ./road_map { Edge, RoadMap }
+
+// The part of an edge from offset `entry` to offset `exit`, which is all of it unless the vehicle
+// turned back. An offset plus `origin` is a distance along the route.
+pub data Step { edge: Edge, line: Line, entry: u32, exit: u32, origin: Int }
+
+// Steps are only added by `go_on` and `turn_back`, which both refuse an edge that doesn't connect.
+pub type Route { pub readonly steps: List<Step> } where steps.size > 0
+
+pub fn Route.new(map: RoadMap, edge: Edge) -> Route {
+  require map.is_open(edge)
+
+  line = map.line(edge)
+  Route { steps: [Step { edge, line, entry: 0, exit: line.length, origin: 0 }] }
+}
+
+pub fn Route.last(self) -> Step { @steps[@steps.size - 1] }
+
+pub fn Route.length(self) -> Int { @last().origin + @last().exit }
+
+// Drives to the end of the last edge, and on to `edge`.
+pub fn Route.go_on(edit self, map: RoadMap, edge: Edge) {
+  require map.leads_to(@last().edge, edge), edge != @last().edge.reversed()
+
+  line = map.line(edge)
+  @steps.push(Step { edge, line, entry: 0, exit: line.length, origin: @length() })
+}
+
+// Turns around at `offset` on the last edge. Tankers do that in gateways, far from any node.
+pub fn Route.turn_back(edit self, map: RoadMap, offset: Int) {
+  require map.is_open(@last().edge.reversed()), @last().entry <= offset <= @last().exit
+
+  @steps[@steps.size - 1].exit = u32(offset)
+  edge = @last().edge.reversed()
+  line = map.line(edge)
+  entry = line.length - u32(offset)
+  @steps.push(Step { edge, line, entry, exit: line.length, origin: @length() - entry })
+}
+
+pub fn Route.point_at(self, distance: Int) -> Point {
+  step = @steps[@steps.partition_point(each => each.origin + each.exit < distance)]
+  step.line.point_at(distance - step.origin)
+}
+
+// A wide tolerance can cover a whole route. Looking no further than this keeps the work for each
+// sighting constant, and a span that's too narrow only costs bytes.
+const most_steps_searched = 32
+
+// Returns an unbroken span of distances that are all within tolerance of the sighting. Step
+// `index` has to come that close.
+pub fn Route.distances_near(self, index: Size, sighting: Sighting, tolerance: Tolerance) -> Span {
+  var span = @steps[index].distances_near(sighting, tolerance) else panic("it was matched there")
+  for earlier in reverse max(index - most_steps_searched, 0)..index {
+    step = @steps[earlier]
+    if span.low > step.origin + step.exit { break }
+    more = step.distances_near(sighting, tolerance) else break
+    if more.high < span.low { break }
+    span.low = more.low
+  }
+
+  for step in @steps[index + 1..].first_items(most_steps_searched) {
+    if span.high < step.origin + step.entry { break }
+    more = step.distances_near(sighting, tolerance) else break
+    if more.low > span.high { break }
+    span.high = more.high
+  }
+
+  span
+}
+
+fn Step.distances_near(self, sighting: Sighting, tolerance: Tolerance) -> Span? {
+  on_line = try sighting.offsets_on(@line, tolerance)
+  offsets = try on_line.overlap(Span { low: @entry, high: @exit })
+  Span { low: @origin + offsets.low, high: @origin + offsets.high }
+}
