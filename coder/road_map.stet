@@ -2,6 +2,8 @@
 
 import sha256
 import ./geometry { Line, Point }
+import ./grid { Grid }
+import ./groups { Groups }
 
 // A straight piece of road between two nodes, which are indexes into the map's list of nodes.
 pub data Segment { from: u32, to: u32, is_one_way: Bool = false }
@@ -32,9 +34,11 @@ type EdgeInfo { line: Line, end_node: u32, is_open: Bool, expected: Edge? = none
 pub type RoadMap {
   edges: List<EdgeInfo>,
 
-  // The open edges that leave node n are `exits[first_exit[n]..first_exit[n + 1]]`.
-  exits: List<Edge>,
-  first_exit: List<u32>,
+  // The open edges that leave each node.
+  exits: Groups<Edge>,
+
+  // The segments, by where they are.
+  internal readonly grid: Grid,
 
   // Tells this map from any other, including one that differs only in an expected turn.
   pub readonly fingerprint: u64 = 0,
@@ -43,22 +47,27 @@ pub type RoadMap {
 pub fn RoadMap.new(nodes: [Point], segments: [Segment]) -> RoadMap fails MapError {
   require segments.size < 1 << 31
 
-  var edges = List<EdgeInfo>()
-  edges.reserve(2 * segments.size)
-  for index, segment in segments {
-    if segment.from >= nodes.size or segment.to >= nodes.size { fail :unknown_node(index) }
-    line = Line(nodes[segment.from], nodes[segment.to])
-    edges.push(EdgeInfo { line, end_node: segment.to, is_open: true })
-    edges.push(EdgeInfo {
-      line: line.reversed(),
-      end_node: segment.from,
-      is_open: not segment.is_one_way,
-    })
+  if segments.find_where(each => max(each.from, each.to) >= nodes.size) is some(index) {
+    fail :unknown_node(index)
   }
 
-  var map = RoadMap { edges, exits: [], first_exit: [] }
-  map.index_exits(nodes.size)
-  for edge in map.exits { map.edges[Int(edge)].expected = map.straightest_turn(edge) }
+  lines = segments.map(segment => Line(nodes[segment.from], nodes[segment.to]))
+  var edges = List<EdgeInfo>(), exits = List<(u32, Edge)>()
+  for index, segment in segments {
+    is_two_way = not segment.is_one_way
+    edges.push(EdgeInfo { line: lines[index], end_node: segment.to, is_open: true })
+    edges.push(EdgeInfo {
+      line: lines[index].reversed(),
+      end_node: segment.from,
+      is_open: is_two_way,
+    })
+
+    exits.push((segment.from, Edge.forward(index)))
+    if is_two_way { exits.push((segment.to, Edge.forward(index).reversed())) }
+  }
+
+  var map = RoadMap { edges, exits: Groups.new(nodes.size, exits), grid: Grid(lines) }
+  for (_, edge) in exits { map.edges[Int(edge)].expected = map.straightest_turn(edge) }
   map.fingerprint = map.digest()
   map
 }
@@ -71,36 +80,16 @@ internal fn RoadMap.line(self, edge: Edge) -> Line { @edges[Int(edge)].line }
 internal fn RoadMap.is_open(self, edge: Edge) -> Bool { @edges[Int(edge)].is_open }
 
 internal fn RoadMap.leads_to(self, edge: Edge, next: Edge) -> Bool {
-  @is_open(next) and @start_node(next) == @edges[Int(edge)].end_node
+  @is_open(next) and @end_node(next.reversed()) == @end_node(edge)
 }
 
 // Returns the open edges that start where `edge` ends, which may include the way back.
-internal fn RoadMap.exits_after(self, edge: Edge) -> [Edge] {
-  node = Int(@edges[Int(edge)].end_node)
-  @exits[@first_exit[node]..@first_exit[node + 1]]
-}
+internal fn RoadMap.exits_after(self, edge: Edge) -> [Edge] { @exits.get(@end_node(edge)) }
 
 // Returns none at a dead end, since turning back is never expected.
 internal fn RoadMap.expected_after(self, edge: Edge) -> Edge? { @edges[Int(edge)].expected }
 
-fn RoadMap.start_node(self, edge: Edge) -> Size { @edges[Int(edge.reversed())].end_node }
-
-// Sorts the open edges by the node that they leave, with a counting sort.
-fn RoadMap.index_exits(edit self, node_count: Size) {
-  open = List.filled_by(@edges.size, index => Edge(u32(index))).filter(edge => @is_open(edge))
-  var ends = List.filled(node_count + 1, u32(0))
-  for edge in open { ends[@start_node(edge)] += 1 }
-  for node in 0..node_count { ends[node + 1] += ends[node] }
-
-  // Filling each node's range from the back leaves its end pointing at its start.
-  @exits = List.filled(open.size, Edge(0))
-  for edge in reverse open {
-    ends[@start_node(edge)] -= 1
-    @exits[ends[@start_node(edge)]] = edge
-  }
-
-  @first_exit = ends
-}
+fn RoadMap.end_node(self, edge: Edge) -> u32 { @edges[Int(edge)].end_node }
 
 // A tie goes to the segment that's first in the map.
 fn RoadMap.straightest_turn(self, edge: Edge) -> Edge? {
