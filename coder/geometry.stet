@@ -96,6 +96,9 @@ pub fn Line.offsets_near(self, center: Point, radius: Tolerance) -> Span? {
   if low <= high { Span { low, high } } else { none }
 }
 
+// Returns how far `point` is to one side of the line, as if that had no ends.
+pub fn Line.sideways_distance(self, point: Point) -> F64 { @project(point).1.abs() / F64(@length) }
+
 // Returns how far `point` is along the line and to one side of it, both times the line's length.
 fn Line.project(self, point: Point) -> (F64, F64) {
   (dx, dy) = @start.vector_to(@end)

@@ -1,0 +1,272 @@
+// Decides where on the roads the vehicle was at each sighting, or that it was off them.
+//
+// This is a Viterbi search. It keeps a few guesses at where the vehicle is, each with the cost of
+// the cheapest way to have got there, and one more for being off-road. A guess moves no further
+// along its road than each sighting forces it to, so noise never makes it go backward, and most
+// sightings need neither a search of the graph nor a look at the grid.
+
+import ./geometry { Tolerance }
+import ./log { Sighting }
+import ./road_map { Edge, RoadMap }
+
+// `enter` after `off_road` joins a road, and `enter` of the last edge reversed turns back.
+// Each sighting has one `seen`, with its offset on the last edge entered, or one `off_road`.
+pub type Event = enter(Edge) | seen(Int) | off_road
+
+// Costs are in centimeters of driving.
+const surprise_cost = 1000.0
+const turn_back_cost = 20_000.0
+const join_or_leave_cost = 20_000.0
+const off_road_cost_per_centimeter = 3.0
+const sideways_cost_per_centimeter = 0.5
+
+// A guess that costs this much more than the best, beyond what the tolerance explains, is dropped.
+const beam_margin = 5000.0
+const most_guesses = 16
+
+// 250 km/h, in centimeters a second. Without it, one wild fix would add a long drive there and
+// back.
+const top_speed = 7000.0
+
+// A road more than 100 m from a fix isn't the one that it was logged on, whatever the tolerance.
+pub fn search_radius(tolerance: Tolerance) -> Tolerance { min(tolerance, 10_000) }
+
+// Returns the likeliest history. The vehicle is within the search radius at each `seen`, and never
+// drives backward, or the wrong way along a one-way segment.
+pub fn match_roads(map: RoadMap, sightings: [Sighting], tolerance: Tolerance) -> List<Event> {
+  var matcher = Matcher { radius: search_radius(tolerance) }
+  matcher.history.links.reserve(2 * sightings.size)
+  for index, sighting in sightings {
+    if index == 0 {
+      matcher.begin(map, sighting)
+    } else {
+      matcher.advance(map, sightings[index - 1], sighting)
+    }
+  }
+
+  ending = matcher.cheapest_on_road()
+  matcher.history.events(
+    (if ending.cost <= matcher.off_road.cost { ending } else { matcher.off_road }).link
+  )
+}
+
+// All the guesses' histories, as a tree in which each event links to the one before it.
+type History { links: List<(Int, Event)> = [] }
+
+const no_link = -1
+
+fn History.add(edit self, before: Int, event: Event) -> Int {
+  @links.push((before, event))
+  @links.size - 1
+}
+
+// Adds an `enter` for each edge of the path that ends at `reached[last]`, and returns the last
+// link.
+fn History.add_path(edit self, before: Int, reached: [Arrival], last: Int) -> Int {
+  if last == no_link { return before }
+
+  // The path is walked from its end, so each link points to the next one that's added.
+  end = @links.size
+  var arrival = reached[last]
+  while arrival.via != no_link {
+    _ = @add(@links.size + 1, :enter(arrival.edge))
+    arrival = reached[arrival.via]
+  }
+
+  _ = @add(before, :enter(arrival.edge))
+  end
+}
+
+fn History.events(self, last: Int) -> List<Event> {
+  var events = List<Event>(), link = last
+  while link != no_link {
+    events.push(@links[link].1)
+    link = @links[link].0
+  }
+
+  events.reverse()
+  events
+}
+
+// One history, by its last link, and what it costs.
+data Past { link: Int, cost: F64 }
+
+const impossible = Past { link: no_link, cost: F64.infinity() }
+
+// The vehicle is at `offset` on `edge`, or a little further on. `link` is from before it took the
+// path that ends at `reached[via]`, if it has just taken one.
+data Guess { edge: Edge, offset: Int, cost: F64, link: Int, via: Int = no_link }
+
+// A way to the start of `edge`. `estimate` adds the least that getting to the sighting can cost.
+data Arrival { edge: Edge, cost: F64, estimate: F64, link: Int, via: Int }
+
+fn is_more_promising(a: Arrival, b: Arrival) -> Bool { a.estimate < b.estimate }
+
+type Matcher {
+  radius: Tolerance,
+  history: History = History {},
+  off_road: Past = Past { link: no_link, cost: 0.0 },
+  guesses: List<Guess> = [],
+
+  // The rest is scratch space for one sighting.
+  offers: List<Guess> = [],
+  best_offer: F64 = F64.infinity(),
+  frontier: Heap<Arrival> = Heap(),
+  reached: List<Arrival> = [],
+  settled: Set<Edge> = Set(),
+}
+
+fn Matcher.beam(self) -> F64 { beam_margin + 2.0 * F64(@radius) }
+
+// A trip can start on a road for nothing.
+fn Matcher.begin(edit self, map: RoadMap, sighting: Sighting) {
+  @offer_joins(map, sighting, 0.0)
+  @commit(@off_road)
+}
+
+fn Matcher.advance(edit self, map: RoadMap, previous: Sighting, sighting: Sighting) {
+  on_road = @cheapest_on_road()
+  crossing_cost = off_road_cost_per_centimeter * previous.position.distance(sighting.position)
+  join_cost = @off_road.cost + join_or_leave_cost + crossing_cost
+
+  for index in 0..@guesses.size {
+    guess = @guesses[index]
+    if @carry_on(map, sighting, guess) { continue }
+    back = guess.edge.reversed()
+    if map.is_open(back) {
+      offset = map.line(back).length - guess.offset
+      link = @history.add(guess.link, :enter(back))
+      _ = @carry_on(map, sighting, Guess {
+        edge: back,
+        offset,
+        cost: guess.cost + turn_back_cost,
+        link,
+      })
+    }
+  }
+
+  if not @frontier.is_empty() {
+    longest_drive = top_speed * (sighting.arrived() - previous.departed()).float_seconds()
+    @search(map, sighting, min(join_cost, on_road.cost + longest_drive + turn_back_cost + @beam()))
+  }
+
+  if join_cost <= @best_offer + @beam() { @offer_joins(map, sighting, join_cost) }
+
+  leaving = Past { ..on_road, cost: on_road.cost + join_or_leave_cost }
+  before = if leaving.cost < @off_road.cost { leaving } else { @off_road }
+  @commit(Past { ..before, cost: before.cost + crossing_cost })
+}
+
+fn Matcher.cheapest_on_road(self) -> Past {
+  var cheapest = impossible
+  for guess in @guesses {
+    if guess.cost < cheapest.cost { cheapest = Past { link: guess.link, cost: guess.cost } }
+  }
+
+  cheapest
+}
+
+// Returns true if the rest of the guess's edge comes close to the sighting. There's then no need to
+// look beyond it yet. Otherwise it adds the edges that follow to the frontier.
+fn Matcher.carry_on(edit self, map: RoadMap, sighting: Sighting, guess: Guess) -> Bool {
+  if @offer(map, sighting, guess) { return true }
+
+  line = map.line(guess.edge)
+  cost_at_end = guess.cost + F64(line.length - guess.offset)
+  still_to_go = max(line.end.distance(sighting.position) - F64(@radius), 0.0)
+  for edge in map.exits_after(guess.edge) {
+    if edge == guess.edge.reversed() { continue }
+    cost = cost_at_end + if map.expected_after(guess.edge) == edge { 0.0 } else { surprise_cost }
+    arrival = Arrival { edge, cost, estimate: cost + still_to_go, link: guess.link, via: guess.via }
+    @frontier.push(arrival, is_more_promising)
+  }
+
+  false
+}
+
+// One A* search, from all the guesses at once.
+fn Matcher.search(edit self, map: RoadMap, sighting: Sighting, limit: F64) {
+  while @frontier.pop(is_more_promising) is some(arrival) {
+    if arrival.estimate > min(limit, @best_offer + @beam()) { break }
+    if @settled.has(arrival.edge) { continue }
+    @settled.add(arrival.edge)
+    @reached.push(arrival)
+    guess = Guess {
+      edge: arrival.edge,
+      offset: 0,
+      cost: arrival.cost,
+      link: arrival.link,
+      via: @reached.size - 1,
+    }
+
+    _ = @carry_on(map, sighting, guess)
+  }
+
+  @frontier.clear()
+  @settled.clear()
+}
+
+fn Matcher.offer_joins(edit self, map: RoadMap, sighting: Sighting, cost: F64) {
+  link = @off_road.link
+  map.grid.each_near(sighting.position, @radius, segment => {
+    for edge in [Edge.forward(segment), Edge.forward(segment).reversed()] {
+      if not map.is_open(edge) { continue }
+      near = sighting.offsets_on(map.line(edge), @radius) else return
+      @reached.push(Arrival { edge, cost, estimate: cost, link, via: no_link })
+      _ = @offer(map, sighting, Guess {
+        edge,
+        offset: near.low,
+        cost,
+        link,
+        via: @reached.size - 1,
+      })
+    }
+  })
+}
+
+// Moves the guess forward to the sighting, and keeps it if it's among the best. Returns false if
+// the rest of its edge doesn't come close enough.
+fn Matcher.offer(edit self, map: RoadMap, sighting: Sighting, guess: Guess) -> Bool {
+  line = map.line(guess.edge)
+  near = sighting.offsets_on(line, @radius) else return false
+  if near.high < guess.offset { return false }
+
+  offset = max(guess.offset, near.low)
+  misfit = sideways_cost_per_centimeter * line.sideways_distance(sighting.position)
+  moved = Guess { ..guess, offset, cost: guess.cost + F64(offset - guess.offset) + misfit }
+  @best_offer = min(@best_offer, moved.cost)
+
+  var rival = @offers.find_where(other => other.edge == moved.edge)
+  if rival is none and @offers.size == most_guesses {
+    rival = @offers.find_max_by(other => other.cost)
+  }
+
+  match rival {
+    none => @offers.push(moved)
+    some(index) => if moved.cost < @offers[index].cost { @offers[index] = moved }
+  }
+
+  true
+}
+
+// Ends a sighting, by making the good offers the new guesses and writing their histories.
+fn Matcher.commit(edit self, off_road: Past) {
+  // Being off-road costs more than the worst fit to a road.
+  @off_road = Past {
+    link: @history.add(off_road.link, :off_road),
+    cost: off_road.cost + F64(@radius),
+  }
+
+  @guesses.clear()
+  for offer in @offers {
+    if offer.cost > @best_offer + @beam() { continue }
+
+    entered = @history.add_path(offer.link, @reached, offer.via)
+    link = @history.add(entered, :seen(offer.offset))
+    @guesses.push(Guess { ..offer, link, via: no_link })
+  }
+
+  @offers.clear()
+  @reached.clear()
+  @best_offer = F64.infinity()
+}

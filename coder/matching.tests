@@ -1,0 +1,82 @@
+import ./fixtures { journey, meters, second, village, with_noise }
+import ./log { Fix }
+import ./road_map { Segment }
+
+// Returns the edges entered, as in "0 1' off", where ' marks a segment that's driven backward.
+fn path_on(map: RoadMap, fixes: [Fix]) -> Text {
+  var words = List<Text>()
+  for event in match_roads(map, log.sightings(fixes, [], 1500), 1500) {
+    match event {
+      :enter(edge) => words.push("{edge.segment()}{if Int(edge) % 2 == 1 { "'" } else { "" }}")
+      :off_road => if words.last() != "off" { words.push("off") }
+      :seen(_) => {}
+    }
+  }
+
+  words.join(" ")
+}
+
+fn path(waypoints: [(Int, Int, Int)], seed: Int) -> Text {
+  path_on(village(), with_noise(journey(waypoints), seed))
+}
+
+test "a noisy drive follows its roads, in the right direction" (seed: Int) {
+  expect path([(0, 100, 0), (200, 2900, 0)], seed) == "0 1 2"
+  expect path([(0, 2500, 0), (100, 1000, 0), (150, 1000, 500)], seed) == "2' 1' 3"
+}
+
+test "waiting at a junction doesn't wander into its side roads" (seed: Int) {
+  expect path([(0, 500, 0), (50, 1000, 0), (100, 1000, 0), (150, 1500, 0)], seed) == "0 1"
+}
+
+test "turning around in the road stays on the road" (seed: Int) {
+  expect path([(0, 500, 0), (50, 1000, 0), (90, 1000, 400), (180, 1000, -500)], seed) == "0 3 3' 4"
+}
+
+test "a farmyard and an unmapped track are off-road" (seed: Int) {
+  expect path([(0, 100, 0), (40, 500, 0), (70, 500, 90), (100, 500, 0), (140, 100, 0)], seed)
+    == "0 off 0'"
+  expect path([(0, 100, 0), (40, 500, 0), (140, 1000, -500), (180, 1000, -900)], seed) == "0 off 4"
+}
+
+test "crossing a road doesn't join it" (seed: Int) {
+  expect path([(0, 500, -300), (100, 500, 300)], seed) == "off"
+}
+
+test "the wrong way along a one-way segment isn't on it" (seed: Int) {
+  expect path([(0, 2000, -900), (80, 2000, -100)], seed) == "6"
+  expect path([(0, 2000, -100), (80, 2000, -900)], seed) == "off"
+}
+
+test "a gap in the log is filled with the roads between" {
+  fixes = [
+    Fix { time: second(0), position: meters(500, 0) },
+    Fix { time: second(300), position: meters(2000, -500) },
+  ]
+  expect path_on(village(), fixes) == "0 4 5 6"
+}
+
+test "a wild fix that lands on a far road isn't driven to" {
+  var fixes = journey([(0, 100, 0), (80, 900, 0)])
+  fixes[40].position = meters(2500, 0)
+  expect path_on(village(), fixes) == "0 off 0"
+}
+
+test "roads that don't meet are joined by going off-road" {
+  nodes = [meters(0, 0), meters(1000, 0), meters(1005, 0), meters(2000, 0)]
+  map = RoadMap(nodes, [Segment { from: 0, to: 1 }, Segment { from: 2, to: 3 }])
+  expect path_on(map, journey([(0, 0, 0), (200, 2000, 0)])) == "0 off 1"
+}
+
+test "of two roads within tolerance, the nearer is chosen" (seed: Int) {
+  nodes = [meters(0, 0), meters(1000, 0), meters(0, 8), meters(1000, 8)]
+  map = RoadMap(nodes, [Segment { from: 0, to: 1 }, Segment { from: 2, to: 3 }])
+  expect path_on(map, with_noise(journey([(0, 50, 8), (90, 950, 8)]), seed)) == "1"
+}
+
+test "a road with a node every meter is followed" (seed: Int) {
+  nodes = List.filled_by(501, x => meters(x, 0))
+  map = RoadMap(nodes, List.filled_by(500, x => Segment { from: u32(x), to: u32(x + 1) }))
+  words = path_on(map, with_noise(journey([(0, 50, 0), (40, 450, 0)]), seed))
+  expect words.contains("199 200 201") and not words.contains("off")
+}
