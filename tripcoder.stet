@@ -5,6 +5,7 @@ pub module
 import ./coder/geometry
 import ./coder/log
 import ./coder/road_map
+import ./coder/trip
 
 pub type Coordinate = geometry.Coordinate
 
@@ -18,3 +19,6 @@ pub type MapError = road_map.MapError
 pub type Fix = log.Fix
 pub type Stop = log.Stop
 pub type LogError = log.LogError
+
+pub type Trip = trip.Trip
+pub type RoadLeg = trip.RoadLeg

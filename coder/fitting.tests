@@ -1,0 +1,66 @@
+import ./fixtures { journey, meters, second, stop, village, with_noise }
+
+// Along the main road, into a farmyard for five minutes, back, and up the lane to turn around.
+fn farm_visit(seed: Int) -> List<Fix> {
+  waypoints = [
+    (0, 100, 0),
+    (40, 500, 0),
+    (70, 500, 90),
+    (370, 500, 90),
+    (400, 500, 0),
+    (450, 1000, 0),
+    (490, 1000, 400),
+    (530, 1000, 0),
+    (580, 1500, 0),
+  ]
+
+  with_noise(journey(waypoints), seed)
+}
+
+test "a visit to a farm has a drive on each side, and is within tolerance" (seed: Int) {
+  fixes = farm_visit(seed)
+  trip = fit_trip(village(), fixes, [stop(7, 70, 370)], 1500)
+  for fix in fixes {
+    expect (try trip.position_at(fix.time)).distance(fix.position) <= 1500.0
+  }
+
+  [there, back] = trip.road_legs() else panic("there should be two drives")
+  expect there.segments == [0] and back.segments == [0, 3, 3, 1]
+  expect there.start == second(0) and back.end == second(580)
+  expect (there.distance - 40_000).abs() < 3000 and (back.distance - 180_000).abs() < 6000
+  expect trip.position_at(second(70)) == trip.position_at(second(370))
+}
+
+test "a wait on the road stands still, marked or not" (seed: Int) {
+  fixes = with_noise(journey([(0, 100, 0), (20, 500, 0), (200, 500, 0), (220, 900, 0)]), seed)
+  stops: List<Stop> = each([], [stop(7, 20, 200)])
+  trip = fit_trip(village(), fixes, stops, 1500)
+  expect trip.legs.size == 1
+  place = try trip.position_at(second(20))
+  expect place.y == 0
+  for now in 20..=200 { expect trip.position_at(second(now)) == place }
+}
+
+test "there's a position from the first fix to the last, and none outside them" {
+  trip = fit_trip(village(), farm_visit(1), [], 1500)
+  expect trip.start() == second(0) and trip.end() == second(580)
+  expect trip.position_at(second(0) - 1us) is none and trip.position_at(second(580) + 1us) is none
+  for now in 0..580 {
+    before = try trip.position_at(second(now))
+    expect (try trip.position_at(second(now) + 500ms)).distance(before) < 3000.0
+  }
+}
+
+test "in a gap in the log, the estimate is on the road" {
+  fixes = [
+    Fix { time: second(0), position: meters(500, 0) },
+    Fix { time: second(100), position: meters(1000, 500) },
+  ]
+  trip = fit_trip(village(), fixes, [], 100)
+  expect (try trip.position_at(second(50))).distance(meters(1000, 0)) <= 100.0
+}
+
+test "an empty log has no positions" {
+  trip = fit_trip(village(), [], [], 1500)
+  expect trip.start() is none and trip.end() is none and trip.position_at(second(0)) is none
+}

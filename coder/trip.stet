@@ -1,0 +1,91 @@
+// A trip as it's stored: legs on and off the roads, in turn, and the collection stops.
+
+import ./geometry { Point, Tolerance }
+import ./log { Stop }
+import ./route { Route }
+import ./schedule { Knot, Schedule }
+import ./track { Track, Waypoint }
+
+pub data Drive { route: Route, schedule: Schedule }
+
+fn Drive.waypoint(self, knot: Knot) -> Waypoint {
+  Waypoint { time: knot.time, position: @route.point_at(knot.distance) }
+}
+
+pub type Leg = on_road(Drive) | off_road(Track)
+
+pub fn Leg.first(self) -> Waypoint {
+  match self {
+    :on_road(drive) => drive.waypoint(drive.schedule.first())
+    :off_road(track) => track.first()
+  }
+}
+
+pub fn Leg.last(self) -> Waypoint {
+  match self {
+    :on_road(drive) => drive.waypoint(drive.schedule.last())
+    :off_road(track) => track.last()
+  }
+}
+
+fn Leg.end(self) -> Moment {
+  match self {
+    :on_road(drive) => drive.schedule.last().time
+    :off_road(track) => track.last().time
+  }
+}
+
+// Returns none before the leg starts. `time` can't be after its end.
+fn Leg.position_at(self, time: Moment) -> Point? {
+  match self {
+    :on_road(drive) if drive.schedule.first().time <= time =>
+      drive.route.point_at(drive.schedule.distance_at(time))
+    :off_road(track) if track.first().time <= time => track.position_at(time)
+    else => none
+  }
+}
+
+// It doesn't refer to its map, so it can be kept without it.
+pub type Trip {
+  pub readonly tolerance: Tolerance,
+  pub readonly stops: List<Stop>,
+
+  // Each starts after the one before it ends.
+  internal readonly legs: List<Leg>,
+}
+
+internal fn Trip.of(tolerance: Tolerance, take stops: List<Stop>, take legs: List<Leg>) -> Trip {
+  Trip { tolerance, stops, legs }
+}
+
+// The time of the first fix, or none if there weren't any.
+pub fn Trip.start(self) -> Moment? { (try @legs.first()).first().time }
+
+// The time of the last fix, or none if there weren't any.
+pub fn Trip.end(self) -> Moment? { (try @legs.last()).end() }
+
+// At a logged moment, this is within tolerance of what was logged. Between two of them it's an
+// estimate, and before the first or after the last it's none.
+pub fn Trip.position_at(self, time: Moment) -> Point? {
+  index = @legs.partition_point(leg => leg.end() < time)
+  leg = try @legs.get(index)
+  leg.position_at(time) else (try @legs.get(index - 1)).last().toward(leg.first(), time)
+}
+
+// An unbroken drive along the roads. `distance` is in centimeters, and `segments` has indexes into
+// the map's list, in the order they were driven. One that's repeated is where the vehicle turned.
+pub data RoadLeg { start: Moment, end: Moment, distance: Int, segments: List<Size> }
+
+// The vehicle was off-road for the rest of the trip.
+pub fn Trip.road_legs(self) -> List<RoadLeg> {
+  @legs.filter_map(leg => {
+    :on_road(drive) = leg else return none
+    (first, last) = (drive.schedule.first(), drive.schedule.last())
+    RoadLeg {
+      start: first.time,
+      end: last.time,
+      distance: last.distance - first.distance,
+      segments: drive.route.steps.map(step => step.edge.segment()),
+    }
+  })
+}
