@@ -39,12 +39,19 @@ pub fn Writer.new(take prefix: List<u8>) -> Writer {
 }
 
 // Writes the lowest `width` bits of `value`.
-pub fn Writer.fixed(edit self, value: Int, width: Width) {
+fn Writer.fixed(edit self, value: Int, width: Width) {
   if width > 32 { @output.put(value >> 32, width - 32) }
   @output.put(value, min(width, 32))
 }
 
 pub fn Writer.flag(edit self, is_set: Bool) { @output.put(Int(is_set), 1) }
+
+// Writes one of the numbers below `count`, in as many bits as the largest of them needs.
+pub fn Writer.choice(edit self, index: Size, count: Size) {
+  require index < count
+
+  @fixed(index, (count - 1).bit_width())
+}
 
 pub fn Writer.number(edit self, number: Number, edit scale: Scale) {
   order = scale.order()
@@ -68,13 +75,22 @@ pub type Reader { input: bits.Reader }
 
 pub fn Reader.new(bytes: [u8]) -> Reader { Reader { input: bits.reader(bytes) } }
 
-pub fn Reader.fixed(edit self, width: Width) -> Number fails Malformed {
+fn Reader.fixed(edit self, width: Width) -> Number fails Malformed {
   high = @input.unsigned(max(width - 32, 0)) catch _ { fail Malformed {} }
   low = @input.unsigned(min(width, 32)) catch _ { fail Malformed {} }
   (high << 32) + low
 }
 
 pub fn Reader.flag(edit self) -> Bool fails Malformed { @fixed(1) == 1 }
+
+pub fn Reader.choice(edit self, count: Size) -> Size fails Malformed {
+  claim if succeeds { result < count }
+
+  if count == 0 { fail Malformed {} }
+  index = @fixed((count - 1).bit_width())
+  if index >= count { fail Malformed {} }
+  index
+}
 
 pub fn Reader.number(edit self, edit scale: Scale) -> Number fails Malformed {
   order = scale.order()

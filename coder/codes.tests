@@ -64,3 +64,12 @@ test "bits after the end are refused" {
   expect reader.flag()
   expect reader.finish() fails Malformed {}
 }
+
+test "a choice has to be one of those on offer" {
+  bytes: List<u8> = [0b10_11_0000]
+  var reader = Reader(bytes)
+  expect reader.choice(1) == 0
+  expect reader.choice(3) == 2
+  expect reader.choice(3) fails Malformed {}
+  expect reader.choice(0) fails Malformed {}
+}
