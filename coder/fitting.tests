@@ -1,21 +1,4 @@
-import ./fixtures { journey, meters, second, stop, village, with_noise }
-
-// Along the main road, into a farmyard for five minutes, back, and up the lane to turn around.
-fn farm_visit(seed: Int) -> List<Fix> {
-  waypoints = [
-    (0, 100, 0),
-    (40, 500, 0),
-    (70, 500, 90),
-    (370, 500, 90),
-    (400, 500, 0),
-    (450, 1000, 0),
-    (490, 1000, 400),
-    (530, 1000, 0),
-    (580, 1500, 0),
-  ]
-
-  with_noise(journey(waypoints), seed)
-}
+import ./fixtures { farm_visit, journey, meters, second, stop, village, with_noise }
 
 test "a visit to a farm has a drive on each side, and is within tolerance" (seed: Int) {
   fixes = farm_visit(seed)

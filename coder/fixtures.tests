@@ -71,3 +71,20 @@ pub fn with_noise(fixes: [Fix], seed: Int) -> List<Fix> {
 
   noisy
 }
+
+// Along the main road, into a farmyard for five minutes, back, and up the lane to turn around.
+pub fn farm_visit(seed: Int) -> List<Fix> {
+  waypoints = [
+    (0, 100, 0),
+    (40, 500, 0),
+    (70, 500, 90),
+    (370, 500, 90),
+    (400, 500, 0),
+    (450, 1000, 0),
+    (490, 1000, 400),
+    (530, 1000, 0),
+    (580, 1500, 0),
+  ]
+
+  with_noise(journey(waypoints), seed)
+}

@@ -1,0 +1,236 @@
+// Writes the legs of a trip, which are on and off the roads in turn.
+//
+//   number  how many legs there are. If there are none, nothing follows
+//   …       the start of a timeline
+//   flag    whether the first is on the roads
+//
+// A leg on the roads is a route (turns.stet), a count of knots less one, and the knots. A leg off
+// them is a count of waypoints less one, and the waypoints. Each knot or waypoint starts with its
+// Move and its ticks since the one before. Unless it's standing, a knot then has its distance, and
+// a waypoint its x and y, as differences from the one before.
+
+import ./codes { Malformed, Reader, Scale, Writer }
+import ./geometry { Point, Tolerance }
+import ./road_map { RoadMap }
+import ./schedule { Knot, Schedule, distance_step }
+import ./timeline { Timeline }
+import ./track { Track, Waypoint, grid_step }
+import ./trip { Drive, Leg }
+import ./turns { TurnCoder }
+
+// The legs have to alternate.
+pub fn write_legs(edit out: Writer, map: RoadMap, legs: [Leg], tolerance: Tolerance) {
+  var count_scale = Scale(4)
+  out.number(legs.size, edit count_scale)
+  if legs.is_empty() { return }
+
+  var coder = LegCoder {
+    timeline: Timeline.write_start(edit out, legs.flat_map(times_of)),
+    tolerance,
+  }
+
+  out.flag(legs[0] is :on_road(_))
+  for leg in legs {
+    match leg {
+      :on_road(drive) => coder.write_drive(edit out, map, drive)
+      :off_road(track) => coder.write_track(edit out, track)
+    }
+
+    coder.position = leg.last().position
+  }
+}
+
+pub fn read_legs(edit input: Reader, map: RoadMap, tolerance: Tolerance) -> List<Leg>
+    fails Malformed {
+  var count_scale = Scale(4), legs = List<Leg>()
+  count = input.number(edit count_scale)
+  if count == 0 { return legs }
+
+  var coder = LegCoder { timeline: Timeline.read_start(edit input), tolerance }
+  var is_on_road = input.flag()
+  for _ in 0..count {
+    leg: Leg = if is_on_road {
+      :on_road(coder.read_drive(edit input, map))
+    } else {
+      :off_road(coder.read_track(edit input))
+    }
+
+    coder.position = leg.last().position
+    legs.push(leg)
+    is_on_road = not is_on_road
+  }
+
+  legs
+}
+
+fn times_of(leg: Leg) -> List<Moment> {
+  match leg {
+    :on_road(drive) => drive.schedule.knots.map(knot => knot.time)
+    :off_road(track) => track.waypoints.map(waypoint => waypoint.time)
+  }
+}
+
+// A `rounded` move ends on a multiple of the step, and is counted in steps. An `exact` one is in
+// centimeters.
+type Move = standing | exact | rounded
+
+// What the writer and the reader both know from the legs so far.
+type LegCoder {
+  timeline: Timeline,
+  tolerance: Tolerance,
+  position: Point = Point { x: 0, y: 0 },
+  turns: TurnCoder = TurnCoder(),
+  knot_counts: Scale = Scale(4),
+  waypoint_counts: Scale = Scale(2),
+  moves: Scale = Scale(4),
+  waits: Scale = Scale(7),
+  distances: Scale = Scale(4),
+  coordinates: Scale = Scale(4),
+  centimeters: Scale = Scale(12),
+}
+
+// Nearly every move is rounded, so one number holds its ticks plus one. The other two kinds are 0
+// and 1, followed by their ticks less one.
+fn LegCoder.write_move(edit self, edit out: Writer, move: Move, time: Moment) -> Int {
+  ticks = @timeline.move_to(time)
+  if move is :rounded {
+    out.number(ticks + 1, edit @moves)
+  } else {
+    out.number(Int(move is :exact), edit @moves)
+    out.number(ticks - 1, edit @waits)
+  }
+
+  ticks
+}
+
+fn LegCoder.read_move(edit self, edit input: Reader) -> (Move, Int, Moment) fails Malformed {
+  (move, ticks) = match input.number(edit @moves) {
+    0 => (Move.standing, input.number(edit @waits) + 1)
+    1 => (Move.exact, input.number(edit @waits) + 1)
+    code => (Move.rounded, code - 1)
+  }
+
+  (move, ticks, @timeline.move_by(ticks))
+}
+
+// The speed of a drive's last rounded move. The next is written as its difference from that.
+type Pace { steps: Int = 0, ticks: Int = 1 }
+
+fn Pace.predict(self, ticks: Int, most_steps: Int) -> Int {
+  Int(min(i128(@steps) * i128(ticks) / i128(@ticks), i128(most_steps)))
+}
+
+fn LegCoder.write_drive(edit self, edit out: Writer, map: RoadMap, drive: Drive) {
+  @turns.write(edit out, map, drive.route)
+  out.number(drive.schedule.knots.size - 1, edit @knot_counts)
+
+  step = distance_step(@tolerance)
+  var distance = 0, pace = Pace {}
+  for knot in drive.schedule.knots {
+    move: Move = if knot.distance == distance {
+      :standing
+    } else if knot.distance % step == 0 {
+      :rounded
+    } else {
+      :exact
+    }
+
+    ticks = @write_move(edit out, move, knot.time)
+    match move {
+      :standing => {}
+      :exact => out.number(knot.distance - distance, edit @centimeters)
+      :rounded => {
+        steps = knot.distance / step - distance / step
+        out.signed(steps - pace.predict(ticks, drive.route.length() / step), edit @distances)
+        pace = Pace { steps, ticks }
+      }
+    }
+
+    distance = knot.distance
+  }
+}
+
+fn LegCoder.read_drive(edit self, edit input: Reader, map: RoadMap) -> Drive fails Malformed {
+  route = @turns.read(edit input, map)
+  later_knots = input.number(edit @knot_counts)
+
+  var pace = Pace {}
+  var schedule = Schedule(@read_knot(edit input, 0, route.length(), edit pace))
+  for _ in 0..later_knots {
+    schedule.add(@read_knot(edit input, schedule.last().distance, route.length(), edit pace))
+  }
+
+  Drive { route, schedule }
+}
+
+// Reads a knot whose distance is between the last knot's and the route's length.
+fn LegCoder.read_knot(
+  edit self,
+  edit input: Reader,
+  last: Int,
+  length: Int,
+  edit pace: Pace,
+) -> Knot fails Malformed {
+  step = distance_step(@tolerance)
+  (move, ticks, time) = @read_move(edit input)
+  distance = match move {
+    :standing => last
+    :exact => last + input.number(edit @centimeters)
+    :rounded => {
+      steps = pace.predict(ticks, length / step) + input.signed(edit @distances)
+      pace = Pace { steps, ticks }
+      (last / step + steps).checked_mul(step) else fail Malformed {}
+    }
+  }
+
+  if not last <= distance <= length { fail Malformed {} }
+  Knot { time, distance }
+}
+
+fn LegCoder.write_track(edit self, edit out: Writer, track: Track) {
+  out.number(track.waypoints.size - 1, edit @waypoint_counts)
+
+  step = grid_step(@tolerance)
+  for waypoint in track.waypoints {
+    (from, to) = (@position, waypoint.position)
+    is_rounded = Int(to.x) % step == 0 and Int(to.y) % step == 0
+    move: Move = if to == from { :standing } else if is_rounded { :rounded } else { :exact }
+    _ = @write_move(edit out, move, waypoint.time)
+    @write_coordinate(edit out, move, from.x, to.x)
+    @write_coordinate(edit out, move, from.y, to.y)
+    @position = to
+  }
+}
+
+fn LegCoder.read_track(edit self, edit input: Reader) -> Track fails Malformed {
+  var waypoints = List<Waypoint>()
+  for _ in 0..=input.number(edit @waypoint_counts) {
+    (move, _, time) = @read_move(edit input)
+    x = @read_coordinate(edit input, move, @position.x)
+    y = @read_coordinate(edit input, move, @position.y)
+    @position = Point.of(x, y) else fail Malformed {}
+    waypoints.push(Waypoint { time, position: @position })
+  }
+
+  Track { waypoints }
+}
+
+fn LegCoder.write_coordinate(edit self, edit out: Writer, move: Move, from: Int, to: Int) {
+  step = grid_step(@tolerance)
+  match move {
+    :standing => {}
+    :exact => out.signed(to - from, edit @centimeters)
+    :rounded => out.signed(to / step - from / step, edit @coordinates)
+  }
+}
+
+fn LegCoder.read_coordinate(edit self, edit input: Reader, move: Move, from: Int) -> Int
+    fails Malformed {
+  step = grid_step(@tolerance)
+  match move {
+    :standing => from
+    :exact => from + input.signed(edit @centimeters)
+    :rounded => (from / step + input.signed(edit @coordinates)).checked_mul(step)
+      else fail Malformed {}
+  }
+}
