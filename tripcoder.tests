@@ -1,0 +1,135 @@
+import ./coder/fixtures {
+  farm_visit, journey, meters, second, stop, village, village_nodes, village_segments,
+}
+
+// Checks the promises in SPEC.md against the caller's own data, with none of the package's
+// geometry.
+fn expect_faithful(
+  nodes: [Point],
+  segments: [Segment],
+  fixes: [Fix],
+  stops: [Stop],
+  tolerance: Tolerance,
+) {
+  map = RoadMap(nodes, segments)
+  decoded = decode(map, encode(map, fixes, stops, tolerance))
+  expect decoded.stops == stops and decoded.tolerance == tolerance
+  expect decoded.start() == fixes.first()?.time and decoded.end() == fixes.last()?.time
+
+  for fix in fixes {
+    position = decoded.position_at(fix.time) else panic("a logged moment has no position")
+    (dx, dy) = (Int(position.x) - fix.position.x, Int(position.y) - fix.position.y)
+    expect dx * dx + dy * dy <= tolerance * tolerance
+  }
+
+  for leg in decoded.road_legs() {
+    expect leg.distance >= 0
+    expect can_be_driven(leg.segments.map(index => segments[index]))
+  }
+}
+
+// Whether each segment can be driven, in a direction that it allows, from where the last one ended.
+fn can_be_driven(route: [Segment]) -> Bool {
+  var possible_ends = Set.of([route[0].from, route[0].to])
+  for segment in route {
+    var ends = Set<u32>()
+    if possible_ends.has(segment.from) { ends.add(segment.to) }
+    if possible_ends.has(segment.to) and not segment.is_one_way { ends.add(segment.from) }
+    possible_ends = ends
+  }
+
+  possible_ends.size > 0
+}
+
+test "a farm visit is reproduced at any tolerance" (seed: Int) {
+  tolerance = each(0, 1, 2, 300, 1500, 50_000, 1_000_000_000)
+  expect_faithful(village_nodes, village_segments, farm_visit(seed), [stop(7, 70, 370)], tolerance)
+}
+
+test "a trip needs no roads" { expect_faithful([], [], farm_visit(1), [], 1500) }
+
+test "a trip can have no fixes, or one" {
+  fixes = farm_visit(1)
+  expect_faithful(village_nodes, village_segments, fixes[..each(0, 1)], [stop(1, -5, 900)], 1500)
+}
+
+type Node = u32 where it < 6
+
+// So small a world is full of loops, repeated roads, nodes in one place and near misses.
+test "any log on any tangle of roads is reproduced" (
+  places: [(i8, i8); 6],
+  links: List<(Node, Node, Bool)>,
+  moves: List<(u8, i8, i8)>,
+  marks: List<(u8, u8)>,
+  tolerance: u8,
+) {
+  // The larger scale makes turning back and leaving the road cheap enough to be chosen.
+  scale = each(1, 500)
+  nodes = places.map(((x, y)) => Point { x: i32(scale * x), y: i32(scale * y) })
+  segments = links.map(((from, to, is_one_way)) => Segment { from, to, is_one_way })
+  var fixes = List<Fix>(), now = 0
+  for (wait, x, y) in moves {
+    now += Int(wait) + 1
+    fixes.push(Fix { time: second(now), position: Point { x: i32(scale * x), y: i32(scale * y) } })
+  }
+
+  stops = marks.map(((start, length)) => stop(start, start, Int(start) + length))
+  expect_faithful(nodes, segments, fixes, stops, scale * tolerance)
+}
+
+test "the ends of time and of the grid are reproduced" (
+  nodes: [Point; 6],
+  links: List<(Node, Node)>,
+  visits: List<(Moment, Node)>,
+  marks: List<Stop>,
+  tolerance: Tolerance,
+) {
+  var fixes = visits.map(((time, node)) => Fix { time, position: nodes[node] })
+  fixes.sort_by(fix => fix.time)
+  fixes.dedup_by(fix => fix.time)
+  stops = marks.map(mark => Stop { ..mark, departed: max(mark.arrived, mark.departed) })
+  expect_faithful(nodes, links.map(((from, to)) => Segment { from, to }), fixes, stops, tolerance)
+}
+
+test "stops keep their order and their microseconds, even if they overlap" {
+  stops = [
+    Stop { farm: 9, arrived: second(300) + 1us, departed: second(370) - 7us },
+    stop(4_294_967_295, 70, 310),
+    stop(9, 70, 70),
+  ]
+
+  expect_faithful(village_nodes, village_segments, farm_visit(1), stops, 1500)
+}
+
+test "a log that's out of order is refused" {
+  fixes = journey([(0, 0, 0), (5, 50, 0)])
+  expect encode(village(), fixes.reversed(), [], 1500) fails :fix_out_of_order(1)
+  expect encode(village(), fixes, [stop(1, 3, 2)], 1500) fails :stop_ends_before_it_starts(0)
+}
+
+test "a map that differs by a centimeter, far from the trip, is refused" {
+  var nodes = village_nodes
+  nodes[6].x += 1
+  bytes = encode(village(), farm_visit(1), [], 1500)
+  needed = village().fingerprint
+  expect map_fingerprint(bytes) == needed
+  expect decode(RoadMap(nodes, village_segments), bytes) fails :wrong_map(named) and named == needed
+}
+
+test "the encoder's own check notices a wrong position, a missing fix or a changed stop" {
+  (map, stops) = (village(), [stop(7, 70, 370)])
+  var fixes = farm_visit(1)
+  bytes = encode(map, fixes, stops, 1500)
+  expect reproduces(map, bytes, fixes, stops, 1500)
+  expect not reproduces(map, bytes[1..], fixes, stops, 1500)
+  expect not reproduces(map, bytes, fixes, [stop(7, 70, 371)], 1500)
+  expect not reproduces(
+    map,
+    bytes,
+    [Fix { time: second(581), position: meters(1500, 0) }],
+    stops,
+    1500,
+  )
+  fixes[20].position.y = 1501
+  expect not reproduces(map, bytes, fixes, stops, 1500)
+}
