@@ -1,6 +1,7 @@
 import ./coder/fixtures {
   farm_visit, journey, meters, second, stop, village, village_nodes, village_segments,
 }
+import ./demo/countryside { Countryside }
 
 // Checks the promises in SPEC.md against the caller's own data, with none of the package's
 // geometry.
@@ -132,4 +133,22 @@ test "the encoder's own check notices a wrong position, a missing fix or a chang
   )
   fixes[20].position.y = 1501
   expect not reproduces(map, bytes, fixes, stops, 1500)
+}
+
+test "a milk round is small, on the roads between farms, and still at each stop" {
+  land = Countryside(8, each(1, 2))
+  day = land.drive(60, round: 3, date: 4)
+  expect_faithful(land.nodes, land.segments, day.fixes, day.stops, 1500)
+
+  map = RoadMap(land.nodes, land.segments)
+  bytes = encode(map, day.fixes, day.stops, 1500)
+  expect bytes.size * 12 < day.fixes.size
+  expect bytes.size * 4 < encode(RoadMap([], []), day.fixes, day.stops, 1500).size * 3
+
+  decoded = decode(map, bytes)
+  expect day.stops.size > 0 and decoded.road_legs().size <= day.stops.size + 1
+  expect decoded.road_legs().sum(leg => leg.distance) > 60 * 80_000
+  for collection in day.stops {
+    expect decoded.position_at(collection.arrived) == decoded.position_at(collection.departed)
+  }
 }
