@@ -64,20 +64,31 @@ pub fn Schedule.fit(take gates: List<Gate>, step: Int) -> Schedule {
   }
 }
 
-// Returns a knot that's as far ahead as one steady speed can reach, and how many gates that passes.
+// How many of the last gates within reach are tried as the place for a knot.
+const gates_tried = 6
+
+// Returns a knot that one steady speed can reach, and how many gates that passes. The furthest such
+// knot is usually in a tight corner, so this takes the one from which the next gets furthest.
 fn next_knot(start: Knot, gates: [Gate], step: Int, edit cones: List<Cone>) -> (Int, Knot) {
   cones.clear()
   sweep(start, gates, cone => cones.push(cone))
 
-  // A knot between multiples costs about as much as two, so go up to halfway back to avoid one.
-  for index in reverse cones.size / 2..cones.size {
-    time = gates[index].arrived
-    if cones[index].reach(start, time) is some(span)
-        and middle_multiple(span, step) is some(distance) {
-      return (index + 1, Knot { time, distance })
+  var best: (Int, Knot)? = none, best_progress = 0
+  for index in reverse max(cones.size - gates_tried, 0)..cones.size {
+    gate = gates[index]
+    span = cones[index].reach(start, gate.arrived) else continue
+    for distance in span.low.round_up(step)..=span.high by step {
+      var progress = index + 1
+      sweep(Knot { time: gate.departed, distance }, gates[index + 1..], _ => { progress += 1 })
+      if progress > best_progress {
+        (best, best_progress) = ((index + 1, Knot { time: gate.arrived, distance }), progress)
+      }
     }
   }
 
+  if best is some(found) { return found }
+
+  // No multiple is within reach, so the knot has to be written exactly.
   for index in reverse 0..cones.size {
     time = gates[index].arrived
     if cones[index].reach(start, time) is some(span) {

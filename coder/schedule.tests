@@ -9,6 +9,16 @@ test "a steady drive needs only its ends" {
   expect Schedule.fit(gates, 750).knots.size == 2
 }
 
+test "each change of speed costs one knot" {
+  var gates = List<Gate>(), distance = 0
+  for now in 0..1000 {
+    gates.push(gate(now, distance, distance + 3000))
+    distance += if now / 50 % 2 == 0 { 1700 } else { 600 }
+  }
+
+  expect Schedule.fit(gates, 750).knots.size == 21
+}
+
 test "a halt is kept, even where a steady speed would pass through it" {
   halt = Gate { ..gate(10, 0, 2000), departed: second(20) }
   knots = Schedule.fit([gate(0, 0, 0), halt, gate(30, 2000, 2000)], 100).knots
