@@ -152,3 +152,15 @@ test "a milk round is small, on the roads between farms, and still at each stop"
     expect decoded.position_at(collection.arrived) == decoded.position_at(collection.departed)
   }
 }
+
+test "yesterday's routes make today's upload smaller, and make it a different map" {
+  land = Countryside(20, 1)
+  (yesterday, today) = (land.drive(60, round: 3, date: 4), land.drive(60, round: 3, date: 5))
+  plain = RoadMap(land.nodes, land.segments)
+  driven = decode(plain, encode(plain, yesterday.fixes, yesterday.stops, 1500)).road_legs()
+  practiced = RoadMap(land.nodes, land.segments, driven.map(leg => leg.segments))
+
+  bytes = encode(practiced, today.fixes, today.stops, 1500)
+  expect bytes.size + 10 < encode(plain, today.fixes, today.stops, 1500).size
+  expect decode(plain, bytes) fails :wrong_map(_)
+}

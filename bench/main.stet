@@ -15,6 +15,12 @@ fn main() {
     report("each {seconds} s", map, days.map(day => thinned(day, seconds)), 1500)
   }
 
+  driven = days[..3].flat_map(day => {
+    tripcoder.decode(map, tripcoder.encode(map, day.fixes, day.stops, 1500)).road_legs()
+  })
+
+  practiced = RoadMap(land.nodes, land.segments, driven.map(leg => leg.segments))
+  report("usual routes", practiced, days[3..], 1500)
   report("no roads", RoadMap([], []), days, 1500)
   report("a year in one trip", map, [land.drive(365 * 250, round: 1, date: 0)], 1500)
 }

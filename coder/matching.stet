@@ -209,7 +209,7 @@ fn Matcher.search(edit self, map: RoadMap, sighting: Sighting, limit: F64) {
 fn Matcher.offer_joins(edit self, map: RoadMap, sighting: Sighting, cost: F64) {
   link = @off_road.link
   map.grid.each_near(sighting.position, @radius, segment => {
-    for edge in [Edge.forward(segment), Edge.forward(segment).reversed()] {
+    for edge in Edge.both_ways(segment) {
       if not map.is_open(edge) { continue }
       near = sighting.offsets_on(map.line(edge), @radius) else return
       @reached.push(Arrival { edge, cost, estimate: cost, link, via: no_link })

@@ -9,12 +9,13 @@ import ./groups { Groups }
 pub data Segment { from: u32, to: u32, is_one_way: Bool = false }
 
 // Each case has the index of the item at fault.
-pub type MapError = unknown_node(Size)
+pub type MapError = unknown_node(Size) | broken_route(Size)
 
 pub MapError is Shown {
   fn text(self) -> Text {
     match self {
       :unknown_node(index) => "segment {index} ends at a node that the map doesn't have"
+      :broken_route(index) => "usual route {index} can't be driven on this map"
     }
   }
 }
@@ -23,6 +24,10 @@ pub MapError is Shown {
 pub type Edge = distinct u32
 
 pub fn Edge.forward(segment: Int) -> Edge { Edge(u32(2 * segment)) }
+
+pub fn Edge.both_ways(segment: Int) -> [Edge; 2] {
+  [Edge.forward(segment), Edge.forward(segment).reversed()]
+}
 
 pub fn Edge.segment(self) -> Size { Int(self) / 2 }
 
@@ -44,7 +49,10 @@ pub type RoadMap {
   pub readonly fingerprint: u64 = 0,
 }
 
-pub fn RoadMap.new(nodes: [Point], segments: [Segment]) -> RoadMap fails MapError {
+// The expected turn is the one that `usual_routes` take most often, or else the straightest. Each
+// route lists the segments of an earlier drive, as `RoadLeg.segments` does.
+pub fn RoadMap.new(nodes: [Point], segments: [Segment], usual_routes: [List<Size>] = []) -> RoadMap
+    fails MapError {
   require segments.size < 1 << 31
 
   if segments.find_where(each => max(each.from, each.to) >= nodes.size) is some(index) {
@@ -67,7 +75,11 @@ pub fn RoadMap.new(nodes: [Point], segments: [Segment]) -> RoadMap fails MapErro
   }
 
   var map = RoadMap { edges, exits: Groups.new(nodes.size, exits), grid: Grid(lines) }
-  for (_, edge) in exits { map.edges[Int(edge)].expected = map.straightest_turn(edge) }
+  habits = map.count_turns(usual_routes)
+  for (_, edge) in exits {
+    map.edges[Int(edge)].expected = map.likeliest_turn(edge, habits)
+  }
+
   map.fingerprint = map.digest()
   map
 }
@@ -91,14 +103,39 @@ internal fn RoadMap.expected_after(self, edge: Edge) -> Edge? { @edges[Int(edge)
 
 fn RoadMap.end_node(self, edge: Edge) -> u32 { @edges[Int(edge)].end_node }
 
-// A tie goes to the segment that's first in the map.
-fn RoadMap.straightest_turn(self, edge: Edge) -> Edge? {
-  var best: Edge? = none, best_alignment = Int.min_value()
-  for exit in @exits_after(edge) {
-    alignment = @line(edge).alignment(@line(exit))
-    if exit != edge.reversed() and alignment > best_alignment {
-      (best, best_alignment) = (exit, alignment)
+// How often each edge was followed by each other.
+type Habits = Map<(Edge, Edge), Int>
+
+fn RoadMap.count_turns(self, routes: [List<Size>]) -> Habits fails MapError {
+  var habits = Habits()
+  for index, route in routes {
+    if route.any(segment => segment >= @segment_count()) { fail :broken_route(index) }
+    for at in 1..route.size {
+      turn = @turn_between(route[at - 1], route[at]) else fail :broken_route(index)
+      habits.increment(turn)
     }
+  }
+
+  habits
+}
+
+// Returns the directions in which one segment can be driven straight after the other.
+fn RoadMap.turn_between(self, segment: Size, next_segment: Size) -> (Edge, Edge)? {
+  for edge in Edge.both_ways(segment) {
+    for next in Edge.both_ways(next_segment) {
+      if @is_open(edge) and @leads_to(edge, next) { return (edge, next) }
+    }
+  }
+
+  none
+}
+
+// A tie goes to the segment that's first in the map.
+fn RoadMap.likeliest_turn(self, edge: Edge, habits: Habits) -> Edge? {
+  var best: Edge? = none, best_score = (-1, 0)
+  for exit in @exits_after(edge) {
+    score = (habits.get((edge, exit)) else 0, @line(edge).alignment(@line(exit)))
+    if exit != edge.reversed() and score > best_score { (best, best_score) = (exit, score) }
   }
 
   best

@@ -64,3 +64,19 @@ test "any change to the roads changes the fingerprint" {
 
   expect RoadMap(nodes, segments).fingerprint != original
 }
+
+test "the usual turn is expected in place of the straightest, in that direction only" {
+  map = RoadMap(village_nodes, village_segments, [[0, 3, 3, 1], [0, 3], [0, 4, 5, 6]])
+  expect map.expected_after(Edge.forward(0)) == Edge.forward(3)
+  expect map.expected_after(Edge.forward(3).reversed()) == Edge.forward(1)
+  expect map.expected_after(Edge.forward(1).reversed()) == Edge.forward(0).reversed()
+
+  // Turning back isn't expected, however usual it is.
+  expect map.expected_after(Edge.forward(3)) is none
+  expect map.fingerprint != village().fingerprint
+}
+
+test "a usual route has to be one that can be driven" {
+  broken: List<Size> = each([7], [0, 2], [1, 6], [6, 5], [6, 6])
+  expect RoadMap(village_nodes, village_segments, [[], broken]) fails :broken_route(1)
+}
