@@ -31,6 +31,10 @@ pub type DecodeError = upload.DecodeError
 // centimeters, and each stop exactly. The fixes have to be in order of time.
 pub fn encode(map: RoadMap, fixes: [Fix], stops: [Stop], tolerance: Tolerance) -> List<u8>
     fails LogError {
+  claim succeeds == log.is_valid(fixes, stops)
+  claim if succeeds { reproduces(map, result, fixes, stops, tolerance) }
+  claim if succeeds { upload.is_sealed_for(map, result) }
+
   log.validate(fixes, stops)
   bytes = upload.write(map, fitting.fit_trip(map, fixes, stops, tolerance))
 
@@ -43,7 +47,11 @@ pub fn encode(map: RoadMap, fixes: [Fix], stops: [Stop], tolerance: Tolerance) -
 }
 
 // Refuses an upload that's damaged, or that was written with any other map.
-pub fn decode(map: RoadMap, bytes: [u8]) -> Trip fails DecodeError { upload.read(map, bytes) }
+pub fn decode(map: RoadMap, bytes: [u8]) -> Trip fails DecodeError {
+  claim if succeeds { upload.is_sealed_for(map, bytes) }
+
+  upload.read(map, bytes)
+}
 
 // Returns the fingerprint of the map that an upload needs, for a reader that keeps several.
 pub fn map_fingerprint(bytes: [u8]) -> u64 fails DecodeError { upload.map_fingerprint(bytes) }

@@ -20,6 +20,11 @@ pub fn Point.of(x: Int, y: Int) -> Point? {
 }
 
 pub fn Point.is_within(self, tolerance: Tolerance, other: Point) -> Bool {
+  spec dx = Int(other.x) - Int(@x)
+  spec dy = Int(other.y) - Int(@y)
+
+  claim result == (dx * dx + dy * dy <= tolerance * tolerance)
+
   @squared_distance(other) <= tolerance * tolerance
 }
 

@@ -20,8 +20,15 @@ pub LogError is Shown {
   }
 }
 
+pub spec fn is_valid(fixes: [Fix], stops: [Stop]) -> Bool {
+  (every index in 1..fixes.size { fixes[index - 1].time < fixes[index].time })
+    and every stop in stops { stop.arrived <= stop.departed }
+}
+
 // Two fixes for one moment are refused, since only one could be the answer for it.
 pub fn validate(fixes: [Fix], stops: [Stop]) fails LogError {
+  claim succeeds == is_valid(fixes, stops)
+
   for index in 1..fixes.size {
     if fixes[index].time <= fixes[index - 1].time { fail :fix_out_of_order(index) }
   }

@@ -7,8 +7,10 @@ pub data Gate { arrived: Moment, departed: Moment, allowed: Span }
 
 pub data Knot { time: Moment, distance: Int }
 
-// There's at least one knot. Their times rise, and their distances never fall.
 pub type Schedule { pub readonly knots: List<Knot> } where knots.size > 0
+  claim every at in 1..@knots.size {
+    @knots[at - 1].time < @knots[at].time and @knots[at - 1].distance <= @knots[at].distance
+  }
 
 pub fn Schedule.new(first: Knot) -> Schedule { Schedule { knots: [first] } }
 

@@ -48,6 +48,13 @@ pub fn write(map: RoadMap, trip: Trip) -> List<u8> {
   bytes
 }
 
+// Whether the bytes have their checksum, and say that they're for this map.
+pub spec fn is_sealed_for(map: RoadMap, bytes: [u8]) -> Bool {
+  bytes.size >= 13
+    and bytes.le32(bytes.size - 4) == crc.crc32(0, bytes[..bytes.size - 4])
+    and bytes.le64(1) == map.fingerprint
+}
+
 // Returns the fingerprint in an upload whose checksum and version are right.
 pub fn map_fingerprint(bytes: [u8]) -> u64 fails DecodeError {
   if bytes.size < header_size + checksum_size { fail :damaged }
@@ -58,6 +65,8 @@ pub fn map_fingerprint(bytes: [u8]) -> u64 fails DecodeError {
 }
 
 pub fn read(map: RoadMap, bytes: [u8]) -> Trip fails DecodeError {
+  claim if succeeds { is_sealed_for(map, bytes) }
+
   fingerprint = map_fingerprint(bytes)
   if fingerprint != map.fingerprint { fail :wrong_map(fingerprint) }
   read_body(map, bytes[header_size..bytes.size - checksum_size]) catch _ { fail :damaged }
