@@ -1,3 +1,5 @@
+import codec
+import random
 import ./coder/fixtures {
   farm_visit, journey, meters, second, stop, village, village_nodes, village_segments,
 }
@@ -163,4 +165,45 @@ test "yesterday's routes make today's upload smaller, and make it a different ma
   bytes = encode(practiced, today.fixes, today.stops, 1500)
   expect bytes.size + 10 < encode(plain, today.fixes, today.stops, 1500).size
   expect decode(plain, bytes) fails :wrong_map(_)
+}
+
+// Uploads outlive the code that wrote them. If this fails, the format needs a new version.
+test "an upload from version 1 still decodes" {
+  hex = "011037ebcfa191bd0a4ee5fd08ff9945ca262000104174486215310e609145d5c760b414b3b0bd38"
+    + "a13aa71fc25960bdc2e19d20b284b904b01642279008f8d17ff328b96624ec0207805008b894934c"
+  decoded = decode(village(), try codec.from_hex(hex))
+  expect decoded.stops == [stop(7, 70, 370)]
+  expect decoded.road_legs().map(leg => leg.segments) == [[0], [0, 3, 3, 1]]
+  for fix in farm_visit(1) {
+    expect (try decoded.position_at(fix.time)).distance(fix.position) <= 1500.0
+  }
+}
+
+test "a drive is on the road just inside the tolerance, and off it just outside" {
+  aside = each(1499, 1501)
+  var fixes = journey([(0, 100, 0), (80, 900, 0)])
+  for edit fix in fixes { fix.position.y = i32(aside) }
+  expect_faithful(village_nodes, village_segments, fixes, [], 1500)
+  legs = decode(village(), encode(village(), fixes, [], 1500)).road_legs()
+  expect legs.map(leg => (leg.start, leg.end))
+    == if aside < 1500 { [(second(0), second(80))] } else { [] }
+}
+
+test "a round with gaps, wild fixes, doubling back and one-way lanes is reproduced" (seed: Int) {
+  var rng = random.new(seed)
+  var land = Countryside(3, rng.below(1000))
+  day = land.drive(6, round: rng.below(1000), date: rng.below(1000))
+  for edit segment in land.segments { segment.is_one_way = rng.chance(0.03) }
+
+  var fixes = List<Fix>(), at = 0, direction = 1, now = day.fixes[0].time
+  while 0 <= at < day.fixes.size and fixes.size < 1000 {
+    position = day.fixes[if rng.chance(0.01) { rng.below(day.fixes.size) } else { at }].position
+    fixes.push(Fix { time: now, position })
+    if rng.chance(0.005) { direction = -direction }
+    skipped = if rng.chance(0.02) { rng.below(100) } else { 0 }
+    at += direction * (1 + skipped)
+    now += 1s * (1 + skipped) + 1ms * rng.below(3)
+  }
+
+  expect_faithful(land.nodes, land.segments, fixes, day.stops, 1 << (7 + rng.below(9)))
 }

@@ -1,0 +1,57 @@
+// Runs large and awkward logs through the package. `encode` panics if an upload doesn't match its
+// log, and the time limit catches work that grows with the square of a log.
+
+import random
+import tripcoder { Fix, Point, RoadMap, Segment, Stop, Tolerance }
+import ../demo/countryside { Countryside }
+
+const time_limit = 60s
+
+fn main() {
+  land = Countryside(60, 1)
+  map = RoadMap(land.nodes, land.segments)
+  week = land.drive(7 * 250, round: 1, date: 0)
+  for tolerance in [0, 100, 1500, 100_000, 1_000_000_000] {
+    run("a week within {tolerance} cm", map, week.fixes, week.stops, tolerance)
+  }
+
+  var rng = random.new(1)
+  anywhere = List.filled_by(100_000, _ => land.nodes[rng.below(land.nodes.size)])
+  run("a wild fix each second", map, logged(anywhere, 1s), [], 1500)
+  run("a far road each day", map, logged(anywhere[..300], 24h), [], 1500)
+
+  parked = List.filled_by(300_000, _ => point(rng.below(3000), rng.below(3000)))
+  run("parked, with more noise than tolerance", star(12), logged(parked, 10ms), [], 1000)
+
+  along = List.filled_by(100_000, index => point(10 * index, rng.below(300)))
+  run("a node every meter", straight(10_000), logged(along, 100ms), [], 10_000)
+  run("one straight, off-road", RoadMap([], []), logged(along, 100ms), [], 1500)
+}
+
+fn run(name: Str, map: RoadMap, fixes: [Fix], stops: [Stop], tolerance: Tolerance) {
+  started = Clock.monotonic()
+  upload = tripcoder.encode(map, fixes, stops, tolerance)
+  elapsed = Clock.monotonic() - started
+  Console.print("{name}: {fixes.size} fixes in {upload.size} bytes and {elapsed.ms()} ms")
+  if elapsed > time_limit { panic("encoding took too long") }
+}
+
+fn point(x: Int, y: Int) -> Point { Point { x: i32(x), y: i32(y) } }
+
+fn logged(positions: [Point], interval: Duration) -> List<Fix> {
+  List.filled_by(positions.size, index => Fix {
+    time: Moment.epoch() + interval * index,
+    position: positions[index],
+  })
+}
+
+// Many roads that fan out from the origin.
+fn star(roads: Size) -> RoadMap {
+  nodes = [point(0, 0)] + List.filled_by(roads, index => point(100 * index, 100 * (roads - index)))
+  RoadMap(nodes, List.filled_by(roads, index => Segment { from: 0, to: u32(index + 1) }))
+}
+
+fn straight(meters: Size) -> RoadMap {
+  nodes = List.filled_by(meters + 1, index => point(100 * index, 0))
+  RoadMap(nodes, List.filled_by(meters, index => Segment { from: u32(index), to: u32(index + 1) }))
+}
