@@ -91,26 +91,31 @@ fn add_unmarked(edit found: List<Sighting>, fixes: [Fix], tolerance: Tolerance) 
   from fixes
 
   radius = min(tolerance, widest_halt)
-  var done = 0
-  while done < fixes.size {
-    cluster = fixes[done..done + cluster_size(fixes[done..], radius)]
-    done += cluster.size
-    if duration(cluster) >= shortest_halt {
-      // The fixes at the fringes were logged while the vehicle slowed down and pulled away.
-      center = mean_position(cluster)
-      if cluster.find_where(fix => fix.position.is_within(radius / 2, center)) is some(first)
-          and cluster.find_last_where(fix => fix.position.is_within(radius / 2, center))
-            is some(last)
-          and as_halt(cluster[first..last + 1], tolerance) is some(halt) {
-        add_each(edit found, cluster[..first])
-        found.push(halt)
-        add_each(edit found, cluster[last + 1..])
-        continue
-      }
-    }
+  var added = 0, clustered = 0
+  while clustered < fixes.size {
+    var start = clustered
+    clustered += cluster_size(fixes[start..], radius)
+    var end = clustered
+    if duration(fixes[start..end]) < shortest_halt { continue }
 
-    add_each(edit found, cluster)
+    // A cluster's fringes may be from slowing down and pulling away, so they're trimmed. The one
+    // before it may have taken the halt's first fixes, so they're taken back.
+    center = mean_position(fixes[start..end])
+    while start < end and not fixes[start].is_close(center, radius) { start += 1 }
+    while start < end and not fixes[end - 1].is_close(center, radius) { end -= 1 }
+    while start > added and fixes[start - 1].is_close(center, radius) { start -= 1 }
+    if start < end and as_halt(fixes[start..end], tolerance) is some(halt) {
+      add_each(edit found, fixes[added..start])
+      found.push(halt)
+      added = end
+    }
   }
+
+  add_each(edit found, fixes[added..])
+}
+
+fn Fix.is_close(self, center: Point, radius: Tolerance) -> Bool {
+  @position.is_within(radius / 2, center)
 }
 
 fn add_each(edit found: List<Sighting>, fixes: [Fix]) {

@@ -28,6 +28,11 @@ test "a long wait is a halt without being marked" (seed: Int) {
   expect halts(fixes, [], 1500) == [(second(10), second(310))]
 }
 
+test "a halt keeps its first fix when that's as near to the one before" {
+  fixes = journey([(0, 0, 0), (9, 180, 0), (10, 194, 0), (11, 204, 0), (12, 200, 0), (310, 200, 0)])
+  expect halts(fixes, [], 1500) == [(second(10), second(310))]
+}
+
 test "walking pace isn't a halt, whatever the tolerance" {
   expect halts(journey([(0, 0, 0), (600, 600, 0)]), [], each(0, 1500, 100_000)) == []
 }
