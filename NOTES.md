@@ -10,5 +10,15 @@
 2. A route never jumps: each road segment starts at the node where the one before it ends.
 3. Collection stops come back with their exact times, in the order they were given.
 4. A trip is never read against a different map from the one it was written with.
-5. A damaged upload is refused, and no upload can crash or hang the reader.
+5. An upload that was damaged on the way is refused, and no upload can crash or hang the reader.
 6. On a road, the distance traveled never goes down.
+
+## Other rules
+- Stops may overlap, be out of order or lie outside the log. They come back as they were given.
+- The decoded vehicle stands still from the first fix of a marked stop to its last, if those fixes are all within tolerance of their mean. If they aren't, they're treated like any others.
+- An unmarked wait also stands still, if it lasts a minute and stays within the tolerance and within 20 m. A shorter one is only kept to within tolerance.
+- A fix more than 100 m from every road is off-road, however wide the tolerance. One that's within tolerance of a road by less than a centimeter may be too.
+- A gap in the log is filled with the shortest likely roads. If there are none, or they're over about three times the straight line, or they'd need over 250 km/h, the trip goes off-road for a fix instead.
+- Driving the wrong way along a one-way segment is off-road.
+- Two road legs always have an off-road leg between them. A turn in the middle of a road doesn't end a leg.
+- A segment of no length counts as a centimeter long.

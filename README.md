@@ -1,2 +1,78 @@
 # tripcoder
-A Stet package that compresses a vehicle's logged positions against a road map that the sender and the receiver share. SPEC.md is its brief, and NOTES.md has its rules.
+A Stet package that compresses a vehicle's logged positions against a road map that the sender and the receiver share. It matches the positions to a connected route, and stores only the turns that weren't expected and a sparse schedule of distance against time. Farmyards and unmapped tracks are stored as coordinates. The decoder says where the vehicle was at any logged moment, to within a tolerance that you choose.
+
+## Using it
+Add this folder to your program with `stet add DIR dairy/tripcoder`. Positions are whole centimeters on a flat grid such as UTM, so project latitude and longitude first.
+
+```stet
+import dairy/tripcoder { Fix, Point, RoadMap, Segment, Stop }
+
+fn main() {
+  // Two kilometers of road, with a lane going north from the middle.
+  nodes = [
+    Point { x: 0, y: 0 },
+    Point { x: 100_000, y: 0 },
+    Point { x: 200_000, y: 0 },
+    Point { x: 100_000, y: 80_000 },
+  ]
+
+  segments = [Segment { from: 0, to: 1 }, Segment { from: 1, to: 2 }, Segment { from: 1, to: 3 }]
+  map = RoadMap(nodes, segments)
+
+  start = Moment.from_seconds(1_800_000_000)
+  fixes = [
+    Fix { time: start, position: Point { x: 10_200, y: 310 } },
+    Fix { time: start + 60s, position: Point { x: 90_100, y: -250 } },
+    Fix { time: start + 2m, position: Point { x: 100_400, y: 60_000 } },
+    Fix { time: start + 9m, position: Point { x: 100_100, y: 60_300 } },
+  ]
+
+  stops = [Stop { farm: 17, arrived: start + 2m, departed: start + 9m }]
+  upload = tripcoder.encode(map, fixes, stops, tolerance: 1500)  // 15 m
+
+  trip = tripcoder.decode(map, upload)
+  if trip.position_at(start + 60s) is some(position) {
+    Console.print("at ({position.x}, {position.y}), by segments {trip.road_legs()[0].segments}")
+  }
+}
+```
+
+| Call | What it does |
+|-|-|
+| `RoadMap(nodes, segments, usual_routes)` | Builds a map, once, for any number of trips. A segment is straight, and may have `is_one_way: true`. The expected turn is the straightest, unless the optional `usual_routes`, each the `segments` of an earlier road leg, take another. |
+| `Point.of(x, y)` | Makes a point, or returns none if a coordinate is beyond 10,000 km. |
+| `encode(map, fixes, stops, tolerance)` | Returns the upload. It fails if the fixes' times don't rise, or a stop ends before it starts. |
+| `decode(map, upload)` | Returns a Trip. It fails with `:wrong_map`, `:damaged` or `:unknown_version`. |
+| `map_fingerprint(upload)` | Returns the `map.fingerprint` that an upload needs, for a reader that keeps several maps. |
+| `trip.position_at(time)` | Returns the position. It's an estimate between fixes, and none outside `trip.start()` to `trip.end()`. |
+| `trip.stops`, `trip.road_legs()` | The stops as they were given, and each drive's times, distance and segments. |
+
+Both ends have to build the map from the same lists, in the same order. The format is described at the top of coder/upload.stet.
+
+## Size and speed
+demo/main.stet compresses one simulated milk round, and bench/main.stet measures many. Build either with `stet build demo/main.stet -o tmp/demo`, and run what that writes. These figures are for a simulated ten-hour round of about 240 km, with a fix each second and 3 m of noise, which is 590 KB as plain fixes. No real log has been tried.
+
+| Tolerance | Upload |
+|-|-|
+| 5 m | 7,400 bytes |
+| 10 m | 2,270 bytes |
+| 15 m | 1,900 bytes, or 1,810 with usual routes, or 3,210 with no roads |
+| 50 m | 1,340 bytes |
+
+Encoding such a day takes about 12 ms, and decoding 0.15 ms. A map of a million segments takes 0.3 s to build. Choose a tolerance well above the receiver's noise, since each fix that misses the road costs a trip off it. Times on whole seconds are cheapest. If they vary by milliseconds, each point that's kept takes about ten more bits.
+
+## How far to trust it
+**Proved**
+- `decode` only accepts an upload that has the right checksum and this map's 64-bit fingerprint, and `encode` only returns one that does. That a changed map gets another fingerprint is only tested. Neither is a signature.
+- `encode` refuses exactly the logs whose times don't rise or that have a stop that ends before it starts.
+- No input makes the reader of bit codes panic.
+
+**Checked on every call**
+- Before `encode` returns, it decodes its own upload, and panics unless every fix is within tolerance and the stops are identical and in order.
+- Each segment that's added to a route, by the encoder or the decoder, starts where the last one ended and is driven in a direction that it allows.
+- The distance along a route never goes down.
+
+**Only tested**
+- That `encode` passes those checks, on generated maps and logs and on large, awkward ones.
+- That it picks the roads that were really driven, keeps the vehicle still at its stops, and makes small uploads.
+- That a forged upload with a good checksum can't crash `decode`, or give more than 227 segments for each byte.

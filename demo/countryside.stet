@@ -27,7 +27,7 @@ pub fn Countryside.new(side: Size, seed: Int) -> Countryside {
 
   var land = Countryside { nodes: junctions, segments: [], lanes: List.filled(side * side, []) }
   for junction in 0..side * side {
-    // The first column has all its lanes, so that no junction is left without one.
+    // The first column has all its lanes, so that a round always has somewhere to start.
     (column, row) = (junction % side, junction / side)
     if column + 1 < side and (column == 0 or rng.chance(0.85)) {
       land.add_lane(junction, junction + 1, edit rng)
