@@ -207,3 +207,37 @@ test "a round with gaps, wild fixes, doubling back and one-way lanes is reproduc
 
   expect_faithful(land.nodes, land.segments, fixes, day.stops, 1 << (7 + rng.below(9)))
 }
+
+// Returns the road legs that a log comes back with, on one road that runs through these nodes.
+fn legs_along(nodes: [Point], fixes: [Fix], tolerance: Tolerance) -> List<RoadLeg> {
+  segments = List.filled_by(nodes.size - 1, at => Segment { from: u32(at), to: u32(at + 1) })
+  expect_faithful(nodes, segments, fixes, [], tolerance)
+  map = RoadMap(nodes, segments)
+  decode(map, encode(map, fixes, [], tolerance)).road_legs()
+}
+
+test "a drive over 100 m from the road is off it, however wide the tolerance" {
+  aside = each(9999, 10_001)
+  var fixes = journey([(0, 100, 0), (80, 1700, 0)])
+  for edit fix in fixes { fix.position.y = i32(aside) }
+  legs = legs_along([meters(0, 0), meters(2000, 0)], fixes, each(10_002, 30_000, 1_000_000_000))
+  expect legs.map(leg => (leg.start, leg.end))
+    == if aside < 10_000 { [(second(0), second(80))] } else { [] }
+}
+
+test "a gap isn't filled with roads that are over three times the straight line" {
+  depth = each(900, 1100)
+  nodes = [meters(0, 0), meters(0, depth), meters(1000, depth), meters(1000, 0)]
+  fixes = [
+    Fix { time: second(0), position: nodes[0] },
+    Fix { time: second(600), position: nodes[3] },
+  ]
+  expect legs_along(nodes, fixes, 1500).map(leg => leg.segments)
+    == if depth < 1000 { [[0, 1, 2]] } else { [] }
+}
+
+test "a segment of no length counts as a centimeter" {
+  nodes = [meters(0, 0), meters(500, 0), meters(500, 0), meters(1000, 0)]
+  legs = legs_along(nodes, journey([(0, 105, 0), (80, 905, 0)]), 1)
+  expect legs.map(leg => (leg.distance, leg.segments)) == [(80_001, [0, 1, 2])]
+}
