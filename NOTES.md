@@ -19,6 +19,7 @@
 - An unmarked wait also stands still, if it lasts a minute and stays within the tolerance and within 20 m. A shorter one is only kept to within tolerance.
 - A fix more than 100 m from every road is off-road, however wide the tolerance. One that's within tolerance of a road by less than a centimeter may be too.
 - A gap in the log is filled with the shortest likely roads. If there are none, or they're over about three times the straight line, or they'd need over 250 km/h, the trip goes off-road for a fix instead.
+- That speed limit holds between any two fixes of a road leg. Each of the two is allowed to be out by the tolerance, or by 100 m if that's less.
 - Driving the wrong way along a one-way segment is off-road.
 - Two road legs always have an off-road leg between them. A turn in the middle of a road doesn't end a leg.
 - A segment of no length counts as a centimeter long.

@@ -241,3 +241,43 @@ test "a segment of no length counts as a centimeter" {
   legs = legs_along(nodes, journey([(0, 105, 0), (80, 905, 0)]), 1)
   expect legs.map(leg => (leg.distance, leg.segments)) == [(80_001, [0, 1, 2])]
 }
+
+test "a wild fix further along the same road isn't driven to" {
+  spacing = each(2000, 50)
+  nodes = List.filled_by(2000 / spacing + 1, index => meters(index * spacing, 0))
+  var fixes = journey([(0, 100, 0), (80, 900, 0)])
+  fixes[40].position.x += each(100_000, 15_000, -15_000, -45_000)
+
+  legs = legs_along(nodes, fixes, 1500)
+  expect legs.map(leg => (leg.start, leg.end))
+    == [(second(0), second(39)), (second(41), second(80))]
+  for leg in legs { expect (leg.distance - 39_000).abs() <= 3000 }
+}
+
+test "a gap is driven at 249 km/h, but not at 251" {
+  (speed, spacing) = (each(249, 251), each(30_000, 500))
+  nodes = List.filled_by(30_000 / spacing + 1, index => meters(index * spacing, 0))
+  fixes = [
+    Fix { time: second(0), position: meters(100, 0) },
+    Fix { time: second(360), position: meters(100 + 100 * speed, 0) },
+  ]
+
+  is_driven = legs_along(nodes, fixes, 1500).any(leg => leg.start < leg.end)
+  expect is_driven == (speed < 250)
+}
+
+test "frequent fixes don't let a leg keep up more than 250 km/h" {
+  (speed, interval) = (each(249, 260, 340), each(100ms, 1s))
+  fixes = List.filled_by(200, index => Fix {
+    time: second(0) + interval * index,
+    position: Point { x: i32(10_000 + speed * interval.ms() * index / 36), y: 0 },
+  })
+
+  legs = legs_along([meters(0, 0), meters(30_000, 0)], fixes, 1500)
+  expect legs.any(leg => leg.end - leg.start == interval * 199) == (speed < 250)
+
+  // The matcher and the schedule can each be out by the tolerance, at each end.
+  for leg in legs {
+    expect leg.distance <= 250 * (leg.end - leg.start).ms() / 36 + 4 * 1500
+  }
+}

@@ -26,13 +26,14 @@ const most_guesses = 16
 
 // 250 km/h, in centimeters a second. Without it, one wild fix would add a long drive there and
 // back.
-const top_speed = 7000.0
+const top_speed = 250.0 * 100_000.0 / 3600.0
 
 // A road more than 100 m from a fix isn't the one that it was logged on, whatever the tolerance.
 pub fn search_radius(tolerance: Tolerance) -> Tolerance { min(tolerance, 10_000) }
 
 // Returns the likeliest history. The vehicle is within the search radius at each `seen`, and never
-// drives backward, or the wrong way along a one-way segment.
+// drives backward, or the wrong way along a one-way segment. Between any two `seen`s of a drive, it
+// goes no further than the top speed allows, plus a search radius at each end for the noise.
 pub fn match_roads(map: RoadMap, sightings: [Sighting], tolerance: Tolerance) -> List<Event> {
   var matcher = Matcher { radius: search_radius(tolerance) }
   matcher.history.links.reserve(2 * sightings.size)
@@ -94,11 +95,12 @@ data Past { link: Int, cost: F64 }
 const impossible = Past { link: no_link, cost: F64.infinity() }
 
 // The vehicle is at `offset` on `edge`, or a little further on. `link` is from before it took the
-// path that ends at `reached[via]`, if it has just taken one.
-data Guess { edge: Edge, offset: Int, cost: F64, link: Int, via: Int = no_link }
+// path that ends at `reached[via]`, if it has just taken one. `range` is how much further it could
+// have driven by now.
+data Guess { edge: Edge, offset: Int, range: F64, cost: F64, link: Int, via: Int = no_link }
 
 // A way to the start of `edge`. `estimate` adds the least that getting to the sighting can cost.
-data Arrival { edge: Edge, cost: F64, estimate: F64, link: Int, via: Int }
+data Arrival { edge: Edge, range: F64, cost: F64, estimate: F64, link: Int, via: Int }
 
 fn is_more_promising(a: Arrival, b: Arrival) -> Bool { a.estimate < b.estimate }
 
@@ -118,6 +120,12 @@ type Matcher {
 
 fn Matcher.beam(self) -> F64 { beam_margin + 2.0 * F64(@radius) }
 
+// How far the vehicle may really be ahead of a guess. That's all the range that a guess can save
+// up, or a slow hour would pay for a leap.
+fn Matcher.greatest_lag(self) -> F64 { 2.0 * F64(@radius) }
+
+fn longest_drive(time: Duration) -> F64 { top_speed * time.float_seconds() }
+
 // A trip can start on a road for nothing.
 fn Matcher.begin(edit self, map: RoadMap, sighting: Sighting) {
   @offer_joins(map, sighting, 0.0)
@@ -129,8 +137,11 @@ fn Matcher.advance(edit self, map: RoadMap, previous: Sighting, sighting: Sighti
   crossing_cost = off_road_cost_per_centimeter * previous.position.distance(sighting.position)
   join_cost = @off_road.cost + join_or_leave_cost + crossing_cost
 
+  rested = longest_drive(previous.departed() - previous.arrived())
+  drivable = longest_drive(sighting.arrived() - previous.departed())
   for index in 0..@guesses.size {
-    guess = @guesses[index]
+    range = min(@guesses[index].range + rested, @greatest_lag()) + drivable
+    guess = Guess { ..@guesses[index], range }
     if @carry_on(map, sighting, guess) { continue }
     back = guess.edge.reversed()
     if map.is_open(back) {
@@ -139,6 +150,7 @@ fn Matcher.advance(edit self, map: RoadMap, previous: Sighting, sighting: Sighti
       _ = @carry_on(map, sighting, Guess {
         edge: back,
         offset,
+        range,
         cost: guess.cost + turn_back_cost,
         link,
       })
@@ -146,8 +158,7 @@ fn Matcher.advance(edit self, map: RoadMap, previous: Sighting, sighting: Sighti
   }
 
   if not @frontier.is_empty() {
-    longest_drive = top_speed * (sighting.arrived() - previous.departed()).float_seconds()
-    @search(map, sighting, min(join_cost, on_road.cost + longest_drive + turn_back_cost + @beam()))
+    @search(map, sighting, min(join_cost, on_road.cost + drivable + turn_back_cost + @beam()))
   }
 
   if join_cost <= @best_offer + @beam() { @offer_joins(map, sighting, join_cost) }
@@ -167,17 +178,28 @@ fn Matcher.cheapest_on_road(self) -> Past {
 }
 
 // Returns true if the rest of the guess's edge comes close to the sighting. There's then no need to
-// look beyond it yet. Otherwise it adds the edges that follow to the frontier.
+// look beyond it yet. Otherwise it adds the edges that follow to the frontier, if they're in range.
 fn Matcher.carry_on(edit self, map: RoadMap, sighting: Sighting, guess: Guess) -> Bool {
   if @offer(map, sighting, guess) { return true }
 
   line = map.line(guess.edge)
+  range = guess.range - F64(line.length - guess.offset)
+  if range < 0.0 { return false }
+
   cost_at_end = guess.cost + F64(line.length - guess.offset)
   still_to_go = max(line.end.distance(sighting.position) - F64(@radius), 0.0)
   for edge in map.exits_after(guess.edge) {
     if edge == guess.edge.reversed() { continue }
     cost = cost_at_end + if map.expected_after(guess.edge) == edge { 0.0 } else { surprise_cost }
-    arrival = Arrival { edge, cost, estimate: cost + still_to_go, link: guess.link, via: guess.via }
+    arrival = Arrival {
+      edge,
+      range,
+      cost,
+      estimate: cost + still_to_go,
+      link: guess.link,
+      via: guess.via,
+    }
+
     @frontier.push(arrival, is_more_promising)
   }
 
@@ -194,6 +216,7 @@ fn Matcher.search(edit self, map: RoadMap, sighting: Sighting, limit: F64) {
     guess = Guess {
       edge: arrival.edge,
       offset: 0,
+      range: arrival.range,
       cost: arrival.cost,
       link: arrival.link,
       via: @reached.size - 1,
@@ -207,15 +230,16 @@ fn Matcher.search(edit self, map: RoadMap, sighting: Sighting, limit: F64) {
 }
 
 fn Matcher.offer_joins(edit self, map: RoadMap, sighting: Sighting, cost: F64) {
-  link = @off_road.link
+  (link, range) = (@off_road.link, @greatest_lag())
   map.grid.each_near(sighting.position, @radius, segment => {
     for edge in Edge.both_ways(segment) {
       if not map.is_open(edge) { continue }
       near = sighting.offsets_on(map.line(edge), @radius) else return
-      @reached.push(Arrival { edge, cost, estimate: cost, link, via: no_link })
+      @reached.push(Arrival { edge, range, cost, estimate: cost, link, via: no_link })
       _ = @offer(map, sighting, Guess {
         edge,
         offset: near.low,
+        range,
         cost,
         link,
         via: @reached.size - 1,
@@ -225,15 +249,18 @@ fn Matcher.offer_joins(edit self, map: RoadMap, sighting: Sighting, cost: F64) {
 }
 
 // Moves the guess forward to the sighting, and keeps it if it's among the best. Returns false if
-// the rest of its edge doesn't come close enough.
+// the rest of its edge doesn't come close enough while it's in range.
 fn Matcher.offer(edit self, map: RoadMap, sighting: Sighting, guess: Guess) -> Bool {
   line = map.line(guess.edge)
   near = sighting.offsets_on(line, @radius) else return false
   if near.high < guess.offset { return false }
 
   offset = max(guess.offset, near.low)
+  driven = F64(offset - guess.offset)
+  if driven > guess.range { return false }
+
   misfit = sideways_cost_per_centimeter * line.sideways_distance(sighting.position)
-  moved = Guess { ..guess, offset, cost: guess.cost + F64(offset - guess.offset) + misfit }
+  moved = Guess { ..guess, offset, range: guess.range - driven, cost: guess.cost + driven + misfit }
   @best_offer = min(@best_offer, moved.cost)
 
   var rival = @offers.find_where(other => other.edge == moved.edge)

@@ -1,4 +1,5 @@
-import ./fixtures { journey, meters, second, village, with_noise }
+import random
+import ./fixtures { farm_visit, journey, meters, second, village, with_noise }
 import ./log { Fix }
 import ./road_map { Segment }
 
@@ -79,4 +80,40 @@ test "a road with a node every meter is followed" (seed: Int) {
   map = RoadMap(nodes, List.filled_by(500, x => Segment { from: u32(x), to: u32(x + 1) }))
   words = path_on(map, with_noise(journey([(0, 50, 0), (40, 450, 0)]), seed))
   expect words.contains("199 200 201") and not words.contains("off")
+}
+
+test "no part of a drive needs over 250 km/h, whichever fixes are wild" (seed: Int) {
+  map = village()
+  var rng = random.new(seed), fixes = farm_visit(seed)
+  for edit fix in fixes {
+    if rng.chance(0.05) { fix.position.x += i32(rng.below(60_000) - 30_000) }
+    if rng.chance(0.05) { fix.position.y += i32(rng.below(60_000) - 30_000) }
+  }
+
+  seen = log.sightings(fixes, [], 1500)
+  var passed = List<(Moment, Int)>(), count = 0
+  var last_edge = Edge.forward(0), last_offset = 0, edge_start = 0
+  for event in match_roads(map, seen, 1500) {
+    match event {
+      :enter(edge) => {
+        length = Int(map.line(last_edge).length)
+        edge_start += if edge == last_edge.reversed() { 2 * last_offset - length } else { length }
+        last_edge = edge
+      }
+      :seen(offset) => {
+        for (time, distance) in passed {
+          expect edge_start + offset - distance
+            <= 250 * (seen[count].arrived() - time).ms() / 36 + 3000
+        }
+
+        passed.push((seen[count].departed(), edge_start + offset))
+        last_offset = offset
+        count += 1
+      }
+      :off_road => {
+        passed.clear()
+        count += 1
+      }
+    }
+  }
 }
