@@ -4,6 +4,7 @@
 - **Which coordinates?** SPEC.md doesn't say. They are whole centimeters on a flat grid, such as UTM or a national grid, so that tolerance is exact and every machine decodes the same answer. The caller projects latitude and longitude.
 - **Must the logged times come back?** SPEC.md only asks where the tanker was at a logged moment, so they aren't stored. The caller supplies the moment.
 - **May a position near a road be coded off-road?** SPEC.md only says that one far from every road must be. Here it may: a tanker that crosses a lane on a farm track stays off-road.
+- **What if stops overlap, and no one place is within tolerance of them both?** Standing still through both would break SPEC.md's tolerance, so the vehicle moves once. The stops' times are still exact.
 
 ## Rules that always hold
 1. Ask where the tanker was at any logged moment, and the answer is within the tolerance of what was logged, however far that was from a road.
@@ -16,6 +17,7 @@
 ## Other rules
 - Stops may overlap, be out of order or lie outside the log. They come back as they were given.
 - The decoded vehicle stands still from the first fix of a marked stop to its last, if those fixes are all within tolerance of their mean. If they aren't, they're treated like any others.
+- Stops that share a fix stand still together, if some place is within tolerance of all their fixes, with a centimeter to spare. If none is, the earlier one stands still, and the rest of the later one stands still somewhere else.
 - An unmarked wait also stands still, if it lasts a minute and stays within the tolerance and within 20 m. A shorter one is only kept to within tolerance.
 - A fix more than 100 m from every road is off-road, however wide the tolerance. One that's within tolerance of a road by less than a centimeter may be too.
 - A gap in the log is filled with the shortest likely roads. If there are none, or they're over about three times the straight line, or they'd need over 250 km/h, the trip goes off-road for a fix instead.

@@ -281,3 +281,41 @@ test "frequent fixes don't let a leg keep up more than 250 km/h" {
     expect leg.distance <= 250 * (leg.end - leg.start).ms() / 36 + 4 * 1500
   }
 }
+
+// Returns the decoded position of each fix, with the village's roads and without them.
+fn positions_of(fixes: [Fix], stops: [Stop], tolerance: Tolerance) -> List<Point?> {
+  segments = village_segments[..each(0, village_segments.size)]
+  expect_faithful(village_nodes, segments, fixes, stops, tolerance)
+  map = RoadMap(village_nodes, segments)
+  decoded = decode(map, encode(map, fixes, stops, tolerance))
+  fixes.map(fix => decoded.position_at(fix.time))
+}
+
+// Logs a fix at each of these distances along the x axis, in centimeters.
+fn along_x(distances: [i32], interval: Duration) -> List<Fix> {
+  List.filled_by(distances.size, index => Fix {
+    time: second(0) + interval * index,
+    position: Point { x: distances[index], y: 0 },
+  })
+}
+
+test "the vehicle stands still through stops that overlap or meet" {
+  stops = each(
+    [stop(1, 0, 10), stop(2, 0, 20)],
+    [stop(2, 0, 20), stop(1, 0, 10)],
+    [stop(2, 10, 20), stop(1, 0, 10)],
+  )
+
+  expect Set.of(positions_of(along_x([0, 1000, 2000], 10s), stops, 1500)).size == 1
+}
+
+test "stops that overlap share a place, even if it isn't the mean of them all" {
+  fixes = along_x([0, 0, 0, 1400, 2800], 10s)
+  expect Set.of(positions_of(fixes, [stop(1, 0, 30), stop(2, 30, 40)], 1500)).size == 1
+}
+
+test "if no place suits two stops that overlap, the vehicle moves once, after the first" {
+  fixes = along_x([0, 2000, 4000, 3500], 10s)
+  places = positions_of(fixes, [stop(2, 10, 30), stop(1, 0, 10)], 1500)
+  expect places[0] == places[1] and places[1] != places[2] and places[2] == places[3]
+}

@@ -1,7 +1,7 @@
 // Off-road travel, as straight lines at steady speeds between a few timed waypoints.
 
 import ./geometry { Point, Tolerance }
-import ./log { Sighting }
+import ./log { Sighting, are_within }
 
 pub data Waypoint { time: Moment, position: Point }
 
@@ -56,7 +56,7 @@ fn rounded(sighting: Sighting, tolerance: Tolerance) -> Point {
   step = grid_step(tolerance)
   x = (Int(sighting.position.x) + step / 2).round_down(step)
   y = (Int(sighting.position.y) + step / 2).round_down(step)
-  if Point.of(x, y) is some(point) and sighting.is_within(tolerance, point) { return point }
+  if Point.of(x, y) is some(point) and are_within(sighting.fixes, tolerance, point) { return point }
   sighting.position
 }
 

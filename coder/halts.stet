@@ -1,0 +1,158 @@
+// Decides where in a log the vehicle stands still.
+//
+// Halts that share a fix have to be in one place, so they're joined if the tolerance allows. A halt
+// is never split again, so those that matter most are found first.
+
+import ./circle
+import ./geometry { Point, Tolerance }
+import ./log { Fix, Stop, are_within }
+
+// `is_still[n]` says that the vehicle doesn't move from fix n to the next.
+pub type Halts { fixes: [Fix], tolerance: Tolerance, is_still: List<Bool> }
+  where is_still.size == fixes.size
+
+// A halt that nobody marked has to last this long and stay this close, in centimeters, so that
+// driving at walking pace isn't taken for a series of them.
+const shortest_wait = 60s
+const widest_wait = 2000
+
+pub fn Halts.find(fixes: [Fix], stops: [Stop], tolerance: Tolerance) -> Halts {
+  from fixes
+
+  var halts = Halts { fixes, tolerance, is_still: List.filled(fixes.size, false) }
+  unmarked = halts.hold_stops(stops)
+  width = min(tolerance, widest_wait)
+  for stretch in unmarked { halts.hold_clusters(stretch, width) }
+  halts
+}
+
+// Returns the index after the last fix of the halt that has this one, or after this one.
+pub fn Halts.end_of(self, index: Size) -> Size {
+  require index < @fixes.size
+
+  var end = index + 1
+  while end < @fixes.size and @is_still[end - 1] { end += 1 }
+  end
+}
+
+fn Halts.start_of(self, index: Size) -> Size {
+  require index < @fixes.size
+
+  var start = index
+  while start > 0 and @is_still[start - 1] { start -= 1 }
+  start
+}
+
+// Makes one halt of these fixes and any halts that they overlap, or returns false if no place is
+// within tolerance of all that.
+fn Halts.hold(edit self, start: Size, end: Size) -> Bool {
+  require start < end <= @fixes.size
+
+  if not @is_still[start..end - 1].has(false) { return true }
+  if resting_place(@fixes[@start_of(start)..@end_of(end - 1)], @tolerance) is none { return false }
+  @is_still[start..end - 1].fill(true)
+  true
+}
+
+// The fixes from `start` up to `end`.
+data Stretch { start: Size, end: Size }
+
+// Returns the stretches that are left between the stops.
+fn Halts.hold_stops(edit self, stops: [Stop]) -> List<Stretch> {
+  var unmarked = List<Stretch>(), done = 0
+  for stop in stops.sorted_by(stop => stop.arrived) {
+    start = @fixes.partition_point(fix => fix.time < stop.arrived)
+    end = @fixes.partition_point(fix => fix.time <= stop.departed)
+    first_new = max(start, done)
+    if end <= first_new or close_mean(@fixes[start..end], @tolerance) is none { continue }
+
+    if @hold(start, end) or @hold(first_new, end) {
+      unmarked.push(Stretch { start: done, end: first_new })
+      done = end
+    }
+  }
+
+  unmarked.push(Stretch { start: done, end: @fixes.size })
+  unmarked
+}
+
+// Holds the cores of the long clusters of fixes that stay within `radius` of their mean.
+fn Halts.hold_clusters(edit self, stretch: Stretch, radius: Tolerance) {
+  var held = stretch.start, clustered = stretch.start
+  while clustered < stretch.end {
+    var start = clustered
+    clustered += cluster_size(@fixes[start..stretch.end], radius)
+    var end = clustered
+    if not @is_long_enough(start, end - 1) { continue }
+
+    // A cluster's fringes may be from slowing down and pulling away, so they're trimmed. The one
+    // before it may have taken the halt's first fixes, so they're taken back.
+    center = mean_position(@fixes[start..end])
+    while start < end and not is_in_core(@fixes[start], center, radius) { start += 1 }
+    while start < end and not is_in_core(@fixes[end - 1], center, radius) { end -= 1 }
+    while start > held and is_in_core(@fixes[start - 1], center, radius) { start -= 1 }
+    if start < end and @hold(start, end) { held = end }
+  }
+}
+
+fn Halts.is_long_enough(self, first: Size, last: Size) -> Bool {
+  @fixes[last].time - @fixes[first].time >= shortest_wait
+}
+
+fn is_in_core(fix: Fix, center: Point, radius: Tolerance) -> Bool {
+  fix.position.is_within(radius / 2, center)
+}
+
+// Counts the first fixes that are each within `radius` of the mean of those before them.
+fn cluster_size(fixes: [Fix], radius: Tolerance) -> Size {
+  var total_x = 0.0, total_y = 0.0
+  for count, fix in fixes {
+    (x, y) = (F64(fix.position.x), F64(fix.position.y))
+
+    // These are all multiplied by the count, to save dividing.
+    (dx, dy) = (x * F64(count) - total_x, y * F64(count) - total_y)
+    limit = F64(radius) * F64(count)
+    if dx * dx + dy * dy > limit * limit { return count }
+    total_x += x
+    total_y += y
+  }
+
+  fixes.size
+}
+
+// The search for a place nearly always ends within ten.
+const most_outliers = 64
+
+// Returns a place that's within tolerance of every fix. It can miss one that has less than a
+// centimeter to spare.
+pub fn resting_place(fixes: [Fix], tolerance: Tolerance) -> Point? {
+  require fixes.size > 0
+
+  if close_mean(fixes, tolerance) is some(mean) { return mean }
+
+  // Only the outermost fixes shape the smallest circle, so they're gathered one at a time.
+  var outliers: List<Point> = [fixes[0].position]
+  for _ in 0..most_outliers {
+    center = circle.center_of(outliers)
+    if are_within(fixes, tolerance, center) { return center }
+
+    furthest = (try fixes.max_by(fix => fix.position.distance(center))).position
+    if outliers.has(furthest) { break }
+    outliers.push(furthest)
+  }
+
+  none
+}
+
+// Returns the fixes' mean, if they're all within tolerance of it.
+fn close_mean(fixes: [Fix], tolerance: Tolerance) -> Point? {
+  mean = mean_position(fixes)
+  if are_within(fixes, tolerance, mean) { mean } else { none }
+}
+
+fn mean_position(fixes: [Fix]) -> Point {
+  Point {
+    x: i32(fixes.sum(fix => Int(fix.position.x)) / fixes.size),
+    y: i32(fixes.sum(fix => Int(fix.position.y)) / fixes.size),
+  }
+}

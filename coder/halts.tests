@@ -1,0 +1,64 @@
+import ./fixtures { second, stop }
+
+// In so small a world, stops often overlap, and every place can be tried.
+type Near = i32 where 0 <= it <= 15
+type Seconds = Int where 0 <= it < 50
+type Visits = List<(Seconds, Near, Near)> where it.size <= 16
+
+fn logged(visits: Visits) -> List<Fix> {
+  var fixes = List<Fix>(), now = 0
+  for (wait, x, y) in visits {
+    now += wait + 1
+    fixes.push(Fix { time: second(now), position: Point { x, y } })
+  }
+
+  fixes
+}
+
+fn has_room(fixes: [Fix], tolerance: Tolerance) -> Bool {
+  for x in 0..16 {
+    for y in 0..16 {
+      place = Point { x: i32(x), y: i32(y) }
+      if fixes.all(fix => fix.position.distance(place) <= F64(tolerance - 1)) { return true }
+    }
+  }
+
+  false
+}
+
+// Each stretch has to be in one sighting, unless there's no room for all that it's chained to.
+fn expect_still(fixes: [Fix], stops: [Stop], tolerance: Tolerance, stretches: [Stretch]) {
+  found = log.sightings(fixes, stops, tolerance)
+  for stretch in stretches {
+    var chain = stretch
+    for _ in fixes {
+      for other in stretches {
+        if other.start < chain.end and chain.start < other.end {
+          chain = Stretch { start: min(chain.start, other.start), end: max(chain.end, other.end) }
+        }
+      }
+    }
+
+    if chain != stretch and not has_room(fixes[chain.start..chain.end], tolerance) { continue }
+    expect found.any(
+      each => each.fixes.has(fixes[stretch.start]) and each.fixes.has(fixes[stretch.end - 1])
+    )
+  }
+}
+
+// Returns a stop's fixes, if it has any and they're within tolerance of their mean.
+fn marked(fixes: [Fix], mark: Stop, tolerance: Tolerance) -> Stretch? {
+  during = fixes.filter(fix => mark.arrived <= fix.time <= mark.departed)
+  start = try fixes.find(try during.first())
+  x = during.sum(fix => Int(fix.position.x)) / during.size
+  y = during.sum(fix => Int(fix.position.y)) / during.size
+  mean = try Point.of(x, y)
+  if during.any(fix => fix.position.distance(mean) > F64(tolerance)) { return none }
+  Stretch { start, end: start + during.size }
+}
+
+test "each stop stands still, however they overlap" (visits: Visits, marks: List<(u8, Seconds)>) {
+  (fixes, tolerance) = (logged(visits), each(0, 4, 7, 10))
+  stops = marks.map(((start, length)) => stop(1, start, start + 2 * length))
+  expect_still(fixes, stops, tolerance, stops.filter_map(mark => marked(fixes, mark, tolerance)))
+}
