@@ -5,6 +5,7 @@
 - **Must the logged times come back?** SPEC.md only asks where the tanker was at a logged moment, so they aren't stored. The caller supplies the moment.
 - **May a position near a road be coded off-road?** SPEC.md only says that one far from every road must be. Here it may: a tanker that crosses a lane on a farm track stays off-road.
 - **What if stops overlap, and no one place is within tolerance of them both?** Standing still through both would break SPEC.md's tolerance, so the vehicle moves once. The stops' times are still exact.
+- **What does an unmarked wait have to stay close to?** SPEC.md only says that stops are retained. Here its fixes have to be close to each other. A noisier one, whose fixes are only close to their mean, usually stands still too, but that isn't promised: it would take in the drive up to a wait and away from it.
 
 ## Rules that always hold
 1. Ask where the tanker was at any logged moment, and the answer is within the tolerance of what was logged, however far that was from a road.
@@ -18,7 +19,8 @@
 - Stops may overlap, be out of order or lie outside the log. They come back as they were given.
 - The decoded vehicle stands still from the first fix of a marked stop to its last, if those fixes are all within tolerance of their mean. If they aren't, they're treated like any others.
 - Stops that share a fix stand still together, if some place is within tolerance of all their fixes, with a centimeter to spare. If none is, the earlier one stands still, and the rest of the later one stands still somewhere else.
-- An unmarked wait also stands still, if it lasts a minute and stays within the tolerance and within 20 m. A shorter one is only kept to within tolerance.
+- An unmarked wait also stands still, if it lasts a minute and its fixes stay within the tolerance and within 20 m of each other. A shorter one is only kept to within tolerance.
+- A wait is joined to the stops and waits that it shares a fix with, in the same way. Where no place suits them all, as in a slow queue, the stops come first, and the distance that makes a wait is halved until one does.
 - A fix more than 100 m from every road is off-road, however wide the tolerance. One that's within tolerance of a road by less than a centimeter may be too.
 - A gap in the log is filled with the shortest likely roads. If there are none, or they're over about three times the straight line, or they'd need over 250 km/h, the trip goes off-road for a fix instead.
 - That speed limit holds between any two fixes of a road leg. Each of the two is allowed to be out by the tolerance, or by 100 m if that's less.

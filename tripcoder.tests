@@ -319,3 +319,9 @@ test "if no place suits two stops that overlap, the vehicle moves once, after th
   places = positions_of(fixes, [stop(2, 10, 30), stop(1, 0, 10)], 1500)
   expect places[0] == places[1] and places[1] != places[2] and places[2] == places[3]
 }
+
+test "an unmarked wait stands still, even if its fixes shift partway through" {
+  (early, shift) = (each(1, 10, 60, 119), each(1000, 1500))
+  fixes = along_x(List.filled(early, i32(0)) + List.filled(120 - early, i32(shift)), 1s)
+  expect Set.of(positions_of(fixes, [], 1500)).size == 1
+}

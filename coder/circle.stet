@@ -1,6 +1,6 @@
 // The smallest circle around some points. If any place is close enough to them all, its center is.
 
-import ./geometry { Point, max_coordinate }
+import ./geometry { Point, Tolerance, max_coordinate }
 
 // Returns the center, to the nearest centimeter. The work can grow with the cube of the number of
 // points, so pass only a few.
@@ -8,10 +8,10 @@ pub fn center_of(points: [Point]) -> Point {
   require points.size > 0
 
   // A point that's outside the circle of those before it is on the edge of the next circle.
-  var circle = Circle.across(points[0], points[0])
+  var circle = Circle.at(points[0])
   for first_index, first in points {
     if circle.has(first) { continue }
-    circle = Circle.across(first, first)
+    circle = Circle.at(first)
     for second_index, second in points[..first_index] {
       if circle.has(second) { continue }
       circle = Circle.across(first, second)
@@ -27,12 +27,30 @@ pub fn center_of(points: [Point]) -> Point {
   }
 }
 
-type Circle { x: F64, y: F64, radius: F64 }
+pub type Circle { x: F64, y: F64, radius: F64 }
 
-// The margin keeps rounding from pushing a point on the edge outside.
-fn Circle.has(self, point: Point) -> Bool {
+pub fn Circle.at(point: Point) -> Circle {
+  Circle { x: F64(point.x), y: F64(point.y), radius: 0.0 }
+}
+
+pub fn Circle.widened_to(self, point: Point) -> Circle {
+  Circle { ..self, radius: max(@radius, @center_distance(point)) }
+}
+
+// Whether all of the circle is within `distance` of the point.
+pub fn Circle.is_within(self, distance: Tolerance, point: Point) -> Bool {
+  furthest = @center_distance(point) + @radius
+  furthest == 0.0 or furthest + rounding_margin <= F64(distance)
+}
+
+// In centimeters, and far more than the floats here can be out by.
+const rounding_margin = 0.01
+
+fn Circle.has(self, point: Point) -> Bool { @center_distance(point) <= @radius + rounding_margin }
+
+fn Circle.center_distance(self, point: Point) -> F64 {
   (dx, dy) = (F64(point.x) - @x, F64(point.y) - @y)
-  (dx * dx + dy * dy).sqrt() <= @radius + 0.01
+  (dx * dx + dy * dy).sqrt()
 }
 
 fn Circle.across(a: Point, b: Point) -> Circle {

@@ -3,7 +3,7 @@
 // Halts that share a fix have to be in one place, so they're joined if the tolerance allows. A halt
 // is never split again, so those that matter most are found first.
 
-import ./circle
+import ./circle { Circle }
 import ./geometry { Point, Tolerance }
 import ./log { Fix, Stop, are_within }
 
@@ -22,6 +22,7 @@ pub fn Halts.find(fixes: [Fix], stops: [Stop], tolerance: Tolerance) -> Halts {
   var halts = Halts { fixes, tolerance, is_still: List.filled(fixes.size, false) }
   unmarked = halts.hold_stops(stops)
   width = min(tolerance, widest_wait)
+  halts.hold_waits(width)
   for stretch in unmarked { halts.hold_clusters(stretch, width) }
   halts
 }
@@ -76,7 +77,62 @@ fn Halts.hold_stops(edit self, stops: [Stop]) -> List<Stretch> {
   unmarked
 }
 
-// Holds the cores of the long clusters of fixes that stay within `radius` of their mean.
+// In a slow queue, waits overlap for too far to share a place. The search is then repeated among
+// them with half the width, which in the end leaves just the times when nothing moved.
+fn Halts.hold_waits(edit self, widest: Tolerance) {
+  var stretches: List<Stretch> = [Stretch { start: 0, end: @fixes.size }]
+  for halvings in 0..=widest.bit_width() {
+    var too_wide = List<Stretch>()
+    for stretch in stretches {
+      for wait in @waits_in(stretch, widest >> halvings) {
+        if not @hold(wait.start, wait.end) { too_wide.push(wait) }
+      }
+    }
+
+    stretches = too_wide
+  }
+}
+
+// A wait is a long enough run of fixes that are all within `width` of each other. Those that share
+// a fix are returned as one.
+fn Halts.waits_in(self, stretch: Stretch, width: Tolerance) -> List<Stretch> {
+  var waits = List<Stretch>(), start = stretch.start, bound: Circle? = none
+  for last in stretch.start..stretch.end {
+    // A long wait is a chain of the shortest ones, so there's no need to look further back.
+    while start < last and @is_long_enough(start + 1, last - 1) { start += 1 }
+
+    // `bound` is around the fixes since `start`, and usually saves comparing this one with each.
+    position = @fixes[last].position
+    if bound is some(around) and around.is_within(width, position) {
+      bound = around.widened_to(position)
+    } else if @fixes[start..last].find_last_where(
+      fix => not fix.position.is_within(width, position)
+    ) is some(far) {
+      start += far + 1
+      bound = none
+    } else {
+      bound = circle_around(@fixes[start..last + 1])
+    }
+
+    if not @is_long_enough(start, last) { continue }
+    if waits.size > 0 and start < waits[waits.size - 1].end {
+      waits[waits.size - 1].end = last + 1
+    } else {
+      waits.push(Stretch { start, end: last + 1 })
+    }
+  }
+
+  waits
+}
+
+fn circle_around(fixes: [Fix]) -> Circle {
+  var around = Circle.at(mean_position(fixes))
+  for fix in fixes { around = around.widened_to(fix.position) }
+  around
+}
+
+// Finds most of the waits that are too noisy for `hold_waits`, as long clusters of fixes that stay
+// within `radius` of their mean.
 fn Halts.hold_clusters(edit self, stretch: Stretch, radius: Tolerance) {
   var held = stretch.start, clustered = stretch.start
   while clustered < stretch.end {

@@ -1,3 +1,4 @@
+import random
 import ./fixtures { second, stop }
 
 // In so small a world, stops often overlap, and every place can be tried.
@@ -61,4 +62,47 @@ test "each stop stands still, however they overlap" (visits: Visits, marks: List
   (fixes, tolerance) = (logged(visits), each(0, 4, 7, 10))
   stops = marks.map(((start, length)) => stop(1, start, start + 2 * length))
   expect_still(fixes, stops, tolerance, stops.filter_map(mark => marked(fixes, mark, tolerance)))
+}
+
+// Tries every run of fixes, and every pair in it.
+fn waits(fixes: [Fix], tolerance: Tolerance) -> List<Stretch> {
+  var found = List<Stretch>()
+  for start in 0..fixes.size {
+    for end in start + 1..=fixes.size {
+      run = fixes[start..end]
+      if run.any(a => run.any(b => a.position.distance(b.position) > F64(tolerance))) { break }
+      if fixes[end - 1].time - fixes[start].time >= 60s { found.push(Stretch { start, end }) }
+    }
+  }
+
+  found
+}
+
+test "each wait stands still, however it overlaps others and the stops" (
+  visits: Visits,
+  marks: List<(u8, Seconds)>,
+) {
+  (fixes, tolerance) = (logged(visits), each(0, 4, 7, 10, 15))
+  stops = marks.map(((start, length)) => stop(1, start, start + 2 * length))
+  stretches = stops.filter_map(mark => marked(fixes, mark, tolerance)) + waits(fixes, tolerance)
+  expect_still(fixes, stops, tolerance, stretches)
+}
+
+test "the quick search for waits agrees with trying every run" (seed: Int) {
+  var rng = random.new(seed), fixes = List<Fix>(), now = 0, drift = 0
+  for _ in 0..60 {
+    now += 1 + rng.below(25)
+    drift += rng.below(2)
+    fixes.push(Fix {
+      time: second(now),
+      position: try Point.of(drift + rng.below(8), rng.below(8)),
+    })
+  }
+
+  found = Halts.find(fixes, [], 10).waits_in(Stretch { start: 0, end: fixes.size }, 10)
+  expected = waits(fixes, 10)
+  for index in 1..fixes.size {
+    expect found.count(wait => wait.start < index < wait.end)
+      == Int(expected.any(wait => wait.start < index < wait.end))
+  }
 }

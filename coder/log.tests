@@ -56,3 +56,27 @@ test "each fix is in one sighting, and within tolerance of it" (
     expect each.fixes.all(fix => fix.position.distance(each.position) <= F64(tolerance))
   }
 }
+
+test "a wait has to last a minute, and stay within 20 m" {
+  (seconds, width) = (each(59, 60), each(2000, 2001))
+  fixes = [
+    Fix { time: second(0), position: meters(0, 0) },
+    Fix { time: second(seconds), position: Point { x: i32(width), y: 0 } },
+  ]
+
+  expect halts(fixes, [], 100_000).size == Int(seconds == 60 and width == 2000)
+}
+
+test "each standstill in a slow queue is in one halt" {
+  fixes = journey([
+    (0, 0, 0),
+    (500, 100, 0),
+    (570, 100, 0),
+    (571, 110, 0),
+    (1600, 110, 0),
+    (2100, 210, 0),
+  ])
+  (start, end) = each((500, 570), (571, 1600))
+  expect halts(fixes, [], 1500)
+    .any(((arrived, departed)) => arrived <= second(start) and second(end) <= departed)
+}

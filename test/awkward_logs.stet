@@ -22,6 +22,18 @@ fn main() {
 
   parked = List.filled_by(300_000, _ => point(rng.below(3000), rng.below(3000)))
   run("parked, with more noise than tolerance", star(12), logged(parked, 10ms), [], 1000)
+  run("parked, with a fix each millisecond", star(1), logged(parked, 1ms), [], 5000)
+
+  quiet = logged(parked.map(place => point(place.x / 3, place.y / 3)), 1ms)
+  run("one long wait", star(1), quiet, [], 1500)
+
+  stops = List.filled_by(1000, index => Stop {
+    farm: u32(index),
+    arrived: quiet[300 * index].time,
+    departed: quiet[300 * index].time + 1s,
+  })
+
+  run("a chain of stops that overlap", star(1), quiet, stops, 1500)
 
   along = List.filled_by(100_000, index => point(10 * index, rng.below(300)))
   run("a node every meter", straight(10_000), logged(along, 100ms), [], 10_000)
