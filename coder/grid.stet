@@ -7,9 +7,14 @@ import ./groups { Groups }
 // In centimeters. The matcher's searches are no wider than this, so each reads only a few cells.
 const smallest_cell = 1 << 15
 
-pub type Grid { layout: Layout, buckets: Groups<u32> }
+pub type Grid { pub readonly line_count: Size, layout: Layout, buckets: Groups<u32> }
+  claim @buckets.count() == 1 << @layout.bucket_bits
+  claim every bucket in 0..@buckets.count() {
+    every index in @buckets.get(bucket) { index < @line_count }
+  }
 
-type Layout { cell_bits: Int, bucket_bits: Int }
+type Bits = Int where 1 <= it <= 32
+type Layout { cell_bits: Bits, bucket_bits: Bits }
 
 pub fn Grid.new(lines: [Line]) -> Grid {
   // With cells at least as wide as the mean line, there are only a few entries for each line.
@@ -21,16 +26,28 @@ pub fn Grid.new(lines: [Line]) -> Grid {
 
   var entries = List<(u32, u32)>()
   for index, line in lines {
+    invariant every entry in entries { entry.0 < 1 << layout.bucket_bits and entry.1 < lines.size }
+
     // A long diagonal is entered piece by piece, since its bounding box is nearly all empty.
     pieces = Int(line.length).ceil_div(1 << layout.cell_bits)
     for piece in 0..pieces {
+      invariant every entry in entries {
+        entry.0 < 1 << layout.bucket_bits and entry.1 < lines.size
+      }
+
       start = line.start.toward(line.end, piece, pieces)
       end = line.start.toward(line.end, piece + 1, pieces)
-      layout.each_bucket(start, end, 1, bucket => entries.push((bucket, u32(index))))
+      layout.each_bucket(start, end, 1, bucket => {
+        invariant every entry in entries {
+          entry.0 < 1 << layout.bucket_bits and entry.1 < lines.size
+        }
+
+        entries.push((bucket, u32(index)))
+      })
     }
   }
 
-  Grid { layout, buckets: Groups.new(1 << layout.bucket_bits, entries) }
+  Grid { line_count: lines.size, layout, buckets: Groups.new(1 << layout.bucket_bits, entries) }
 }
 
 // Visits the index of every line that's within `radius` of `center`. It also visits others, and
@@ -47,8 +64,13 @@ inline fn Layout.each_bucket(self, corner: Point, opposite: Point, margin: Int, 
   (bottom, top) = (Int(min(corner.y, opposite.y)) - margin, Int(max(corner.y, opposite.y)) + margin)
   for column in (left >> @cell_bits)..=(right >> @cell_bits) {
     for row in (bottom >> @cell_bits)..=(top >> @cell_bits) {
-      cell = u64.wrap((column << 32) + row)
-      visit(u32((cell *% 0x9E37_79B9_7F4A_7C15) >> (64 - @bucket_bits)))
+      visit(@bucket_of(u64.wrap((column << 32) + row)))
     }
   }
+}
+
+fn Layout.bucket_of(self, cell: u64) -> u32 {
+  claim result < 1 << @bucket_bits
+
+  u32((cell *% 0x9E37_79B9_7F4A_7C15) >> (64 - @bucket_bits))
 }

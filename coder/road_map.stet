@@ -31,7 +31,15 @@ pub fn Edge.both_ways(segment: Int) -> [Edge; 2] {
 
 pub fn Edge.segment(self) -> Size { Int(self) / 2 }
 
-pub fn Edge.reversed(self) -> Edge { Edge(u32(self) ^ 1) }
+pub fn Edge.reversed(self) -> Edge {
+  claim Int(result) == opposite(Int(self))
+
+  Edge(u32(self) ^ 1)
+}
+
+spec fn opposite(edge: Int) -> Int {
+  if edge % 2 == 0 { edge + 1 } else { edge - 1 }
+}
 
 // All that driving along an edge needs is in one record, so that it costs one cache miss.
 type EdgeInfo { line: Line, end_node: u32, is_open: Bool, expected: Edge? = none }
@@ -48,12 +56,46 @@ pub type RoadMap {
   // Tells this map from any other, including one that differs only in an expected turn.
   pub readonly fingerprint: u64 = 0,
 }
+  claim @edges.size == 2 * @grid.line_count and @edges.size < 1 << 32
+  claim every info in @edges { info.end_node < @exits.count() }
+  claim every index, info in @edges { info.line.length == @edges[opposite(index)].line.length }
+  claim every node in 0..@exits.count() {
+    every exit in @exits.get(node) { leaves(@edges, exit, node) }
+  }
+  claim every index, info in @edges {
+    if info.expected is some(next) {
+      leaves(@edges, next, info.end_node) and Int(next) != opposite(index)
+    }
+  }
+
+// Whether `edge` is open, and starts at `node`.
+spec fn leaves(edges: [EdgeInfo], edge: Edge, node: Int) -> Bool {
+  max(Int(edge), opposite(Int(edge))) < edges.size
+    and edges[Int(edge)].is_open
+    and edges[opposite(Int(edge))].end_node == node
+}
+
+internal spec fn RoadMap.has(self, edge: Edge) -> Bool { Int(edge) < @edges.size }
+
+// Whether the edges join the nodes that these segments do, in the directions that they allow.
+internal spec fn RoadMap.is_made_of(self, segments: [Segment]) -> Bool {
+  are_edges_of(@edges, segments)
+}
+
+spec fn are_edges_of(edges: [EdgeInfo], segments: [Segment]) -> Bool {
+  edges.size == 2 * segments.size and every index, info in edges {
+    segment = segments[index / 2]
+    info.end_node == (if index % 2 == 0 { segment.to } else { segment.from })
+      and info.is_open == (index % 2 == 0 or not segment.is_one_way)
+  }
+}
 
 // The expected turn is the one that `usual_routes` take most often, or else the straightest. Each
 // route lists the segments of an earlier drive, as `RoadLeg.segments` does.
 pub fn RoadMap.new(nodes: [Point], segments: [Segment], usual_routes: [List<Size>] = []) -> RoadMap
     fails MapError {
   require segments.size < 1 << 31
+  claim if succeeds { result.is_made_of(segments) }
 
   if segments.find_where(each => max(each.from, each.to) >= nodes.size) is some(index) {
     fail :unknown_node(index)
@@ -62,6 +104,13 @@ pub fn RoadMap.new(nodes: [Point], segments: [Segment], usual_routes: [List<Size
   lines = segments.map(segment => Line(nodes[segment.from], nodes[segment.to]))
   var edges = List<EdgeInfo>(), exits = List<(u32, Edge)>()
   for index, segment in segments {
+    invariant are_edges_of(edges, segments[..index])
+    invariant every at, info in edges {
+      info.line.length == lines[at / 2].length and info.expected is none
+    }
+
+    invariant every exit in exits { exit.0 < nodes.size and leaves(edges, exit.1, exit.0) }
+
     is_two_way = not segment.is_one_way
     edges.push(EdgeInfo { line: lines[index], end_node: segment.to, is_open: true })
     edges.push(EdgeInfo {
@@ -132,6 +181,10 @@ fn RoadMap.turn_between(self, segment: Size, next_segment: Size) -> (Edge, Edge)
 
 // A tie goes to the segment that's first in the map.
 fn RoadMap.likeliest_turn(self, edge: Edge, habits: Habits) -> Edge? {
+  claim if result is some(next) {
+    leaves(@edges, next, @end_node(edge)) and next != edge.reversed()
+  }
+
   var best: Edge? = none, best_score = (-1, 0)
   for exit in @exits_after(edge) {
     score = (habits.get((edge, exit)) else 0, @line(edge).alignment(@line(exit)))
