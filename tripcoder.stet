@@ -49,6 +49,7 @@ pub fn encode(map: RoadMap, fixes: [Fix], stops: [Stop], tolerance: Tolerance) -
 // Refuses an upload that's damaged, or that was written with any other map.
 pub fn decode(map: RoadMap, bytes: [u8]) -> Trip fails DecodeError {
   claim if succeeds { upload.is_sealed_for(map, bytes) }
+  claim if succeeds { result.is_on(map) }
 
   upload.read(map, bytes)
 }

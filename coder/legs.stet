@@ -15,7 +15,7 @@ import ./road_map { RoadMap }
 import ./schedule { Knot, Schedule, distance_step }
 import ./timeline { Timeline }
 import ./track { Track, Waypoint, grid_step }
-import ./trip { Drive, Leg }
+import ./trip { Drive, Leg, are_sound }
 import ./turns { TurnCoder }
 
 // The legs have to alternate.
@@ -42,6 +42,8 @@ pub fn write_legs(edit out: Writer, map: RoadMap, legs: [Leg], tolerance: Tolera
 
 pub fn read_legs(edit input: Reader, map: RoadMap, tolerance: Tolerance) -> List<Leg>
     fails Malformed {
+  claim if succeeds { are_sound(result, map) }
+
   var count_scale = Scale(4), legs = List<Leg>()
   count = input.number(edit count_scale)
   if count == 0 { return legs }
@@ -49,6 +51,9 @@ pub fn read_legs(edit input: Reader, map: RoadMap, tolerance: Tolerance) -> List
   var coder = LegCoder { timeline: Timeline.read_start(edit input), tolerance }
   var is_on_road = input.flag()
   for _ in 0..count {
+    invariant are_sound(legs, map)
+    invariant if legs.size > 0 { (legs[legs.size - 1] is :on_road(_)) != is_on_road }
+
     leg: Leg = if is_on_road {
       :on_road(coder.read_drive(edit input, map))
     } else {
@@ -151,6 +156,8 @@ fn LegCoder.write_drive(edit self, edit out: Writer, map: RoadMap, drive: Drive)
 }
 
 fn LegCoder.read_drive(edit self, edit input: Reader, map: RoadMap) -> Drive fails Malformed {
+  claim if succeeds { result.route.is_on(map) }
+
   route = @turns.read(edit input, map)
   later_knots = input.number(edit @knot_counts)
 

@@ -8,11 +8,29 @@ import ./road_map { Edge, RoadMap }
 // turned back. An offset plus `origin` is a distance along the route.
 pub data Step { edge: Edge, line: Line, entry: u32, exit: u32, origin: Int }
 
-// Steps are only added by `go_on` and `turn_back`, which both refuse an edge that doesn't connect.
-pub type Route { pub readonly steps: List<Step> } where steps.size > 0
+// This many of the longest lines still leave room in an Int to add two distances.
+pub const most_steps = 1 << 28
+
+pub type Route { pub readonly steps: List<Step> } where 0 < steps.size <= most_steps
+  claim @steps[0].origin == 0 and @steps[0].entry == 0
+  claim @steps[@steps.size - 1].exit == @steps[@steps.size - 1].line.length
+  claim every at, step in @steps {
+    step.entry <= step.exit <= step.line.length and 0 <= step.origin + step.entry <= at * (1 << 32)
+  }
+  claim every at in 1..@steps.size {
+    @steps[at].origin + @steps[at].entry == @steps[at - 1].origin + @steps[at - 1].exit
+  }
+
+// Whether each step is an open edge of the map, that starts at the node where the last one ends.
+pub spec fn Route.is_on(self, map: RoadMap) -> Bool {
+  (every step in @steps {
+    map.has(step.edge) and map.is_open(step.edge) and step.line == map.line(step.edge)
+  }) and every at in 1..@steps.size { map.leads_to(@steps[at - 1].edge, @steps[at].edge) }
+}
 
 pub fn Route.new(map: RoadMap, edge: Edge) -> Route {
   require map.is_open(edge)
+  claim result.is_on(map)
 
   line = map.line(edge)
   Route { steps: [Step { edge, line, entry: 0, exit: line.length, origin: 0 }] }
@@ -20,11 +38,17 @@ pub fn Route.new(map: RoadMap, edge: Edge) -> Route {
 
 pub fn Route.last(self) -> Step { @steps[@steps.size - 1] }
 
-pub fn Route.length(self) -> Int { @last().origin + @last().exit }
+pub fn Route.length(self) -> Int {
+  claim 0 <= result <= 1 << 60
+
+  @last().origin + @last().exit
+}
 
 // Drives to the end of the last edge, and on to `edge`.
 pub fn Route.go_on(edit self, map: RoadMap, edge: Edge) {
   require map.leads_to(@last().edge, edge), edge != @last().edge.reversed()
+  require @steps.size < most_steps
+  claim if (old self).is_on(map) { @is_on(map) }
 
   line = map.line(edge)
   @steps.push(Step { edge, line, entry: 0, exit: line.length, origin: @length() })
@@ -33,15 +57,21 @@ pub fn Route.go_on(edit self, map: RoadMap, edge: Edge) {
 // Turns around at `offset` on the last edge. Tankers do that in gateways, far from any node.
 pub fn Route.turn_back(edit self, map: RoadMap, offset: Int) {
   require map.is_open(@last().edge.reversed()), @last().entry <= offset <= @last().exit
+  require @steps.size < most_steps
+  claim if (old self).is_on(map) { @is_on(map) }
 
-  @steps[@steps.size - 1].exit = u32(offset)
   edge = @last().edge.reversed()
   line = map.line(edge)
   entry = line.length - u32(offset)
-  @steps.push(Step { edge, line, entry, exit: line.length, origin: @length() - entry })
+  origin = @last().origin + offset - entry
+  @steps[@steps.size - 1].exit = u32(offset)
+  @steps.push(Step { edge, line, entry, exit: line.length, origin })
 }
 
 pub fn Route.point_at(self, distance: Int) -> Point {
+  require 0 <= distance <= @length()
+  claim never panics
+
   step = @steps[@steps.partition_point(each => each.origin + each.exit < distance)]
   step.line.point_at(distance - step.origin)
 }

@@ -2,6 +2,7 @@
 
 import ./geometry { Point, Tolerance }
 import ./log { Stop }
+import ./road_map { RoadMap }
 import ./route { Route }
 import ./schedule { Knot, Schedule }
 import ./track { Track, Waypoint }
@@ -13,6 +14,19 @@ fn Drive.waypoint(self, knot: Knot) -> Waypoint {
 }
 
 pub type Leg = on_road(Drive) | off_road(Track)
+
+// Whether the legs are on and off the roads in turn, and each route can be driven on this map.
+pub spec fn are_sound(legs: [Leg], map: RoadMap) -> Bool {
+  (every leg in legs { leg.is_on(map) })
+    and every at in 1..legs.size { (legs[at] is :on_road(_)) != (legs[at - 1] is :on_road(_)) }
+}
+
+pub spec fn Leg.is_on(self, map: RoadMap) -> Bool {
+  match self {
+    :on_road(drive) => drive.route.is_on(map)
+    :off_road(_) => true
+  }
+}
 
 pub fn Leg.first(self) -> Waypoint {
   match self {
@@ -57,6 +71,8 @@ pub type Trip {
 internal fn Trip.of(tolerance: Tolerance, take stops: List<Stop>, take legs: List<Leg>) -> Trip {
   Trip { tolerance, stops, legs }
 }
+
+pub spec fn Trip.is_on(self, map: RoadMap) -> Bool { are_sound(@legs, map) }
 
 // The time of the first fix, or none if there weren't any.
 pub fn Trip.start(self) -> Moment? { (try @legs.first()).first().time }

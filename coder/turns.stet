@@ -13,7 +13,7 @@
 
 import ./codes { Malformed, Reader, Scale, Writer }
 import ./road_map { Edge, RoadMap }
-import ./route { Route }
+import ./route { Route, most_steps }
 
 // Expected turns can go round a loop forever. With this, a forged upload can't ask for more than
 // 227 steps for each of its bytes.
@@ -49,12 +49,19 @@ pub fn TurnCoder.write(edit self, edit out: Writer, map: RoadMap, route: Route) 
 }
 
 pub fn TurnCoder.read(edit self, edit input: Reader, map: RoadMap) -> Route fails Malformed {
+  claim if succeeds { result.is_on(map) }
+
   var route = Route(map, @read_first_edge(edit input, map))
   size = 1 + input.number(edit @counts)
+  if size > most_steps { fail Malformed {} }
   while route.steps.size < size {
+    invariant route.is_on(map)
+
     run = input.number(edit @runs)
     if run > min(longest_run, size - route.steps.size) { fail Malformed {} }
     for _ in 0..run {
+      invariant route.is_on(map)
+
       route.go_on(map, map.expected_after(route.last().edge) else fail Malformed {})
     }
 

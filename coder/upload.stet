@@ -65,7 +65,7 @@ pub fn map_fingerprint(bytes: [u8]) -> u64 fails DecodeError {
 }
 
 pub fn read(map: RoadMap, bytes: [u8]) -> Trip fails DecodeError {
-  claim if succeeds { is_sealed_for(map, bytes) }
+  claim if succeeds { is_sealed_for(map, bytes) and result.is_on(map) }
 
   fingerprint = map_fingerprint(bytes)
   if fingerprint != map.fingerprint { fail :wrong_map(fingerprint) }

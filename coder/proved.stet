@@ -1,0 +1,57 @@
+// Rules that take several of the package's calls, stated in terms of the caller's own lists.
+
+import ./route { Route }
+import ../tripcoder { Point, RoadMap, Segment, decode }
+
+// Whether there's a direction for each segment of `route` that the segment allows, and in which it
+// starts at the node where the one before it ends.
+pub spec fn can_be_driven(route: [Size], segments: [Segment]) -> Bool {
+  any is_forward: List<Bool> { is_way_along(route, segments, is_forward) }
+}
+
+pub spec fn is_way_along(route: [Size], segments: [Segment], is_forward: [Bool]) -> Bool {
+  is_forward.size == route.size
+    and (every at, index in route {
+      index < segments.size and (is_forward[at] or not segments[index].is_one_way)
+    })
+    and every at in 1..route.size {
+      end_of(segments[route[at - 1]], is_forward[at - 1])
+        == end_of(segments[route[at]], not is_forward[at])
+    }
+}
+
+spec fn end_of(segment: Segment, is_forward: Bool) -> u32 {
+  if is_forward { segment.to } else { segment.from }
+}
+
+// This holds for any bytes that are accepted, and not just those that `encode` wrote.
+pub proof fn road_legs_connect(
+  nodes: [Point],
+  segments: [Segment],
+  usual_routes: [List<Size>],
+  bytes: [u8],
+) {
+  require segments.size < 1 << 31
+  claim if RoadMap(nodes, segments, usual_routes) returns map and decode(map, bytes) returns trip {
+    every leg in trip.road_legs() { can_be_driven(leg.segments, segments) }
+  }
+
+  if RoadMap(nodes, segments, usual_routes) returns map and decode(map, bytes) returns trip {
+    prove every leg in trip.legs {
+      if leg is :on_road(drive) {
+        can_be_driven(drive.route.steps.map(step => step.edge.segment()), segments)
+      }
+    } by {
+      if leg is :on_road(drive) { route_connects(map, segments, drive.route) }
+    }
+  }
+}
+
+proof fn route_connects(map: RoadMap, segments: [Segment], route: Route) {
+  require map.is_made_of(segments), route.is_on(map)
+
+  spec indexes = route.steps.map(step => step.edge.segment())
+  claim can_be_driven(indexes, segments)
+
+  prove is_way_along(indexes, segments, route.steps.map(step => Int(step.edge) % 2 == 0))
+}
