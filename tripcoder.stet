@@ -50,12 +50,19 @@ pub fn encode(map: RoadMap, fixes: [Fix], stops: [Stop], tolerance: Tolerance) -
 pub fn decode(map: RoadMap, bytes: [u8]) -> Trip fails DecodeError {
   claim if succeeds { upload.is_sealed_for(map, bytes) }
   claim if succeeds { result.is_on(map) }
+  claim never panics
+  claim terminates
 
   upload.read(map, bytes)
 }
 
 // Returns the fingerprint of the map that an upload needs, for a reader that keeps several.
-pub fn map_fingerprint(bytes: [u8]) -> u64 fails DecodeError { upload.map_fingerprint(bytes) }
+pub fn map_fingerprint(bytes: [u8]) -> u64 fails DecodeError {
+  claim never panics
+  claim terminates
+
+  upload.map_fingerprint(bytes)
+}
 
 fn reproduces(
   map: RoadMap,

@@ -45,6 +45,7 @@ pub fn Point.toward(self, end: Point, part: Int, whole: Int) -> Point {
 // Returns the whole number nearest to `part / whole` of the way from `start` to `end`.
 pub fn between(start: Int, end: Int, part: Int, whole: Int) -> Int {
   require 0 <= part <= whole, whole > 0
+  claim min(start, end) <= result <= max(start, end)
 
   start + ((end - start).mul_div(part, whole, :half_up) else panic("a part is no larger than all"))
 }

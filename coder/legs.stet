@@ -51,7 +51,7 @@ pub fn read_legs(edit input: Reader, map: RoadMap, tolerance: Tolerance) -> List
   var coder = LegCoder { timeline: Timeline.read_start(edit input), tolerance }
   var is_on_road = input.flag()
   for _ in 0..count {
-    invariant are_sound(legs, map)
+    invariant are_sound(legs, map) and coder.turns.is_for(map)
     invariant if legs.size > 0 { (legs[legs.size - 1] is :on_road(_)) != is_on_road }
 
     leg: Leg = if is_on_road {
@@ -119,7 +119,7 @@ fn LegCoder.read_move(edit self, edit input: Reader) -> (Move, Int, Moment) fail
 }
 
 // The speed of a drive's last rounded move. The next is written as its difference from that.
-type Pace { steps: Int = 0, ticks: Int = 1 }
+type Pace { steps: Int = 0, ticks: Int = 1 } where steps >= 0, ticks > 0
 
 fn Pace.predict(self, ticks: Int, most_steps: Int) -> Int {
   Int(min(i128(@steps) * i128(ticks) / i128(@ticks), i128(most_steps)))
@@ -156,7 +156,8 @@ fn LegCoder.write_drive(edit self, edit out: Writer, map: RoadMap, drive: Drive)
 }
 
 fn LegCoder.read_drive(edit self, edit input: Reader, map: RoadMap) -> Drive fails Malformed {
-  claim if succeeds { result.route.is_on(map) }
+  proved require @turns.is_for(map)
+  claim if succeeds { result.route.is_on(map) and @turns.is_for(map) }
 
   route = @turns.read(edit input, map)
   later_knots = input.number(edit @knot_counts)
@@ -164,6 +165,9 @@ fn LegCoder.read_drive(edit self, edit input: Reader, map: RoadMap) -> Drive fai
   var pace = Pace {}
   var schedule = Schedule(@read_knot(edit input, 0, route.length(), edit pace))
   for _ in 0..later_knots {
+    invariant schedule.last().time.micros() == @timeline.now
+    invariant 0 <= schedule.first().distance and schedule.last().distance <= route.length()
+
     schedule.add(@read_knot(edit input, schedule.last().distance, route.length(), edit pace))
   }
 
@@ -178,6 +182,12 @@ fn LegCoder.read_knot(
   length: Int,
   edit pace: Pace,
 ) -> Knot fails Malformed {
+  require 0 <= last <= length <= 1 << 60
+  claim if succeeds { last <= result.distance <= length }
+  claim if succeeds {
+    old @timeline.now < result.time.micros() and result.time.micros() == @timeline.now
+  }
+
   step = distance_step(@tolerance)
   (move, ticks, time) = @read_move(edit input)
   distance = match move {
@@ -185,6 +195,7 @@ fn LegCoder.read_knot(
     :exact => last + input.number(edit @centimeters)
     :rounded => {
       steps = pace.predict(ticks, length / step) + input.signed(edit @distances)
+      if steps < 0 { fail Malformed {} }
       pace = Pace { steps, ticks }
       (last / step + steps).checked_mul(step) else fail Malformed {}
     }

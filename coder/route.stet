@@ -30,7 +30,7 @@ pub spec fn Route.is_on(self, map: RoadMap) -> Bool {
 
 pub fn Route.new(map: RoadMap, edge: Edge) -> Route {
   require map.is_open(edge)
-  claim result.is_on(map)
+  claim result.is_on(map) and result.steps.size == 1
 
   line = map.line(edge)
   Route { steps: [Step { edge, line, entry: 0, exit: line.length, origin: 0 }] }
@@ -49,6 +49,7 @@ pub fn Route.go_on(edit self, map: RoadMap, edge: Edge) {
   require map.leads_to(@last().edge, edge), edge != @last().edge.reversed()
   require @steps.size < most_steps
   claim if (old self).is_on(map) { @is_on(map) }
+  claim @steps.size == old @steps.size + 1
 
   line = map.line(edge)
   @steps.push(Step { edge, line, entry: 0, exit: line.length, origin: @length() })
@@ -59,6 +60,7 @@ pub fn Route.turn_back(edit self, map: RoadMap, offset: Int) {
   require map.is_open(@last().edge.reversed()), @last().entry <= offset <= @last().exit
   require @steps.size < most_steps
   claim if (old self).is_on(map) { @is_on(map) }
+  claim @steps.size == old @steps.size + 1
 
   edge = @last().edge.reversed()
   line = map.line(edge)

@@ -8,8 +8,10 @@ pub data Gate { arrived: Moment, departed: Moment, allowed: Span }
 pub data Knot { time: Moment, distance: Int }
 
 pub type Schedule { pub readonly knots: List<Knot> } where knots.size > 0
-  claim every at in 1..@knots.size {
-    @knots[at - 1].time < @knots[at].time and @knots[at - 1].distance <= @knots[at].distance
+  claim every at, knot in @knots {
+    every earlier in 0..at {
+      @knots[earlier].time < knot.time and @knots[earlier].distance <= knot.distance
+    }
   }
 
 pub fn Schedule.new(first: Knot) -> Schedule { Schedule { knots: [first] } }
@@ -24,8 +26,10 @@ pub fn Schedule.add(edit self, knot: Knot) {
   @knots.push(knot)
 }
 
-// `time` has to be between the first knot's and the last's.
 pub fn Schedule.distance_at(self, time: Moment) -> Int {
+  require @first().time <= time <= @last().time
+  claim @first().distance <= result <= @last().distance
+
   next = @knots.partition_point(knot => knot.time < time)
   if @knots[next].time == time { return @knots[next].distance }
   (start, end) = (@knots[next - 1], @knots[next])

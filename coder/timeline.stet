@@ -4,7 +4,7 @@
 import ./codes { Malformed, Number, Reader, Scale, Writer }
 
 // `now` is the last time that was written or read, in microseconds.
-pub type Timeline { tick: Int, now: Int } where tick > 0
+pub type Timeline { pub readonly tick: Int, pub readonly now: Int } where tick > 0
 
 // Writes the tick and the first of the times, and returns a timeline that's one tick before it.
 pub fn Timeline.write_start(edit out: Writer, times: [Moment]) -> Timeline {
@@ -39,6 +39,8 @@ pub fn Timeline.move_to(edit self, time: Moment) -> Int {
 }
 
 pub fn Timeline.move_by(edit self, ticks: Int) -> Moment fails Malformed {
+  claim if succeeds { result.micros() == @now and @now == old @now + ticks * @tick }
+
   micros = ticks.checked_mul(@tick) else fail Malformed {}
   @now = @now.checked_add(micros) else fail Malformed {}
   Moment.checked_from_micros(@now) else fail Malformed {}

@@ -10,15 +10,16 @@ pub fn Waypoint.toward(self, next: Waypoint, time: Moment) -> Point {
   @position.toward(next.position, (time - @time).micros(), (next.time - @time).micros())
 }
 
-// The waypoints are in order of time, and there's at least one.
-pub data Track { waypoints: List<Waypoint> }
+// The waypoints are in order of time.
+pub data Track { waypoints: List<Waypoint> } where waypoints.size > 0
 
 pub fn Track.first(self) -> Waypoint { @waypoints[0] }
 
 pub fn Track.last(self) -> Waypoint { @waypoints[@waypoints.size - 1] }
 
-// `time` has to be between the first waypoint's and the last's.
 pub fn Track.position_at(self, time: Moment) -> Point {
+  require @first().time <= time <= @last().time
+
   next = @waypoints.partition_point(waypoint => waypoint.time < time)
   if @waypoints[next].time == time { return @waypoints[next].position }
   @waypoints[next - 1].toward(@waypoints[next], time)

@@ -8,6 +8,7 @@ import ./schedule { Knot, Schedule }
 import ./track { Track, Waypoint }
 
 pub data Drive { route: Route, schedule: Schedule }
+  where 0 <= schedule.first().distance, schedule.last().distance <= route.length()
 
 fn Drive.waypoint(self, knot: Knot) -> Waypoint {
   Waypoint { time: knot.time, position: @route.point_at(knot.distance) }
@@ -75,14 +76,27 @@ internal fn Trip.of(tolerance: Tolerance, take stops: List<Stop>, take legs: Lis
 pub spec fn Trip.is_on(self, map: RoadMap) -> Bool { are_sound(@legs, map) }
 
 // The time of the first fix, or none if there weren't any.
-pub fn Trip.start(self) -> Moment? { (try @legs.first()).first().time }
+pub fn Trip.start(self) -> Moment? {
+  claim never panics
+  claim terminates
+
+  (try @legs.first()).first().time
+}
 
 // The time of the last fix, or none if there weren't any.
-pub fn Trip.end(self) -> Moment? { (try @legs.last()).end() }
+pub fn Trip.end(self) -> Moment? {
+  claim never panics
+  claim terminates
+
+  (try @legs.last()).end()
+}
 
 // At a logged moment, this is within tolerance of what was logged. Between two of them it's an
 // estimate, and before the first or after the last it's none.
 pub fn Trip.position_at(self, time: Moment) -> Point? {
+  claim never panics
+  claim terminates
+
   index = @legs.partition_point(leg => leg.end() < time)
   leg = try @legs.get(index)
   leg.position_at(time) else (try @legs.get(index - 1)).last().toward(leg.first(), time)
@@ -94,6 +108,9 @@ pub data RoadLeg { start: Moment, end: Moment, distance: Int, segments: List<Siz
 
 // The vehicle was off-road for the rest of the trip.
 pub fn Trip.road_legs(self) -> List<RoadLeg> {
+  claim never panics
+  claim terminates
+
   @legs.filter_map(leg => {
     :on_road(drive) = leg else return none
     (first, last) = (drive.schedule.first(), drive.schedule.last())

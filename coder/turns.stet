@@ -24,6 +24,10 @@ pub type TurnCoder { last_edge: Edge? = none, counts: Scale = Scale(6), runs: Sc
 
 pub fn TurnCoder.new() -> TurnCoder { TurnCoder {} }
 
+pub spec fn TurnCoder.is_for(self, map: RoadMap) -> Bool {
+  if @last_edge is some(edge) { map.has(edge) } else { true }
+}
+
 pub fn TurnCoder.write(edit self, edit out: Writer, map: RoadMap, route: Route) {
   steps = route.steps
   @write_first_edge(edit out, map, steps[0].edge)
@@ -49,18 +53,20 @@ pub fn TurnCoder.write(edit self, edit out: Writer, map: RoadMap, route: Route) 
 }
 
 pub fn TurnCoder.read(edit self, edit input: Reader, map: RoadMap) -> Route fails Malformed {
-  claim if succeeds { result.is_on(map) }
+  proved require @is_for(map)
+  claim if succeeds { result.is_on(map) and @is_for(map) }
 
   var route = Route(map, @read_first_edge(edit input, map))
   size = 1 + input.number(edit @counts)
   if size > most_steps { fail Malformed {} }
   while route.steps.size < size {
-    invariant route.is_on(map)
+    invariant route.is_on(map) and route.steps.size <= size
 
+    spec size_before = route.steps.size
     run = input.number(edit @runs)
     if run > min(longest_run, size - route.steps.size) { fail Malformed {} }
-    for _ in 0..run {
-      invariant route.is_on(map)
+    for taken in 0..run {
+      invariant route.is_on(map) and route.steps.size == size_before + taken
 
       route.go_on(map, map.expected_after(route.last().edge) else fail Malformed {})
     }
