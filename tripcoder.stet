@@ -50,6 +50,9 @@ pub fn encode(map: RoadMap, fixes: [Fix], stops: [Stop], tolerance: Tolerance) -
 pub fn decode(map: RoadMap, bytes: [u8]) -> Trip fails DecodeError {
   claim if succeeds { upload.is_sealed_for(map, bytes) }
   claim if succeeds { result.is_on(map) }
+
+  // A forged upload can't crash the reader, hang it or fill its memory.
+  claim if succeeds { result.item_count() <= 227 * bytes.size }
   claim never panics
   claim terminates
 

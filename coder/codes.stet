@@ -75,7 +75,13 @@ pub type Reader { input: bits.Reader }
 
 pub fn Reader.new(bytes: [u8]) -> Reader { Reader { input: bits.reader(bytes) } }
 
+pub spec fn Reader.bits_left(self) -> Int { @input.remaining() }
+
 fn Reader.fixed(edit self, width: Width) -> Number fails Malformed {
+  claim if succeeds {
+    result < 1 << width and @bits_left() == old @bits_left() - width
+  }
+
   high = @input.unsigned(max(width - 32, 0)) catch _ { fail Malformed {} }
   low = @input.unsigned(min(width, 32)) catch _ { fail Malformed {} }
   (high << 32) + low
@@ -84,7 +90,7 @@ fn Reader.fixed(edit self, width: Width) -> Number fails Malformed {
 pub fn Reader.flag(edit self) -> Bool fails Malformed { @fixed(1) == 1 }
 
 pub fn Reader.choice(edit self, count: Size) -> Size fails Malformed {
-  claim if succeeds { result < count }
+  claim if succeeds { result < count and @bits_left() <= old @bits_left() }
 
   if count == 0 { fail Malformed {} }
   index = @fixed((count - 1).bit_width())
@@ -93,6 +99,11 @@ pub fn Reader.choice(edit self, count: Size) -> Size fails Malformed {
 }
 
 pub fn Reader.number(edit self, edit scale: Scale) -> Number fails Malformed {
+  // A large number can't be cheap, whatever the scale.
+  claim if succeeds {
+    @bits_left() < old @bits_left() and result < 1 << (old @bits_left() - @bits_left() - 1)
+  }
+
   order = scale.order()
   zeros = @input.unary() catch _ { fail Malformed {} }
   if zeros > max_width - order { fail Malformed {} }

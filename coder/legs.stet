@@ -16,7 +16,7 @@ import ./schedule { Knot, Schedule, distance_step }
 import ./timeline { Timeline }
 import ./track { Track, Waypoint, grid_step }
 import ./trip { Drive, Leg, are_sound }
-import ./turns { TurnCoder }
+import ./turns { TurnCoder, pays_for }
 
 // The legs have to alternate.
 pub fn write_legs(edit out: Writer, map: RoadMap, legs: [Leg], tolerance: Tolerance) {
@@ -43,6 +43,9 @@ pub fn write_legs(edit out: Writer, map: RoadMap, legs: [Leg], tolerance: Tolera
 pub fn read_legs(edit input: Reader, map: RoadMap, tolerance: Tolerance) -> List<Leg>
     fails Malformed {
   claim if succeeds { are_sound(result, map) }
+  claim if succeeds {
+    pays_for(old input.bits_left() - input.bits_left(), result.sum(leg => leg.item_count()))
+  }
 
   var count_scale = Scale(4), legs = List<Leg>()
   count = input.number(edit count_scale)
@@ -52,6 +55,10 @@ pub fn read_legs(edit input: Reader, map: RoadMap, tolerance: Tolerance) -> List
   var is_on_road = input.flag()
   for _ in 0..count {
     invariant are_sound(legs, map) and coder.turns.is_for(map)
+    invariant pays_for(
+      old input.bits_left() - input.bits_left(),
+      legs.sum(each => each.item_count()),
+    )
     invariant if legs.size > 0 { (legs[legs.size - 1] is :on_road(_)) != is_on_road }
 
     leg: Leg = if is_on_road {
@@ -158,6 +165,12 @@ fn LegCoder.write_drive(edit self, edit out: Writer, map: RoadMap, drive: Drive)
 fn LegCoder.read_drive(edit self, edit input: Reader, map: RoadMap) -> Drive fails Malformed {
   proved require @turns.is_for(map)
   claim if succeeds { result.route.is_on(map) and @turns.is_for(map) }
+  claim if succeeds {
+    pays_for(
+      old input.bits_left() - input.bits_left(),
+      result.route.steps.size + result.schedule.knots.size,
+    )
+  }
 
   route = @turns.read(edit input, map)
   later_knots = input.number(edit @knot_counts)
@@ -167,6 +180,10 @@ fn LegCoder.read_drive(edit self, edit input: Reader, map: RoadMap) -> Drive fai
   for _ in 0..later_knots {
     invariant schedule.last().time.micros() == @timeline.now
     invariant 0 <= schedule.first().distance and schedule.last().distance <= route.length()
+    invariant pays_for(
+      old input.bits_left() - input.bits_left(),
+      route.steps.size + schedule.knots.size,
+    )
 
     schedule.add(@read_knot(edit input, schedule.last().distance, route.length(), edit pace))
   }
@@ -221,8 +238,14 @@ fn LegCoder.write_track(edit self, edit out: Writer, track: Track) {
 }
 
 fn LegCoder.read_track(edit self, edit input: Reader) -> Track fails Malformed {
+  claim if succeeds {
+    result.waypoints.size <= old input.bits_left() - input.bits_left()
+  }
+
   var waypoints = List<Waypoint>()
   for _ in 0..=input.number(edit @waypoint_counts) {
+    invariant waypoints.size < old input.bits_left() - input.bits_left()
+
     (move, _, time) = @read_move(edit input)
     x = @read_coordinate(edit input, move, @position.x)
     y = @read_coordinate(edit input, move, @position.y)

@@ -29,6 +29,13 @@ pub spec fn Leg.is_on(self, map: RoadMap) -> Bool {
   }
 }
 
+pub spec fn Leg.item_count(self) -> Int {
+  match self {
+    :on_road(drive) => drive.route.steps.size + drive.schedule.knots.size
+    :off_road(track) => track.waypoints.size
+  }
+}
+
 pub fn Leg.first(self) -> Waypoint {
   match self {
     :on_road(drive) => drive.waypoint(drive.schedule.first())
@@ -74,6 +81,9 @@ internal fn Trip.of(tolerance: Tolerance, take stops: List<Stop>, take legs: Lis
 }
 
 pub spec fn Trip.is_on(self, map: RoadMap) -> Bool { are_sound(@legs, map) }
+
+// How many steps, knots, waypoints and stops it has.
+pub spec fn Trip.item_count(self) -> Int { @legs.sum(leg => leg.item_count()) + @stops.size }
 
 // The time of the first fix, or none if there weren't any.
 pub fn Trip.start(self) -> Moment? {

@@ -19,6 +19,9 @@ import ./route { Route, most_steps }
 // 227 steps for each of its bytes.
 const longest_run = 255
 
+// Nothing is cheaper than the longest run, which takes at least 9 bits.
+pub spec fn pays_for(bits: Int, items: Int) -> Bool { 9 * items <= longest_run * bits }
+
 // What the routes of one trip remember of the earlier ones.
 pub type TurnCoder { last_edge: Edge? = none, counts: Scale = Scale(6), runs: Scale = Scale(4) }
 
@@ -55,12 +58,16 @@ pub fn TurnCoder.write(edit self, edit out: Writer, map: RoadMap, route: Route) 
 pub fn TurnCoder.read(edit self, edit input: Reader, map: RoadMap) -> Route fails Malformed {
   proved require @is_for(map)
   claim if succeeds { result.is_on(map) and @is_for(map) }
+  claim if succeeds {
+    pays_for(old input.bits_left() - input.bits_left(), result.steps.size)
+  }
 
   var route = Route(map, @read_first_edge(edit input, map))
   size = 1 + input.number(edit @counts)
   if size > most_steps { fail Malformed {} }
   while route.steps.size < size {
     invariant route.is_on(map) and route.steps.size <= size
+    invariant pays_for(old input.bits_left() - input.bits_left(), route.steps.size)
 
     spec size_before = route.steps.size
     run = input.number(edit @runs)

@@ -66,6 +66,7 @@ pub fn map_fingerprint(bytes: [u8]) -> u64 fails DecodeError {
 
 pub fn read(map: RoadMap, bytes: [u8]) -> Trip fails DecodeError {
   claim if succeeds { is_sealed_for(map, bytes) and result.is_on(map) }
+  claim if succeeds { result.item_count() <= 227 * bytes.size }
 
   fingerprint = map_fingerprint(bytes)
   if fingerprint != map.fingerprint { fail :wrong_map(fingerprint) }
@@ -104,12 +105,16 @@ fn write_stops(edit out: Writer, stops: [Stop], edit scales: Scales) {
 }
 
 fn read_stops(edit input: Reader, edit scales: Scales) -> List<Stop> fails Malformed {
+  claim if succeeds { result.size <= old input.bits_left() - input.bits_left() }
+
   var stops = List<Stop>()
   count = input.number(edit scales.stop_count)
   if count == 0 { return stops }
 
   var timeline = Timeline.read_start(edit input)
   for _ in 0..count {
+    invariant stops.size <= old input.bits_left() - input.bits_left()
+
     farm = u32.of(input.number(edit scales.farms)) else fail Malformed {}
     arrived = timeline.move_by(input.signed(edit scales.gaps))
     departed = timeline.move_by(input.number(edit scales.durations))
