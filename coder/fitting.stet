@@ -9,8 +9,9 @@ import ./schedule { Gate, Schedule, distance_step }
 import ./track { Track }
 import ./trip { Drive, Leg, Trip }
 
-// The log has to be valid.
 pub fn fit_trip(map: RoadMap, fixes: [Fix], stops: [Stop], tolerance: Tolerance) -> Trip {
+  proved require log.is_valid(fixes, stops)
+
   sightings = log.sightings(fixes, stops, tolerance)
   history = matching.match_roads(map, sightings, tolerance)
 

@@ -4,11 +4,11 @@
 // is never split again, so those that matter most are found first.
 
 import ./circle { Circle }
-import ./geometry { Point, Tolerance }
+import ./geometry { Point, Tolerance, max_coordinate }
 import ./log { Fix, Stop, are_within }
 
 // `is_still[n]` says that the vehicle doesn't move from fix n to the next.
-pub type Halts { fixes: [Fix], tolerance: Tolerance, is_still: List<Bool> }
+pub type Halts { pub readonly fixes: [Fix], tolerance: Tolerance, is_still: List<Bool> }
   where is_still.size == fixes.size
 
 // A halt that nobody marked has to last this long and stay this close, in centimeters, so that
@@ -18,6 +18,7 @@ const widest_wait = 2000
 
 pub fn Halts.find(fixes: [Fix], stops: [Stop], tolerance: Tolerance) -> Halts {
   from fixes
+  claim result.fixes == fixes
 
   var halts = Halts { fixes, tolerance, is_still: List.filled(fixes.size, false) }
   unmarked = halts.hold_stops(stops)
@@ -60,8 +61,12 @@ data Stretch { start: Size, end: Size }
 
 // Returns the stretches that are left between the stops.
 fn Halts.hold_stops(edit self, stops: [Stop]) -> List<Stretch> {
+  claim every stretch in result { stretch.end <= @fixes.size }
+
   var unmarked = List<Stretch>(), done = 0
   for stop in stops.sorted_by(stop => stop.arrived) {
+    invariant every stretch in unmarked { stretch.end <= @fixes.size }
+
     start = @fixes.partition_point(fix => fix.time < stop.arrived)
     end = @fixes.partition_point(fix => fix.time <= stop.departed)
     first_new = max(start, done)
@@ -82,9 +87,15 @@ fn Halts.hold_stops(edit self, stops: [Stop]) -> List<Stretch> {
 fn Halts.hold_waits(edit self, widest: Tolerance) {
   var stretches: List<Stretch> = [Stretch { start: 0, end: @fixes.size }]
   for halvings in 0..=widest.bit_width() {
+    invariant every each in stretches { each.end <= @fixes.size }
+
     var too_wide = List<Stretch>()
     for stretch in stretches {
+      invariant every each in too_wide { each.end <= @fixes.size }
+
       for wait in @waits_in(stretch, widest >> halvings) {
+        invariant every each in too_wide { each.end <= @fixes.size }
+
         if not @hold(wait.start, wait.end) { too_wide.push(wait) }
       }
     }
@@ -96,8 +107,13 @@ fn Halts.hold_waits(edit self, widest: Tolerance) {
 // A wait is a long enough run of fixes that are all within `width` of each other. Those that share
 // a fix are returned as one.
 fn Halts.waits_in(self, stretch: Stretch, width: Tolerance) -> List<Stretch> {
+  require stretch.end <= @fixes.size
+  claim every wait in result { wait.start < wait.end <= stretch.end }
+
   var waits = List<Stretch>(), start = stretch.start, bound: Circle? = none
   for last in stretch.start..stretch.end {
+    invariant every wait in waits { wait.start < wait.end <= min(last, stretch.end) }
+
     // A long wait is a chain of the shortest ones, so there's no need to look further back.
     while start < last and @is_long_enough(start + 1, last - 1) { start += 1 }
 
@@ -134,6 +150,8 @@ fn circle_around(fixes: [Fix]) -> Circle {
 // Finds most of the waits that are too noisy for `hold_waits`, as long clusters of fixes that stay
 // within `radius` of their mean.
 fn Halts.hold_clusters(edit self, stretch: Stretch, radius: Tolerance) {
+  require stretch.end <= @fixes.size
+
   var held = stretch.start, clustered = stretch.start
   while clustered < stretch.end {
     var start = clustered
@@ -161,6 +179,8 @@ fn is_in_core(fix: Fix, center: Point, radius: Tolerance) -> Bool {
 
 // Counts the first fixes that are each within `radius` of the mean of those before them.
 fn cluster_size(fixes: [Fix], radius: Tolerance) -> Size {
+  claim min(fixes.size, 1) <= result <= fixes.size
+
   var total_x = 0.0, total_y = 0.0
   for count, fix in fixes {
     (x, y) = (F64(fix.position.x), F64(fix.position.y))
@@ -168,7 +188,7 @@ fn cluster_size(fixes: [Fix], radius: Tolerance) -> Size {
     // These are all multiplied by the count, to save dividing.
     (dx, dy) = (x * F64(count) - total_x, y * F64(count) - total_y)
     limit = F64(radius) * F64(count)
-    if dx * dx + dy * dy > limit * limit { return count }
+    if count > 0 and dx * dx + dy * dy > limit * limit { return count }
     total_x += x
     total_y += y
   }
@@ -207,8 +227,16 @@ fn close_mean(fixes: [Fix], tolerance: Tolerance) -> Point? {
 }
 
 fn mean_position(fixes: [Fix]) -> Point {
-  Point {
-    x: i32(fixes.sum(fix => Int(fix.position.x)) / fixes.size),
-    y: i32(fixes.sum(fix => Int(fix.position.y)) / fixes.size),
+  require fixes.size > 0
+
+  var x = i128(0), y = i128(0)
+  for count, fix in fixes {
+    invariant -max_coordinate * count <= x <= max_coordinate * count
+    invariant -max_coordinate * count <= y <= max_coordinate * count
+
+    x += fix.position.x
+    y += fix.position.y
   }
+
+  Point { x: i32(x / fixes.size), y: i32(y / fixes.size) }
 }

@@ -41,7 +41,21 @@ pub fn validate(fixes: [Fix], stops: [Stop]) fails LogError {
 
 // The vehicle in one place: a single fix, or a halt of many, all within tolerance of `position`.
 // Later stages give each sighting one decoded position, so a halt doesn't creep with the noise.
-pub data Sighting { fixes: [Fix], position: Point }
+pub data Sighting { fixes: [Fix], position: Point } where fixes.size > 0
+
+// What later stages rely on: sightings don't overlap in time, and each has a position that will do.
+pub spec fn are_usable(sightings: [Sighting], tolerance: Tolerance) -> Bool {
+  (every sighting in sightings { sighting.is_usable(tolerance) })
+    and every at, sighting in sightings {
+      every earlier in 0..at { sightings[earlier].departed() < sighting.arrived() }
+    }
+}
+
+pub spec fn Sighting.is_usable(self, tolerance: Tolerance) -> Bool {
+  (if @is_halt() { @arrived() < @departed() } else { @position == @fixes[0].position })
+    and are_within(@fixes, tolerance, @position)
+    and every fix in @fixes { @arrived() <= fix.time <= @departed() }
+}
 
 pub fn Sighting.arrived(self) -> Moment { @fixes[0].time }
 
@@ -66,11 +80,27 @@ pub fn Sighting.offsets_on(self, line: Line, radius: Tolerance) -> Span? {
 // Splits a valid log into sightings.
 pub fn sightings(fixes: [Fix], stops: [Stop], tolerance: Tolerance) -> List<Sighting> {
   from fixes
+  proved require is_valid(fixes, stops)
+  claim are_usable(result, tolerance)
+  claim every fix in fixes {
+    any sighting in result { sighting.fixes.has(fix) }
+  }
+
+  claim never panics
+  claim terminates
+
+  prove every at, fix in fixes {
+    every earlier in 0..at { fixes[earlier].time < fix.time }
+  }
 
   halts = Halts.find(fixes, stops, tolerance)
   var found = List<Sighting>(), done = 0
   found.reserve(fixes.size)
   while done < fixes.size {
+    invariant are_usable(found, tolerance)
+    invariant every each in found { done > 0 and each.departed() <= fixes[done - 1].time }
+    invariant found.flat_map(each => each.fixes) == fixes[..done]
+
     sighting = first_sighting(fixes[done..halts.end_of(done)], tolerance)
     found.push(sighting)
     done += sighting.fixes.size
@@ -82,6 +112,11 @@ pub fn sightings(fixes: [Fix], stops: [Stop], tolerance: Tolerance) -> List<Sigh
 // Returns all of these fixes as a halt if they allow that, and otherwise just the first.
 fn first_sighting(fixes: [Fix], tolerance: Tolerance) -> Sighting {
   require fixes.size > 0
+  proved require every at, fix in fixes {
+    every earlier in 0..at { fixes[earlier].time < fix.time }
+  }
+
+  claim result.is_usable(tolerance) and result.fixes.is_prefix_of(fixes)
 
   if fixes.size > 1 and resting_place(fixes, tolerance) is some(position) {
     return Sighting { fixes, position }
