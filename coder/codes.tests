@@ -1,16 +1,15 @@
-type SignedNumber = Int where -(1 << 61) <= it < 1 << 61
-type Field = flag(Bool) | fixed(Number, Width) | number(Number) | signed(SignedNumber)
+type Field = flag(Bool) | fixed(Number, Width) | number(Number) | signed(Signed)
 
 test "the code, worked by hand" {
   // The order starts at 2, so 5 is written as 0 and 1001. It's then still 2, so 1 is 101.
-  var writer = Writer([0xAA]), scale = Scale(3)
+  var writer = Writer(), scale = Scale(3)
   writer.number(5, edit scale)
   writer.signed(-1, edit scale)
-  expect writer.finish() == [0xAA, 0b0_1001_101]
+  expect writer.finish() == [0b0_1001_101]
 }
 
 test "fields read back as they were written" (fields: List<Field>, usual_width: Width) {
-  var writer = Writer([]), scale = Scale(usual_width)
+  var writer = Writer(), scale = Scale(usual_width)
   for field in fields {
     match field {
       :flag(is_set) => writer.flag(is_set)
@@ -37,7 +36,7 @@ test "fields read back as they were written" (fields: List<Field>, usual_width: 
 
 test "the largest number fits at every scale" {
   usual_width = each(0..=max_width)
-  var writer = Writer([]), write_scale = Scale(usual_width), read_scale = Scale(usual_width)
+  var writer = Writer(), write_scale = Scale(usual_width), read_scale = Scale(usual_width)
   writer.number((1 << max_width) - 1, edit write_scale)
   bytes = writer.finish()
   var reader = Reader(bytes)
@@ -45,7 +44,7 @@ test "the largest number fits at every scale" {
 }
 
 test "a scale adapts to its numbers" {
-  var writer = Writer([]), scale = Scale(0)
+  var writer = Writer(), scale = Scale(0)
   for _ in 0..800 { writer.number(1_000_000, edit scale) }
 
   // Without adapting, each would take 39 bits.

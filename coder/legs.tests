@@ -5,7 +5,7 @@ import ./log { Fix }
 fn expect_round_trip(fixes: [Fix], tolerance: Tolerance) {
   map = village()
   legs = fit_trip(map, fixes, [], tolerance).legs
-  var out = Writer([])
+  var out = Writer()
   write_legs(edit out, map, legs, tolerance)
   bytes = out.finish()
 

@@ -2,7 +2,7 @@ import ./fixtures { meters, village }
 import ./road_map { Segment }
 
 fn written(map: RoadMap, routes: [Route]) -> List<u8> {
-  var out = Writer([]), coder = TurnCoder()
+  var out = Writer(), coder = TurnCoder()
   for route in routes { coder.write(edit out, map, route) }
   out.finish()
 }

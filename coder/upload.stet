@@ -35,15 +35,14 @@ pub DecodeError is Shown {
 }
 
 pub fn write(map: RoadMap, trip: Trip) -> List<u8> {
-  var header: List<u8> = [version]
-  header.put_le64(map.fingerprint)
-
-  var out = Writer(header), scales = Scales {}
+  var out = Writer(), scales = Scales {}
   out.number(trip.tolerance, edit scales.tolerance)
   legs.write_legs(edit out, map, trip.legs, trip.tolerance)
   write_stops(edit out, trip.stops, edit scales)
 
-  var bytes = out.finish()
+  var bytes: List<u8> = [version]
+  bytes.put_le64(map.fingerprint)
+  bytes.append(out.finish())
   bytes.put_le32(crc.crc32(0, bytes))
   bytes
 }
