@@ -180,6 +180,10 @@ pub spec fn Reader.rest(self) -> [Int] {
 
 pub spec fn Reader.has_next(self, code: [Int]) -> Bool { code.is_prefix_of(@rest()) }
 
+pub spec fn Reader.rest_after(self, code: [Int]) -> [Int] {
+  @rest()[min(code.size, @rest().size)..]
+}
+
 pub spec fn Reader.has_read(self, code: [Int], since: Reader) -> Bool {
   since.rest() == code + @rest()
 }

@@ -24,11 +24,8 @@ pub fn write_legs(edit out: Writer, map: RoadMap, legs: [Leg], tolerance: Tolera
   out.number(legs.size, edit count_scale)
   if legs.is_empty() { return }
 
-  var coder = LegCoder {
-    timeline: Timeline.write_start(edit out, legs.flat_map(times_of)),
-    tolerance,
-  }
-
+  var coder = LegCoder { timeline: Timeline.over(legs.flat_map(times_of)), tolerance }
+  coder.timeline.write_start(edit out)
   out.flag(legs[0] is :on_road(_))
   for leg in legs {
     match leg {

@@ -2,24 +2,21 @@
 //
 //   1 byte    the format's version
 //   8 bytes   the map's fingerprint, lowest byte first
-//   bits      the tolerance, the legs (legs.stet) and the stops, padded with zeros to a whole byte
+//   bits      the tolerance, the legs (legs.stet) and the stops (stops.stet), padded with zeros
 //   4 bytes   the CRC-32 of all that, lowest byte first
-//
-// The stops are a count and, unless that's 0, the start of a timeline. Each then has its farm, its
-// ticks since the last one ended, which may be negative, and its own ticks.
 
 import crc
 import ./codes { Malformed, Reader, Scale, Writer }
 import ./geometry { Tolerance }
 import ./legs
-import ./log { Stop }
 import ./road_map { RoadMap }
-import ./timeline { Timeline }
+import ./stops { read_stops, write_stops }
 import ./trip { Trip }
 
 const version = 1
 const header_size = 9
 const checksum_size = 4
+const tolerance_width = 11
 
 // `wrong_map` has the fingerprint of the map that the trip was written with.
 pub type DecodeError = damaged | unknown_version(u8) | wrong_map(u64)
@@ -35,10 +32,12 @@ pub DecodeError is Shown {
 }
 
 pub fn write(map: RoadMap, trip: Trip) -> List<u8> {
-  var out = Writer(), scales = Scales {}
-  out.number(trip.tolerance, edit scales.tolerance)
+  proved require every stop in trip.stops { stop.arrived <= stop.departed }
+
+  var out = Writer(), scale = Scale(tolerance_width)
+  out.number(trip.tolerance, edit scale)
   legs.write_legs(edit out, map, trip.legs, trip.tolerance)
-  write_stops(edit out, trip.stops, edit scales)
+  write_stops(edit out, trip.stops)
 
   var bytes: List<u8> = [version]
   bytes.put_le64(map.fingerprint)
@@ -74,51 +73,10 @@ pub fn read(map: RoadMap, bytes: [u8]) -> Trip fails DecodeError {
 
 // Anyone can compute a checksum, so this trusts nothing that it reads.
 fn read_body(map: RoadMap, body: [u8]) -> Trip fails Malformed {
-  var input = Reader(body), scales = Scales {}
-  tolerance = Tolerance.of(input.number(edit scales.tolerance)) else fail Malformed {}
+  var input = Reader(body), scale = Scale(tolerance_width)
+  tolerance = Tolerance.of(input.number(edit scale)) else fail Malformed {}
   trip_legs = legs.read_legs(edit input, map, tolerance)
-  stops = read_stops(edit input, edit scales)
+  stops = read_stops(edit input)
   input.finish()
   Trip.of(tolerance, stops, trip_legs)
-}
-
-type Scales {
-  tolerance: Scale = Scale(11),
-  stop_count: Scale = Scale(4),
-  farms: Scale = Scale(10),
-  gaps: Scale = Scale(11),
-  durations: Scale = Scale(10),
-}
-
-fn write_stops(edit out: Writer, stops: [Stop], edit scales: Scales) {
-  out.number(stops.size, edit scales.stop_count)
-  if stops.is_empty() { return }
-
-  var timeline =
-    Timeline.write_start(edit out, stops.flat_map(stop => [stop.arrived, stop.departed]))
-  for stop in stops {
-    out.number(stop.farm, edit scales.farms)
-    out.signed(timeline.move_to(stop.arrived), edit scales.gaps)
-    out.number(timeline.move_to(stop.departed), edit scales.durations)
-  }
-}
-
-fn read_stops(edit input: Reader, edit scales: Scales) -> List<Stop> fails Malformed {
-  claim if succeeds { result.size <= old input.bits_left() - input.bits_left() }
-
-  var stops = List<Stop>()
-  count = input.number(edit scales.stop_count)
-  if count == 0 { return stops }
-
-  var timeline = Timeline.read_start(edit input)
-  for _ in 0..count {
-    invariant stops.size <= old input.bits_left() - input.bits_left()
-
-    farm = u32.of(input.number(edit scales.farms)) else fail Malformed {}
-    arrived = timeline.move_by(input.signed(edit scales.gaps))
-    departed = timeline.move_by(input.number(edit scales.durations))
-    stops.push(Stop { farm, arrived, departed })
-  }
-
-  stops
 }
