@@ -9,25 +9,48 @@
 // Move and its ticks since the one before. Unless it's standing, a knot then has its distance, and
 // a waypoint its x and y, as differences from the one before.
 
-import ./codes { Malformed, Reader, Scale, Writer }
-import ./geometry { Point, Tolerance }
+import ./codes { Malformed, Reader, Scale, Signed, Writer, number_code, zigzag }
+import ./geometry { Coordinate, Point, Tolerance }
 import ./road_map { RoadMap }
 import ./schedule { Knot, Schedule, distance_step }
 import ./timeline { Timeline }
-import ./track { Track, Waypoint, grid_step }
+import ./track { Track, Waypoint, are_in_order, grid_step }
 import ./trip { Drive, Leg, are_sound }
 import ./turns { TurnCoder, pays_for }
 
+part proofs/legs
+
+const count_width = 4
+
 // The legs have to alternate.
 pub fn write_legs(edit out: Writer, map: RoadMap, legs: [Leg], tolerance: Tolerance) {
-  var count_scale = Scale(4)
+  claim if are_off_road(legs) {
+    any timeline: Timeline {
+      can_time_legs(legs, timeline)
+        and out.written() == old out.written() + off_road_code(legs, timeline, tolerance)
+    }
+  }
+
+  timeline = Timeline.over(legs.flat_map(times_of))
+  prove if are_off_road(legs) { can_time_legs(legs, timeline) }
+
+  var count_scale = Scale(count_width)
   out.number(legs.size, edit count_scale)
   if legs.is_empty() { return }
 
-  var coder = LegCoder { timeline: Timeline.over(legs.flat_map(times_of)), tolerance }
-  coder.timeline.write_start(edit out)
+  var coder = LegCoder { timeline, tolerance }
+  timeline.write_start(edit out)
   out.flag(legs[0] is :on_road(_))
-  for leg in legs {
+  spec start = out.written()
+  for at, leg in legs {
+    invariant if at == 0 {
+      out.written() == start and coder == LegCoder { timeline, tolerance }
+    }
+
+    invariant if at == 1 and legs[0] is :off_road(first) {
+      out.written() == start + LegCoder { timeline, tolerance }.track_code(first)
+    }
+
     match leg {
       :on_road(drive) => coder.write_drive(edit out, map, drive)
       :off_road(track) => coder.write_track(edit out, track)
@@ -44,13 +67,38 @@ pub fn read_legs(edit input: Reader, map: RoadMap, tolerance: Tolerance) -> List
     pays_for(old input.bits_left() - input.bits_left(), result.sum(leg => leg.item_count()))
   }
 
-  var count_scale = Scale(4), legs = List<Leg>()
+  claim every written: List<Leg>, timeline: Timeline {
+    if are_off_road(written)
+        and can_time_legs(written, timeline)
+        and (old input).has_next(off_road_code(written, timeline, tolerance)) {
+      succeeds
+        and result == written
+        and input.has_read(off_road_code(written, timeline, tolerance), old input)
+    }
+  }
+
+  var count_scale = Scale(count_width), legs = List<Leg>()
   count = input.number(edit count_scale)
   if count == 0 { return legs }
 
   var coder = LegCoder { timeline: Timeline.read_start(edit input), tolerance }
   var is_on_road = input.flag()
-  for _ in 0..count {
+  spec first_coder = coder
+  spec first_input = input
+  spec starts_on_road = is_on_road
+  for at in 0..count {
+    invariant legs.size == at
+    invariant if at == 0 {
+      coder == first_coder and input.rest() == first_input.rest() and is_on_road == starts_on_road
+    }
+
+    invariant every written: Track {
+      if at == 1 and not starts_on_road and first_coder.finds_track(written, first_input) {
+        legs[0] == :off_road(written)
+          and input.has_read(first_coder.track_code(written), first_input)
+      }
+    }
+
     invariant are_sound(legs, map) and coder.turns.is_for(map)
     invariant pays_for(
       old input.bits_left() - input.bits_left(),
@@ -101,6 +149,10 @@ type LegCoder {
 // Nearly every move is rounded, so one number holds its ticks plus one. The other two kinds are 0
 // and 1, followed by their ticks less one.
 fn LegCoder.write_move(edit self, edit out: Writer, move: Move, time: Moment) -> Int {
+  require @timeline.ticks_to(time) > 0
+  claim out.written() == old out.written() + (old self).move_code(move, time)
+  claim self == (old self).after_move(move, time)
+
   ticks = @timeline.move_to(time)
   if move is :rounded {
     out.number(ticks + 1, edit @moves)
@@ -113,6 +165,16 @@ fn LegCoder.write_move(edit self, edit out: Writer, move: Move, time: Moment) ->
 }
 
 fn LegCoder.read_move(edit self, edit input: Reader) -> (Move, Int, Moment) fails Malformed {
+  claim every written: Move, time: Moment {
+    if (old self).can_move_to(time) and (old input).has_next((old self).move_code(written, time)) {
+      succeeds
+        and result.0 == written
+        and result.2 == time
+        and self == (old self).after_move(written, time)
+        and input.has_read((old self).move_code(written, time), old input)
+    }
+  }
+
   (move, ticks) = match input.number(edit @moves) {
     0 => (Move.standing, input.number(edit @waits) + 1)
     1 => (Move.exact, input.number(edit @waits) + 1)
@@ -220,17 +282,14 @@ fn LegCoder.read_knot(
 }
 
 fn LegCoder.write_track(edit self, edit out: Writer, track: Track) {
-  out.number(track.waypoints.size - 1, edit @waypoint_counts)
+  claim out.written() == old out.written() + (old self).track_code(track)
 
-  step = grid_step(@tolerance)
-  for waypoint in track.waypoints {
-    (from, to) = (@position, waypoint.position)
-    is_rounded = Int(to.x) % step == 0 and Int(to.y) % step == 0
-    move: Move = if to == from { :standing } else if is_rounded { :rounded } else { :exact }
-    _ = @write_move(edit out, move, waypoint.time)
-    @write_coordinate(edit out, move, from.x, to.x)
-    @write_coordinate(edit out, move, from.y, to.y)
-    @position = to
+  out.number(track.waypoints.size - 1, edit @waypoint_counts)
+  spec all = out.written() + @code_of_all(track.waypoints)
+  for at, waypoint in track.waypoints {
+    invariant out.written() + @code_of_all(track.waypoints[at..]) == all
+
+    @write_waypoint(edit out, waypoint)
   }
 }
 
@@ -239,36 +298,122 @@ fn LegCoder.read_track(edit self, edit input: Reader) -> Track fails Malformed {
     result.waypoints.size <= old input.bits_left() - input.bits_left()
   }
 
-  var waypoints = List<Waypoint>()
-  for _ in 0..=input.number(edit @waypoint_counts) {
-    invariant waypoints.size < old input.bits_left() - input.bits_left()
-
-    (move, _, time) = @read_move(edit input)
-    x = @read_coordinate(edit input, move, @position.x)
-    y = @read_coordinate(edit input, move, @position.y)
-    @position = Point.of(x, y) else fail Malformed {}
-    waypoints.push(Waypoint { time, position: @position })
+  claim every written: Track {
+    if (old self).finds_track(written, old input) {
+      succeeds and result == written and input.has_read((old self).track_code(written), old input)
+    }
   }
 
-  Track { waypoints }
+  count = input.number(edit @waypoint_counts) + 1
+  Track { waypoints: @read_waypoints(edit input, count) }
 }
 
-fn LegCoder.write_coordinate(edit self, edit out: Writer, move: Move, from: Int, to: Int) {
+fn LegCoder.read_waypoints(edit self, edit input: Reader, count: Int) -> List<Waypoint>
+    fails Malformed {
+  require count > 0
+  claim if succeeds {
+    result.size == count and count <= old input.bits_left() - input.bits_left()
+  }
+
+  claim every written: List<Waypoint> {
+    if written.size == count and (old self).finds(written, old input) {
+      succeeds and result == written and input.has_read((old self).code_of_all(written), old input)
+    }
+  }
+
+  var waypoints = List<Waypoint>()
+  for at in 0..count {
+    invariant waypoints.size == at and at <= old input.bits_left() - input.bits_left()
+    invariant every written: List<Waypoint> {
+      if written.size == count and (old self).finds(written, old input) {
+        waypoints == written[..at]
+          and @finds(written[at..], input)
+          and input.rest_after(@code_of_all(written[at..]))
+            == (old input).rest_after((old self).code_of_all(written))
+      }
+    }
+
+    waypoints.push(@read_waypoint(edit input))
+  }
+
+  waypoints
+}
+
+fn LegCoder.move_for(self, to: Point) -> Move {
   step = grid_step(@tolerance)
+  is_rounded = Int(to.x) % step == 0 and Int(to.y) % step == 0
+  if to == @position { :standing } else if is_rounded { :rounded } else { :exact }
+}
+
+fn LegCoder.write_waypoint(edit self, edit out: Writer, waypoint: Waypoint) {
+  claim out.written() == old out.written() + (old self).code_of(waypoint)
+  claim self == (old self).after(waypoint)
+
+  (from, to) = (@position, waypoint.position)
+  move = @move_for(to)
+  _ = @write_move(edit out, move, waypoint.time)
+  @write_coordinate(edit out, move, from.x, to.x)
+  @write_coordinate(edit out, move, from.y, to.y)
+  @position = to
+}
+
+fn LegCoder.read_waypoint(edit self, edit input: Reader) -> Waypoint fails Malformed {
+  claim if succeeds { input.bits_left() < old input.bits_left() }
+  claim every written: Waypoint {
+    if (old self).can_move_to(written.time) and (old input).has_next((old self).code_of(written)) {
+      succeeds
+        and result == written
+        and self == (old self).after(written)
+        and input.has_read((old self).code_of(written), old input)
+    }
+  }
+
+  (move, _, time) = @read_move(edit input)
+  x = @read_coordinate(edit input, move, @position.x)
+  y = @read_coordinate(edit input, move, @position.y)
+  @position = Point.of(x, y) else fail Malformed {}
+  Waypoint { time, position: @position }
+}
+
+fn LegCoder.write_coordinate(
+  edit self,
+  edit out: Writer,
+  move: Move,
+  from: Coordinate,
+  to: Coordinate,
+) {
+  claim out.written() == old out.written() + (old self).coordinate_code(move, from, to)
+  claim self == (old self).after_coordinate(move, from, to)
+
   match move {
     :standing => {}
-    :exact => out.signed(to - from, edit @centimeters)
-    :rounded => out.signed(to / step - from / step, edit @coordinates)
+    :exact => out.signed(Int(to) - from, edit @centimeters)
+    :rounded => out.signed(@steps_between(from, to), edit @coordinates)
   }
 }
 
-fn LegCoder.read_coordinate(edit self, edit input: Reader, move: Move, from: Int) -> Int
+fn LegCoder.steps_between(self, from: Coordinate, to: Coordinate) -> Signed {
+  step = grid_step(@tolerance)
+  Int(to) / step - Int(from) / step
+}
+
+fn LegCoder.read_coordinate(edit self, edit input: Reader, move: Move, from: Coordinate) -> Int
     fails Malformed {
+  claim every to: Coordinate {
+    if (old self).can_reach(move, from, to)
+        and (old input).has_next((old self).coordinate_code(move, from, to)) {
+      succeeds
+        and result == to
+        and self == (old self).after_coordinate(move, from, to)
+        and input.has_read((old self).coordinate_code(move, from, to), old input)
+    }
+  }
+
   step = grid_step(@tolerance)
   match move {
     :standing => from
     :exact => from + input.signed(edit @centimeters)
-    :rounded => (from / step + input.signed(edit @coordinates)).checked_mul(step)
+    :rounded => (Int(from) / step + input.signed(edit @coordinates)).checked_mul(step)
       else fail Malformed {}
   }
 }
