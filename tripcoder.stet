@@ -32,24 +32,60 @@ pub type DecodeError = upload.DecodeError
 pub fn encode(map: RoadMap, fixes: [Fix], stops: [Stop], tolerance: Tolerance) -> List<u8>
     fails LogError {
   claim succeeds == log.is_valid(fixes, stops)
-  claim if succeeds { reproduces(map, result, fixes, stops, tolerance) }
+  claim if succeeds and reproduces(map, result, fixes, stops, tolerance) returns is_right {
+    is_right
+  }
+
+  claim if succeeds and decode(map, result) returns decoded {
+    trip.is_faithful(decoded, fixes, stops, tolerance)
+  }
+
   claim if succeeds { upload.is_sealed_for(map, result) }
 
   log.validate(fixes, stops)
-  bytes = upload.write(map, fitting.fit_trip(map, fixes, stops, tolerance))
+  faithful_upload(map, fitting.fit_trip(map, fixes, stops, tolerance), fixes, stops, tolerance)
+}
 
-  // The log may be deleted once this returns, so a bug here mustn't wait to be found by the reader.
-  if not reproduces(map, bytes, fixes, stops, tolerance) {
-    panic("an upload doesn't match its log")
+// Matching to the roads isn't proved, so its upload is read back before it's used. The log may be
+// deleted once `encode` returns, so a bug there has to cost bytes, and not the day's trip.
+fn faithful_upload(
+  map: RoadMap,
+  matched: Trip?,
+  fixes: [Fix],
+  stops: [Stop],
+  tolerance: Tolerance,
+) -> List<u8> {
+  proved require log.is_valid(fixes, stops)
+  proved require if matched is some(proposal) { proposal.stops == stops }
+  claim if reproduces(map, result, fixes, stops, tolerance) returns is_right { is_right }
+  claim if decode(map, result) returns decoded {
+    trip.is_faithful(decoded, fixes, stops, tolerance)
   }
 
-  bytes
+  claim upload.is_sealed_for(map, result)
+
+  if matched is some(proposal) {
+    bytes = upload.write(map, proposal)
+    if reproduces(map, bytes, fixes, stops, tolerance) { return bytes }
+  }
+
+  off_road = fitting.fit_off_road(fixes, stops, tolerance)
+  fallback = upload.write(map, off_road)
+  prove upload.spells(map, fallback, off_road)
+  prove if decode(map, fallback) returns read_back {
+    identical(read_back, off_road) and trip.is_faithful(read_back, fixes, stops, tolerance)
+  }
+
+  fallback
 }
 
 // Refuses an upload that's damaged, or that was written with any other map.
 pub fn decode(map: RoadMap, bytes: [u8]) -> Trip fails DecodeError {
   claim if succeeds { upload.is_sealed_for(map, bytes) }
   claim if succeeds { result.is_on(map) }
+  claim every written: Trip {
+    if upload.spells(map, bytes, written) { succeeds and identical(result, written) }
+  }
 
   // A forged upload can't crash the reader, hang it or fill its memory.
   claim if succeeds { result.item_count() <= 227 * bytes.size }
@@ -74,8 +110,18 @@ fn reproduces(
   stops: [Stop],
   tolerance: Tolerance,
 ) -> Bool {
+  claim if result {
+    decode(map, bytes) returns read_back and trip.is_faithful(read_back, fixes, stops, tolerance)
+  }
+
+  claim every written: Trip {
+    if upload.spells(map, bytes, written) {
+      result == trip.is_faithful(written, fixes, stops, tolerance)
+    }
+  }
+
   decoded = decode(map, bytes) catch _ { return false }
   decoded.stops == stops and fixes.all(fix => {
-    decoded.position_at(fix.time) is some(position) and position.is_within(tolerance, fix.position)
+    decoded.position_at(fix.time) is some(position) and fix.position.is_within(tolerance, position)
   })
 }

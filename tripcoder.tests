@@ -15,7 +15,12 @@ fn expect_faithful(
   tolerance: Tolerance,
 ) {
   map = RoadMap(nodes, segments)
-  decoded = decode(map, encode(map, fixes, stops, tolerance))
+  bytes = encode(map, fixes, stops, tolerance)
+
+  // Falling back to coordinates keeps the promises, but means that there's a bug.
+  expect bytes == upload.write(map, fitting.fit_trip(map, fixes, stops, tolerance))
+
+  decoded = decode(map, bytes)
   expect decoded.stops == stops and decoded.tolerance == tolerance
   expect decoded.start() == fixes.first()?.time and decoded.end() == fixes.last()?.time
 
@@ -135,6 +140,17 @@ test "the encoder's own check notices a wrong position, a missing fix or a chang
   )
   fixes[20].position.y = 1501
   expect not reproduces(map, bytes, fixes, stops, 1500)
+}
+
+test "a match that's wrong or missing is replaced by coordinates" {
+  (map, fixes, stops) = (village(), farm_visit(1), [stop(7, 70, 370)])
+  elsewhere = fitting.fit_trip(map, journey([(0, 100, 0), (580, 2900, 0)]), stops, 1500)
+  bytes = faithful_upload(map, each(none, some(elsewhere)), fixes, stops, 1500)
+  expect reproduces(map, bytes, fixes, stops, 1500) and bytes.size < 100
+
+  decoded = decode(map, bytes)
+  expect decoded.road_legs() == []
+  expect decoded.position_at(second(70)) == decoded.position_at(second(370))
 }
 
 test "a milk round is small, on the roads between farms, and still at each stop" {

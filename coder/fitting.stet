@@ -1,13 +1,14 @@
 // Turns a log into a trip, by matching it to the roads and then thinning each leg.
 
 import ./geometry { Tolerance }
+import ./legs { are_off_road }
 import ./log { Fix, Sighting, Stop }
 import ./matching { Event }
 import ./road_map { Edge, RoadMap }
 import ./route { Route }
 import ./schedule { Gate, Schedule, distance_step }
 import ./track { Track }
-import ./trip { Drive, Leg, Trip }
+import ./trip { Drive, Leg, Trip, is_faithful }
 
 pub fn fit_trip(map: RoadMap, fixes: [Fix], stops: [Stop], tolerance: Tolerance) -> Trip {
   proved require log.is_valid(fixes, stops)
@@ -28,6 +29,17 @@ pub fn fit_trip(map: RoadMap, fixes: [Fix], stops: [Stop], tolerance: Tolerance)
   }
 
   Trip.of(tolerance, stops, legs)
+}
+
+// Ignores the roads. That takes more bytes, but relies on nothing that isn't proved.
+pub fn fit_off_road(fixes: [Fix], stops: [Stop], tolerance: Tolerance) -> Trip {
+  proved require log.is_valid(fixes, stops)
+  claim is_faithful(result, fixes, stops, tolerance) and are_off_road(result.legs)
+
+  sightings = log.sightings(fixes, stops, tolerance)
+  if sightings.is_empty() { return Trip.of(tolerance, stops, []) }
+
+  Trip.of(tolerance, stops, [:off_road(Track.fit(sightings, tolerance))])
 }
 
 fn fit_drive(

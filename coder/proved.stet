@@ -1,7 +1,21 @@
 // Rules that take several of the package's calls, stated in terms of the caller's own lists.
 
 import ./route { Route }
-import ../tripcoder { Point, RoadMap, Segment, decode }
+import ../tripcoder { Fix, Point, RoadMap, Segment, Stop, Tolerance, decode, encode }
+
+pub proof fn uploads_are_faithful(map: RoadMap, fixes: [Fix], stops: [Stop], tolerance: Tolerance) {
+  claim if encode(map, fixes, stops, tolerance) returns bytes { decode(map, bytes).stops == stops }
+  claim if encode(map, fixes, stops, tolerance) returns bytes and decode(map, bytes) returns trip {
+    every fix in fixes {
+      trip.position_at(fix.time) is some(position)
+        and squared_distance(fix.position, position) <= tolerance * tolerance
+    }
+  }
+}
+
+pub spec fn squared_distance(a: Point, b: Point) -> Int {
+  (b.x - a.x) * (b.x - a.x) + (b.y - a.y) * (b.y - a.y)
+}
 
 // Whether there's a direction for each segment of `route` that the segment allows, and in which it
 // starts at the node where the one before it ends.

@@ -1,7 +1,7 @@
 // A trip as it's stored: legs on and off the roads, in turn, and the collection stops.
 
 import ./geometry { Point, Tolerance }
-import ./log { Stop }
+import ./log { Fix, Stop }
 import ./road_map { RoadMap }
 import ./route { Route }
 import ./schedule { Knot, Schedule }
@@ -110,6 +110,13 @@ pub fn Trip.position_at(self, time: Moment) -> Point? {
   index = @legs.partition_point(leg => leg.end() < time)
   leg = try @legs.get(index)
   leg.position_at(time) else (try @legs.get(index - 1)).last().toward(leg.first(), time)
+}
+
+// Whether it has these very stops, and a position within tolerance of each fix.
+pub spec fn is_faithful(trip: Trip, fixes: [Fix], stops: [Stop], tolerance: Tolerance) -> Bool {
+  trip.stops == stops and every fix in fixes {
+    trip.position_at(fix.time) is some(position) and fix.position.is_within(tolerance, position)
+  }
 }
 
 // An unbroken drive along the roads. `distance` is in centimeters, and `segments` has indexes into

@@ -6,11 +6,12 @@
 //   4 bytes   the CRC-32 of all that, lowest byte first
 
 import crc
-import ./codes { Malformed, Reader, Scale, Writer }
+import ./codes { Malformed, Reader, Scale, Writer, bits_of, is_padded, number_code }
 import ./geometry { Tolerance }
 import ./legs
 import ./road_map { RoadMap }
-import ./stops { read_stops, write_stops }
+import ./stops { can_time_stops, read_stops, stops_code, write_stops }
+import ./timeline { Timeline }
 import ./trip { Trip }
 
 const version = 1
@@ -33,17 +34,45 @@ pub DecodeError is Shown {
 
 pub fn write(map: RoadMap, trip: Trip) -> List<u8> {
   proved require every stop in trip.stops { stop.arrived <= stop.departed }
+  claim is_sealed_for(map, result)
+  claim if legs.are_off_road(trip.legs) { spells(map, result, trip) }
+
+  body = write_body(map, trip)
+  var bytes: List<u8> = [version]
+  bytes.put_le64(map.fingerprint)
+  bytes.extend(body)
+  bytes.put_le32(crc.crc32(0, bytes))
+  prove bytes[header_size..bytes.size - checksum_size] == body
+  bytes
+}
+
+fn write_body(map: RoadMap, trip: Trip) -> List<u8> {
+  proved require every stop in trip.stops { stop.arrived <= stop.departed }
+  claim if legs.are_off_road(trip.legs) { is_body_of(result, trip) }
 
   var out = Writer(), scale = Scale(tolerance_width)
   out.number(trip.tolerance, edit scale)
   legs.write_legs(edit out, map, trip.legs, trip.tolerance)
   write_stops(edit out, trip.stops)
+  out.finish()
+}
 
-  var bytes: List<u8> = [version]
-  bytes.put_le64(map.fingerprint)
-  bytes.append(out.finish())
-  bytes.put_le32(crc.crc32(0, bytes))
-  bytes
+// Whether the bytes are an upload of this trip, which is all off-road.
+pub spec fn spells(map: RoadMap, bytes: [u8], trip: Trip) -> Bool {
+  is_sealed_for(map, bytes)
+    and bytes[0] == version
+    and is_body_of(bytes[header_size..bytes.size - checksum_size], trip)
+}
+
+spec fn is_body_of(body: [u8], trip: Trip) -> Bool {
+  legs.are_off_road(trip.legs) and any leg_times: Timeline, stop_times: Timeline {
+    code = number_code(trip.tolerance, Scale(tolerance_width))
+      + legs.off_road_code(trip.legs, leg_times, trip.tolerance)
+      + stops_code(trip.stops, stop_times)
+    legs.can_time_legs(trip.legs, leg_times)
+      and can_time_stops(trip.stops, stop_times)
+      and is_padded(bits_of(body), code)
+  }
 }
 
 // Whether the bytes have their checksum, and say that they're for this map.
@@ -65,6 +94,9 @@ pub fn map_fingerprint(bytes: [u8]) -> u64 fails DecodeError {
 pub fn read(map: RoadMap, bytes: [u8]) -> Trip fails DecodeError {
   claim if succeeds { is_sealed_for(map, bytes) and result.is_on(map) }
   claim if succeeds { result.item_count() <= 227 * bytes.size }
+  claim every written: Trip {
+    if spells(map, bytes, written) { succeeds and result == written }
+  }
 
   fingerprint = map_fingerprint(bytes)
   if fingerprint != map.fingerprint { fail :wrong_map(fingerprint) }
@@ -73,6 +105,10 @@ pub fn read(map: RoadMap, bytes: [u8]) -> Trip fails DecodeError {
 
 // Anyone can compute a checksum, so this trusts nothing that it reads.
 fn read_body(map: RoadMap, body: [u8]) -> Trip fails Malformed {
+  claim every written: Trip {
+    if is_body_of(body, written) { succeeds and result == written }
+  }
+
   var input = Reader(body), scale = Scale(tolerance_width)
   tolerance = Tolerance.of(input.number(edit scale)) else fail Malformed {}
   trip_legs = legs.read_legs(edit input, map, tolerance)

@@ -1,8 +1,10 @@
-// Runs large and awkward logs through the package. `encode` panics if an upload doesn't match its
-// log, and the time limit catches work that grows with the square of a log.
+// Runs large and awkward logs through the package. None may make `encode` fall back to coordinates,
+// and the time limit catches work that grows with the square of a log.
 
 import random
 import tripcoder { Fix, Point, RoadMap, Segment, Stop, Tolerance }
+import ../coder/fitting
+import ../coder/upload as format
 import ../demo/countryside { Countryside }
 
 const time_limit = 60s
@@ -46,6 +48,10 @@ fn run(name: Str, map: RoadMap, fixes: [Fix], stops: [Stop], tolerance: Toleranc
   elapsed = Clock.monotonic() - started
   Console.print("{name}: {fixes.size} fixes in {upload.size} bytes and {elapsed.ms()} ms")
   if elapsed > time_limit { panic("encoding took too long") }
+
+  if upload != format.write(map, fitting.fit_trip(map, fixes, stops, tolerance)) {
+    panic("the matched trip didn't reproduce its log")
+  }
 }
 
 fn point(x: Int, y: Int) -> Point { Point { x: i32(x), y: i32(y) } }
