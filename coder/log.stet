@@ -69,6 +69,8 @@ pub fn are_within(fixes: [Fix], tolerance: Tolerance, place: Point) -> Bool {
 
 // Returns offsets along `line` that are within `radius` of every fix, or none if there aren't any.
 pub fn Sighting.offsets_on(self, line: Line, radius: Tolerance) -> Span? {
+  claim if result is some(offsets) { 0 <= offsets.low <= offsets.high <= line.length }
+
   var span = Span { low: 0, high: line.length }
   for fix in @fixes {
     span = try span.overlap(try line.offsets_near(fix.position, radius))

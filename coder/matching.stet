@@ -9,6 +9,8 @@ import ./geometry { Tolerance }
 import ./log { Sighting }
 import ./road_map { Edge, RoadMap }
 
+part proofs/matching
+
 // `enter` after `off_road` joins a road, and `enter` of the last edge reversed turns back.
 // Each sighting has one `seen`, with its offset on the last edge entered, or one `off_road`.
 pub type Event = enter(Edge) | seen(Int) | off_road
@@ -35,9 +37,14 @@ pub fn search_radius(tolerance: Tolerance) -> Tolerance { min(tolerance, 10_000)
 // drives backward, or the wrong way along a one-way segment. Between any two `seen`s of a drive, it
 // goes no further than the top speed allows, plus a search radius at each end for the noise.
 pub fn match_roads(map: RoadMap, sightings: [Sighting], tolerance: Tolerance) -> List<Event> {
+  claim never panics
+  claim terminates
+
   var matcher = Matcher { radius: search_radius(tolerance) }
   matcher.history.links.reserve(2 * sightings.size)
   for index, sighting in sightings {
+    invariant matcher.is_for(map)
+
     if index == 0 {
       matcher.begin(map, sighting)
     } else {
@@ -51,12 +58,19 @@ pub fn match_roads(map: RoadMap, sightings: [Sighting], tolerance: Tolerance) ->
   )
 }
 
-// All the guesses' histories, as a tree in which each event links to the one before it.
-type History { links: List<(Int, Event)> = [] }
+// All the guesses' histories, as a tree in which each event links to the one before it. `path` is
+// scratch space.
+type History { links: List<(Int, Event)> = [], path: List<Edge> = [] }
+  claim every at, link in @links { no_link <= link.0 < at }
 
 const no_link = -1
 
+spec fn History.has(self, link: Int) -> Bool { no_link <= link < @links.size }
+
 fn History.add(edit self, before: Int, event: Event) -> Int {
+  proved require @has(before)
+  claim @has(result) and @links.size == old @links.size + 1
+
   @links.push((before, event))
   @links.size - 1
 }
@@ -64,21 +78,27 @@ fn History.add(edit self, before: Int, event: Event) -> Int {
 // Adds an `enter` for each edge of the path that ends at `reached[last]`, and returns the last
 // link.
 fn History.add_path(edit self, before: Int, reached: [Arrival], last: Int) -> Int {
-  if last == no_link { return before }
+  proved require @has(before), lead_back(reached), no_link <= last < reached.size
+  claim @has(result) and @links.size >= old @links.size
 
-  // The path is walked from its end, so each link points to the next one that's added.
-  end = @links.size
-  var arrival = reached[last]
-  while arrival.via != no_link {
-    _ = @add(@links.size + 1, :enter(arrival.edge))
-    arrival = reached[arrival.via]
+  var via = last, link = before
+  while via != no_link {
+    @path.push(reached[via].edge)
+    via = reached[via].via
   }
 
-  _ = @add(before, :enter(arrival.edge))
-  end
+  while @path.pop() is some(edge) {
+    invariant @has(link) and @links.size >= old @links.size
+
+    link = @add(link, :enter(edge))
+  }
+
+  link
 }
 
 fn History.events(self, last: Int) -> List<Event> {
+  proved require @has(last)
+
   var events = List<Event>(), link = last
   while link != no_link {
     events.push(@links[link].1)
@@ -128,11 +148,17 @@ fn longest_drive(time: Duration) -> F64 { top_speed * time.float_seconds() }
 
 // A trip can start on a road for nothing.
 fn Matcher.begin(edit self, map: RoadMap, sighting: Sighting) {
+  proved require @is_for(map)
+  claim @is_for(map)
+
   @offer_joins(map, sighting, 0.0)
-  @commit(@off_road)
+  @commit(proof_only(map), @off_road)
 }
 
 fn Matcher.advance(edit self, map: RoadMap, previous: Sighting, sighting: Sighting) {
+  proved require @is_for(map)
+  claim @is_for(map)
+
   on_road = @cheapest_on_road()
   crossing_cost = off_road_cost_per_centimeter * previous.position.distance(sighting.position)
   join_cost = @off_road.cost + join_or_leave_cost + crossing_cost
@@ -140,6 +166,8 @@ fn Matcher.advance(edit self, map: RoadMap, previous: Sighting, sighting: Sighti
   rested = longest_drive(previous.departed() - previous.arrived())
   drivable = longest_drive(sighting.arrived() - previous.departed())
   for index in 0..@guesses.size {
+    invariant @is_for(map) and @history.has(on_road.link)
+
     range = min(@guesses[index].range + rested, @greatest_lag()) + drivable
     guess = Guess { ..@guesses[index], range }
     if @carry_on(map, sighting, guess) { continue }
@@ -165,10 +193,12 @@ fn Matcher.advance(edit self, map: RoadMap, previous: Sighting, sighting: Sighti
 
   leaving = Past { ..on_road, cost: on_road.cost + join_or_leave_cost }
   before = if leaving.cost < @off_road.cost { leaving } else { @off_road }
-  @commit(Past { ..before, cost: before.cost + crossing_cost })
+  @commit(proof_only(map), Past { ..before, cost: before.cost + crossing_cost })
 }
 
 fn Matcher.cheapest_on_road(self) -> Past {
+  claim result.link == no_link or any guess in @guesses { guess.link == result.link }
+
   var cheapest = impossible
   for guess in @guesses {
     if guess.cost < cheapest.cost { cheapest = Past { link: guess.link, cost: guess.cost } }
@@ -180,6 +210,9 @@ fn Matcher.cheapest_on_road(self) -> Past {
 // Returns true if the rest of the guess's edge comes close to the sighting. There's then no need to
 // look beyond it yet. Otherwise it adds the edges that follow to the frontier, if they're in range.
 fn Matcher.carry_on(edit self, map: RoadMap, sighting: Sighting, guess: Guess) -> Bool {
+  proved require @is_for(map), @can_follow(map, guess)
+  claim @is_for(map)
+
   if @offer(map, sighting, guess) { return true }
 
   line = map.line(guess.edge)
@@ -189,6 +222,8 @@ fn Matcher.carry_on(edit self, map: RoadMap, sighting: Sighting, guess: Guess) -
   cost_at_end = guess.cost + F64(line.length - guess.offset)
   still_to_go = max(line.end.distance(sighting.position) - F64(@radius), 0.0)
   for edge in map.exits_after(guess.edge) {
+    invariant @is_for(map)
+
     if edge == guess.edge.reversed() { continue }
     cost = cost_at_end + if map.expected_after(guess.edge) == edge { 0.0 } else { surprise_cost }
     arrival = Arrival {
@@ -208,7 +243,13 @@ fn Matcher.carry_on(edit self, map: RoadMap, sighting: Sighting, guess: Guess) -
 
 // One A* search, from all the guesses at once.
 fn Matcher.search(edit self, map: RoadMap, sighting: Sighting, limit: F64) {
+  proved require @is_for(map)
+  claim @is_for(map)
+
   while @frontier.pop(is_more_promising) is some(arrival) {
+    invariant @is_for(map)
+    decreases ((1 << 56) - @settled.size, @frontier.size)
+
     if arrival.estimate > min(limit, @best_offer + @beam()) { break }
     if @settled.has(arrival.edge) { continue }
     @settled.add(arrival.edge)
@@ -225,14 +266,20 @@ fn Matcher.search(edit self, map: RoadMap, sighting: Sighting, limit: F64) {
     _ = @carry_on(map, sighting, guess)
   }
 
-  @frontier.clear()
   @settled.clear()
 }
 
 fn Matcher.offer_joins(edit self, map: RoadMap, sighting: Sighting, cost: F64) {
+  proved require @is_for(map)
+  claim @is_for(map)
+
   (link, range) = (@off_road.link, @greatest_lag())
   map.grid.each_near(sighting.position, @radius, segment => {
+    invariant @is_for(map)
+
     for edge in Edge.both_ways(segment) {
+      invariant @is_for(map)
+
       if not map.is_open(edge) { continue }
       near = sighting.offsets_on(map.line(edge), @radius) else return
       @reached.push(Arrival { edge, range, cost, estimate: cost, link, via: no_link })
@@ -251,6 +298,9 @@ fn Matcher.offer_joins(edit self, map: RoadMap, sighting: Sighting, cost: F64) {
 // Moves the guess forward to the sighting, and keeps it if it's among the best. Returns false if
 // the rest of its edge doesn't come close enough while it's in range.
 fn Matcher.offer(edit self, map: RoadMap, sighting: Sighting, guess: Guess) -> Bool {
+  proved require @is_for(map), @can_follow(map, guess)
+  claim @is_for(map)
+
   line = map.line(guess.edge)
   near = sighting.offsets_on(line, @radius) else return false
   if near.high < guess.offset { return false }
@@ -277,7 +327,10 @@ fn Matcher.offer(edit self, map: RoadMap, sighting: Sighting, guess: Guess) -> B
 }
 
 // Ends a sighting, by making the good offers the new guesses and writing their histories.
-fn Matcher.commit(edit self, off_road: Past) {
+fn Matcher.commit(edit self, map: ProofOnly<RoadMap>, off_road: Past) {
+  proved require @is_for(map), @history.has(off_road.link)
+  claim @is_for(map)
+
   // Being off-road costs more than the worst fit to a road.
   @off_road = Past {
     link: @history.add(off_road.link, :off_road),
@@ -286,6 +339,8 @@ fn Matcher.commit(edit self, off_road: Past) {
 
   @guesses.clear()
   for offer in @offers {
+    invariant @is_for(map)
+
     if offer.cost > @best_offer + @beam() { continue }
 
     entered = @history.add_path(offer.link, @reached, offer.via)
@@ -294,6 +349,7 @@ fn Matcher.commit(edit self, off_road: Past) {
   }
 
   @offers.clear()
+  @frontier.clear()
   @reached.clear()
   @best_offer = F64.infinity()
 }
