@@ -43,7 +43,8 @@ pub fn encode(map: RoadMap, fixes: [Fix], stops: [Stop], tolerance: Tolerance) -
   claim if succeeds { upload.is_sealed_for(map, result) }
 
   log.validate(fixes, stops)
-  faithful_upload(map, fitting.fit_trip(map, fixes, stops, tolerance), fixes, stops, tolerance)
+  matched = some(fitting.fit_trip(map, fixes, stops, tolerance)) catch _ { none }
+  faithful_upload(map, matched, fixes, stops, tolerance)
 }
 
 // Matching to the roads isn't proved, so its upload is read back before it's used. The log may be

@@ -5,27 +5,38 @@ import ./legs { are_off_road }
 import ./log { Fix, Sighting, Stop }
 import ./matching { Event }
 import ./road_map { Edge, RoadMap }
-import ./route { Route }
-import ./schedule { Gate, Schedule, distance_step }
+import ./route { Route, most_steps }
+import ./schedule { Gate, NoFit, Schedule, distance_step }
 import ./track { Track }
-import ./trip { Drive, Leg, Trip, is_faithful }
+import ./trip { Drive, Leg, Trip, are_in_time_order, is_faithful }
 
-pub fn fit_trip(map: RoadMap, fixes: [Fix], stops: [Stop], tolerance: Tolerance) -> Trip {
+// Only a bug in the matcher, or in thinning a schedule, can make this fail.
+pub fn fit_trip(map: RoadMap, fixes: [Fix], stops: [Stop], tolerance: Tolerance) -> Trip
+    fails NoFit {
   proved require log.is_valid(fixes, stops)
+  claim if succeeds { result.stops == stops and are_in_time_order(result.legs) }
+  claim if succeeds {
+    every leg in result.legs { leg.is_on(map) }
+  }
+
+  claim never panics
+  claim terminates
 
   sightings = log.sightings(fixes, stops, tolerance)
   history = matching.match_roads(map, sightings, tolerance)
 
   var legs = List<Leg>(), done = 0
   for events in history.chunks_by(event => event is :off_road) {
+    invariant 0 <= done <= sightings.size and are_in_time_order(legs)
+    invariant every leg in legs { leg.is_on(map) }
+    invariant if legs.size > 0 {
+      done > 0 and legs[legs.size - 1].end() == sightings[done - 1].departed()
+    }
+
     count = events.count(event => event is not :enter(_))
-    seen = sightings[done..done + count]
+    if not 0 < count <= sightings.size - done { fail NoFit {} }
+    legs.push(fit_leg(map, events, sightings[done..done + count], tolerance))
     done += count
-    legs.push(match events[0] {
-      :enter(first) => :on_road(fit_drive(map, first, events[1..], seen, tolerance))
-      :off_road => :off_road(Track.fit(seen, tolerance))
-      :seen(_) => panic("a drive starts by entering an edge")
-    })
   }
 
   Trip.of(tolerance, stops, legs)
@@ -42,36 +53,71 @@ pub fn fit_off_road(fixes: [Fix], stops: [Stop], tolerance: Tolerance) -> Trip {
   Trip.of(tolerance, stops, [:off_road(Track.fit(sightings, tolerance))])
 }
 
-fn fit_drive(
-  map: RoadMap,
-  first: Edge,
-  events: [Event],
-  sightings: [Sighting],
-  tolerance: Tolerance,
-) -> Drive {
-  var route = Route(map, first), step_of_sighting = List<Size>(), last_offset = 0
+fn fit_leg(map: RoadMap, events: [Event], sightings: [Sighting], tolerance: Tolerance) -> Leg
+    fails NoFit {
+  require sightings.size > 0
+  proved require log.are_usable(sightings, tolerance)
+  claim if succeeds { result.is_on(map) and are_in_time_order([result]) }
+  claim if succeeds {
+    result.start() == sightings[0].arrived()
+      and result.end() == sightings[sightings.size - 1].departed()
+  }
+
+  [:enter(first), ..] = events else return :off_road(Track.fit(sightings, tolerance))
+  (route, step_of_sighting) = follow(map, first, events[1..], tolerance)
+  if step_of_sighting.size != sightings.size { fail NoFit {} }
+
+  // Each gate includes the offset that was matched, so there's a way forward through them all.
+  var gates = List<Gate>()
+  gates.reserve(sightings.size)
+  for index, sighting in sightings {
+    invariant gates.size == index
+    invariant every at, gate in gates {
+      gate.arrived == sightings[at].arrived() and gate.departed == sightings[at].departed()
+    }
+
+    allowed = route.distances_near(step_of_sighting[index], sighting, tolerance) else fail NoFit {}
+    gates.push(Gate { arrived: sighting.arrived(), departed: sighting.departed(), allowed })
+  }
+
+  schedule = Schedule.fit(gates, distance_step(tolerance))
+  if schedule.first().distance < 0 or schedule.last().distance > route.length() { fail NoFit {} }
+  :on_road(Drive { route, schedule })
+}
+
+// Returns a drive's route, and the step of it that each sighting is on.
+fn follow(map: RoadMap, first: Edge, events: [Event], tolerance: Tolerance) -> (Route, List<Size>)
+    fails NoFit {
+  claim if succeeds {
+    result.0.is_on(map) and every step in result.1 { step < result.0.steps.size }
+  }
+
+  if not map.has(first) or not map.is_open(first) { fail NoFit {} }
+  var route = Route(map, first), step_of_sighting = List<Size>(), last_offset = u32(0)
   for event in events {
+    invariant route.is_on(map) and every step in step_of_sighting { step < route.steps.size }
+
     match event {
-      // The matcher's offset lags the vehicle by about its search radius.
-      :enter(edge) if edge == route.last().edge.reversed() => route.turn_back(
-        map,
-        min(last_offset + matching.search_radius(tolerance), route.last().exit),
-      )
-      :enter(edge) => route.go_on(map, edge)
+      :enter(edge) => {
+        last = route.last()
+        if not map.has(edge) or not map.leads_to(last.edge, edge) { fail NoFit {} }
+        if route.steps.size == most_steps { fail NoFit {} }
+        if edge == last.edge.reversed() {
+          // The matcher's offset lags the vehicle by about its search radius.
+          offset = min(last_offset + matching.search_radius(tolerance), last.exit)
+          if offset < last.entry { fail NoFit {} }
+          route.turn_back(map, offset)
+        } else {
+          route.go_on(map, edge)
+        }
+      }
       :seen(offset) => {
         step_of_sighting.push(route.steps.size - 1)
-        last_offset = offset
+        last_offset = u32.of(offset) else fail NoFit {}
       }
-      :off_road => panic("a drive ends before it goes off-road")
+      :off_road => fail NoFit {}
     }
   }
 
-  // Each gate includes the offset that was matched, so there's a way forward through them all.
-  gates = List.filled_by(sightings.size, index => {
-    sighting = sightings[index]
-    allowed = route.distances_near(step_of_sighting[index], sighting, tolerance)
-    Gate { arrived: sighting.arrived(), departed: sighting.departed(), allowed }
-  })
-
-  Drive { route, schedule: Schedule.fit(gates, distance_step(tolerance)) }
+  (route, step_of_sighting)
 }

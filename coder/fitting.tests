@@ -47,3 +47,8 @@ test "an empty log has no positions" {
   trip = fit_trip(village(), [], [], 1500)
   expect trip.start() is none and trip.end() is none and trip.position_at(second(0)) is none
 }
+
+test "a match that jumps, goes the wrong way or leaves the map is refused" {
+  next = each(Edge.forward(5), Edge.forward(6).reversed(), Edge.forward(7))
+  expect follow(village(), Edge.forward(1), [:seen(0), :enter(next)], 1500) fails NoFit {}
+}

@@ -12,6 +12,7 @@
 import ./codes { Malformed, Reader, Scale, Signed, Writer, number_code, zigzag }
 import ./geometry { Coordinate, Point, Tolerance }
 import ./road_map { RoadMap }
+import ./route { longest_route }
 import ./schedule { Knot, Schedule, distance_step }
 import ./timeline { Timeline }
 import ./track { Track, Waypoint, are_in_order, grid_step }
@@ -258,7 +259,7 @@ fn LegCoder.read_knot(
   length: Int,
   edit pace: Pace,
 ) -> Knot fails Malformed {
-  require 0 <= last <= length <= 1 << 60
+  require 0 <= last <= length <= longest_route
   claim if succeeds { last <= result.distance <= length }
   claim if succeeds {
     old @timeline.now < result.time.micros() and result.time.micros() == @timeline.now

@@ -75,7 +75,7 @@ spec fn leaves(edges: [EdgeInfo], edge: Edge, node: Int) -> Bool {
     and edges[opposite(Int(edge))].end_node == node
 }
 
-internal spec fn RoadMap.has(self, edge: Edge) -> Bool { Int(edge) < @edges.size }
+internal fn RoadMap.has(self, edge: Edge) -> Bool { Int(edge) < @edges.size }
 
 // Whether the edges join the nodes that these segments do, in the directions that they allow.
 internal spec fn RoadMap.is_made_of(self, segments: [Segment]) -> Bool {

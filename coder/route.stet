@@ -10,6 +10,7 @@ pub data Step { edge: Edge, line: Line, entry: u32, exit: u32, origin: Int }
 
 // This many of the longest lines still leave room in an Int to add two distances.
 pub const most_steps = 1 << 28
+pub const longest_route = most_steps << 32
 
 pub type Route { pub readonly steps: List<Step> } where 0 < steps.size <= most_steps
   claim @steps[0].origin == 0 and @steps[0].entry == 0
@@ -39,7 +40,7 @@ pub fn Route.new(map: RoadMap, edge: Edge) -> Route {
 pub fn Route.last(self) -> Step { @steps[@steps.size - 1] }
 
 pub fn Route.length(self) -> Int {
-  claim 0 <= result <= 1 << 60
+  claim 0 <= result <= longest_route
 
   @last().origin + @last().exit
 }
@@ -82,10 +83,13 @@ pub fn Route.point_at(self, distance: Int) -> Point {
 // sighting constant, and a span that's too narrow only costs bytes.
 const most_steps_searched = 32
 
-// Returns an unbroken span of distances that are all within tolerance of the sighting. Step
-// `index` has to come that close.
-pub fn Route.distances_near(self, index: Size, sighting: Sighting, tolerance: Tolerance) -> Span {
-  var span = @steps[index].distances_near(sighting, tolerance) else panic("it was matched there")
+// Returns an unbroken span of distances that are all within tolerance of the sighting, or none if
+// step `index` doesn't come that close.
+pub fn Route.distances_near(self, index: Size, sighting: Sighting, tolerance: Tolerance) -> Span? {
+  require index < @steps.size
+  claim if result is some(near) { 0 <= near.low <= near.high <= longest_route }
+
+  var span = try @steps[index].distances_near(sighting, tolerance)
   for earlier in reverse max(index - most_steps_searched, 0)..index {
     step = @steps[earlier]
     if span.low > step.origin + step.exit { break }

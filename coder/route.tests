@@ -14,6 +14,7 @@ fn up_the_lane() -> Route {
 fn span_near(route: Route, index: Size, position: Point, tolerance: Tolerance) -> Span {
   fixes = [Fix { time: second(0), position }]
   route.distances_near(index, Sighting { fixes, position }, tolerance)
+    else panic("it's near that step")
 }
 
 test "a distance names a point, through corners and a turn in the road" {

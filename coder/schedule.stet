@@ -1,9 +1,20 @@
 // Distance against time, thinned to a few knots with steady speeds between them.
 
-import ./geometry { Span, Tolerance, between }
+import ./geometry { Span, Tolerance, between, max_coordinate }
+import ./route { longest_route }
 
 // From `arrived` to `departed`, the distance has to be one of `allowed`, and the same throughout.
 pub data Gate { arrived: Moment, departed: Moment, allowed: Span }
+  where arrived <= departed, 0 <= allowed.low <= allowed.high <= longest_route
+
+pub spec fn are_in_turn(gates: [Gate]) -> Bool {
+  every at, gate in gates {
+    every earlier in 0..at { gates[earlier].departed < gate.arrived }
+  }
+}
+
+// There's no way forward through the gates, or no route to put them on.
+pub data NoFit {}
 
 pub data Knot { time: Moment, distance: Int }
 
@@ -41,17 +52,30 @@ pub fn Schedule.distance_at(self, time: Moment) -> Int {
   )
 }
 
+pub type Stride = Int where 1 <= it <= max_coordinate
+
 // Distances that are multiples of this take fewer bits.
-pub fn distance_step(tolerance: Tolerance) -> Int { max(tolerance / 2, 1) }
+pub fn distance_step(tolerance: Tolerance) -> Stride { max(tolerance / 2, 1) }
 
 // Returns a schedule that passes through every gate, with its knots at multiples of `step` where
-// they can be. There has to be a way through the gates that never goes backward.
-pub fn Schedule.fit(take gates: List<Gate>, step: Int) -> Schedule {
-  require gates.size > 0, step > 0
+// they can be.
+pub fn Schedule.fit(take gates: List<Gate>, step: Stride) -> Schedule fails NoFit {
+  require gates.size > 0
+  proved require are_in_turn(gates)
+  claim if succeeds {
+    result.first().time == (old gates)[0].arrived
+      and result.last().time == (old gates)[old gates.size - 1].departed
+  }
 
   // After this, any distance that a gate allows leaves a way forward through the rest.
   for index in reverse 1..gates.size {
-    gates[index - 1].allowed.high = min(gates[index - 1].allowed.high, gates[index].allowed.high)
+    invariant every each, gate in gates {
+      gate.arrived == (old gates)[each].arrived and gate.departed == (old gates)[each].departed
+    }
+
+    high = min(gates[index - 1].allowed.high, gates[index].allowed.high)
+    if high < gates[index - 1].allowed.low { fail NoFit {} }
+    gates[index - 1].allowed.high = high
   }
 
   allowed = gates[0].allowed
@@ -59,6 +83,10 @@ pub fn Schedule.fit(take gates: List<Gate>, step: Int) -> Schedule {
   var schedule = Schedule(Knot { time: gates[0].arrived, distance })
   var at = 0, cones = List<Cone>()
   loop {
+    invariant 0 <= at < gates.size and schedule.last().time == gates[at].arrived
+    invariant 0 <= schedule.last().distance <= longest_route
+    decreases gates.size - at
+
     if gates[at].departed > gates[at].arrived {
       schedule.add(Knot { ..schedule.last(), time: gates[at].departed })
     }
@@ -75,15 +103,23 @@ const gates_tried = 6
 
 // Returns a knot that one steady speed can reach, and how many gates that passes. The furthest such
 // knot is usually in a tight corner, so this takes the one from which the next gets furthest.
-fn next_knot(start: Knot, gates: [Gate], step: Int, edit cones: List<Cone>) -> (Int, Knot) {
+fn next_knot(start: Knot, gates: [Gate], step: Stride, edit cones: List<Cone>) -> (Int, Knot)
+    fails NoFit {
+  require 0 <= start.distance <= longest_route
+  claim if succeeds { is_onward(result, start, gates) }
+
   cones.clear()
   sweep(start, gates, cone => cones.push(cone))
 
   var best: (Int, Knot)? = none, best_progress = 0
   for index in reverse max(cones.size - gates_tried, 0)..cones.size {
+    invariant if best is some(choice) { is_onward(choice, start, gates) }
+
     gate = gates[index]
-    span = cones[index].reach(start, gate.arrived) else continue
+    span = cones[index].reach(start, gate) else continue
     for distance in span.low.round_up(step)..=span.high by step {
+      invariant if best is some(choice) { is_onward(choice, start, gates) }
+
       var progress = index + 1
       sweep(Knot { time: gate.departed, distance }, gates[index + 1..], _ => { progress += 1 })
       if progress > best_progress {
@@ -97,12 +133,18 @@ fn next_knot(start: Knot, gates: [Gate], step: Int, edit cones: List<Cone>) -> (
   // No multiple is within reach, so the knot has to be written exactly.
   for index in reverse 0..cones.size {
     time = gates[index].arrived
-    if cones[index].reach(start, time) is some(span) {
+    if cones[index].reach(start, gates[index]) is some(span) {
       return (index + 1, Knot { time, distance: span.low })
     }
   }
 
-  panic("there's a way forward through the next gate")
+  fail NoFit {}
+}
+
+spec fn is_onward(choice: (Int, Knot), start: Knot, gates: [Gate]) -> Bool {
+  (passed, knot) = choice
+  gate = gates.get(passed - 1) else return false
+  knot.time == gate.arrived and start.distance <= knot.distance <= gate.allowed.high
 }
 
 // A fraction, so that comparing two is exact.
@@ -115,16 +157,16 @@ fn Speed.is_below(self, other: Speed) -> Bool {
 // The steady speeds that lead from a knot through some gates.
 data Cone { slowest: Speed, fastest: Speed }
 
-// Returns the whole distances that those speeds have reached at the last gate's time.
-fn Cone.reach(self, start: Knot, time: Moment) -> Span? {
-  micros = (time - start.time).micros()
-  low = @slowest.distance.mul_div(micros, @slowest.micros, :ceiling) else panic("it's in the gate")
-  high = @fastest.distance.mul_div(micros, @fastest.micros, :floor) else panic("it's in the gate")
-  if low <= high {
-    Span { low: start.distance + low, high: start.distance + high }
-  } else {
-    none
-  }
+// Returns the whole distances in the last gate that those speeds reach.
+fn Cone.reach(self, start: Knot, gate: Gate) -> Span? {
+  require 0 <= start.distance <= longest_route
+  claim if result is some(span) { start.distance <= span.low <= span.high <= gate.allowed.high }
+
+  micros = (gate.arrived - start.time).micros()
+  low = try @slowest.distance.mul_div(micros, @slowest.micros, :ceiling)
+  high = try @fastest.distance.mul_div(micros, @fastest.micros, :floor)
+  if not 0 <= low <= high <= gate.allowed.high - start.distance { return none }
+  Span { low: start.distance + low, high: start.distance + high }
 }
 
 // Visits the cone after each gate in turn, until no speed is left or it has come to a halt.
@@ -143,7 +185,9 @@ inline fn sweep(start: Knot, gates: [Gate], visit: fn(Cone)) {
 }
 
 // Returns the multiple of `step` that's nearest the middle of the span, if the span has any.
-fn middle_multiple(span: Span, step: Int) -> Int? {
+fn middle_multiple(span: Span, step: Stride) -> Int? {
+  require 0 <= span.low <= span.high <= longest_route
+
   nearest = ((span.low + span.high + step) / 2).round_down(step)
   if span.low <= nearest <= span.high { nearest } else { none }
 }

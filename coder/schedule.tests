@@ -57,3 +57,7 @@ test "a schedule passes through every gate, and never goes backward" (moves: Lis
     expect schedule.distance_at(each.departed) == schedule.distance_at(each.arrived)
   }
 }
+
+test "gates with no way forward are refused" {
+  expect Schedule.fit([gate(0, 500, 600), gate(1, 0, 499)], 100) fails NoFit {}
+}

@@ -33,6 +33,13 @@ pub spec fn are_in_order(waypoints: [Waypoint]) -> Bool {
   }
 }
 
+pub spec fn span_all(waypoints: [Waypoint], sightings: [Sighting]) -> Bool {
+  waypoints.size > 0
+    and sightings.size > 0
+    and waypoints[0].time == sightings[0].arrived()
+    and waypoints[waypoints.size - 1].time == sightings[sightings.size - 1].departed()
+}
+
 pub spec fn Track.reproduces(self, fix: Fix, tolerance: Tolerance) -> Bool {
   @first().time <= fix.time <= @last().time
     and fix.position.is_within(tolerance, @position_at(fix.time))
@@ -46,7 +53,7 @@ pub fn grid_step(tolerance: Tolerance) -> Int { max(tolerance / 2, 1) }
 pub fn Track.fit(sightings: [Sighting], tolerance: Tolerance) -> Track {
   require sightings.size > 0
   proved require are_usable(sightings, tolerance)
-  claim are_in_order(result.waypoints)
+  claim are_in_order(result.waypoints) and span_all(result.waypoints, sightings)
   claim every sighting in sightings {
     every fix in sighting.fixes { result.reproduces(fix, tolerance) }
   }
@@ -67,7 +74,9 @@ pub fn Track.fit(sightings: [Sighting], tolerance: Tolerance) -> Track {
 fn thin(sightings: [Sighting], tolerance: Tolerance) -> List<Waypoint> {
   require sightings.size > 0
   proved require are_usable(sightings, tolerance)
-  claim result.size > 0 and are_in_order(result) and pass_all(result, sightings, tolerance)
+  claim span_all(result, sightings)
+    and are_in_order(result)
+    and pass_all(result, sightings, tolerance)
 
   arrivals =
     sightings.map(each => Waypoint { time: each.arrived(), position: rounded(each, tolerance) })
@@ -75,6 +84,7 @@ fn thin(sightings: [Sighting], tolerance: Tolerance) -> List<Waypoint> {
   loop {
     invariant 0 <= at < sightings.size and waypoints.last() == arrivals[at]
     invariant are_in_order(waypoints) and pass_all(waypoints, sightings[..at], tolerance)
+    invariant waypoints[0] == arrivals[0]
     decreases sightings.size - at
 
     departure = Waypoint { ..arrivals[at], time: sightings[at].departed() }

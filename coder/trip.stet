@@ -5,7 +5,7 @@ import ./log { Fix, Stop }
 import ./road_map { RoadMap }
 import ./route { Route }
 import ./schedule { Knot, Schedule }
-import ./track { Track, Waypoint }
+import ./track { Track, Waypoint, are_in_order }
 
 pub data Drive { route: Route, schedule: Schedule }
   where 0 <= schedule.first().distance, schedule.last().distance <= route.length()
@@ -50,7 +50,21 @@ pub fn Leg.last(self) -> Waypoint {
   }
 }
 
-fn Leg.end(self) -> Moment {
+// Whether the time rises from each knot or waypoint to the next.
+pub spec fn are_in_time_order(legs: [Leg]) -> Bool {
+  (every leg in legs {
+    if leg is :off_road(track) { are_in_order(track.waypoints) }
+  }) and every at in 1..legs.size { legs[at - 1].end() < legs[at].start() }
+}
+
+pub spec fn Leg.start(self) -> Moment {
+  match self {
+    :on_road(drive) => drive.schedule.first().time
+    :off_road(track) => track.first().time
+  }
+}
+
+pub fn Leg.end(self) -> Moment {
   match self {
     :on_road(drive) => drive.schedule.last().time
     :off_road(track) => track.last().time
