@@ -42,6 +42,10 @@ pub fn encode(map: RoadMap, fixes: [Fix], stops: [Stop], tolerance: Tolerance) -
 
   claim if succeeds { upload.is_sealed_for(map, result) }
 
+  // No log can cost the tanker its upload.
+  claim never panics
+  claim terminates
+
   log.validate(fixes, stops)
   matched = some(fitting.fit_trip(map, fixes, stops, tolerance)) catch _ { none }
   faithful_upload(map, matched, fixes, stops, tolerance)
@@ -57,7 +61,10 @@ fn faithful_upload(
   tolerance: Tolerance,
 ) -> List<u8> {
   proved require log.is_valid(fixes, stops)
-  proved require if matched is some(proposal) { proposal.stops == stops }
+  proved require if matched is some(proposal) {
+    proposal.stops == stops and proposal.can_be_written(map)
+  }
+
   claim if reproduces(map, result, fixes, stops, tolerance) returns is_right { is_right }
   claim if decode(map, result) returns decoded {
     trip.is_faithful(decoded, fixes, stops, tolerance)

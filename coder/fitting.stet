@@ -14,11 +14,7 @@ import ./trip { Drive, Leg, Trip, are_in_time_order, is_faithful }
 pub fn fit_trip(map: RoadMap, fixes: [Fix], stops: [Stop], tolerance: Tolerance) -> Trip
     fails NoFit {
   proved require log.is_valid(fixes, stops)
-  claim if succeeds { result.stops == stops and are_in_time_order(result.legs) }
-  claim if succeeds {
-    every leg in result.legs { leg.is_on(map) }
-  }
-
+  claim if succeeds { result.stops == stops and result.can_be_written(map) }
   claim never panics
   claim terminates
 

@@ -10,6 +10,10 @@ pub spec fn Groups.count(self) -> Int { @starts.size - 1 }
 pub fn Groups.new(count: Size, members: [(u32, T)]) -> Groups<T> {
   proved require every member in members { member.0 < count }
   claim result.count() == count
+  claim every member in members {
+    any item in result.get(member.0) { identical(item, member.1) }
+  }
+
   claim every group in 0..count {
     every item in result.get(group) { is_member(members, group, item) }
   }
@@ -40,6 +44,12 @@ pub fn Groups.new(count: Size, members: [(u32, T)]) -> Groups<T> {
     invariant every each in 0..=count {
       every place in Int(starts[each])..start_of(members, each + 1) {
         is_member(members, each, items[place])
+      }
+    }
+
+    invariant every member in members[at..] {
+      any place in Int(starts[member.0])..start_of(members, member.0 + 1) {
+        identical(items[place], member.1)
       }
     }
 

@@ -16,7 +16,7 @@ import ./route { longest_route }
 import ./schedule { Knot, Schedule, distance_step }
 import ./timeline { Timeline }
 import ./track { Track, Waypoint, are_in_order, grid_step }
-import ./trip { Drive, Leg, are_sound }
+import ./trip { Drive, Leg, are_in_time_order, are_sound }
 import ./turns { TurnCoder, pays_for }
 
 part proofs/legs
@@ -25,6 +25,7 @@ const count_width = 4
 
 // The legs have to alternate.
 pub fn write_legs(edit out: Writer, map: RoadMap, legs: [Leg], tolerance: Tolerance) {
+  proved require are_in_time_order(legs), every leg in legs { leg.is_on(map) }
   claim if are_off_road(legs) {
     any timeline: Timeline {
       can_time_legs(legs, timeline)
@@ -32,7 +33,7 @@ pub fn write_legs(edit out: Writer, map: RoadMap, legs: [Leg], tolerance: Tolera
     }
   }
 
-  timeline = Timeline.over(legs.flat_map(times_of))
+  timeline = timeline_of(legs)
   prove if are_off_road(legs) { can_time_legs(legs, timeline) }
 
   var count_scale = Scale(count_width)
@@ -44,6 +45,8 @@ pub fn write_legs(edit out: Writer, map: RoadMap, legs: [Leg], tolerance: Tolera
   out.flag(legs[0] is :on_road(_))
   spec start = out.written()
   for at, leg in legs {
+    invariant every each in legs { has_all(coder.timeline, each) }
+    invariant if at < legs.size { coder.timeline.now < legs[at].start().micros() }
     invariant if at == 0 {
       out.written() == start and coder == LegCoder { timeline, tolerance }
     }
@@ -121,7 +124,24 @@ pub fn read_legs(edit input: Reader, map: RoadMap, tolerance: Tolerance) -> List
   legs
 }
 
+fn timeline_of(legs: [Leg]) -> Timeline {
+  claim every leg in legs { has_all(result, leg) }
+  claim if legs.size > 0 { result.now < legs[0].start().micros() }
+
+  var times = List<Moment>()
+  for at, leg in legs {
+    invariant if at == 0 { times.size == 0 } else { times.size > 0 and times[0] == legs[0].start() }
+    invariant every each in legs[..at] { lists_all(times, each) }
+
+    times.append(times_of(leg))
+  }
+
+  Timeline.over(times)
+}
+
 fn times_of(leg: Leg) -> List<Moment> {
+  claim result.size > 0 and result[0] == leg.start() and lists_all(result, leg)
+
   match leg {
     :on_road(drive) => drive.schedule.knots.map(knot => knot.time)
     :off_road(track) => track.waypoints.map(waypoint => waypoint.time)
@@ -150,7 +170,8 @@ type LegCoder {
 // Nearly every move is rounded, so one number holds its ticks plus one. The other two kinds are 0
 // and 1, followed by their ticks less one.
 fn LegCoder.write_move(edit self, edit out: Writer, move: Move, time: Moment) -> Int {
-  require @timeline.ticks_to(time) > 0
+  proved require @can_move_to(time)
+  claim result > 0
   claim out.written() == old out.written() + (old self).move_code(move, time)
   claim self == (old self).after_move(move, time)
 
@@ -193,12 +214,21 @@ fn Pace.predict(self, ticks: Int, most_steps: Int) -> Int {
 }
 
 fn LegCoder.write_drive(edit self, edit out: Writer, map: RoadMap, drive: Drive) {
+  proved require drive.route.is_on(map),
+    has_all(@timeline, :on_road(drive)),
+    @can_move_to(drive.schedule.first().time)
+  claim @timeline == (old @timeline).at(drive.schedule.last().time)
+
   @turns.write(edit out, map, drive.route)
   out.number(drive.schedule.knots.size - 1, edit @knot_counts)
 
   step = distance_step(@tolerance)
   var distance = 0, pace = Pace {}
-  for knot in drive.schedule.knots {
+  for at, knot in drive.schedule.knots {
+    invariant distance == if at == 0 { 0 } else { drive.schedule.knots[at - 1].distance }
+    invariant @timeline
+      == if at == 0 { old @timeline } else { (old @timeline).at(drive.schedule.knots[at - 1].time) }
+
     move: Move = if knot.distance == distance {
       :standing
     } else if knot.distance % step == 0 {
@@ -283,12 +313,16 @@ fn LegCoder.read_knot(
 }
 
 fn LegCoder.write_track(edit self, edit out: Writer, track: Track) {
+  proved require can_time(track.waypoints, @timeline)
+  claim @timeline == (old @timeline).at(track.last().time)
   claim out.written() == old out.written() + (old self).track_code(track)
 
   out.number(track.waypoints.size - 1, edit @waypoint_counts)
   spec all = out.written() + @code_of_all(track.waypoints)
   for at, waypoint in track.waypoints {
     invariant out.written() + @code_of_all(track.waypoints[at..]) == all
+    invariant @timeline
+      == if at == 0 { old @timeline } else { (old @timeline).at(track.waypoints[at - 1].time) }
 
     @write_waypoint(edit out, waypoint)
   }
@@ -347,6 +381,7 @@ fn LegCoder.move_for(self, to: Point) -> Move {
 }
 
 fn LegCoder.write_waypoint(edit self, edit out: Writer, waypoint: Waypoint) {
+  proved require @can_move_to(waypoint.time)
   claim out.written() == old out.written() + (old self).code_of(waypoint)
   claim self == (old self).after(waypoint)
 

@@ -59,6 +59,11 @@ pub type RoadMap {
   claim @edges.size == 2 * @grid.line_count and @edges.size < 1 << 32
   claim every info in @edges { info.end_node < @exits.count() }
   claim every index, info in @edges { info.line.length == @edges[opposite(index)].line.length }
+  claim every index, info in @edges {
+    if info.is_open {
+      any exit in @exits.get(@edges[opposite(index)].end_node) { Int(exit) == index }
+    }
+  }
   claim every node in 0..@exits.count() {
     every exit in @exits.get(node) { leaves(@edges, exit, node) }
   }
@@ -110,6 +115,11 @@ pub fn RoadMap.new(nodes: [Point], segments: [Segment], usual_routes: [List<Size
     }
 
     invariant every exit in exits { exit.0 < nodes.size and leaves(edges, exit.1, exit.0) }
+    invariant every at, info in edges {
+      if info.is_open {
+        any exit in exits { Int(exit.1) == at }
+      }
+    }
 
     is_two_way = not segment.is_one_way
     edges.push(EdgeInfo { line: lines[index], end_node: segment.to, is_open: true })

@@ -99,6 +99,12 @@ pub spec fn Trip.is_on(self, map: RoadMap) -> Bool { are_sound(@legs, map) }
 // How many steps, knots, waypoints and stops it has.
 pub spec fn Trip.item_count(self) -> Int { @legs.sum(leg => leg.item_count()) + @stops.size }
 
+pub spec fn Trip.can_be_written(self, map: RoadMap) -> Bool {
+  are_in_time_order(@legs)
+    and (every leg in @legs { leg.is_on(map) })
+    and every stop in @stops { stop.arrived <= stop.departed }
+}
+
 // The time of the first fix, or none if there weren't any.
 pub fn Trip.start(self) -> Moment? {
   claim never panics

@@ -32,6 +32,8 @@ pub spec fn TurnCoder.is_for(self, map: RoadMap) -> Bool {
 }
 
 pub fn TurnCoder.write(edit self, edit out: Writer, map: RoadMap, route: Route) {
+  proved require route.is_on(map)
+
   steps = route.steps
   @write_first_edge(edit out, map, steps[0].edge)
   out.number(steps.size - 1, edit @counts)

@@ -33,7 +33,7 @@ pub DecodeError is Shown {
 }
 
 pub fn write(map: RoadMap, trip: Trip) -> List<u8> {
-  proved require every stop in trip.stops { stop.arrived <= stop.departed }
+  proved require trip.can_be_written(map)
   claim is_sealed_for(map, result)
   claim if legs.are_off_road(trip.legs) { spells(map, result, trip) }
 
@@ -47,7 +47,7 @@ pub fn write(map: RoadMap, trip: Trip) -> List<u8> {
 }
 
 fn write_body(map: RoadMap, trip: Trip) -> List<u8> {
-  proved require every stop in trip.stops { stop.arrived <= stop.departed }
+  proved require trip.can_be_written(map)
   claim if legs.are_off_road(trip.legs) { is_body_of(result, trip) }
 
   var out = Writer(), scale = Scale(tolerance_width)

@@ -127,3 +127,17 @@ spec fn LegCoder.after_coordinate(self, move: Move, from: Coordinate, to: Coordi
     coordinates: if move is :rounded { @coordinates.after(steps) } else { @coordinates },
   }
 }
+
+spec fn has_all(timeline: Timeline, leg: Leg) -> Bool {
+  match leg {
+    :on_road(drive) => every knot in drive.schedule.knots { timeline.has(knot.time) }
+    :off_road(track) => every waypoint in track.waypoints { timeline.has(waypoint.time) }
+  }
+}
+
+spec fn lists_all(times: [Moment], leg: Leg) -> Bool {
+  match leg {
+    :on_road(drive) => every knot in drive.schedule.knots { times.has(knot.time) }
+    :off_road(track) => every waypoint in track.waypoints { times.has(waypoint.time) }
+  }
+}
