@@ -52,6 +52,12 @@ pub fn Schedule.distance_at(self, time: Moment) -> Int {
   )
 }
 
+pub proof fn distance_never_falls(schedule: Schedule, earlier: Moment, later: Moment) {
+  require schedule.first().time <= earlier <= later <= schedule.last().time
+  require schedule.first().distance >= 0
+  claim schedule.distance_at(earlier) <= schedule.distance_at(later)
+}
+
 pub type Stride = Int where 1 <= it <= max_coordinate
 
 // Distances that are multiples of this take fewer bits.
