@@ -124,6 +124,25 @@ test "a map that differs by a centimeter, far from the trip, is refused" {
   expect decode(RoadMap(nodes, village_segments), bytes) fails :wrong_map(named) and named == needed
 }
 
+test "an upload is refused by a map with any other roads" (
+  nodes: [Point; 6],
+  links: List<(Node, Node, Bool)>,
+  changes: [(Node, Node, Bool)?; 2],
+) {
+  maps = changes.map(change => {
+    var all = links
+    if change is some(link) { all.push(link) }
+    RoadMap(nodes, all.map(((from, to, is_one_way)) => Segment { from, to, is_one_way }))
+  })
+
+  bytes = encode(maps[0], [], [], 1500)
+  if changes[0] == changes[1] {
+    expect decode(maps[1], bytes) succeeds
+  } else {
+    expect decode(maps[1], bytes) fails :wrong_map(_)
+  }
+}
+
 test "the encoder's own check notices a wrong position, a missing fix or a changed stop" {
   (map, stops) = (village(), [stop(7, 70, 370)])
   var fixes = farm_visit(1)
@@ -193,6 +212,27 @@ test "an upload from version 1 still decodes" {
   for fix in farm_visit(1) {
     expect (try decoded.position_at(fix.time)).distance(fix.position) <= 1500.0
   }
+}
+
+test "a version 1 upload with exact moves and stops out of order is still read and written" {
+  hex = "011037ebcfa191bd0a4ee50a8967fe6517289880004104cc02f5998429103b0d941594a42a00001c"
+    + "ca2e74f446028260100002160fbc0000004000003fc00002887fbf1000989e8056aba76c"
+  decoded = decode(village(), try codec.from_hex(hex))
+  expect decoded.stops == [
+    Stop { farm: 9, arrived: second(300) + 1us, departed: second(370) - 7us },
+    stop(4_294_967_295, 30, 40),
+  ]
+
+  for (time, x, y) in [
+    (0, 10_100, 1499),
+    (20, 50_100, 1499),
+    (30, 50_001, 9001),
+    (40, 53_001, 9001),
+  ] {
+    expect (try decoded.position_at(second(time))).distance(try Point.of(x, y)) <= 1500.0
+  }
+
+  expect codec.hex(upload.write(village(), decoded)) == hex
 }
 
 test "a drive is on the road just inside the tolerance, and off it just outside" {
