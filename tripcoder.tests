@@ -322,6 +322,12 @@ test "a gap is driven at 249 km/h, but not at 251" {
   expect is_driven == (speed < 250)
 }
 
+test "noise on the way into a stop isn't held against the speed on the way out" {
+  fixes = journey([(0, 100, 0), (1, 199, 0), (11, 199, 0), (12, 298, 0)])
+  legs = decode(village(), encode(village(), fixes, [stop(1, 1, 11)], 1500)).road_legs()
+  expect legs.map(leg => (leg.start, leg.end)) == [(second(0), second(12))]
+}
+
 test "frequent fixes don't let a leg keep up more than 250 km/h" {
   (speed, interval) = (each(249, 260, 340), each(100ms, 1s))
   fixes = List.filled_by(200, index => Fix {

@@ -1,5 +1,5 @@
 import random
-import ./fixtures { second, stop }
+import ./fixtures { meters, second, stop }
 
 // In so small a world, stops often overlap, and every place can be tried.
 type Near = i32 where 0 <= it <= 15
@@ -105,4 +105,11 @@ test "the quick search for waits agrees with trying every run" (seed: Int) {
     expect found.count(wait => wait.start < index < wait.end)
       == Int(expected.any(wait => wait.start < index < wait.end))
   }
+}
+
+test "a resting place is found between three outliers" {
+  places = List.filled(9, meters(-4, 0)) + [meters(4, 0), meters(0, 8)]
+  fixes = places.map(position => Fix { time: second(0), position })
+  expect resting_place(fixes, 500) == meters(0, 3)
+  expect resting_place(fixes, 499) is none
 }

@@ -80,3 +80,12 @@ test "each standstill in a slow queue is in one halt" {
   expect halts(fixes, [], 1500)
     .any(((arrived, departed)) => arrived <= second(start) and second(end) <= departed)
 }
+
+test "a wait that's noisier than the tolerance is a halt, if it keeps near its mean" {
+  fixes = List.filled_by(121, now => Fix {
+    time: second(now),
+    position: meters([0, 9, 0, -9][now % 4], 0),
+  })
+
+  expect halts(fixes, [], 1500) == [(second(0), second(120))]
+}
