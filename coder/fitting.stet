@@ -46,7 +46,17 @@ pub fn fit_off_road(fixes: [Fix], stops: [Stop], tolerance: Tolerance) -> Trip {
   sightings = log.sightings(fixes, stops, tolerance)
   if sightings.is_empty() { return Trip.of(tolerance, stops, []) }
 
-  Trip.of(tolerance, stops, [:off_road(Track.fit(sightings, tolerance))])
+  fitted = Track.fit(sightings, tolerance)
+  spec track = fitted
+  whole = Trip.of(tolerance, stops, [:off_road(fitted)])
+
+  // Each fix is in a sighting, the track passes them all, and the trip is just that track.
+  prove every fix in fixes { track.reproduces(fix, tolerance) }
+  prove every fix in fixes { whole.position_at(fix.time) == track.position_at(fix.time) } by {
+    trip.follows_its_only_track(whole, track, fix.time)
+  }
+
+  whole
 }
 
 fn fit_leg(map: RoadMap, events: [Event], sightings: [Sighting], tolerance: Tolerance) -> Leg

@@ -139,6 +139,11 @@ pub spec fn is_faithful(trip: Trip, fixes: [Fix], stops: [Stop], tolerance: Tole
   }
 }
 
+internal proof fn follows_its_only_track(trip: Trip, track: Track, time: Moment) {
+  require trip.legs == [:off_road(track)], track.first().time <= time <= track.last().time
+  claim trip.position_at(time) == track.position_at(time)
+}
+
 // An unbroken drive along the roads. `distance` is in centimeters, and `segments` has indexes into
 // the map's list, in the order they were driven. One that's repeated is where the vehicle turned.
 pub data RoadLeg { start: Moment, end: Moment, distance: Int, segments: List<Size> }
