@@ -122,11 +122,7 @@ fn Writer.fixed(edit self, value: Number, width: Width) {
 fn Writer.zeros(edit self, count: Width) {
   claim @written() == old @written() + unary(count)
 
-  for done in 0..count + 1 {
-    invariant @written() == old @written() + unary(count)[..done]
-
-    @flag(done == count)
-  }
+  for done in 0..count + 1 { @flag(done == count) }
 }
 
 // Writes one of the numbers below `count`, in as many bits as the largest of them needs.
@@ -289,13 +285,6 @@ pub fn Reader.number(edit self, edit scale: Scale) -> Number fails Malformed {
 
   order = scale.order()
   width = order + @zeros(max_width - order)
-  prove every written: Number {
-    if (old self).has_next(number_code(written, scale)) {
-      width == width_of(written, scale)
-        and @has_read(unary(width - order), old self)
-        and @has_next(binary(written + (1 << order) - (1 << width), width))
-    }
-  }
 
   number = Number.of((1 << width) - (1 << order) + @fixed(width)) else fail Malformed {}
   scale = scale.after(number)

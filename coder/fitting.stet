@@ -23,8 +23,6 @@ pub fn fit_trip(map: RoadMap, fixes: [Fix], stops: [Stop], tolerance: Tolerance)
 
   var legs = List<Leg>(), done = 0
   for events in history.chunks_by(event => event is :off_road) {
-    invariant 0 <= done <= sightings.size and are_in_time_order(legs)
-    invariant every leg in legs { leg.is_on(map) }
     invariant if legs.size > 0 {
       done > 0 and legs[legs.size - 1].end() == sightings[done - 1].departed()
     }

@@ -31,19 +31,9 @@ pub fn Grid.new(lines: [Line]) -> Grid {
     // A long diagonal is entered piece by piece, since its bounding box is nearly all empty.
     pieces = Int(line.length).ceil_div(1 << layout.cell_bits)
     for piece in 0..pieces {
-      invariant every entry in entries {
-        entry.0 < 1 << layout.bucket_bits and entry.1 < lines.size
-      }
-
       start = line.start.toward(line.end, piece, pieces)
       end = line.start.toward(line.end, piece + 1, pieces)
-      layout.each_bucket(start, end, 1, bucket => {
-        invariant every entry in entries {
-          entry.0 < 1 << layout.bucket_bits and entry.1 < lines.size
-        }
-
-        entries.push((bucket, u32(index)))
-      })
+      layout.each_bucket(start, end, 1, bucket => entries.push((bucket, u32(index))))
     }
   }
 

@@ -53,6 +53,7 @@ pub fn Groups.new(count: Size, members: [(u32, T)]) -> Groups<T> {
       }
     }
 
+    // This group still has room, and no other group's places overlap it.
     prove size_of(members[..at + 1], group) == size_of(members[..at], group) + 1
     prove start_of(members, group) < starts[group] <= start_of(members, group + 1)
     prove every each in 0..Int(group) { start_of(members, each + 1) <= start_of(members, group) }

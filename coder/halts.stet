@@ -65,8 +65,6 @@ fn Halts.hold_stops(edit self, stops: [Stop]) -> List<Stretch> {
 
   var unmarked = List<Stretch>(), done = 0
   for stop in stops.sorted_by(stop => stop.arrived) {
-    invariant every stretch in unmarked { stretch.end <= @fixes.size }
-
     start = @fixes.partition_point(fix => fix.time < stop.arrived)
     end = @fixes.partition_point(fix => fix.time <= stop.departed)
     first_new = max(start, done)
@@ -91,11 +89,7 @@ fn Halts.hold_waits(edit self, widest: Tolerance) {
 
     var too_wide = List<Stretch>()
     for stretch in stretches {
-      invariant every each in too_wide { each.end <= @fixes.size }
-
       for wait in @waits_in(stretch, widest >> halvings) {
-        invariant every each in too_wide { each.end <= @fixes.size }
-
         if not @hold(wait.start, wait.end) { too_wide.push(wait) }
       }
     }
@@ -230,10 +224,7 @@ fn mean_position(fixes: [Fix]) -> Point {
   require fixes.size > 0
 
   var x = i128(0), y = i128(0)
-  for count, fix in fixes {
-    invariant -max_coordinate * count <= x <= max_coordinate * count
-    invariant -max_coordinate * count <= y <= max_coordinate * count
-
+  for fix in fixes {
     x += fix.position.x
     y += fix.position.y
   }

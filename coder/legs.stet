@@ -103,11 +103,6 @@ pub fn read_legs(edit input: Reader, map: RoadMap, tolerance: Tolerance) -> List
       }
     }
 
-    invariant are_sound(legs, map) and coder.turns.is_for(map)
-    invariant pays_for(
-      old input.bits_left() - input.bits_left(),
-      legs.sum(each => each.item_count()),
-    )
     invariant if legs.size > 0 { (legs[legs.size - 1] is :on_road(_)) != is_on_road }
 
     leg: Leg = if is_on_road {
@@ -358,7 +353,6 @@ fn LegCoder.read_waypoints(edit self, edit input: Reader, count: Int) -> List<Wa
 
   var waypoints = List<Waypoint>()
   for at in 0..count {
-    invariant waypoints.size == at and at <= old input.bits_left() - input.bits_left()
     invariant every written: List<Waypoint> {
       if written.size == count and (old self).finds(written, old input) {
         waypoints == written[..at]

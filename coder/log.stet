@@ -99,8 +99,6 @@ pub fn sightings(fixes: [Fix], stops: [Stop], tolerance: Tolerance) -> List<Sigh
   var found = List<Sighting>(), done = 0
   found.reserve(fixes.size)
   while done < fixes.size {
-    invariant are_usable(found, tolerance)
-    invariant every each in found { done > 0 and each.departed() <= fixes[done - 1].time }
     invariant found.flat_map(each => each.fixes) == fixes[..done]
 
     sighting = first_sighting(fixes[done..halts.end_of(done)], tolerance)

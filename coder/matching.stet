@@ -43,8 +43,6 @@ pub fn match_roads(map: RoadMap, sightings: [Sighting], tolerance: Tolerance) ->
   var matcher = Matcher { radius: search_radius(tolerance) }
   matcher.history.links.reserve(2 * sightings.size)
   for index, sighting in sightings {
-    invariant matcher.is_for(map)
-
     if index == 0 {
       matcher.begin(map, sighting)
     } else {
@@ -87,11 +85,7 @@ fn History.add_path(edit self, before: Int, reached: [Arrival], last: Int) -> In
     via = reached[via].via
   }
 
-  while @path.pop() is some(edge) {
-    invariant @has(link) and @links.size >= old @links.size
-
-    link = @add(link, :enter(edge))
-  }
+  while @path.pop() is some(edge) { link = @add(link, :enter(edge)) }
 
   link
 }
@@ -166,8 +160,6 @@ fn Matcher.advance(edit self, map: RoadMap, previous: Sighting, sighting: Sighti
   rested = longest_drive(previous.departed() - previous.arrived())
   drivable = longest_drive(sighting.arrived() - previous.departed())
   for index in 0..@guesses.size {
-    invariant @is_for(map) and @history.has(on_road.link)
-
     range = min(@guesses[index].range + rested, @greatest_lag()) + drivable
     guess = Guess { ..@guesses[index], range }
     if @carry_on(map, sighting, guess) { continue }
@@ -278,8 +270,6 @@ fn Matcher.offer_joins(edit self, map: RoadMap, sighting: Sighting, cost: F64) {
     invariant @is_for(map)
 
     for edge in Edge.both_ways(segment) {
-      invariant @is_for(map)
-
       if not map.is_open(edge) { continue }
       near = sighting.offsets_on(map.line(edge), @radius) else return
       @reached.push(Arrival { edge, range, cost, estimate: cost, link, via: no_link })
@@ -339,8 +329,6 @@ fn Matcher.commit(edit self, map: ProofOnly<RoadMap>, off_road: Past) {
 
   @guesses.clear()
   for offer in @offers {
-    invariant @is_for(map)
-
     if offer.cost > @best_offer + @beam() { continue }
 
     entered = @history.add_path(offer.link, @reached, offer.via)

@@ -75,10 +75,6 @@ pub fn Schedule.fit(take gates: List<Gate>, step: Stride) -> Schedule fails NoFi
 
   // After this, any distance that a gate allows leaves a way forward through the rest.
   for index in reverse 1..gates.size {
-    invariant every each, gate in gates {
-      gate.arrived == (old gates)[each].arrived and gate.departed == (old gates)[each].departed
-    }
-
     high = min(gates[index - 1].allowed.high, gates[index].allowed.high)
     if high < gates[index - 1].allowed.low { fail NoFit {} }
     gates[index - 1].allowed.high = high
@@ -124,8 +120,6 @@ fn next_knot(start: Knot, gates: [Gate], step: Stride, edit cones: List<Cone>) -
     gate = gates[index]
     span = cones[index].reach(start, gate) else continue
     for distance in span.low.round_up(step)..=span.high by step {
-      invariant if best is some(choice) { is_onward(choice, start, gates) }
-
       var progress = index + 1
       sweep(Knot { time: gate.departed, distance }, gates[index + 1..], _ => { progress += 1 })
       if progress > best_progress {

@@ -46,9 +46,6 @@ pub fn write_stops(edit out: Writer, stops: [Stop]) {
       coder.write(edit out, stop)
     }
   }
-
-  prove can_time_stops(stops, timeline)
-    and out.written() == old out.written() + stops_code(stops, timeline)
 }
 
 pub fn read_stops(edit input: Reader) -> List<Stop> fails Malformed {

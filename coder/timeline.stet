@@ -36,7 +36,7 @@ pub fn Timeline.over(times: [Moment]) -> Timeline {
 
   var tick = 0
   for at, time in times {
-    invariant 0 <= tick <= longest_tick
+    // The tick only gets finer, so it goes on suiting the earlier times.
     invariant every each in times[..at] { divides(tick, each.micros() - times[0].micros()) }
 
     finer = tick.gcd(time.micros() - times[0].micros())

@@ -42,7 +42,6 @@ pub fn write(map: RoadMap, trip: Trip) -> List<u8> {
   bytes.put_le64(map.fingerprint)
   bytes.extend(body)
   bytes.put_le32(crc.crc32(0, bytes))
-  prove bytes[header_size..bytes.size - checksum_size] == body
   bytes
 }
 

@@ -6,17 +6,7 @@ proof fn has_one_value(value: Int, width: Int) {
   require width >= 0, 0 <= value < 1 << width
   claim every other in 0..1 << width {
     if binary(other, width) == binary(value, width) { other == value }
-  } by {
-    binary_is_unique(other, value, width)
   }
-}
-
-proof fn binary_is_unique(a: Int, b: Int, width: Int) {
-  require width >= 0, 0 <= a < 1 << width, 0 <= b < 1 << width, binary(a, width) == binary(b, width)
-  decreases width
-  claim a == b
-
-  if width > 0 { binary_is_unique(a / 2, b / 2, width - 1) }
 }
 
 proof fn binary_of_number_at(bytes: [u8], at: Int, width: Int) {

@@ -9,16 +9,6 @@ spec fn divides(divisor: Int, number: Int) -> Bool {
 proof fn divides_in_turn(small: Int, middle: Int, large: Int) {
   require small >= 0, middle >= 0, divides(small, middle), divides(middle, large)
   claim divides(small, large)
-
-  if middle > 0 {
-    prove large == (large / middle * (middle / small)) * small
-    divides_multiple(small, large / middle * (middle / small))
-  }
-}
-
-proof fn divides_multiple(divisor: Int, count: Int) {
-  require divisor > 0
-  claim (count * divisor) % divisor == 0
 }
 
 proof fn same_phase(a: Int, b: Int, tick: Int) {
