@@ -14,6 +14,7 @@
 4. A trip is never read against a different map from the one it was written with.
 5. An upload that was damaged on the way is refused, and no upload can crash or hang the reader.
 6. On a road, the distance traveled never goes down.
+7. Every valid log gets an upload. A bug in matching may cost bytes, but never the trip.
 
 ## Other rules
 - Stops may overlap, be out of order or lie outside the log. They come back as they were given.
@@ -23,7 +24,8 @@
 - A wait is joined to the stops and waits that it shares a fix with, in the same way. Where no place suits them all, as in a slow queue, the stops come first, and the distance that makes a wait is halved until one does.
 - A fix more than 100 m from every road is off-road, however wide the tolerance. One that's within tolerance of a road by less than a centimeter may be too.
 - A gap in the log is filled with the shortest likely roads. If there are none, or they're over about three times the straight line, or they'd need over 250 km/h, the trip goes off-road for a fix instead.
-- That speed limit holds between any two fixes of a road leg. Each of the two is allowed to be out by the tolerance, or by 100 m if that's less.
+- That speed limit holds between any two fixes of a road leg. Each of the two is allowed to be out by the tolerance, or by 100 m if that's less. So at 15 m and a fix each second, a wild fix on the road within 99 m of the last one can still be taken for a drive.
 - Driving the wrong way along a one-way segment is off-road.
 - Two road legs always have an off-road leg between them. A turn in the middle of a road doesn't end a leg.
+- A node that no segment uses isn't part of the map, so changing it doesn't make a different one.
 - A segment of no length counts as a centimeter long.

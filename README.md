@@ -55,24 +55,31 @@ demo/main.stet compresses one simulated milk round, and bench/main.stet measures
 | Tolerance | Upload |
 |-|-|
 | 5 m | 7,400 bytes |
-| 10 m | 2,270 bytes |
+| 10 m | 2,250 bytes |
 | 15 m | 1,900 bytes, or 1,810 with usual routes, or 3,210 with no roads |
-| 50 m | 1,340 bytes |
+| 50 m | 1,320 bytes |
 
 Encoding such a day takes about 12 ms, and decoding 0.15 ms. A map of a million segments takes 0.3 s to build. Choose a tolerance well above the receiver's noise, since each fix that misses the road costs a trip off it. Times on whole seconds are cheapest. If they vary by milliseconds, each point that's kept takes about ten more bits.
 
 ## How far to trust it
+The claims are in tripcoder.stet and coder/proved.stet. They all suppose that memory doesn't run out.
+
 **Proved**
-- `decode` only accepts an upload that has the right checksum and this map's 64-bit fingerprint, and `encode` only returns one that does. That a changed map gets another fingerprint is only tested. Neither is a signature.
-- `encode` refuses exactly the logs whose times don't rise or that have a stop that ends before it starts.
-- No input makes the reader of bit codes panic.
+- `encode` refuses exactly the logs whose times don't rise or that have a stop that ends before it starts. For any other it returns an upload, and can't panic or loop forever.
+- With the same map, that upload decodes. Every logged position comes back within tolerance, and the stops come back exactly, in the order given.
+- In any upload that's accepted, each road leg can be driven on the segments that the map was built from: each starts where the last one ended, in a direction that it allows. The distance along it never goes down, and two road legs have an off-road leg between them.
+- No bytes can make `decode` or `map_fingerprint` panic or loop forever, and the same goes for a Trip's `start`, `end`, `position_at` and `road_legs`. A decoded trip has at most 227 segments, kept points and stops for each byte.
+- `decode` only accepts an upload that has the right checksum and this map's 64-bit fingerprint. Neither is a signature.
 
 **Checked on every call**
-- Before `encode` returns, it decodes its own upload, and panics unless every fix is within tolerance and the stops are identical and in order.
-- Each segment that's added to a route, by the encoder or the decoder, starts where the last one ended and is driven in a direction that it allows.
-- The distance along a route never goes down.
+- Matching to the roads isn't proved to give a right answer, and road legs aren't proved to read back as they were written. So `encode` decodes its own upload and compares it with the log. If they differ, or the match is impossible, it writes the whole trip as coordinates, which is proved to be right. That keeps every promise above, but is larger and has no road legs, and the caller isn't told.
 
 **Only tested**
-- That `encode` passes those checks, on generated maps and logs and on large, awkward ones.
-- That it picks the roads that were really driven, keeps the vehicle still at its stops, and makes small uploads.
-- That a forged upload with a good checksum can't crash `decode`, or give more than 227 segments for each byte.
+- That this fallback isn't needed, on generated maps and logs and on large, awkward ones.
+- That it picks the roads that were really driven, and makes small uploads.
+- The limits in NOTES.md of 250 km/h, of 100 m from a road, and on a detour.
+- That the vehicle stands still through stops and waits. Finding them is compared with a slow search.
+- That a changed map gets another fingerprint, and that a flipped bit or a cut spoils the checksum.
+- That uploads from version 1 of the format still decode.
+- That building a RoadMap doesn't panic.
+- How long a call takes. The proofs only say that it ends.
