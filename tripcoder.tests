@@ -1,8 +1,11 @@
 import codec
+import crc
 import random
+import ./coder/codes { Scale, Writer }
 import ./coder/fixtures {
-  farm_visit, journey, meters, second, stop, village, village_nodes, village_segments,
+  farm_visit, journey, meters, roundabout, second, stop, village, village_nodes, village_segments,
 }
+import ./coder/timeline { Timeline }
 import ./demo/countryside { Countryside }
 
 // Checks the promises in SPEC.md against the caller's own data, with none of the package's
@@ -141,6 +144,45 @@ test "an upload is refused by a map with any other roads" (
   } else {
     expect decode(maps[1], bytes) fails :wrong_map(_)
   }
+}
+
+// Forges an upload that goes round the roundabout, by this many runs of 255 expected turns.
+fn forged_laps(runs: Size) -> List<u8> {
+  var out = Writer(), run_scale = Scale(4)
+  write_first_numbers(edit out, [(1500, 11), (1, 4)])  // The tolerance, and one leg.
+  Timeline.over([second(0)]).write_start(edit out)
+  out.flag(true)  // It's on the roads, from edge 0.
+  out.flag(false)
+  out.choice(0, 6)
+  write_first_numbers(edit out, [(255 * runs, 6)])
+  for _ in 0..runs { out.number(255, edit run_scale) }
+  write_first_numbers(edit out, [(0, 4), (0, 4), (0, 7), (0, 4)])  // One knot, and no stops.
+
+  var bytes: List<u8> = [1]
+  bytes.put_le64(roundabout().fingerprint)
+  bytes.extend(out.finish())
+  bytes.put_le32(crc.crc32(0, bytes))
+  bytes
+}
+
+// Each number comes with the width that its scale starts at.
+fn write_first_numbers(edit out: Writer, numbers: [(Int, Int)]) {
+  for (number, width) in numbers {
+    var scale = Scale(width)
+    out.number(number, edit scale)
+  }
+}
+
+test "a forgery of 25 KB can't make the reader build five million segments" {
+  expect decode(roundabout(), forged_laps(2)).road_legs()[0].segments.size == 511
+  is_refused = {
+    _ = decode(roundabout(), forged_laps(20_000))
+    false
+  } catch _ {
+    true
+  }
+
+  expect is_refused
 }
 
 test "the encoder's own check notices a wrong position, a missing fix or a changed stop" {

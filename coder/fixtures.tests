@@ -38,6 +38,11 @@ pub const village_segments = [
 
 pub fn village() -> RoadMap { RoadMap(village_nodes, village_segments) }
 
+pub fn roundabout() -> RoadMap {
+  nodes = [meters(0, 0), meters(10, 0), meters(0, 10)]
+  RoadMap(nodes, List.filled_by(3, from => Segment { from: u32(from), to: u32((from + 1) % 3) }))
+}
+
 pub fn second(seconds: Int) -> Moment { Moment.from_seconds(1_800_000_000 + seconds) }
 
 pub fn stop(farm: u32, arrived: Int, departed: Int) -> Stop {

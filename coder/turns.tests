@@ -1,5 +1,4 @@
-import ./fixtures { meters, village }
-import ./road_map { Segment }
+import ./fixtures { roundabout, village }
 
 fn written(map: RoadMap, routes: [Route]) -> List<u8> {
   var out = Writer(), coder = TurnCoder()
@@ -12,11 +11,6 @@ fn expect_round_trip(map: RoadMap, routes: [Route]) {
   var input = Reader(bytes), coder = TurnCoder()
   for route in routes { expect coder.read(edit input, map).steps == route.steps }
   expect input.finish() succeeds
-}
-
-fn roundabout() -> RoadMap {
-  nodes = [meters(0, 0), meters(10, 0), meters(0, 10)]
-  RoadMap(nodes, List.filled_by(3, from => Segment { from: u32(from), to: u32((from + 1) % 3) }))
 }
 
 fn circling(steps: Size) -> Route {
