@@ -27,6 +27,9 @@ pub type Trip = trip.Trip
 pub type RoadLeg = trip.RoadLeg
 pub type DecodeError = upload.DecodeError
 
+// That's years of milk rounds, and takes 160 MB once it's decoded.
+pub const default_most_segments = 4_000_000
+
 // Returns an upload from which each fix's position can be recovered to within `tolerance`
 // centimeters, and each stop exactly. The fixes have to be in order of time.
 pub fn encode(map: RoadMap, fixes: [Fix], stops: [Stop], tolerance: Tolerance) -> List<u8>
@@ -97,6 +100,7 @@ pub fn decode(map: RoadMap, bytes: [u8]) -> Trip fails DecodeError {
 
   // A forged upload can't crash the reader, hang it or fill its memory.
   claim if succeeds { result.item_count() <= 227 * bytes.size }
+  claim if succeeds { result.segment_count() <= default_most_segments }
   claim never panics
   claim terminates
 

@@ -36,6 +36,13 @@ pub spec fn Leg.item_count(self) -> Int {
   }
 }
 
+pub fn Leg.segment_count(self) -> Size {
+  match self {
+    :on_road(drive) => drive.route.steps.size
+    :off_road(_) => 0
+  }
+}
+
 pub fn Leg.first(self) -> Waypoint {
   match self {
     :on_road(drive) => drive.waypoint(drive.schedule.first())
@@ -98,6 +105,8 @@ pub spec fn Trip.is_on(self, map: RoadMap) -> Bool { are_sound(@legs, map) }
 
 // How many steps, knots, waypoints and stops it has.
 pub spec fn Trip.item_count(self) -> Int { @legs.sum(leg => leg.item_count()) + @stops.size }
+
+pub spec fn Trip.segment_count(self) -> Int { @legs.sum(leg => leg.segment_count()) }
 
 pub spec fn Trip.can_be_written(self, map: RoadMap) -> Bool {
   are_in_time_order(@legs)
