@@ -42,7 +42,7 @@ fn main() {
 | `RoadMap(nodes, segments, usual_routes)` | Builds a map, once, for any number of trips. A segment is straight, and may have `is_one_way: true`. The expected turn is the straightest, unless the optional `usual_routes`, each the `segments` of an earlier road leg, take another. |
 | `Point.of(x, y)` | Makes a point, or returns none if a coordinate is beyond 10,000 km. |
 | `encode(map, fixes, stops, tolerance)` | Returns the upload. It fails if the fixes' times don't rise, or a stop ends before it starts. |
-| `decode(map, upload)` | Returns a Trip. It fails with `:wrong_map`, `:damaged` or `:unknown_version`. |
+| `decode(map, upload, most_segments)` | Returns a Trip. It fails with `:wrong_map`, `:damaged` or `:unknown_version`, or with `:too_many_segments` if the routes have more than the optional `most_segments` in all. That's 4 million by default, and each takes 40 bytes of memory. |
 | `map_fingerprint(upload)` | Returns the `map.fingerprint` that an upload needs, for a reader that keeps several maps. |
 | `trip.position_at(time)` | Returns the position. It's an estimate between fixes, and none outside `trip.start()` to `trip.end()`. |
 | `trip.stops`, `trip.road_legs()` | The stops as they were given, and each drive's times, distance and segments. |
@@ -68,7 +68,7 @@ The claims are in tripcoder.stet and coder/proved.stet. They all suppose that me
 - `encode` refuses exactly the logs whose times don't rise or that have a stop that ends before it starts. For any other it returns an upload, and can't panic or loop forever.
 - With the same map, that upload decodes. Every logged position comes back within tolerance, and the stops come back exactly, in the order given.
 - In any upload that's accepted, each road leg can be driven on the segments that the map was built from: each starts where the last one ended, in a direction that it allows. The distance along it never goes down, and two road legs have an off-road leg between them.
-- No bytes can make `decode` or `map_fingerprint` panic or loop forever, and the same goes for a Trip's `start`, `end`, `position_at` and `road_legs`. A decoded trip has at most 227 segments, kept points and stops for each byte.
+- No bytes can make `decode` or `map_fingerprint` panic or loop forever, and the same goes for a Trip's `start`, `end`, `position_at` and `road_legs`. A decoded trip has at most 227 segments, kept points and stops for each byte, and at most `most_segments` segments.
 - `decode` only accepts an upload that has the right checksum and this map's 64-bit fingerprint. Neither is a signature.
 
 **Checked on every call**

@@ -90,8 +90,10 @@ fn faithful_upload(
   fallback
 }
 
-// Refuses an upload that's damaged, or that was written with any other map.
-pub fn decode(map: RoadMap, bytes: [u8]) -> Trip fails DecodeError {
+// Refuses an upload that's damaged, or that was written with any other map. A byte can stand for
+// 9 KB of expected turns, so it also refuses one whose routes have over `most_segments` in all.
+pub fn decode(map: RoadMap, bytes: [u8], most_segments: Size = default_most_segments) -> Trip
+    fails DecodeError {
   claim if succeeds { upload.is_sealed_for(map, bytes) }
   claim if succeeds { result.is_on(map) }
   claim every written: Trip {
@@ -100,11 +102,11 @@ pub fn decode(map: RoadMap, bytes: [u8]) -> Trip fails DecodeError {
 
   // A forged upload can't crash the reader, hang it or fill its memory.
   claim if succeeds { result.item_count() <= 227 * bytes.size }
-  claim if succeeds { result.segment_count() <= default_most_segments }
+  claim if succeeds { result.segment_count() <= most_segments }
   claim never panics
   claim terminates
 
-  upload.read(map, bytes)
+  upload.read(map, bytes, most_segments)
 }
 
 // Returns the fingerprint of the map that an upload needs, for a reader that keeps several.

@@ -175,14 +175,13 @@ fn write_first_numbers(edit out: Writer, numbers: [(Int, Int)]) {
 
 test "a forgery of 25 KB can't make the reader build five million segments" {
   expect decode(roundabout(), forged_laps(2)).road_legs()[0].segments.size == 511
-  is_refused = {
-    _ = decode(roundabout(), forged_laps(20_000))
-    false
-  } catch _ {
-    true
-  }
+  expect decode(roundabout(), forged_laps(20_000)) fails :too_many_segments(4_000_000)
+}
 
-  expect is_refused
+test "the caller's limit is on the segments of all the legs together" {
+  bytes = encode(village(), farm_visit(1), [], 1500)
+  expect decode(village(), bytes, 5).road_legs().map(leg => leg.segments.size) == [1, 4]
+  expect decode(village(), bytes, 4) fails :too_many_segments(4)
 }
 
 test "the encoder's own check notices a wrong position, a missing fix or a changed stop" {

@@ -17,7 +17,7 @@ import ./schedule { Knot, Schedule, distance_step }
 import ./timeline { Timeline }
 import ./track { Track, Waypoint, are_in_order, grid_step }
 import ./trip { Drive, Leg, are_in_time_order, are_sound }
-import ./turns { TurnCoder, pays_for }
+import ./turns { TooLong, TurnCoder, pays_for }
 
 part proofs/legs
 
@@ -64,9 +64,14 @@ pub fn write_legs(edit out: Writer, map: RoadMap, legs: [Leg], tolerance: Tolera
   }
 }
 
-pub fn read_legs(edit input: Reader, map: RoadMap, tolerance: Tolerance) -> List<Leg>
-    fails Malformed {
+pub fn read_legs(
+  edit input: Reader,
+  map: RoadMap,
+  tolerance: Tolerance,
+  most_segments: Size,
+) -> List<Leg> fails Malformed | TooLong {
   claim if succeeds { are_sound(result, map) }
+  claim if succeeds { result.sum(leg => leg.segment_count()) <= most_segments }
   claim if succeeds {
     pays_for(old input.bits_left() - input.bits_left(), result.sum(leg => leg.item_count()))
   }
@@ -86,12 +91,13 @@ pub fn read_legs(edit input: Reader, map: RoadMap, tolerance: Tolerance) -> List
   if count == 0 { return legs }
 
   var coder = LegCoder { timeline: Timeline.read_start(edit input), tolerance }
-  var is_on_road = input.flag()
+  var is_on_road = input.flag(), room = most_segments
   spec first_coder = coder
   spec first_input = input
   spec starts_on_road = is_on_road
   for at in 0..count {
     invariant legs.size == at
+    invariant room >= 0 and legs.sum(leg => leg.segment_count()) + room == most_segments
     invariant if at == 0 {
       coder == first_coder and input.rest() == first_input.rest() and is_on_road == starts_on_road
     }
@@ -106,12 +112,13 @@ pub fn read_legs(edit input: Reader, map: RoadMap, tolerance: Tolerance) -> List
     invariant if legs.size > 0 { (legs[legs.size - 1] is :on_road(_)) != is_on_road }
 
     leg: Leg = if is_on_road {
-      :on_road(coder.read_drive(edit input, map))
+      :on_road(coder.read_drive(edit input, map, room))
     } else {
       :off_road(coder.read_track(edit input))
     }
 
     coder.position = leg.last().position
+    room -= leg.segment_count()
     legs.push(leg)
     is_on_road = not is_on_road
   }
@@ -247,9 +254,13 @@ fn LegCoder.write_drive(edit self, edit out: Writer, map: RoadMap, drive: Drive)
   }
 }
 
-fn LegCoder.read_drive(edit self, edit input: Reader, map: RoadMap) -> Drive fails Malformed {
+fn LegCoder.read_drive(edit self, edit input: Reader, map: RoadMap, room: Size) -> Drive
+    fails Malformed | TooLong {
   proved require @turns.is_for(map)
-  claim if succeeds { result.route.is_on(map) and @turns.is_for(map) }
+  claim if succeeds {
+    result.route.is_on(map) and result.route.steps.size <= room and @turns.is_for(map)
+  }
+
   claim if succeeds {
     pays_for(
       old input.bits_left() - input.bits_left(),
@@ -257,7 +268,7 @@ fn LegCoder.read_drive(edit self, edit input: Reader, map: RoadMap) -> Drive fai
     )
   }
 
-  route = @turns.read(edit input, map)
+  route = @turns.read(edit input, map, room)
   later_knots = input.number(edit @knot_counts)
 
   var pace = Pace {}

@@ -10,7 +10,7 @@ fn expect_round_trip(fixes: [Fix], tolerance: Tolerance) {
   bytes = out.finish()
 
   var input = Reader(bytes)
-  expect read_legs(edit input, map, tolerance) == legs
+  expect read_legs(edit input, map, tolerance, legs.sum(leg => leg.segment_count())) == legs
   expect input.finish() succeeds
 }
 

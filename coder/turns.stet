@@ -57,16 +57,27 @@ pub fn TurnCoder.write(edit self, edit out: Writer, map: RoadMap, route: Route) 
   @last_edge = route.last().edge
 }
 
-pub fn TurnCoder.read(edit self, edit input: Reader, map: RoadMap) -> Route fails Malformed {
+// The route has more steps than the reader has room for.
+pub data TooLong {}
+
+pub fn TurnCoder.read(edit self, edit input: Reader, map: RoadMap, room: Size) -> Route
+    fails Malformed | TooLong {
   proved require @is_for(map)
-  claim if succeeds { result.is_on(map) and @is_for(map) }
+  claim if succeeds {
+    result.is_on(map) and result.steps.size <= room and @is_for(map)
+  }
+
   claim if succeeds {
     pays_for(old input.bits_left() - input.bits_left(), result.steps.size)
   }
 
+  // A route that's refused in the end can't fill the memory first.
+  claim before Route.go_on(so_far, _, _) { so_far.steps.size < room }
+
   var route = Route(map, @read_first_edge(edit input, map))
   size = 1 + input.number(edit @counts)
   if size > most_steps { fail Malformed {} }
+  if size > room { fail TooLong {} }
   while route.steps.size < size {
     invariant route.is_on(map) and route.steps.size <= size
     invariant pays_for(old input.bits_left() - input.bits_left(), route.steps.size)

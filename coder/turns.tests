@@ -9,7 +9,10 @@ fn written(map: RoadMap, routes: [Route]) -> List<u8> {
 fn expect_round_trip(map: RoadMap, routes: [Route]) {
   bytes = written(map, routes)
   var input = Reader(bytes), coder = TurnCoder()
-  for route in routes { expect coder.read(edit input, map).steps == route.steps }
+  for route in routes {
+    expect coder.read(edit input, map, most_steps).steps == route.steps
+  }
+
   expect input.finish() succeeds
 }
 
@@ -66,7 +69,7 @@ test "expected turns cost almost nothing" {
 test "any bytes are refused, or give a connected route of limited size" (bytes: List<u8>) {
   map = each(village(), roundabout())
   var input = Reader(bytes), coder = TurnCoder()
-  route = coder.read(edit input, map) catch Malformed(_) { return }
+  route = coder.read(edit input, map, most_steps) catch Malformed(_) { return }
   expect route.steps.size <= 227 * bytes.size
   for index in 1..route.steps.size {
     expect route.steps[index].line.start == route.steps[index - 1].line.end

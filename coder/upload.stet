@@ -13,14 +13,16 @@ import ./road_map { RoadMap }
 import ./stops { can_time_stops, read_stops, stops_code, write_stops }
 import ./timeline { Timeline }
 import ./trip { Trip }
+import ./turns { TooLong }
 
 const version = 1
 const header_size = 9
 const checksum_size = 4
 const tolerance_width = 11
 
-// `wrong_map` has the fingerprint of the map that the trip was written with.
-pub type DecodeError = damaged | unknown_version(u8) | wrong_map(u64)
+// `wrong_map` has the fingerprint of the map that the trip was written with, and
+// `too_many_segments` has the limit.
+pub type DecodeError = damaged | unknown_version(u8) | wrong_map(u64) | too_many_segments(Size)
 
 pub DecodeError is Shown {
   fn text(self) -> Text {
@@ -28,6 +30,7 @@ pub DecodeError is Shown {
       :damaged => "the trip is damaged or incomplete"
       :unknown_version(number) => "the trip is in version {number} of the format, which is unknown"
       :wrong_map(fingerprint) => "the trip needs the map whose fingerprint is {fingerprint}"
+      :too_many_segments(limit) => "the trip is longer than most_segments, which is {limit}"
     }
   }
 }
@@ -90,27 +93,33 @@ pub fn map_fingerprint(bytes: [u8]) -> u64 fails DecodeError {
   bytes.load_le64(1)
 }
 
-pub fn read(map: RoadMap, bytes: [u8]) -> Trip fails DecodeError {
+pub fn read(map: RoadMap, bytes: [u8], most_segments: Size) -> Trip fails DecodeError {
   claim if succeeds { is_sealed_for(map, bytes) and result.is_on(map) }
   claim if succeeds { result.item_count() <= 227 * bytes.size }
+  claim if succeeds { result.segment_count() <= most_segments }
   claim every written: Trip {
     if spells(map, bytes, written) { succeeds and result == written }
   }
 
   fingerprint = map_fingerprint(bytes)
   if fingerprint != map.fingerprint { fail :wrong_map(fingerprint) }
-  read_body(map, bytes[header_size..bytes.size - checksum_size]) catch _ { fail :damaged }
+  read_body(map, bytes[header_size..bytes.size - checksum_size], most_segments) catch e {
+    match e {
+      Malformed(_) => fail :damaged
+      TooLong(_) => fail :too_many_segments(most_segments)
+    }
+  }
 }
 
 // Anyone can compute a checksum, so this trusts nothing that it reads.
-fn read_body(map: RoadMap, body: [u8]) -> Trip fails Malformed {
+fn read_body(map: RoadMap, body: [u8], most_segments: Size) -> Trip fails Malformed | TooLong {
   claim every written: Trip {
     if is_body_of(body, written) { succeeds and result == written }
   }
 
   var input = Reader(body), scale = Scale(tolerance_width)
   tolerance = Tolerance.of(input.number(edit scale)) else fail Malformed {}
-  trip_legs = legs.read_legs(edit input, map, tolerance)
+  trip_legs = legs.read_legs(edit input, map, tolerance, most_segments)
   stops = read_stops(edit input)
   input.finish()
   Trip.of(tolerance, stops, trip_legs)

@@ -7,6 +7,8 @@ fn sample(map: RoadMap) -> List<u8> {
   write(map, fit_trip(map, farm_visit(1), [stop(7, 70, 370), stop(8, 490, 490)], 1500))
 }
 
+fn read_unlimited(map: RoadMap, bytes: [u8]) -> Trip { read(map, bytes, 1 << 56) }
+
 // Gives changed bytes the right checksum, as a forger would.
 fn resealed(bytes: [u8]) -> List<u8> {
   var sealed = copy bytes[..bytes.size - checksum_size]
@@ -17,26 +19,26 @@ fn resealed(bytes: [u8]) -> List<u8> {
 test "a flipped bit, a cut or an extra byte is refused" {
   map = village()
   bytes = sample(map)
-  expect read(map, bytes).stops.size == 2
-  for size in 0..bytes.size { expect read(map, bytes[..size]) fails :damaged }
-  expect read(map, bytes + [0]) fails :damaged
-  expect read(map, resealed(bytes + [0])) fails :damaged
+  expect read_unlimited(map, bytes).stops.size == 2
+  for size in 0..bytes.size { expect read_unlimited(map, bytes[..size]) fails :damaged }
+  expect read_unlimited(map, bytes + [0]) fails :damaged
+  expect read_unlimited(map, resealed(bytes + [0])) fails :damaged
   for bit in 0..8 * bytes.size {
     var flipped = copy bytes
     flipped[bit / 8] ^= u8(1) << (bit % 8)
-    expect read(map, flipped) fails :damaged
+    expect read_unlimited(map, flipped) fails :damaged
   }
 }
 
 test "a later version is named" {
   var bytes = sample(village())
   bytes[0] = 2
-  expect read(village(), resealed(bytes)) fails :unknown_version(2)
+  expect read_unlimited(village(), resealed(bytes)) fails :unknown_version(2)
 }
 
 // A forgery is refused, or else it's a trip that answers for each of its moments.
 fn expect_harmless(map: RoadMap, forged: [u8]) {
-  trip = read(map, resealed(forged)) catch :damaged { return }
+  trip = read_unlimited(map, resealed(forged)) catch :damaged { return }
   _ = trip.road_legs()
   for leg in trip.legs {
     (start, end) = (leg.first().time, leg.last().time)
