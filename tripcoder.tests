@@ -385,6 +385,12 @@ test "frequent fixes don't let a leg keep up more than 250 km/h" {
   }
 }
 
+test "fixes that jump to and fro by 99 m a second aren't a drive at 356 km/h" {
+  fixes = along_x(List.filled_by(101, now => i32(50_000 + 9900 * (now % 2))), 1s)
+  legs = legs_along([meters(0, 0), meters(2000, 0)], fixes, 1500)
+  expect legs.all(leg => leg.distance <= 250 * (leg.end - leg.start).ms() / 36 + 4 * 1500)
+}
+
 // Returns the decoded position of each fix, with the village's roads and without them.
 fn positions_of(fixes: [Fix], stops: [Stop], tolerance: Tolerance) -> List<Point?> {
   segments = village_segments[..each(0, village_segments.size)]
