@@ -1,3 +1,4 @@
+import random
 import ./fixtures { farm_visit, journey, meters, second, stop, village, with_noise }
 
 test "a visit to a farm has a drive on each side, and is within tolerance" (seed: Int) {
@@ -51,4 +52,35 @@ test "an empty log has no positions" {
 test "a match that jumps, goes the wrong way or leaves the map is refused" {
   next = each(Edge.forward(5), Edge.forward(6).reversed(), Edge.forward(7))
   expect follow(village(), Edge.forward(1), [:seen(0), :enter(next)], 1500) fails NoFit {}
+}
+
+test "no part of a stored route needs over 250 km/h, however often it turns back" (seed: Int) {
+  (map, tolerance, interval) = (village(), each(1500, 10_000), each(100ms, 1s))
+  longest_jump = 250 * interval.ms() / 36 + 2 * tolerance
+  var rng = random.new(seed), fixes = List<Fix>(), position = meters(1000, 0), direction = 1
+  for index in 0..40 {
+    fixes.push(Fix { time: second(0) + interval * index, position })
+    if rng.chance(0.8) { direction = -direction }
+    position.x += i32(direction * (longest_jump - rng.below(longest_jump / 10)))
+  }
+
+  for leg in fit_trip(map, fixes, [], tolerance).legs {
+    :on_road(drive) = leg else continue
+    var passed = List<(Moment, Int)>()
+    for sighting in log.sightings(fixes, [], tolerance) {
+      now = sighting.arrived()
+      if not leg.first().time <= now <= leg.end() { continue }
+
+      distance = drive.schedule.distance_at(now)
+      step = try drive.route.steps.find_where(each => distance <= each.origin + each.exit)
+      near = try drive.route.distances_near(step, sighting, tolerance)
+      for (then, furthest) in passed {
+        // Each end has the tolerance for noise. One turn can add that again, there and back, since
+        // the fixes just after it may be stored before it.
+        expect near.low - furthest <= 250 * (now - then).ms() / 36 + 4 * tolerance
+      }
+
+      passed.push((now, near.high))
+    }
+  }
 }
