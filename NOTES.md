@@ -26,7 +26,7 @@
 - A gap in the log is filled with the shortest likely roads. If there are none, or they're over about three times the straight line, or they'd need over 250 km/h, the trip goes off-road for a fix instead.
 - That speed limit holds between any two fixes of a road leg. Each of the two is allowed to be out by the tolerance, or by 100 m if that's less. So at 15 m and a fix each second, a wild fix on the road within 99 m of the last one can still be taken for a drive.
 - Driving the wrong way along a one-way segment is off-road.
-- Two road legs always have an off-road leg between them. A turn in the middle of a road doesn't end a leg.
+- Two road legs always have an off-road leg between them. A turn in the middle of a road doesn't end a leg. It's stored near the furthest fix, or up to that same allowance short of it if there wasn't time to drive there.
 - A trip that drives over 4 million segments is written as coordinates, so that `decode` reads it with its default limit.
 - A node that no segment uses isn't part of the map, so changing it doesn't make a different one.
 - A segment of no length counts as a centimeter long.

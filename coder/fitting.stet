@@ -27,7 +27,7 @@ pub fn fit_trip(map: RoadMap, fixes: [Fix], stops: [Stop], tolerance: Tolerance)
       done > 0 and legs[legs.size - 1].end() == sightings[done - 1].departed()
     }
 
-    count = events.count(event => event is not :enter(_))
+    count = events.count(event => event is :seen(_) | :off_road)
     if not 0 < count <= sightings.size - done { fail NoFit {} }
     legs.push(fit_leg(map, events, sightings[done..done + count], tolerance))
     done += count
@@ -68,7 +68,7 @@ fn fit_leg(map: RoadMap, events: [Event], sightings: [Sighting], tolerance: Tole
   }
 
   [:enter(first), ..] = events else return :off_road(Track.fit(sightings, tolerance))
-  (route, step_of_sighting) = follow(map, first, events[1..], tolerance)
+  (route, step_of_sighting) = follow(map, first, events[1..])
   if step_of_sighting.size != sightings.size { fail NoFit {} }
 
   // Each gate includes the offset that was matched, so there's a way forward through them all.
@@ -90,35 +90,30 @@ fn fit_leg(map: RoadMap, events: [Event], sightings: [Sighting], tolerance: Tole
 }
 
 // Returns a drive's route, and the step of it that each sighting is on.
-fn follow(map: RoadMap, first: Edge, events: [Event], tolerance: Tolerance) -> (Route, List<Size>)
-    fails NoFit {
+fn follow(map: RoadMap, first: Edge, events: [Event]) -> (Route, List<Size>) fails NoFit {
   claim if succeeds {
     result.0.is_on(map) and every step in result.1 { step < result.0.steps.size }
   }
 
   if not map.has(first) or not map.is_open(first) { fail NoFit {} }
-  var route = Route(map, first), step_of_sighting = List<Size>(), last_offset = u32(0)
+  var route = Route(map, first), step_of_sighting = List<Size>()
   for event in events {
     invariant route.is_on(map) and every step in step_of_sighting { step < route.steps.size }
 
+    last = route.last()
+    if route.steps.size == most_steps { fail NoFit {} }
     match event {
       :enter(edge) => {
-        last = route.last()
         if not map.has(edge) or not map.leads_to(last.edge, edge) { fail NoFit {} }
-        if route.steps.size == most_steps { fail NoFit {} }
-        if edge == last.edge.reversed() {
-          // The matcher's offset lags the vehicle by about its search radius.
-          offset = min(last_offset + matching.search_radius(tolerance), last.exit)
-          if offset < last.entry { fail NoFit {} }
-          route.turn_back(map, offset)
-        } else {
-          route.go_on(map, edge)
-        }
+        if edge == last.edge.reversed() { fail NoFit {} }
+        route.go_on(map, edge)
       }
-      :seen(offset) => {
-        step_of_sighting.push(route.steps.size - 1)
-        last_offset = u32.of(offset) else fail NoFit {}
+      :turn_back(offset) => {
+        if not map.is_open(last.edge.reversed()) { fail NoFit {} }
+        if not last.entry <= offset <= last.exit { fail NoFit {} }
+        route.turn_back(map, offset)
       }
+      :seen(_) => step_of_sighting.push(route.steps.size - 1)
       :off_road => fail NoFit {}
     }
   }

@@ -51,7 +51,7 @@ test "an empty log has no positions" {
 
 test "a match that jumps, goes the wrong way or leaves the map is refused" {
   next = each(Edge.forward(5), Edge.forward(6).reversed(), Edge.forward(7))
-  expect follow(village(), Edge.forward(1), [:seen(0), :enter(next)], 1500) fails NoFit {}
+  expect follow(village(), Edge.forward(1), [:seen(0), :enter(next)]) fails NoFit {}
 }
 
 test "no part of a stored route needs over 250 km/h, however often it turns back" (seed: Int) {
@@ -83,4 +83,16 @@ test "no part of a stored route needs over 250 km/h, however often it turns back
       passed.push((now, near.high))
     }
   }
+}
+
+test "a real turn in the road is stored where it happened, however frequent the fixes" (seed: Int) {
+  per_second = each(1, 25)
+  fixes = List.filled_by(20 * per_second + 1, at => Fix {
+    time: second(0) + 1s * at / per_second,
+    position: meters(500 - (10 * at / per_second - 100).abs(), 0),
+  })
+
+  [:on_road(drive)] = fit_trip(village(), with_noise(fixes, seed), [], 1500).legs
+    else panic("there should be one drive")
+  expect drive.route.steps.size == 2 and (Int(drive.route.steps[0].exit) - 50_000).abs() <= 500
 }

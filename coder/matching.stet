@@ -11,9 +11,9 @@ import ./road_map { Edge, RoadMap }
 
 part proofs/matching
 
-// `enter` after `off_road` joins a road, and `enter` of the last edge reversed turns back.
-// Each sighting has one `seen`, with its offset on the last edge entered, or one `off_road`.
-pub type Event = enter(Edge) | seen(Int) | off_road
+// `enter` after `off_road` joins a road, and `turn_back` reverses the last edge at that offset.
+// Each sighting has one `seen`, with its offset on the last edge, or one `off_road`.
+pub type Event = enter(Edge) | turn_back(Int) | seen(Int) | off_road
 
 // Costs are in centimeters of driving.
 const surprise_cost = 1000.0
@@ -36,6 +36,7 @@ pub fn search_radius(tolerance: Tolerance) -> Tolerance { min(tolerance, 10_000)
 // Returns the likeliest history. The vehicle is within the search radius at each `seen`, and never
 // drives backward, or the wrong way along a one-way segment. Between any two `seen`s of a drive, it
 // goes no further than the top speed allows, plus a search radius at each end for the noise.
+// A turn is only beyond the last `seen` if there has been time to spare for that.
 pub fn match_roads(map: RoadMap, sightings: [Sighting], tolerance: Tolerance) -> List<Event> {
   claim never panics
   claim terminates
@@ -110,8 +111,16 @@ const impossible = Past { link: no_link, cost: F64.infinity() }
 
 // The vehicle is at `offset` on `edge`, or a little further on. `link` is from before it took the
 // path that ends at `reached[via]`, if it has just taken one. `range` is how much further it could
-// have driven by now.
-data Guess { edge: Edge, offset: Int, range: F64, cost: F64, link: Int, via: Int = no_link }
+// have driven by now, and `spare` is the range that it couldn't save up since it entered this edge.
+data Guess {
+  edge: Edge,
+  offset: Int,
+  range: F64,
+  spare: F64 = 0.0,
+  cost: F64,
+  link: Int,
+  via: Int = no_link,
+}
 
 // A way to the start of `edge`. `estimate` adds the least that getting to the sighting can cost.
 data Arrival { edge: Edge, range: F64, cost: F64, estimate: F64, link: Int, via: Int }
@@ -160,21 +169,11 @@ fn Matcher.advance(edit self, map: RoadMap, previous: Sighting, sighting: Sighti
   rested = longest_drive(previous.departed() - previous.arrived())
   drivable = longest_drive(sighting.arrived() - previous.departed())
   for index in 0..@guesses.size {
-    range = min(@guesses[index].range + rested, @greatest_lag()) + drivable
-    guess = Guess { ..@guesses[index], range }
-    if @carry_on(map, sighting, guess) { continue }
-    back = guess.edge.reversed()
-    if map.is_open(back) {
-      offset = map.line(back).length - guess.offset
-      link = @history.add(guess.link, :enter(back))
-      _ = @carry_on(map, sighting, Guess {
-        edge: back,
-        offset,
-        range,
-        cost: guess.cost + turn_back_cost,
-        link,
-      })
-    }
+    last = @guesses[index]
+    saved = min(last.range + rested, @greatest_lag())
+    spare = last.spare + (last.range + rested - saved)
+    guess = Guess { ..last, range: saved + drivable, spare }
+    if not @carry_on(map, sighting, guess) { @turn_back(map, sighting, guess) }
   }
 
   if not @frontier.is_empty() {
@@ -186,6 +185,26 @@ fn Matcher.advance(edit self, map: RoadMap, previous: Sighting, sighting: Sighti
   leaving = Past { ..on_road, cost: on_road.cost + join_or_leave_cost }
   before = if leaving.cost < @off_road.cost { leaving } else { @off_road }
   @commit(proof_only(map), Past { ..before, cost: before.cost + crossing_cost })
+}
+
+fn Matcher.turn_back(edit self, map: RoadMap, sighting: Sighting, guess: Guess) {
+  proved require @is_for(map), @can_follow(map, guess)
+  claim @is_for(map)
+
+  back = guess.edge.reversed()
+  if not map.is_open(back) { return }
+
+  // The vehicle probably turned a search radius ahead of the guess, if it had the time.
+  length = map.line(back).length
+  overshoot = (guess.spare / 2.0).to_int_clamped(0, @radius)
+  link = @history.add(guess.link, :turn_back(min(guess.offset + overshoot, length)))
+  _ = @carry_on(map, sighting, Guess {
+    edge: back,
+    offset: length - guess.offset,
+    range: guess.range,
+    cost: guess.cost + turn_back_cost,
+    link,
+  })
 }
 
 fn Matcher.cheapest_on_road(self) -> Past {

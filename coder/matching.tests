@@ -5,10 +5,13 @@ import ./road_map { Segment }
 
 // Returns the edges entered, as in "0 1' off", where ' marks a segment that's driven backward.
 fn path_on(map: RoadMap, fixes: [Fix]) -> Text {
-  var words = List<Text>()
+  var words = List<Text>(), last_edge = Edge.forward(0)
   for event in match_roads(map, log.sightings(fixes, [], 1500), 1500) {
     match event {
-      :enter(edge) => words.push("{edge.segment()}{if Int(edge) % 2 == 1 { "'" } else { "" }}")
+      :enter(_) | :turn_back(_) => {
+        last_edge = if event is :enter(edge) { edge } else { last_edge.reversed() }
+        words.push("{last_edge.segment()}{if Int(last_edge) % 2 == 1 { "'" } else { "" }}")
+      }
       :off_road => if words.last() != "off" { words.push("off") }
       :seen(_) => {}
     }
@@ -96,9 +99,12 @@ test "no part of a drive needs over 250 km/h, whichever fixes are wild" (seed: I
   for event in match_roads(map, seen, 1500) {
     match event {
       :enter(edge) => {
-        length = Int(map.line(last_edge).length)
-        edge_start += if edge == last_edge.reversed() { 2 * last_offset - length } else { length }
+        edge_start += map.line(last_edge).length
         last_edge = edge
+      }
+      :turn_back(_) => {
+        edge_start += 2 * last_offset - map.line(last_edge).length
+        last_edge = last_edge.reversed()
       }
       :seen(offset) => {
         for (time, distance) in passed {
