@@ -423,6 +423,11 @@ test "stops that overlap share a place, even if it isn't the mean of them all" {
   expect Set.of(positions_of(fixes, [stop(1, 0, 30), stop(2, 30, 40)], 1500)).size == 1
 }
 
+test "one stop stands still, even if a noisy fix is too far from the mean" {
+  fixes = along_x([0, 0, 0, 2000, 0], 10s)
+  expect Set.of(positions_of(fixes, [stop(1, 0, 40)], 1500)).size == 1
+}
+
 test "if no place suits two stops that overlap, the vehicle moves once, after the first" {
   fixes = along_x([0, 2000, 4000, 3500], 10s)
   places = positions_of(fixes, [stop(2, 10, 30), stop(1, 0, 10)], 1500)
