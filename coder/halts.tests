@@ -16,24 +16,26 @@ fn logged(visits: Visits) -> List<Fix> {
   fixes
 }
 
-fn has_room(fixes: [Fix], tolerance: Tolerance) -> Bool {
+fn has_room(fixes: [Fix], tolerance: Tolerance, to_spare: Int = 1) -> Bool {
   for x in 0..16 {
     for y in 0..16 {
       place = Point { x: i32(x), y: i32(y) }
-      if fixes.all(fix => fix.position.distance(place) <= F64(tolerance - 1)) { return true }
+      if fixes.all(fix => fix.position.distance(place) <= F64(tolerance - to_spare)) { return true }
     }
   }
 
   false
 }
 
-// Each stretch has to be in one sighting, unless there's no room for all that it's chained to.
+// Each stretch has to be in one sighting, unless there's no room for all that it's chained to. That
+// includes any stop that has no room to spare, since it may be held too.
 fn expect_still(fixes: [Fix], stops: [Stop], tolerance: Tolerance, stretches: [Stretch]) {
   found = log.sightings(fixes, stops, tolerance)
+  possible = stretches + stops.filter_map(mark => marked(fixes, mark, tolerance, to_spare: 0))
   for stretch in stretches {
     var chain = stretch
     for _ in fixes {
-      for other in stretches {
+      for other in possible {
         if other.start < chain.end and chain.start < other.end {
           chain = Stretch { start: min(chain.start, other.start), end: max(chain.end, other.end) }
         }
@@ -47,14 +49,16 @@ fn expect_still(fixes: [Fix], stops: [Stop], tolerance: Tolerance, stretches: [S
   }
 }
 
-// Returns a stop's fixes, if it has any and they're within tolerance of their mean.
-fn marked(fixes: [Fix], mark: Stop, tolerance: Tolerance) -> Stretch? {
+// Returns a stop's fixes, if it has any and they're within tolerance of their mean, or of any
+// other place with this much to spare.
+fn marked(fixes: [Fix], mark: Stop, tolerance: Tolerance, to_spare: Int = 1) -> Stretch? {
   during = fixes.filter(fix => mark.arrived <= fix.time <= mark.departed)
   start = try fixes.find(try during.first())
   x = during.sum(fix => Int(fix.position.x)) / during.size
   y = during.sum(fix => Int(fix.position.y)) / during.size
   mean = try Point.of(x, y)
-  if during.any(fix => fix.position.distance(mean) > F64(tolerance)) { return none }
+  is_near_mean = during.all(fix => fix.position.distance(mean) <= F64(tolerance))
+  if not is_near_mean and not has_room(during, tolerance, to_spare) { return none }
   Stretch { start, end: start + during.size }
 }
 
