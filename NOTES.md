@@ -18,7 +18,7 @@
 
 ## Other rules
 - Stops may overlap, be out of order or lie outside the log. They come back as they were given.
-- The decoded vehicle stands still from the first fix of a marked stop to its last, if those fixes are all within tolerance of their mean. If they aren't, they're treated like any others.
+- The decoded vehicle stands still from the first fix of a marked stop to its last, if some place is within tolerance of all those fixes, with a centimeter to spare. If none is, they're treated like any others.
 - Stops that share a fix stand still together, if some place is within tolerance of all their fixes, with a centimeter to spare. If none is, the earlier one stands still, and the rest of the later one stands still somewhere else.
 - An unmarked wait also stands still, if it lasts a minute and its fixes stay within the tolerance and within 20 m of each other. A shorter one is only kept to within tolerance.
 - A wait is joined to the stops and waits that it shares a fix with, in the same way. Where no place suits them all, as in a slow queue, the stops come first, and the distance that makes a wait is halved until one does.

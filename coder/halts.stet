@@ -68,7 +68,7 @@ fn Halts.hold_stops(edit self, stops: [Stop]) -> List<Stretch> {
     start = @fixes.partition_point(fix => fix.time < stop.arrived)
     end = @fixes.partition_point(fix => fix.time <= stop.departed)
     first_new = max(start, done)
-    if end <= first_new or close_mean(@fixes[start..end], @tolerance) is none { continue }
+    if end <= first_new or resting_place(@fixes[start..end], @tolerance) is none { continue }
 
     if @hold(start, end) or @hold(first_new, end) {
       unmarked.push(Stretch { start: done, end: first_new })
@@ -198,7 +198,8 @@ const most_outliers = 64
 pub fn resting_place(fixes: [Fix], tolerance: Tolerance) -> Point? {
   require fixes.size > 0
 
-  if close_mean(fixes, tolerance) is some(mean) { return mean }
+  mean = mean_position(fixes)
+  if are_within(fixes, tolerance, mean) { return mean }
 
   // Only the outermost fixes shape the smallest circle, so they're gathered one at a time.
   var outliers: List<Point> = [fixes[0].position]
@@ -212,12 +213,6 @@ pub fn resting_place(fixes: [Fix], tolerance: Tolerance) -> Point? {
   }
 
   none
-}
-
-// Returns the fixes' mean, if they're all within tolerance of it.
-fn close_mean(fixes: [Fix], tolerance: Tolerance) -> Point? {
-  mean = mean_position(fixes)
-  if are_within(fixes, tolerance, mean) { mean } else { none }
 }
 
 fn mean_position(fixes: [Fix]) -> Point {
