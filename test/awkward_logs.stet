@@ -37,6 +37,14 @@ fn main() {
 
   run("a chain of stops that overlap", star(1), quiet, stops, 1500)
 
+  readings = List.filled_by(quiet.size - 1, index => Stop {
+    farm: 1,
+    arrived: quiet[index].time,
+    departed: quiet[index + 1].time,
+  })
+
+  run("a stop from each fix to the next", star(1), quiet, readings, 1500)
+
   along = List.filled_by(100_000, index => point(10 * index, rng.below(300)))
   run("a node every meter", straight(10_000), logged(along, 100ms), [], 10_000)
   run("one straight, off-road", RoadMap([], []), logged(along, 100ms), [], 1500)
