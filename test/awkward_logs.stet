@@ -1,5 +1,5 @@
 // Runs large and awkward logs through the package. None may make `encode` fall back to coordinates,
-// and the time limit catches work that grows with the square of a log.
+// or take a time that grows with the square of its size.
 
 import random
 import tripcoder { Fix, Point, RoadMap, Segment, Stop, Tolerance }
@@ -8,6 +8,7 @@ import ../coder/upload as format
 import ../demo/countryside { Countryside }
 
 const time_limit = 60s
+const timing_noise = 2s
 
 fn main() {
   land = Countryside(60, 1)
@@ -16,6 +17,14 @@ fn main() {
   for tolerance in [0, 100, 1500, 100_000, 1_000_000_000] {
     run("a week within {tolerance} cm", map, week.fixes, week.stops, tolerance)
   }
+
+  unfinished = List.filled_by(week.fixes.size / 30, index => Stop {
+    farm: 1,
+    arrived: week.fixes[30 * index].time,
+    departed: week.fixes[week.fixes.size - 1].time,
+  })
+
+  run("stops that nobody ended", map, week.fixes, unfinished, 1500)
 
   var rng = random.new(1)
   anywhere = List.filled_by(100_000, _ => land.nodes[rng.below(land.nodes.size)])
@@ -51,15 +60,30 @@ fn main() {
 }
 
 fn run(name: Str, map: RoadMap, fixes: [Fix], stops: [Stop], tolerance: Tolerance) {
-  started = Clock.monotonic()
-  upload = tripcoder.encode(map, fixes, stops, tolerance)
-  elapsed = Clock.monotonic() - started
+  (upload, elapsed) = timed_upload(map, fixes, stops, tolerance)
   Console.print("{name}: {fixes.size} fixes in {upload.size} bytes and {elapsed.ms()} ms")
   if elapsed > time_limit { panic("encoding took too long") }
+
+  // The whole log should take about 16 times as long as this part, and its square would be 256.
+  early_fixes = fixes[..fixes.size / 16]
+  early_stops = stops.filter(stop => stop.arrived < fixes[early_fixes.size].time)
+  (_, early) = timed_upload(map, early_fixes, early_stops, tolerance)
+  if elapsed > early * 64 + timing_noise { panic("the time grows much faster than the log") }
 
   if upload != format.write(map, fitting.fit_trip(map, fixes, stops, tolerance)) {
     panic("the matched trip didn't reproduce its log")
   }
+}
+
+fn timed_upload(
+  map: RoadMap,
+  fixes: [Fix],
+  stops: [Stop],
+  tolerance: Tolerance,
+) -> (List<u8>, Duration) {
+  started = Clock.monotonic()
+  upload = tripcoder.encode(map, fixes, stops, tolerance)
+  (upload, Clock.monotonic() - started)
 }
 
 fn point(x: Int, y: Int) -> Point { Point { x: i32(x), y: i32(y) } }
