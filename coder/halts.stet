@@ -8,8 +8,15 @@ import ./geometry { Point, Tolerance, max_coordinate }
 import ./log { Fix, Stop, are_within }
 
 // `is_still[n]` says that the vehicle doesn't move from fix n to the next.
-pub type Halts { pub readonly fixes: [Fix], tolerance: Tolerance, is_still: List<Bool> }
-  where is_still.size == fixes.size
+pub type Halts {
+  pub readonly fixes: [Fix],
+  tolerance: Tolerance,
+  is_still: List<Bool>,
+  latest: Halt? = none,
+} where is_still.size == fixes.size
+
+// There's room at `place` for the fixes from `start` up to `end`.
+data Halt { start: Size, end: Size, place: Point }
 
 // A halt that nobody marked has to last this long and stay this close, in centimeters, so that
 // driving at walking pace isn't taken for a series of them.
@@ -51,9 +58,27 @@ fn Halts.hold(edit self, start: Size, end: Size) -> Bool {
   require start < end <= @fixes.size
 
   if not @is_still[start..end - 1].has(false) { return true }
-  if resting_place(@fixes[@start_of(start)..@end_of(end - 1)], @tolerance) is none { return false }
+
+  // A long chain of stops can't afford to read the whole halt again for each one.
+  halt_end = @end_of(end - 1)
+  if @latest is some(halt)
+      and halt.start <= start < halt.end
+      and @has_room(@fixes[start..halt_end], halt.place) {
+    @latest = Halt { ..halt, end: halt_end }
+  } else {
+    halt_start = @start_of(start)
+    place = resting_place(@fixes[halt_start..halt_end], @tolerance) else return false
+    has_room = @has_room(@fixes[halt_start..halt_end], place)
+    @latest = if has_room { Halt { start: halt_start, end: halt_end, place } } else { none }
+  }
+
   @is_still[start..end - 1].fill(true)
   true
+}
+
+// With a centimeter to spare, `resting_place` will find a place again when the halt is used.
+fn Halts.has_room(self, fixes: [Fix], place: Point) -> Bool {
+  are_within(fixes, max(@tolerance - 1, 0), place)
 }
 
 // The fixes from `start` up to `end`.
@@ -197,6 +222,10 @@ const most_outliers = 64
 // centimeter to spare.
 pub fn resting_place(fixes: [Fix], tolerance: Tolerance) -> Point? {
   require fixes.size > 0
+
+  // This saves reading a whole day's driving, for a stop that nobody ended.
+  ends_apart = fixes[0].position.distance(fixes[fixes.size - 1].position)
+  if ends_apart > 2.0 * F64(tolerance) { return none }
 
   mean = mean_position(fixes)
   if are_within(fixes, tolerance, mean) { return mean }

@@ -68,6 +68,15 @@ test "each stop stands still, however they overlap" (visits: Visits, marks: List
   expect_still(fixes, stops, tolerance, stops.filter_map(mark => marked(fixes, mark, tolerance)))
 }
 
+test "each halt that's found has a resting place" (visits: Visits, marks: List<(u8, Seconds)>) {
+  (fixes, tolerance) = (logged(visits), each(0..=10))
+  stops = marks.map(((start, length)) => stop(1, start, start + 2 * length))
+  halts = Halts.find(fixes, stops, tolerance)
+  for index in 0..fixes.size {
+    expect resting_place(fixes[halts.start_of(index)..halts.end_of(index)], tolerance) is not none
+  }
+}
+
 // Tries every run of fixes, and every pair in it.
 fn waits(fixes: [Fix], tolerance: Tolerance) -> List<Stretch> {
   var found = List<Stretch>()
