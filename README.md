@@ -69,9 +69,9 @@ The claims are in tripcoder.stet and coder/proved.stet. They all suppose that me
 **Proved**
 - `encode` refuses exactly the logs whose times don't rise or that have a stop that ends before it starts. For any other it returns an upload, and can't panic or loop forever.
 - With the same map, that upload decodes. Every logged position comes back within tolerance, and the stops come back exactly, in the order given.
-- In any upload that's accepted, each road leg can be driven on the segments that the map was built from: each starts where the last one ended, in a direction that it allows. The distance along it never goes down, and two road legs have an off-road leg between them.
+- In any upload that's accepted, each road leg can be driven on the segments that the map was built from: each starts at the node and the place where the last one ended, in a direction that it allows. The distance along it never goes down, and two road legs have an off-road leg between them.
 - No bytes can make `decode` or `map_fingerprint` panic or loop forever, and the same goes for a Trip's `start`, `end`, `position_at` and `road_legs`. A decoded trip has at most 227 segments, kept points and stops for each byte, and at most `most_segments` segments.
-- `decode` only accepts an upload that has the right checksum and this map's 64-bit fingerprint. Neither is a signature.
+- `decode` only accepts an upload that has the right checksum and this map's 64-bit fingerprint. Neither is a signature. An upload for a map with another fingerprint fails with `:wrong_map`, which names the one that it needs.
 
 **Checked on every call**
 - Matching to the roads isn't proved to give a right answer, and road legs aren't proved to read back as they were written. So `encode` decodes its own upload and compares it with the log. If they differ, or the match is impossible, it writes the whole trip as coordinates, which is proved to be right. That keeps every promise above, but is larger and has no road legs, and the caller isn't told.

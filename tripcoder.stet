@@ -95,6 +95,10 @@ fn faithful_upload(
 pub fn decode(map: RoadMap, bytes: [u8], most_segments: Size = default_most_segments) -> Trip
     fails DecodeError {
   claim if succeeds { upload.is_sealed_for(map, bytes) }
+  claim if map_fingerprint(bytes) returns needed and needed != map.fingerprint {
+    fails :wrong_map(named) and named == needed
+  }
+
   claim if succeeds { result.is_on(map) }
   claim every written: Trip {
     if upload.spells(map, bytes, written) { succeeds and identical(result, written) }

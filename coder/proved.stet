@@ -13,6 +13,19 @@ pub proof fn uploads_are_faithful(map: RoadMap, fixes: [Fix], stops: [Stop], tol
   }
 }
 
+pub proof fn another_map_is_refused(
+  map: RoadMap,
+  other: RoadMap,
+  fixes: [Fix],
+  stops: [Stop],
+  tolerance: Tolerance,
+) {
+  require other.fingerprint != map.fingerprint
+  claim if encode(map, fixes, stops, tolerance) returns bytes {
+    decode(other, bytes) fails :wrong_map(needed) and needed == map.fingerprint
+  }
+}
+
 pub spec fn squared_distance(a: Point, b: Point) -> Int {
   (b.x - a.x) * (b.x - a.x) + (b.y - a.y) * (b.y - a.y)
 }
@@ -68,4 +81,12 @@ proof fn route_connects(map: RoadMap, segments: [Segment], route: Route) {
   claim can_be_driven(indexes, segments)
 
   prove is_way_along(indexes, segments, route.steps.map(step => Int(step.edge) % 2 == 0))
+}
+
+// Sharing a node's number isn't enough. The lines that positions come from have to meet there.
+pub proof fn routes_never_jump(map: RoadMap, nodes: [Point], route: Route) {
+  require map.is_laid_on(nodes), route.is_on(map)
+  claim every at in 1..route.steps.size {
+    route.steps[at - 1].line.end == route.steps[at].line.start
+  }
 }

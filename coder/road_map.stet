@@ -95,12 +95,23 @@ spec fn are_edges_of(edges: [EdgeInfo], segments: [Segment]) -> Bool {
   }
 }
 
+// Whether each edge's line runs from the place of its first node to that of its last.
+internal spec fn RoadMap.is_laid_on(self, nodes: [Point]) -> Bool { are_laid_on(@edges, nodes) }
+
+spec fn are_laid_on(edges: [EdgeInfo], nodes: [Point]) -> Bool {
+  every index, info in edges {
+    nodes.get(info.end_node) == info.line.end
+      and opposite(index) < edges.size
+      and edges[opposite(index)].line.end == info.line.start
+  }
+}
+
 // The expected turn is the one that `usual_routes` take most often, or else the straightest. Each
 // route lists the segments of an earlier drive, as `RoadLeg.segments` does.
 pub fn RoadMap.new(nodes: [Point], segments: [Segment], usual_routes: [List<Size>] = []) -> RoadMap
     fails MapError {
   require segments.size < 1 << 31
-  claim if succeeds { result.is_made_of(segments) }
+  claim if succeeds { result.is_made_of(segments) and result.is_laid_on(nodes) }
 
   if segments.find_where(each => max(each.from, each.to) >= nodes.size) is some(index) {
     fail :unknown_node(index)
@@ -110,6 +121,7 @@ pub fn RoadMap.new(nodes: [Point], segments: [Segment], usual_routes: [List<Size
   var edges = List<EdgeInfo>(), exits = List<(u32, Edge)>()
   for index, segment in segments {
     invariant are_edges_of(edges, segments[..index])
+    invariant are_laid_on(edges, nodes)
     invariant every at, info in edges {
       info.line.length == lines[at / 2].length and info.expected is none
     }

@@ -159,7 +159,11 @@ pub data RoadLeg { start: Moment, end: Moment, distance: Int, segments: List<Siz
 
 // The vehicle was off-road for the rest of the trip.
 pub fn Trip.road_legs(self) -> List<RoadLeg> {
-  claim every leg in result { leg.distance >= 0 and leg.start <= leg.end }
+  claim result.size == @legs.count(leg => leg is :on_road(_))
+  claim every leg in result {
+    leg.distance >= 0 and leg.start <= leg.end and leg.segments.size > 0
+  }
+
   claim never panics
   claim terminates
 
