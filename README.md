@@ -74,7 +74,7 @@ The claims are in tripcoder.stet and coder/proved.stet. They all suppose that me
 - `decode` only accepts an upload that has the right checksum and this map's 64-bit fingerprint. Neither is a signature. An upload for a map with another fingerprint fails with `:wrong_map`, which names the one that it needs.
 
 **Checked on every call**
-- Matching to the roads isn't proved to give a right answer, and road legs aren't proved to read back as they were written. So `encode` decodes its own upload and compares it with the log. If they differ, or the match is impossible, it writes the whole trip as coordinates, which is proved to be right. That keeps every promise above, but is larger and has no road legs, and the caller isn't told.
+- Matching to the roads isn't proved to give a right answer, and road legs aren't proved to read back as they were written. So `encode` decodes its own upload and compares it with the log. If they differ, or the match is impossible or has over 4 million segments, it writes the whole trip as coordinates, which is proved to be right. That keeps every promise above, but is larger and has no road legs, and the caller isn't told.
 
 **Only tested**
 - That this fallback isn't needed, on generated maps and logs and on large, awkward ones.
@@ -83,5 +83,6 @@ The claims are in tripcoder.stet and coder/proved.stet. They all suppose that me
 - That the vehicle stands still through stops and waits. Finding them is compared with a slow search.
 - That a changed map gets another fingerprint, and that a flipped bit or a cut spoils the checksum.
 - That uploads from version 1 of the format still decode.
+- That a trip starts at its first fix and ends at its last, and that a refused log names the item at fault.
 - That building a RoadMap doesn't panic.
-- How long a call takes. The proofs only say that it ends.
+- How long a call takes, and how that grows with the log. The proofs only say that it ends.
