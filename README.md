@@ -55,13 +55,13 @@ demo/main.stet compresses one simulated milk round, and bench/main.stet measures
 | Tolerance | Upload |
 |-|-|
 | 5 m | 7,400 bytes |
-| 10 m | 2,250 bytes |
+| 10 m | 2,230 bytes |
 | 15 m | 1,900 bytes, or 1,810 with usual routes, or 3,210 with no roads |
 | 50 m | 1,320 bytes |
 
 Encoding such a day takes about 12 ms, and decoding 0.15 ms. A map of a million segments takes 0.3 s to build. Choose a tolerance well above the receiver's noise, since each fix that misses the road costs a trip off it. Times on whole seconds are cheapest. If they vary by milliseconds, each point that's kept takes about ten more bits.
 
-Time grows in line with the log, with three exceptions. A fix may be read once for each stop that covers it. While the vehicle creeps, each fix may be compared with the last minute's, which takes about 5 us at ten fixes a second and 300 us at a thousand. And a junction costs the square of its roads, so one with 8,000 takes 0.4 s to build.
+Time grows in line with the log, with these known exceptions. A long gap may search much of the map. A fix may be read once for each stop that covers it. While the vehicle creeps, each fix may be compared with the last minute's, which takes about 5 us at ten fixes a second and 300 us at a thousand. And a junction costs the square of its roads, so one with 8,000 takes 0.4 s to build.
 
 ## How far to trust it
 The claims are in tripcoder.stet and coder/proved.stet. They all suppose that memory doesn't run out.
