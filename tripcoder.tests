@@ -305,12 +305,16 @@ test "a round with gaps, wild fixes, doubling back and one-way lanes is reproduc
   expect_faithful(land.nodes, land.segments, fixes, day.stops, 1 << (7 + rng.below(9)))
 }
 
-// Returns the road legs that a log comes back with, on one road that runs through these nodes.
-fn legs_along(nodes: [Point], fixes: [Fix], tolerance: Tolerance) -> List<RoadLeg> {
+// Returns the trip that a log comes back as, on one road that runs through these nodes.
+fn trip_along(nodes: [Point], fixes: [Fix], stops: [Stop], tolerance: Tolerance) -> Trip {
   segments = List.filled_by(nodes.size - 1, at => Segment { from: u32(at), to: u32(at + 1) })
-  expect_faithful(nodes, segments, fixes, [], tolerance)
+  expect_faithful(nodes, segments, fixes, stops, tolerance)
   map = RoadMap(nodes, segments)
-  decode(map, encode(map, fixes, [], tolerance)).road_legs()
+  decode(map, encode(map, fixes, stops, tolerance))
+}
+
+fn legs_along(nodes: [Point], fixes: [Fix], tolerance: Tolerance) -> List<RoadLeg> {
+  trip_along(nodes, fixes, [], tolerance).road_legs()
 }
 
 test "a drive over 100 m from the road is off it, however wide the tolerance" {
@@ -438,4 +442,62 @@ test "an unmarked wait stands still, even if its fixes shift partway through" {
   (early, shift) = (each(1, 10, 60, 119), each(1000, 1500))
   fixes = along_x(List.filled(early, i32(0)) + List.filled(120 - early, i32(shift)), 1s)
   expect Set.of(positions_of(fixes, [], 1500)).size == 1
+}
+
+const straight_road = [meters(0, 0), meters(2000, 0)]
+
+// Drives east by `speed` each second, `aside` from the straight road, and waits 500 m along it from
+// second 30 to second 120.
+fn roadworks(speed: Int, aside: i32) -> List<Fix> {
+  List.filled_by(151, now => Fix {
+    time: second(now),
+    position: Point { x: i32(50_000 + speed * (now - now.clamp(30, 120))), y: aside },
+  })
+}
+
+fn drive_times(decoded: Trip) -> List<(Moment, Moment)> {
+  decoded.road_legs().map(leg => (leg.start, leg.end))
+}
+
+fn stands_still(decoded: Trip, first_second: Int, last_second: Int) -> Bool {
+  times = List.filled_by(last_second - first_second + 1, index => second(first_second + index))
+  Set.of(times.map(time => decoded.position_at(time))).size == 1
+}
+
+test "a wait on the road stands still, and doesn't split the drive" {
+  (speed, aside) = each((500, 0), (1400, 600), (300, 1400))
+  stops: List<Stop> = each([], [stop(17, 30, 120)])
+  decoded = trip_along(straight_road, roadworks(speed, i32(aside)), stops, 1500)
+  expect drive_times(decoded) == [(second(0), second(150))]
+  expect stands_still(decoded, 30, 120)
+
+  leg = decoded.road_legs()[0]
+  expect leg.segments == [0] and (leg.distance - 60 * speed).abs() <= 3000
+}
+
+test "a wait in a yard stands still off-road" {
+  var fixes = roadworks(500, 0)
+  for now in 30..=120 { fixes[now].position.y = 4000 }
+  decoded = trip_along(straight_road, fixes, [], 1500)
+  expect drive_times(decoded) == [(second(0), second(29)), (second(121), second(150))]
+  expect stands_still(decoded, 30, 120)
+}
+
+test "a wait stands still off-road, if no point of the road suits any minute of it" {
+  var fixes = roadworks(1400, 1400)
+  for now in 30..=120 {
+    fixes[now].position.x = if now % 2 == 0 { 49_300 } else { 50_700 }
+  }
+
+  stops: List<Stop> = each([], [stop(17, 30, 120)])
+  decoded = trip_along(straight_road, fixes, stops, 1500)
+  expect drive_times(decoded) == [(second(0), second(29)), (second(121), second(150))]
+  expect stands_still(decoded, 30, 120)
+}
+
+test "a stored upload that has its wait off-road still decodes that way" {
+  hex = "01a6ac438f49d6fb584ee5fd08ff9945ca2620001209a1988c1fbe603af90010ff42709a3e080e002321dcf2"
+  decoded = decode(RoadMap(straight_road, [Segment { from: 0, to: 1 }]), try codec.from_hex(hex))
+  expect drive_times(decoded) == [(second(0), second(26)), (second(124), second(150))]
+  expect decoded.road_legs().sum(leg => leg.distance) == 24_000 and stands_still(decoded, 27, 123)
 }
