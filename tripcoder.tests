@@ -501,3 +501,73 @@ test "a stored upload that has its wait off-road still decodes that way" {
   expect drive_times(decoded) == [(second(0), second(26)), (second(124), second(150))]
   expect decoded.road_legs().sum(leg => leg.distance) == 24_000 and stands_still(decoded, 27, 123)
 }
+
+// Returns how far the vehicle is from a wait after each second of leaving it, or before each second
+// of reaching it. Half the time it creeps for a while, at about `slowest` centimeters a second.
+fn pulling_away(edit rng: random.Rng, slowest: Int) -> List<Int> {
+  (acceleration, cruise) = (rng.between(10, 300), rng.between(100, 1400))
+  (creep, creeping_time) =
+    (slowest + rng.below(30), if rng.chance(0.5) { rng.below(300) } else { 0 })
+  var distances = List<Int>(), speed = 0, distance = 0
+  while distances.size < creeping_time or distance < 30_000 {
+    speed = if distances.size < creeping_time { creep } else { min(speed + acceleration, cruise) }
+    distance += speed
+    distances.push(distance)
+  }
+
+  distances
+}
+
+// Returns the point that's this far along a line from the origin, and this far to its left.
+fn beside_line(heading: F64, along: Int, aside: Int) -> Point {
+  x = F64(along) * heading.cos() - F64(aside) * heading.sin()
+  y = F64(along) * heading.sin() + F64(aside) * heading.cos()
+  Point { x: centimeters(x), y: centimeters(y) }
+}
+
+fn centimeters(length: F64) -> i32 {
+  i32(length.round().to_int() else panic("a length is finite"))
+}
+
+test "no way of slowing for a wait and pulling away takes the vehicle off the road" (seed: Int) {
+  var rng = random.new(seed)
+  (tolerance, heading) = (each(500, 1500, 5000, 30_000), 6.3 * rng.float())
+  spacing = try rng.choice([200_000, 100_000, 1000])
+  nodes = List.filled_by(200_000 / spacing + 1, at => beside_line(heading, at * spacing, 0))
+
+  // Every fix is close enough to be on the road, though often only just.
+  noise = rng.below(min(tolerance, 2000) / 20)
+  room = min(tolerance, 10_000) - 3 * noise - 3
+  aside = room - rng.below(if rng.chance(0.5) { room } else { room / 20 })
+
+  // Anything slower would be a wait of its own, which may have to stand still off-road.
+  slowest = (min(tolerance, 2000) + 2 * noise + 2) / 60 + 1
+  before = pulling_away(edit rng, slowest).reversed().map(distance => -distance)
+  (arrived, departed) = (before.size, before.size + 60 + rng.below(100))
+  path = before + List.filled(departed - arrived + 1, 0) + pulling_away(edit rng, slowest)
+  fixes = List.filled_by(path.size, now => {
+    along = 100_000 + path[now] + rng.between(-noise, noise)
+    Fix {
+      time: second(now),
+      position: beside_line(heading, along, aside + rng.between(-noise, noise)),
+    }
+  })
+
+  stops: List<Stop> = each([], [stop(1, arrived, departed)], [stop(1, arrived + 20, arrived + 30)])
+  decoded = trip_along(nodes, fixes, stops, tolerance)
+  expect drive_times(decoded) == [(second(0), second(path.size - 1))]
+  expect stands_still(decoded, arrived, departed)
+  expect decoded.road_legs()[0].segments.chunks_by(segment => segment).all(run => run.size == 1)
+}
+
+test "a queue that crawls up to a wait and away from it stays on the road, however slowly" {
+  (crawl, aside) = (each(1..=50), each(600, 1400))
+  fixes = List.filled_by(751, now => {
+    queuing = now.clamp(30, 720)
+    x = 100_000 + 500 * (now - queuing) + crawl * (queuing - now.clamp(330, 420))
+    Fix { time: second(now), position: Point { x: i32(x), y: i32(aside) } }
+  })
+
+  decoded = trip_along(straight_road, fixes, [], 1500)
+  expect drive_times(decoded) == [(second(0), second(750))] and stands_still(decoded, 330, 420)
+}
