@@ -571,3 +571,41 @@ test "a queue that crawls up to a wait and away from it stays on the road, howev
   decoded = trip_along(straight_road, fixes, [], 1500)
   expect drive_times(decoded) == [(second(0), second(750))] and stands_still(decoded, 330, 420)
 }
+
+test "a wait that's too noisy to be halved stays on the road, if it keeps near its mean" {
+  var fixes = roadworks(1400, 600)
+  for now in 30..=120 {
+    fixes[now].position.y = if now % 2 == 0 { 200 } else { 1000 }
+  }
+
+  stops: List<Stop> = each([], [stop(17, 30, 120)])
+  decoded = trip_along(straight_road, fixes, stops, 1500)
+  expect drive_times(decoded) == [(second(0), second(150))] and stands_still(decoded, 30, 120)
+}
+
+test "a pause stands still off-road, if it's only a wait with all its slow fixes" {
+  fixes = journey([(0, 350, 0), (30, 500, 0), (87, 500, 0), (117, 650, 0)])
+  stops: List<Stop> = each([], [stop(17, 30, 87)])
+  decoded = trip_along(straight_road, fixes, stops, 1500)
+  expect drive_times(decoded) == [(second(0), second(26)), (second(91), second(117))]
+  expect stands_still(decoded, 27, 90)
+}
+
+test "a pause that's too short to be a wait stays on the road" {
+  fixes = journey([(0, 464, 14), (30, 500, 14), (75, 500, 14), (105, 536, 14)])
+  expect drive_times(trip_along(straight_road, fixes, [], 1500)) == [(second(0), second(105))]
+}
+
+test "a wait that's noisier than the tolerance stands still off-road, if no road suits it" {
+  var fixes = roadworks(1400, 1400)
+  for now in 30..=120 { fixes[now].position.x += i32([0, 900, 0, -900][now % 4]) }
+  decoded = trip_along(straight_road, fixes, [], 1500)
+  expect drive_times(decoded) == [(second(0), second(29)), (second(121), second(150))]
+  expect stands_still(decoded, 30, 120)
+}
+
+test "a wait with one fix that's too far from the road keeps its slow fixes" {
+  var fixes = roadworks(300, 1400)
+  fixes[75].position.y = 1501
+  expect stands_still(trip_along(straight_road, fixes, [], 1500), 26, 124)
+}

@@ -18,7 +18,7 @@ pub fn fit_trip(map: RoadMap, fixes: [Fix], stops: [Stop], tolerance: Tolerance)
   claim never panics
   claim terminates
 
-  sightings = log.sightings(fixes, stops, tolerance)
+  sightings = log.sightings(fixes, stops, tolerance, map)
   history = matching.match_roads(map, sightings, tolerance)
 
   var legs = List<Leg>(), done = 0

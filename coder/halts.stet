@@ -1,38 +1,83 @@
 // Decides where in a log the vehicle stands still.
 //
-// Halts that share a fix have to be in one place, so they're joined if the tolerance allows. A halt
-// is never split again, so those that matter most are found first.
+// Halts that share a fix have to be in one place, so they're joined if the tolerance allows. A
+// search never splits one again, so it finds those that matter most first. If a halt would take the
+// vehicle off the road, its fixes get a second search, for halts that wouldn't.
 
 import ./circle { Circle }
 import ./geometry { Point, Tolerance, max_coordinate }
 import ./log { Fix, Stop, are_within }
+import ./road_map { RoadMap }
+import ./spots { Spot }
 
-// `is_still[n]` says that the vehicle doesn't move from fix n to the next.
+// `is_still[n]` says that the vehicle doesn't move from fix n to the next. If there are `roads`,
+// a new halt has to be on one of them.
 pub type Halts {
   pub readonly fixes: [Fix],
   tolerance: Tolerance,
   is_still: List<Bool>,
+  roads: read RoadMap? = none,
   latest: Halt? = none,
 } where is_still.size == fixes.size
 
-// There's room at `place` for the fixes from `start` up to `end`.
-data Halt { start: Size, end: Size, place: Point }
+// There's room at `place`, and at any `spot`, for the fixes from `start` up to `end`.
+data Halt { start: Size, end: Size, place: Point, spot: Spot? = none }
 
 // A halt that nobody marked has to last this long and stay this close, in centimeters, so that
 // driving at walking pace isn't taken for a series of them.
 const shortest_wait = 60s
 const widest_wait = 2000
 
-pub fn Halts.find(fixes: [Fix], stops: [Stop], tolerance: Tolerance) -> Halts {
+pub fn Halts.find(
+  fixes: [Fix],
+  stops: [Stop],
+  tolerance: Tolerance,
+  map: read RoadMap? = none,
+) -> Halts {
   from fixes
   claim result.fixes == fixes
 
   var halts = Halts { fixes, tolerance, is_still: List.filled(fixes.size, false) }
-  unmarked = halts.hold_stops(stops)
+  marked = halts.hold_stops(stops)
   width = min(tolerance, widest_wait)
   halts.hold_waits(width)
-  for stretch in unmarked { halts.hold_clusters(stretch, width) }
+  is_in_stop_or_wait = copy halts.is_still
+  for stretch in marked.gaps { halts.hold_clusters(stretch, width) }
+
+  roads = map else return halts
+  for halt in halts.stretches() {
+    Stretch { start, end } = halt
+    if not is_too_wide_for(roads, fixes[start..end], tolerance) or marked.relies_on(halt) {
+      continue
+    }
+
+    is_still = copy marked.is_still[start..end]
+    var narrowed = Halts { fixes: fixes[start..end], tolerance, is_still, roads }
+    narrowed.hold_waits(width)
+    narrowed.hold_clusters(Stretch { start: 0, end: end - start }, width)
+
+    // A wait that can't stand still on a road does so off it. A cluster may only be slow driving.
+    is_wait = is_in_stop_or_wait[start..end].has(true) or is_noisy_wait(narrowed.fixes, width)
+    if narrowed.has_wait_on(roads) or not is_wait {
+      halts.is_still[start..end].copy_from(narrowed.is_still)
+    }
+  }
+
   halts
+}
+
+// Returns each halt's fixes.
+fn Halts.stretches(self) -> List<Stretch> {
+  claim every halt in result { halt.start + 1 < halt.end <= @fixes.size }
+
+  var found = List<Stretch>(), start = 0
+  while start < @fixes.size {
+    end = @end_of(start)
+    if end > start + 1 { found.push(Stretch { start, end }) }
+    start = end
+  }
+
+  found
 }
 
 // Returns the index after the last fix of the halt that has this one, or after this one.
@@ -53,7 +98,7 @@ fn Halts.start_of(self, index: Size) -> Size {
 }
 
 // Makes one halt of these fixes and any halts that they overlap, or returns false if no place is
-// within tolerance of all that.
+// within tolerance of all that, or it has to be on a road and can't.
 fn Halts.hold(edit self, start: Size, end: Size) -> Bool {
   require start < end <= @fixes.size
 
@@ -63,13 +108,18 @@ fn Halts.hold(edit self, start: Size, end: Size) -> Bool {
   halt_end = @end_of(end - 1)
   if @latest is some(halt)
       and halt.start <= start < halt.end
-      and @has_room(@fixes[start..halt_end], halt.place) {
+      and @has_room(@fixes[start..halt_end], halt) {
     @latest = Halt { ..halt, end: halt_end }
   } else {
     halt_start = @start_of(start)
-    place = resting_place(@fixes[halt_start..halt_end], @tolerance) else return false
-    has_room = @has_room(@fixes[halt_start..halt_end], place)
-    @latest = if has_room { Halt { start: halt_start, end: halt_end, place } } else { none }
+    joined = @fixes[halt_start..halt_end]
+    place = resting_place(joined, @tolerance) else return false
+    var whole = Halt { start: halt_start, end: halt_end, place }
+    if @roads is some(roads) {
+      whole.spot = Spot.find(roads, joined, @tolerance) else return false
+    }
+
+    @latest = if @has_room(joined, whole) { whole } else { none }
   }
 
   @is_still[start..end - 1].fill(true)
@@ -77,32 +127,51 @@ fn Halts.hold(edit self, start: Size, end: Size) -> Bool {
 }
 
 // With a centimeter to spare, `resting_place` will find a place again when the halt is used.
-fn Halts.has_room(self, fixes: [Fix], place: Point) -> Bool {
-  are_within(fixes, max(@tolerance - 1, 0), place)
+fn Halts.has_room(self, fixes: [Fix], halt: Halt) -> Bool {
+  if halt.spot is some(spot) and not spot.suits(fixes, @tolerance) { return false }
+  are_within(fixes, max(@tolerance - 1, 0), halt.place)
 }
 
 // The fixes from `start` up to `end`.
 data Stretch { start: Size, end: Size }
 
-// Returns the stretches that are left between the stops.
-fn Halts.hold_stops(edit self, stops: [Stop]) -> List<Stretch> {
-  claim every stretch in result { stretch.end <= @fixes.size }
+// `is_still` is for the stops alone, and `gaps` are what's left between them. `missed` has the
+// stops that couldn't be held whole, in order of their starts.
+data HeldStops { is_still: List<Bool>, gaps: List<Stretch>, missed: List<Stretch> }
 
-  var unmarked = List<Stretch>(), done = 0
+fn Halts.hold_stops(edit self, stops: [Stop]) -> HeldStops {
+  claim result.is_still.size == @fixes.size
+  claim every gap in result.gaps { gap.end <= @fixes.size }
+
+  var gaps = List<Stretch>(), missed = List<Stretch>(), done = 0
   for stop in stops.sorted_by(stop => stop.arrived) {
     start = @fixes.partition_point(fix => fix.time < stop.arrived)
     end = @fixes.partition_point(fix => fix.time <= stop.departed)
     first_new = max(start, done)
-    if end <= first_new or resting_place(@fixes[start..end], @tolerance) is none { continue }
+    if end <= first_new { continue }
 
-    if @hold(start, end) or @hold(first_new, end) {
-      unmarked.push(Stretch { start: done, end: first_new })
+    has_place = resting_place(@fixes[start..end], @tolerance) is not none
+    is_whole = has_place and @hold(start, end)
+    if not is_whole { missed.push(Stretch { start, end }) }
+    if is_whole or (has_place and @hold(first_new, end)) {
+      gaps.push(Stretch { start: done, end: first_new })
       done = end
     }
   }
 
-  unmarked.push(Stretch { start: done, end: @fixes.size })
-  unmarked
+  gaps.push(Stretch { start: done, end: @fixes.size })
+  HeldStops { is_still: @is_still, gaps, missed }
+}
+
+// Whether some stop only stands still as part of this halt. With under a centimeter to spare,
+// `resting_place` can miss a stop's place, and yet find it along with the fixes around it.
+fn HeldStops.relies_on(self, halt: Stretch) -> Bool {
+  for stop in @missed[@missed.partition_point(each => each.start < halt.start)..] {
+    if stop.start >= halt.end { break }
+    if stop.end <= halt.end { return true }
+  }
+
+  false
 }
 
 // In a slow queue, waits overlap for too far to share a place. The search is then repeated among
@@ -213,6 +282,39 @@ fn cluster_size(fixes: [Fix], radius: Tolerance) -> Size {
   }
 
   fixes.size
+}
+
+// Whether each fix could be on a road, but no one point of a road suits them all.
+fn is_too_wide_for(roads: RoadMap, fixes: [Fix], tolerance: Tolerance) -> Bool {
+  require fixes.size > 0
+
+  if Spot.find(roads, fixes, tolerance) is not none { return false }
+
+  // One fix's spot usually suits the next, which saves searching the map.
+  var latest: Spot? = none
+  for fix in fixes {
+    if latest is some(spot) and spot.suits([fix], tolerance) { continue }
+    latest = Spot.find(roads, [fix], tolerance) else return false
+  }
+
+  true
+}
+
+// Whether a cluster lasts as long as a wait, and isn't getting anywhere. The halves of a steady
+// crawl are half the radius apart.
+fn is_noisy_wait(cluster: [Fix], radius: Tolerance) -> Bool {
+  require cluster.size > 1
+
+  (early, late) = (cluster[..cluster.size / 2], cluster[cluster.size / 2..])
+  cluster[cluster.size - 1].time - cluster[0].time >= shortest_wait
+    and mean_position(early).is_within(radius / 4, mean_position(late))
+}
+
+fn Halts.has_wait_on(self, roads: RoadMap) -> Bool {
+  @stretches().any(halt => {
+    @is_long_enough(halt.start, halt.end - 1)
+      and Spot.find(roads, @fixes[halt.start..halt.end], @tolerance) is not none
+  })
 }
 
 // The search for a place nearly always ends within ten.

@@ -1,5 +1,6 @@
 import random
 import ./fixtures { meters, second, stop }
+import ./road_map { Edge, Segment }
 
 // In so small a world, stops often overlap, and every place can be tried.
 type Near = i32 where 0 <= it <= 15
@@ -125,4 +126,104 @@ test "a resting place is found between three outliers" {
   fixes = places.map(position => Fix { time: second(0), position })
   expect resting_place(fixes, 500) == meters(0, 3)
   expect resting_place(fixes, 499) is none
+}
+
+// Two roads across the small world, and a log that drifts about near them.
+fn roadside(seed: Int) -> (RoadMap, List<Fix>, List<Stop>) {
+  var rng = random.new(seed)
+  nodes = List.filled_by(4, at => Point { x: i32(15 * (at % 2)), y: i32(rng.below(16)) })
+  var visits = List<(Seconds, Near, Near)>(), x = rng.below(16), y = rng.below(16)
+  for _ in 0..16 {
+    stride = rng.below(4)
+    x = (x + rng.between(-2 * stride, 2 * stride)).clamp(0, 15)
+    y = (y + rng.between(-stride, stride)).clamp(0, 15)
+    visits.push((rng.below(50), i32(x), i32(y)))
+  }
+
+  stops = List.filled_by(rng.below(4), _ => {
+    arrived = rng.below(400)
+    stop(1, arrived, arrived + rng.below(200))
+  })
+
+  (RoadMap(nodes, [Segment { from: 0, to: 1 }, Segment { from: 2, to: 3 }]), logged(visits), stops)
+}
+
+fn moves_during(mark: Stop, found: [log.Sighting]) -> Bool {
+  found.count(each => each.fixes.any(fix => mark.arrived <= fix.time <= mark.departed)) > 1
+}
+
+test "a stop that stands still without the roads also does with them" (seed: Int) {
+  (map, fixes, stops) = roadside(seed)
+  tolerance = each(2..=10)
+  for mark in stops {
+    expect moves_during(mark, log.sightings(fixes, stops, tolerance, map))
+      == moves_during(mark, log.sightings(fixes, stops, tolerance))
+  }
+}
+
+test "a stop whose place is only found with the wait around it keeps that wait" {
+  map = RoadMap([Point { x: 0, y: 10 }, Point { x: 15, y: 10 }], [Segment { from: 0, to: 1 }])
+  fixes = logged([
+    (0, 5, 13),
+    (49, 10, 13),
+    (49, 10, 13),
+    (49, 14, 14),
+    (49, 11, 13),
+    (49, 10, 13),
+    (49, 10, 13),
+  ])
+  expect resting_place(fixes[..4], 5) is none
+  expect log.sightings(fixes, [stop(1, 1, 151)], 5, map).size == 1
+}
+
+// Tries every road, without the grid.
+fn suits_a_road(map: RoadMap, fixes: [Fix], tolerance: Tolerance) -> Bool {
+  lines = List.filled_by(map.segment_count(), segment => map.line(Edge.forward(segment)))
+  lines.any(line => log.offsets_near_all(fixes, line, tolerance) is not none)
+}
+
+// Returns what's left of the waits in a stretch, once their width has been halved until a point of
+// a road suits them.
+fn halved_waits(
+  map: RoadMap,
+  fixes: [Fix],
+  within: Stretch,
+  width: Tolerance,
+  tolerance: Tolerance,
+) -> List<Stretch> {
+  var chains = List<Stretch>()
+  for wait in waits(fixes[..within.end], width) {
+    if wait.start < within.start { continue }
+    if edit chains.last() is some(chain) and wait.start < chain.end {
+      chain.end = max(chain.end, wait.end)
+    } else {
+      chains.push(wait)
+    }
+  }
+
+  chains.flat_map(chain => {
+    if suits_a_road(map, fixes[chain.start..chain.end], tolerance) { return [chain].list() }
+    if width == 0 { [] } else { halved_waits(map, fixes, chain, width / 2, tolerance) }
+  })
+}
+
+fn Halts.holds(self, stretch: Stretch) -> Bool { @end_of(stretch.start) >= stretch.end }
+
+test "a wait is halved until a point of a road suits it, and is otherwise left alone" (seed: Int) {
+  (map, fixes, _) = roadside(seed)
+  tolerance = each(2..=10)
+  (before, after) = (Halts.find(fixes, [], tolerance), Halts.find(fixes, [], tolerance, map))
+  for halt in before.stretches() {
+    during = fixes[halt.start..halt.end]
+    left = halved_waits(map, fixes, halt, tolerance, tolerance)
+    expect left.all(wait => after.holds(wait))
+
+    is_in_yard = during.any(fix => not suits_a_road(map, [fix], tolerance))
+    if is_in_yard or suits_a_road(map, during, tolerance) {
+      expect after.holds(halt)
+    } else if left.size > 0 {
+      parts = after.stretches().filter(part => halt.start <= part.start < halt.end)
+      expect parts.all(part => suits_a_road(map, fixes[part.start..part.end], tolerance))
+    }
+  }
 }

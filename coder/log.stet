@@ -2,6 +2,7 @@
 
 import ./geometry { Line, Point, Span, Tolerance }
 import ./halts { Halts, resting_place }
+import ./road_map { RoadMap }
 
 // One logged position.
 pub data Fix { time: Moment, position: Point }
@@ -68,19 +69,24 @@ pub fn are_within(fixes: [Fix], tolerance: Tolerance, place: Point) -> Bool {
 }
 
 // Returns offsets along `line` that are within `radius` of every fix, or none if there aren't any.
-pub fn Sighting.offsets_on(self, line: Line, radius: Tolerance) -> Span? {
+pub fn offsets_near_all(fixes: [Fix], line: Line, radius: Tolerance) -> Span? {
   claim if result is some(offsets) { 0 <= offsets.low <= offsets.high <= line.length }
 
   var span = Span { low: 0, high: line.length }
-  for fix in @fixes {
+  for fix in fixes {
     span = try span.overlap(try line.offsets_near(fix.position, radius))
   }
 
   span
 }
 
-// Splits a valid log into sightings.
-pub fn sightings(fixes: [Fix], stops: [Stop], tolerance: Tolerance) -> List<Sighting> {
+// Splits a valid log into sightings. With a map, halts are kept on its roads where they can be.
+pub fn sightings(
+  fixes: [Fix],
+  stops: [Stop],
+  tolerance: Tolerance,
+  map: read RoadMap? = none,
+) -> List<Sighting> {
   from fixes
   proved require is_valid(fixes, stops)
   claim are_usable(result, tolerance)
@@ -95,7 +101,7 @@ pub fn sightings(fixes: [Fix], stops: [Stop], tolerance: Tolerance) -> List<Sigh
     every earlier in 0..at { fixes[earlier].time < fix.time }
   }
 
-  halts = Halts.find(fixes, stops, tolerance)
+  halts = Halts.find(fixes, stops, tolerance, map)
   var found = List<Sighting>(), done = 0
   found.reserve(fixes.size)
   while done < fixes.size {

@@ -6,7 +6,7 @@
 // sightings need neither a search of the graph nor a look at the grid.
 
 import ./geometry { Tolerance }
-import ./log { Sighting }
+import ./log { Sighting, offsets_near_all }
 import ./road_map { Edge, RoadMap }
 
 part proofs/matching
@@ -290,7 +290,7 @@ fn Matcher.offer_joins(edit self, map: RoadMap, sighting: Sighting, cost: F64) {
 
     for edge in Edge.both_ways(segment) {
       if not map.is_open(edge) { continue }
-      near = sighting.offsets_on(map.line(edge), @radius) else return
+      near = offsets_near_all(sighting.fixes, map.line(edge), @radius) else return
       @reached.push(Arrival { edge, range, cost, estimate: cost, link, via: no_link })
       _ = @offer(map, sighting, Guess {
         edge,
@@ -311,7 +311,7 @@ fn Matcher.offer(edit self, map: RoadMap, sighting: Sighting, guess: Guess) -> B
   claim @is_for(map)
 
   line = map.line(guess.edge)
-  near = sighting.offsets_on(line, @radius) else return false
+  near = offsets_near_all(sighting.fixes, line, @radius) else return false
   if near.high < guess.offset { return false }
 
   offset = max(guess.offset, near.low)

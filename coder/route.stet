@@ -1,7 +1,7 @@
 // A connected path along the roads, on which one number, the distance traveled, names a point.
 
 import ./geometry { Line, Point, Span, Tolerance }
-import ./log { Sighting }
+import ./log { Sighting, offsets_near_all }
 import ./road_map { Edge, RoadMap }
 
 // The part of an edge from offset `entry` to offset `exit`, which is all of it unless the vehicle
@@ -109,7 +109,7 @@ pub fn Route.distances_near(self, index: Size, sighting: Sighting, tolerance: To
 }
 
 fn Step.distances_near(self, sighting: Sighting, tolerance: Tolerance) -> Span? {
-  on_line = try sighting.offsets_on(@line, tolerance)
+  on_line = try offsets_near_all(sighting.fixes, @line, tolerance)
   offsets = try on_line.overlap(Span { low: @entry, high: @exit })
   Span { low: @origin + offsets.low, high: @origin + offsets.high }
 }

@@ -57,6 +57,25 @@ fn main() {
   along = List.filled_by(100_000, index => point(10 * index, rng.below(300)))
   run("a node every meter", straight(10_000), logged(along, 100ms), [], 10_000)
   run("one straight, off-road", RoadMap([], []), logged(along, 100ms), [], 1500)
+
+  // This far from the road, the wait has to be halved many times.
+  lay_by = logged(List.filled_by(300_000, index => point(50_000 + max(1400 - index, 0), 1499)), 1s)
+  run("a long wait that only just suits the road", straight(1000), lay_by, [], 1500)
+
+  visits = List.filled_by(lay_by.size / 150, index => Stop {
+    farm: 1,
+    arrived: lay_by[150 * index].time,
+    departed: lay_by[150 * index + 2].time,
+  })
+
+  jolted = lay_by.map(fix => {
+    if fix.time.seconds() % 150 == 1 { Fix { ..fix, position: point(50_000, -10) } } else { fix }
+  })
+
+  run("waits by the road that only stops join", straight(1000), jolted, visits, 1500)
+
+  crawl = List.filled_by(100_000, index => point(10 * index, 1400 + rng.below(90)))
+  run("a crawl beside the road", straight(10_000), logged(crawl, 1s), [], 1500)
 }
 
 fn run(name: Str, map: RoadMap, fixes: [Fix], stops: [Stop], tolerance: Tolerance) {
