@@ -1,8 +1,5 @@
 # Notes
 
-## Open questions
-- **Should a wait on the road stand still, or stay on the road?** Here standing still wins. A wait takes in the slow fixes before and after it, and if no point of the road suits them all, it's off-road and splits the drive in two, as a farm would. At 15 m, that's up to 6% of waits 5 m from the road's line, and half of those at 8 m. The alternative is to hold fewer of those slow fixes still.
-
 ## Rules that always hold
 1. Ask where the tanker was at any logged moment, and the answer is within the tolerance of what was logged, however far that was from a road.
 2. A route never jumps: each road segment starts at the node where the one before it ends.
@@ -11,6 +8,8 @@
 5. An upload that was damaged on the way is refused, and no upload can crash or hang the reader.
 6. On a road, the distance traveled never goes down.
 7. Every valid log gets an upload. A bug in matching may cost bytes, but never the trip.
+8. Slowing down for a wait on the road, and pulling away from it, doesn't take the tanker off the road. The rules below say which waits are on the road.
+9. An upload that's already stored always decodes the same way.
 
 ## Other rules
 - Positions are whole centimeters on a flat grid, such as UTM or a national grid. The caller projects latitude and longitude.
@@ -23,6 +22,11 @@
 - Stops that share a fix stand still together, if some place is within tolerance of all their fixes, with a centimeter to spare. If none is, the tolerance wins: the earlier one stands still, and the rest of the later one stands still somewhere else.
 - An unmarked wait also stands still, if it lasts a minute and its fixes stay within the tolerance and within 20 m of each other. A shorter one is only kept to within tolerance. A noisier one, whose fixes are only close to their mean, usually stands still, but that isn't promised.
 - A wait is joined to the stops and waits that it shares a fix with, in the same way. Where no place suits them all, as in a slow queue, the stops come first, and the distance that makes a wait is halved until one does.
+- If each fix of a wait is close enough to a road to be on it, but no one point of a road suits them all, that distance is also halved, until a point of a road does. What's left stands still, and the fixes that were let go are treated like any others. A marked stop that stands still never has its own fixes let go.
+- If no halving leaves a minute that a point of a road suits, the whole wait stands still off-road. That includes a pause that only lasts a minute with its slow fixes. The minute may be a marked stop, or a noisier wait that keeps near its mean.
+- A wait isn't halved for the roads if it has a fix that's too far from every road, as in a farmyard, or if a point of a road already suits it. Any road counts, even one that the tanker wasn't driving on.
+- A crawl or a short pause along a road, that isn't held as a wait or a stop, is only held still where a point of a road suits it.
+- A halt near a road may be off-road if the tanker came and went by an unmapped track.
 - A fix more than 100 m from every road is off-road, however wide the tolerance. One that's within tolerance of a road by less than a centimeter may be too.
 - A gap in the log is filled with the shortest likely roads. If there are none, or they're over about three times the straight line, or they'd need over 250 km/h, the trip goes off-road for a fix instead.
 - That speed limit holds between any two fixes of a road leg. It's measured between the points that they're matched to, with an allowance at each end of the tolerance, or of 100 m if that's less. So at 15 m and a fix each second, a wild fix on the road within 99 m of the last one can still be taken for a drive, or within 129 m if noise had put that one behind.

@@ -81,6 +81,7 @@ The claims are in tripcoder.stet and coder/proved.stet. They all suppose that me
 - That it picks the roads that were really driven, and makes small uploads.
 - The limits in NOTES.md of 250 km/h, of 100 m from a road, and on a detour.
 - That the vehicle stands still through stops and waits. Finding them is compared with a slow search.
+- That a wait on the road doesn't split the drive, on generated ways of slowing down and pulling away. Which slow fixes are let go is compared with a slow search too. NOTES.md says which waits stay off-road.
 - That a changed map gets another fingerprint, and that a flipped bit or a cut spoils the checksum.
 - That uploads from version 1 of the format still decode.
 - That a trip starts at its first fix and ends at its last, and that a refused log names the item at fault.
