@@ -1,5 +1,8 @@
 # Notes
 
+## Open question
+- Should a stop on the road rather stand still across a cut, or never break the drive? A part can't know its next fixes, and the distance can't go down. The ticket promises one road leg outright, and standing still only if the place suits. So a part ends as far back along the road as its fixes allow, and a noisy stop on the road often edges forward at a cut. Ending in the middle would hold more of them, but a fix that then fell back by more than the tolerance would break the drive.
+
 ## Rules that always hold
 1. Ask where the tanker was at any logged moment, and the answer is within the tolerance of what was logged, however far that was from a road.
 2. A route never jumps: each road segment starts at the node where the one before it ends.
@@ -10,6 +13,9 @@
 7. Every valid log gets an upload. A bug in matching may cost bytes, but never the trip.
 8. Slowing down for a wait on the road, and pulling away from it, doesn't take the tanker off the road. The rules below say which waits are on the road.
 9. An upload that's already stored always decodes the same way.
+10. Rules 1 to 9 hold for a round in parts too. Whichever parts have arrived, their fixes come back within tolerance, their stops come back exactly, and no route jumps.
+11. A position that the dairy has been given never changes when more parts arrive.
+12. A part is never accepted as a whole upload, nor a whole upload as a part.
 
 ## Other rules
 - Positions are whole centimeters on a flat grid, such as UTM or a national grid. The caller projects latitude and longitude.
@@ -31,7 +37,23 @@
 - A gap in the log is filled with the shortest likely roads. If there are none, or they're over about three times the straight line, or they'd need over 250 km/h, the trip goes off-road for a fix instead.
 - That speed limit holds between any two fixes of a road leg. It's measured between the points that they're matched to, with an allowance at each end of the tolerance, or of 100 m if that's less. So at 15 m and a fix each second, a wild fix on the road within 99 m of the last one can still be taken for a drive, or within 129 m if noise had put that one behind.
 - Driving the wrong way along a one-way segment is off-road.
-- Two road legs always have an off-road leg between them. A turn in the middle of a road doesn't end a leg. It's stored near the furthest fix, or up to that same allowance short of it if there wasn't time to drive there.
+- Two road legs always have an off-road leg or a missing part between them. A turn in the middle of a road doesn't end a leg. It's stored near the furthest fix, or up to that same allowance short of it if there wasn't time to drive there.
 - A trip that drives over 4 million segments is written as coordinates, so that `decode` reads it with its default limit.
 - A node that no segment uses isn't part of the map, so changing it doesn't make a different one.
 - A segment of no length counts as a centimeter long.
+
+## Other rules for parts
+- Nothing is held back from a part. It may have no fixes, and a stop may have begun in an earlier part. The same input always makes the same part.
+- Stops come in the order of the parts' numbers, and then as they were given. A stop only holds still the fixes of the part that it's sent in.
+- Between the fixes on either side of a missing part there's no position and no road leg, even if that part had no fixes.
+- An empty list joins into a trip whose tolerance is 0.
+- Of two parts that can't belong together, the one that's named is the later in the list if they differ in round or tolerance or share a number, and otherwise the one with the higher number.
+- A part with no fixes remembers the last time that was sent, so that time has to fit with the other parts' too.
+- Parts that aren't neighbors can't be told to come from different histories of one round, unless their times clash.
+- The limit on segments counts those of the joined trip's road legs. The part that's named is the one that takes it over.
+- `decode` and `map_fingerprint` refuse a part as `:unknown_version(129)`.
+- A drive that goes on into the next part is one road leg, with the roads between the two parts' fixes, and no repeated segment or distance. The limits on speed and on a detour hold across the cut.
+- If a part begins with a stop or a wait, the tanker stays where the part before left it, provided that place suits all its fixes in this part, with a centimeter to spare. That holds even if they're over 100 m from the road that it was left on. Stops that share a fix count as one.
+- A part can't tell whether its first fixes are the end of a wait, or part of a stop that hasn't ended. So the tanker also stays for any first fixes that the place suits, up to 120 m from it, unless that would split a stop or a wait.
+- To stay, a wait lets go of the fixes in which the tanker is steadily pulling away, and of those after a marked stop that the part begins with.
+- A wait that reaches a cut may go on beyond it. So if no point of a road suits all of it, the end at the cut stands still on the road and the rest is let go, provided the rest is under a minute.
