@@ -7,7 +7,9 @@ pub module
 import ./coder/fitting
 import ./coder/geometry
 import ./coder/log
+import ./coder/parts
 import ./coder/road_map
+import ./coder/sending
 import ./coder/trip
 import ./coder/upload
 
@@ -26,6 +28,9 @@ pub type LogError = log.LogError
 pub type Trip = trip.Trip
 pub type RoadLeg = trip.RoadLeg
 pub type DecodeError = upload.DecodeError
+
+pub type PartLabel = parts.PartLabel
+pub type PartError = parts.PartError
 
 // That's years of milk rounds, and takes 160 MB once it's decoded.
 pub const default_most_segments = 4_000_000
@@ -121,6 +126,29 @@ pub fn map_fingerprint(bytes: [u8]) -> u64 fails DecodeError {
   upload.map_fingerprint(bytes)
 }
 
+// Returns part 0 of a round, which has the fixes and the ended stops so far. `round` tells this
+// round's parts from any other's, and `is_last` says that the round is already over.
+pub fn first_part(
+  map: RoadMap,
+  round: u32,
+  tolerance: Tolerance,
+  fixes: [Fix],
+  stops: [Stop],
+  is_last: Bool,
+) -> List<u8> fails LogError {
+  sending.first_part(map, round, tolerance, fixes, stops, is_last)
+}
+
+// Returns the part that follows `latest`, with the fixes and the ended stops that haven't been sent
+// yet. That part is all that the tanker has to keep.
+pub fn next_part(map: RoadMap, latest: [u8], fixes: [Fix], stops: [Stop], is_last: Bool) -> List<u8>
+    fails LogError | PartError {
+  sending.next_part(map, latest, fixes, stops, is_last)
+}
+
+// Returns which part of which round this is, and the map that it needs.
+pub fn part_label(bytes: [u8]) -> PartLabel fails PartError { parts.Part.open(bytes).label() }
+
 fn reproduces(
   map: RoadMap,
   bytes: [u8],
@@ -139,7 +167,5 @@ fn reproduces(
   }
 
   decoded = decode(map, bytes) catch _ { return false }
-  decoded.stops == stops and fixes.all(fix => {
-    decoded.position_at(fix.time) is some(position) and fix.position.is_within(tolerance, position)
-  })
+  trip.reproduces(decoded, fixes, stops, tolerance)
 }

@@ -148,6 +148,14 @@ pub spec fn is_faithful(trip: Trip, fixes: [Fix], stops: [Stop], tolerance: Tole
   }
 }
 
+pub fn reproduces(trip: Trip, fixes: [Fix], stops: [Stop], tolerance: Tolerance) -> Bool {
+  claim result == is_faithful(trip, fixes, stops, tolerance)
+
+  trip.stops == stops and fixes.all(fix => {
+    trip.position_at(fix.time) is some(position) and fix.position.is_within(tolerance, position)
+  })
+}
+
 internal proof fn follows_its_only_track(trip: Trip, track: Track, time: Moment) {
   require trip.legs == [:off_road(track)], track.first().time <= time <= track.last().time
   claim trip.position_at(time) == track.position_at(time)

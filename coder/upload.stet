@@ -15,9 +15,9 @@ import ./timeline { Timeline }
 import ./trip { Trip }
 import ./turns { TooLong }
 
-const version = 1
+pub const version = 1
 const header_size = 9
-const checksum_size = 4
+pub const checksum_size = 4
 const tolerance_width = 11
 
 // `wrong_map` has the fingerprint of the map that the trip was written with, and
@@ -52,11 +52,24 @@ fn write_body(map: RoadMap, trip: Trip) -> List<u8> {
   proved require trip.can_be_written(map)
   claim if legs.are_off_road(trip.legs) { is_body_of(result, trip) }
 
-  var out = Writer(), scale = Scale(tolerance_width)
+  var out = Writer()
+  write_trip(edit out, map, trip)
+  out.finish()
+}
+
+pub fn write_trip(edit out: Writer, map: RoadMap, trip: Trip) {
+  proved require trip.can_be_written(map)
+  claim if legs.are_off_road(trip.legs) {
+    any leg_times: Timeline, stop_times: Timeline {
+      has_code(trip, leg_times, stop_times)
+        and out.written() == old out.written() + trip_code(trip, leg_times, stop_times)
+    }
+  }
+
+  var scale = Scale(tolerance_width)
   out.number(trip.tolerance, edit scale)
   legs.write_legs(edit out, map, trip.legs, trip.tolerance)
   write_stops(edit out, trip.stops)
-  out.finish()
 }
 
 // Whether the bytes are an upload of this trip, which is all off-road.
@@ -67,14 +80,23 @@ pub spec fn spells(map: RoadMap, bytes: [u8], trip: Trip) -> Bool {
 }
 
 spec fn is_body_of(body: [u8], trip: Trip) -> Bool {
-  legs.are_off_road(trip.legs) and any leg_times: Timeline, stop_times: Timeline {
-    code = number_code(trip.tolerance, Scale(tolerance_width))
-      + legs.off_road_code(trip.legs, leg_times, trip.tolerance)
-      + stops_code(trip.stops, stop_times)
-    legs.can_time_legs(trip.legs, leg_times)
-      and can_time_stops(trip.stops, stop_times)
-      and is_padded(bits_of(body), code)
+  any leg_times: Timeline, stop_times: Timeline {
+    has_code(trip, leg_times, stop_times)
+      and is_padded(bits_of(body), trip_code(trip, leg_times, stop_times))
   }
+}
+
+// Whether the trip is all off-road, and can be written with these timelines.
+pub spec fn has_code(trip: Trip, leg_times: Timeline, stop_times: Timeline) -> Bool {
+  legs.are_off_road(trip.legs)
+    and legs.can_time_legs(trip.legs, leg_times)
+    and can_time_stops(trip.stops, stop_times)
+}
+
+pub spec fn trip_code(trip: Trip, leg_times: Timeline, stop_times: Timeline) -> [Int] {
+  number_code(trip.tolerance, Scale(tolerance_width))
+    + legs.off_road_code(trip.legs, leg_times, trip.tolerance)
+    + stops_code(trip.stops, stop_times)
 }
 
 // Whether the bytes have their checksum, and say that they're for this map.
@@ -86,11 +108,15 @@ pub spec fn is_sealed_for(map: RoadMap, bytes: [u8]) -> Bool {
 
 // Returns the fingerprint in an upload whose checksum and version are right.
 pub fn map_fingerprint(bytes: [u8]) -> u64 fails DecodeError {
-  if bytes.size < header_size + checksum_size { fail :damaged }
-  end = bytes.size - checksum_size
-  if crc.crc32(0, bytes[..end]) != bytes.load_le32(end) { fail :damaged }
+  if not is_intact(bytes) { fail :damaged }
   if bytes[0] != version { fail :unknown_version(bytes[0]) }
   bytes.load_le64(1)
+}
+
+// Whether the bytes are long enough for a version and a fingerprint, and have their checksum.
+pub fn is_intact(bytes: [u8]) -> Bool {
+  end = bytes.size - checksum_size
+  end >= header_size and crc.crc32(0, bytes[..end]) == bytes.load_le32(end)
 }
 
 pub fn read(map: RoadMap, bytes: [u8], most_segments: Size) -> Trip fails DecodeError {
@@ -117,10 +143,24 @@ fn read_body(map: RoadMap, body: [u8], most_segments: Size) -> Trip fails Malfor
     if is_body_of(body, written) { succeeds and result == written }
   }
 
-  var input = Reader(body), scale = Scale(tolerance_width)
+  var input = Reader(body)
+  trip = read_trip(edit input, map, most_segments)
+  input.finish()
+  trip
+}
+
+pub fn read_trip(edit input: Reader, map: RoadMap, most_segments: Size) -> Trip
+    fails Malformed | TooLong {
+  claim every written: Trip, leg_times: Timeline, stop_times: Timeline {
+    code = trip_code(written, leg_times, stop_times)
+    if has_code(written, leg_times, stop_times) and (old input).has_next(code) {
+      succeeds and result == written and input.has_read(code, old input)
+    }
+  }
+
+  var scale = Scale(tolerance_width)
   tolerance = Tolerance.of(input.number(edit scale)) else fail Malformed {}
   trip_legs = legs.read_legs(edit input, map, tolerance, most_segments)
   stops = read_stops(edit input)
-  input.finish()
   Trip.of(tolerance, stops, trip_legs)
 }
