@@ -47,7 +47,7 @@
 - Stops come in the order of the parts' numbers, and then as they were given. A stop only holds still the fixes of the part that it's sent in.
 - Between the fixes on either side of a missing part there's no position and no road leg, even if that part had no fixes.
 - An empty list joins into a trip whose tolerance is 0.
-- Of two parts that can't belong together, the one that's named is the later in the list if they differ in round or tolerance or share a number, and otherwise the one with the higher number.
+- Of two parts that can't belong together, the one that's named is the later in the list if they differ in round or share a number, and otherwise the one with the higher number.
 - A part with no fixes remembers the last time that was sent, so that time has to fit with the other parts' too.
 - Parts that aren't neighbors can't be told to come from different histories of one round, unless their times clash.
 - The limit on segments counts those of the joined trip's road legs. The part that's named is the one that takes it over.

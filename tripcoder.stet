@@ -6,6 +6,7 @@ pub module
 
 import ./coder/fitting
 import ./coder/geometry
+import ./coder/joining
 import ./coder/log
 import ./coder/parts
 import ./coder/road_map
@@ -31,6 +32,9 @@ pub type DecodeError = upload.DecodeError
 
 pub type PartLabel = parts.PartLabel
 pub type PartError = parts.PartError
+pub type Joined = joining.Joined
+pub type PartRange = joining.PartRange
+pub type JoinError = joining.JoinError
 
 // That's years of milk rounds, and takes 160 MB once it's decoded.
 pub const default_most_segments = 4_000_000
@@ -148,6 +152,16 @@ pub fn next_part(map: RoadMap, latest: [u8], fixes: [Fix], stops: [Stop], is_las
 
 // Returns which part of which round this is, and the map that it needs.
 pub fn part_label(bytes: [u8]) -> PartLabel fails PartError { parts.Part.open(bytes).label() }
+
+// Returns the trip that these parts of one round make, and what hasn't arrived. They may be in any
+// order, and may repeat. The limit is on the segments of the joined trip.
+pub fn join(
+  map: RoadMap,
+  arrived: [List<u8>],
+  most_segments: Size = default_most_segments,
+) -> Joined fails JoinError {
+  joining.join(map, arrived, most_segments)
+}
 
 fn reproduces(
   map: RoadMap,

@@ -32,6 +32,11 @@ pub type PartError =
   | wrong_map(u64)
   | too_many_segments(Size)
   | after_last
+  | other_round
+  | other_tolerance
+  | number_taken
+  | out_of_order
+  | follows_another
 
 pub PartError is Shown {
   fn text(self) -> Text {
@@ -42,6 +47,11 @@ pub PartError is Shown {
       :wrong_map(fingerprint) => "the part needs the map whose fingerprint is {fingerprint}"
       :too_many_segments(limit) => "the trip is longer than most_segments, which is {limit}"
       :after_last => "nothing can follow the round's last part"
+      :other_round => "the part is from another round"
+      :other_tolerance => "the part has another tolerance"
+      :number_taken => "a different part has the same number"
+      :out_of_order => "the part's times don't rise from those of the parts before it"
+      :follows_another => "the part was made to follow some other part"
     }
   }
 }

@@ -95,10 +95,18 @@ pub type Trip {
 
   // Each starts after the one before it ends.
   internal readonly legs: List<Leg>,
+
+  // The index of each leg that comes after a missing part, in rising order.
+  internal readonly gaps: List<Size>,
 }
 
-internal fn Trip.of(tolerance: Tolerance, take stops: List<Stop>, take legs: List<Leg>) -> Trip {
-  Trip { tolerance, stops, legs }
+internal fn Trip.of(
+  tolerance: Tolerance,
+  take stops: List<Stop>,
+  take legs: List<Leg>,
+  take gaps: List<Size> = [],
+) -> Trip {
+  Trip { tolerance, stops, legs, gaps }
 }
 
 pub spec fn Trip.is_on(self, map: RoadMap) -> Bool { are_sound(@legs, map) }
@@ -109,7 +117,8 @@ pub spec fn Trip.item_count(self) -> Int { @legs.sum(leg => leg.item_count()) + 
 pub spec fn Trip.segment_count(self) -> Int { @legs.sum(leg => leg.segment_count()) }
 
 pub spec fn Trip.can_be_written(self, map: RoadMap) -> Bool {
-  are_in_time_order(@legs)
+  @gaps.size == 0
+    and are_in_time_order(@legs)
     and (every leg in @legs { leg.is_on(map) })
     and every stop in @stops { stop.arrived <= stop.departed }
 }
@@ -131,14 +140,16 @@ pub fn Trip.end(self) -> Moment? {
 }
 
 // At a logged moment, this is within tolerance of what was logged. Between two of them it's an
-// estimate, and before the first or after the last it's none.
+// estimate. It's none before the first, after the last, and where a part is missing.
 pub fn Trip.position_at(self, time: Moment) -> Point? {
   claim never panics
   claim terminates
 
   index = @legs.partition_point(leg => leg.end() < time)
   leg = try @legs.get(index)
-  leg.position_at(time) else (try @legs.get(index - 1)).last().toward(leg.first(), time)
+  if leg.position_at(time) is some(position) { return position }
+  if @gaps.get(@gaps.partition_point(gap => gap < index)) == index { return none }
+  (try @legs.get(index - 1)).last().toward(leg.first(), time)
 }
 
 // Whether it has these very stops, and a position within tolerance of each fix.
@@ -165,7 +176,7 @@ internal proof fn follows_its_only_track(trip: Trip, track: Track, time: Moment)
 // the map's list, in the order they were driven. One that's repeated is where the vehicle turned.
 pub data RoadLeg { start: Moment, end: Moment, distance: Int, segments: List<Size> }
 
-// The vehicle was off-road for the rest of the trip.
+// The vehicle was off-road for the rest of the trip, except where a part is missing.
 pub fn Trip.road_legs(self) -> List<RoadLeg> {
   claim result.size == @legs.count(leg => leg is :on_road(_))
   claim every leg in result {

@@ -88,7 +88,8 @@ spec fn is_body_of(body: [u8], trip: Trip) -> Bool {
 
 // Whether the trip is all off-road, and can be written with these timelines.
 pub spec fn has_code(trip: Trip, leg_times: Timeline, stop_times: Timeline) -> Bool {
-  legs.are_off_road(trip.legs)
+  trip.gaps.size == 0
+    and legs.are_off_road(trip.legs)
     and legs.can_time_legs(trip.legs, leg_times)
     and can_time_stops(trip.stops, stop_times)
 }

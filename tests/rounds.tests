@@ -1,7 +1,7 @@
 // The map and the log that the tests of parts share, and ways to send a log in parts.
 
-import ../coder/fixtures { journey, meters }
-import ../tripcoder { Fix, RoadMap, Segment, Stop, Tolerance, first_part, next_part }
+import ../coder/fixtures { journey, meters, second }
+import ../tripcoder { Fix, RoadMap, Segment, Stop, Tolerance, Trip, Point, first_part, next_part }
 
 //               3
 //               |
@@ -66,3 +66,19 @@ pub fn send(
 
 // Seconds 0 to 49, 50 to 99 and 100 to 150 of the left turn.
 pub fn three_parts() -> List<List<u8>> { send(junction(), cut(left_turn(), [], [50, 100])) }
+
+pub fn pick(sent: [List<u8>], numbers: [Int]) -> List<List<u8>> {
+  numbers.map(number => sent[number])
+}
+
+// Returns the position at each second from `first` to `last`.
+pub fn positions(trip: Trip, first: Int, last: Int) -> List<Point?> {
+  List.filled_by(last - first + 1, index => trip.position_at(second(first + index)))
+}
+
+// Returns each road leg's first and last seconds, and its segments.
+pub fn drives(trip: Trip) -> List<(Int, Int, List<Size>)> {
+  trip.road_legs().map(leg => {
+    ((leg.start - second(0)).seconds(), (leg.end - second(0)).seconds(), leg.segments)
+  })
+}
