@@ -19,7 +19,7 @@ pub fn fit_trip(map: RoadMap, fixes: [Fix], stops: [Stop], tolerance: Tolerance)
   claim terminates
 
   sightings = log.sightings(fixes, stops, tolerance, map)
-  history = matching.match_roads(map, sightings, tolerance)
+  history = matching.match_roads(map, sightings, tolerance).events
 
   var legs = List<Leg>(), done = 0
   for events in history.chunks_by(event => event is :off_road) {

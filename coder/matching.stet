@@ -33,28 +33,53 @@ const top_speed = 250.0 * 100_000.0 / 3600.0
 // A road more than 100 m from a fix isn't the one that it was logged on, whatever the tolerance.
 pub fn search_radius(tolerance: Tolerance) -> Tolerance { min(tolerance, 10_000) }
 
+// Where a drive had got to when its log was cut. `overdraft` is how much of the allowance for noise
+// its speed had used up, in centimeters, so that a cut doesn't renew that.
+pub data Progress { edge: Edge, offset: u32, overdraft: u16 }
+
+pub spec fn Progress.is_on(self, map: RoadMap) -> Bool {
+  map.has(@edge) and map.is_open(@edge) and @offset <= map.line(@edge).length
+}
+
+// `overdraft` is for a drive that goes on after the last sighting.
+pub data Match { events: List<Event>, overdraft: u16 }
+
 // Returns the likeliest history. The vehicle is within the search radius at each `seen`, and never
 // drives backward, or the wrong way along a one-way segment. Between any two `seen`s of a drive, it
 // goes no further than the top speed allows, plus a search radius at each end for the noise.
 // A turn is only beyond the last `seen` if there has been time to spare for that.
-pub fn match_roads(map: RoadMap, sightings: [Sighting], tolerance: Tolerance) -> List<Event> {
+pub fn match_roads(map: RoadMap, sightings: [Sighting], tolerance: Tolerance) -> Match {
   claim never panics
   claim terminates
 
+  [first, ..] = sightings else return Match { events: [], overdraft: 0 }
   var matcher = Matcher { radius: search_radius(tolerance) }
   matcher.history.links.reserve(2 * sightings.size)
-  for index, sighting in sightings {
-    if index == 0 {
-      matcher.begin(map, sighting)
-    } else {
-      matcher.advance(map, sightings[index - 1], sighting)
-    }
-  }
+  matcher.begin(map, first)
+  matcher.finish(map, first, sightings[1..])
+}
 
-  ending = matcher.cheapest_on_road()
-  matcher.history.events(
-    (if ending.cost <= matcher.off_road.cost { ending } else { matcher.off_road }).link
-  )
+// The same, for a drive that had made this progress at `previous`. The events carry on from there.
+pub fn match_onward(
+  map: RoadMap,
+  progress: Progress,
+  previous: Sighting,
+  sightings: [Sighting],
+  tolerance: Tolerance,
+) -> Match {
+  proved require progress.is_on(map)
+
+  var matcher = Matcher { radius: search_radius(tolerance) }
+  matcher.off_road.cost = join_or_leave_cost + F64(matcher.radius)
+  matcher.guesses.push(Guess {
+    edge: progress.edge,
+    offset: progress.offset,
+    range: matcher.greatest_lag() - F64(progress.overdraft),
+    cost: 0.0,
+    link: no_link,
+  })
+
+  matcher.finish(map, previous, sightings)
 }
 
 // All the guesses' histories, as a tree in which each event links to the one before it. `path` is
@@ -158,6 +183,27 @@ fn Matcher.begin(edit self, map: RoadMap, sighting: Sighting) {
   @commit(proof_only(map), @off_road)
 }
 
+fn Matcher.finish(edit self, map: RoadMap, previous: Sighting, sightings: [Sighting]) -> Match {
+  proved require @is_for(map)
+
+  for index, sighting in sightings {
+    @advance(map, if index == 0 { previous } else { sightings[index - 1] }, sighting)
+  }
+
+  ending = @cheapest_on_road()
+  if not ending.cost <= @off_road.cost {
+    return Match { events: @history.events(@off_road.link), overdraft: 0 }
+  }
+
+  last = sightings.last() else previous
+  range = @guesses.first_where(guess => guess.link == ending.link)?.range else 0.0
+  overdraft = @greatest_lag() - range - longest_drive(last.departed() - last.arrived())
+  Match {
+    events: @history.events(ending.link),
+    overdraft: u16(overdraft.ceil().to_int_clamped(0, 2 * search_radius(@radius))),
+  }
+}
+
 fn Matcher.advance(edit self, map: RoadMap, previous: Sighting, sighting: Sighting) {
   proved require @is_for(map)
   claim @is_for(map)
@@ -180,7 +226,9 @@ fn Matcher.advance(edit self, map: RoadMap, previous: Sighting, sighting: Sighti
     @search(map, sighting, min(join_cost, on_road.cost + drivable + turn_back_cost + @beam()))
   }
 
-  if join_cost <= @best_offer + @beam() { @offer_joins(map, sighting, join_cost) }
+  // A drive that's carried on from an earlier part has to leave the road before it can join one.
+  can_join = @off_road.link != no_link
+  if can_join and join_cost <= @best_offer + @beam() { @offer_joins(map, sighting, join_cost) }
 
   leaving = Past { ..on_road, cost: on_road.cost + join_or_leave_cost }
   before = if leaving.cost < @off_road.cost { leaving } else { @off_road }

@@ -6,7 +6,7 @@ import ./road_map { Segment }
 // Returns the edges entered, as in "0 1' off", where ' marks a segment that's driven backward.
 fn path_on(map: RoadMap, fixes: [Fix]) -> Text {
   var words = List<Text>(), last_edge = Edge.forward(0)
-  for event in match_roads(map, log.sightings(fixes, [], 1500), 1500) {
+  for event in match_roads(map, log.sightings(fixes, [], 1500), 1500).events {
     match event {
       :enter(_) | :turn_back(_) => {
         last_edge = if event is :enter(edge) { edge } else { last_edge.reversed() }
@@ -96,7 +96,7 @@ test "no part of a drive needs over 250 km/h, whichever fixes are wild" (seed: I
   seen = log.sightings(fixes, [], 1500)
   var passed = List<(Moment, Int)>(), count = 0
   var last_edge = Edge.forward(0), last_offset = 0, edge_start = 0
-  for event in match_roads(map, seen, 1500) {
+  for event in match_roads(map, seen, 1500).events {
     match event {
       :enter(edge) => {
         edge_start += map.line(last_edge).length
@@ -122,4 +122,32 @@ test "no part of a drive needs over 250 km/h, whichever fixes are wild" (seed: I
       }
     }
   }
+}
+
+// Carries on from 500 m along segment 0, facing east, at second 0.
+fn onward(fixes: [Fix], overdraft: u16 = 0) -> Match {
+  left = [Fix { time: second(0), position: meters(500, 0) }]
+  progress = Progress { edge: Edge.forward(0), offset: 50_000, overdraft }
+  previous = Sighting { fixes: left, position: left[0].position }
+  match_onward(village(), progress, previous, log.sightings(fixes, [], 1500), 1500)
+}
+
+test "a drive is carried on from where it was left" {
+  ahead = [Fix { time: second(60), position: meters(1000, 300) }]
+  expect onward(ahead).events == [:enter(Edge.forward(3)), :seen(28_501)]
+
+  behind = [Fix { time: second(60), position: meters(400, 0) }]
+  expect onward(behind).events == [:turn_back(50_000), :seen(58_501)]
+}
+
+test "a drive that can't be carried on goes off-road for a fix" {
+  events = onward(journey([(1, 2500, 0), (40, 2900, 0)])).events
+  expect events[..2] == [:off_road, :enter(Edge.forward(2))]
+}
+
+test "a cut doesn't renew the allowance for noise" {
+  leap = [Fix { time: second(1), position: meters(604, 0) }]
+  first = onward(leap)
+  expect first.events == [:seen(58_901)] and first.overdraft == 8901 - 6944
+  expect onward(leap, first.overdraft).events == [:off_road]
 }
