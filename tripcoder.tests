@@ -3,7 +3,8 @@ import crc
 import random
 import ./coder/codes { Scale, Writer }
 import ./coder/fixtures {
-  farm_visit, journey, meters, roundabout, second, stop, village, village_nodes, village_segments,
+  can_be_driven, farm_visit, journey, meters, roundabout, second, stop, village, village_nodes,
+  village_segments,
 }
 import ./coder/timeline { Timeline }
 import ./demo/countryside { Countryside }
@@ -37,19 +38,6 @@ fn expect_faithful(
     expect leg.distance >= 0
     expect can_be_driven(leg.segments.map(index => segments[index]))
   }
-}
-
-// Whether each segment can be driven, in a direction that it allows, from where the last one ended.
-fn can_be_driven(route: [Segment]) -> Bool {
-  var possible_ends = Set.of([route[0].from, route[0].to])
-  for segment in route {
-    var ends = Set<u32>()
-    if possible_ends.has(segment.from) { ends.add(segment.to) }
-    if possible_ends.has(segment.to) and not segment.is_one_way { ends.add(segment.from) }
-    possible_ends = ends
-  }
-
-  possible_ends.size > 0
 }
 
 test "a farm visit is reproduced at any tolerance" (seed: Int) {

@@ -1,7 +1,7 @@
 // Times the package on a map of nearly a million segments, and reports how small its uploads are.
 
 import tripcoder { Fix, RoadMap }
-import ../demo/countryside { Countryside, Day }
+import ../demo/countryside { Countryside, Day, send }
 
 fn main() {
   land = Countryside(225, 1)
@@ -23,6 +23,7 @@ fn main() {
   report("usual routes", practiced, days[3..], 1500)
   report("no roads", RoadMap([], []), days, 1500)
   report("a year in one trip", map, [land.drive(365 * 250, round: 1, date: 0)], 1500)
+  for seconds in [10, 30, 120, 600] { report_parts(map, days, seconds, 1500) }
 }
 
 fn thinned(day: Day, seconds: Int) -> Day {
@@ -43,5 +44,34 @@ fn report(name: Str, map: RoadMap, days: [Day], tolerance: tripcoder.Tolerance) 
       + " and {trips.sum(trip => trip.road_legs().size) / days.size} road legs,"
       + " encoded in {(encoded - started).micros() * 1000 / fixes} ns a fix,"
       + " decoded in {(decoded - encoded).micros() / days.size} us"
+  )
+}
+
+// Sends each day in parts of this many seconds, and compares them with separate uploads.
+fn report_parts(map: RoadMap, days: [Day], seconds: Size, tolerance: tripcoder.Tolerance) {
+  split = days.map(day => day.split(seconds))
+  started = Clock.monotonic()
+  rounds = split.map(stretches => send(map, stretches, tolerance))
+  sent = Clock.monotonic()
+  trips = rounds.map(parts => tripcoder.join(map, parts).trip)
+  joined = Clock.monotonic()
+
+  count = rounds.sum(parts => parts.size)
+  bytes = rounds.sum(parts => parts.sum(each => each.size))
+  separate = split.sum(stretches => {
+    stretches.sum(each => tripcoder.encode(map, each.fixes, each.stops, tolerance).size)
+  })
+
+  moved = trips.sum(trip => {
+    trip.stops.count(stop => trip.position_at(stop.arrived) != trip.position_at(stop.departed))
+  })
+
+  Console.print(
+    "a part each {seconds} s: {(F64(bytes) / F64(count)).to_fixed(1)} bytes a part"
+      + " against {(F64(separate) / F64(count)).to_fixed(1)} sent separately,"
+      + " {bytes / days.size} bytes and {trips.sum(trip => trip.road_legs().size) / days.size} road legs a trip,"
+      + " {moved} of {days.sum(day => day.stops.size)} stops moved,"
+      + " made in {(sent - started).micros() / count} us a part,"
+      + " joined in {(joined - sent).micros() / days.size} us"
   )
 }

@@ -309,7 +309,7 @@ pub fn Reader.signed(edit self, edit scale: Scale) -> Signed fails Malformed {
 }
 
 // Fails unless all that's left is the zeros that fill the last byte.
-pub fn Reader.finish(edit self) fails Malformed {
+pub fn Reader.finish(take self) fails Malformed {
   claim if is_padded(old @rest(), []) { succeeds }
 
   left = 8 * @bytes.size - @position

@@ -1,11 +1,12 @@
 // Turns a log into a trip, by matching it to the roads and then thinning each leg.
 
-import ./geometry { Tolerance }
+import ./geometry { Span, Tolerance }
+import ./handover { Handover }
 import ./legs { are_off_road }
 import ./log { Fix, Sighting, Stop }
-import ./matching { Event }
+import ./matching { Event, Match }
 import ./road_map { Edge, RoadMap }
-import ./route { Route, most_steps }
+import ./route { Route, longest_route, most_steps }
 import ./schedule { Gate, NoFit, Schedule, distance_step }
 import ./track { Track }
 import ./trip { Drive, Leg, Trip, are_in_time_order, is_faithful }
@@ -18,8 +19,97 @@ pub fn fit_trip(map: RoadMap, fixes: [Fix], stops: [Stop], tolerance: Tolerance)
   claim never panics
   claim terminates
 
+  fit_part(map, none, fixes, stops, tolerance, is_last: true).trip
+}
+
+// If a drive goes on from the part before, `link` is its route from that part's last step to this
+// one's first. `overdraft` is for a drive that goes on into the next.
+pub data Fitted { trip: Trip, link: Route? = none, overdraft: u16 = 0 }
+
+pub spec fn Fitted.can_be_written(self, map: RoadMap) -> Bool {
+  @trip.can_be_written(map) and if @link is some(route) { route.is_on(map) } else { true }
+}
+
+// Fits the fixes that come after `left`, if any came before them.
+pub fn fit_part(
+  map: RoadMap,
+  left: Handover?,
+  fixes: [Fix],
+  stops: [Stop],
+  tolerance: Tolerance,
+  is_last: Bool,
+) -> Fitted fails NoFit {
+  proved require log.is_valid(fixes, stops), if left is some(handover) { handover.is_on(map) }
+  claim if succeeds { result.trip.stops == stops and result.can_be_written(map) }
+
   sightings = log.sightings(fixes, stops, tolerance, map)
-  history = matching.match_roads(map, sightings, tolerance).events
+
+  // The matcher moves no further than it has to, so later fixes can't need the vehicle further
+  // back.
+  var pins = Pins { last: if is_last { :free } else { :at_match } }
+  var matched = Match {}, link: Route? = none
+  if left is some(handover) and handover.progress is some(progress) {
+    before = [Fix { time: handover.last.time, position: handover.last.position }]
+    previous = Sighting { fixes: before, position: handover.last.position }
+    matched = matching.match_onward(map, progress, previous, sightings, tolerance, not is_last)
+    link = split_off_link(map, progress.edge, edit matched.events)
+    pins.first = :not_before_match
+  } else {
+    matched = matching.match_roads(map, sightings, tolerance, not is_last)
+  }
+
+  legs = fit_legs(map, matched.events, sightings, tolerance, pins)
+  Fitted { trip: Trip.of(tolerance, stops, legs), link, overdraft: matched.overdraft }
+}
+
+// If the first sighting is on a road, returns the route to it from `edge`, and leaves the events of
+// a drive that starts there.
+fn split_off_link(map: RoadMap, edge: Edge, edit events: List<Event>) -> Route? fails NoFit {
+  claim if succeeds and result is some(link) { link.is_on(map) }
+
+  first = try events.find_where(event => event is :seen(_) | :off_road)
+  if events[first] is :off_road { return none }
+  (link, _) = follow(map, edge, events[..first])
+  events.remove_range(0, first)
+  events.insert(0, :enter(link.last().edge))
+  link
+}
+
+// Where a drive's schedule may be at a sighting, beyond being within tolerance.
+type Pin = free | not_before_match | at_match
+
+// The pins on the first sighting and the last. If there's only one, `at_match` wins.
+data Pins { first: Pin = :free, last: Pin = :free }
+
+// Returns the pins on the sightings from `start` up to `end`, out of `count`.
+fn Pins.within(self, start: Int, end: Int, count: Int) -> Pins {
+  Pins {
+    first: if start == 0 { @first } else { :free },
+    last: if end == count { @last } else { :free },
+  }
+}
+
+fn Pins.on(self, index: Int, count: Int) -> Pin {
+  if index == count - 1 and @last is :at_match {
+    :at_match
+  } else if index == 0 {
+    @first
+  } else {
+    :free
+  }
+}
+
+fn fit_legs(
+  map: RoadMap,
+  history: [Event],
+  sightings: [Sighting],
+  tolerance: Tolerance,
+  pins: Pins,
+) -> List<Leg> fails NoFit {
+  proved require log.are_usable(sightings, tolerance)
+  claim if succeeds {
+    are_in_time_order(result) and every leg in result { leg.is_on(map) }
+  }
 
   var legs = List<Leg>(), done = 0
   for events in history.chunks_by(event => event is :off_road) {
@@ -29,11 +119,12 @@ pub fn fit_trip(map: RoadMap, fixes: [Fix], stops: [Stop], tolerance: Tolerance)
 
     count = events.count(event => event is :seen(_) | :off_road)
     if not 0 < count <= sightings.size - done { fail NoFit {} }
-    legs.push(fit_leg(map, events, sightings[done..done + count], tolerance))
+    leg_pins = pins.within(done, done + count, sightings.size)
+    legs.push(fit_leg(map, events, sightings[done..done + count], tolerance, leg_pins))
     done += count
   }
 
-  Trip.of(tolerance, stops, legs)
+  legs
 }
 
 // Ignores the roads. That takes more bytes, but relies on nothing that isn't proved.
@@ -57,8 +148,13 @@ pub fn fit_off_road(fixes: [Fix], stops: [Stop], tolerance: Tolerance) -> Trip {
   whole
 }
 
-fn fit_leg(map: RoadMap, events: [Event], sightings: [Sighting], tolerance: Tolerance) -> Leg
-    fails NoFit {
+fn fit_leg(
+  map: RoadMap,
+  events: [Event],
+  sightings: [Sighting],
+  tolerance: Tolerance,
+  pins: Pins,
+) -> Leg fails NoFit {
   require sightings.size > 0
   proved require log.are_usable(sightings, tolerance)
   claim if succeeds { result.is_on(map) and are_in_time_order([result]) }
@@ -68,8 +164,8 @@ fn fit_leg(map: RoadMap, events: [Event], sightings: [Sighting], tolerance: Tole
   }
 
   [:enter(first), ..] = events else return :off_road(Track.fit(sightings, tolerance))
-  (route, step_of_sighting) = follow(map, first, events[1..])
-  if step_of_sighting.size != sightings.size { fail NoFit {} }
+  (route, places) = follow(map, first, events[1..])
+  if places.size != sightings.size { fail NoFit {} }
 
   // Each gate includes the offset that was matched, so there's a way forward through them all.
   var gates = List<Gate>()
@@ -80,7 +176,8 @@ fn fit_leg(map: RoadMap, events: [Event], sightings: [Sighting], tolerance: Tole
       gate.arrived == sightings[at].arrived() and gate.departed == sightings[at].departed()
     }
 
-    allowed = route.distances_near(step_of_sighting[index], sighting, tolerance) else fail NoFit {}
+    pin = pins.on(index, sightings.size)
+    allowed = allowed_distances(route, places[index], sighting, tolerance, pin) else fail NoFit {}
     gates.push(Gate { arrived: sighting.arrived(), departed: sighting.departed(), allowed })
   }
 
@@ -89,16 +186,34 @@ fn fit_leg(map: RoadMap, events: [Event], sightings: [Sighting], tolerance: Tole
   :on_road(Drive { route, schedule })
 }
 
-// Returns a drive's route, and the step of it that each sighting is on.
-fn follow(map: RoadMap, first: Edge, events: [Event]) -> (Route, List<Size>) fails NoFit {
+// The step of a route that a sighting was matched to, and the distance along the route.
+data Place { step: Size, distance: Int } where 0 <= distance <= longest_route
+
+fn allowed_distances(
+  route: Route,
+  place: Place,
+  sighting: Sighting,
+  tolerance: Tolerance,
+  pin: Pin,
+) -> Span? {
+  require place.step < route.steps.size
+  claim if result is some(span) { 0 <= span.low <= span.high <= longest_route }
+
+  if pin is :at_match { return Span { low: place.distance, high: place.distance } }
+  near = try route.distances_near(place.step, sighting, tolerance)
+  if pin is :free { near } else { near.overlap(Span { low: place.distance, high: near.high }) }
+}
+
+// Returns a drive's route, and each sighting's place on it.
+fn follow(map: RoadMap, first: Edge, events: [Event]) -> (Route, List<Place>) fails NoFit {
   claim if succeeds {
-    result.0.is_on(map) and every step in result.1 { step < result.0.steps.size }
+    result.0.is_on(map) and every place in result.1 { place.step < result.0.steps.size }
   }
 
   if not map.has(first) or not map.is_open(first) { fail NoFit {} }
-  var route = Route(map, first), step_of_sighting = List<Size>()
+  var route = Route(map, first), places = List<Place>()
   for event in events {
-    invariant route.is_on(map) and every step in step_of_sighting { step < route.steps.size }
+    invariant route.is_on(map) and every place in places { place.step < route.steps.size }
 
     last = route.last()
     if route.steps.size == most_steps { fail NoFit {} }
@@ -113,10 +228,13 @@ fn follow(map: RoadMap, first: Edge, events: [Event]) -> (Route, List<Size>) fai
         if not last.entry <= offset <= last.exit { fail NoFit {} }
         route.turn_back(map, offset)
       }
-      :seen(_) => step_of_sighting.push(route.steps.size - 1)
+      :seen(offset) => {
+        if not last.entry <= offset <= last.exit { fail NoFit {} }
+        places.push(Place { step: route.steps.size - 1, distance: last.origin + offset })
+      }
       :off_road => fail NoFit {}
     }
   }
 
-  (route, step_of_sighting)
+  (route, places)
 }

@@ -93,3 +93,16 @@ pub fn farm_visit(seed: Int) -> List<Fix> {
 
   with_noise(journey(waypoints), seed)
 }
+
+// Whether each segment can be driven, in a direction that it allows, from where the last one ended.
+pub fn can_be_driven(route: [Segment]) -> Bool {
+  var possible_ends = Set.of([route[0].from, route[0].to])
+  for segment in route {
+    var ends = Set<u32>()
+    if possible_ends.has(segment.from) { ends.add(segment.to) }
+    if possible_ends.has(segment.to) and not segment.is_one_way { ends.add(segment.from) }
+    possible_ends = ends
+  }
+
+  possible_ends.size > 0
+}

@@ -2,7 +2,7 @@
 
 import ./geometry { Tolerance }
 import ./log { Stop }
-import ./parts { Part, PartError }
+import ./parts { Contents, Part, PartError }
 import ./road_map { RoadMap }
 import ./trip { Leg, Trip }
 
@@ -74,13 +74,13 @@ fn Joiner.add(edit self, map: RoadMap, before: Part?, next: Part) fails PartErro
   }
 
   own = next.read(map, @most_segments)
-  if before is not none and own.tolerance != @tolerance { fail :other_tolerance }
-  if not is_in_order(@sent_until, own, next.header.has_fixes) { fail :out_of_order }
+  if before is not none and own.trip.tolerance != @tolerance { fail :other_tolerance }
+  if not is_in_order(@sent_until, own.trip, next.header.has_fixes) { fail :out_of_order }
 
-  @tolerance = own.tolerance
-  @sent_until = own.end()
-  @stops.extend(own.stops)
-  if next.header.has_fixes { @add_legs(own.legs) }
+  @tolerance = own.trip.tolerance
+  @sent_until = own.trip.end()
+  @stops.extend(own.trip.stops)
+  if next.header.has_fixes { @add_legs(map, own) }
 }
 
 fn conflict(earlier: Part, next: Part) -> PartError? {
@@ -98,15 +98,17 @@ fn is_in_order(sent_until: Moment?, own: Trip, has_fixes: Bool) -> Bool {
   if has_fixes { sent < start } else { sent <= start }
 }
 
-fn Joiner.add_legs(edit self, legs: [Leg]) fails PartError {
-  if @has_gap { @gaps.push(@legs.size) }
-  @has_gap = false
-  for leg in legs {
-    if leg.segment_count() > @most_segments - @segment_count {
-      fail :too_many_segments(@most_segments)
-    }
-
-    @segment_count += leg.segment_count()
-    @legs.push(leg)
+fn Joiner.add_legs(edit self, map: RoadMap, own: Contents) fails PartError {
+  var added = 0
+  if @has_gap {
+    @gaps.push(@legs.size)
+    @legs.extend(own.legs())
+    added = own.legs().sum(leg => leg.segment_count())
+  } else {
+    added = own.add_to(edit @legs, map, @most_segments)
   }
+
+  if added > @most_segments - @segment_count { fail :too_many_segments(@most_segments) }
+  @segment_count += added
+  @has_gap = false
 }

@@ -42,21 +42,27 @@ pub spec fn Progress.is_on(self, map: RoadMap) -> Bool {
 }
 
 // `overdraft` is for a drive that goes on after the last sighting.
-pub data Match { events: List<Event>, overdraft: u16 }
+pub data Match { events: List<Event> = [], overdraft: u16 = 0 }
 
 // Returns the likeliest history. The vehicle is within the search radius at each `seen`, and never
 // drives backward, or the wrong way along a one-way segment. Between any two `seen`s of a drive, it
 // goes no further than the top speed allows, plus a search radius at each end for the noise.
-// A turn is only beyond the last `seen` if there has been time to spare for that.
-pub fn match_roads(map: RoadMap, sightings: [Sighting], tolerance: Tolerance) -> Match {
+// A turn is only beyond the last `seen` if there has been time to spare for that. `is_cut` says
+// that the log goes on in another part.
+pub fn match_roads(
+  map: RoadMap,
+  sightings: [Sighting],
+  tolerance: Tolerance,
+  is_cut: Bool = false,
+) -> Match {
   claim never panics
   claim terminates
 
-  [first, ..] = sightings else return Match { events: [], overdraft: 0 }
+  [first, ..] = sightings else return Match {}
   var matcher = Matcher { radius: search_radius(tolerance) }
   matcher.history.links.reserve(2 * sightings.size)
   matcher.begin(map, first)
-  matcher.finish(map, first, sightings[1..])
+  matcher.finish(map, first, sightings[1..], is_cut)
 }
 
 // The same, for a drive that had made this progress at `previous`. The events carry on from there.
@@ -66,6 +72,7 @@ pub fn match_onward(
   previous: Sighting,
   sightings: [Sighting],
   tolerance: Tolerance,
+  is_cut: Bool,
 ) -> Match {
   proved require progress.is_on(map)
 
@@ -79,7 +86,7 @@ pub fn match_onward(
     link: no_link,
   })
 
-  matcher.finish(map, previous, sightings)
+  matcher.finish(map, previous, sightings, is_cut)
 }
 
 // All the guesses' histories, as a tree in which each event links to the one before it. `path` is
@@ -183,25 +190,45 @@ fn Matcher.begin(edit self, map: RoadMap, sighting: Sighting) {
   @commit(proof_only(map), @off_road)
 }
 
-fn Matcher.finish(edit self, map: RoadMap, previous: Sighting, sightings: [Sighting]) -> Match {
+fn Matcher.finish(
+  edit self,
+  map: RoadMap,
+  previous: Sighting,
+  sightings: [Sighting],
+  is_cut: Bool,
+) -> Match {
   proved require @is_for(map)
 
   for index, sighting in sightings {
     @advance(map, if index == 0 { previous } else { sightings[index - 1] }, sighting)
   }
 
-  ending = @cheapest_on_road()
-  if not ending.cost <= @off_road.cost {
-    return Match { events: @history.events(@off_road.link), overdraft: 0 }
+  cheapest = @cheapest_on_road()
+  found = @guesses.find_where(guess => guess.link == cheapest.link and guess.cost <= @off_road.cost)
+  var ending = @guesses[found else return Match { events: @history.events(@off_road.link) }]
+  if not is_cut { return Match { events: @history.events(ending.link) } }
+
+  // A guess that faces the wrong way is cheaper at first, since it needn't move until the sightings
+  // have left it behind. The next part would then have to turn back.
+  last = sightings.last() else previous
+  if @guesses.first_where(guess => guess.edge == ending.edge.reversed()) is some(other)
+      and @cost_at_cut(map, other, last) < @cost_at_cut(map, ending, last) {
+    ending = other
   }
 
-  last = sightings.last() else previous
-  range = @guesses.first_where(guess => guess.link == ending.link)?.range else 0.0
-  overdraft = @greatest_lag() - range - longest_drive(last.departed() - last.arrived())
+  overdraft = @greatest_lag() - ending.range - longest_drive(last.departed() - last.arrived())
   Match {
     events: @history.events(ending.link),
     overdraft: u16(overdraft.ceil().to_int_clamped(0, 2 * search_radius(@radius))),
   }
+}
+
+// Adds the way there and back, for as far as the last sighting has fallen back toward the guess.
+fn Matcher.cost_at_cut(self, map: RoadMap, guess: Guess, last: Sighting) -> F64 {
+  proved require map.has(guess.edge)
+
+  near = offsets_near_all(last.fixes, map.line(guess.edge), @radius) else return guess.cost
+  guess.cost + 2.0 * (F64(guess.offset) - F64(near.low))
 }
 
 fn Matcher.advance(edit self, map: RoadMap, previous: Sighting, sighting: Sighting) {

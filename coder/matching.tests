@@ -129,7 +129,7 @@ fn onward(fixes: [Fix], overdraft: u16 = 0) -> Match {
   left = [Fix { time: second(0), position: meters(500, 0) }]
   progress = Progress { edge: Edge.forward(0), offset: 50_000, overdraft }
   previous = Sighting { fixes: left, position: left[0].position }
-  match_onward(village(), progress, previous, log.sightings(fixes, [], 1500), 1500)
+  match_onward(village(), progress, previous, log.sightings(fixes, [], 1500), 1500, is_cut: true)
 }
 
 test "a drive is carried on from where it was left" {

@@ -7,16 +7,21 @@
 //   number    the part's number
 //   flag      whether it's the last
 //   flag      whether it has any fixes
+//   number    the overdraft (matching.stet) of a drive that goes on into the next part
 //   bits      its own fixes and stops, as a trip (upload.stet). With no fixes, that trip has the
 //             one point where the vehicle was left, if it's known, for the tanker to carry on from
+//   bits      if it starts on the roads, and the part before left the vehicle on them, the route
+//             (turns.stet) from there to its own first step. Without that part, this isn't read
 //   bits      zeros, to fill the last byte
 //   4 bytes   the CRC-32 of all that, lowest byte first
 
 import crc
 import ./codes { Malformed, Number, Reader, Scale, Writer }
+import ./fitting { Fitted }
+import ./handover { Handover }
 import ./road_map { RoadMap }
-import ./trip { Trip }
-import ./turns { TooLong }
+import ./trip { Leg, Trip }
+import ./turns { TooLong, TurnCoder }
 import ./upload { checksum_size }
 
 const version = 129
@@ -61,14 +66,19 @@ pub data PartLabel { round: u32, number: Int, map_fingerprint: u64 }
 // `follows` is the checksum of the part before.
 pub data Header { round: u32, follows: u32, number: Number, is_last: Bool, has_fixes: Bool }
 
-pub fn write(map: RoadMap, header: Header, trip: Trip) -> List<u8> {
-  proved require trip.can_be_written(map)
+pub fn write(map: RoadMap, header: Header, fitted: Fitted) -> List<u8> {
+  proved require fitted.can_be_written(map)
 
-  var out = Writer(), number_scale = Scale(number_width)
+  var out = Writer(), number_scale = Scale(number_width), overdraft_scale = Scale(0)
   out.number(header.number, edit number_scale)
   out.flag(header.is_last)
   out.flag(header.has_fixes)
-  upload.write_trip(edit out, map, trip)
+  out.number(fitted.overdraft, edit overdraft_scale)
+  upload.write_trip(edit out, map, fitted.trip)
+  if fitted.link is some(link) {
+    var turns = TurnCoder.starting_on(link.steps[0].edge)
+    turns.write(edit out, map, link)
+  }
 
   var bytes: List<u8> = [version]
   bytes.put_le64(map.fingerprint)
@@ -118,19 +128,68 @@ pub fn Part.label(self) -> PartLabel {
 
 pub fn Part.checksum(self) -> u32 { @bytes.load_le32(@bytes.size - checksum_size) }
 
+// What a part says with the map, but without the part before it. `rest` has any route from there.
+pub type Contents { pub readonly trip: Trip, has_fixes: Bool, overdraft: u16, rest: Reader }
+
 // Anyone can compute a checksum, so this trusts nothing that it reads.
-pub fn Part.read(self, map: RoadMap, most_segments: Size) -> Trip fails PartError {
-  @read_trip(map, most_segments) catch e {
-    match e {
-      Malformed(_) => fail :damaged
-      TooLong(_) => fail :too_many_segments(most_segments)
-    }
+pub fn Part.read(self, map: RoadMap, most_segments: Size) -> Contents fails PartError {
+  // The point that an empty part remembers isn't in the joined trip, so it's outside the limit.
+  read_contents(
+    @rest,
+    map,
+    @header.has_fixes,
+    if @header.has_fixes { most_segments } else { 1 },
+  ) catch e {
+    if e is TooLong(_) and @header.has_fixes { fail :too_many_segments(most_segments) }
+    fail :damaged
   }
 }
 
-fn Part.read_trip(self, map: RoadMap, most_segments: Size) -> Trip fails Malformed | TooLong {
-  var input = @rest
+fn read_contents(take input: Reader, map: RoadMap, has_fixes: Bool, most_segments: Size) -> Contents
+    fails Malformed | TooLong {
+  var overdraft_scale = Scale(0)
+  overdraft = u16.of(input.number(edit overdraft_scale)) else fail Malformed {}
   trip = upload.read_trip(edit input, map, most_segments)
+  if has_fixes and trip.legs.is_empty() { fail Malformed {} }
+  Contents { trip, has_fixes, overdraft, rest: input }
+}
+
+// Returns none if no fix has been sent yet. The last part has no handover to ask for.
+pub fn Contents.handover(self) -> Handover? fails PartError {
+  Handover.after(try @trip.legs.last(), @overdraft) else fail :damaged
+}
+
+// Returns the legs of its own fixes.
+pub fn Contents.legs(self) -> [Leg] {
+  if @has_fixes { @trip.legs } else { [] }
+}
+
+// Adds its legs to those that it was made to follow, as one drive if that goes on across the cut.
+// Returns how many more segments they now have.
+pub fn Contents.add_to(self, edit legs: List<Leg>, map: RoadMap, most_segments: Size) -> Int
+    fails PartError {
+  @read_onto(edit legs, map, most_segments) catch e {
+    if e is TooLong(_) { fail :too_many_segments(most_segments) }
+    fail :damaged
+  }
+}
+
+fn Contents.read_onto(self, edit legs: List<Leg>, map: RoadMap, most_segments: Size) -> Int {
+  own = @legs()
+  var input = @rest, added = own.sum(leg => leg.segment_count())
+  if own.first() is some(:on_road(next)) and legs.last() is some(:on_road(_)) {
+    some(:on_road(drive)) = legs.pop() else never
+    var turns = TurnCoder.starting_on(drive.route.last().edge)
+    link = turns.read(edit input, map, most_segments)
+    legs.push(:on_road(drive.followed_by(map, link, next)))
+    legs.extend(own[1..])
+
+    // The link shares a step with each drive.
+    added += link.steps.size - 2
+  } else {
+    legs.extend(own)
+  }
+
   input.finish()
-  trip
+  added
 }

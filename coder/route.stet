@@ -71,6 +71,28 @@ pub fn Route.turn_back(edit self, map: RoadMap, offset: Int) {
   @steps.push(Step { edge, line, entry, exit: line.length, origin })
 }
 
+// The other route doesn't carry on from this one, or the two have too many steps.
+pub data CannotExtend {}
+
+// Carries on along a route whose first step is this one's last. If that turns back, it can't do so
+// before the distance `reached`, since that would move the points that have been driven.
+pub fn Route.extend(edit self, map: RoadMap, onward: Route, reached: Int) fails CannotExtend {
+  proved require @is_on(map), onward.is_on(map)
+  claim @is_on(map)
+  claim if succeeds { @steps.size == old @steps.size + onward.steps.size - 1 }
+
+  (last, first) = (@last(), onward.steps[0])
+  if first.edge != last.edge or not last.entry <= reached - last.origin <= first.exit {
+    fail CannotExtend {}
+  }
+
+  if @steps.size - 1 > most_steps - onward.steps.size { fail CannotExtend {} }
+  for index in 1..onward.steps.size {
+    (before, edge) = (onward.steps[index - 1], onward.steps[index].edge)
+    if edge == before.edge.reversed() { @turn_back(map, before.exit) } else { @go_on(map, edge) }
+  }
+}
+
 pub fn Route.point_at(self, distance: Int) -> Point {
   require 0 <= distance <= @length()
   claim never panics

@@ -1,13 +1,13 @@
 // Makes a round's parts in the tanker, each from the one before it.
 
 import ./codes { Number }
-import ./fitting
+import ./fitting { Fitted }
 import ./geometry { Tolerance }
+import ./handover { Handover }
 import ./log { Fix, LogError, Stop }
 import ./parts { Header, Part, PartError }
 import ./road_map { RoadMap }
-import ./track { Track }
-import ./trip { Trip }
+import ./trip { Leg, Trip }
 import ../tripcoder { default_most_segments }
 
 pub fn first_part(
@@ -20,7 +20,7 @@ pub fn first_part(
 ) -> List<u8> fails LogError {
   log.validate(fixes, stops)
   header = Header { round, follows: 0, number: 0, is_last, has_fixes: fixes.size > 0 }
-  faithful_part(map, header, fixes, stops, tolerance)
+  faithful_part(map, header, none, fixes, stops, tolerance)
 }
 
 pub fn next_part(map: RoadMap, latest: [u8], fixes: [Fix], stops: [Stop], is_last: Bool) -> List<u8>
@@ -28,7 +28,9 @@ pub fn next_part(map: RoadMap, latest: [u8], fixes: [Fix], stops: [Stop], is_las
   before = Part.open_for(map, latest)
   sent = before.read(map, default_most_segments)
   if before.header.is_last { fail PartError.after_last }
-  if fixes.size > 0 and sent.end() is some(time) and fixes[0].time <= time {
+
+  left = sent.handover()
+  if fixes.size > 0 and left is some(handover) and fixes[0].time <= handover.last.time {
     fail LogError.fix_out_of_order(0)
   }
 
@@ -43,40 +45,56 @@ pub fn next_part(map: RoadMap, latest: [u8], fixes: [Fix], stops: [Stop], is_las
     has_fixes: fixes.size > 0,
   }
 
-  if fixes.is_empty() and sent.legs.last() is some(leg) {
-    left = Trip.of(sent.tolerance, stops, [:off_road(Track { waypoints: [leg.last()] })])
-    return parts.write(map, header, left)
+  if fixes.is_empty() and left is some(handover) {
+    remembered = Trip.of(sent.trip.tolerance, stops, [handover.leg(map)])
+    overdraft = handover.progress?.overdraft else 0
+    return parts.write(map, header, Fitted { trip: remembered, overdraft })
   }
 
-  faithful_part(map, header, fixes, stops, sent.tolerance)
+  faithful_part(map, header, left, fixes, stops, sent.trip.tolerance)
 }
 
 // As with a whole upload, a match is read back before it's used, and coordinates replace a bad one.
 fn faithful_part(
   map: RoadMap,
   header: Header,
+  left: Handover?,
   fixes: [Fix],
   stops: [Stop],
   tolerance: Tolerance,
 ) -> List<u8> {
-  proved require log.is_valid(fixes, stops)
+  proved require log.is_valid(fixes, stops), if left is some(handover) { handover.is_on(map) }
 
-  matched = some(fitting.fit_trip(map, fixes, stops, tolerance)) catch _ { none }
-  if matched is some(proposal) {
-    bytes = parts.write(map, header, proposal)
-    if reproduces(map, bytes, fixes, stops, tolerance) { return bytes }
+  matched = some(fitting.fit_part(map, left, fixes, stops, tolerance, header.is_last)) catch _ {
+    none
   }
 
-  parts.write(map, header, fitting.fit_off_road(fixes, stops, tolerance))
+  if matched is some(proposal) {
+    bytes = parts.write(map, header, proposal)
+    if reproduces(map, left, bytes, fixes, stops, tolerance) { return bytes }
+  }
+
+  parts.write(map, header, Fitted { trip: fitting.fit_off_road(fixes, stops, tolerance) })
 }
 
+// Whether the part has these fixes and stops, joins on to `left`, and can be carried on from.
 fn reproduces(
   map: RoadMap,
+  left: Handover?,
   bytes: [u8],
   fixes: [Fix],
   stops: [Stop],
   tolerance: Tolerance,
 ) -> Bool {
-  decoded = Part.open_for(map, bytes).read(map, default_most_segments) catch _ { return false }
-  trip.reproduces(decoded, fixes, stops, tolerance)
+  var legs = List<Leg>()
+  if left is some(handover) { legs.push(handover.leg(map)) }
+  {
+    opened = Part.open_for(map, bytes)
+    own = opened.read(map, default_most_segments)
+    _ = own.add_to(edit legs, map, default_most_segments)
+    if not opened.header.is_last { _ = own.handover() }
+    trip.reproduces(own.trip, fixes, stops, tolerance)
+  } catch _ {
+    false
+  }
 }

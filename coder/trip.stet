@@ -3,7 +3,7 @@
 import ./geometry { Point, Tolerance }
 import ./log { Fix, Stop }
 import ./road_map { RoadMap }
-import ./route { Route }
+import ./route { CannotExtend, Route, Step }
 import ./schedule { Knot, Schedule }
 import ./track { Track, Waypoint, are_in_order }
 
@@ -12,6 +12,33 @@ pub data Drive { route: Route, schedule: Schedule }
 
 fn Drive.waypoint(self, knot: Knot) -> Waypoint {
   Waypoint { time: knot.time, position: @route.point_at(knot.distance) }
+}
+
+// Returns one drive that has this one's positions and then those of `next`. The `link` is the route
+// from this one's last step to the first of `next`.
+pub fn Drive.followed_by(take self, map: RoadMap, link: Route, next: Drive) -> Drive
+    fails CannotExtend {
+  proved require @route.is_on(map), link.is_on(map), next.route.is_on(map)
+
+  var route = take @route, schedule = take @schedule
+  left = schedule.last()
+  route.extend(map, link, left.distance)
+
+  Step { origin, entry, .. } = route.last()
+  (reached, start) = (max(left.distance, origin + entry), next.schedule.first())
+  if start.time <= left.time or origin + start.distance < reached { fail CannotExtend {} }
+  route.extend(map, next.route, reached)
+
+  // The very point of a turn is rounded along the way in, which can differ from the way back.
+  if route.point_at(origin + start.distance) != next.waypoint(start).position {
+    fail CannotExtend {}
+  }
+
+  for knot in next.schedule.knots {
+    schedule.add(Knot { ..knot, distance: origin + knot.distance })
+  }
+
+  Drive { route, schedule }
 }
 
 pub type Leg = on_road(Drive) | off_road(Track)

@@ -27,6 +27,11 @@ pub type TurnCoder { last_edge: Edge? = none, counts: Scale = Scale(6), runs: Sc
 
 pub fn TurnCoder.new() -> TurnCoder { TurnCoder {} }
 
+// For a short route that starts on this edge.
+pub fn TurnCoder.starting_on(edge: Edge) -> TurnCoder {
+  TurnCoder { last_edge: edge, counts: Scale(0), runs: Scale(0) }
+}
+
 pub spec fn TurnCoder.is_for(self, map: RoadMap) -> Bool {
   if @last_edge is some(edge) { map.has(edge) } else { true }
 }

@@ -2,7 +2,7 @@
 // the tests use these in place of a real map and a real log.
 
 import random { Rng }
-import tripcoder { Fix, Point, Segment, Stop }
+import tripcoder { Fix, Point, RoadMap, Segment, Stop, Tolerance }
 
 // Distances here are in centimeters, and speeds in centimeters a second.
 const junction_spacing = 90_000
@@ -63,6 +63,30 @@ fn Countryside.add_lane(edit self, from: Int, to: Int, edit rng: Rng) {
 }
 
 pub data Day { fixes: List<Fix> = [], stops: List<Stop> = [] }
+
+// Returns stretches of `size` fixes, each with the stops that ended during it.
+pub fn Day.split(self, size: Size) -> List<Day> {
+  var stretches = @fixes.chunks(size).map(fixes => Day { fixes })
+  for stop in @stops {
+    stretches[@fixes.partition_point(fix => fix.time < stop.departed) / size].stops.push(stop)
+  }
+
+  stretches
+}
+
+// Returns a round with a part for each stretch.
+pub fn send(map: RoadMap, stretches: [Day], tolerance: Tolerance) -> List<List<u8>> {
+  var parts = List<List<u8>>()
+  for index, each in stretches {
+    is_last = index == stretches.size - 1
+    parts.push(match parts.last() {
+      none => tripcoder.first_part(map, 1, tolerance, each.fixes, each.stops, is_last)
+      some(latest) => tripcoder.next_part(map, latest, each.fixes, each.stops, is_last)
+    })
+  }
+
+  parts
+}
 
 // Logs a fix each second along `lane_count` lanes. The same `round` has the same lanes and farms,
 // and `date` varies the speeds, the waits and the noise.

@@ -1,7 +1,12 @@
 // The map and the log that the tests of parts share, and ways to send a log in parts.
 
-import ../coder/fixtures { journey, meters, second }
-import ../tripcoder { Fix, RoadMap, Segment, Stop, Tolerance, Trip, Point, first_part, next_part }
+import ../coder/fitting
+import ../coder/fixtures { can_be_driven, journey, meters, second }
+import ../coder/handover { Handover }
+import ../coder/parts { Part }
+import ../tripcoder {
+  Fix, RoadMap, Segment, Stop, Tolerance, Trip, Point, first_part, join, next_part,
+}
 
 //               3
 //               |
@@ -81,4 +86,55 @@ pub fn drives(trip: Trip) -> List<(Int, Int, List<Size>)> {
   trip.road_legs().map(leg => {
     ((leg.start - second(0)).seconds(), (leg.end - second(0)).seconds(), leg.segments)
   })
+}
+
+// Returns the cuts that make parts of `size` fixes, after a first part of `first`.
+pub fn cuts_each(size: Int, first: Int, count: Int) -> List<Int> {
+  List.filled_by(max(count - first, 0).ceil_div(size), index => first + index * size)
+}
+
+// Falling back to coordinates keeps the promises, but means that there's a bug.
+fn expect_matched(map: RoadMap, batches: [Batch], sent: [List<u8>], tolerance: Tolerance) {
+  var left: Handover? = none
+  for index, batch in batches {
+    opened = Part.open(sent[index])
+    is_last = opened.header.is_last
+    if batch.fixes.size > 0 {
+      fitted = fitting.fit_part(map, left, batch.fixes, batch.stops, tolerance, is_last)
+      expect sent[index] == parts.write(map, opened.header, fitted)
+    }
+
+    if not is_last { left = opened.read(map, 1 << 56).handover() }
+  }
+}
+
+// Checks that a trip has just these batches' fixes and stops, and routes that never jump.
+pub fn expect_holds(trip: Trip, segments: [Segment], batches: [Batch], tolerance: Tolerance) {
+  fixes = batches.flat_map(batch => batch.fixes)
+  expect trip.stops == batches.flat_map(batch => batch.stops)
+  expect trip.start() == fixes.first()?.time and trip.end() == fixes.last()?.time
+  for fix in fixes {
+    position = trip.position_at(fix.time) else panic("a logged moment has no position")
+    (dx, dy) = (Int(position.x) - fix.position.x, Int(position.y) - fix.position.y)
+    expect dx * dx + dy * dy <= tolerance * tolerance
+  }
+
+  for leg in trip.road_legs() {
+    expect leg.distance >= 0 and can_be_driven(leg.segments.map(index => segments[index]))
+  }
+}
+
+// Returns the trip that all the batches join into, once it's checked.
+pub fn joined_trip(
+  nodes: [Point],
+  segments: [Segment],
+  batches: [Batch],
+  tolerance: Tolerance = 1500,
+) -> Trip {
+  map = RoadMap(nodes, segments)
+  sent = send(map, batches, tolerance)
+  expect_matched(map, batches, sent, tolerance)
+  trip = join(map, sent).trip
+  expect_holds(trip, segments, batches, tolerance)
+  trip
 }
