@@ -3,8 +3,8 @@ import crc
 import random
 import ./coder/codes { Scale, Writer }
 import ./coder/fixtures {
-  can_be_driven, farm_visit, journey, meters, roundabout, second, stop, village, village_nodes,
-  village_segments,
+  beside_line, pulling_away, roadworks, stands_still, straight_road, can_be_driven, farm_visit,
+  journey, meters, roundabout, second, stop, village, village_nodes, village_segments,
 }
 import ./coder/timeline { Timeline }
 import ./demo/countryside { Countryside }
@@ -432,24 +432,8 @@ test "an unmarked wait stands still, even if its fixes shift partway through" {
   expect Set.of(positions_of(fixes, [], 1500)).size == 1
 }
 
-const straight_road = [meters(0, 0), meters(2000, 0)]
-
-// Drives east by `speed` each second, `aside` from the straight road, and waits 500 m along it from
-// second 30 to second 120.
-fn roadworks(speed: Int, aside: i32) -> List<Fix> {
-  List.filled_by(151, now => Fix {
-    time: second(now),
-    position: Point { x: i32(50_000 + speed * (now - now.clamp(30, 120))), y: aside },
-  })
-}
-
 fn drive_times(decoded: Trip) -> List<(Moment, Moment)> {
   decoded.road_legs().map(leg => (leg.start, leg.end))
-}
-
-fn stands_still(decoded: Trip, first_second: Int, last_second: Int) -> Bool {
-  times = List.filled_by(last_second - first_second + 1, index => second(first_second + index))
-  Set.of(times.map(time => decoded.position_at(time))).size == 1
 }
 
 test "a wait on the road stands still, and doesn't split the drive" {
@@ -488,33 +472,6 @@ test "a stored upload that has its wait off-road still decodes that way" {
   decoded = decode(RoadMap(straight_road, [Segment { from: 0, to: 1 }]), try codec.from_hex(hex))
   expect drive_times(decoded) == [(second(0), second(26)), (second(124), second(150))]
   expect decoded.road_legs().sum(leg => leg.distance) == 24_000 and stands_still(decoded, 27, 123)
-}
-
-// Returns how far the vehicle is from a wait after each second of leaving it, or before each second
-// of reaching it. Half the time it creeps for a while, at about `slowest` centimeters a second.
-fn pulling_away(edit rng: random.Rng, slowest: Int) -> List<Int> {
-  (acceleration, cruise) = (rng.between(10, 300), rng.between(100, 1400))
-  (creep, creeping_time) =
-    (slowest + rng.below(30), if rng.chance(0.5) { rng.below(300) } else { 0 })
-  var distances = List<Int>(), speed = 0, distance = 0
-  while distances.size < creeping_time or distance < 30_000 {
-    speed = if distances.size < creeping_time { creep } else { min(speed + acceleration, cruise) }
-    distance += speed
-    distances.push(distance)
-  }
-
-  distances
-}
-
-// Returns the point that's this far along a line from the origin, and this far to its left.
-fn beside_line(heading: F64, along: Int, aside: Int) -> Point {
-  x = F64(along) * heading.cos() - F64(aside) * heading.sin()
-  y = F64(along) * heading.sin() + F64(aside) * heading.cos()
-  Point { x: centimeters(x), y: centimeters(y) }
-}
-
-fn centimeters(length: F64) -> i32 {
-  i32(length.round().to_int() else panic("a length is finite"))
 }
 
 test "no way of slowing for a wait and pulling away takes the vehicle off the road" (seed: Int) {

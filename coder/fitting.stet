@@ -1,14 +1,15 @@
 // Turns a log into a trip, by matching it to the roads and then thinning each leg.
 
 import ./geometry { Span, Tolerance }
+import ./halts
 import ./handover { Handover }
 import ./legs { are_off_road }
 import ./log { Fix, Sighting, Stop }
-import ./matching { Event, Match }
+import ./matching { Event, Progress }
 import ./road_map { Edge, RoadMap }
 import ./route { Route, longest_route, most_steps }
 import ./schedule { Gate, NoFit, Schedule, distance_step }
-import ./track { Track }
+import ./track { Track, Waypoint }
 import ./trip { Drive, Leg, Trip, are_in_time_order, is_faithful }
 
 // Only a bug in the matcher, or in thinning a schedule, can make this fail.
@@ -19,7 +20,7 @@ pub fn fit_trip(map: RoadMap, fixes: [Fix], stops: [Stop], tolerance: Tolerance)
   claim never panics
   claim terminates
 
-  fit_part(map, none, fixes, stops, tolerance, is_last: true).trip
+  fit_afresh(map, fixes, stops, tolerance, is_last: true).trip
 }
 
 // If a drive goes on from the part before, `link` is its route from that part's last step to this
@@ -42,24 +43,101 @@ pub fn fit_part(
   proved require log.is_valid(fixes, stops), if left is some(handover) { handover.is_on(map) }
   claim if succeeds { result.trip.stops == stops and result.can_be_written(map) }
 
-  sightings = log.sightings(fixes, stops, tolerance, map)
-
-  // The matcher moves no further than it has to, so later fixes can't need the vehicle further
-  // back.
-  var pins = Pins { last: if is_last { :free } else { :at_match } }
-  var matched = Match {}, link: Route? = none
-  if left is some(handover) and handover.progress is some(progress) {
-    before = [Fix { time: handover.last.time, position: handover.last.position }]
-    previous = Sighting { fixes: before, position: handover.last.position }
-    matched = matching.match_onward(map, progress, previous, sightings, tolerance, not is_last)
-    link = split_off_link(map, progress.edge, edit matched.events)
-    pins.first = :not_before_match
+  handover = left else return fit_afresh(map, fixes, stops, tolerance, is_last)
+  staying = halts.count_staying(map, fixes, stops, tolerance, handover.last.position)
+  (stayed, rest) = (fixes[..staying], fixes[staying..])
+  onward = if handover.progress is some(progress) {
+    fit_onward(
+      map,
+      progress,
+      standing(handover.last, stayed, tolerance),
+      rest,
+      stops,
+      tolerance,
+      is_last,
+    )
   } else {
-    matched = matching.match_roads(map, sightings, tolerance, not is_last)
+    fit_afresh(map, rest, stops, tolerance, is_last)
   }
 
+  if stayed.is_empty() { return onward }
+  onward.after_stay(map, handover.stay(map, stayed[0].time, stayed[staying - 1].time))
+}
+
+// Returns fixes for the time that the vehicle stood where it was left. If a wide tolerance held it
+// far from its real fixes, it needs that time to catch up with them, so this leaves it out.
+fn standing(left: Waypoint, stayed: [Fix], tolerance: Tolerance) -> List<Fix> {
+  claim result.size > 0
+
+  var fixes: List<Fix> = [Fix { time: left.time, position: left.position }]
+  reach = 2 * matching.search_radius(tolerance)
+  if stayed.last() is some(fix) and fix.position.is_within(reach, left.position) {
+    fixes.push(Fix { time: fix.time, position: left.position })
+  }
+
+  fixes
+}
+
+// Puts a leg that stands still, where the part before left the vehicle, in front of the others.
+fn Fitted.after_stay(self, map: RoadMap, stay: Leg) -> Fitted fails NoFit {
+  var legs = copy @trip.legs
+  if stay is :on_road(drive) and @trip.legs.first() is some(:on_road(next)) {
+    legs[0] =
+      :on_road(drive.followed_by(map, @link else fail NoFit {}, next) catch _ { fail NoFit {} })
+  } else if stay is :off_road(track) and @trip.legs.first() is some(:off_road(next)) {
+    legs[0] = :off_road(Track { waypoints: track.waypoints + next.waypoints })
+  } else {
+    legs.insert(0, stay)
+  }
+
+  link: Route? = if stay is :on_road(drive) { drive.route } else { none }
+  Fitted { trip: Trip.of(@trip.tolerance, @trip.stops, legs), link, overdraft: @overdraft }
+}
+
+// For fixes that don't carry on from a drive.
+fn fit_afresh(
+  map: RoadMap,
+  fixes: [Fix],
+  stops: [Stop],
+  tolerance: Tolerance,
+  is_last: Bool,
+) -> Fitted fails NoFit {
+  proved require log.is_valid(fixes, stops)
+  claim if succeeds { result.trip.stops == stops and result.can_be_written(map) }
+
+  sightings = log.sightings(fixes, stops, tolerance, map)
+  matched = matching.match_roads(map, sightings, tolerance, not is_last)
+  legs = fit_legs(map, matched.events, sightings, tolerance, Pins { last: last_pin(is_last) })
+  Fitted { trip: Trip.of(tolerance, stops, legs), overdraft: matched.overdraft }
+}
+
+// For fixes that carry on from a drive, which had made this progress during the fixes `before`.
+fn fit_onward(
+  map: RoadMap,
+  progress: Progress,
+  before: [Fix],
+  fixes: [Fix],
+  stops: [Stop],
+  tolerance: Tolerance,
+  is_last: Bool,
+) -> Fitted fails NoFit {
+  require before.size > 0
+  proved require log.is_valid(fixes, stops), progress.is_on(map)
+  claim if succeeds { result.trip.stops == stops and result.can_be_written(map) }
+
+  previous = Sighting { fixes: before, position: before[0].position }
+  sightings = log.sightings(fixes, stops, tolerance, map)
+  var matched = matching.match_onward(map, progress, previous, sightings, tolerance, not is_last)
+  link = split_off_link(map, progress.edge, edit matched.events)
+  pins = Pins { first: :not_before_match, last: last_pin(is_last) }
   legs = fit_legs(map, matched.events, sightings, tolerance, pins)
   Fitted { trip: Trip.of(tolerance, stops, legs), link, overdraft: matched.overdraft }
+}
+
+// The matcher moves no further than it has to. So if a part ends just there, no later fix can need
+// the vehicle to be further back.
+fn last_pin(is_last: Bool) -> Pin {
+  if is_last { :free } else { :at_match }
 }
 
 // If the first sighting is on a road, returns the route to it from `edge`, and leaves the events of

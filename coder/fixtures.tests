@@ -4,6 +4,7 @@ import random
 import ./geometry { Point }
 import ./log { Fix, Stop }
 import ./road_map { RoadMap, Segment }
+import ./trip { Trip }
 
 pub fn meters(x: Int, y: Int) -> Point { Point { x: i32(100 * x), y: i32(100 * y) } }
 
@@ -105,4 +106,47 @@ pub fn can_be_driven(route: [Segment]) -> Bool {
   }
 
   possible_ends.size > 0
+}
+
+pub const straight_road = [meters(0, 0), meters(2000, 0)]
+
+// Drives east by `speed` each second, `aside` from the straight road, and waits 500 m along it from
+// second 30 to second 120.
+pub fn roadworks(speed: Int, aside: i32) -> List<Fix> {
+  List.filled_by(151, now => Fix {
+    time: second(now),
+    position: Point { x: i32(50_000 + speed * (now - now.clamp(30, 120))), y: aside },
+  })
+}
+
+pub fn stands_still(decoded: Trip, first_second: Int, last_second: Int) -> Bool {
+  times = List.filled_by(last_second - first_second + 1, index => second(first_second + index))
+  Set.of(times.map(time => decoded.position_at(time))).size == 1
+}
+
+// Returns how far the vehicle is from a wait after each second of leaving it, or before each second
+// of reaching it. Half the time it creeps for a while, at about `slowest` centimeters a second.
+pub fn pulling_away(edit rng: random.Rng, slowest: Int) -> List<Int> {
+  (acceleration, cruise) = (rng.between(10, 300), rng.between(100, 1400))
+  (creep, creeping_time) =
+    (slowest + rng.below(30), if rng.chance(0.5) { rng.below(300) } else { 0 })
+  var distances = List<Int>(), speed = 0, distance = 0
+  while distances.size < creeping_time or distance < 30_000 {
+    speed = if distances.size < creeping_time { creep } else { min(speed + acceleration, cruise) }
+    distance += speed
+    distances.push(distance)
+  }
+
+  distances
+}
+
+// Returns the point that's this far along a line from the origin, and this far to its left.
+pub fn beside_line(heading: F64, along: Int, aside: Int) -> Point {
+  x = F64(along) * heading.cos() - F64(aside) * heading.sin()
+  y = F64(along) * heading.sin() + F64(aside) * heading.cos()
+  Point { x: centimeters(x), y: centimeters(y) }
+}
+
+fn centimeters(length: F64) -> i32 {
+  i32(length.round().to_int() else panic("a length is finite"))
 }

@@ -28,9 +28,21 @@ pub fn Handover.after(leg: Leg, overdraft: u16) -> Handover? {
 pub fn Handover.leg(self, map: RoadMap) -> Leg {
   proved require @is_on(map)
 
-  progress = @progress else return :off_road(Track { waypoints: [@last] })
-  :on_road(Drive {
-    route: Route(map, progress.edge),
-    schedule: Schedule(Knot { time: @last.time, distance: progress.offset }),
-  })
+  @stay(map, @last.time, @last.time)
+}
+
+// Returns a leg that stands still at this place.
+pub fn Handover.stay(self, map: RoadMap, start: Moment, end: Moment) -> Leg {
+  require start <= end
+  proved require @is_on(map)
+
+  if @progress is some(progress) {
+    var schedule = Schedule(Knot { time: start, distance: progress.offset })
+    if start < end { schedule.add(Knot { time: end, distance: progress.offset }) }
+    return :on_road(Drive { route: Route(map, progress.edge), schedule })
+  }
+
+  var waypoints: List<Waypoint> = [Waypoint { ..@last, time: start }]
+  if start < end { waypoints.push(Waypoint { ..@last, time: end }) }
+  :off_road(Track { waypoints })
 }

@@ -1,0 +1,103 @@
+// Stops and waits that go on from one part into the next.
+
+import random
+import ../coder/fixtures {
+  farm_visit, journey, meters, roadworks, second, stands_still, stop, straight_road, village_nodes,
+  village_segments, with_noise,
+}
+import ../tripcoder { Fix, PartRange, Point, Segment, Stop, Tolerance, Trip, join }
+import ./rounds { Batch, cut, cuts_each, drives, joined_trip, junction, left_turn, pick, send }
+
+fn on_straight_road(fixes: [Fix], stops: [Stop], cuts: [Int], tolerance: Tolerance = 1500) -> Trip {
+  joined_trip(straight_road, [Segment { from: 0, to: 1 }], cut(fixes, stops, cuts), tolerance)
+}
+
+test "a stop in a yard stands still across a cut" {
+  fixes = left_turn()[..50] + journey([(50, 600, 40), (250, 600, 40)])
+  sent = send(junction(), [
+    Batch { fixes: fixes[..150] },
+    Batch { fixes: fixes[150..], stops: [stop(17, 50, 250)] },
+    Batch { stops: [stop(3, 10, 20)] },
+  ])
+
+  trip = join(junction(), pick(sent, [2, 1, 0])).trip
+  expect trip.stops == [stop(17, 50, 250), stop(3, 10, 20)]
+  expect stands_still(trip, 50, 250) and drives(trip) == [(0, 49, [0])]
+
+  alone = join(junction(), pick(sent, [2]))
+  expect alone.trip.stops == [stop(3, 10, 20)]
+  expect alone.trip.start() is none and alone.trip.end() is none
+  expect alone.missing == [PartRange { first: 0, last: 1 }]
+}
+
+test "a wait on the road stays where it was left, until it pulls away" {
+  (at, speed) = (each(31, 45, 60, 100, 120), each(300, 500, 1400))
+  stops: List<Stop> = each([], [stop(17, 30, 120)])
+  trip = on_straight_road(roadworks(speed, 0), stops, List.filled(each(1, 2), at))
+  expect drives(trip) == [(0, 150, [0])] and stands_still(trip, at - 1, 120)
+}
+
+test "a stop stays where it was left for as long as that place suits it" (seed: Int) {
+  var rng = random.new(seed)
+  (tolerance, aside) = (each(1000, 1500, 30_000), each(0, 40))
+  path = [
+    (0, 100, 0),
+    (30, 500, 0),
+    (40, 500, aside),
+    (340, 500, aside),
+    (350, 500, 0),
+    (380, 900, 0),
+  ]
+  fixes = with_noise(journey(path), seed)
+  cuts = cuts_each(1 + rng.below(150), rng.below(150), fixes.size)
+  trip = on_straight_road(fixes, [stop(17, 40, 340)], cuts, tolerance)
+  for index, at in cuts {
+    if not 40 <= at <= 340 { continue }
+    end = min(cuts.get(index + 1) else fixes.size, 341)
+    left = try trip.position_at(second(at - 1))
+    if fixes[at..end].all(fix => fix.position.is_within(tolerance - 1, left)) {
+      expect stands_still(trip, at - 1, end - 1)
+    } else if end - at > 60 or end == 341 and cuts.get(index + 1) != 340 {
+      expect stands_still(trip, at, end - 1)
+    }
+  }
+}
+
+test "a wait that the place doesn't suit still stands still within its part" {
+  (shifted, length) = (each(1, 70, 119), each(1, 120))
+  var fixes = journey([(0, 100, 0), (20, 500, 0), (220, 500, 0), (230, 900, 0)])
+  for now in 100 + shifted..min(100 + shifted + length, 220) { fixes[now].position.x += 1000 }
+  trip = on_straight_road(fixes, [], [100, 220])
+  expect drives(trip) == [(0, 230, [0])] and stands_still(trip, 100, 219)
+}
+
+test "a stop stays, even if the place doesn't suit the wait that goes on after it" {
+  var fixes = journey([(0, 100, 0), (20, 500, 0), (220, 500, 0)])
+  for now in 150..=220 { fixes[now].position.x += 1000 }
+  departed = each(100, 110)
+  trip = on_straight_road(fixes, [stop(17, 20, departed)], [100])
+  expect stands_still(trip, 20, departed) and stands_still(trip, departed + 1, 220)
+}
+
+test "a marked stop isn't split, even if it has the fixes of pulling away" {
+  trip = on_straight_road(roadworks(500, 0), [stop(17, 30, 123)], [60])
+  expect drives(trip) == [(0, 150, [0])] and stands_still(trip, 60, 123)
+}
+
+test "a fix that falls back after the cut doesn't turn a stop around" {
+  var fixes = roadworks(1400, 0)
+  for now in 100..=120 { fixes[now].position.x -= 2900 }
+  trip = on_straight_road(fixes, [stop(17, 30, 120)], [100])
+  expect drives(trip) == [(0, 150, [0])] and stands_still(trip, 30, 120)
+}
+
+test "a wide tolerance holds a wait far from where it was left, but not a drive" {
+  fixes =
+    journey([(0, 100, 0), (10, 300, 0)]) + journey([(70, 900, 0), (140, 900, 0), (160, 1700, 0)])
+  trip = on_straight_road(fixes, [], [11], 100_000)
+  expect drives(trip) == [(0, 160, [0])] and stands_still(trip, 10, 140)
+
+  batches = cut(farm_visit(1), [], cuts_each(20, 20, 581))
+  driven = joined_trip(village_nodes, village_segments, batches, 1_000_000_000).road_legs()
+  expect driven.any(leg => leg.segments.has(3)) and driven.any(leg => leg.segments.has(1))
+}
