@@ -56,4 +56,4 @@
 - If a part begins with a stop or a wait, the tanker stays where the part before left it, provided that place suits all its fixes in this part, with a centimeter to spare. That holds even if they're over 100 m from the road that it was left on. Stops that share a fix count as one.
 - A part can't tell whether its first fixes are the end of a wait, or part of a stop that hasn't ended. So the tanker also stays for any first fixes that the place suits, up to 120 m from it, unless that would split a stop or a wait.
 - To stay, a wait lets go of the fixes in which the tanker is steadily pulling away, and of those after a marked stop that the part begins with.
-- A wait that reaches a cut may go on beyond it. So if no point of a road suits all of it, the end at the cut stands still on the road and the rest is let go, provided the rest is under a minute.
+- A wait that reaches a cut may go on beyond it. So if no point of a road suits all of it, the end at the cut stands still on the road and the rest is let go, unless the rest has a wait of its own.

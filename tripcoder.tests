@@ -3,8 +3,8 @@ import crc
 import random
 import ./coder/codes { Scale, Writer }
 import ./coder/fixtures {
-  beside_line, pulling_away, roadworks, stands_still, straight_road, can_be_driven, farm_visit,
-  journey, meters, roundabout, second, stop, village, village_nodes, village_segments,
+  Approach, roadworks, stands_still, straight_road, can_be_driven, farm_visit, journey, meters,
+  roundabout, second, stop, village, village_nodes, village_segments,
 }
 import ./coder/timeline { Timeline }
 import ./demo/countryside { Countryside }
@@ -476,31 +476,11 @@ test "a stored upload that has its wait off-road still decodes that way" {
 
 test "no way of slowing for a wait and pulling away takes the vehicle off the road" (seed: Int) {
   var rng = random.new(seed)
-  (tolerance, heading) = (each(500, 1500, 5000, 30_000), 6.3 * rng.float())
-  spacing = try rng.choice([200_000, 100_000, 1000])
-  nodes = List.filled_by(200_000 / spacing + 1, at => beside_line(heading, at * spacing, 0))
-
-  // Every fix is close enough to be on the road, though often only just.
-  noise = rng.below(min(tolerance, 2000) / 20)
-  room = min(tolerance, 10_000) - 3 * noise - 3
-  aside = room - rng.below(if rng.chance(0.5) { room } else { room / 20 })
-
-  // Anything slower would be a wait of its own, which may have to stand still off-road.
-  slowest = (min(tolerance, 2000) + 2 * noise + 2) / 60 + 1
-  before = pulling_away(edit rng, slowest).reversed().map(distance => -distance)
-  (arrived, departed) = (before.size, before.size + 60 + rng.below(100))
-  path = before + List.filled(departed - arrived + 1, 0) + pulling_away(edit rng, slowest)
-  fixes = List.filled_by(path.size, now => {
-    along = 100_000 + path[now] + rng.between(-noise, noise)
-    Fix {
-      time: second(now),
-      position: beside_line(heading, along, aside + rng.between(-noise, noise)),
-    }
-  })
-
+  tolerance = each(500, 1500, 5000, 30_000)
+  Approach { nodes, fixes, arrived, departed } = Approach(edit rng, tolerance)
   stops: List<Stop> = each([], [stop(1, arrived, departed)], [stop(1, arrived + 20, arrived + 30)])
   decoded = trip_along(nodes, fixes, stops, tolerance)
-  expect drive_times(decoded) == [(second(0), second(path.size - 1))]
+  expect drive_times(decoded) == [(second(0), second(fixes.size - 1))]
   expect stands_still(decoded, arrived, departed)
   expect decoded.road_legs()[0].segments.chunks_by(segment => segment).all(run => run.size == 1)
 }

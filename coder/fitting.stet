@@ -1,7 +1,7 @@
 // Turns a log into a trip, by matching it to the roads and then thinning each leg.
 
 import ./geometry { Span, Tolerance }
-import ./halts
+import ./halts { Cuts }
 import ./handover { Handover }
 import ./legs { are_off_road }
 import ./log { Fix, Sighting, Stop }
@@ -44,7 +44,8 @@ pub fn fit_part(
   claim if succeeds { result.trip.stops == stops and result.can_be_written(map) }
 
   handover = left else return fit_afresh(map, fixes, stops, tolerance, is_last)
-  staying = halts.count_staying(map, fixes, stops, tolerance, handover.last.position)
+  cuts = Cuts { at_start: handover.progress is not none, at_end: not is_last }
+  staying = halts.count_staying(map, fixes, stops, tolerance, handover.last.position, cuts)
   (stayed, rest) = (fixes[..staying], fixes[staying..])
   onward = if handover.progress is some(progress) {
     fit_onward(
@@ -105,7 +106,7 @@ fn fit_afresh(
   proved require log.is_valid(fixes, stops)
   claim if succeeds { result.trip.stops == stops and result.can_be_written(map) }
 
-  sightings = log.sightings(fixes, stops, tolerance, map)
+  sightings = log.sightings(fixes, stops, tolerance, map, Cuts { at_end: not is_last })
   matched = matching.match_roads(map, sightings, tolerance, not is_last)
   legs = fit_legs(map, matched.events, sightings, tolerance, Pins { last: last_pin(is_last) })
   Fitted { trip: Trip.of(tolerance, stops, legs), overdraft: matched.overdraft }
@@ -126,7 +127,8 @@ fn fit_onward(
   claim if succeeds { result.trip.stops == stops and result.can_be_written(map) }
 
   previous = Sighting { fixes: before, position: before[0].position }
-  sightings = log.sightings(fixes, stops, tolerance, map)
+  sightings =
+    log.sightings(fixes, stops, tolerance, map, Cuts { at_start: true, at_end: not is_last })
   var matched = matching.match_onward(map, progress, previous, sightings, tolerance, not is_last)
   link = split_off_link(map, progress.edge, edit matched.events)
   pins = Pins { first: :not_before_match, last: last_pin(is_last) }

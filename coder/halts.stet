@@ -10,6 +10,7 @@ import ./log { Fix, Stop, are_within }
 import ./matching { search_radius }
 import ./road_map { RoadMap }
 import ./spots { Spot }
+import ./track { furthest }
 
 // `is_still[n]` says that the vehicle doesn't move from fix n to the next. If there are `roads`,
 // a new halt has to be on one of them.
@@ -29,11 +30,15 @@ data Halt { start: Size, end: Size, place: Point, spot: Spot? = none }
 const shortest_wait = 60s
 const widest_wait = 2000
 
+// Whether a drive comes in from the part before these fixes, and whether another part follows them.
+pub data Cuts { at_start: Bool = false, at_end: Bool = false }
+
 pub fn Halts.find(
   fixes: [Fix],
   stops: [Stop],
   tolerance: Tolerance,
   map: read RoadMap? = none,
+  cuts: Cuts = Cuts {},
 ) -> Halts {
   from fixes
   claim result.fixes == fixes
@@ -61,6 +66,20 @@ pub fn Halts.find(
     is_wait = is_in_stop_or_wait[start..end].has(true) or is_noisy_wait(narrowed.fixes, width)
     if narrowed.has_wait_on(roads) or not is_wait {
       halts.is_still[start..end].copy_from(narrowed.is_still)
+      continue
+    }
+
+    // The rest of its minute on the road may be in another part.
+    narrowed = Halts {
+      fixes: fixes[start..end],
+      tolerance,
+      is_still: marked.is_still[start..end],
+      roads,
+    }
+
+    if (cuts.at_end and end == fixes.size and narrowed.hold_last_on(roads, width))
+        or (cuts.at_start and start == 0 and narrowed.hold_first_on(roads, width)) {
+      halts.is_still[start..end].copy_from(narrowed.is_still)
     }
   }
 
@@ -74,6 +93,7 @@ pub fn count_staying(
   stops: [Stop],
   tolerance: Tolerance,
   place: Point,
+  cuts: Cuts,
 ) -> Size {
   claim result <= fixes.size
 
@@ -85,7 +105,7 @@ pub fn count_staying(
   var count = count_within(fixes, min(tolerance, search_radius(tolerance) + widest_wait), place)
   if count == fixes.size { return count }
 
-  halts = Halts.find(fixes, stops, tolerance, map)
+  halts = Halts.find(fixes, stops, tolerance, map, cuts)
   var marked = Halts { fixes, tolerance, is_still: List.filled(fixes.size, false) }
   _ = marked.hold_stops(stops)
   stopped = marked.opening_stop_size(stops, suited)
@@ -390,6 +410,31 @@ fn Halts.has_wait_on(self, roads: RoadMap) -> Bool {
   })
 }
 
+// Holds as many of the first fixes as a point of a road suits, unless the rest have a wait.
+fn Halts.hold_first_on(edit self, roads: RoadMap, width: Tolerance) -> Bool {
+  require @fixes.size > 0
+
+  size = @fixes.size
+  last = furthest(0, size, at => Spot.find(roads, @fixes[..at + 1], @tolerance) is not none)
+  not @has_wait_in(Stretch { start: last + 1, end: size }, width) and @hold(0, last + 1)
+}
+
+// The same, for the last fixes.
+fn Halts.hold_last_on(edit self, roads: RoadMap, width: Tolerance) -> Bool {
+  require @fixes.size > 0
+
+  last = @fixes.size - 1
+  more = furthest(0, last + 1, n => Spot.find(roads, @fixes[last - n..], @tolerance) is not none)
+  not @has_wait_in(Stretch { start: 0, end: last - more }, width) and @hold(last - more, last + 1)
+}
+
+fn Halts.has_wait_in(self, stretch: Stretch, width: Tolerance) -> Bool {
+  require stretch.start <= stretch.end <= @fixes.size
+
+  fixes = @fixes[stretch.start..stretch.end]
+  @waits_in(stretch, width).size > 0 or (fixes.size > 1 and is_noisy_wait(fixes, width))
+}
+
 // The search for a place nearly always ends within ten.
 const most_outliers = 64
 
@@ -411,9 +456,9 @@ pub fn resting_place(fixes: [Fix], tolerance: Tolerance) -> Point? {
     center = circle.center_of(outliers)
     if are_within(fixes, tolerance, center) { return center }
 
-    furthest = (try fixes.max_by(fix => fix.position.distance(center))).position
-    if outliers.has(furthest) { break }
-    outliers.push(furthest)
+    outlier = (try fixes.max_by(fix => fix.position.distance(center))).position
+    if outliers.has(outlier) { break }
+    outliers.push(outlier)
   }
 
   none

@@ -1,7 +1,7 @@
 // What a vehicle logs, and the stretches of it during which the vehicle stood still.
 
 import ./geometry { Line, Point, Span, Tolerance }
-import ./halts { Halts, resting_place }
+import ./halts { Cuts, Halts, resting_place }
 import ./road_map { RoadMap }
 
 // One logged position.
@@ -86,6 +86,7 @@ pub fn sightings(
   stops: [Stop],
   tolerance: Tolerance,
   map: read RoadMap? = none,
+  cuts: Cuts = Cuts {},
 ) -> List<Sighting> {
   from fixes
   proved require is_valid(fixes, stops)
@@ -101,7 +102,7 @@ pub fn sightings(
     every earlier in 0..at { fixes[earlier].time < fix.time }
   }
 
-  halts = Halts.find(fixes, stops, tolerance, map)
+  halts = Halts.find(fixes, stops, tolerance, map, cuts)
   var found = List<Sighting>(), done = 0
   found.reserve(fixes.size)
   while done < fixes.size {

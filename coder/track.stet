@@ -128,7 +128,7 @@ fn rounded(sighting: Sighting, tolerance: Tolerance) -> Point {
 
 // Returns a number in `start..end` that `works`, given that `start` does. It doubles its stride and
 // then bisects, so a long straight costs n log n. A later number may work too.
-fn furthest(start: Int, end: Int, works: pure fn(Int) -> Bool) -> Int {
+pub fn furthest(start: Int, end: Int, works: pure fn(Int) -> Bool) -> Int {
   require 0 <= start < end <= 1 << 56
   claim start <= result < end and (result == start or works(result))
 

@@ -2,8 +2,8 @@
 
 import random
 import ../coder/fixtures {
-  farm_visit, journey, meters, roadworks, second, stands_still, stop, straight_road, village_nodes,
-  village_segments, with_noise,
+  Approach, farm_visit, journey, meters, roadworks, second, stands_still, stop, straight_road,
+  village_nodes, village_segments, with_noise,
 }
 import ../tripcoder { Fix, PartRange, Point, Segment, Stop, Tolerance, Trip, join }
 import ./rounds { Batch, cut, cuts_each, drives, joined_trip, junction, left_turn, pick, send }
@@ -100,4 +100,41 @@ test "a wide tolerance holds a wait far from where it was left, but not a drive"
   batches = cut(farm_visit(1), [], cuts_each(20, 20, 581))
   driven = joined_trip(village_nodes, village_segments, batches, 1_000_000_000).road_legs()
   expect driven.any(leg => leg.segments.has(3)) and driven.any(leg => leg.segments.has(1))
+}
+
+test "a cut near either end of a wait doesn't take the tanker off the road" {
+  (speed, aside) = each((1400, 600), (300, 1400), (100, 1400))
+  stops: List<Stop> = each([], [stop(17, 30, 120)])
+  trip = on_straight_road(roadworks(speed, i32(aside)), stops, [each(25..125)])
+  expect drives(trip) == [(0, 150, [0])]
+}
+
+fn expect_one_drive(seed: Int, tolerance: Tolerance) {
+  var rng = random.new(seed)
+  Approach { nodes, fixes, arrived, departed } = Approach(edit rng, tolerance)
+  segments = List.filled_by(nodes.size - 1, at => Segment { from: u32(at), to: u32(at + 1) })
+  stops: List<Stop> = each([], [stop(1, arrived, departed)], [stop(1, arrived + 20, arrived + 30)])
+
+  // The first part has to go far enough to show which way the tanker faces.
+  unsure = 2 * min(tolerance, 10_000) + 300
+  sure = fixes.find_where(fix => not fix.position.is_within(unsure, fixes[0].position)) else never
+  cuts = cuts_each(1 + rng.below(200), sure + 1 + rng.below(100), fixes.size)
+  [(first, last, driven)] = drives(joined_trip(nodes, segments, cut(fixes, stops, cuts), tolerance))
+    else panic("the drive is broken")
+  expect first == 0 and last == fixes.size - 1 and Set.of(driven).size == driven.size
+}
+
+test "no cuts in slowing for a wait and pulling away take the tanker off the road" (seed: Int) {
+  expect_one_drive(seed, each(500, 1500, 5000, 30_000))
+}
+
+test "nor does a cut early in a wait that follows over a minute of creeping" {
+  (seed, tolerance) = each((1605, 1500), (1626, 1500), (2498, 5000))
+  expect_one_drive(seed, tolerance)
+}
+
+test "a wait that no point of the road suits still stands still, when it reaches a cut" {
+  var fixes = roadworks(1400, 1400)
+  for now in 30..=120 { fixes[now].position.x += i32([0, 900, 0, -900][now % 4]) }
+  expect stands_still(on_straight_road(fixes, [], each([30, 121], [30, 151], [0, 121])), 30, 120)
 }
