@@ -83,6 +83,7 @@ pub fn Halts.find(
     }
   }
 
+  if cuts.at_end { halts.hold_arrival(roads, width) }
   halts
 }
 
@@ -408,6 +409,15 @@ fn Halts.has_wait_on(self, roads: RoadMap) -> Bool {
     @is_long_enough(halt.start, halt.end - 1)
       and Spot.find(roads, @fixes[halt.start..halt.end], @tolerance) is not none
   })
+}
+
+// A part that ends in a yard may end with the start of a stop, which isn't marked until it's over.
+// So this holds the last fixes that keep together, if they're in no halt and not on a road.
+fn Halts.hold_arrival(edit self, roads: RoadMap, width: Tolerance) {
+  size = @fixes.size
+  free = if @is_still.find_last_where(is_still => is_still) is some(last) { last + 2 } else { 0 }
+  if free >= size or Spot.find(roads, @fixes[size - 1..], @tolerance) is not none { return }
+  _ = @hold(size - cluster_size(@fixes[free..].reversed(), width / 2), size)
 }
 
 // Holds as many of the first fixes as a point of a road suits, unless the rest have a wait.

@@ -5,7 +5,10 @@ import ../coder/fixtures {
   Approach, farm_visit, journey, meters, roadworks, second, stands_still, stop, straight_road,
   village_nodes, village_segments, with_noise,
 }
-import ../tripcoder { Fix, PartRange, Point, Segment, Stop, Tolerance, Trip, join }
+import ../demo/countryside { Countryside }
+import ../tripcoder {
+  Fix, PartRange, Point, RoadMap, decode, encode, Segment, Stop, Tolerance, Trip, join,
+}
 import ./rounds { Batch, cut, cuts_each, drives, joined_trip, junction, left_turn, pick, send }
 
 fn on_straight_road(fixes: [Fix], stops: [Stop], cuts: [Int], tolerance: Tolerance = 1500) -> Trip {
@@ -137,4 +140,29 @@ test "a wait that no point of the road suits still stands still, when it reaches
   var fixes = roadworks(1400, 1400)
   for now in 30..=120 { fixes[now].position.x += i32([0, 900, 0, -900][now % 4]) }
   expect stands_still(on_straight_road(fixes, [], each([30, 121], [30, 151], [0, 121])), 30, 120)
+}
+
+test "a stop in a yard stands still from its first fix, even if a part ends soon after that" (
+  seed: Int,
+) {
+  var rng = random.new(seed)
+  var fixes = left_turn()[..50] + journey([(50, 600, 40), (250, 600, 40)])
+  for edit fix in fixes { fix.position.x += i32(rng.between(-350, 350)) }
+  trip = on_straight_road(fixes, [stop(17, 50, 250)], [each(51, 55, 80, 109)])
+  expect stands_still(trip, 50, 250)
+}
+
+test "a milk round in parts has its drives, most of its stops still, and little more to send" {
+  land = Countryside(8, each(1, 2))
+  (map, day) = (RoadMap(land.nodes, land.segments), land.drive(100, round: 3, date: 4))
+  batches = cut(day.fixes, day.stops, cuts_each(120, 120, day.fixes.size))
+  trip = joined_trip(land.nodes, land.segments, batches)
+  whole = decode(map, encode(map, day.fixes, day.stops, 1500))
+  expect trip.road_legs().size == whole.road_legs().size
+
+  moved = day.stops.count(each => trip.position_at(each.arrived) != trip.position_at(each.departed))
+  expect 2 * moved < day.stops.size
+
+  separate = batches.sum(batch => encode(map, batch.fixes, batch.stops, 1500).size)
+  expect send(map, batches).sum(bytes => bytes.size) <= separate + 16 * batches.size
 }
