@@ -151,6 +151,9 @@ fn read_contents(take input: Reader, map: RoadMap, has_fixes: Bool, most_segment
   overdraft = u16.of(input.number(edit overdraft_scale)) else fail Malformed {}
   trip = upload.read_trip(edit input, map, most_segments)
   if has_fixes and trip.legs.is_empty() { fail Malformed {} }
+
+  may_have_link = has_fixes and trip.legs[0] is :on_road(_)
+  if not may_have_link { input.finish() }
   Contents { trip, has_fixes, overdraft, rest: input }
 }
 

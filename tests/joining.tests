@@ -1,7 +1,9 @@
-import ../coder/fixtures { second, stop }
+import codec
+import ../coder/fixtures { farm_visit, second, stop, village, village_segments }
 import ../tripcoder { JoinError, PartRange, encode, first_part, join, next_part }
 import ./rounds {
-  Batch, cut, drives, junction, left_turn, moved_junction, pick, positions, send, three_parts,
+  Batch, cut, drives, expect_holds, junction, left_turn, moved_junction, pick, positions, send,
+  three_parts,
 }
 
 test "order doesn't matter, and a repeat counts once" {
@@ -123,4 +125,25 @@ test "times have to rise across a missing part, including the one that an empty 
 
   unstarted = send(junction(), cut(left_turn(), [], [0, 0, 0]))[2]
   expect refusal([longer, unstarted]) == JoinError { index: 1, problem: :out_of_order }
+}
+
+// Parts outlive the code that wrote them. If this fails, the format needs a new version.
+test "parts from version 1 still join" {
+  stored = [
+    "811037ebcfa191bd0a07000000000000008069dc9fa11ff328b944c40002082a891b0e59813310ce7f6dac",
+    "811037ebcfa191bd0a07000000ce7f6dac8169dcafa11ff328b94e4d6802082e8587437621d82451"
+      + "3571a82d0a38a0d25b34b0",
+    "811037ebcfa191bd0a07000000d25b34b08269dcafa11ff328b9a4221000b411ca21dda165e09820"
+      + "bc11cc08b8a4cd6048bc8047c68bff9945cb312760103c028040900268df",
+    "811037ebcfa191bd0a07000000900268df8329dc9800007328ba1618de0208226002b9df00125a2a14",
+    "811037ebcfa191bd0a07000000125a2a148469dc9fa11ff328ba24e10c02682a8f1c0df98141b12cdec251d9",
+    "811037ebcfa191bd0a07000000dec251d985e9dc9fa11ff328ba2ee4860268a13aa70dcc009f7788"
+      + "6c1441d32856c3a280a0d514d5",
+  ]
+
+  trip = join(village(), stored.filter_map(hex => codec.from_hex(hex))).trip
+  logged = Batch { fixes: farm_visit(1)[..440] + farm_visit(1)[470..], stops: [stop(7, 70, 370)] }
+  expect_holds(trip, village_segments, [logged], 1500)
+  expect drives(trip) == [(0, 45, [0]), (395, 580, [0, 3, 3, 1])]
+  expect trip.road_legs().map(leg => leg.distance) == [39_276, 179_550]
 }
