@@ -140,6 +140,22 @@ pub fn first_part(
   stops: [Stop],
   is_last: Bool,
 ) -> List<u8> fails LogError {
+  claim succeeds == log.is_valid(fixes, stops)
+  claim if succeeds
+      and sending.reads_back(
+        map,
+        result,
+        sending.first_header(round, fixes, is_last),
+        fixes,
+        stops,
+        tolerance,
+      ) returns is_right {
+    is_right
+  }
+
+  claim never panics
+  claim terminates
+
   sending.first_part(map, round, tolerance, fixes, stops, is_last)
 }
 
@@ -147,11 +163,29 @@ pub fn first_part(
 // yet. That part is all that the tanker has to keep.
 pub fn next_part(map: RoadMap, latest: [u8], fixes: [Fix], stops: [Stop], is_last: Bool) -> List<u8>
     fails LogError | PartError {
+  claim if succeeds {
+    parts.read(map, latest, default_most_segments) returns sent
+      and sending.can_follow(sent, fixes, stops)
+  }
+
+  claim if parts.read(map, latest, default_most_segments) returns sent
+      and sending.is_sendable(sent) {
+    succeeds == sending.can_follow(sent, fixes, stops)
+  }
+
+  claim never panics
+  claim terminates
+
   sending.next_part(map, latest, fixes, stops, is_last)
 }
 
 // Returns which part of which round this is, and the map that it needs.
-pub fn part_label(bytes: [u8]) -> PartLabel fails PartError { parts.Part.open(bytes).label() }
+pub fn part_label(bytes: [u8]) -> PartLabel fails PartError {
+  claim never panics
+  claim terminates
+
+  parts.Part.open(bytes).label()
+}
 
 // Returns the trip that these parts of one round make, and what hasn't arrived. They may be in any
 // order, and may repeat. The limit is on the segments of the joined trip.
@@ -160,6 +194,10 @@ pub fn join(
   arrived: [List<u8>],
   most_segments: Size = default_most_segments,
 ) -> Joined fails JoinError {
+  claim if succeeds { result.trip.segment_count() <= most_segments }
+  claim never panics
+  claim terminates
+
   joining.join(map, arrived, most_segments)
 }
 

@@ -31,7 +31,8 @@ pub spec fn Fitted.can_be_written(self, map: RoadMap) -> Bool {
   @trip.can_be_written(map) and if @link is some(route) { route.is_on(map) } else { true }
 }
 
-// Fits the fixes that come after `left`, if any came before them.
+// Fits the fixes that come after `left`, if any came before them. With no fixes, the trip is just
+// that place.
 pub fn fit_part(
   map: RoadMap,
   left: Handover?,
@@ -44,6 +45,11 @@ pub fn fit_part(
   claim if succeeds { result.trip.stops == stops and result.can_be_written(map) }
 
   handover = left else return fit_afresh(map, fixes, stops, tolerance, is_last)
+  if fixes.is_empty() {
+    overdraft = handover.progress?.overdraft else 0
+    return Fitted { trip: Trip.of(tolerance, stops, [handover.leg(map)]), overdraft }
+  }
+
   cuts = Cuts { at_start: handover.progress is not none, at_end: not is_last }
   staying = halts.count_staying(map, fixes, stops, tolerance, handover.last.position, cuts)
   (stayed, rest) = (fixes[..staying], fixes[staying..])
@@ -81,6 +87,12 @@ fn standing(left: Waypoint, stayed: [Fix], tolerance: Tolerance) -> List<Fix> {
 
 // Puts a leg that stands still, where the part before left the vehicle, in front of the others.
 fn Fitted.after_stay(self, map: RoadMap, stay: Leg) -> Fitted fails NoFit {
+  proved require @can_be_written(map), stay.is_on(map), are_in_time_order([stay])
+  proved require if @trip.legs.size > 0 { stay.end() < @trip.legs[0].start() }
+  claim if succeeds {
+    result.trip.stops == @trip.stops and result.can_be_written(map)
+  }
+
   var legs = copy @trip.legs
   if stay is :on_road(drive) and @trip.legs.first() is some(:on_road(next)) {
     legs[0] =
@@ -105,6 +117,7 @@ fn fit_afresh(
 ) -> Fitted fails NoFit {
   proved require log.is_valid(fixes, stops)
   claim if succeeds { result.trip.stops == stops and result.can_be_written(map) }
+  claim if succeeds { starts_with(result.trip.legs, fixes) }
 
   sightings = log.sightings(fixes, stops, tolerance, map, Cuts { at_end: not is_last })
   matched = matching.match_roads(map, sightings, tolerance, not is_last)
@@ -125,6 +138,7 @@ fn fit_onward(
   require before.size > 0
   proved require log.is_valid(fixes, stops), progress.is_on(map)
   claim if succeeds { result.trip.stops == stops and result.can_be_written(map) }
+  claim if succeeds { starts_with(result.trip.legs, fixes) }
 
   previous = Sighting { fixes: before, position: before[0].position }
   sightings =
@@ -134,6 +148,10 @@ fn fit_onward(
   pins = Pins { first: :not_before_match, last: last_pin(is_last) }
   legs = fit_legs(map, matched.events, sightings, tolerance, pins)
   Fitted { trip: Trip.of(tolerance, stops, legs), link, overdraft: matched.overdraft }
+}
+
+spec fn starts_with(legs: [Leg], fixes: [Fix]) -> Bool {
+  legs.size == 0 or (fixes.size > 0 and legs[0].start() == fixes[0].time)
 }
 
 // The matcher moves no further than it has to. So if a part ends just there, no later fix can need
@@ -191,8 +209,18 @@ fn fit_legs(
     are_in_time_order(result) and every leg in result { leg.is_on(map) }
   }
 
+  claim if succeeds and result.size > 0 {
+    sightings.size > 0 and result[0].start() == sightings[0].arrived()
+  }
+
   var legs = List<Leg>(), done = 0
   for events in history.chunks_by(event => event is :off_road) {
+    invariant if legs.size > 0 {
+      sightings.size > 0 and legs[0].start() == sightings[0].arrived()
+    } else {
+      done == 0
+    }
+
     invariant if legs.size > 0 {
       done > 0 and legs[legs.size - 1].end() == sightings[done - 1].departed()
     }

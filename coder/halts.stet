@@ -97,6 +97,7 @@ pub fn count_staying(
   cuts: Cuts,
 ) -> Size {
   claim result <= fixes.size
+  claim never panics
 
   suited = count_within(fixes, tolerance, place)
   if suited == 0 { return 0 }
@@ -112,7 +113,7 @@ pub fn count_staying(
   stopped = marked.opening_stop_size(stops, suited)
   count = max(count, stopped)
   if 1 < halts.end_of(0) <= suited { count = max(count, halts.end_of(0)) }
-  if count == 0 or not halts.is_still[count - 1] { return count }
+  if count == 0 or halts.end_of(count - 1) == count { return count }
 
   // The place only suits the start of a halt.
   if not marked.is_still[count - 1] and halts.is_pulling_away(count, place) { return count }

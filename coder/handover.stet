@@ -5,7 +5,7 @@ import ./road_map { RoadMap }
 import ./route { Route }
 import ./schedule { Knot, Schedule }
 import ./track { Track, Waypoint }
-import ./trip { Drive, Leg }
+import ./trip { Drive, Leg, are_in_time_order }
 
 // `last` is for the last fix that was sent, and `progress` is none if that was off-road.
 pub data Handover { last: Waypoint, progress: Progress? }
@@ -16,6 +16,13 @@ pub spec fn Handover.is_on(self, map: RoadMap) -> Bool {
 
 // Returns none for a drive that doesn't end on the last step of its route.
 pub fn Handover.after(leg: Leg, overdraft: u16) -> Handover? {
+  claim if result is some(handover) { handover.last.time == leg.end() }
+  claim every map: RoadMap {
+    if leg.is_on(map) and result is some(handover) { handover.is_on(map) }
+  }
+
+  claim never panics
+
   last = leg.last()
   :on_road(drive) = leg else return Handover { last, progress: none }
   step = drive.route.last()
@@ -35,6 +42,8 @@ pub fn Handover.leg(self, map: RoadMap) -> Leg {
 pub fn Handover.stay(self, map: RoadMap, start: Moment, end: Moment) -> Leg {
   require start <= end
   proved require @is_on(map)
+  claim result.is_on(map) and are_in_time_order([result])
+  claim result.start() == start and result.end() == end
 
   if @progress is some(progress) {
     var schedule = Schedule(Knot { time: start, distance: progress.offset })

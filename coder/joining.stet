@@ -4,7 +4,7 @@ import ./geometry { Tolerance }
 import ./log { Stop }
 import ./parts { Contents, Part, PartError }
 import ./road_map { RoadMap }
-import ./trip { Leg, Trip }
+import ./trip { Leg, Trip, count_segments, segment_total }
 
 // `missing` has the numbers that haven't arrived, below the highest that has, in rising order.
 pub data Joined { trip: Trip, has_last: Bool, missing: List<PartRange> }
@@ -20,6 +20,12 @@ pub JoinError is Shown {
 }
 
 pub fn join(map: RoadMap, arrived: [List<u8>], most_segments: Size) -> Joined fails JoinError {
+  claim if succeeds {
+    every leg in result.trip.legs { leg.is_on(map) }
+  }
+
+  claim if succeeds { result.trip.segment_count() <= most_segments }
+
   var opened = List<(Size, Part)>()
   for index, bytes in arrived {
     next = Part.open_for(map, bytes) catch problem { fail JoinError { index, problem } }
@@ -33,6 +39,8 @@ pub fn join(map: RoadMap, arrived: [List<u8>], most_segments: Size) -> Joined fa
   opened.sort_by(((_, each)) => each.header.number)
   var joiner = Joiner { most_segments }, before: Part? = none
   for (index, next) in opened {
+    invariant joiner.is_on(map) and joiner.most_segments == most_segments
+
     joiner.add(map, before, next) catch problem { fail JoinError { index, problem } }
     before = next
   }
@@ -59,8 +67,17 @@ type Joiner {
   has_gap: Bool = false,
 }
 
+spec fn Joiner.is_on(self, map: RoadMap) -> Bool {
+  (every leg in @legs { leg.is_on(map) })
+    and segment_total(@legs) == @segment_count
+    and @segment_count <= @most_segments
+}
+
 // `before` is the part that was given last, whose number can't be higher.
 fn Joiner.add(edit self, map: RoadMap, before: Part?, next: Part) fails PartError {
+  proved require @is_on(map)
+  claim if succeeds { @is_on(map) and @most_segments == old @most_segments }
+
   var expected = 0
   if before is some(earlier) {
     if earlier.bytes == next.bytes { return }
@@ -88,7 +105,11 @@ fn conflict(earlier: Part, next: Part) -> PartError? {
   if earlier.header.is_last { return :after_last }
 
   are_neighbors = next.header.number == earlier.header.number + 1
-  if are_neighbors and next.header.follows != earlier.checksum() { :follows_another } else { none }
+  if are_neighbors and next.header.follows != parts.checksum(earlier.bytes) {
+    :follows_another
+  } else {
+    none
+  }
 }
 
 // A part with no fixes has the time of the last one before it.
@@ -99,11 +120,14 @@ fn is_in_order(sent_until: Moment?, own: Trip, has_fixes: Bool) -> Bool {
 }
 
 fn Joiner.add_legs(edit self, map: RoadMap, own: Contents) fails PartError {
+  proved require @is_on(map), own.is_within(map, @most_segments)
+  claim if succeeds { @is_on(map) and @most_segments == old @most_segments }
+
   var added = 0
   if @has_gap {
     @gaps.push(@legs.size)
     @legs.extend(own.legs())
-    added = own.legs().sum(leg => leg.segment_count())
+    added = count_segments(own.legs())
   } else {
     added = own.add_to(edit @legs, map, @most_segments)
   }

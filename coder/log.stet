@@ -95,6 +95,7 @@ pub fn sightings(
     any sighting in result { sighting.fixes.has(fix) }
   }
 
+  claim if result.size > 0 { fixes.size > 0 and result[0].arrived() == fixes[0].time }
   claim never panics
   claim terminates
 

@@ -16,15 +16,19 @@
 //   4 bytes   the CRC-32 of all that, lowest byte first
 
 import crc
-import ./codes { Malformed, Number, Reader, Scale, Writer }
+import ./codes { Malformed, Number, Reader, Scale, Writer, bits_of, is_padded, number_code }
 import ./fitting { Fitted }
 import ./handover { Handover }
+import ./legs { are_off_road }
 import ./road_map { RoadMap }
-import ./trip { Leg, Trip }
+import ./timeline { Timeline }
+import ./trip { Leg, Trip, count_segments, segment_total }
 import ./turns { TooLong, TurnCoder }
 import ./upload { checksum_size }
 
-const version = 129
+part proofs/parts
+
+pub const version = 129
 const header_size = 17
 const number_width = 8
 
@@ -68,6 +72,22 @@ pub data Header { round: u32, follows: u32, number: Number, is_last: Bool, has_f
 
 pub fn write(map: RoadMap, header: Header, fitted: Fitted) -> List<u8> {
   proved require fitted.can_be_written(map)
+  claim upload.is_sealed_for(map, result) and result[0] == version
+  claim if is_plain(header, fitted) { spells(map, result, header, fitted.trip) }
+
+  body = write_body(map, header, fitted)
+  var bytes: List<u8> = [version]
+  bytes.put_le64(map.fingerprint)
+  bytes.put_le32(header.round)
+  bytes.put_le32(header.follows)
+  bytes.extend(body)
+  bytes.put_le32(crc.crc32(0, bytes))
+  bytes
+}
+
+fn write_body(map: RoadMap, header: Header, fitted: Fitted) -> List<u8> {
+  proved require fitted.can_be_written(map)
+  claim if is_plain(header, fitted) { is_body_of(result, header, fitted.trip) }
 
   var out = Writer(), number_scale = Scale(number_width), overdraft_scale = Scale(0)
   out.number(header.number, edit number_scale)
@@ -80,13 +100,7 @@ pub fn write(map: RoadMap, header: Header, fitted: Fitted) -> List<u8> {
     turns.write(edit out, map, link)
   }
 
-  var bytes: List<u8> = [version]
-  bytes.put_le64(map.fingerprint)
-  bytes.put_le32(header.round)
-  bytes.put_le32(header.follows)
-  bytes.extend(out.finish())
-  bytes.put_le32(crc.crc32(0, bytes))
-  bytes
+  out.finish()
 }
 
 // A part whose checksum is right, read as far as it can be without the map.
@@ -94,6 +108,16 @@ pub type Part { pub readonly bytes: [u8], pub readonly header: Header, rest: Rea
   where bytes.size >= header_size + checksum_size
 
 pub fn Part.open(bytes: [u8]) -> Part fails PartError {
+  claim if succeeds {
+    result.bytes == bytes and upload.is_intact(bytes) and bytes[0] == version
+  }
+
+  claim every header: Header, written: Trip {
+    if spells_for_any_map(bytes, header, written) {
+      succeeds and result.header == header and is_rest_of(result.rest.rest(), header, written)
+    }
+  }
+
   if not upload.is_intact(bytes) { fail :damaged }
   if bytes[0] == upload.version { fail :whole_upload }
   if bytes[0] != version { fail :unknown_version(bytes[0]) }
@@ -108,6 +132,14 @@ pub fn Part.open(bytes: [u8]) -> Part fails PartError {
 }
 
 fn read_header(edit input: Reader, round: u32, follows: u32) -> Header fails Malformed {
+  claim every written: Header {
+    if written.round == round
+        and written.follows == follows
+        and (old input).has_next(header_code(written)) {
+      succeeds and result == written and input.has_read(header_code(written), old input)
+    }
+  }
+
   var number_scale = Scale(number_width)
   number = input.number(edit number_scale)
   is_last = input.flag()
@@ -126,35 +158,66 @@ pub fn Part.label(self) -> PartLabel {
   PartLabel { round: @header.round, number: @header.number, map_fingerprint: @bytes.load_le64(1) }
 }
 
-pub fn Part.checksum(self) -> u32 { @bytes.load_le32(@bytes.size - checksum_size) }
+pub fn checksum(bytes: [u8]) -> u32 { bytes.load_le32(bytes.size - checksum_size) }
 
 // What a part says with the map, but without the part before it. `rest` has any route from there.
-pub type Contents { pub readonly trip: Trip, has_fixes: Bool, overdraft: u16, rest: Reader }
+pub type Contents {
+  pub readonly header: Header,
+  pub readonly trip: Trip,
+  overdraft: u16,
+  rest: Reader,
+}
+
+pub fn read(map: RoadMap, bytes: [u8], most_segments: Size) -> Contents fails PartError {
+  claim if succeeds {
+    result.is_within(map, most_segments) and upload.is_sealed_for(map, bytes)
+  }
+
+  claim every header: Header, written: Trip {
+    if spells(map, bytes, header, written) {
+      succeeds and result.header == header and result.trip == written
+    }
+  }
+
+  Part.open_for(map, bytes).read(map, most_segments)
+}
+
+pub spec fn Contents.is_within(self, map: RoadMap, most_segments: Int) -> Bool {
+  @trip.is_on(map) and segment_total(@legs()) <= most_segments
+}
 
 // Anyone can compute a checksum, so this trusts nothing that it reads.
 pub fn Part.read(self, map: RoadMap, most_segments: Size) -> Contents fails PartError {
+  claim if succeeds {
+    result.is_within(map, most_segments) and result.header == @header
+  }
+
+  claim every written: Trip {
+    if is_rest_of(@rest.rest(), @header, written) { succeeds and result.trip == written }
+  }
+
   // The point that an empty part remembers isn't in the joined trip, so it's outside the limit.
-  read_contents(
-    @rest,
-    map,
-    @header.has_fixes,
-    if @header.has_fixes { most_segments } else { 1 },
-  ) catch e {
+  room = if @header.has_fixes { most_segments } else { 1 }
+  read_contents(@rest, map, @header, room) catch e {
     if e is TooLong(_) and @header.has_fixes { fail :too_many_segments(most_segments) }
     fail :damaged
   }
 }
 
-fn read_contents(take input: Reader, map: RoadMap, has_fixes: Bool, most_segments: Size) -> Contents
+fn read_contents(take input: Reader, map: RoadMap, header: Header, most_segments: Size) -> Contents
     fails Malformed | TooLong {
+  claim every written: Trip {
+    if is_rest_of((old input).rest(), header, written) { succeeds and result.trip == written }
+  }
+
   var overdraft_scale = Scale(0)
   overdraft = u16.of(input.number(edit overdraft_scale)) else fail Malformed {}
   trip = upload.read_trip(edit input, map, most_segments)
-  if has_fixes and trip.legs.is_empty() { fail Malformed {} }
+  if header.has_fixes and trip.legs.is_empty() { fail Malformed {} }
 
-  may_have_link = has_fixes and trip.legs[0] is :on_road(_)
+  may_have_link = header.has_fixes and trip.legs[0] is :on_road(_)
   if not may_have_link { input.finish() }
-  Contents { trip, has_fixes, overdraft, rest: input }
+  Contents { header, trip, overdraft, rest: input }
 }
 
 // Returns none if no fix has been sent yet. The last part has no handover to ask for.
@@ -164,13 +227,19 @@ pub fn Contents.handover(self) -> Handover? fails PartError {
 
 // Returns the legs of its own fixes.
 pub fn Contents.legs(self) -> [Leg] {
-  if @has_fixes { @trip.legs } else { [] }
+  if @header.has_fixes { @trip.legs } else { [] }
 }
 
 // Adds its legs to those that it was made to follow, as one drive if that goes on across the cut.
 // Returns how many more segments they now have.
 pub fn Contents.add_to(self, edit legs: List<Leg>, map: RoadMap, most_segments: Size) -> Int
     fails PartError {
+  proved require @is_within(map, most_segments), every leg in legs { leg.is_on(map) }
+  claim every leg in legs { leg.is_on(map) }
+  claim if succeeds {
+    result >= 0 and segment_total(legs) == segment_total(old legs) + result
+  }
+
   @read_onto(edit legs, map, most_segments) catch e {
     if e is TooLong(_) { fail :too_many_segments(most_segments) }
     fail :damaged
@@ -178,8 +247,14 @@ pub fn Contents.add_to(self, edit legs: List<Leg>, map: RoadMap, most_segments: 
 }
 
 fn Contents.read_onto(self, edit legs: List<Leg>, map: RoadMap, most_segments: Size) -> Int {
+  proved require @is_within(map, most_segments), every leg in legs { leg.is_on(map) }
+  claim every leg in legs { leg.is_on(map) }
+  claim if succeeds {
+    result >= 0 and segment_total(legs) == segment_total(old legs) + result
+  }
+
   own = @legs()
-  var input = @rest, added = own.sum(leg => leg.segment_count())
+  var input = @rest, added = Int(count_segments(own))
   if own.first() is some(:on_road(next)) and legs.last() is some(:on_road(_)) {
     some(:on_road(drive)) = legs.pop() else never
     var turns = TurnCoder.starting_on(drive.route.last().edge)

@@ -1,7 +1,9 @@
 // Rules that take several of the package's calls, stated in terms of the caller's own lists.
 
 import ./route { Route }
-import ../tripcoder { Fix, Point, RoadMap, Segment, Stop, Tolerance, decode, encode }
+import ../tripcoder {
+  Fix, Point, RoadMap, Segment, Stop, Tolerance, decode, encode, join, part_label,
+}
 
 pub proof fn uploads_are_faithful(map: RoadMap, fixes: [Fix], stops: [Stop], tolerance: Tolerance) {
   claim if encode(map, fixes, stops, tolerance) returns bytes { decode(map, bytes).stops == stops }
@@ -89,4 +91,34 @@ pub proof fn routes_never_jump(map: RoadMap, nodes: [Point], route: Route) {
   claim every at in 1..route.steps.size {
     route.steps[at - 1].line.end == route.steps[at].line.start
   }
+}
+
+// This holds for any list that's accepted, whatever made its parts and whichever are missing.
+pub proof fn joined_road_legs_connect(
+  nodes: [Point],
+  segments: [Segment],
+  usual_routes: [List<Size>],
+  arrived: [List<u8>],
+) {
+  require segments.size < 1 << 31
+  claim if RoadMap(nodes, segments, usual_routes) returns map
+      and join(map, arrived) returns joined {
+    every leg in joined.trip.road_legs() { can_be_driven(leg.segments, segments) }
+  }
+
+  if RoadMap(nodes, segments, usual_routes) returns map and join(map, arrived) returns joined {
+    prove every leg in joined.trip.legs {
+      if leg is :on_road(drive) {
+        can_be_driven(drive.route.steps.map(step => step.edge.segment()), segments)
+      }
+    } by {
+      if leg is :on_road(drive) { route_connects(map, segments, drive.route) }
+    }
+  }
+}
+
+// Whatever `join` and `next_part` accept as a part, `part_label` does too.
+pub proof fn nothing_is_both_whole_and_part(map: RoadMap, bytes: [u8]) {
+  claim if decode(map, bytes) returns _ { part_label(bytes) fails :whole_upload }
+  claim if part_label(bytes) returns _ { decode(map, bytes) fails :unknown_version(_) }
 }

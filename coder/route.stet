@@ -76,21 +76,50 @@ pub data CannotExtend {}
 
 // Carries on along a route whose first step is this one's last. If that turns back, it can't do so
 // before the distance `reached`, since that would move the points that have been driven.
-pub fn Route.extend(edit self, map: RoadMap, onward: Route, reached: Int) fails CannotExtend {
+pub fn Route.extend(edit self, map: ProofOnly<RoadMap>, onward: Route, reached: Int)
+    fails CannotExtend {
   proved require @is_on(map), onward.is_on(map)
   claim @is_on(map)
-  claim if succeeds { @steps.size == old @steps.size + onward.steps.size - 1 }
+  claim if succeeds { @extends(old self, onward) and reached <= @length() }
+  claim never panics
 
   (last, first) = (@last(), onward.steps[0])
-  if first.edge != last.edge or not last.entry <= reached - last.origin <= first.exit {
+  if first.edge != last.edge
+      or not last.origin + last.entry <= reached <= last.origin + first.exit {
     fail CannotExtend {}
   }
 
   if @steps.size - 1 > most_steps - onward.steps.size { fail CannotExtend {} }
-  for index in 1..onward.steps.size {
-    (before, edge) = (onward.steps[index - 1], onward.steps[index].edge)
-    if edge == before.edge.reversed() { @turn_back(map, before.exit) } else { @go_on(map, edge) }
+  prove every at in 1..onward.steps.size {
+    first.exit <= onward.steps[at].origin + onward.steps[at].entry
+  } by {
+    steps_are_in_order(onward, 0, at)
   }
+
+  @steps[@steps.size - 1].exit = first.exit
+  @steps.append(onward.steps[1..].map(step => Step { ..step, origin: last.origin + step.origin }))
+}
+
+pub spec fn Route.extends(self, before: Route, onward: Route) -> Bool {
+  joint = before.steps.size - 1
+  @steps.size == joint + onward.steps.size
+    and @length() == before.last().origin + onward.length()
+    and (every at in 0..joint { @steps[at] == before.steps[at] })
+    and @steps[joint] == Step { ..before.last(), exit: onward.steps[0].exit }
+    and every at in 1..onward.steps.size {
+      step = @steps[joint + at]
+      step.origin == before.last().origin + onward.steps[at].origin
+        and step == Step { ..onward.steps[at], origin: step.origin }
+    }
+}
+
+proof fn steps_are_in_order(route: Route, earlier: Int, later: Int) {
+  require 0 <= earlier < later < route.steps.size
+  decreases later
+  claim route.steps[earlier].origin + route.steps[earlier].exit
+    <= route.steps[later].origin + route.steps[later].entry
+
+  if earlier < later - 1 { steps_are_in_order(route, earlier, later - 1) }
 }
 
 pub fn Route.point_at(self, distance: Int) -> Point {

@@ -19,22 +19,42 @@ fn Drive.waypoint(self, knot: Knot) -> Waypoint {
 pub fn Drive.followed_by(take self, map: RoadMap, link: Route, next: Drive) -> Drive
     fails CannotExtend {
   proved require @route.is_on(map), link.is_on(map), next.route.is_on(map)
+  claim if succeeds {
+    result.route.is_on(map)
+      and result.route.steps.size
+        == old @route.steps.size + link.steps.size + next.route.steps.size - 2
+  }
+
+  claim if succeeds {
+    result.schedule.first() == (old self).schedule.first()
+      and result.schedule.last().time == next.schedule.last().time
+  }
+
+  claim never panics
 
   var route = take @route, schedule = take @schedule
   left = schedule.last()
-  route.extend(map, link, left.distance)
+  route.extend(proof_only(map), link, left.distance)
 
   Step { origin, entry, .. } = route.last()
   (reached, start) = (max(left.distance, origin + entry), next.schedule.first())
   if start.time <= left.time or origin + start.distance < reached { fail CannotExtend {} }
-  route.extend(map, next.route, reached)
+  route.extend(proof_only(map), next.route, reached)
 
   // The very point of a turn is rounded along the way in, which can differ from the way back.
   if route.point_at(origin + start.distance) != next.waypoint(start).position {
     fail CannotExtend {}
   }
 
-  for knot in next.schedule.knots {
+  for at, knot in next.schedule.knots {
+    invariant schedule.first() == (old self).schedule.first()
+    invariant if at == 0 {
+      schedule.last() == left
+    } else {
+      schedule.last().time == next.schedule.knots[at - 1].time
+        and schedule.last().distance == origin + next.schedule.knots[at - 1].distance
+    }
+
     schedule.add(Knot { ..knot, distance: origin + knot.distance })
   }
 
@@ -68,6 +88,23 @@ pub fn Leg.segment_count(self) -> Size {
     :on_road(drive) => drive.route.steps.size
     :off_road(_) => 0
   }
+}
+
+pub spec fn segment_total(legs: [Leg]) -> Int { legs.sum(leg => leg.segment_count()) }
+
+pub fn count_segments(legs: [Leg]) -> Size {
+  proved require segment_total(legs) <= 1 << 56
+  claim result == segment_total(legs)
+  claim never panics
+
+  var count = 0
+  for at, leg in legs {
+    invariant count >= 0 and count + segment_total(legs[at..]) == segment_total(legs)
+
+    count += leg.segment_count()
+  }
+
+  count
 }
 
 pub fn Leg.first(self) -> Waypoint {

@@ -13,7 +13,7 @@ import ./road_map { RoadMap }
 import ./stops { can_time_stops, read_stops, stops_code, write_stops }
 import ./timeline { Timeline }
 import ./trip { Trip }
-import ./turns { TooLong }
+import ./turns { TooLong, pays_for }
 
 pub const version = 1
 const header_size = 9
@@ -152,6 +152,14 @@ fn read_body(map: RoadMap, body: [u8], most_segments: Size) -> Trip fails Malfor
 
 pub fn read_trip(edit input: Reader, map: RoadMap, most_segments: Size) -> Trip
     fails Malformed | TooLong {
+  claim if succeeds {
+    result.is_on(map) and result.segment_count() <= most_segments
+  }
+
+  claim if succeeds {
+    pays_for(old input.bits_left() - input.bits_left(), result.item_count())
+  }
+
   claim every written: Trip, leg_times: Timeline, stop_times: Timeline {
     code = trip_code(written, leg_times, stop_times)
     if has_code(written, leg_times, stop_times) and (old input).has_next(code) {
