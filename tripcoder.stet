@@ -10,7 +10,7 @@ import ./coder/joining
 import ./coder/log
 import ./coder/parts
 import ./coder/road_map
-import ./coder/sending
+import ./coder/sending { reads_back }
 import ./coder/trip
 import ./coder/upload
 
@@ -140,23 +140,23 @@ pub fn first_part(
   stops: [Stop],
   is_last: Bool,
 ) -> List<u8> fails LogError {
+  spec header = sending.first_header(round, fixes, is_last)
+
   claim succeeds == log.is_valid(fixes, stops)
-  claim if succeeds
-      and sending.reads_back(
-        map,
-        result,
-        sending.first_header(round, fixes, is_last),
-        fixes,
-        stops,
-        tolerance,
-      ) returns is_right {
+  claim if succeeds and reads_back(map, result, header, fixes, stops, tolerance) returns is_right {
     is_right
+  }
+
+  claim if succeeds and parts.read(map, result, default_most_segments) returns own {
+    sending.is_faithful(own, header, fixes, stops, tolerance)
   }
 
   claim never panics
   claim terminates
 
-  sending.first_part(map, round, tolerance, fixes, stops, is_last)
+  log.validate(fixes, stops)
+  first = sending.first_header(round, fixes, is_last)
+  sending.faithful_part(map, first, none, fixes, stops, tolerance)
 }
 
 // Returns the part that follows `latest`, with the fixes and the ended stops that haven't been sent
@@ -164,19 +164,37 @@ pub fn first_part(
 pub fn next_part(map: RoadMap, latest: [u8], fixes: [Fix], stops: [Stop], is_last: Bool) -> List<u8>
     fails LogError | PartError {
   claim if succeeds {
-    parts.read(map, latest, default_most_segments) returns sent
-      and sending.can_follow(sent, fixes, stops)
+    parts.read(map, latest, default_most_segments) returns before
+      and sending.can_follow(before, fixes, stops)
+      and sending.next_header(before, fixes, is_last) is not none
   }
 
-  claim if parts.read(map, latest, default_most_segments) returns sent
-      and sending.is_sendable(sent) {
-    succeeds == sending.can_follow(sent, fixes, stops)
+  claim if parts.read(map, latest, default_most_segments) returns before
+      and sending.next_header(before, fixes, is_last) is some(next) {
+    tolerance = before.trip.tolerance
+    (if before.handover() returns _ and sending.can_follow(before, fixes, stops) { succeeds })
+      and (if succeeds and reads_back(map, result, next, fixes, stops, tolerance) returns is_right {
+        is_right
+      })
+      and if succeeds and parts.read(map, result, default_most_segments) returns own {
+        sending.is_faithful(own, next, fixes, stops, tolerance)
+      }
   }
 
   claim never panics
   claim terminates
 
-  sending.next_part(map, latest, fixes, stops, is_last)
+  sent = parts.read(map, latest, default_most_segments)
+  if sent.header.is_last { fail PartError.after_last }
+
+  left = sent.handover()
+  if fixes.size > 0 and left is some(handover) and fixes[0].time <= handover.last.time {
+    fail LogError.fix_out_of_order(0)
+  }
+
+  log.validate(fixes, stops)
+  header = sending.next_header(sent, fixes, is_last) else fail PartError.damaged
+  sending.faithful_part(map, header, left, fixes, stops, sent.trip.tolerance)
 }
 
 // Returns which part of which round this is, and the map that it needs.
@@ -194,6 +212,12 @@ pub fn join(
   arrived: [List<u8>],
   most_segments: Size = default_most_segments,
 ) -> Joined fails JoinError {
+  claim if succeeds {
+    every bytes in arrived {
+      parts.read(map, bytes, most_segments) returns own and joining.is_in(own, result.trip)
+    }
+  }
+
   claim if succeeds { result.trip.segment_count() <= most_segments }
   claim never panics
   claim terminates

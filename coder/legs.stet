@@ -16,7 +16,7 @@ import ./route { longest_route }
 import ./schedule { Knot, Schedule, distance_step }
 import ./timeline { Timeline }
 import ./track { Track, Waypoint, are_in_order, grid_step }
-import ./trip { Drive, Leg, are_in_time_order, are_sound }
+import ./trip { Drive, Leg, are_in_time_order, are_in_turn, are_sound }
 import ./turns { TooLong, TurnCoder, pays_for }
 
 part proofs/legs
@@ -70,7 +70,7 @@ pub fn read_legs(
   tolerance: Tolerance,
   most_segments: Size,
 ) -> List<Leg> fails Malformed | TooLong {
-  claim if succeeds { are_sound(result, map) }
+  claim if succeeds { are_sound(result, map) and are_in_turn(result) }
   claim if succeeds { result.sum(leg => leg.segment_count()) <= most_segments }
   claim if succeeds {
     pays_for(old input.bits_left() - input.bits_left(), result.sum(leg => leg.item_count()))
@@ -97,6 +97,7 @@ pub fn read_legs(
   spec starts_on_road = is_on_road
   for at in 0..count {
     invariant legs.size == at
+    invariant are_in_turn(legs) and every each in legs { each.end().micros() <= coder.timeline.now }
     invariant room >= 0 and legs.sum(leg => leg.segment_count()) + room == most_segments
     invariant if at == 0 {
       coder == first_coder and input.rest() == first_input.rest() and is_on_road == starts_on_road
@@ -268,6 +269,11 @@ fn LegCoder.read_drive(edit self, edit input: Reader, map: RoadMap, room: Size) 
     )
   }
 
+  claim if succeeds {
+    old @timeline.now < result.schedule.first().time.micros()
+      and result.schedule.last().time.micros() == @timeline.now
+  }
+
   route = @turns.read(edit input, map, room)
   later_knots = input.number(edit @knot_counts)
 
@@ -275,6 +281,7 @@ fn LegCoder.read_drive(edit self, edit input: Reader, map: RoadMap, room: Size) 
   var schedule = Schedule(@read_knot(edit input, 0, route.length(), edit pace))
   for _ in 0..later_knots {
     invariant schedule.last().time.micros() == @timeline.now
+    invariant old @timeline.now < schedule.first().time.micros()
 
     // A Drive needs every knot to be on its route.
     invariant 0 <= schedule.first().distance and schedule.last().distance <= route.length()
@@ -337,6 +344,7 @@ fn LegCoder.write_track(edit self, edit out: Writer, track: Track) {
 }
 
 fn LegCoder.read_track(edit self, edit input: Reader) -> Track fails Malformed {
+  claim if succeeds { are_between(result.waypoints, old @timeline, @timeline) }
   claim if succeeds {
     result.waypoints.size <= old input.bits_left() - input.bits_left()
   }
@@ -354,6 +362,7 @@ fn LegCoder.read_track(edit self, edit input: Reader) -> Track fails Malformed {
 fn LegCoder.read_waypoints(edit self, edit input: Reader, count: Int) -> List<Waypoint>
     fails Malformed {
   require count > 0
+  claim if succeeds { are_between(result, old @timeline, @timeline) }
   claim if succeeds {
     result.size == count and count <= old input.bits_left() - input.bits_left()
   }
@@ -366,6 +375,12 @@ fn LegCoder.read_waypoints(edit self, edit input: Reader, count: Int) -> List<Wa
 
   var waypoints = List<Waypoint>()
   for at in 0..count {
+    invariant if at == 0 {
+      waypoints.size == 0 and @timeline == old @timeline
+    } else {
+      are_between(waypoints, old @timeline, @timeline)
+    }
+
     invariant every written: List<Waypoint> {
       if written.size == count and (old self).finds(written, old input) {
         waypoints == written[..at]
@@ -401,6 +416,10 @@ fn LegCoder.write_waypoint(edit self, edit out: Writer, waypoint: Waypoint) {
 }
 
 fn LegCoder.read_waypoint(edit self, edit input: Reader) -> Waypoint fails Malformed {
+  claim if succeeds {
+    old @timeline.now < result.time.micros() and result.time.micros() == @timeline.now
+  }
+
   claim if succeeds { input.bits_left() < old input.bits_left() }
   claim every written: Waypoint {
     if (old self).can_move_to(written.time) and (old input).has_next((old self).code_of(written)) {

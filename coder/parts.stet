@@ -22,7 +22,7 @@ import ./handover { Handover }
 import ./legs { are_off_road }
 import ./road_map { RoadMap }
 import ./timeline { Timeline }
-import ./trip { Leg, Trip, count_segments, segment_total }
+import ./trip { Leg, Trip, are_in_turn, are_joined, count_segments, segment_total }
 import ./turns { TooLong, TurnCoder }
 import ./upload { checksum_size }
 
@@ -158,19 +158,29 @@ pub fn Part.label(self) -> PartLabel {
   PartLabel { round: @header.round, number: @header.number, map_fingerprint: @bytes.load_le64(1) }
 }
 
-pub fn checksum(bytes: [u8]) -> u32 { bytes.load_le32(bytes.size - checksum_size) }
+pub fn Part.checksum(self) -> u32 { @bytes.load_le32(@bytes.size - checksum_size) }
 
 // What a part says with the map, but without the part before it. `rest` has any route from there.
 pub type Contents {
   pub readonly header: Header,
+  pub readonly checksum: u32,
   pub readonly trip: Trip,
   overdraft: u16,
   rest: Reader,
 }
 
+pub spec fn Contents.is_sound(self, map: RoadMap, most_segments: Int) -> Bool {
+  @trip.is_on(map)
+    and @trip.gaps.size == 0
+    and are_in_turn(@trip.legs)
+    and segment_total(@legs()) <= most_segments
+    and (@trip.legs.size > 0 or not @header.has_fixes)
+}
+
+// Anyone can compute a checksum, so this trusts nothing that it reads.
 pub fn read(map: RoadMap, bytes: [u8], most_segments: Size) -> Contents fails PartError {
   claim if succeeds {
-    result.is_within(map, most_segments) and upload.is_sealed_for(map, bytes)
+    result.is_sound(map, most_segments) and upload.is_sealed_for(map, bytes)
   }
 
   claim every header: Header, written: Trip {
@@ -179,45 +189,30 @@ pub fn read(map: RoadMap, bytes: [u8], most_segments: Size) -> Contents fails Pa
     }
   }
 
-  Part.open_for(map, bytes).read(map, most_segments)
-}
-
-pub spec fn Contents.is_within(self, map: RoadMap, most_segments: Int) -> Bool {
-  @trip.is_on(map) and segment_total(@legs()) <= most_segments
-}
-
-// Anyone can compute a checksum, so this trusts nothing that it reads.
-pub fn Part.read(self, map: RoadMap, most_segments: Size) -> Contents fails PartError {
-  claim if succeeds {
-    result.is_within(map, most_segments) and result.header == @header
-  }
-
-  claim every written: Trip {
-    if is_rest_of(@rest.rest(), @header, written) { succeeds and result.trip == written }
-  }
+  opened = Part.open_for(map, bytes)
 
   // The point that an empty part remembers isn't in the joined trip, so it's outside the limit.
-  room = if @header.has_fixes { most_segments } else { 1 }
-  read_contents(@rest, map, @header, room) catch e {
-    if e is TooLong(_) and @header.has_fixes { fail :too_many_segments(most_segments) }
+  room = if opened.header.has_fixes { most_segments } else { 1 }
+  opened.read_contents(map, room) catch e {
+    if e is TooLong(_) and opened.header.has_fixes { fail :too_many_segments(most_segments) }
     fail :damaged
   }
 }
 
-fn read_contents(take input: Reader, map: RoadMap, header: Header, most_segments: Size) -> Contents
+fn Part.read_contents(self, map: RoadMap, most_segments: Size) -> Contents
     fails Malformed | TooLong {
   claim every written: Trip {
-    if is_rest_of((old input).rest(), header, written) { succeeds and result.trip == written }
+    if is_rest_of(@rest.rest(), @header, written) { succeeds and result.trip == written }
   }
 
-  var overdraft_scale = Scale(0)
+  var input = @rest, overdraft_scale = Scale(0)
   overdraft = u16.of(input.number(edit overdraft_scale)) else fail Malformed {}
   trip = upload.read_trip(edit input, map, most_segments)
-  if header.has_fixes and trip.legs.is_empty() { fail Malformed {} }
+  if @header.has_fixes and trip.legs.is_empty() { fail Malformed {} }
 
-  may_have_link = header.has_fixes and trip.legs[0] is :on_road(_)
+  may_have_link = @header.has_fixes and trip.legs[0] is :on_road(_)
   if not may_have_link { input.finish() }
-  Contents { header, trip, overdraft, rest: input }
+  Contents { header: @header, checksum: @checksum(), trip, overdraft, rest: input }
 }
 
 // Returns none if no fix has been sent yet. The last part has no handover to ask for.
@@ -234,40 +229,33 @@ pub fn Contents.legs(self) -> [Leg] {
 // Returns how many more segments they now have.
 pub fn Contents.add_to(self, edit legs: List<Leg>, map: RoadMap, most_segments: Size) -> Int
     fails PartError {
-  proved require @is_within(map, most_segments), every leg in legs { leg.is_on(map) }
+  spec own = @legs()
+
+  proved require @is_sound(map, most_segments), every leg in legs { leg.is_on(map) }
   claim every leg in legs { leg.is_on(map) }
   claim if succeeds {
     result >= 0 and segment_total(legs) == segment_total(old legs) + result
   }
 
-  @read_onto(edit legs, map, most_segments) catch e {
-    if e is TooLong(_) { fail :too_many_segments(most_segments) }
-    fail :damaged
-  }
-}
+  claim if succeeds { are_joined(legs, old legs, own) }
 
-fn Contents.read_onto(self, edit legs: List<Leg>, map: RoadMap, most_segments: Size) -> Int {
-  proved require @is_within(map, most_segments), every leg in legs { leg.is_on(map) }
-  claim every leg in legs { leg.is_on(map) }
-  claim if succeeds {
-    result >= 0 and segment_total(legs) == segment_total(old legs) + result
-  }
-
-  own = @legs()
-  var input = @rest, added = Int(count_segments(own))
-  if own.first() is some(:on_road(next)) and legs.last() is some(:on_road(_)) {
+  var input = @rest, added = Int(count_segments(@legs()))
+  if @legs().first() is some(:on_road(next)) and legs.last() is some(:on_road(_)) {
     some(:on_road(drive)) = legs.pop() else never
     var turns = TurnCoder.starting_on(drive.route.last().edge)
-    link = turns.read(edit input, map, most_segments)
-    legs.push(:on_road(drive.followed_by(map, link, next)))
-    legs.extend(own[1..])
+    link = turns.read(edit input, map, most_segments) catch e {
+      fail if e is TooLong(_) { :too_many_segments(most_segments) } else { :damaged }
+    }
+
+    legs.push(:on_road(drive.followed_by(map, link, next) catch _ { fail :damaged }))
+    legs.extend(@legs()[1..])
 
     // The link shares a step with each drive.
     added += link.steps.size - 2
   } else {
-    legs.extend(own)
+    legs.extend(@legs())
   }
 
-  input.finish()
+  input.finish() catch _ { fail :damaged }
   added
 }

@@ -1,8 +1,11 @@
 // Rules that take several of the package's calls, stated in terms of the caller's own lists.
 
+import ./parts
 import ./route { Route }
+import ./trip { has_no_holes }
 import ../tripcoder {
-  Fix, Point, RoadMap, Segment, Stop, Tolerance, decode, encode, join, part_label,
+  Fix, Point, RoadMap, Segment, Stop, Tolerance, Trip, decode, default_most_segments, encode,
+  first_part, join, next_part, part_label,
 }
 
 pub proof fn uploads_are_faithful(map: RoadMap, fixes: [Fix], stops: [Stop], tolerance: Tolerance) {
@@ -121,4 +124,80 @@ pub proof fn joined_road_legs_connect(
 pub proof fn nothing_is_both_whole_and_part(map: RoadMap, bytes: [u8]) {
   claim if decode(map, bytes) returns _ { part_label(bytes) fails :whole_upload }
   claim if part_label(bytes) returns _ { decode(map, bytes) fails :unknown_version(_) }
+}
+
+// Whether the trip has each of these stops, and a position within tolerance of each fix.
+pub spec fn gives_back(trip: Trip, fixes: [Fix], stops: [Stop], tolerance: Tolerance) -> Bool {
+  (every stop in stops { trip.stops.has(stop) }) and every fix in fixes {
+    trip.position_at(fix.time) is some(position)
+      and squared_distance(fix.position, position) <= tolerance * tolerance
+  }
+}
+
+pub proof fn a_first_part_comes_back(
+  map: RoadMap,
+  round: u32,
+  tolerance: Tolerance,
+  fixes: [Fix],
+  stops: [Stop],
+  is_last: Bool,
+  arrived: [List<u8>],
+) {
+  claim if first_part(map, round, tolerance, fixes, stops, is_last) returns bytes
+      and arrived.has(bytes)
+      and join(map, arrived) returns joined {
+    parts.read(map, bytes, default_most_segments).trip.tolerance == tolerance
+      and gives_back(joined.trip, fixes, stops, tolerance)
+  }
+}
+
+pub proof fn a_later_part_comes_back(
+  map: RoadMap,
+  latest: [u8],
+  fixes: [Fix],
+  stops: [Stop],
+  is_last: Bool,
+  arrived: [List<u8>],
+) {
+  claim if next_part(map, latest, fixes, stops, is_last) returns bytes
+      and parts.read(map, latest, default_most_segments) returns sent
+      and arrived.has(bytes)
+      and join(map, arrived) returns joined {
+    parts.read(map, bytes, default_most_segments).trip.tolerance == sent.trip.tolerance
+      and gives_back(joined.trip, fixes, stops, sent.trip.tolerance)
+  }
+}
+
+// From a part's first fix to its last, it doesn't matter which other parts have arrived.
+pub proof fn positions_in_a_part_never_change(
+  map: RoadMap,
+  bytes: List<u8>,
+  early: [List<u8>],
+  late: [List<u8>],
+  time: Moment,
+) {
+  require early.has(bytes), late.has(bytes)
+  claim if parts.read(map, bytes, default_most_segments) returns own
+      and own.header.has_fixes
+      and own.trip.start() is some(start)
+      and own.trip.end() is some(end)
+      and start <= time <= end
+      and join(map, early) returns first
+      and join(map, late) returns second {
+    first.trip.position_at(time) is not none
+      and first.trip.position_at(time) == second.trip.position_at(time)
+  }
+
+  if parts.read(map, bytes, default_most_segments) returns own
+      and own.trip.start() is some(start)
+      and own.trip.end() is some(end)
+      and start <= time <= end {
+    has_no_holes(own.trip, time)
+  }
+}
+
+pub proof fn parts_for_another_map_are_refused(map: RoadMap, arrived: [List<u8>]) {
+  claim if join(map, arrived) returns _ {
+    every bytes in arrived { part_label(bytes).map_fingerprint == map.fingerprint }
+  }
 }

@@ -4,6 +4,8 @@ import ./geometry { Line, Point, Span, Tolerance }
 import ./log { Sighting, offsets_near_all }
 import ./road_map { Edge, RoadMap }
 
+part proofs/route
+
 // The part of an edge from offset `entry` to offset `exit`, which is all of it unless the vehicle
 // turned back. An offset plus `origin` is a distance along the route.
 pub data Step { edge: Edge, line: Line, entry: u32, exit: u32, origin: Int }
@@ -81,6 +83,11 @@ pub fn Route.extend(edit self, map: ProofOnly<RoadMap>, onward: Route, reached: 
   proved require @is_on(map), onward.is_on(map)
   claim @is_on(map)
   claim if succeeds { @extends(old self, onward) and reached <= @length() }
+  claim if succeeds {
+    (old self).last().line == onward.steps[0].line
+      and reached <= (old self).last().origin + onward.steps[0].exit
+  }
+
   claim never panics
 
   (last, first) = (@last(), onward.steps[0])
@@ -100,34 +107,22 @@ pub fn Route.extend(edit self, map: ProofOnly<RoadMap>, onward: Route, reached: 
   @steps.append(onward.steps[1..].map(step => Step { ..step, origin: last.origin + step.origin }))
 }
 
-pub spec fn Route.extends(self, before: Route, onward: Route) -> Bool {
-  joint = before.steps.size - 1
-  @steps.size == joint + onward.steps.size
-    and @length() == before.last().origin + onward.length()
-    and (every at in 0..joint { @steps[at] == before.steps[at] })
-    and @steps[joint] == Step { ..before.last(), exit: onward.steps[0].exit }
-    and every at in 1..onward.steps.size {
-      step = @steps[joint + at]
-      step.origin == before.last().origin + onward.steps[at].origin
-        and step == Step { ..onward.steps[at], origin: step.origin }
-    }
-}
-
-proof fn steps_are_in_order(route: Route, earlier: Int, later: Int) {
-  require 0 <= earlier < later < route.steps.size
-  decreases later
-  claim route.steps[earlier].origin + route.steps[earlier].exit
-    <= route.steps[later].origin + route.steps[later].entry
-
-  if earlier < later - 1 { steps_are_in_order(route, earlier, later - 1) }
-}
-
 pub fn Route.point_at(self, distance: Int) -> Point {
   require 0 <= distance <= @length()
   claim never panics
+  claim terminates
 
-  step = @steps[@steps.partition_point(each => each.origin + each.exit < distance)]
+  step = @steps[@step_for(distance)]
   step.line.point_at(distance - step.origin)
+}
+
+fn Route.step_for(self, distance: Int) -> Size {
+  require 0 <= distance <= @length()
+  claim @is_step_for(result, distance)
+  claim never panics
+  claim terminates
+
+  @steps.partition_point(each => each.origin + each.exit < distance)
 }
 
 // A wide tolerance can cover a whole route. Looking no further than this keeps the work for each

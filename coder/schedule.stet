@@ -40,6 +40,7 @@ pub fn Schedule.add(edit self, knot: Knot) {
 pub fn Schedule.distance_at(self, time: Moment) -> Int {
   require @first().time <= time <= @last().time
   claim @first().distance <= result <= @last().distance
+  claim terminates
 
   next = @knots.partition_point(knot => knot.time < time)
   if @knots[next].time == time { return @knots[next].distance }
@@ -56,6 +57,30 @@ pub proof fn distance_never_falls(schedule: Schedule, earlier: Moment, later: Mo
   require schedule.first().time <= earlier <= later <= schedule.last().time
   require schedule.first().distance >= 0
   claim schedule.distance_at(earlier) <= schedule.distance_at(later)
+}
+
+// Whether its knots from `skipped` on begin with those of `other`, but this much further along.
+pub spec fn Schedule.has_all(self, other: Schedule, skipped: Int, shift: Int) -> Bool {
+  0 <= skipped and skipped + other.knots.size <= @knots.size and every at, knot in other.knots {
+    @knots[skipped + at].time == knot.time
+      and @knots[skipped + at].distance == knot.distance + shift
+  }
+}
+
+pub proof fn keeps_distance(
+  whole: Schedule,
+  other: Schedule,
+  skipped: Int,
+  shift: Int,
+  time: Moment,
+) {
+  require whole.has_all(other, skipped, shift), other.first().time <= time <= other.last().time
+  require whole.first().distance >= 0, other.first().distance >= 0
+  claim whole.first().time <= time <= whole.last().time
+  claim whole.distance_at(time) == other.distance_at(time) + shift
+
+  prove whole.knots.partition_point(knot => knot.time < time)
+    == skipped + other.knots.partition_point(knot => knot.time < time)
 }
 
 pub type Stride = Int where 1 <= it <= max_coordinate

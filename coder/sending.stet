@@ -1,31 +1,25 @@
-// Makes a round's parts in the tanker, each from the one before it.
+// Makes one part of a round, and checks it before the tanker lets go of its log.
 
 import ./codes { Number }
 import ./fitting { Fitted }
 import ./geometry { Tolerance }
 import ./handover { Handover }
-import ./log { Fix, LogError, Stop }
-import ./parts { Contents, Header, PartError }
+import ./log { Fix, Stop }
+import ./parts { Contents, Header }
 import ./road_map { RoadMap }
 import ./track { Track }
 import ./trip { Leg, Trip }
 import ./upload
 import ../tripcoder { default_most_segments }
 
-pub fn first_part(
-  map: RoadMap,
-  round: u32,
-  tolerance: Tolerance,
-  fixes: [Fix],
-  stops: [Stop],
-  is_last: Bool,
-) -> List<u8> fails LogError {
-  log.validate(fixes, stops)
-  faithful_part(map, first_header(round, fixes, is_last), none, fixes, stops, tolerance)
-}
-
 pub fn first_header(round: u32, fixes: [Fix], is_last: Bool) -> Header {
   Header { round, follows: 0, number: 0, is_last, has_fixes: fixes.size > 0 }
+}
+
+// Returns none if the number was forged, since no round gets to the highest.
+pub fn next_header(sent: Contents, fixes: [Fix], is_last: Bool) -> Header? {
+  number = try Number.of(sent.header.number + 1)
+  Header { ..sent.header, follows: sent.checksum, number, is_last, has_fixes: fixes.size > 0 }
 }
 
 pub spec fn can_follow(sent: Contents, fixes: [Fix], stops: [Stop]) -> Bool {
@@ -34,37 +28,8 @@ pub spec fn can_follow(sent: Contents, fixes: [Fix], stops: [Stop]) -> Bool {
     and if fixes.size > 0 and sent.trip.end() is some(end) { end < fixes[0].time } else { true }
 }
 
-pub fn is_sendable(sent: Contents) -> Bool {
-  _ = sent.handover() catch _ { return false }
-  sent.header.number + 1 < 1 << 62
-}
-
-pub fn next_part(map: RoadMap, latest: [u8], fixes: [Fix], stops: [Stop], is_last: Bool) -> List<u8>
-    fails LogError | PartError {
-  sent = parts.read(map, latest, default_most_segments)
-  if sent.header.is_last { fail PartError.after_last }
-
-  left = sent.handover()
-  if fixes.size > 0 and left is some(handover) and fixes[0].time <= handover.last.time {
-    fail LogError.fix_out_of_order(0)
-  }
-
-  log.validate(fixes, stops)
-  header = Header {
-    round: sent.header.round,
-    follows: parts.checksum(latest),
-
-    // No round has this many parts, so the number was forged.
-    number: Number.of(sent.header.number + 1) else fail PartError.damaged,
-    is_last,
-    has_fixes: fixes.size > 0,
-  }
-
-  faithful_part(map, header, left, fixes, stops, sent.trip.tolerance)
-}
-
 // As with a whole upload, a match is read back before it's used, and coordinates replace a bad one.
-fn faithful_part(
+pub fn faithful_part(
   map: RoadMap,
   header: Header,
   left: Handover?,

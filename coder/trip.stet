@@ -3,9 +3,11 @@
 import ./geometry { Point, Tolerance }
 import ./log { Fix, Stop }
 import ./road_map { RoadMap }
-import ./route { CannotExtend, Route, Step }
-import ./schedule { Knot, Schedule }
+import ./route { CannotExtend, Route, Step, keeps_earlier_point, keeps_onward_point }
+import ./schedule { Knot, Schedule, keeps_distance }
 import ./track { Track, Waypoint, are_in_order }
+
+part proofs/trip
 
 pub data Drive { route: Route, schedule: Schedule }
   where 0 <= schedule.first().distance, schedule.last().distance <= route.length()
@@ -30,12 +32,15 @@ pub fn Drive.followed_by(take self, map: RoadMap, link: Route, next: Drive) -> D
       and result.schedule.last().time == next.schedule.last().time
   }
 
+  claim if succeeds { result.keeps(old self) and result.keeps(next) }
   claim never panics
 
+  spec earlier = self
   var route = take @route, schedule = take @schedule
   left = schedule.last()
   route.extend(proof_only(map), link, left.distance)
 
+  spec linked = route
   Step { origin, entry, .. } = route.last()
   (reached, start) = (max(left.distance, origin + entry), next.schedule.first())
   if start.time <= left.time or origin + start.distance < reached { fail CannotExtend {} }
@@ -47,6 +52,14 @@ pub fn Drive.followed_by(take self, map: RoadMap, link: Route, next: Drive) -> D
   }
 
   for at, knot in next.schedule.knots {
+    invariant schedule.has_all(earlier.schedule, 0, 0)
+      and schedule.knots.size == earlier.schedule.knots.size + at
+    invariant every done in 0..at {
+      added = schedule.knots[earlier.schedule.knots.size + done]
+      added.time == next.schedule.knots[done].time
+        and added.distance == next.schedule.knots[done].distance + origin
+    }
+
     invariant schedule.first() == (old self).schedule.first()
     invariant if at == 0 {
       schedule.last() == left
@@ -58,7 +71,10 @@ pub fn Drive.followed_by(take self, map: RoadMap, link: Route, next: Drive) -> D
     schedule.add(Knot { ..knot, distance: origin + knot.distance })
   }
 
-  Drive { route, schedule }
+  whole = Drive { route, schedule }
+  proof keeps_earlier_drive(whole, earlier, link, linked, next.route)
+  proof keeps_next_drive(whole, linked, next, earlier.schedule.knots.size)
+  whole
 }
 
 pub type Leg = on_road(Drive) | off_road(Track)
@@ -144,6 +160,10 @@ pub fn Leg.end(self) -> Moment {
 
 // Returns none before the leg starts. `time` can't be after its end.
 fn Leg.position_at(self, time: Moment) -> Point? {
+  require time <= @end()
+  claim never panics
+  claim terminates
+
   match self {
     :on_road(drive) if drive.schedule.first().time <= time =>
       drive.route.point_at(drive.schedule.distance_at(time))
@@ -209,12 +229,15 @@ pub fn Trip.position_at(self, time: Moment) -> Point? {
   claim never panics
   claim terminates
 
-  index = @legs.partition_point(leg => leg.end() < time)
+  index = @leg_for(time)
   leg = try @legs.get(index)
   if leg.position_at(time) is some(position) { return position }
   if @gaps.get(@gaps.partition_point(gap => gap < index)) == index { return none }
   (try @legs.get(index - 1)).last().toward(leg.first(), time)
 }
+
+// Returns the index of the first leg that doesn't end before `time`.
+fn Trip.leg_for(self, time: Moment) -> Size { @legs.partition_point(leg => leg.end() < time) }
 
 // Whether it has these very stops, and a position within tolerance of each fix.
 pub spec fn is_faithful(trip: Trip, fixes: [Fix], stops: [Stop], tolerance: Tolerance) -> Bool {

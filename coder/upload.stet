@@ -12,7 +12,7 @@ import ./legs
 import ./road_map { RoadMap }
 import ./stops { can_time_stops, read_stops, stops_code, write_stops }
 import ./timeline { Timeline }
-import ./trip { Trip }
+import ./trip { Trip, are_in_turn }
 import ./turns { TooLong, pays_for }
 
 pub const version = 1
@@ -153,9 +153,10 @@ fn read_body(map: RoadMap, body: [u8], most_segments: Size) -> Trip fails Malfor
 pub fn read_trip(edit input: Reader, map: RoadMap, most_segments: Size) -> Trip
     fails Malformed | TooLong {
   claim if succeeds {
-    result.is_on(map) and result.segment_count() <= most_segments
+    result.is_on(map) and are_in_turn(result.legs) and result.segment_count() <= most_segments
   }
 
+  claim if succeeds { result.gaps.size == 0 }
   claim if succeeds {
     pays_for(old input.bits_left() - input.bits_left(), result.item_count())
   }

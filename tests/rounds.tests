@@ -104,7 +104,7 @@ fn expect_matched(map: RoadMap, batches: [Batch], sent: [List<u8>], tolerance: T
       expect sent[index] == parts.write(map, opened.header, fitted)
     }
 
-    if not is_last { left = opened.read(map, 1 << 56).handover() }
+    if not is_last { left = parts.read(map, sent[index], 1 << 56).handover() }
   }
 }
 

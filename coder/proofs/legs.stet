@@ -141,3 +141,10 @@ spec fn lists_all(times: [Moment], leg: Leg) -> Bool {
     :off_road(track) => every waypoint in track.waypoints { times.has(waypoint.time) }
   }
 }
+
+// Whether the waypoints start after one timeline's moment, and end at the other's.
+spec fn are_between(waypoints: [Waypoint], from: Timeline, to: Timeline) -> Bool {
+  waypoints.size > 0
+    and from.now < waypoints[0].time.micros() <= to.now
+    and waypoints[waypoints.size - 1].time.micros() == to.now
+}
