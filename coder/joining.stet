@@ -53,6 +53,7 @@ pub fn join(map: RoadMap, arrived: [List<u8>], most_segments: Size) -> Joined fa
 
   var joiner = Joiner { most_segments }, before: Part? = none
   for at, (index, next) in opened {
+    // The legs stay in order of time, and go on having every part that has been added.
     invariant joiner.is_sound(map) and joiner.most_segments == most_segments
     invariant (before is none) == (at == 0)
     invariant if before is some(earlier) {

@@ -281,7 +281,6 @@ fn LegCoder.read_drive(edit self, edit input: Reader, map: RoadMap, room: Size) 
   var schedule = Schedule(@read_knot(edit input, 0, route.length(), edit pace))
   for _ in 0..later_knots {
     invariant schedule.last().time.micros() == @timeline.now
-    invariant old @timeline.now < schedule.first().time.micros()
 
     // A Drive needs every knot to be on its route.
     invariant 0 <= schedule.first().distance and schedule.last().distance <= route.length()

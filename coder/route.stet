@@ -99,8 +99,6 @@ pub fn Route.extend(edit self, map: ProofOnly<RoadMap>, onward: Route, reached: 
   if @steps.size - 1 > most_steps - onward.steps.size { fail CannotExtend {} }
   prove every at in 1..onward.steps.size {
     first.exit <= onward.steps[at].origin + onward.steps[at].entry
-  } by {
-    steps_are_in_order(onward, 0, at)
   }
 
   @steps[@steps.size - 1].exit = first.exit

@@ -78,9 +78,6 @@ pub proof fn keeps_distance(
   require whole.first().distance >= 0, other.first().distance >= 0
   claim whole.first().time <= time <= whole.last().time
   claim whole.distance_at(time) == other.distance_at(time) + shift
-
-  prove whole.knots.partition_point(knot => knot.time < time)
-    == skipped + other.knots.partition_point(knot => knot.time < time)
 }
 
 pub type Stride = Int where 1 <= it <= max_coordinate

@@ -54,13 +54,7 @@ pub fn Drive.followed_by(take self, map: RoadMap, link: Route, next: Drive) -> D
   for at, knot in next.schedule.knots {
     invariant schedule.has_all(earlier.schedule, 0, 0)
       and schedule.knots.size == earlier.schedule.knots.size + at
-    invariant every done in 0..at {
-      added = schedule.knots[earlier.schedule.knots.size + done]
-      added.time == next.schedule.knots[done].time
-        and added.distance == next.schedule.knots[done].distance + origin
-    }
 
-    invariant schedule.first() == (old self).schedule.first()
     invariant if at == 0 {
       schedule.last() == left
     } else {

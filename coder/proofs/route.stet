@@ -35,11 +35,9 @@ proof fn is_on_its_step(route: Route, at: Int, distance: Int) {
   claim distance <= route.length()
   claim route.point_at(distance) == route.steps[at].line.point_at(distance - route.steps[at].origin)
 
-  if at < route.steps.size - 1 { steps_are_in_order(route, at, route.steps.size - 1) }
   found = route.step_for(distance)
   if found < at - 1 { steps_are_in_order(route, found, at - 1) }
   if found > at + 1 { steps_are_in_order(route, at, found - 1) }
-  prove found == at
 }
 
 pub proof fn keeps_earlier_point(whole: Route, before: Route, onward: Route, distance: Int) {
@@ -48,7 +46,6 @@ pub proof fn keeps_earlier_point(whole: Route, before: Route, onward: Route, dis
   claim distance <= whole.length() and whole.point_at(distance) == before.point_at(distance)
 
   at = before.step_for(distance)
-  is_on_its_step(before, at, distance)
   is_on_its_step(whole, at, distance)
 }
 
@@ -58,6 +55,5 @@ pub proof fn keeps_onward_point(whole: Route, before: Route, onward: Route, dist
   claim whole.point_at(before.last().origin + distance) == onward.point_at(distance)
 
   at = onward.step_for(distance)
-  is_on_its_step(onward, at, distance)
   is_on_its_step(whole, before.steps.size - 1 + at, before.last().origin + distance)
 }

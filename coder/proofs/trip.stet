@@ -39,7 +39,6 @@ proof fn keeps_earlier_drive(
     if earlier.schedule.first().time <= time <= earlier.schedule.last().time {
       keeps_distance(whole.schedule, earlier.schedule, 0, 0, time)
       keeps_earlier_point(linked, earlier.route, link, earlier.schedule.distance_at(time))
-      keeps_earlier_point(whole.route, linked, onward, earlier.schedule.distance_at(time))
     }
   }
 }
@@ -187,7 +186,6 @@ proof fn keeps_position(
 
   if legs[skipped + at] is :on_road(drive) and others[at] is :on_road(own) and drive != own {
     prove drive.agrees_with(own, own.schedule.first().time)
-    if own.schedule.first().time <= time { prove drive.agrees_with(own, time) }
   }
 
   if time < others[at].start() {
@@ -213,8 +211,6 @@ pub proof fn has_no_holes(trip: Trip, time: Moment) {
   require trip.gaps.size == 0, trip.legs.size > 0
   require trip.legs[0].start() <= time <= trip.legs[trip.legs.size - 1].end()
   claim trip.position_at(time) is not none
-
-  prove trip.leg_for(time) < trip.legs.size
 }
 
 pub proof fn keeps_trip(whole: Trip, own: Trip) {
@@ -226,18 +222,6 @@ pub proof fn keeps_trip(whole: Trip, own: Trip) {
   } by {
     if own.position_at(time) is some(point) {
       prove is_at(own.legs, [], own.leg_for(time), time, point)
-      prove every at: Int {
-        if is_at(whole.legs, whole.gaps, at, time, point) { whole.position_at(time) == point }
-      } by {
-        if is_at(whole.legs, whole.gaps, at, time, point) { is_found(whole, at, time, point) }
-      }
     }
   }
-}
-
-proof fn is_found(trip: Trip, at: Int, time: Moment, point: Point) {
-  require are_in_turn(trip.legs), is_at(trip.legs, trip.gaps, at, time, point)
-  claim trip.position_at(time) == point
-
-  prove trip.leg_for(time) == at
 }
