@@ -120,10 +120,19 @@ pub proof fn joined_road_legs_connect(
   }
 }
 
-// Whatever `join` and `next_part` accept as a part, `part_label` does too.
-pub proof fn nothing_is_both_whole_and_part(map: RoadMap, bytes: [u8]) {
+pub proof fn nothing_is_both_whole_and_part(
+  map: RoadMap,
+  bytes: List<u8>,
+  fixes: [Fix],
+  stops: [Stop],
+  is_last: Bool,
+) {
   claim if decode(map, bytes) returns _ { part_label(bytes) fails :whole_upload }
   claim if part_label(bytes) returns _ { decode(map, bytes) fails :unknown_version(_) }
+  claim if decode(map, bytes) returns _ { next_part(map, bytes, fixes, stops, is_last) fails _ }
+  claim every arrived: List<List<u8>> {
+    if decode(map, bytes) returns _ and arrived.has(bytes) { join(map, arrived) fails _ }
+  }
 }
 
 // Whether the trip has each of these stops, and a position within tolerance of each fix.
