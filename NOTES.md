@@ -22,7 +22,7 @@
 - Logged times aren't stored. The caller supplies the moment that they ask about.
 - A position near a road may be coded off-road: a tanker that crosses a lane on a farm track stays off-road.
 - A usual route is read a pair of segments at a time. So one that leaves out a turn back is taken to have made it, and where two segments join the same two nodes, a turn between them can be counted at the wrong end.
-- The caller isn't told when a whole trip is written as coordinates.
+- The caller isn't told when a whole trip, or a whole part, is written as coordinates.
 - Stops may overlap, be out of order or lie outside the log. They come back as they were given.
 - The decoded vehicle stands still from the first fix of a marked stop to its last, if some place is within tolerance of all those fixes, with a centimeter to spare. If none is, they're treated like any others.
 - Stops that share a fix stand still together, if some place is within tolerance of all their fixes, with a centimeter to spare. If none is, the tolerance wins: the earlier one stands still, and the rest of the later one stands still somewhere else.
@@ -53,6 +53,7 @@
 - The limit on segments counts those of the joined trip's road legs. The part that's named is the one that takes it over.
 - `decode` and `map_fingerprint` refuse a part as `:unknown_version(129)`.
 - A drive that goes on into the next part is one road leg, with the roads between the two parts' fixes, and no repeated segment or distance. The limits on speed and on a detour hold across the cut.
+- After a part that ended off-road, the next can start on a road as freely as a trip can. So with very short parts, crossing a lane can be a road leg.
 - If a part begins with a stop or a wait, the tanker stays where the part before left it, provided that place suits all its fixes in this part, with a centimeter to spare. That holds even if they're over 100 m from the road that it was left on. Stops that share a fix count as one.
 - A part can't tell whether its first fixes are the end of a wait, or part of a stop that hasn't ended. So the tanker also stays for any first fixes that the place suits, up to 120 m from it, unless that would split a stop or a wait.
 - To stay, a wait lets go of the fixes in which the tanker is steadily pulling away, and of those after a marked stop that the part begins with.

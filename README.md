@@ -1,5 +1,5 @@
 # tripcoder
-A Stet package that compresses a vehicle's logged positions against a road map that the sender and the receiver share. It matches the positions to a connected route, and stores only the turns that weren't expected and a sparse schedule of distance against time. Farmyards and unmapped tracks are stored as coordinates. The decoder says where the vehicle was at any logged moment, to within a tolerance that you choose.
+A Stet package that compresses a vehicle's logged positions against a road map that the sender and the receiver share. It matches the positions to a connected route, and stores only the turns that weren't expected and a sparse schedule of distance against time. Farmyards and unmapped tracks are stored as coordinates. The decoder says where the vehicle was at any logged moment, to within a tolerance that you choose. A round can be sent whole, or in parts as it goes.
 
 ## Using it
 Add this folder to your program with `stet add DIR dairy/tripcoder`. Positions are whole centimeters on a flat grid such as UTM, so project latitude and longitude first.
@@ -49,6 +49,36 @@ fn main() {
 
 Both ends have to build the map from the same lists, in the same order. The format is described at the top of coder/upload.stet.
 
+## Sending a round in parts
+The tanker can send what it has at any time, and the dairy joins whichever parts have arrived. With the map, fixes and stops from above:
+
+```stet
+// In the tanker. The latest part is all that it has to keep while the power is off.
+first = tripcoder.first_part(map, round: 7, tolerance: 1500, fixes[..2], [], is_last: false)
+second = tripcoder.next_part(map, first, fixes[2..3], [], is_last: false)
+third = tripcoder.next_part(map, second, fixes[3..], stops, is_last: true)
+
+// At the dairy, in any order.
+joined = tripcoder.join(map, [third, first, third])
+for range in joined.missing { Console.print("waiting for parts {range.first} to {range.last}") }
+
+joined_later = tripcoder.join(map, [third, first, second])
+Console.print("one drive, by segments {joined_later.trip.road_legs()[0].segments}")
+```
+
+| Call | What it does |
+|-|-|
+| `first_part(map, round, tolerance, fixes, stops, is_last)` | Returns part 0 of the round that has this 32-bit number. It fails as `encode` does. |
+| `next_part(map, latest, fixes, stops, is_last)` | Returns the part after `latest`, with the fixes and the ended stops that haven't been sent. It also fails with `:fix_out_of_order(0)` if the first fix is no later than one already sent, with `:after_last`, or with `:damaged`, `:wrong_map`, `:whole_upload` or `:unknown_version` if it can't read `latest`. |
+| `part_label(bytes)` | Returns a part's `round`, `number` and `map_fingerprint`, without the map. |
+| `join(map, parts, most_segments)` | Returns the `trip`, whether it `has_last`, and the ranges that are `missing` below the highest number. The trip has no position between the fixes on either side of a missing part. |
+
+`join` fails with a JoinError, which has the `index` in the list of a part at fault, and the `problem`. That's `:damaged`, `:wrong_map`, `:whole_upload`, `:unknown_version` or `:too_many_segments`, or for parts that can't belong together, `:other_round`, `:other_tolerance`, `:number_taken`, `:after_last`, `:out_of_order` or `:follows_another`. The format is described at the top of coder/parts.stet.
+
+A part is made without the fixes that come after it, and what it says is never taken back. That has two limits:
+- **Where later fixes show that a part ended on the wrong road, or facing the wrong way, the drive may turn back or break there.** That happens at a narrow fork, and just after the tanker joins a road, so it's commoner with short parts.
+- **A stop or a wait moves at a cut, unless the place where the last part left it suits its next fixes.** On a road, a part ends as far back as its fixes allow, so a noisy stop there often edges forward.
+
 ## Size and speed
 demo/main.stet compresses one simulated milk round, and bench/main.stet measures many. Build either with `stet build demo/main.stet -o tmp/demo`, and run what that writes. These figures are for a simulated ten-hour round of about 240 km, with a fix each second and 3 m of noise, which is 590 KB as plain fixes. No real log has been tried.
 
@@ -61,6 +91,17 @@ demo/main.stet compresses one simulated milk round, and bench/main.stet measures
 
 Encoding such a day takes about 12 ms, and decoding 0.15 ms. A map of a million segments takes 0.3 s to build. Choose a tolerance well above the receiver's noise, since each fix that misses the road costs a trip off it. Times on whole seconds are cheapest. If they vary by milliseconds, each point that's kept takes about ten more bits.
 
+The same rounds cost this much in parts, at 15 m. Whole, they average 24 road legs, and no stop moves.
+
+| A part each | Bytes a part | As separate uploads | Bytes a round | Road legs | Stops that move |
+|-|-|-|-|-|-|
+| 10 s | 46.1 | 33.9 | 170,700 | 27 | 49% |
+| 30 s | 47.2 | 35.3 | 58,200 | 26 | 39% |
+| 2 minutes | 52.5 | 40.3 | 16,200 | 25 | 28% |
+| 10 minutes | 81.0 | 68.4 | 5,000 | 24 | 13% |
+
+A part of two minutes takes about 40 us to make, however late in the round, and a day of them takes 0.6 ms to join. Joining 400,000 parts takes 0.4 s.
+
 Time grows in line with the log, with these known exceptions. A long gap may search much of the map. A fix may be read once for each stop that covers it. While the vehicle creeps, each fix may be compared with the last minute's, which takes about 5 us at ten fixes a second and 300 us at a thousand. And a junction costs the square of its roads, so one with 8,000 takes 0.4 s to build.
 
 ## How far to trust it
@@ -72,9 +113,15 @@ The claims are in tripcoder.stet and coder/proved.stet. They all suppose that me
 - In any upload that's accepted, each road leg can be driven on the segments that the map was built from: each starts at the node and the place where the last one ended, in a direction that it allows. The distance along it never goes down, and two road legs have an off-road leg between them.
 - No bytes can make `decode` or `map_fingerprint` panic or loop forever, and the same goes for a Trip's `start`, `end`, `position_at` and `road_legs`. A decoded trip has at most 227 segments, kept points and stops for each byte, and at most `most_segments` segments.
 - `decode` only accepts an upload that has the right checksum and this map's 64-bit fingerprint. Neither is a signature. An upload for a map with another fingerprint fails with `:wrong_map`, which names the one that it needs.
+- `first_part` refuses exactly what `encode` does. `next_part` refuses that too, and a fix that's no later than the end of the latest part, and anything after the last part. It refuses nothing else, given a latest part that it can read and carry on from. Either returns a part that can be read with the same map.
+- If a list of parts joins at the default limit, each part's fixes come back within tolerance, and each of its stops is in the trip, whichever other parts are there. From a part's first fix to its last, there's a position at every moment, and it's the same in every such list.
+- In any list that joins, each road leg can be driven, as above, there are at most `most_segments` segments, and every part has the right checksum and this map's fingerprint.
+- No bytes can make `next_part`, `part_label` or `join` panic or loop forever, and no log can do that to `first_part` or `next_part`.
+- No bytes are accepted both as a whole upload and as a part.
 
 **Checked on every call**
 - Matching to the roads isn't proved to give a right answer, and road legs aren't proved to read back as they were written. So `encode` decodes its own upload and compares it with the log. If they differ, or the match is impossible or has over 4 million segments, it writes the whole trip as coordinates, which is proved to be right. That keeps every promise above, but is larger and has no road legs, and the caller isn't told.
+- `first_part` and `next_part` do the same for each part. They also check that a match joins on to the place where the last part ended, and can be carried on from.
 
 **Only tested**
 - That this fallback isn't needed, on generated maps and logs and on large, awkward ones.
@@ -83,7 +130,11 @@ The claims are in tripcoder.stet and coder/proved.stet. They all suppose that me
 - That the vehicle stands still through stops and waits. Finding them is compared with a slow search.
 - That a wait on the road doesn't split the drive, on generated ways of slowing down and pulling away. Which slow fixes are let go is compared with a slow search too. NOTES.md says which waits stay off-road.
 - That a changed map gets another fingerprint, and that a flipped bit or a cut spoils the checksum.
-- That uploads from version 1 of the format still decode.
+- That uploads and parts from version 1 of the format can still be read.
 - That a trip starts at its first fix and ends at its last, and that a refused log names the item at fault.
+- That the parts of one round do join, and that each part can be carried on from and remembers the last time that was sent.
+- That joining refuses parts that can't belong together, names one at fault, and reports what's missing. A part is tied to the one before it by that one's 32-bit checksum.
+- That a joined trip has no stops but its parts', in their order. That between two parts' fixes the position never changes, and is none if a part is missing.
+- That a drive goes on across a cut with nothing repeated, and that the tanker stays where it was left.
 - That building a RoadMap doesn't panic.
 - How long a call takes, and how that grows with the log. The proofs only say that it ends.

@@ -69,7 +69,8 @@ fn report_parts(map: RoadMap, days: [Day], seconds: Size, tolerance: tripcoder.T
   Console.print(
     "a part each {seconds} s: {(F64(bytes) / F64(count)).to_fixed(1)} bytes a part"
       + " against {(F64(separate) / F64(count)).to_fixed(1)} sent separately,"
-      + " {bytes / days.size} bytes and {trips.sum(trip => trip.road_legs().size) / days.size} road legs a trip,"
+      + " {bytes / days.size} bytes"
+      + " and {trips.sum(trip => trip.road_legs().size) / days.size} road legs a trip,"
       + " {moved} of {days.sum(day => day.stops.size)} stops moved,"
       + " made in {(sent - started).micros() / count} us a part,"
       + " joined in {(joined - sent).micros() / days.size} us"

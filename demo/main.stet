@@ -1,7 +1,7 @@
 // Compresses one day of a milk round, and asks the upload where the tanker was.
 
 import tripcoder { RoadMap }
-import ./countryside { Countryside }
+import ./countryside { Countryside, send }
 
 const tolerance = 1500  // 15 m
 
@@ -32,6 +32,17 @@ fn main() {
       "farm {stop.farm}, at ({place.x}, {place.y}), {stop.arrived} for {stop.departed - stop.arrived}"
     )
   }
+
+  // The same day, sent each two minutes. One part is lost on the way.
+  var parts = send(map, day.split(120), tolerance)
+  Console.print("{parts.size} parts take {parts.sum(bytes => bytes.size)} bytes")
+  _ = parts.remove(100)
+  joined = tripcoder.join(map, parts)
+  for range in joined.missing {
+    Console.print("parts {range.first} to {range.last} are missing")
+  }
+
+  Console.print("the rest join into {joined.trip.road_legs().size} road legs")
 
   // A map from before the last lane was built.
   old_map = RoadMap(land.nodes, land.segments[..land.segments.size - 12])
