@@ -58,9 +58,11 @@ test "a stop stays where it was left for as long as that place suits it" (seed: 
     if not 40 <= at <= 340 { continue }
     end = min(cuts.get(index + 1) else fixes.size, 341)
     left = try trip.position_at(second(at - 1))
-    if fixes[at..end].all(fix => fix.position.is_within(tolerance - 1, left)) {
+    (own, width) = (fixes[at..end], min(tolerance, 2000))
+    is_wait = own.size > 60 and own.all(a => own.all(b => a.position.is_within(width, b.position)))
+    if own.all(fix => fix.position.is_within(tolerance - 1, left)) {
       expect stands_still(trip, at - 1, end - 1)
-    } else if end - at > 60 or end == 341 and cuts.get(index + 1) != 340 {
+    } else if is_wait or end == 341 {
       expect stands_still(trip, at, end - 1)
     }
   }
