@@ -55,7 +55,7 @@
 - A drive that goes on into the next part is one road leg, with the roads between the two parts' fixes, and no repeated segment or distance. The limits on speed and on a detour hold across the cut.
 - After a part that ended off-road, the next can start on a road as freely as a trip can. So with very short parts, crossing a lane can be a road leg.
 - If a part begins with a stop or a wait, the tanker stays where the part before left it, provided that place suits all its fixes in this part, with a centimeter to spare. That holds even if they're over 100 m from the road that it was left on. Stops that share a fix count as one.
-- A part can't tell whether its first fixes are the end of a wait, or part of a stop that hasn't ended. So the tanker also stays for any first fixes that the place suits, up to 120 m from it, unless that would split a stop or a wait.
+- A part can't tell whether its first fixes are the end of a wait, or part of a stop that hasn't ended. So the tanker also stays for any first fixes that the place suits, up to 120 m from it, unless that would split a stop or a wait. So with a wider tolerance than that, a stop that isn't marked yet and hasn't lasted a minute in this part can move, even though the place suits it. Otherwise a wide tolerance would swallow whole drives.
 - To stay, a wait lets go of the fixes in which the tanker is steadily pulling away, and of those after a marked stop that the part begins with.
 - A wait that reaches a cut may go on beyond it. So if no point of a road suits all of it, the end at the cut stands still on the road and the rest is let go, unless the rest has a wait of its own.
 - If a part ends away from the roads, its last fixes stand still if they keep within about half a wait's distance of their mean, since they may be the start of a stop.

@@ -40,7 +40,7 @@ test "a wait on the road stays where it was left, until it pulls away" {
   expect drives(trip) == [(0, 150, [0])] and stands_still(trip, at - 1, 120)
 }
 
-test "a stop stays where it was left for as long as that place suits it" (seed: Int) {
+fn expect_stays(seed: Int) {
   var rng = random.new(seed)
   (tolerance, aside) = (each(1000, 1500, 30_000), each(0, 40))
   path = [
@@ -57,15 +57,27 @@ test "a stop stays where it was left for as long as that place suits it" (seed: 
   for index, at in cuts {
     if not 40 <= at <= 340 { continue }
     end = min(cuts.get(index + 1) else fixes.size, 341)
-    left = try trip.position_at(second(at - 1))
+    left = trip.position_at(second(at - 1)) else panic("a logged moment has no position")
     (own, width) = (fixes[at..end], min(tolerance, 2000))
     is_wait = own.size > 60 and own.all(a => own.all(b => a.position.is_within(width, b.position)))
-    if own.all(fix => fix.position.is_within(tolerance - 1, left)) {
+
+    // Until it's marked or has lasted a minute, the part can't tell a stop from a drive.
+    is_known = is_wait or end == 341
+    reach = if is_known { tolerance } else { min(tolerance, 12_000) }
+    if own.all(fix => fix.position.is_within(reach - 1, left)) {
       expect stands_still(trip, at - 1, end - 1)
-    } else if is_wait or end == 341 {
+    } else if is_known {
       expect stands_still(trip, at, end - 1)
     }
   }
+}
+
+test "a stop stays where it was left for as long as that place suits it" (seed: Int) {
+  expect_stays(seed)
+}
+
+test "that includes a stop too noisy to be a wait, and one that's sent a fix at a time" {
+  expect_stays(each(56, 5_656_452_197_041))
 }
 
 test "a wait that the place doesn't suit still stands still within its part" {
