@@ -1,7 +1,7 @@
 # Notes
 
 ## Open question
-- Should a stop on the road rather stand still across a cut, or never break the drive? A part can't know its next fixes, and the distance can't go down. The ticket promises one road leg outright, and standing still only if the place suits. So a part ends as far back along the road as its fixes allow, and a noisy stop on the road often edges forward at a cut. Ending in the middle would hold more of them, but a fix that then fell back by more than the tolerance would break the drive.
+- What should a short break be listed as, if the tanker can't have gone by road? It may have cut across to a lane that doesn't connect, or only by a long way round. The ticket asks for one leg, but a route never jumps, and the long way round would add distance that nobody drove. So such a break still ends the leg, by the limits on speed and on a detour that a gap in the log already has.
 
 ## Rules that always hold
 1. Ask where the tanker was at any logged moment, and the answer is within the tolerance of what was logged, however far that was from a road.
@@ -16,6 +16,7 @@
 10. Rules 1 to 9 hold for a round in parts too. Whichever parts have arrived, their fixes come back within tolerance, their stops come back exactly, and no route jumps.
 11. A position that the dairy has been given never changes when more parts arrive.
 12. A part is never accepted as a whole upload, nor a whole upload as a part.
+13. Whatever the longest break, each road leg lies within exactly one listed leg, and the list is in order of time. Rules 2, 4, 5 and 6 hold for the listed legs too.
 
 ## Other rules
 - Positions are whole centimeters on a flat grid, such as UTM or a national grid. The caller projects latitude and longitude.
@@ -54,8 +55,18 @@
 - `decode` and `map_fingerprint` refuse a part as `:unknown_version(129)`.
 - A drive that goes on into the next part is one road leg, with the roads between the two parts' fixes, and no repeated segment or distance. The limits on speed and on a detour hold across the cut.
 - After a part that ended off-road, the next can start on a road as freely as a trip can. So with very short parts, crossing a lane can be a road leg.
+- Keeping a drive in one leg matters more than holding a roadside stop still across a cut. So on a road, a part ends as far back as its fixes allow.
 - If a part begins with a stop or a wait, the tanker stays where the part before left it, provided that place suits all its fixes in this part, with a centimeter to spare. That holds even if they're over 100 m from the road that it was left on. Stops that share a fix count as one.
 - A part can't tell whether its first fixes are the end of a wait, or part of a stop that hasn't ended. So the tanker also stays for any first fixes that the place suits, up to 120 m from it, unless that would split a stop or a wait. So with a wider tolerance than that, a stop that isn't marked yet and hasn't lasted a minute in this part can move, even though the place suits it. Otherwise a wide tolerance would swallow whole drives.
 - To stay, a wait lets go of the fixes in which the tanker is steadily pulling away, and of those after a marked stop that the part begins with.
 - A wait that reaches a cut may go on beyond it. So if no point of a road suits all of it, the end at the cut stands still on the road and the rest is let go, unless the rest has a wait of its own.
 - If a part ends away from the roads, its last fixes stand still if they keep within about half a wait's distance of their mean, since they may be the start of a stop.
+
+## Other rules for listing across breaks
+- A break is the time from the end of one road leg to the start of the next. If it's no longer than the longest break, the two are listed as one. Each break is judged alone, and a missing part always ends a leg.
+- A listed leg starts and ends where road legs do, and has all their segments in order. It has the roads between them too, so listing needs the trip's map.
+- A break is filled with the shortest roads, preferring those that need no turn in the road. It still ends the leg if there are none, or they'd need over 250 km/h, or they're over three times as long as the way that the trip's positions went, plus 400 m. Each leg's end may be out by the tolerance, and either may be a wild fix that was taken for a drive, so 100 m is allowed for that.
+- A leg that starts behind the end of the one before, on the same road and facing the same way, carries straight on if that's by no more than 100 m and twice the tolerance. That road is counted once.
+- A leg on one segment that moves no more than twice the tolerance may be facing either way, so it's taken to face the way that fits its neighbors.
+- A break with a farm visit or a stop in it is like any other, and its off-road distance isn't counted.
+- The limit on segments counts only those that the breaks add.
