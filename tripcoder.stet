@@ -91,7 +91,7 @@ fn faithful_upload(
     if reproduces(map, bytes, fixes, stops, tolerance) { return bytes }
   }
 
-  off_road = fitting.fit_off_road(fixes, stops, tolerance)
+  off_road = fitting.fit_off_road(map, fixes, stops, tolerance)
   fallback = upload.write(map, off_road)
 
   // This needs no check, since `decode` is proved to return the trip that the bytes spell.

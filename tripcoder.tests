@@ -111,7 +111,7 @@ test "a map that differs by a centimeter, far from the trip, is refused" {
   nodes[6].x += 1
   bytes = encode(village(), farm_visit(1), [], 1500)
   needed = village().fingerprint
-  expect map_fingerprint(bytes) == needed
+  expect map_fingerprint(bytes) == needed and decode(village(), bytes).map_fingerprint == needed
   expect decode(RoadMap(nodes, village_segments), bytes) fails :wrong_map(named) and named == needed
 }
 

@@ -47,7 +47,7 @@ pub fn fit_part(
   handover = left else return fit_afresh(map, fixes, stops, tolerance, is_last)
   if fixes.is_empty() {
     overdraft = handover.progress?.overdraft else 0
-    return Fitted { trip: Trip.of(tolerance, stops, [handover.leg(map)]), overdraft }
+    return Fitted { trip: Trip.of(map, tolerance, stops, [handover.leg(map)]), overdraft }
   }
 
   cuts = Cuts { at_start: handover.progress is not none, at_end: not is_last }
@@ -104,7 +104,7 @@ fn Fitted.after_stay(self, map: RoadMap, stay: Leg) -> Fitted fails NoFit {
   }
 
   link: Route? = if stay is :on_road(drive) { drive.route } else { none }
-  Fitted { trip: Trip.of(@trip.tolerance, @trip.stops, legs), link, overdraft: @overdraft }
+  Fitted { trip: Trip.of(map, @trip.tolerance, @trip.stops, legs), link, overdraft: @overdraft }
 }
 
 // For fixes that don't carry on from a drive.
@@ -122,7 +122,7 @@ fn fit_afresh(
   sightings = log.sightings(fixes, stops, tolerance, map, Cuts { at_end: not is_last })
   matched = matching.match_roads(map, sightings, tolerance, not is_last)
   legs = fit_legs(map, matched.events, sightings, tolerance, Pins { last: last_pin(is_last) })
-  Fitted { trip: Trip.of(tolerance, stops, legs), overdraft: matched.overdraft }
+  Fitted { trip: Trip.of(map, tolerance, stops, legs), overdraft: matched.overdraft }
 }
 
 // For fixes that carry on from a drive, which had made this progress during the fixes `before`.
@@ -147,7 +147,7 @@ fn fit_onward(
   link = split_off_link(map, progress.edge, edit matched.events)
   pins = Pins { first: :not_before_match, last: last_pin(is_last) }
   legs = fit_legs(map, matched.events, sightings, tolerance, pins)
-  Fitted { trip: Trip.of(tolerance, stops, legs), link, overdraft: matched.overdraft }
+  Fitted { trip: Trip.of(map, tolerance, stops, legs), link, overdraft: matched.overdraft }
 }
 
 spec fn starts_with(legs: [Leg], fixes: [Fix]) -> Bool {
@@ -236,16 +236,16 @@ fn fit_legs(
 }
 
 // Ignores the roads. That takes more bytes, but relies on nothing that isn't proved.
-pub fn fit_off_road(fixes: [Fix], stops: [Stop], tolerance: Tolerance) -> Trip {
+pub fn fit_off_road(map: RoadMap, fixes: [Fix], stops: [Stop], tolerance: Tolerance) -> Trip {
   proved require log.is_valid(fixes, stops)
   claim is_faithful(result, fixes, stops, tolerance) and are_off_road(result.legs)
 
   sightings = log.sightings(fixes, stops, tolerance)
-  if sightings.is_empty() { return Trip.of(tolerance, stops, []) }
+  if sightings.is_empty() { return Trip.of(map, tolerance, stops, []) }
 
   fitted = Track.fit(sightings, tolerance)
   spec track = fitted
-  whole = Trip.of(tolerance, stops, [:off_road(fitted)])
+  whole = Trip.of(map, tolerance, stops, [:off_road(fitted)])
 
   // Each fix is in a sighting, the track passes them all, and the trip is just that track.
   prove every fix in fixes { track.reproduces(fix, tolerance) }

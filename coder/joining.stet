@@ -69,7 +69,7 @@ pub fn join(map: RoadMap, arrived: [List<u8>], most_segments: Size) -> Joined fa
     before = next
   }
 
-  joiner.finish(has_last: before?.header.is_last else false)
+  joiner.finish(map, has_last: before?.header.is_last else false)
 }
 
 // Whether the trip has the part's stops, and its position at every moment from its first fix to its
@@ -112,7 +112,7 @@ spec fn Joiner.has(self, own: Contents) -> Bool {
     and covers(@legs, @gaps, own.legs(), [])
 }
 
-fn Joiner.finish(take self, has_last: Bool) -> Joined {
+fn Joiner.finish(take self, map: RoadMap, has_last: Bool) -> Joined {
   proved require are_in_turn(@legs)
   claim result.trip.legs == old @legs
   claim every own: Contents {
@@ -122,7 +122,7 @@ fn Joiner.finish(take self, has_last: Bool) -> Joined {
   }
 
   Joiner { tolerance, stops, legs, gaps, missing, .. } = take self
-  Joined { trip: Trip.of(tolerance, stops, legs, gaps), has_last, missing }
+  Joined { trip: Trip.of(map, tolerance, stops, legs, gaps), has_last, missing }
 }
 
 // `before` is the part that was given last, whose number can't be higher.

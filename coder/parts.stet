@@ -202,7 +202,9 @@ pub fn read(map: RoadMap, bytes: [u8], most_segments: Size) -> Contents fails Pa
 fn Part.read_contents(self, map: RoadMap, most_segments: Size) -> Contents
     fails Malformed | TooLong {
   claim every written: Trip {
-    if is_rest_of(@rest.rest(), @header, written) { succeeds and result.trip == written }
+    if written.map_fingerprint == map.fingerprint and is_rest_of(@rest.rest(), @header, written) {
+      succeeds and result.trip == written
+    }
   }
 
   var input = @rest, overdraft_scale = Scale(0)

@@ -58,9 +58,9 @@ pub fn faithful_part(
   }
 
   off_road = if fixes.is_empty() and left is some(handover) {
-    Trip.of(tolerance, stops, [:off_road(Track { waypoints: [handover.last] })])
+    Trip.of(map, tolerance, stops, [:off_road(Track { waypoints: [handover.last] })])
   } else {
-    fitting.fit_off_road(fixes, stops, tolerance)
+    fitting.fit_off_road(map, fixes, stops, tolerance)
   }
 
   plain = Fitted { trip: off_road }

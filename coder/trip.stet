@@ -171,6 +171,9 @@ pub type Trip {
   pub readonly tolerance: Tolerance,
   pub readonly stops: List<Stop>,
 
+  // That of the map that it was written with.
+  pub readonly map_fingerprint: u64,
+
   // Each starts after the one before it ends.
   internal readonly legs: List<Leg>,
 
@@ -179,12 +182,13 @@ pub type Trip {
 }
 
 internal fn Trip.of(
+  map: RoadMap,
   tolerance: Tolerance,
   take stops: List<Stop>,
   take legs: List<Leg>,
   take gaps: List<Size> = [],
 ) -> Trip {
-  Trip { tolerance, stops, legs, gaps }
+  Trip { tolerance, stops, map_fingerprint: map.fingerprint, legs, gaps }
 }
 
 pub spec fn Trip.is_on(self, map: RoadMap) -> Bool { are_sound(@legs, map) }
@@ -195,7 +199,8 @@ pub spec fn Trip.item_count(self) -> Int { @legs.sum(leg => leg.item_count()) + 
 pub spec fn Trip.segment_count(self) -> Int { @legs.sum(leg => leg.segment_count()) }
 
 pub spec fn Trip.can_be_written(self, map: RoadMap) -> Bool {
-  @gaps.size == 0
+  @map_fingerprint == map.fingerprint
+    and @gaps.size == 0
     and are_in_time_order(@legs)
     and (every leg in @legs { leg.is_on(map) })
     and every stop in @stops { stop.arrived <= stop.departed }

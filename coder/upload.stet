@@ -75,6 +75,7 @@ pub fn write_trip(edit out: Writer, map: RoadMap, trip: Trip) {
 // Whether the bytes are an upload of this trip, which is all off-road.
 pub spec fn spells(map: RoadMap, bytes: [u8], trip: Trip) -> Bool {
   is_sealed_for(map, bytes)
+    and trip.map_fingerprint == map.fingerprint
     and bytes[0] == version
     and is_body_of(bytes[header_size..bytes.size - checksum_size], trip)
 }
@@ -141,7 +142,9 @@ pub fn read(map: RoadMap, bytes: [u8], most_segments: Size) -> Trip fails Decode
 // Anyone can compute a checksum, so this trusts nothing that it reads.
 fn read_body(map: RoadMap, body: [u8], most_segments: Size) -> Trip fails Malformed | TooLong {
   claim every written: Trip {
-    if is_body_of(body, written) { succeeds and result == written }
+    if written.map_fingerprint == map.fingerprint and is_body_of(body, written) {
+      succeeds and result == written
+    }
   }
 
   var input = Reader(body)
@@ -163,7 +166,9 @@ pub fn read_trip(edit input: Reader, map: RoadMap, most_segments: Size) -> Trip
 
   claim every written: Trip, leg_times: Timeline, stop_times: Timeline {
     code = trip_code(written, leg_times, stop_times)
-    if has_code(written, leg_times, stop_times) and (old input).has_next(code) {
+    if written.map_fingerprint == map.fingerprint
+        and has_code(written, leg_times, stop_times)
+        and (old input).has_next(code) {
       succeeds and result == written and input.has_read(code, old input)
     }
   }
@@ -172,5 +177,5 @@ pub fn read_trip(edit input: Reader, map: RoadMap, most_segments: Size) -> Trip
   tolerance = Tolerance.of(input.number(edit scale)) else fail Malformed {}
   trip_legs = legs.read_legs(edit input, map, tolerance, most_segments)
   stops = read_stops(edit input)
-  Trip.of(tolerance, stops, trip_legs)
+  Trip.of(map, tolerance, stops, trip_legs)
 }

@@ -20,6 +20,11 @@ test "an empty list gives an empty trip" {
   expect joined.trip.stops == [] and drives(joined.trip) == []
 }
 
+test "a joined trip remembers its map" {
+  map = junction()
+  expect join(map, three_parts()[..each(0..=3)]).trip.map_fingerprint == map.fingerprint
+}
+
 test "a missing part costs only its own fixes" {
   all = join(junction(), three_parts()).trip
   joined = join(junction(), pick(three_parts(), [0, 2]))

@@ -11,7 +11,9 @@ spec fn is_plain(header: Header, fitted: Fitted) -> Bool {
 
 // Whether the bytes are a part with this header and this trip.
 pub spec fn spells(map: RoadMap, bytes: [u8], header: Header, trip: Trip) -> Bool {
-  upload.is_sealed_for(map, bytes) and spells_for_any_map(bytes, header, trip)
+  upload.is_sealed_for(map, bytes)
+    and trip.map_fingerprint == map.fingerprint
+    and spells_for_any_map(bytes, header, trip)
 }
 
 spec fn spells_for_any_map(bytes: [u8], header: Header, trip: Trip) -> Bool {
