@@ -179,7 +179,7 @@ fn Matcher.beam(self) -> F64 { beam_margin + 2.0 * F64(@radius) }
 // up, or a slow hour would pay for a leap.
 fn Matcher.greatest_lag(self) -> F64 { 2.0 * F64(@radius) }
 
-fn longest_drive(time: Duration) -> F64 { top_speed * time.float_seconds() }
+pub fn longest_drive(time: Duration) -> F64 { top_speed * time.float_seconds() }
 
 // A trip can start on a road for nothing.
 fn Matcher.begin(edit self, map: RoadMap, sighting: Sighting) {

@@ -1,11 +1,14 @@
 // A trip as it's stored: legs on and off the roads, in turn, and the collection stops.
 
+import ./breaks
 import ./geometry { Point, Tolerance }
 import ./log { Fix, Stop }
 import ./road_map { RoadMap }
 import ./route { CannotExtend, Route, Step, keeps_earlier_point, keeps_onward_point }
 import ./schedule { Knot, Schedule, keeps_distance }
 import ./track { Track, Waypoint, are_in_order }
+import ./upload { DecodeError }
+import ../tripcoder { default_most_segments }
 
 part proofs/trip
 
@@ -231,8 +234,12 @@ pub fn Trip.position_at(self, time: Moment) -> Point? {
   index = @leg_for(time)
   leg = try @legs.get(index)
   if leg.position_at(time) is some(position) { return position }
-  if @gaps.get(@gaps.partition_point(gap => gap < index)) == index { return none }
+  if @has_gap_before(index) { return none }
   (try @legs.get(index - 1)).last().toward(leg.first(), time)
+}
+
+internal fn Trip.has_gap_before(self, index: Size) -> Bool {
+  @gaps.get(@gaps.partition_point(gap => gap < index)) == index
 }
 
 // Returns the index of the first leg that doesn't end before `time`.
@@ -282,4 +289,17 @@ pub fn Trip.road_legs(self) -> List<RoadLeg> {
       segments: drive.route.steps.map(step => step.edge.segment()),
     }
   })
+}
+
+// The same, but a drive that carries on after `longest_break` or less is one leg, which has the
+// roads that were passed meanwhile. Those come from the trip's own map, so it refuses any other. It
+// also fails if they have over `most_segments` in all, since a forged break can stand for many.
+pub fn Trip.road_legs_across(
+  self,
+  map: RoadMap,
+  longest_break: Duration,
+  most_segments: Size = default_most_segments,
+) -> List<RoadLeg> fails DecodeError {
+  if map.fingerprint != @map_fingerprint { fail :wrong_map(@map_fingerprint) }
+  breaks.list_legs(self, map, longest_break, most_segments)
 }

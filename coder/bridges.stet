@@ -1,0 +1,114 @@
+// Works out which roads were passed during a break, from where one drive ends and the next starts.
+
+import ./geometry { Tolerance }
+import ./matching { longest_drive }
+import ./road_map { Edge, RoadMap }
+import ./route { longest_route }
+import ./trip { Drive, Leg, RoadLeg }
+import ./ways { Way }
+
+// A wild fix within about 100 m of the last one can be taken for a drive, and so can be the end of
+// a leg. The break is then at a good fix beside it.
+const wild_reach = 10_000
+
+// As in a gap in the log, the roads can be three times as long as going off them, and 400 m more.
+const detour_ratio = 3.0
+const detour_allowance = 40_000.0
+
+// `longest` is the most road that a break can have passed. Each of its ends may also be out by the
+// tolerance.
+pub data Limits { longest: Distance, tolerance: Tolerance }
+
+// The legs are two drives and whatever is between them.
+pub fn Limits.new(legs: [Leg], tolerance: Tolerance) -> Limits {
+  require legs.size > 0
+
+  (left, reached) = (legs[0].last(), legs[legs.size - 1].first())
+  var position = left.position, off_road = 0.0
+  for leg in legs {
+    :off_road(track) = leg else continue
+    for waypoint in track.waypoints {
+      off_road += position.distance(waypoint.position)
+      position = waypoint.position
+    }
+  }
+
+  off_road += position.distance(reached.position)
+  longest = min(
+    longest_drive(reached.time - left.time) + F64(wild_reach),
+    detour_ratio * off_road + detour_allowance,
+  )
+
+  Limits { longest: longest.to_int_clamped(0, longest_route), tolerance }
+}
+
+type Distance = Int where 0 <= it <= longest_route
+
+// A drive can start or end a little way from its first or last edge, so this can be off the edge.
+type Offset = Int where -longest_route <= it <= longest_route
+
+// One or more drives, with the roads between them. It starts at offset `entry` of its first edge,
+// and has got to offset `exit` of its last.
+pub type Stretch {
+  pub readonly start: Moment,
+  pub readonly end: Moment,
+  distance: Distance,
+  edges: List<Edge>,
+  entry: Offset,
+  exit: Offset,
+} where edges.size > 0
+
+pub fn Stretch.new(drive: Drive) -> Stretch {
+  (first, last) = (drive.schedule.first(), drive.schedule.last())
+  Stretch {
+    start: first.time,
+    end: last.time,
+    distance: last.distance - first.distance,
+    edges: drive.route.steps.map(step => step.edge),
+    entry: first.distance,
+    exit: last.distance - drive.route.last().origin,
+  }
+}
+
+pub fn Stretch.road_leg(self) -> RoadLeg {
+  RoadLeg {
+    start: @start,
+    end: @end,
+    distance: @distance,
+    segments: @edges.map(edge => edge.segment()),
+  }
+}
+
+data Place { edge: Edge, offset: Int }
+
+fn Stretch.first(self) -> Place { Place { edge: @edges[0], offset: @entry } }
+
+fn Stretch.last(self) -> Place { Place { edge: @edges[@edges.size - 1], offset: @exit } }
+
+// Adds `next` and the roads that lead to it, and returns how many edges those are. If there are
+// none within the limits, it changes nothing.
+pub fn Stretch.carry_on(edit self, map: RoadMap, next: Stretch, limits: Limits) -> Size? {
+  bridge = try Bridge.ahead(map, @last(), next.first(), limits)
+  @distance = try Distance.of(@distance + bridge.distance + next.distance)
+  @edges.extend(bridge.edges)
+  @edges.extend(next.edges[1..])
+  (@end, @exit) = (next.end, next.exit)
+  max(bridge.edges.size - 1, 0)
+}
+
+// `edges` come after the last edge of one stretch, and lead on to the first of the next, including
+// that one. There are none if it's the same edge.
+data Bridge { edges: List<Edge>, distance: Int }
+
+// Returns the shortest way to drive from one place to the other without turning back.
+fn Bridge.ahead(map: RoadMap, from: Place, to: Place, limits: Limits) -> Bridge? {
+  longest = limits.longest + 2 * limits.tolerance
+  if from.edge == to.edge and from.offset <= to.offset {
+    distance = to.offset - from.offset
+    return if distance <= longest { Bridge { edges: [], distance } } else { none }
+  }
+
+  ends = map.line(from.edge).length - from.offset + to.offset
+  way = try Way.find(map, from.edge, to.edge, min(longest - ends, limits.longest))
+  Bridge { edges: way.edges + [to.edge], distance: ends + way.length }
+}

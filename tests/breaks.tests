@@ -1,0 +1,169 @@
+// Listing a drive as one leg across its breaks.
+
+import ../coder/fixtures { journey, meters, second }
+import ../tripcoder { Fix, Point, RoadLeg, RoadMap, Segment, Tolerance, Trip, decode, encode, join }
+import ./rounds { cut, junction, left_turn, moved_junction, pick, send }
+
+fn with_wild(fixes: [Fix], seconds: [Int], east: i32 = 4000, north: i32 = -4000) -> List<Fix> {
+  var wild = copy fixes
+  for now in seconds {
+    wild[now].position.x += east
+    wild[now].position.y += north
+  }
+
+  wild
+}
+
+fn uploaded(map: RoadMap, fixes: [Fix], tolerance: Tolerance = 1500) -> Trip {
+  decode(map, encode(map, fixes, [], tolerance))
+}
+
+// Each leg has its first and last seconds, its segments and its meters, give or take 30.
+fn expect_legs(legs: [RoadLeg], expected: [(Int, Int, List<Size>, Int)]) {
+  expect legs.map(leg => (leg.start, leg.end, leg.segments))
+    == expected.map(((start, end, segments, _)) => (second(start), second(end), segments))
+  for at, leg in legs { expect (leg.distance - 100 * expected[at].3).abs() <= 3000 }
+}
+
+fn expect_whole_drive(trip: Trip, longest_break: Duration) {
+  expect_legs(trip.road_legs_across(junction(), longest_break), [(0, 150, [0, 2], 1500)])
+}
+
+test "a drive is one leg across a wild fix, if the break is short enough" {
+  trip = uploaded(junction(), with_wild(left_turn(), [40]))
+  expect_whole_drive(trip, 2s)
+  expect_legs(trip.road_legs(), [(0, 39, [0], 390), (41, 150, [0, 2], 1090)])
+  expect trip.road_legs_across(junction(), each(0s, -1s, 2s - 1us)) == trip.road_legs()
+}
+
+test "each break is judged alone" {
+  trip = uploaded(junction(), with_wild(left_turn(), [20, 40, 41, 42, 120]))
+  expect_whole_drive(trip, 4s)
+  expect_legs(trip.road_legs_across(junction(), 3s), [(0, 39, [0], 390), (43, 150, [0, 2], 1070)])
+}
+
+test "a drive is one leg across a wild fix at a junction" {
+  trip = uploaded(junction(), with_wild(left_turn(), [90]))
+  expect_legs(trip.road_legs(), [(0, 89, [0], 890), (91, 150, [2], 590)])
+  expect_whole_drive(trip, 5s)
+}
+
+test "off-road time before the first leg and after the last isn't added" {
+  trip = uploaded(junction(), with_wild(left_turn(), [0, 40, 150]))
+  expect_legs(trip.road_legs_across(junction(), 1h), [(1, 149, [0, 2], 1480)])
+}
+
+test "a log that's all wild, or empty, has no legs" {
+  fixes = with_wild(left_turn(), List.filled_by(151, now => now))
+  expect uploaded(junction(), fixes[..each(0, 151)]).road_legs_across(junction(), 1h) == []
+}
+
+test "a visit to a yard ends a leg, unless the longest break covers it" {
+  fixes = List.filled_by(351, now => Fix {
+    time: second(now),
+    position: match now {
+      0..=49 => left_turn()[now].position
+      50..=250 => meters(600, 40)
+      else => left_turn()[now - 200].position
+    },
+  })
+
+  trip = uploaded(junction(), fixes)
+  expect_legs(trip.road_legs(), [(0, 49, [0], 490), (251, 350, [0, 2], 990)])
+  expect trip.road_legs_across(junction(), 5s) == trip.road_legs()
+  expect_legs(trip.road_legs_across(junction(), 202s), [(0, 350, [0, 2], 1500)])
+}
+
+test "a drive in parts is one leg across a wild fix beside a cut" {
+  sent = send(junction(), cut(with_wild(left_turn(), [each(49, 50, 51)]), [], [50, 100]))
+  expect_whole_drive(join(junction(), sent).trip, 5s)
+}
+
+test "a missing part ends a leg, however short it was" {
+  sent = send(junction(), cut(left_turn(), [], [40, 41]))
+  trip = join(junction(), pick(sent, [0, 2])).trip
+  expect_legs(trip.road_legs_across(junction(), 1h), [(0, 39, [0], 390), (41, 150, [0, 2], 1090)])
+}
+
+test "a missing part ends a leg even if it's empty, and among wild fixes" {
+  at = each(40, 41, 42)
+  sent = send(junction(), cut(with_wild(left_turn(), [20, 40, 41, 120]), [], [at, at]))
+  expect_whole_drive(join(junction(), sent).trip, 1h)
+  expect_legs(join(junction(), pick(sent, [0, 2])).trip.road_legs_across(junction(), 1h), [
+    (0, 39, [0], 390),
+    (42, 150, [0, 2], 1080),
+  ])
+}
+
+test "listing refuses any other map" {
+  trip = uploaded(junction(), with_wild(left_turn(), [40]))
+  other = each(moved_junction(), RoadMap([], []))
+  expect trip.road_legs_across(other, each(0s, 5s)) fails :wrong_map(needed)
+    and needed == junction().fingerprint
+}
+
+fn road_through(nodes: [Point]) -> RoadMap {
+  RoadMap(nodes, List.filled_by(nodes.size - 1, at => Segment { from: u32(at), to: u32(at + 1) }))
+}
+
+// A break from 490 m to 550 m passes segments 1 and 2 altogether.
+fn short_segments() -> RoadMap {
+  road_through([0, 510, 520, 530, 1000].map(x => meters(x, 0)))
+}
+
+fn past_short_segments() -> Trip {
+  uploaded(short_segments(), with_wild(journey([(0, 100, 0), (80, 900, 0)]), [40, 41, 42, 43, 44]))
+}
+
+test "a leg has the segments that were only passed during a break" {
+  expect past_short_segments().road_legs().map(leg => leg.segments) == [[0], [3]]
+  expect_legs(past_short_segments().road_legs_across(short_segments(), 6s), [
+    (0, 80, [0, 1, 2, 3], 800),
+  ])
+}
+
+test "the caller's limit is on the segments that breaks add" {
+  trip = past_short_segments()
+  expect trip.road_legs_across(short_segments(), 6s, 2).size == 1
+  expect trip.road_legs_across(short_segments(), 6s, 1) fails :too_many_segments(1)
+  expect trip.road_legs_across(short_segments(), 0s, 0) == trip.road_legs()
+}
+
+// Drives 400 m east to `x` on one side of a hairpin, is off-road, and drives back on the other.
+fn across_hairpin(x: Int, seconds: Int) -> List<Fix> {
+  journey([
+    (0, x - 400, 0),
+    (40, x, 0),
+    (41, x, 50),
+    (39 + seconds, x, 50),
+    (40 + seconds, x, 100),
+    (80 + seconds, x - 400, 100),
+  ])
+}
+
+const hairpin = [meters(0, 0), meters(1000, 0), meters(1000, 100), meters(0, 100)]
+
+test "a break ends a leg if the roads don't connect" {
+  map = RoadMap(hairpin, [Segment { from: 0, to: 1 }, Segment { from: 2, to: 3 }])
+  trip = uploaded(map, across_hairpin(900, 30))
+  expect trip.road_legs().size == 2 and trip.road_legs_across(map, 1h) == trip.road_legs()
+}
+
+test "a break ends a leg if the roads are too far round, or there wasn't time for them" {
+  (x, seconds, is_driven) = each((740, 30, true), (650, 30, false), (740, 9, true), (740, 6, false))
+  map = road_through(hairpin)
+  trip = uploaded(map, across_hairpin(x, seconds))
+  expect trip.road_legs().size == 2
+  if is_driven {
+    expect_legs(trip.road_legs_across(map, 1h), [(0, 80 + seconds, [0, 1, 2], 2900 - 2 * x)])
+  } else {
+    expect trip.road_legs_across(map, 1h) == trip.road_legs()
+  }
+}
+
+test "a run of wild fixes round a hairpin isn't taken for a short cut" {
+  fixes = journey([(0, 100, 0), (90, 1000, 0), (100, 1000, 100), (190, 100, 100)])
+  map = road_through(hairpin)
+  trip = uploaded(map, with_wild(fixes, List.filled_by(110, index => 40 + index)))
+  expect_legs(trip.road_legs_across(map, 2m), [(0, 190, [0, 1, 2], 1900)])
+}
