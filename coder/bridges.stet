@@ -15,6 +15,9 @@ const wild_reach = 10_000
 const detour_ratio = 3.0
 const detour_allowance = 40_000.0
 
+// As in matching, a turn in the road is only as likely as a detour of 200 m.
+const turn_back_cost = 20_000
+
 // `longest` is the most road that a break can have passed. Each of its ends may also be out by the
 // tolerance.
 pub data Limits { longest: Distance, tolerance: Tolerance }
@@ -88,7 +91,7 @@ fn Stretch.last(self) -> Place { Place { edge: @edges[@edges.size - 1], offset: 
 // Adds `next` and the roads that lead to it, and returns how many edges those are. If there are
 // none within the limits, it changes nothing.
 pub fn Stretch.carry_on(edit self, map: RoadMap, next: Stretch, limits: Limits) -> Size? {
-  bridge = try Bridge.ahead(map, @last(), next.first(), limits)
+  bridge = try Bridge.find(map, self, next, limits)
   @distance = try Distance.of(@distance + bridge.distance + next.distance)
   @edges.extend(bridge.edges)
   @edges.extend(next.edges[1..])
@@ -97,18 +100,56 @@ pub fn Stretch.carry_on(edit self, map: RoadMap, next: Stretch, limits: Limits) 
 }
 
 // `edges` come after the last edge of one stretch, and lead on to the first of the next, including
-// that one. There are none if it's the same edge.
-data Bridge { edges: List<Edge>, distance: Int }
+// that one. There are none if it's the same edge. The bridge that costs least is the likeliest.
+data Bridge { edges: List<Edge>, distance: Int, cost: Int }
+
+// The vehicle may have turned back where one stretch ends, and where the next starts.
+fn Bridge.find(map: RoadMap, earlier: Stretch, next: Stretch, limits: Limits) -> Bridge? {
+  (left, reached) = (earlier.last(), next.first())
+  var best: Bridge? = none
+  for (turns_first, turns_last) in [(false, false), (true, false), (false, true), (true, true)] {
+    turning = turn_back_cost * (Int(turns_first) + Int(turns_last))
+    if best is some(found) and found.cost <= turning { break }
+
+    // A turn has to be on the edge, so any distance from there to the stretch is added.
+    var from = left, to = reached
+    if turns_first {
+      from = Place {
+        edge: left.edge.reversed(),
+        offset: map.line(left.edge).length - left.offset.abs(),
+      }
+    }
+
+    if turns_last {
+      to = Place {
+        edge: reached.edge.reversed(),
+        offset: (map.line(reached.edge).length - reached.offset).abs(),
+      }
+    }
+
+    if not map.is_open(from.edge) or not map.is_open(to.edge) { continue }
+    var bridge = Bridge.ahead(map, from, to, limits) else continue
+    if turns_first { bridge.edges.insert(0, from.edge) }
+    if turns_last { bridge.edges.push(reached.edge) }
+    bridge.cost += turning
+    if bridge.is_likelier_than(best) { best = bridge }
+  }
+
+  best
+}
+
+fn Bridge.is_likelier_than(self, other: Bridge?) -> Bool { @cost < (other else return true).cost }
 
 // Returns the shortest way to drive from one place to the other without turning back.
 fn Bridge.ahead(map: RoadMap, from: Place, to: Place, limits: Limits) -> Bridge? {
   longest = limits.longest + 2 * limits.tolerance
   if from.edge == to.edge and from.offset <= to.offset {
     distance = to.offset - from.offset
-    return if distance <= longest { Bridge { edges: [], distance } } else { none }
+    return if distance <= longest { Bridge { edges: [], distance, cost: distance } } else { none }
   }
 
   ends = map.line(from.edge).length - from.offset + to.offset
   way = try Way.find(map, from.edge, to.edge, min(longest - ends, limits.longest))
-  Bridge { edges: way.edges + [to.edge], distance: ends + way.length }
+  distance = ends + way.length
+  Bridge { edges: way.edges + [to.edge], distance, cost: distance }
 }

@@ -1,6 +1,6 @@
 // Listing a drive as one leg across its breaks.
 
-import ../coder/fixtures { journey, meters, second }
+import ../coder/fixtures { journey, meters, second, village }
 import ../tripcoder { Fix, Point, RoadLeg, RoadMap, Segment, Tolerance, Trip, decode, encode, join }
 import ./rounds { cut, junction, left_turn, moved_junction, pick, send }
 
@@ -166,4 +166,41 @@ test "a run of wild fixes round a hairpin isn't taken for a short cut" {
   map = road_through(hairpin)
   trip = uploaded(map, with_wild(fixes, List.filled_by(110, index => 40 + index)))
   expect_legs(trip.road_legs_across(map, 2m), [(0, 190, [0, 1, 2], 1900)])
+}
+
+test "a turn during a break repeats its segment" {
+  fixes = journey([(0, 100, 0), (50, 600, 0), (100, 100, 0)])
+  wild: List<Int> = each([50], [50, 51, 52, 53, 54, 55], [45, 46, 47, 48, 49, 50])
+  trip = uploaded(junction(), with_wild(fixes, wild))
+  expect trip.road_legs().map(leg => leg.segments) == [[0], [0]]
+  expect_legs(trip.road_legs_across(junction(), 7s), [(0, 100, [0, 0], 980)])
+}
+
+test "a turn during a break can be a segment away from the other leg" {
+  fixes = journey([(0, 500, 0), (50, 1000, 0), (60, 1000, 100), (70, 1000, 0), (120, 1500, 0)])
+  first = each(45, 60)
+  trip = uploaded(junction(), with_wild(fixes, List.filled_by(16, index => first + index)))
+  [leg] = trip.road_legs_across(junction(), 20s) else panic("the drive is broken")
+  expect leg.segments == [0, 2, 2, 1]
+
+  // The turn is at the furthest position on the lane, so any error in that counts twice.
+  turn = try trip.position_at(second(if first == 45 { 61 } else { 59 }))
+  (start, end) = (try trip.position_at(second(0)), try trip.position_at(second(120)))
+  expect leg.distance == end.x - start.x + 2 * turn.y
+}
+
+test "a break doesn't lead the wrong way along a one-way lane" {
+  // It leaves the lane 100 m from its end, and crosses a field to the road that it came by.
+  fixes = journey([
+    (0, 2000, -900),
+    (80, 2000, -100),
+    (81, 1950, -150),
+    (600, 1950, -950),
+    (601, 1900, -1000),
+    (680, 1100, -1000),
+  ])
+
+  trip = uploaded(village(), fixes)
+  expect trip.road_legs().map(leg => leg.segments) == [[6], [5]]
+  expect trip.road_legs_across(village(), 1h).map(leg => leg.segments) == [[6, 1, 4, 5, 5]]
 }
