@@ -1,7 +1,7 @@
 // Works out which roads were passed during a break, from where one drive ends and the next starts.
 
 import ./geometry { Tolerance }
-import ./matching { longest_drive }
+import ./matching { longest_drive, search_radius }
 import ./road_map { Edge, RoadMap }
 import ./route { longest_route }
 import ./trip { Drive, Leg, RoadLeg }
@@ -92,21 +92,38 @@ fn Stretch.last(self) -> Place { Place { edge: @edges[@edges.size - 1], offset: 
 // none within the limits, it changes nothing.
 pub fn Stretch.carry_on(edit self, map: RoadMap, next: Stretch, limits: Limits) -> Size? {
   bridge = try Bridge.find(map, self, next, limits)
-  @distance = try Distance.of(@distance + bridge.distance + next.distance)
-  @edges.extend(bridge.edges)
-  @edges.extend(next.edges[1..])
-  (@end, @exit) = (next.end, next.exit)
+
+  // If `next` ends short of where this has got to, the distance stands still until it catches up.
+  if bridge.shared <= next.edges.size {
+    gained = bridge.distance + next.distance
+    exit = try Offset.of(next.exit + max(-gained, 0))
+    @distance = try Distance.of(@distance + max(gained, 0))
+    @exit = exit
+    @edges.extend(bridge.edges)
+    @edges.extend(next.edges[bridge.shared..])
+  }
+
+  @end = next.end
   max(bridge.edges.size - 1, 0)
 }
 
-// `edges` come after the last edge of one stretch, and lead on to the first of the next, including
-// that one. There are none if it's the same edge. The bridge that costs least is the likeliest.
-data Bridge { edges: List<Edge>, distance: Int, cost: Int }
+// How one stretch leads to the next. The one that costs least is the likeliest.
+data Bridge {
+  // These follow the earlier stretch's last edge, up to and including the next one's first.
+  edges: List<Edge> = [],
+
+  // How many edges there then are from the next stretch's first on.
+  shared: Size = 1,
+
+  // This is negative if the next stretch starts behind the end of the earlier one.
+  distance: Int,
+  cost: Int,
+}
 
 // The vehicle may have turned back where one stretch ends, and where the next starts.
 fn Bridge.find(map: RoadMap, earlier: Stretch, next: Stretch, limits: Limits) -> Bridge? {
   (left, reached) = (earlier.last(), next.first())
-  var best: Bridge? = none
+  var best = Bridge.behind(map, earlier, next, limits.tolerance)
   for (turns_first, turns_last) in [(false, false), (true, false), (false, true), (true, true)] {
     turning = turn_back_cost * (Int(turns_first) + Int(turns_last))
     if best is some(found) and found.cost <= turning { break }
@@ -140,12 +157,36 @@ fn Bridge.find(map: RoadMap, earlier: Stretch, next: Stretch, limits: Limits) ->
 
 fn Bridge.is_likelier_than(self, other: Bridge?) -> Bool { @cost < (other else return true).cost }
 
+// Noise or a wild fix can make a stretch start a little way back along the one before it.
+fn Bridge.behind(map: RoadMap, earlier: Stretch, next: Stretch, tolerance: Tolerance) -> Bridge? {
+  // `passed` is the length of the edges from `at` on, apart from the last.
+  var at = earlier.edges.size - 1, passed = 0
+  while earlier.edges[at] != next.edges[0] {
+    if at == 0 or earlier.edges[at - 1] == earlier.edges[at].reversed() { return none }
+
+    // Edges are matched within the search radius, so a wider tolerance needn't look further back.
+    if passed > wild_reach + 2 * search_radius(tolerance) { return none }
+    at -= 1
+    passed += map.line(earlier.edges[at]).length
+  }
+
+  shared = earlier.edges.size - at
+  count = min(shared, next.edges.size)
+  if earlier.edges[at..at + count] != next.edges[..count] { return none }
+
+  distance = next.entry - (passed + earlier.exit)
+  if distance < -(wild_reach + 2 * tolerance) or (shared == 1 and distance >= 0) { return none }
+
+  // It costs double, so that a stretch is rather taken to go forward.
+  Bridge { shared, distance, cost: 2 * distance.abs() }
+}
+
 // Returns the shortest way to drive from one place to the other without turning back.
 fn Bridge.ahead(map: RoadMap, from: Place, to: Place, limits: Limits) -> Bridge? {
   longest = limits.longest + 2 * limits.tolerance
   if from.edge == to.edge and from.offset <= to.offset {
     distance = to.offset - from.offset
-    return if distance <= longest { Bridge { edges: [], distance, cost: distance } } else { none }
+    return if distance <= longest { Bridge { distance, cost: distance } } else { none }
   }
 
   ends = map.line(from.edge).length - from.offset + to.offset

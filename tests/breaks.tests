@@ -1,6 +1,7 @@
 // Listing a drive as one leg across its breaks.
 
-import ../coder/fixtures { journey, meters, second, village }
+import random
+import ../coder/fixtures { journey, meters, second, village, with_noise }
 import ../tripcoder { Fix, Point, RoadLeg, RoadMap, Segment, Tolerance, Trip, decode, encode, join }
 import ./rounds { cut, junction, left_turn, moved_junction, pick, send }
 
@@ -102,8 +103,12 @@ test "listing refuses any other map" {
     and needed == junction().fingerprint
 }
 
-fn road_through(nodes: [Point]) -> RoadMap {
-  RoadMap(nodes, List.filled_by(nodes.size - 1, at => Segment { from: u32(at), to: u32(at + 1) }))
+fn road_through(nodes: [Point], is_one_way: Bool = false) -> RoadMap {
+  RoadMap(nodes, List.filled_by(nodes.size - 1, at => Segment {
+    from: u32(at),
+    to: u32(at + 1),
+    is_one_way,
+  }))
 }
 
 // A break from 490 m to 550 m passes segments 1 and 2 altogether.
@@ -203,4 +208,58 @@ test "a break doesn't lead the wrong way along a one-way lane" {
   trip = uploaded(village(), fixes)
   expect trip.road_legs().map(leg => leg.segments) == [[6], [5]]
   expect trip.road_legs_across(village(), 1h).map(leg => leg.segments) == [[6, 1, 4, 5, 5]]
+}
+
+// A straight road of 2 km, with a node at each `spacing` meters.
+fn straight(spacing: Int, is_one_way: Bool = false) -> RoadMap {
+  road_through(List.filled_by(2000 / spacing + 1, at => meters(at * spacing, 0)), is_one_way)
+}
+
+fn x_at(trip: Trip, time: Moment) -> Int {
+  (trip.position_at(time) else panic("a leg has a position")).x
+}
+
+// It's one leg, with no segment repeated or left out, and as long as from its start to its end.
+fn expect_straight_on(map: RoadMap, trip: Trip) {
+  [leg] = trip.road_legs_across(map, 1h) else panic("the drive is broken")
+  steps = List.filled_by(leg.segments.size - 1, at => leg.segments[at + 1] - leg.segments[at])
+  expect steps.all(step => step == steps[0] and step.abs() == 1)
+  expect leg.distance == (x_at(trip, leg.end) - x_at(trip, leg.start)).abs()
+}
+
+// On a two-way road, the matcher would turn back from this fix, and not end the leg.
+test "a wild fix that's taken for the end of a leg adds nothing" {
+  map = straight(each(1000, 10, 1), is_one_way: true)
+  east = each(7000, -7000)
+  trip = uploaded(map, with_wild(journey([(0, 100, 0), (80, 900, 0)]), [40], i32(east), 0))
+  [earlier, later] = trip.road_legs() else panic("the wild fix didn't end a leg")
+  expect x_at(trip, later.start) < x_at(trip, earlier.end)
+  expect_straight_on(map, trip)
+}
+
+test "noise at many breaks in a slow drive adds nothing" (seed: Int) {
+  var rng = random.new(seed)
+  map = straight(each(1000, 10, 1))
+  crawl = 100 + 600 * rng.between(1, 3)
+  fixes = journey([(0, 50, 0), (10, 100, 0), (610, crawl, 0), (620, crawl + 50, 0)])
+  wild = List.filled_by(11, index => 50 + 50 * index + rng.below(5))
+  trip = uploaded(map, with_wild(with_noise(fixes, seed), wild))
+  expect trip.road_legs().size == 12
+  expect_straight_on(map, trip)
+}
+
+test "a leg that starts far back along the one before has turned twice" {
+  back = each(100, 160)
+  fixes = journey([
+    (0, 100, 0),
+    (50, 600, 0),
+    (51, 600, 40),
+    (70, 600 - back, 40),
+    (71, 600 - back, 0),
+    (121, 1100 - back, 0),
+  ])
+
+  expect_legs(uploaded(straight(2000), fixes).road_legs_across(straight(2000), 1m), [
+    if back == 100 { (0, 121, [0], 900) } else { (0, 121, [0, 0, 0], 1160) },
+  ])
 }
