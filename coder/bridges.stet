@@ -88,11 +88,53 @@ fn Stretch.first(self) -> Place { Place { edge: @edges[0], offset: @entry } }
 
 fn Stretch.last(self) -> Place { Place { edge: @edges[@edges.size - 1], offset: @exit } }
 
-// Adds `next` and the roads that lead to it, and returns how many edges those are. If there are
-// none within the limits, it changes nothing.
-pub fn Stretch.carry_on(edit self, map: RoadMap, next: Stretch, limits: Limits) -> Size? {
-  bridge = try Bridge.find(map, self, next, limits)
+// Returns it facing the other way, if it moved so little that the matcher could only guess.
+fn Stretch.faced_about(self, map: RoadMap, tolerance: Tolerance) -> Stretch? {
+  [edge] = @edges else return none
+  if @distance > 2 * tolerance or not map.is_open(edge.reversed()) { return none }
 
+  length = map.line(edge).length
+  Stretch {
+    ..self,
+    edges: [edge.reversed()],
+    entry: try Offset.of(length - @exit),
+    exit: try Offset.of(length - @entry),
+  }
+}
+
+// Adds `next` and the roads that lead to it, and returns how many edges those are, or none if
+// no roads are within the limits.
+pub fn Stretch.carry_on(edit self, map: RoadMap, next: Stretch, limits: Limits) -> Size? {
+  var best = likeliest_onward(map, self, next, limits)
+  if @faced_about(map, limits.tolerance) is some(other)
+      and likeliest_onward(map, other, next, limits) is some(onward)
+      and onward.0.is_likelier_than(best?.0) {
+    self = other
+    best = onward
+  }
+
+  (bridge, later) = try best
+  @cross(bridge, later)
+}
+
+// Returns the bridge to `next`, and that stretch facing whichever way suits it.
+fn likeliest_onward(
+  map: RoadMap,
+  earlier: Stretch,
+  next: Stretch,
+  limits: Limits,
+) -> (Bridge, Stretch)? {
+  found = Bridge.find(map, earlier, next, limits)
+  if next.faced_about(map, limits.tolerance) is some(other)
+      and Bridge.find(map, earlier, other, limits) is some(bridge)
+      and bridge.is_likelier_than(found) {
+    return (bridge, other)
+  }
+
+  (try found, next)
+}
+
+fn Stretch.cross(edit self, bridge: Bridge, next: Stretch) -> Size? {
   // If `next` ends short of where this has got to, the distance stands still until it catches up.
   if bridge.shared <= next.edges.size {
     gained = bridge.distance + next.distance

@@ -219,12 +219,18 @@ fn x_at(trip: Trip, time: Moment) -> Int {
   (trip.position_at(time) else panic("a leg has a position")).x
 }
 
-// It's one leg, with no segment repeated or left out, and as long as from its start to its end.
+// It's one leg, with no segment repeated or left out. Its distance is from the back of the first
+// road leg, which may have faced the wrong way, to the furthest that any got.
 fn expect_straight_on(map: RoadMap, trip: Trip) {
   [leg] = trip.road_legs_across(map, 1h) else panic("the drive is broken")
   steps = List.filled_by(leg.segments.size - 1, at => leg.segments[at + 1] - leg.segments[at])
   expect steps.all(step => step == steps[0] and step.abs() == 1)
-  expect leg.distance == (x_at(trip, leg.end) - x_at(trip, leg.start)).abs()
+
+  forward = (x_at(trip, leg.end) - x_at(trip, leg.start)).sign()
+  ends = trip.road_legs()
+    .flat_map(each => [each.start, each.end])
+    .map(time => forward * x_at(trip, time))
+  expect ends.max() == min(ends[0], ends[1]) + leg.distance
 }
 
 // On a two-way road, the matcher would turn back from this fix, and not end the leg.
@@ -262,4 +268,28 @@ test "a leg that starts far back along the one before has turned twice" {
   expect_legs(uploaded(straight(2000), fixes).road_legs_across(straight(2000), 1m), [
     if back == 100 { (0, 121, [0], 900) } else { (0, 121, [0, 0, 0], 1160) },
   ])
+}
+
+test "a pause beside a break doesn't turn the tanker round, whichever way it's going" (seed: Int) {
+  map = straight(each(2000, 10))
+  (start, middle, end) = each((500, 1000, 1500), (1500, 1000, 500))
+  drive = journey([
+    (0, start, 0),
+    (40, start, 0),
+    (90, middle, 0),
+    (130, middle, 0),
+    (180, end, 0),
+    (220, end, 0),
+  ])
+  trip = uploaded(map, with_wild(with_noise(drive, seed), [39, 91, 129, 181]))
+  expect trip.road_legs().size == 5
+  expect_straight_on(map, trip)
+}
+
+test "a turn is still listed if the tanker paused there, between two breaks" (seed: Int) {
+  (start, turn) = each((500, 1000), (1500, 1000))
+  drive = journey([(0, start, 0), (50, turn, 0), (90, turn, 0), (140, start, 0)])
+  trip = uploaded(straight(2000), with_wild(with_noise(drive, seed), [51, 89]))
+  expect trip.road_legs().size == 3
+  expect trip.road_legs_across(straight(2000), 2s).map(leg => leg.segments) == [[0, 0]]
 }
