@@ -64,9 +64,10 @@
 
 ## Other rules for listing across breaks
 - A break is the time from the end of one road leg to the start of the next. If it's no longer than the longest break, the two are listed as one. Each break is judged alone, and a missing part always ends a leg.
-- A listed leg starts and ends where road legs do, and has all their segments in order. It has the roads between them too, so listing needs the trip's map.
-- A break is filled with the shortest roads, preferring those that need no turn in the road. It still ends the leg if there are none, or they'd need over 250 km/h, or they're over three times as long as the way that the trip's positions went, plus 400 m. Each leg's end may be out by the tolerance, and either may be a wild fix that was taken for a drive, so 100 m is allowed for that.
-- A leg that starts behind the end of the one before, on the same road and facing the same way, carries straight on if that's by no more than 100 m and twice the tolerance. That road is counted once.
+- A listed leg starts and ends where road legs do. It has the roads between them too, so listing needs the trip's map.
+- A break is filled with the shortest roads, and a turn in the road counts as 200 m. It still ends the leg if there are none, or they're 100 m more than 250 km/h allows, or they're over three times as long as the way that the trip's positions went, plus 400 m. Each leg's end is allowed the tolerance too.
+- Noise or a wild fix can take the end of a road leg astray, by up to 100 m and twice the tolerance. So a leg that starts no further than that behind the end of the one before, on the same road and facing the same way, carries straight on. That road is counted once.
+- If one of the two legs has that little of a side road or a fork's wrong branch, the listed leg leaves it out and doesn't turn back on it, provided there's no more than 100 m of road between their other segments. A lane that both legs have is kept, and so is any turn inside a road leg.
 - A leg on one segment that moves no more than twice the tolerance may be facing either way, so it's taken to face the way that fits its neighbors.
 - A break with a farm visit or a stop in it is like any other, and its off-road distance isn't counted.
 - The limit on segments counts only those that the breaks add.

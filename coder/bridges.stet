@@ -18,9 +18,12 @@ const detour_allowance = 40_000.0
 // As in matching, a turn in the road is only as likely as a detour of 200 m.
 const turn_back_cost = 20_000
 
-// `longest` is the most road that a break can have passed. Each of its ends may also be out by the
-// tolerance.
-pub data Limits { longest: Distance, tolerance: Tolerance }
+// It's likelier that the end of a leg was matched to the wrong road than that the vehicle turned.
+const straying_cost = 5000
+
+// `longest_way` is the most road that a break can have passed between the two legs' edges.
+// `longest` is from where one ends to where the next starts, which can be out by the tolerance.
+pub data Limits { longest_way: Distance, longest: Int, tolerance: Tolerance }
 
 // The legs are two drives and whatever is between them.
 pub fn Limits.new(legs: [Leg], tolerance: Tolerance) -> Limits {
@@ -37,12 +40,22 @@ pub fn Limits.new(legs: [Leg], tolerance: Tolerance) -> Limits {
   }
 
   off_road += position.distance(reached.position)
-  longest = min(
+  longest_way = min(
     longest_drive(reached.time - left.time) + F64(wild_reach),
     detour_ratio * off_road + detour_allowance,
-  )
+  ).to_int_clamped(0, longest_route)
 
-  Limits { longest: longest.to_int_clamped(0, longest_route), tolerance }
+  Limits { longest_way, longest: longest_way + 2 * tolerance, tolerance }
+}
+
+// How far noise and a wild fix can take the end of a leg from where the vehicle was.
+fn Limits.most_astray(self) -> Int { wild_reach + 2 * @tolerance }
+
+// Whether a leg may have strayed along whole edges of length `passed`, and `part` of one more.
+// Edges are matched within the search radius, so a wider tolerance doesn't put more of them in
+// doubt.
+fn Limits.may_stray(self, passed: Int, part: Int) -> Bool {
+  passed + part <= @most_astray() and passed <= wild_reach + 2 * search_radius(@tolerance)
 }
 
 type Distance = Int where 0 <= it <= longest_route
@@ -136,62 +149,87 @@ fn likeliest_onward(
 
 fn Stretch.cross(edit self, bridge: Bridge, next: Stretch) -> Size? {
   // If `next` ends short of where this has got to, the distance stands still until it catches up.
-  if bridge.shared <= next.edges.size {
-    gained = bridge.distance + next.distance
-    exit = try Offset.of(next.exit + max(-gained, 0))
-    @distance = try Distance.of(@distance + max(gained, 0))
-    @exit = exit
-    @edges.extend(bridge.edges)
-    @edges.extend(next.edges[bridge.shared..])
+  gained = bridge.distance + next.distance
+  exit = try Offset.of(next.exit + max(-gained, 0))
+  @distance = try Distance.of(@distance + max(gained, 0))
+  (@end, @exit) = (next.end, exit)
+
+  @edges.truncate(bridge.from + 1)
+  @edges.extend(bridge.edges)
+  @edges.extend(next.edges[bridge.to + 1..])
+  max(bridge.edges.size - 1, 0)
+}
+
+// A way that a stretch may really have ended or begun, at its edge `index`. `place` is where that
+// puts the vehicle during the break, and `cost` is how unlikely it is.
+data End { index: Size, place: Place, turns: Bool = false, cost: Int = 0 }
+
+// Returns it as it was matched, and then with a turn back if the road allows one.
+fn End.with_turn(self, map: RoadMap, offset_back: Int) -> List<End> {
+  place = Place { edge: @place.edge.reversed(), offset: offset_back }
+  if not map.is_open(place.edge) { return [self] }
+  [self, End { ..self, place, turns: true, cost: turn_back_cost }]
+}
+
+// Returns the ends that leave out its last few edges, as far back as it may have strayed.
+fn Stretch.earlier_ends(self, map: RoadMap, limits: Limits) -> List<End> {
+  var ends = List<End>(), passed = 0
+  for index in reverse 0..@edges.size - 1 {
+    edge = @edges[index]
+    if edge == @edges[index + 1].reversed() or not limits.may_stray(passed, @exit) { break }
+    passed += map.line(edge).length
+    ends.push(End { index, place: Place { edge, offset: @exit + passed }, cost: straying_cost })
   }
 
-  @end = next.end
-  max(bridge.edges.size - 1, 0)
+  ends
+}
+
+// The same, for its first few edges.
+fn Stretch.later_starts(self, map: RoadMap, limits: Limits) -> List<End> {
+  ahead = map.line(@edges[0]).length - @entry
+  var starts = List<End>(), passed = 0
+  for index in 1..@edges.size {
+    edge = @edges[index]
+    if edge == @edges[index - 1].reversed() or not limits.may_stray(passed, ahead) { break }
+    starts.push(End { index, place: Place { edge, offset: -ahead - passed }, cost: straying_cost })
+    passed += map.line(edge).length
+  }
+
+  starts
 }
 
 // How one stretch leads to the next. The one that costs least is the likeliest.
 data Bridge {
-  // These follow the earlier stretch's last edge, up to and including the next one's first.
-  edges: List<Edge> = [],
+  // The indexes of the earlier stretch's edge that it leaves, and of the next one's that it
+  // reaches.
+  from: Size,
+  to: Size,
 
-  // How many edges there then are from the next stretch's first on.
-  shared: Size = 1,
+  // These follow the edge that it leaves, up to and including the one that it reaches.
+  edges: List<Edge>,
 
   // This is negative if the next stretch starts behind the end of the earlier one.
   distance: Int,
   cost: Int,
 }
 
-// The vehicle may have turned back where one stretch ends, and where the next starts.
 fn Bridge.find(map: RoadMap, earlier: Stretch, next: Stretch, limits: Limits) -> Bridge? {
-  (left, reached) = (earlier.last(), next.first())
-  var best = Bridge.behind(map, earlier, next, limits.tolerance)
-  for (turns_first, turns_last) in [(false, false), (true, false), (false, true), (true, true)] {
-    turning = turn_back_cost * (Int(turns_first) + Int(turns_last))
-    if best is some(found) and found.cost <= turning { break }
+  left = End { index: earlier.edges.size - 1, place: earlier.last() }
+  reached = End { index: 0, place: next.first() }
 
-    // A turn has to be on the edge, so any distance from there to the stretch is added.
-    var from = left, to = reached
-    if turns_first {
-      from = Place {
-        edge: left.edge.reversed(),
-        offset: map.line(left.edge).length - left.offset.abs(),
-      }
+  // A turn has to be on the edge, so any distance from there to the stretch is added.
+  var best: Bridge? = none
+  for from in left.with_turn(map, map.line(left.place.edge).length - earlier.exit.abs()) {
+    for to in reached.with_turn(map, (map.line(reached.place.edge).length - next.entry).abs()) {
+      try_bridge(edit best, map, from, to, limits)
     }
+  }
 
-    if turns_last {
-      to = Place {
-        edge: reached.edge.reversed(),
-        offset: (map.line(reached.edge).length - reached.offset).abs(),
-      }
-    }
-
-    if not map.is_open(from.edge) or not map.is_open(to.edge) { continue }
-    var bridge = Bridge.ahead(map, from, to, limits) else continue
-    if turns_first { bridge.edges.insert(0, from.edge) }
-    if turns_last { bridge.edges.push(reached.edge) }
-    bridge.cost += turning
-    if bridge.is_likelier_than(best) { best = bridge }
+  // Only one of them can have strayed, since a lane that both have was really driven.
+  nearby = Limits { ..limits, longest_way: min(limits.longest_way, wild_reach) }
+  for to in next.later_starts(map, limits) { try_bridge(edit best, map, left, to, nearby) }
+  for from in earlier.earlier_ends(map, limits) {
+    try_bridge(edit best, map, from, reached, nearby)
   }
 
   best
@@ -199,40 +237,24 @@ fn Bridge.find(map: RoadMap, earlier: Stretch, next: Stretch, limits: Limits) ->
 
 fn Bridge.is_likelier_than(self, other: Bridge?) -> Bool { @cost < (other else return true).cost }
 
-// Noise or a wild fix can make a stretch start a little way back along the one before it.
-fn Bridge.behind(map: RoadMap, earlier: Stretch, next: Stretch, tolerance: Tolerance) -> Bridge? {
-  // `passed` is the length of the edges from `at` on, apart from the last.
-  var at = earlier.edges.size - 1, passed = 0
-  while earlier.edges[at] != next.edges[0] {
-    if at == 0 or earlier.edges[at - 1] == earlier.edges[at].reversed() { return none }
+// Replaces `best` with the shortest bridge between these ends, if that's likelier.
+fn try_bridge(edit best: Bridge?, map: RoadMap, from: End, to: End, limits: Limits) {
+  if best is some(found) and found.cost <= from.cost + to.cost { return }
 
-    // Edges are matched within the search radius, so a wider tolerance needn't look further back.
-    if passed > wild_reach + 2 * search_radius(tolerance) { return none }
-    at -= 1
-    passed += map.line(earlier.edges[at]).length
+  var edges = List<Edge>(), distance = to.place.offset - from.place.offset
+  if from.turns { edges.push(from.place.edge) }
+  if from.place.edge != to.place.edge or distance < -limits.most_astray() {
+    way = Way.find(map, from.place.edge, to.place.edge, limits.longest_way) else return
+    edges.extend(way.edges)
+    edges.push(to.place.edge)
+    distance += map.line(from.place.edge).length + way.length
   }
 
-  shared = earlier.edges.size - at
-  count = min(shared, next.edges.size)
-  if earlier.edges[at..at + count] != next.edges[..count] { return none }
+  if distance > limits.longest { return }
+  if to.turns { edges.push(to.place.edge.reversed()) }
 
-  distance = next.entry - (passed + earlier.exit)
-  if distance < -(wild_reach + 2 * tolerance) or (shared == 1 and distance >= 0) { return none }
-
-  // It costs double, so that a stretch is rather taken to go forward.
-  Bridge { shared, distance, cost: 2 * distance.abs() }
-}
-
-// Returns the shortest way to drive from one place to the other without turning back.
-fn Bridge.ahead(map: RoadMap, from: Place, to: Place, limits: Limits) -> Bridge? {
-  longest = limits.longest + 2 * limits.tolerance
-  if from.edge == to.edge and from.offset <= to.offset {
-    distance = to.offset - from.offset
-    return if distance <= longest { Bridge { distance, cost: distance } } else { none }
-  }
-
-  ends = map.line(from.edge).length - from.offset + to.offset
-  way = try Way.find(map, from.edge, to.edge, min(longest - ends, limits.longest))
-  distance = ends + way.length
-  Bridge { edges: way.edges + [to.edge], distance, cost: distance }
+  // Going back costs double, so that a stretch is rather taken to face forward.
+  cost = from.cost + to.cost + max(distance, -2 * distance)
+  bridge = Bridge { from: from.index, to: to.index, edges, distance, cost }
+  if bridge.is_likelier_than(best) { best = bridge }
 }

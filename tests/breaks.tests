@@ -3,7 +3,9 @@
 import random
 import ../coder/fixtures { journey, meters, second, village, with_noise }
 import ../tripcoder { Fix, Point, RoadLeg, RoadMap, Segment, Tolerance, Trip, decode, encode, join }
-import ./rounds { cut, junction, left_turn, moved_junction, pick, send }
+import ./rounds {
+  cut, junction, junction_nodes, junction_segments, left_turn, moved_junction, pick, send,
+}
 
 fn with_wild(fixes: [Fix], seconds: [Int], east: i32 = 4000, north: i32 = -4000) -> List<Fix> {
   var wild = copy fixes
@@ -182,7 +184,7 @@ test "a turn during a break repeats its segment" {
 }
 
 test "a turn during a break can be a segment away from the other leg" {
-  fixes = journey([(0, 500, 0), (50, 1000, 0), (60, 1000, 100), (70, 1000, 0), (120, 1500, 0)])
+  fixes = journey([(0, 500, 0), (50, 1000, 0), (60, 1000, 200), (70, 1000, 0), (120, 1500, 0)])
   first = each(45, 60)
   trip = uploaded(junction(), with_wild(fixes, List.filled_by(16, index => first + index)))
   [leg] = trip.road_legs_across(junction(), 20s) else panic("the drive is broken")
@@ -292,4 +294,37 @@ test "a turn is still listed if the tanker paused there, between two breaks" (se
   trip = uploaded(straight(2000), with_wild(with_noise(drive, seed), [51, 89]))
   expect trip.road_legs().size == 3
   expect trip.road_legs_across(straight(2000), 2s).map(leg => leg.segments) == [[0, 0]]
+}
+
+test "a pause at a junction isn't a trip up the lane that it was matched to" {
+  drive = journey([(0, 100, 0), (90, 1000, 0), (91, 1000, 5), (131, 1000, 5), (191, 1600, 0)])
+  trip = uploaded(junction(), with_wild(drive, [91, 131]))
+  expect trip.road_legs().map(leg => leg.segments) == [[0], [2], [1]]
+  expect_legs(trip.road_legs_across(junction(), 2s), [(0, 191, [0, 1], 1500)])
+}
+
+test "a wild fix that takes the end of a leg up a side road adds nothing" {
+  // The side road is one-way, so that the matcher can't turn back on it.
+  (side, now) = each((Segment { from: 1, to: 3 }, 91), (Segment { from: 3, to: 1 }, 89))
+  map = RoadMap(junction_nodes, junction_segments[..2] + [Segment { ..side, is_one_way: true }])
+  var fixes = journey([(0, 100, 0), (150, 1600, 0)])
+  fixes[now].position = meters(1000, 60)
+  trip = uploaded(map, fixes)
+  expect trip.road_legs().flat_map(leg => leg.segments) == [0, 2, 1]
+  expect_legs(trip.road_legs_across(map, 2s), [(0, 150, [0, 1], 1500)])
+}
+
+test "a leg that ended on the wrong branch of a fork carries on along the right one" {
+  nodes = [meters(0, 0), meters(1000, 0), meters(2000, 0), meters(2000, 100)]
+  map = RoadMap(nodes, junction_segments)
+  trip = uploaded(map, with_wild(journey([(0, 100, 0), (90, 1000, 0), (140, 1500, 50)]), [96]))
+  expect trip.road_legs().map(leg => leg.segments) == [[0, 1], [2]]
+  expect_legs(trip.road_legs_across(map, 2s), [(0, 140, [0, 2], 1402)])
+}
+
+test "a short trip up a lane is kept if both legs have it" {
+  drive = journey([(0, 500, 0), (50, 1000, 0), (60, 1000, 50), (70, 1000, 0), (120, 1500, 0)])
+  trip = uploaded(junction(), with_wild(drive, [60], 4000, 0))
+  expect trip.road_legs().map(leg => leg.segments) == [[0, 2], [2, 1]]
+  expect trip.road_legs_across(junction(), 2s).map(leg => leg.segments) == [[0, 2, 2, 1]]
 }
