@@ -8,6 +8,7 @@ import ./coder/fixtures {
 }
 import ./coder/timeline { Timeline }
 import ./demo/countryside { Countryside }
+import ./tests/listings { expect_sound_listings }
 
 // Checks the promises in SPEC.md against the caller's own data, with none of the package's
 // geometry.
@@ -38,6 +39,8 @@ fn expect_faithful(
     expect leg.distance >= 0
     expect can_be_driven(leg.segments.map(index => segments[index]))
   }
+
+  expect_sound_listings(map, segments, decoded)
 }
 
 test "a farm visit is reproduced at any tolerance" (seed: Int) {
@@ -469,9 +472,13 @@ test "a wait stands still off-road, if no point of the road suits any minute of 
 
 test "a stored upload that has its wait off-road still decodes that way" {
   hex = "01a6ac438f49d6fb584ee5fd08ff9945ca2620001209a1988c1fbe603af90010ff42709a3e080e002321dcf2"
-  decoded = decode(RoadMap(straight_road, [Segment { from: 0, to: 1 }]), try codec.from_hex(hex))
+  map = RoadMap(straight_road, [Segment { from: 0, to: 1 }])
+  decoded = decode(map, try codec.from_hex(hex))
   expect drive_times(decoded) == [(second(0), second(26)), (second(124), second(150))]
   expect decoded.road_legs().sum(leg => leg.distance) == 24_000 and stands_still(decoded, 27, 123)
+
+  [whole] = decoded.road_legs_across(map, 2m) else panic("the drive is broken")
+  expect whole.segments == [0] and (whole.distance - 30_000).abs() <= 3000
 }
 
 test "no way of slowing for a wait and pulling away takes the vehicle off the road" (seed: Int) {

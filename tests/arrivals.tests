@@ -4,6 +4,7 @@ import random
 import ../coder/fixtures { farm_visit, second, stop, village_nodes, village_segments }
 import ../demo/countryside { Countryside }
 import ../tripcoder { Fix, PartRange, Point, RoadMap, Segment, Stop, Tolerance, join }
+import ./listings { expect_sound_listings }
 import ./rounds {
   Batch, cut, cuts_each, expect_holds, joined_trip, junction, junction_nodes, junction_segments,
   left_turn, pick, positions, send,
@@ -49,6 +50,8 @@ fn expect_any_arrivals(
   joined = join(map, pick(sent, arrivals))
   expect_holds(joined.trip, segments, numbers.map(number => batches[number]), tolerance)
   expect joined.has_last == numbers.has(sent.size - 1)
+  expect_sound_listings(map, segments, joined.trip)
+  listed = joined.trip.road_legs_across(map, 24h)
 
   absent =
     List.filled_by(numbers.last() else 0, number => number).filter(each => not numbers.has(each))
@@ -68,6 +71,7 @@ fn expect_any_arrivals(
       == if is_covered { all.position_at(between) } else { none }
     if not is_covered {
       expect not joined.trip.road_legs().any(leg => leg.start <= between <= leg.end)
+      expect not listed.any(leg => leg.start <= between <= leg.end)
     }
   }
 

@@ -2,6 +2,7 @@
 
 import random
 import ../coder/fixtures { journey, meters, second, village, with_noise }
+import ../demo/countryside { Countryside }
 import ../tripcoder { Fix, Point, RoadLeg, RoadMap, Segment, Tolerance, Trip, decode, encode, join }
 import ./rounds {
   cut, junction, junction_nodes, junction_segments, left_turn, moved_junction, pick, send,
@@ -327,4 +328,34 @@ test "a short trip up a lane is kept if both legs have it" {
   trip = uploaded(junction(), with_wild(drive, [60], 4000, 0))
   expect trip.road_legs().map(leg => leg.segments) == [[0, 2], [2, 1]]
   expect trip.road_legs_across(junction(), 2s).map(leg => leg.segments) == [[0, 2, 2, 1]]
+}
+
+// Moves one fix in 100 by 60 m, to a side where there's no road. It leaves each drive's first and
+// last two minutes alone, since the matcher may take a wild fix and a wait there to be off-road.
+fn with_wild_in_drives(map: RoadMap, fixes: [Fix], drives: [RoadLeg]) -> List<Fix> {
+  var wild = copy fixes
+  for at in 0..fixes.size by 100 {
+    if not drives.any(leg => leg.start + 2m < fixes[at].time < leg.end - 2m) { continue }
+    for (east, north) in [(6000, 0), (-6000, 0), (0, 6000), (0, -6000)] {
+      moved = with_wild(fixes[at..at + 1], [0], i32(east), i32(north))
+      if uploaded(map, moved, 3000).road_legs() == [] { wild[at] = moved[0] }
+    }
+  }
+
+  wild
+}
+
+test "a milk round with wild fixes is listed as it is without them" {
+  land = Countryside(8, 1)
+  (map, day) = (RoadMap(land.nodes, land.segments), land.drive(60, round: 3, date: each(1..=20)))
+  clean = uploaded(map, day.fixes).road_legs()
+  trip = uploaded(map, with_wild_in_drives(map, day.fixes, clean))
+  expect trip.road_legs().size > 4 * clean.size
+
+  listed = trip.road_legs_across(map, 2m)
+  expect listed.map(leg => (leg.start, leg.end, leg.segments))
+    == clean.map(leg => (leg.start, leg.end, leg.segments))
+
+  // Each end can be out by the tolerance, in each upload.
+  for at, leg in listed { expect (leg.distance - clean[at].distance).abs() <= 4 * 1500 }
 }

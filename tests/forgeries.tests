@@ -6,6 +6,7 @@ import ../coder/fitting { Fitted }
 import ../coder/fixtures { can_be_driven, farm_visit, stop, village, village_segments }
 import ../coder/parts { Header }
 import ../tripcoder { JoinError, PartRange, RoadMap, Trip, join, next_part, part_label }
+import ./listings { expect_sound_listings }
 import ./rounds { cut, send }
 
 // It has a cut in a drive, one in a yard, one at a turn, an empty part and a route between parts.
@@ -29,6 +30,7 @@ fn expect_harmless(map: RoadMap, earlier: [List<u8>], known: Trip, forged: List<
     expect joined.position_at(leg.start + (leg.end - leg.start) / 2) is not none
   }
 
+  expect_sound_listings(map, village_segments, joined)
   alone = join(map, [forged]).trip
   for given in [known, alone] {
     (start, end) = (given.start() else continue, given.end() else continue)
