@@ -1,7 +1,7 @@
 // Times the package on a map of nearly a million segments, and reports how small its uploads are.
 
 import tripcoder { Fix, RoadMap }
-import ../demo/countryside { Countryside, Day, send }
+import ../demo/countryside { Countryside, Day, send, with_wild_fixes }
 
 fn main() {
   land = Countryside(225, 1)
@@ -24,6 +24,7 @@ fn main() {
   report("no roads", RoadMap([], []), days, 1500)
   report("a year in one trip", map, [land.drive(365 * 250, round: 1, date: 0)], 1500)
   for seconds in [10, 30, 120, 600] { report_parts(map, days, seconds, 1500) }
+  for longest_break in [0s, 5s] { report_breaks(map, days, longest_break) }
 }
 
 fn thinned(day: Day, seconds: Int) -> Day {
@@ -74,5 +75,27 @@ fn report_parts(map: RoadMap, days: [Day], seconds: Size, tolerance: tripcoder.T
       + " {moved} of {days.sum(day => day.stops.size)} stops moved,"
       + " made in {(sent - started).micros() / count} us a part,"
       + " joined in {(joined - sent).micros() / days.size} us"
+  )
+}
+
+// Makes one fix in 200 wild, and compares the list across breaks with the day's real drives.
+fn report_breaks(map: RoadMap, days: [Day], longest_break: Duration) {
+  clean = days.flat_map(day => {
+    tripcoder.decode(map, tripcoder.encode(map, day.fixes, day.stops, 1500)).road_legs()
+  })
+
+  trips = days.map(day => {
+    tripcoder.decode(map, tripcoder.encode(map, with_wild_fixes(day.fixes, 200), day.stops, 1500))
+  })
+
+  started = Clock.monotonic()
+  listed = trips.flat_map(trip => trip.road_legs_across(map, longest_break))
+  elapsed = Clock.monotonic() - started
+
+  excess = listed.sum(leg => leg.distance) - clean.sum(leg => leg.distance)
+  Console.print(
+    "wild fixes, across breaks of {longest_break}: {listed.size / days.size} legs a trip"
+      + " for {clean.size / days.size} drives, {excess / 100 / days.size} m out,"
+      + " listed in {elapsed.micros() / days.size} us"
   )
 }

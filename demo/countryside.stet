@@ -74,6 +74,16 @@ pub fn Day.split(self, size: Size) -> List<Day> {
   stretches
 }
 
+// Moves one fix in `spacing` by 40 m east and 40 m south, as a receiver may under trees.
+pub fn with_wild_fixes(fixes: [Fix], spacing: Size) -> List<Fix> {
+  var wild = copy fixes
+  for at in spacing / 2..fixes.size by spacing {
+    wild[at].position = shifted(fixes[at].position, 4000.0, -4000.0)
+  }
+
+  wild
+}
+
 // Returns a round with a part for each stretch.
 pub fn send(map: RoadMap, stretches: [Day], tolerance: Tolerance) -> List<List<u8>> {
   var parts = List<List<u8>>()

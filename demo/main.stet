@@ -1,7 +1,7 @@
 // Compresses one day of a milk round, and asks the upload where the tanker was.
 
 import tripcoder { RoadMap }
-import ./countryside { Countryside, send }
+import ./countryside { Countryside, send, with_wild_fixes }
 
 const tolerance = 1500  // 15 m
 
@@ -32,6 +32,14 @@ fn main() {
       "farm {stop.farm}, at ({place.x}, {place.y}), {stop.arrived} for {stop.departed - stop.arrived}"
     )
   }
+
+  // The same day, under trees.
+  wild = tripcoder.encode(map, with_wild_fixes(day.fixes, 200), day.stops, tolerance)
+  broken = tripcoder.decode(map, wild)
+  Console.print(
+    "with wild fixes it has {broken.road_legs().size} legs,"
+      + " or {broken.road_legs_across(map, longest_break: 5s).size} across breaks of up to 5 s"
+  )
 
   // The same day, sent each two minutes. One part is lost on the way.
   var parts = send(map, day.split(120), tolerance)

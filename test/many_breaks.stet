@@ -1,0 +1,62 @@
+// Lists long and awkward trips across their breaks. The time can't grow with the square of those.
+
+import tripcoder { Fix, Point, RoadMap, Segment }
+import ../demo/countryside { Countryside, with_wild_fixes }
+
+const timing_noise = 1s
+
+fn main() {
+  land = Countryside(60, 1)
+  map = RoadMap(land.nodes, land.segments)
+  month = with_wild_fixes(land.drive(30 * 250, round: 1, date: 0).fixes, 50)
+  _ = run("a month under trees", map, month, 5s)
+  if run("a month as one leg", map, month, 1000h) > 100 { panic("farm visits still end legs") }
+
+  road = List.filled_by(1_000_001, index => point(100 * index, 0))
+  along = logged(List.filled_by(100_000, index => point(1000 * index, 0)))
+  if run("a node every meter", RoadMap(road, links(road.size)), with_wild_fixes(along, 50), 1h)
+      != 1 {
+    panic("a straight drive is broken")
+  }
+
+  // No break can be filled, so each one searches every road in reach.
+  apart = RoadMap(
+    road + road.map(node => point(node.x, 10_000)),
+    links(2 * road.size).filter(link => link.to != road.size),
+  )
+  hopping = logged(List.filled_by(100_000, index => point(1000 * index, 10_000 * (index / 50 % 2))))
+  if run("two roads that never meet", apart, hopping, 1h) != 2000 { panic("a route jumps") }
+}
+
+// Returns how many legs are listed.
+fn run(name: Str, map: RoadMap, fixes: [Fix], longest_break: Duration) -> Size {
+  (_, _, early) = timed_listing(map, fixes[..fixes.size / 16], longest_break)
+  (before, after, elapsed) = timed_listing(map, fixes, longest_break)
+  Console.print("{name}: {before} road legs are listed as {after} in {elapsed.ms()} ms")
+
+  // The whole log should take about 16 times as long as its start, and its square would be 256.
+  if elapsed > early * 64 + timing_noise { panic("the time grows much faster than the log") }
+  after
+}
+
+fn timed_listing(map: RoadMap, fixes: [Fix], longest_break: Duration) -> (Size, Size, Duration) {
+  trip = tripcoder.decode(map, tripcoder.encode(map, fixes, [], 1500))
+  started = Clock.monotonic()
+  listed = trip.road_legs_across(map, longest_break)
+  elapsed = Clock.monotonic() - started
+  (trip.road_legs().size, listed.size, elapsed)
+}
+
+fn point(x: Int, y: Int) -> Point { Point { x: i32(x), y: i32(y) } }
+
+fn logged(positions: [Point]) -> List<Fix> {
+  List.filled_by(positions.size, index => Fix {
+    time: Moment.epoch() + 1s * index,
+    position: positions[index],
+  })
+}
+
+// Joins each of this many nodes to the next.
+fn links(count: Size) -> List<Segment> {
+  List.filled_by(count - 1, index => Segment { from: u32(index), to: u32(index + 1) })
+}
