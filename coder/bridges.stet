@@ -5,10 +5,12 @@ import ./matching { longest_drive, search_radius }
 import ./road_map { Edge, RoadMap }
 import ./route { longest_route }
 import ./trip { Drive, Leg, RoadLeg }
-import ./ways { Way }
+import ./ways { Way, are_connected }
 
-// A wild fix within about 100 m of the last one can be taken for a drive, and so can be the end of
-// a leg. The break is then at a good fix beside it.
+part proofs/bridges
+
+// The matcher can take a wild fix for a drive if it's within about 100 m of the last one. So a leg
+// may end or start at the wild fix, with the break at a good one beside it.
 const wild_reach = 10_000
 
 // As in a gap in the log, the roads can be three times as long as going off them, and 400 m more.
@@ -24,6 +26,7 @@ const straying_cost = 5000
 // `longest_way` is the most road that a break can have passed between the two legs' edges.
 // `longest` is from where one ends to where the next starts, which can be out by the tolerance.
 pub data Limits { longest_way: Distance, longest: Int, tolerance: Tolerance }
+  where longest <= 2 * longest_route
 
 // The legs are two drives and whatever is between them.
 pub fn Limits.new(legs: [Leg], tolerance: Tolerance) -> Limits {
@@ -69,18 +72,30 @@ pub type Stretch {
   pub readonly start: Moment,
   pub readonly end: Moment,
   distance: Distance,
-  edges: List<Edge>,
+  pub readonly edges: List<Edge>,
   entry: Offset,
   exit: Offset,
 } where edges.size > 0
 
-pub fn Stretch.new(drive: Drive) -> Stretch {
+// Returns none if the drive can't be driven on this map.
+pub fn Stretch.on(map: RoadMap, drive: Drive) -> Stretch? {
+  claim if drive.route.is_on(map) { result is not none }
+  claim if result is some(stretch) {
+    stretch.is_on(map)
+      and stretch.start == drive.schedule.first().time
+      and stretch.end == drive.schedule.last().time
+  }
+
+  edges = drive.route.steps.map(step => step.edge)
+  if not edges.all(edge => map.has(edge) and map.is_open(edge)) { return none }
+  if not every at in 1..edges.size { map.leads_to(edges[at - 1], edges[at]) } { return none }
+
   (first, last) = (drive.schedule.first(), drive.schedule.last())
   Stretch {
     start: first.time,
     end: last.time,
     distance: last.distance - first.distance,
-    edges: drive.route.steps.map(step => step.edge),
+    edges,
     entry: first.distance,
     exit: last.distance - drive.route.last().origin,
   }
@@ -95,7 +110,7 @@ pub fn Stretch.road_leg(self) -> RoadLeg {
   }
 }
 
-data Place { edge: Edge, offset: Int }
+data Place { edge: Edge, offset: Int } where -2 * longest_route <= offset <= 2 * longest_route
 
 fn Stretch.first(self) -> Place { Place { edge: @edges[0], offset: @entry } }
 
@@ -103,6 +118,11 @@ fn Stretch.last(self) -> Place { Place { edge: @edges[@edges.size - 1], offset: 
 
 // Returns it facing the other way, if it moved so little that the matcher could only guess.
 fn Stretch.faced_about(self, map: RoadMap, tolerance: Tolerance) -> Stretch? {
+  proved require @is_on(map)
+  claim if result is some(other) {
+    other.is_on(map) and other.start == @start and other.end == @end
+  }
+
   [edge] = @edges else return none
   if @distance > 2 * tolerance or not map.is_open(edge.reversed()) { return none }
 
@@ -118,6 +138,12 @@ fn Stretch.faced_about(self, map: RoadMap, tolerance: Tolerance) -> Stretch? {
 // Adds `next` and the roads that lead to it, and returns how many edges those are, or none if
 // no roads are within the limits.
 pub fn Stretch.carry_on(edit self, map: RoadMap, next: Stretch, limits: Limits) -> Size? {
+  proved require @is_on(map), next.is_on(map)
+  claim @is_on(map) and @start == old @start
+  claim @end == if result is none { old @end } else { next.end }
+  claim never panics
+  claim terminates
+
   var best = likeliest_onward(map, self, next, limits)
   if @faced_about(map, limits.tolerance) is some(other)
       and likeliest_onward(map, other, next, limits) is some(onward)
@@ -127,7 +153,7 @@ pub fn Stretch.carry_on(edit self, map: RoadMap, next: Stretch, limits: Limits) 
   }
 
   (bridge, later) = try best
-  @cross(bridge, later)
+  @cross(proof_only(map), bridge, later)
 }
 
 // Returns the bridge to `next`, and that stretch facing whichever way suits it.
@@ -137,6 +163,11 @@ fn likeliest_onward(
   next: Stretch,
   limits: Limits,
 ) -> (Bridge, Stretch)? {
+  proved require earlier.is_on(map), next.is_on(map)
+  claim if result is some((bridge, later)) {
+    later.is_on(map) and later.end == next.end and bridge.links(earlier, later, map)
+  }
+
   found = Bridge.find(map, earlier, next, limits)
   if next.faced_about(map, limits.tolerance) is some(other)
       and Bridge.find(map, earlier, other, limits) is some(bridge)
@@ -147,7 +178,11 @@ fn likeliest_onward(
   (try found, next)
 }
 
-fn Stretch.cross(edit self, bridge: Bridge, next: Stretch) -> Size? {
+fn Stretch.cross(edit self, map: ProofOnly<RoadMap>, bridge: Bridge, next: Stretch) -> Size? {
+  proved require @is_on(map), next.is_on(map), bridge.links(self, next, map)
+  claim @is_on(map) and @start == old @start
+  claim @end == if result is none { old @end } else { next.end }
+
   // If `next` ends short of where this has got to, the distance stands still until it catches up.
   gained = bridge.distance + next.distance
   exit = try Offset.of(next.exit + max(-gained, 0))
@@ -162,10 +197,12 @@ fn Stretch.cross(edit self, bridge: Bridge, next: Stretch) -> Size? {
 
 // A way that a stretch may really have ended or begun, at its edge `index`. `place` is where that
 // puts the vehicle during the break, and `cost` is how unlikely it is.
-data End { index: Size, place: Place, turns: Bool = false, cost: Int = 0 }
+data End { index: Size, place: Place, turns: Bool = false, cost: u16 = 0 }
 
 // Returns it as it was matched, and then with a turn back if the road allows one.
 fn End.with_turn(self, map: RoadMap, offset_back: Int) -> List<End> {
+  proved require map.has(@place.edge), offset_back.abs() <= 2 * longest_route
+
   place = Place { edge: @place.edge.reversed(), offset: offset_back }
   if not map.is_open(place.edge) { return [self] }
   [self, End { ..self, place, turns: true, cost: turn_back_cost }]
@@ -173,6 +210,9 @@ fn End.with_turn(self, map: RoadMap, offset_back: Int) -> List<End> {
 
 // Returns the ends that leave out its last few edges, as far back as it may have strayed.
 fn Stretch.earlier_ends(self, map: RoadMap, limits: Limits) -> List<End> {
+  proved require @is_on(map)
+  claim every end in result { end.is_of(self, map) }
+
   var ends = List<End>(), passed = 0
   for index in reverse 0..@edges.size - 1 {
     edge = @edges[index]
@@ -186,6 +226,9 @@ fn Stretch.earlier_ends(self, map: RoadMap, limits: Limits) -> List<End> {
 
 // The same, for its first few edges.
 fn Stretch.later_starts(self, map: RoadMap, limits: Limits) -> List<End> {
+  proved require @is_on(map)
+  claim every start in result { start.is_of(self, map) }
+
   ahead = map.line(@edges[0]).length - @entry
   var starts = List<End>(), passed = 0
   for index in 1..@edges.size {
@@ -214,6 +257,9 @@ data Bridge {
 }
 
 fn Bridge.find(map: RoadMap, earlier: Stretch, next: Stretch, limits: Limits) -> Bridge? {
+  proved require earlier.is_on(map), next.is_on(map)
+  claim if result is some(bridge) { bridge.links(earlier, next, map) }
+
   left = End { index: earlier.edges.size - 1, place: earlier.last() }
   reached = End { index: 0, place: next.first() }
 
@@ -239,7 +285,18 @@ fn Bridge.is_likelier_than(self, other: Bridge?) -> Bool { @cost < (other else r
 
 // Replaces `best` with the shortest bridge between these ends, if that's likelier.
 fn try_bridge(edit best: Bridge?, map: RoadMap, from: End, to: End, limits: Limits) {
-  if best is some(found) and found.cost <= from.cost + to.cost { return }
+  proved require map.has(from.place.edge), map.is_open(from.place.edge)
+  claim every earlier: Stretch, next: Stretch {
+    if earlier.is_on(map)
+        and next.is_on(map)
+        and from.is_of(earlier, map)
+        and to.is_of(next, map)
+        and best is some(bridge) {
+      best == old best or bridge.links(earlier, next, map)
+    }
+  }
+
+  if best is some(found) and found.cost <= Int(from.cost) + to.cost { return }
 
   var edges = List<Edge>(), distance = to.place.offset - from.place.offset
   if from.turns { edges.push(from.place.edge) }
@@ -250,11 +307,11 @@ fn try_bridge(edit best: Bridge?, map: RoadMap, from: End, to: End, limits: Limi
     distance += map.line(from.place.edge).length + way.length
   }
 
-  if distance > limits.longest { return }
+  if not -limits.most_astray() <= distance <= limits.longest { return }
   if to.turns { edges.push(to.place.edge.reversed()) }
 
   // Going back costs double, so that a stretch is rather taken to face forward.
-  cost = from.cost + to.cost + max(distance, -2 * distance)
+  cost = Int(from.cost) + to.cost + max(distance, -2 * distance)
   bridge = Bridge { from: from.index, to: to.index, edges, distance, cost }
   if bridge.is_likelier_than(best) { best = bridge }
 }

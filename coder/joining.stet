@@ -27,6 +27,10 @@ pub fn join(map: RoadMap, arrived: [List<u8>], most_segments: Size) -> Joined fa
     every leg in result.trip.legs { leg.is_on(map) }
   }
 
+  claim if succeeds {
+    are_in_turn(result.trip.legs) and result.trip.map_fingerprint == map.fingerprint
+  }
+
   claim if succeeds { result.trip.segment_count() <= most_segments }
   claim if succeeds {
     every bytes in arrived {

@@ -1,8 +1,10 @@
 // Rules that take several of the package's calls, stated in terms of the caller's own lists.
 
+import ./bridges { Stretch }
+import ./breaks
 import ./parts
 import ./route { Route }
-import ./trip { has_no_holes }
+import ./trip { are_in_turn, has_no_holes }
 import ../tripcoder {
   Fix, Point, RoadMap, Segment, Stop, Tolerance, Trip, decode, default_most_segments, encode,
   first_part, join, next_part, part_label,
@@ -209,4 +211,106 @@ pub proof fn parts_for_another_map_are_refused(map: RoadMap, arrived: [List<u8>]
   claim if join(map, arrived) returns _ {
     every bytes in arrived { part_label(bytes).map_fingerprint == map.fingerprint }
   }
+}
+
+// Whether it's in order of time, and for this map. The rules of listing across breaks need that.
+pub spec fn is_read_with(trip: Trip, map: RoadMap) -> Bool {
+  trip.map_fingerprint == map.fingerprint
+    and are_in_turn(trip.legs)
+    and every leg in trip.legs { leg.is_on(map) }
+}
+
+pub proof fn every_trip_can_be_listed(
+  map: RoadMap,
+  bytes: [u8],
+  arrived: [List<u8>],
+  most_segments: Size,
+) {
+  claim if decode(map, bytes, most_segments) returns trip { is_read_with(trip, map) }
+  claim if join(map, arrived, most_segments) returns joined { is_read_with(joined.trip, map) }
+}
+
+pub proof fn each_road_leg_is_listed_once(
+  map: RoadMap,
+  trip: Trip,
+  longest_break: Duration,
+  most_segments: Size,
+) {
+  require is_read_with(trip, map)
+  claim not (trip.road_legs_across(map, longest_break, most_segments) fails :wrong_map(_))
+  claim if trip.road_legs_across(map, longest_break, most_segments) returns listed {
+    every leg in trip.road_legs() {
+      any whole in listed { whole.start <= leg.start and leg.end <= whole.end }
+    }
+  }
+
+  // They're in order and don't overlap, so no road leg can be in two.
+  claim if trip.road_legs_across(map, longest_break, most_segments) returns listed {
+    every at, whole in listed {
+      whole.start <= whole.end and every earlier in 0..at { listed[earlier].end < whole.start }
+    }
+  }
+
+  // No off-road time is added before a drive or after it.
+  claim if trip.road_legs_across(map, longest_break, most_segments) returns listed {
+    every whole in listed {
+      (any leg in trip.road_legs() { leg.start == whole.start })
+        and any leg in trip.road_legs() { leg.end == whole.end }
+    }
+  }
+}
+
+// A drive starts a listed leg, unless another ended soon enough before it with no part missing
+// since.
+pub proof fn long_breaks_and_missing_parts_end_legs(
+  map: RoadMap,
+  trip: Trip,
+  longest_break: Duration,
+  most_segments: Size,
+  at: Size,
+) {
+  require is_read_with(trip, map), at < trip.legs.size, trip.legs[at] is :on_road(_)
+  require every before in 0..at {
+    trip.legs[before] is :off_road(_)
+      or trip.legs[at].start() - trip.legs[before].end() > longest_break
+      or any index in before + 1..at + 1 { trip.has_gap_before(index) }
+  }
+
+  claim if trip.road_legs_across(map, longest_break, most_segments) returns listed {
+    any whole in listed { whole.start == trip.legs[at].start() }
+  }
+}
+
+// This holds for any trip at all.
+pub proof fn listed_legs_connect(
+  nodes: [Point],
+  segments: [Segment],
+  usual_routes: [List<Size>],
+  trip: Trip,
+  longest_break: Duration,
+  most_segments: Size,
+) {
+  require segments.size < 1 << 31
+  claim if RoadMap(nodes, segments, usual_routes) returns map
+      and trip.road_legs_across(map, longest_break, most_segments) returns listed {
+    every leg in listed { leg.distance >= 0 and can_be_driven(leg.segments, segments) }
+  }
+
+  if RoadMap(nodes, segments, usual_routes) returns map
+      and breaks.stretches(trip, map, longest_break, most_segments) returns stretches {
+    prove every stretch in stretches {
+      can_be_driven(stretch.edges.map(edge => edge.segment()), segments)
+    } by {
+      stretch_connects(map, segments, stretch)
+    }
+  }
+}
+
+proof fn stretch_connects(map: RoadMap, segments: [Segment], stretch: Stretch) {
+  require map.is_made_of(segments), stretch.is_on(map)
+
+  spec indexes = stretch.edges.map(edge => edge.segment())
+  claim can_be_driven(indexes, segments)
+
+  prove is_way_along(indexes, segments, stretch.edges.map(edge => Int(edge) % 2 == 0))
 }

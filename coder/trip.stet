@@ -300,6 +300,13 @@ pub fn Trip.road_legs_across(
   longest_break: Duration,
   most_segments: Size = default_most_segments,
 ) -> List<RoadLeg> fails DecodeError {
+  claim if map.fingerprint != @map_fingerprint {
+    fails :wrong_map(needed) and needed == @map_fingerprint
+  }
+
+  claim never panics
+  claim terminates
+
   if map.fingerprint != @map_fingerprint { fail :wrong_map(@map_fingerprint) }
-  breaks.list_legs(self, map, longest_break, most_segments)
+  breaks.stretches(self, map, longest_break, most_segments).map(stretch => stretch.road_leg())
 }
