@@ -16,7 +16,7 @@
 10. Rules 1 to 9 hold for a round in parts too. Whichever parts have arrived, their fixes come back within tolerance, their stops come back exactly, and no route jumps.
 11. A position that the dairy has been given never changes when more parts arrive.
 12. A part is never accepted as a whole upload, nor a whole upload as a part.
-13. Whatever the longest break, each road leg lies within exactly one listed leg, and the list is in order of time. Rules 2, 4, 5 and 6 hold for the listed legs too.
+13. Whatever the longest break, each road leg's time lies within exactly one listed leg, and the list is in order of time. Rules 2, 4, 5 and 6 hold for the listed legs too.
 
 ## Other rules
 - Positions are whole centimeters on a flat grid, such as UTM or a national grid. The caller projects latitude and longitude.
@@ -67,7 +67,7 @@
 - A listed leg starts and ends where road legs do. It has the roads between them too, so listing needs the trip's map.
 - A break is filled with the shortest roads, and a turn in the road counts as 200 m. It still ends the leg if there are none, or they're 100 m more than 250 km/h allows, or they're over three times as long as the way that the trip's positions went, plus 400 m. Each leg's end is allowed the tolerance too.
 - Noise or a wild fix can take the end of a road leg astray, by up to 100 m and twice the tolerance. So a leg that starts no further than that behind the end of the one before, on the same road and facing the same way, carries straight on. That road is counted once.
-- If one of the two legs has that little of a side road or a fork's wrong branch, the listed leg leaves it out and doesn't turn back on it, provided there's no more than 100 m of road between their other segments. A lane that both legs have is kept, and so is any turn inside a road leg.
+- If the tanker would have to turn back because just one of the two legs has that little of a side road, or of a fork's wrong branch, the listed leg leaves that out. The legs' other segments have to be within 100 m of each other by road. A lane that both legs have is kept, and so is any turn inside a road leg.
 - A leg on one segment that moves no more than twice the tolerance may be facing either way, so it's taken to face the way that fits its neighbors.
 - A break with a farm visit or a stop in it is like any other, and its off-road distance isn't counted.
 - The limit on segments counts only those that the breaks add.

@@ -46,8 +46,34 @@ fn main() {
 | `map_fingerprint(upload)` | Returns the `map.fingerprint` that an upload needs, for a reader that keeps several maps. |
 | `trip.position_at(time)` | Returns the position. It's an estimate between fixes, and none outside `trip.start()` to `trip.end()`. |
 | `trip.stops`, `trip.road_legs()` | The stops as they were given, and each drive's times, distance and segments. |
+| `trip.road_legs_across(map, longest_break, most_segments)` | The same legs, but carried on across short breaks, as below. |
+| `trip.map_fingerprint` | That of the map that the trip was written with. |
 
 Both ends have to build the map from the same lists, in the same order. The format is described at the top of coder/upload.stet.
+
+## Listing a drive across wild fixes
+A fix that's tens of meters out ends a road leg. Give a longest break, and a drive that carries on within that time is listed as one leg, with the road that it passed meanwhile. That works on any trip, whole or joined. With the map from above:
+
+```stet
+var logged = List.filled_by(81, now => Fix {
+  time: start + 1s * now,
+  position: Point { x: i32(10_000 + 1000 * now), y: 0 },
+})
+
+logged[40].position.y = -4000  // Under the trees.
+broken = tripcoder.decode(map, tripcoder.encode(map, logged, [], tolerance: 1500))
+Console.print("{broken.road_legs().size} legs")  // 2 legs
+
+for leg in broken.road_legs_across(map, longest_break: 5s) {
+  // 80s and 795 m, by segments [0]
+  Console.print("{leg.end - leg.start} and {leg.distance / 100} m, by segments {leg.segments}")
+}
+```
+
+It needs the trip's map, since a break can pass segments that neither leg has, and it fails with `:wrong_map` for any other. It fails with `:too_many_segments` if the breaks add more than the optional `most_segments`, which is 4 million by default. A longest break of zero or less gives the same list as `road_legs()`.
+- **A missing part always ends a leg. So does a break that can't have been driven by road,** because the roads don't connect, or are too far round. NOTES.md has the limits. Rarely, that includes a leg that had gone over 130 m up the wrong branch of a narrow fork.
+- **A wild fix that lands on a road may have been matched as a drive there and back.** That's stored inside a road leg, so its turns and its distance stay in the list.
+- **A break can be longer than its wild fixes,** since a wait or a few good fixes beside them may be off-road too.
 
 ## Sending a round in parts
 The tanker can send what it has at any time, and the dairy joins whichever parts have arrived. With the map, fixes and stops from above:
@@ -102,10 +128,12 @@ The same rounds cost this much in parts, at 15 m. Whole, they average 24 road le
 
 A part of two minutes takes about 40 us to make, however late in the round, and a day of them takes 0.6 ms to join. Joining 400,000 parts takes 0.4 s.
 
-Time grows in line with the log, with these known exceptions. A long gap may search much of the map. A fix may be read once for each stop that covers it. While the vehicle creeps, each fix may be compared with the last minute's, which takes about 5 us at ten fixes a second and 300 us at a thousand. And a junction costs the square of its roads, so one with 8,000 takes 0.4 s to build.
+With one fix in 200 wild, those rounds' 24 drives are 114 road legs, and 2.3 km short. Across breaks of 5 s they're 26 legs, and 0.8 km over. Listing a day takes under 0.1 ms, and a year 80 ms.
+
+Time grows in line with the log, with these known exceptions. A long gap may search much of the map. So may each break that's listed across, as far as 250 km/h could go in it: a break of hours that no road fills takes up to 3 s on a map of a million segments. So keep the longest break to minutes for uploads that you don't trust. A fix may be read once for each stop that covers it. While the vehicle creeps, each fix may be compared with the last minute's, which takes about 5 us at ten fixes a second and 300 us at a thousand. And a junction costs the square of its roads, so one with 8,000 takes 0.4 s to build.
 
 ## How far to trust it
-The claims are in tripcoder.stet and coder/proved.stet. They all suppose that memory doesn't run out.
+The claims are in tripcoder.stet, coder/trip.stet and coder/proved.stet. They all suppose that memory doesn't run out.
 
 **Proved**
 - `encode` refuses exactly the logs whose times don't rise or that have a stop that ends before it starts. For any other it returns an upload, and can't panic or loop forever.
@@ -118,6 +146,9 @@ The claims are in tripcoder.stet and coder/proved.stet. They all suppose that me
 - In any list that joins, each road leg can be driven, as above, there are at most `most_segments` segments, and every part has the right checksum and this map's fingerprint.
 - No bytes can make `next_part`, `part_label` or `join` panic or loop forever, and no log can do that to `first_part` or `next_part`.
 - No bytes are accepted both as a whole upload and as a part.
+- For any trip that was decoded or joined, and any longest break, each road leg's time lies within exactly one listed leg, and the list is in order of time. A listed leg starts when a road leg does, and ends when one does. A longer break always ends a leg, and so does a place where `join` noted a missing part.
+- Each listed leg can be driven, as above, and its distance isn't negative.
+- `road_legs_across` refuses a map with another fingerprint, and never refuses the trip's own as `:wrong_map`. Nothing can make it panic or loop forever.
 
 **Checked on every call**
 - Matching to the roads isn't proved to give a right answer, and road legs aren't proved to read back as they were written. So `encode` decodes its own upload and compares it with the log. If they differ, or the match is impossible or has over 4 million segments, it writes the whole trip as coordinates, which is proved to be right. That keeps every promise above, but is larger and has no road legs, and the caller isn't told.
@@ -136,5 +167,6 @@ The claims are in tripcoder.stet and coder/proved.stet. They all suppose that me
 - That joining refuses parts that can't belong together, names one at fault, and reports what's missing. A part is tied to the one before it by that one's 32-bit checksum.
 - That a joined trip has no stops but its parts', in their order. That between two parts' fixes the position never changes, and is none if a part is missing.
 - That a drive goes on across a cut with nothing repeated, and that the tanker stays where it was left.
+- That a short break is listed across at all, with the right segments and distance, and within the limits in NOTES.md and `most_segments`. That a longest break of zero gives the very list of `road_legs()`. The search for the roads between two legs is compared with a slow one.
 - That building a RoadMap doesn't panic.
 - How long a call takes, and how that grows with the log. The proofs only say that it ends.
