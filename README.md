@@ -142,12 +142,13 @@ The claims are in tripcoder.stet, coder/trip.stet and coder/proved.stet. They al
 - No bytes can make `decode` or `map_fingerprint` panic or loop forever, and the same goes for a Trip's `start`, `end`, `position_at` and `road_legs`. A decoded trip has at most 227 segments, kept points and stops for each byte, and at most `most_segments` segments.
 - `decode` only accepts an upload that has the right checksum and this map's 64-bit fingerprint. Neither is a signature. An upload for a map with another fingerprint fails with `:wrong_map`, which names the one that it needs.
 - `first_part` refuses exactly what `encode` does. `next_part` refuses that too, and a fix that's no later than the end of the latest part, and anything after the last part. It refuses nothing else, given a latest part that it can read and carry on from. Either returns a part that can be read with the same map.
-- If a list of parts joins at the default limit, each part's fixes come back within tolerance, and each of its stops is in the trip, whichever other parts are there. From a part's first fix to its last, there's a position at every moment, and it's the same in every such list.
+- If a list of parts joins with the default `most_segments`, each part's fixes come back within tolerance, and each of its stops is in the trip, whichever other parts are there. From a part's first fix to its last, there's a position at every moment, and it's the same in every such list.
 - In any list that joins, each road leg can be driven, as above, there are at most `most_segments` segments, and every part has the right checksum and this map's fingerprint.
 - No bytes can make `next_part`, `part_label` or `join` panic or loop forever, and no log can do that to `first_part` or `next_part`.
 - No bytes are accepted both as a whole upload and as a part.
-- For any trip that was decoded or joined, and any longest break, each road leg's time lies within exactly one listed leg, and the list is in order of time. A listed leg starts when a road leg does, and ends when one does. A longer break always ends a leg, and so does a place where `join` noted a missing part.
-- Each listed leg can be driven, as above, and its distance isn't negative.
+- Whenever `road_legs_across` returns a list, each road leg's time lies within exactly one listed leg, and the list is in order of time. A listed leg starts when a road leg does, and ends when one does.
+- A break that's longer than the longest break ends a listed leg. So does each missing part that `join` has noticed. That it notices them all is only tested.
+- Each listed leg can be driven, as above, and its distance isn't negative. That doesn't prove that its segments are the ones driven, or even those of its road legs.
 - `road_legs_across` refuses a map with another fingerprint, and never refuses the trip's own as `:wrong_map`. Nothing can make it panic or loop forever.
 
 **Checked on every call**
@@ -156,7 +157,7 @@ The claims are in tripcoder.stet, coder/trip.stet and coder/proved.stet. They al
 
 **Only tested**
 - That this fallback isn't needed, on generated maps and logs and on large, awkward ones.
-- That it picks the roads that were really driven, and makes small uploads.
+- That it picks the roads that were really driven, gives each road leg the right times and distance, and makes small uploads.
 - The limits in NOTES.md of 250 km/h, of 100 m from a road, and on a detour.
 - That the vehicle stands still through stops and waits. Finding them is compared with a slow search.
 - That a wait on the road doesn't split the drive, on generated ways of slowing down and pulling away. Which slow fixes are let go is compared with a slow search too. NOTES.md says which waits stay off-road.
@@ -167,6 +168,7 @@ The claims are in tripcoder.stet, coder/trip.stet and coder/proved.stet. They al
 - That joining refuses parts that can't belong together, names one at fault, and reports what's missing. A part is tied to the one before it by that one's 32-bit checksum.
 - That a joined trip has no stops but its parts', in their order. That between two parts' fixes the position never changes, and is none if a part is missing.
 - That a drive goes on across a cut with nothing repeated, and that the tanker stays where it was left.
-- That a short break is listed across at all, with the right segments and distance, and within the limits in NOTES.md and `most_segments`. That a longest break of zero gives the very list of `road_legs()`. The search for the roads between two legs is compared with a slow one.
+- That a short break is listed across at all, within the limits in NOTES.md, and that a listed leg has the right segments and distance. REVIEWS.md has cases where these fail.
+- That `road_legs_across` fails with `:too_many_segments` when the breaks add too many, and only then. That a longest break of zero gives the very list of `road_legs()`. The search for the roads between two legs is compared with a slow one.
 - That building a RoadMap doesn't panic.
 - How long a call takes, and how that grows with the log. The proofs only say that it ends.
