@@ -4,29 +4,9 @@ import random
 import ../coder/fixtures { journey, meters, second, village, with_noise }
 import ../demo/countryside { Countryside }
 import ../tripcoder { Fix, Point, RoadLeg, RoadMap, Segment, Tolerance, Trip, decode, encode, join }
+import ./listings { expect_legs, road_through, uploaded, with_wild }
 import ./rounds {
   cut, junction, junction_nodes, junction_segments, left_turn, moved_junction, pick, send,
-}
-
-fn with_wild(fixes: [Fix], seconds: [Int], east: i32 = 4000, north: i32 = -4000) -> List<Fix> {
-  var wild = copy fixes
-  for now in seconds {
-    wild[now].position.x += east
-    wild[now].position.y += north
-  }
-
-  wild
-}
-
-fn uploaded(map: RoadMap, fixes: [Fix], tolerance: Tolerance = 1500) -> Trip {
-  decode(map, encode(map, fixes, [], tolerance))
-}
-
-// Each leg has its first and last seconds, its segments and its meters, give or take 30.
-fn expect_legs(legs: [RoadLeg], expected: [(Int, Int, List<Size>, Int)]) {
-  expect legs.map(leg => (leg.start, leg.end, leg.segments))
-    == expected.map(((start, end, segments, _)) => (second(start), second(end), segments))
-  for at, leg in legs { expect (leg.distance - 100 * expected[at].3).abs() <= 3000 }
 }
 
 fn expect_whole_drive(trip: Trip, longest_break: Duration) {
@@ -104,14 +84,6 @@ test "listing refuses any other map" {
   other = each(moved_junction(), RoadMap([], []))
   expect trip.road_legs_across(other, each(0s, 5s)) fails :wrong_map(needed)
     and needed == junction().fingerprint
-}
-
-fn road_through(nodes: [Point], is_one_way: Bool = false) -> RoadMap {
-  RoadMap(nodes, List.filled_by(nodes.size - 1, at => Segment {
-    from: u32(at),
-    to: u32(at + 1),
-    is_one_way,
-  }))
 }
 
 // A break from 490 m to 550 m passes segments 1 and 2 altogether.

@@ -1,7 +1,36 @@
-// What has to hold of any trip's list, whatever the longest break.
+// What has to hold of any trip's list, whatever the longest break, and ways to make and check one.
 
-import ../coder/fixtures { can_be_driven }
-import ../tripcoder { RoadLeg, RoadMap, Segment, Trip }
+import ../coder/fixtures { can_be_driven, second }
+import ../tripcoder { Fix, Point, RoadLeg, RoadMap, Segment, Tolerance, Trip, decode, encode }
+
+pub fn with_wild(fixes: [Fix], seconds: [Int], east: i32 = 4000, north: i32 = -4000) -> List<Fix> {
+  var wild = copy fixes
+  for now in seconds {
+    wild[now].position.x += east
+    wild[now].position.y += north
+  }
+
+  wild
+}
+
+pub fn uploaded(map: RoadMap, fixes: [Fix], tolerance: Tolerance = 1500) -> Trip {
+  decode(map, encode(map, fixes, [], tolerance))
+}
+
+// Each leg has its first and last seconds, its segments and its meters, give or take 30.
+pub fn expect_legs(legs: [RoadLeg], expected: [(Int, Int, List<Size>, Int)]) {
+  expect legs.map(leg => (leg.start, leg.end, leg.segments))
+    == expected.map(((start, end, segments, _)) => (second(start), second(end), segments))
+  for at, leg in legs { expect (leg.distance - 100 * expected[at].3).abs() <= 3000 }
+}
+
+pub fn road_through(nodes: [Point], is_one_way: Bool = false) -> RoadMap {
+  RoadMap(nodes, List.filled_by(nodes.size - 1, at => Segment {
+    from: u32(at),
+    to: u32(at + 1),
+    is_one_way,
+  }))
+}
 
 pub fn expect_sound_listings(map: RoadMap, segments: [Segment], trip: Trip) {
   plain = trip.road_legs()
