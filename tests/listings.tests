@@ -17,11 +17,11 @@ pub fn uploaded(map: RoadMap, fixes: [Fix], tolerance: Tolerance = 1500) -> Trip
   decode(map, encode(map, fixes, [], tolerance))
 }
 
-// Each leg has its first and last seconds, its segments and its meters, give or take 30.
-pub fn expect_legs(legs: [RoadLeg], expected: [(Int, Int, List<Size>, Int)]) {
+// Each leg has its first and last seconds, its segments and its meters, give or take `give`.
+pub fn expect_legs(legs: [RoadLeg], expected: [(Int, Int, List<Size>, Int)], give: Int = 30) {
   expect legs.map(leg => (leg.start, leg.end, leg.segments))
     == expected.map(((start, end, segments, _)) => (second(start), second(end), segments))
-  for at, leg in legs { expect (leg.distance - 100 * expected[at].3).abs() <= 3000 }
+  for at, leg in legs { expect (leg.distance - 100 * expected[at].3).abs() <= 100 * give }
 }
 
 pub fn road_through(nodes: [Point], is_one_way: Bool = false) -> RoadMap {
