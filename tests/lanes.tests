@@ -1,9 +1,10 @@
 // A lane that the tanker stood on stays in the list across breaks.
 
-import ../coder/fixtures { journey, meters, second, stop }
-import ../tripcoder { Fix, RoadMap, Stop, decode, encode }
-import ./listings { expect_legs, with_wild }
-import ./rounds { junction_nodes, junction_segments }
+import random
+import ../coder/fixtures { journey, meters, second, stop, with_noise }
+import ../tripcoder { Fix, RoadMap, Stop, decode, encode, join }
+import ./listings { expect_legs, roads_of, with_close_nodes, with_wild }
+import ./rounds { cut, cuts_each, junction_nodes, junction_segments, send }
 
 // The lane is segment 2, and is 120 m long.
 fn farm() -> RoadMap {
@@ -38,4 +39,66 @@ test "a farm's lane is kept, though every fix on the way down or up is wild" {
     [(0, 515, [0, 2, 2, 1], 2040)],
     give: 50,
   )
+}
+
+fn expect_lane_kept(seed: Int) {
+  var rng = random.new(seed)
+  tolerance = [1000, 1500, 5000][rng.below(3)]
+
+  // The tanker can be stored a tolerance and its noise short of where it stood.
+  length = 3 * tolerance / 100 + 10 + rng.below(120)
+  nodes = junction_nodes[..3] + [meters(1000, length + [0, 300][rng.below(2)])]
+  (map, roads) = with_close_nodes(nodes, junction_segments, [1000, 10][rng.below(2)])
+
+  // Wild fixes hide the way up or the way down, and some of the time at the farm.
+  is_marked = rng.chance(0.5)
+  (seen, hidden) = (rng.below(100) + if is_marked { 10 } else { 80 }, rng.below(2) * rng.below(30))
+  arrived = 50 + length / 5
+  departed = arrived + seen + hidden
+  back = departed + length / 5
+  (first, last) = if rng.chance(0.5) {
+    (45, arrived + hidden - 1)
+  } else {
+    (arrived + seen + 1, back + 5)
+  }
+
+  (onward, exit) = [(500, 0), (1500, 1)][rng.below(2)]
+  drive = journey([
+    (0, 500, 0),
+    (50, 1000, 0),
+    (arrived, 1000, length),
+    (departed, 1000, length),
+    (back, 1000, 0),
+    (back + 50, onward, 0),
+  ])
+
+  wild = List.filled_by(last - first + 1, index => first + index)
+  interval = [1, 1, 5][rng.below(3)]
+  fixes = with_wild(with_noise(drive, seed), wild, 20_000, 20_000)
+    .filter(fix => (fix.time - second(0)).seconds() % interval == 0)
+
+  // Stops that are out of order mustn't hide the one at the farm.
+  others: List<Stop> = [stop(1, 900, 910), stop(2, -20, -10)]
+  stops = if is_marked { others + [stop(17, arrived, departed)] } else { others }
+  cuts = cuts_each([120, 30][rng.below(2)], [1000, 30][rng.below(2)], fixes.size)
+  trip = join(map, send(map, cut(fixes, stops, cuts), tolerance)).trip
+
+  // A part that ends among wild fixes can leave the tanker off-road for its whole stay.
+  middle = second(if first == 45 { last + seen / 2 } else { first - seen / 2 })
+  if cuts.size > 0 and not trip.road_legs().any(leg => leg.start <= middle <= leg.end) { return }
+
+  [leg] = trip.road_legs_across(map, 5m) else panic("the drive is broken")
+  var listed = roads_of(leg, roads)
+
+  // A cut can make a road leg turn back, and then on again.
+  if cuts.size > 0 { listed.dedup() }
+  expect listed == if cuts.size > 0 { [0, 2, exit] } else { [0, 2, 2, exit] }
+
+  // Each end can be out by the tolerance and the noise, and so can the turn, which counts twice.
+  driven = 100 * (1000 + 2 * length - 10 * ((back + 50) % interval))
+  expect (leg.distance - driven).abs() <= 4 * (tolerance + 600)
+}
+
+test "a lane that the tanker stood on is kept, whichever leg has it" (seed: Int) {
+  expect_lane_kept(seed)
 }

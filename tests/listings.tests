@@ -1,6 +1,7 @@
 // What has to hold of any trip's list, whatever the longest break, and ways to make and check one.
 
 import ../coder/fixtures { can_be_driven, second }
+import ../coder/geometry { Line }
 import ../tripcoder { Fix, Point, RoadLeg, RoadMap, Segment, Tolerance, Trip, decode, encode }
 
 pub fn with_wild(fixes: [Fix], seconds: [Int], east: i32 = 4000, north: i32 = -4000) -> List<Fix> {
@@ -21,7 +22,9 @@ pub fn uploaded(map: RoadMap, fixes: [Fix], tolerance: Tolerance = 1500) -> Trip
 pub fn expect_legs(legs: [RoadLeg], expected: [(Int, Int, List<Size>, Int)], give: Int = 30) {
   expect legs.map(leg => (leg.start, leg.end, leg.segments))
     == expected.map(((start, end, segments, _)) => (second(start), second(end), segments))
-  for at, leg in legs { expect (leg.distance - 100 * expected[at].3).abs() <= 100 * give }
+  for at, leg in legs {
+    expect (leg.distance - 100 * expected[at].3).abs() <= 100 * give
+  }
 }
 
 pub fn road_through(nodes: [Point], is_one_way: Bool = false) -> RoadMap {
@@ -30,6 +33,41 @@ pub fn road_through(nodes: [Point], is_one_way: Bool = false) -> RoadMap {
     to: u32(at + 1),
     is_one_way,
   }))
+}
+
+// Returns the map with a node at least each `spacing` meters along every segment, and for each of
+// its segments, the one that it's a piece of.
+pub fn with_close_nodes(
+  nodes: [Point],
+  segments: [Segment],
+  spacing: Int,
+) -> (RoadMap, List<Size>) {
+  var all_nodes = copy nodes, pieces = List<Segment>(), roads = List<Size>()
+  for road, segment in segments {
+    (start, end) = (nodes[segment.from], nodes[segment.to])
+    count = Int(Line(start, end).length).ceil_div(100 * spacing)
+    var from = segment.from
+    for piece in 1..=count {
+      to = if piece == count { segment.to } else { u32(all_nodes.size) }
+      all_nodes.push(start.toward(end, piece, count))
+      pieces.push(Segment { ..segment, from, to })
+      roads.push(road)
+      from = to
+    }
+  }
+
+  (RoadMap(all_nodes, pieces), roads)
+}
+
+// Returns a leg's segments as they'd be without those nodes, so a road is repeated for each turn.
+pub fn roads_of(leg: RoadLeg, roads: [Size]) -> List<Size> {
+  var driven: List<Size> = [roads[leg.segments[0]]]
+  for at in 1..leg.segments.size {
+    (before, segment) = (leg.segments[at - 1], leg.segments[at])
+    if segment == before or roads[segment] != roads[before] { driven.push(roads[segment]) }
+  }
+
+  driven
 }
 
 pub fn expect_sound_listings(map: RoadMap, segments: [Segment], trip: Trip) {
