@@ -17,6 +17,7 @@
 11. A position that the dairy has been given never changes when more parts arrive.
 12. A part is never accepted as a whole upload, nor a whole upload as a part.
 13. Whatever the longest break, each road leg's time lies within exactly one listed leg, and the list is in order of time. Rules 2, 4, 5 and 6 hold for the listed legs too.
+14. Listing across breaks never drops a side road that a road leg has the tanker standing on, for a marked stop or for a minute, more than twice the tolerance from the road that it left.
 
 ## Other rules
 - Positions are whole centimeters on a flat grid, such as UTM or a national grid. The caller projects latitude and longitude.
@@ -68,6 +69,7 @@
 - A break is filled with the shortest roads, and a turn in the road counts as 200 m. It still ends the leg if there are none, or they're 100 m more than 250 km/h allows, or they're over three times as long as the way that the trip's positions went, plus 400 m. Each leg's end is allowed the tolerance too.
 - Noise or a wild fix can take the end of a road leg astray, by up to 100 m and twice the tolerance. So a leg that starts no further than that behind the end of the one before, on the same road and facing the same way, carries straight on. That road is counted once.
 - If the tanker would have to turn back because just one of the two legs has that little of a side road, or of a fork's wrong branch, the listed leg leaves that out. The legs' other segments have to be within 100 m of each other by road. A lane that both legs have is kept, and so is any turn inside a road leg.
+- For rule 14, the distance is measured along the road, so a wait on a fork's wrong branch keeps that branch too. The tanker stands where a stop begins or ends, where it hardly moves during one, and where it's within the tolerance of its position a minute earlier or later.
 - A leg on one segment that moves no more than twice the tolerance may be facing either way, so it's taken to face the way that fits its neighbors.
 - A break with a farm visit or a stop in it is like any other, and its off-road distance isn't counted.
 - The limit on segments counts only those that the breaks add.

@@ -2,6 +2,7 @@
 
 import ./bridges { Limits, Stretch }
 import ./road_map { RoadMap }
+import ./stands { Stands }
 import ./trip { Trip, are_in_turn }
 import ./upload { DecodeError }
 
@@ -23,6 +24,8 @@ pub fn stretches(
 
   claim if (every leg in trip.legs { leg.is_on(map) }) { succeeds or fails :too_many_segments(_) }
 
+  stands = Stands(trip)
+
   // `previous` is the index of the last drive, unless a part is missing since.
   var listed = List<Stretch>(), previous: Size? = none, room = most_segments
   for at, leg in trip.legs {
@@ -39,7 +42,7 @@ pub fn stretches(
     :on_road(drive) = leg else continue
 
     // Another map may have the same fingerprint.
-    next = Stretch.on(map, drive) else fail :wrong_map(trip.map_fingerprint)
+    next = Stretch.on(map, drive, stands) else fail :wrong_map(trip.map_fingerprint)
     var added: Size? = none
     if previous is some(before) and next.start - trip.legs[before].end() <= longest_break {
       limits = Limits(trip.legs[before..at + 1], trip.tolerance)

@@ -4,6 +4,7 @@ import ./geometry { Tolerance }
 import ./matching { longest_drive, search_radius }
 import ./road_map { Edge, RoadMap }
 import ./route { longest_route }
+import ./stands { Stands }
 import ./trip { Drive, Leg, RoadLeg }
 import ./ways { Way, are_connected }
 
@@ -52,13 +53,14 @@ pub fn Limits.new(legs: [Leg], tolerance: Tolerance) -> Limits {
 }
 
 // How far noise and a wild fix can take the end of a leg from where the vehicle was.
-fn Limits.most_astray(self) -> Int { wild_reach + 2 * @tolerance }
+fn most_astray(tolerance: Tolerance) -> Int { wild_reach + 2 * tolerance }
 
 // Whether a leg may have strayed along whole edges of length `passed`, and `part` of one more.
 // Edges are matched within the search radius, so a wider tolerance doesn't put more of them in
-// doubt.
-fn Limits.may_stray(self, passed: Int, part: Int) -> Bool {
-  passed + part <= @most_astray() and passed <= wild_reach + 2 * search_radius(@tolerance)
+// doubt. If the vehicle stood `to_stand` from that end, only noise can have put it there.
+fn Limits.may_stray(self, passed: Int, part: Int, to_stand: Distance) -> Bool {
+  passed + part <= min(most_astray(@tolerance), to_stand + 2 * @tolerance)
+    and passed <= most_astray(search_radius(@tolerance))
 }
 
 type Distance = Int where 0 <= it <= longest_route
@@ -75,10 +77,15 @@ pub type Stretch {
   pub readonly edges: List<Edge>,
   entry: Offset,
   exit: Offset,
+
+  // How far it goes before the vehicle first stands, and after it last does. They're as long
+  // as can be if it never does.
+  before_standing: Distance,
+  after_standing: Distance,
 } where edges.size > 0
 
 // Returns none if the drive can't be driven on this map.
-pub fn Stretch.on(map: RoadMap, drive: Drive) -> Stretch? {
+pub fn Stretch.on(map: RoadMap, drive: Drive, stands: Stands) -> Stretch? {
   claim if drive.route.is_on(map) { result is not none }
   claim if result is some(stretch) {
     stretch.is_on(map)
@@ -91,6 +98,7 @@ pub fn Stretch.on(map: RoadMap, drive: Drive) -> Stretch? {
   if not every at in 1..edges.size { map.leads_to(edges[at - 1], edges[at]) } { return none }
 
   (first, last) = (drive.schedule.first(), drive.schedule.last())
+  stood = stands.of(drive, most_astray(stands.trip.tolerance))
   Stretch {
     start: first.time,
     end: last.time,
@@ -98,6 +106,8 @@ pub fn Stretch.on(map: RoadMap, drive: Drive) -> Stretch? {
     edges,
     entry: first.distance,
     exit: last.distance - drive.route.last().origin,
+    before_standing: if stood is some(span) { span.low - first.distance } else { longest_route },
+    after_standing: if stood is some(span) { last.distance - span.high } else { longest_route },
   }
 }
 
@@ -132,6 +142,8 @@ fn Stretch.faced_about(self, map: RoadMap, tolerance: Tolerance) -> Stretch? {
     edges: [edge.reversed()],
     entry: try Offset.of(length - @exit),
     exit: try Offset.of(length - @entry),
+    before_standing: @after_standing,
+    after_standing: @before_standing,
   }
 }
 
@@ -186,8 +198,10 @@ fn Stretch.cross(edit self, map: ProofOnly<RoadMap>, bridge: Bridge, next: Stret
   // If `next` ends short of where this has got to, the distance stands still until it catches up.
   gained = bridge.distance + next.distance
   exit = try Offset.of(next.exit + max(-gained, 0))
-  @distance = try Distance.of(@distance + max(gained, 0))
-  (@end, @exit) = (next.end, exit)
+  distance = try Distance.of(@distance + max(gained, 0))
+  @before_standing = min(@before_standing, @distance + next.before_standing)
+  @after_standing = min(@after_standing + max(gained, 0), next.after_standing)
+  (@end, @exit, @distance) = (next.end, exit, distance)
 
   @edges.truncate(bridge.from + 1)
   @edges.extend(bridge.edges)
@@ -216,7 +230,11 @@ fn Stretch.earlier_ends(self, map: RoadMap, limits: Limits) -> List<End> {
   var ends = List<End>(), passed = 0
   for index in reverse 0..@edges.size - 1 {
     edge = @edges[index]
-    if edge == @edges[index + 1].reversed() or not limits.may_stray(passed, @exit) { break }
+    if edge == @edges[index + 1].reversed()
+        or not limits.may_stray(passed, @exit, @after_standing) {
+      break
+    }
+
     passed += map.line(edge).length
     ends.push(End { index, place: Place { edge, offset: @exit + passed }, cost: straying_cost })
   }
@@ -233,7 +251,11 @@ fn Stretch.later_starts(self, map: RoadMap, limits: Limits) -> List<End> {
   var starts = List<End>(), passed = 0
   for index in 1..@edges.size {
     edge = @edges[index]
-    if edge == @edges[index - 1].reversed() or not limits.may_stray(passed, ahead) { break }
+    if edge == @edges[index - 1].reversed()
+        or not limits.may_stray(passed, ahead, @before_standing) {
+      break
+    }
+
     starts.push(End { index, place: Place { edge, offset: -ahead - passed }, cost: straying_cost })
     passed += map.line(edge).length
   }
@@ -300,14 +322,14 @@ fn try_bridge(edit best: Bridge?, map: RoadMap, from: End, to: End, limits: Limi
 
   var edges = List<Edge>(), distance = to.place.offset - from.place.offset
   if from.turns { edges.push(from.place.edge) }
-  if from.place.edge != to.place.edge or distance < -limits.most_astray() {
+  if from.place.edge != to.place.edge or distance < -most_astray(limits.tolerance) {
     way = Way.find(map, from.place.edge, to.place.edge, limits.longest_way) else return
     edges.extend(way.edges)
     edges.push(to.place.edge)
     distance += map.line(from.place.edge).length + way.length
   }
 
-  if not -limits.most_astray() <= distance <= limits.longest { return }
+  if not -most_astray(limits.tolerance) <= distance <= limits.longest { return }
   if to.turns { edges.push(to.place.edge.reversed()) }
 
   // Going back costs double, so that a stretch is rather taken to face forward.

@@ -27,7 +27,7 @@ data Halt { start: Size, end: Size, place: Point, spot: Spot? = none }
 
 // A halt that nobody marked has to last this long and stay this close, in centimeters, so that
 // driving at walking pace isn't taken for a series of them.
-const shortest_wait = 60s
+pub const shortest_wait = 60s
 const widest_wait = 2000
 
 // Whether a drive comes in from the part before these fixes, and whether another part follows them.

@@ -2,7 +2,7 @@
 
 import random
 import ../coder/fixtures { journey, meters, second, stop, with_noise }
-import ../tripcoder { Fix, RoadMap, Stop, decode, encode, join }
+import ../tripcoder { Fix, RoadMap, Segment, Stop, decode, encode, join }
 import ./listings { expect_legs, roads_of, with_close_nodes, with_wild }
 import ./rounds { cut, cuts_each, junction_nodes, junction_segments, send }
 
@@ -101,4 +101,44 @@ fn expect_lane_kept(seed: Int) {
 
 test "a lane that the tanker stood on is kept, whichever leg has it" (seed: Int) {
   expect_lane_kept(seed)
+}
+
+fn listed_at_farm(fixes: [Fix], stops: [Stop]) -> List<List<Size>> {
+  trip = decode(farm(), encode(farm(), fixes, stops, 1500))
+  trip.road_legs_across(farm(), 1m).map(leg => leg.segments)
+}
+
+// The tanker is at the farm from second 114 to `departed`.
+fn visit(departed: Int, wild: [(Int, Int)]) -> List<Fix> {
+  drive = collection()[..114]
+    + journey([(114, 1000, 120), (departed, 1000, 120), (departed + 12, 1000, 0), (300, 1900, 0)])
+  seconds = wild.flat_map(((first, last)) => List.filled_by(last - first + 1, at => first + at))
+  with_wild(drive, seconds, 4000, 2000)
+}
+
+test "a lane is kept for a stop, even if wild fixes hide both its ends" {
+  fixes = visit(160, [(90, 119), (155, 172)])
+  expect listed_at_farm(fixes, [stop(17, 114, 160)]) == [[0, 2, 2, 1]]
+}
+
+test "a lane is kept for a stop that has just one fix" {
+  fixes = visit(114, [(115, 126)])
+  expect listed_at_farm(fixes, [stop(17, 114, 114)]) == [[0, 2, 2, 1]]
+  expect listed_at_farm(fixes, []) == [[0, 1]]
+}
+
+test "a lane is kept for a wait, even if a wild fix leaves neither half a minute long" {
+  expect listed_at_farm(visit(204, [(159, 159), (205, 216)]), []) == [[0, 2, 2, 1]]
+}
+
+test "standing at the junction doesn't keep a side road that a wild fix was on" {
+  // The side road is one-way, so that the matcher can't turn back on it.
+  (side, now) = each((Segment { from: 1, to: 3 }, 210), (Segment { from: 3, to: 1 }, 90))
+  map = RoadMap(junction_nodes, junction_segments[..2] + [Segment { ..side, is_one_way: true }])
+  var fixes = journey([(0, 100, 0), (90, 1000, 0), (210, 1000, 0), (270, 1600, 0)])
+  fixes[now].position = meters(1000, 60)
+  stops: List<Stop> = each([], [stop(17, 89, 211)], [stop(17, 30, 1000)])
+  trip = decode(map, encode(map, fixes, stops, 1500))
+  expect trip.road_legs().flat_map(leg => leg.segments) == [0, 2, 1]
+  expect_legs(trip.road_legs_across(map, 2s), [(0, 270, [0, 1], 1500)])
 }
