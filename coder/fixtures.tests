@@ -151,6 +151,12 @@ fn centimeters(length: F64) -> i32 {
   i32(length.round().to_int() else panic("a length is finite"))
 }
 
+// Returns the point that's this far from `start`, at an angle from the east in degrees.
+pub fn at_angle(start: Point, degrees: Int, distance: Int) -> Point {
+  shift = beside_line(F64(degrees).to_radians(), distance, 0)
+  Point { x: start.x + shift.x, y: start.y + shift.y }
+}
+
 // A drive along one straight road through `nodes`, with a wait from one second to another.
 pub data Approach { nodes: List<Point>, fixes: List<Fix>, arrived: Int, departed: Int }
 
