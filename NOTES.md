@@ -39,7 +39,7 @@
 - A gap in the log is filled with the shortest likely roads. If there are none, or they're over about three times the straight line, or they'd need over 250 km/h, the trip goes off-road for a fix instead.
 - That speed limit holds between any two fixes of a road leg. It's measured between the points that they're matched to, with an allowance at each end of the tolerance, or of 100 m if that's less. So at 15 m and a fix each second, a wild fix on the road within 99 m of the last one can still be taken for a drive, or within 129 m if noise had put that one behind.
 - Driving the wrong way along a one-way segment is off-road.
-- Two road legs always have an off-road leg or a missing part between them. A turn in the middle of a road doesn't end a leg. It's stored near the furthest fix, or up to that same allowance short of it if there wasn't time to drive there.
+- Two road legs always have an off-road leg or a missing part between them. A turn in the middle of a road doesn't end a leg. It's stored near the furthest fix, however close the nodes are, or up to that same allowance short of it if there wasn't time to drive there. Noise could take a fix past a junction, so a turn stays there unless going on is nearer to that fix by half the tolerance, or by 10 m.
 - A trip that drives over 4 million segments is written as coordinates, so that `decode` reads it with its default limit.
 - A node that no segment uses isn't part of the map, so changing it doesn't make a different one.
 - A segment of no length counts as a centimeter long.
@@ -56,6 +56,7 @@
 - `decode` and `map_fingerprint` refuse a part as `:unknown_version(129)`.
 - A drive that goes on into the next part is one road leg, with the roads between the two parts' fixes, and no repeated segment or distance. The limits on speed and on a detour hold across the cut.
 - After a part that ended off-road, the next can start on a road as freely as a trip can. So with very short parts, crossing a lane can be a road leg.
+- A part doesn't have the fixes before it. So if a cut comes between a turn's furthest fix and the tanker's way back, the turn is a guess, which is within the allowance, and isn't past a junction.
 - Keeping a drive in one leg matters more than holding a roadside stop still across a cut. So on a road, a part ends as far back as its fixes allow.
 - If a part begins with a stop or a wait, the tanker stays where the part before left it, provided that place suits all its fixes in this part, with a centimeter to spare. That holds even if they're over 100 m from the road that it was left on. Stops that share a fix count as one.
 - A part can't tell whether its first fixes are the end of a wait, or part of a stop that hasn't ended. So the tanker also stays for any first fixes that the place suits, up to 120 m from it, unless that would split a stop or a wait. So with a wider tolerance than that, a stop that isn't marked yet and hasn't lasted a minute in this part can move, even though the place suits it. Otherwise a wide tolerance would swallow whole drives.

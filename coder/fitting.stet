@@ -10,6 +10,7 @@ import ./road_map { Edge, RoadMap }
 import ./route { Route, longest_route, most_steps }
 import ./schedule { Gate, NoFit, Schedule, distance_step }
 import ./track { Track, Waypoint }
+import ./turnarounds
 import ./trip { Drive, Leg, Trip, are_in_time_order, is_faithful }
 
 // Only a bug in the matcher, or in thinning a schedule, can make this fail.
@@ -121,7 +122,8 @@ fn fit_afresh(
 
   sightings = log.sightings(fixes, stops, tolerance, map, Cuts { at_end: not is_last })
   matched = matching.match_roads(map, sightings, tolerance, not is_last)
-  legs = fit_legs(map, matched.events, sightings, tolerance, Pins { last: last_pin(is_last) })
+  events = turnarounds.place(map, none, matched.events, sightings, tolerance)
+  legs = fit_legs(map, events, sightings, tolerance, Pins { last: last_pin(is_last) })
   Fitted { trip: Trip.of(map, tolerance, stops, legs), overdraft: matched.overdraft }
 }
 
@@ -143,10 +145,11 @@ fn fit_onward(
   previous = Sighting { fixes: before, position: before[0].position }
   sightings =
     log.sightings(fixes, stops, tolerance, map, Cuts { at_start: true, at_end: not is_last })
-  var matched = matching.match_onward(map, progress, previous, sightings, tolerance, not is_last)
-  link = split_off_link(map, progress.edge, edit matched.events)
+  matched = matching.match_onward(map, progress, previous, sightings, tolerance, not is_last)
+  var events = turnarounds.place(map, progress, matched.events, sightings, tolerance)
+  link = split_off_link(map, progress.edge, edit events)
   pins = Pins { first: :not_before_match, last: last_pin(is_last) }
-  legs = fit_legs(map, matched.events, sightings, tolerance, pins)
+  legs = fit_legs(map, events, sightings, tolerance, pins)
   Fitted { trip: Trip.of(map, tolerance, stops, legs), link, overdraft: matched.overdraft }
 }
 

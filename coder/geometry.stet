@@ -102,6 +102,17 @@ pub fn Line.offsets_near(self, center: Point, radius: Tolerance) -> Span? {
   if low <= high { Span { low, high } } else { none }
 }
 
+// Returns the offset that's nearest to `point`.
+pub fn Line.nearest_offset(self, point: Point) -> Int {
+  claim 0 <= result <= @length
+
+  (@project(point).0 / F64(@length)).round().to_int_clamped(0, @length)
+}
+
+pub fn Line.distance_to(self, point: Point) -> F64 {
+  @point_at(@nearest_offset(point)).distance(point)
+}
+
 // Returns how far `point` is to one side of the line, as if that had no ends.
 pub fn Line.sideways_distance(self, point: Point) -> F64 { @project(point).1.abs() / F64(@length) }
 

@@ -12,7 +12,9 @@ import ./road_map { Edge, RoadMap }
 part proofs/matching
 
 // `enter` after `off_road` joins a road, and `turn_back` reverses the last edge at that offset.
-// Each sighting has one `seen`, with its offset on the last edge, or one `off_road`.
+// Each sighting has one `seen`, with its offset on the last edge, or one `off_road`. The matcher
+// only gives a turn the furthest offset that there was time for, and turnarounds.stet then places
+// it.
 pub type Event = enter(Edge) | turn_back(Int) | seen(Int) | off_road
 
 // Costs are in centimeters of driving.
@@ -25,6 +27,9 @@ const sideways_cost_per_centimeter = 0.5
 // A guess that costs this much more than the best, beyond what the tolerance explains, is dropped.
 const beam_margin = 5000.0
 const most_guesses = 16
+
+// With more, a wide tolerance would leave the road for a fix in place of turning back past a bend.
+const widest_join_margin = 15_000.0
 
 // 250 km/h, in centimeters a second. Without it, one wild fix would add a long drive there and
 // back.
@@ -255,7 +260,8 @@ fn Matcher.advance(edit self, map: RoadMap, previous: Sighting, sighting: Sighti
 
   // A drive that's carried on from an earlier part has to leave the road before it can join one.
   can_join = @off_road.link != no_link
-  if can_join and join_cost <= @best_offer + @beam() { @offer_joins(map, sighting, join_cost) }
+  margin = min(@beam(), widest_join_margin)
+  if can_join and join_cost <= @best_offer + margin { @offer_joins(map, sighting, join_cost) }
 
   leaving = Past { ..on_road, cost: on_road.cost + join_or_leave_cost }
   before = if leaving.cost < @off_road.cost { leaving } else { @off_road }
@@ -269,10 +275,11 @@ fn Matcher.turn_back(edit self, map: RoadMap, sighting: Sighting, guess: Guess) 
   back = guess.edge.reversed()
   if not map.is_open(back) { return }
 
-  // The vehicle probably turned a search radius ahead of the guess, if it had the time.
+  // The vehicle probably turned a search radius ahead of the guess, or more round a bend, if it had
+  // the time.
   length = map.line(back).length
-  overshoot = (guess.spare / 2.0).to_int_clamped(0, @radius)
-  link = @history.add(guess.link, :turn_back(min(guess.offset + overshoot, length)))
+  overshoot = (guess.spare / 2.0).to_int_clamped(0, 2 * @radius)
+  link = @history.add(guess.link, :turn_back(guess.offset + overshoot))
   _ = @carry_on(map, sighting, Guess {
     edge: back,
     offset: length - guess.offset,

@@ -1,9 +1,10 @@
 // Where a turn in the middle of a road is stored.
 
 import random
-import ../coder/fixtures { at_angle, journey, meters, second }
-import ../tripcoder { Fix, Segment }
-import ./listings { road_through, roads_of, uploaded, with_close_nodes }
+import ../coder/fixtures { at_angle, journey, meters, second, with_noise }
+import ../tripcoder { Fix, RoadLeg, RoadMap, Segment, Trip, join }
+import ./listings { expect_legs, road_through, roads_of, uploaded, with_close_nodes }
+import ./rounds { cut, junction_nodes, junction_segments, send }
 
 test "a turn is near its furthest fix on a road with a node each 10 m" {
   map = road_through(List.filled_by(201, at => meters(10 * at, 0)))
@@ -11,6 +12,12 @@ test "a turn is near its furthest fix on a road with a node each 10 m" {
   trip = uploaded(map, journey([(0, 200, 0), (60, 500, 0), (120, 200, 0)]), tolerance)
   [leg] = trip.road_legs() else panic("the drive is broken")
   expect leg.segments.max() is some(49 | 50) and (leg.distance - 60_000).abs() <= 2 * tolerance
+}
+
+// Returns how far from the origin a leg turned, if both its ends are on the x axis. They can be out
+// by the tolerance, so this goes by where they were stored.
+fn turn_of(trip: Trip, leg: RoadLeg) -> Int {
+  (leg.distance + [leg.start, leg.end].sum(time => Int((trip.position_at(time) else never).x))) / 2
 }
 
 fn expect_turn_at_furthest_fix(seed: Int) {
@@ -33,7 +40,7 @@ fn expect_turn_at_furthest_fix(seed: Int) {
 
   // A turn that's only just past a junction could be noise, so none is drawn there.
   var past = rng.between(-tolerance, 3 * tolerance)
-  if has_junction and past > 0 { past += min(tolerance / 2, 1000) + 10 }
+  if has_junction and past > 0 { past += min(tolerance / 2, 1000) + 100 }
   furthest = 60_000 + past
   (count, interval) = [(60, 1s), (600, 100ms), (6, 10s)][rng.below(3)]
   pause = [0, count / 2, 2 * count][rng.below(3)]
@@ -51,11 +58,42 @@ fn expect_turn_at_furthest_fix(seed: Int) {
     expect roads_of(leg, roads) == if past > 0 { [0, 1, 1, 0] } else { [0, 0] }
   }
 
-  // The ends can be out by the tolerance, so the distance is from where they were stored.
-  ends = [leg.start, leg.end].sum(time => Int((trip.position_at(time) else never).x))
-  expect ((leg.distance + ends) / 2 - furthest).abs() <= 100
+  // A segment's length is rounded down, which loses up to 150 cm past the bend.
+  expect (turn_of(trip, leg) - furthest).abs() <= 200
 }
 
 test "a turn is at its furthest fix, wherever the nodes, bends and junctions are" (seed: Int) {
   expect_turn_at_furthest_fix(seed)
+}
+
+test "a wide tolerance doesn't end the leg at a turn that's just past a sharp bend" {
+  expect_turn_at_furthest_fix(each(61, 3935))
+}
+
+test "noise doesn't take a turn at a junction up any of its roads" (seed: Int) {
+  (map, roads) = with_close_nodes(junction_nodes, junction_segments, each(1000, 10))
+  drive = journey([(0, 700, 0), (60, 1000, 0), (70, 1000, 0), (130, 700, 0)])
+  expect uploaded(map, with_noise(drive, seed)).road_legs().map(leg => roads_of(leg, roads))
+    == [[0, 0]]
+}
+
+test "a turn doesn't go on past a dead end, or along a one-way road" {
+  nodes = [meters(0, 0), meters(500, 0), meters(600, 0)]
+  segments = [Segment { from: 0, to: 1 }, Segment { from: 1, to: 2, is_one_way: true }]
+  map = RoadMap(nodes, segments[..each(1, 2)])
+  trip = uploaded(map, journey([(0, 200, 0), (60, 510, 0), (120, 200, 0)]))
+  expect_legs(trip.road_legs(), [(0, 120, [0, 0], 600)])
+}
+
+test "close nodes don't move a turn that's beside a cut" {
+  batches = cut(journey([(0, 200, 0), (60, 500, 0), (120, 200, 0)]), [], [each(50..=75)])
+  (tolerance, road) = (each(1500, 5000), [meters(0, 0), meters(2000, 0)])
+  turns = [2000, 10].map(spacing => {
+    (map, _) = with_close_nodes(road, [Segment { from: 0, to: 1 }], spacing)
+    trip = join(map, send(map, batches, tolerance)).trip
+    [leg] = trip.road_legs() else panic("the drive is broken")
+    turn_of(trip, leg)
+  })
+
+  expect (turns[0] - turns[1]).abs() <= 1
 }
