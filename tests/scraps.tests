@@ -1,8 +1,9 @@
 // A scrap of side road beside a break doesn't change the list.
 
+import random
 import ../coder/fixtures { journey, meters, second }
 import ../tripcoder { Fix, RoadMap, Segment }
-import ./listings { expect_legs, uploaded, with_wild }
+import ./listings { expect_legs, roads_of, uploaded, with_close_nodes, with_wild }
 
 //              5 --(5)-- 4
 //              |         |
@@ -64,4 +65,62 @@ test "a drive that really goes round the block is listed that way" {
   for now in 68..=118 { fixes[now].position = meters(900, 100) }
   map = side_roads(0)
   expect_legs(uploaded(map, fixes).road_legs_across(map, 1m), [(0, 199, [0, 4, 5, 3, 2], 1990)])
+}
+
+// The main road is segments 0, 1 and 2, and has side roads at 700 m and `gap` further on. Each is
+// two-way or either way round, and they may meet to make a block or a lay-by.
+fn ladder(edit rng: random.Rng, gap: Int, tolerance: Int) -> (RoadMap, List<Size>) {
+  depth = 3 * tolerance / 100 + [5, 200][rng.below(2)]
+  nodes = [0, 700, 700 + gap, 3000].map(x => meters(x, 0)).list()
+    + [meters(700, depth), meters(700 + gap, depth)]
+
+  var segments = List.filled_by(3, at => Segment { from: u32(at), to: u32(at + 1) })
+  for (from, to) in [(1, 4), (2, 5)] {
+    side = Segment { from: u32(from), to: u32(to), is_one_way: rng.chance(0.6) }
+    segments.push(
+      if rng.chance(0.5) { side } else { Segment { ..side, from: side.to, to: side.from } }
+    )
+  }
+
+  if rng.chance(0.5) { segments.push(Segment { from: 4, to: 5 }) }
+  with_close_nodes(nodes, segments, [3000, 10][rng.below(2)])
+}
+
+fn expect_main_road(seed: Int) {
+  var rng = random.new(seed)
+  (tolerance, gap) = ([500, 1500, 5000][rng.below(3)], 10 * rng.between(20, 90))
+  (map, roads) = ladder(edit rng, gap, tolerance)
+
+  // The tanker may pause at each junction, and may turn back at the second.
+  left = 60 + [0, 45][rng.below(2)]
+  reached = left + gap / 10
+  paused = reached + [0, 45][rng.below(2)]
+  turns_back = rng.chance(0.25)
+  var fixes = journey([
+    (0, 100, 0),
+    (60, 700, 0),
+    (left, 700, 0),
+    (reached, 700 + gap, 0),
+    (paused, 700 + gap, 0),
+    (paused + 15, 700 + gap + if turns_back { -150 } else { 150 }, 0),
+  ])
+
+  // Its fixes at the junctions are a little way up the side roads, and those between are wild.
+  for (first, last) in [(60, left), (reached, paused)] {
+    north = i32(rng.below(3 * tolerance / 2))
+    for now in first..=last { fixes[now].position.y = north }
+  }
+
+  var wild = List.filled_by(reached - left - 1, index => left + 1 + index)
+  if rng.chance(0.3) { wild.push(59) }
+  if rng.chance(0.3) { wild.push(paused + 1) }
+  trip = uploaded(map, with_wild(fixes, wild, 0, -20_000), tolerance)
+  plain = trip.road_legs()
+
+  [leg] = trip.road_legs_across(map, 5m) else panic("the drive is broken")
+  expect roads_of(leg, roads) == if turns_back { [0, 1, 1] } else { [0, 1, 2] }
+}
+
+test "a scrap of side road beside a break adds no roads, and doesn't end the leg" (seed: Int) {
+  expect_main_road(seed)
 }
