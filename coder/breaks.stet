@@ -27,7 +27,8 @@ pub fn stretches(
   stands = Stands(trip)
 
   // `previous` is the index of the last drive, unless a part is missing since.
-  var listed = List<Stretch>(), previous: Size? = none, room = most_segments
+  // The roads of the legs before `done` are listed, and those before `looked` have been looked at.
+  var listed = List<Stretch>(), previous: Size? = none, room = most_segments, done = 0, looked = 0
   for at, leg in trip.legs {
     invariant every stretch in listed { stretch.is_on(map) }
     invariant if are_in_turn(trip.legs) { are_times_of(listed, trip, at, longest_break) }
@@ -46,7 +47,20 @@ pub fn stretches(
     var added: Size? = none
     if previous is some(before) and next.start - trip.legs[before].end() <= longest_break {
       limits = Limits(trip.legs[before..at + 1], trip.tolerance)
-      added = listed[listed.size - 1].carry_on(map, next, limits)
+      edit last = listed[listed.size - 1]
+      if at < done {
+        last.end_at(next.end)
+        added = 0
+      } else if at + 1 >= looked
+          and last.bypasses(map, next, limits)
+          and past_scraps(trip, map, stands, at, longest_break, edit looked)
+            is some((onward, count))
+          and last.carry_on(map, onward, limits) is some(more) {
+        last.end_at(next.end)
+        (added, done) = (count + more, looked)
+      } else {
+        added = last.carry_on(map, next, limits)
+      }
     }
 
     match added {
@@ -58,4 +72,46 @@ pub fn stretches(
   }
 
   listed
+}
+
+// A whole drive may be a scrap of a one-way road that the vehicle can't have reached, as when it
+// paused at a junction. If drive `at` may be one, this returns it and those up to the next that
+// isn't as one stretch, and how many edges that adds. `looked` is left after the last leg it read.
+fn past_scraps(
+  trip: Trip,
+  map: RoadMap,
+  stands: Stands,
+  at: Size,
+  longest_break: Duration,
+  edit looked: Int,
+) -> (Stretch, Size)? {
+  claim if result is some((onward, _)) { onward.is_on(map) }
+
+  var scraps = List<(Size, Stretch)>()
+  for index in at..trip.legs.size {
+    invariant every each in scraps { each.0 < index and each.1.is_on(map) }
+
+    looked = index + 1
+    if trip.has_gap_before(index) { break }
+    :on_road(drive) = trip.legs[index] else continue
+    var onward = try Stretch.on(map, drive, stands)
+    if scraps.last() is some((_, before)) and onward.start - before.end > longest_break { break }
+
+    // With one road ahead, a later scrap is likelier to lead away from its junction than to it.
+    if onward.before_exits(map, trip.tolerance).size > min(scraps.size, 1) {
+      scraps.push((index, onward))
+      continue
+    }
+
+    var after = index, added = 0
+    for (before, scrap) in reverse scraps {
+      limits = Limits(trip.legs[before..after + 1], trip.tolerance)
+      (longer, count) = try scrap.through_junction(map, onward, limits)
+      (onward, after, added) = (longer, before, added + count)
+    }
+
+    return (onward, added)
+  }
+
+  none
 }

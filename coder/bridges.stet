@@ -1,6 +1,6 @@
 // Works out which roads were passed during a break, from where one drive ends and the next starts.
 
-import ./geometry { Tolerance }
+import ./geometry { Tolerance, max_coordinate }
 import ./matching { longest_drive, search_radius }
 import ./road_map { Edge, RoadMap }
 import ./route { longest_route }
@@ -23,6 +23,10 @@ const turn_back_cost = 20_000
 
 // It's likelier that the end of a leg was matched to the wrong road than that the vehicle turned.
 const straying_cost = 5000
+
+// A scrap is up to twice the tolerance of road at the end of a leg. Noise can put it on any road of
+// a junction, so it only settles a tie.
+const scrap_cost = 1
 
 // `longest_way` is the most road that a break can have passed between the two legs' edges.
 // `longest` is from where one ends to where the next starts, which can be out by the tolerance.
@@ -147,6 +151,57 @@ fn Stretch.faced_about(self, map: RoadMap, tolerance: Tolerance) -> Stretch? {
   }
 }
 
+// If it's all a scrap of a one-way road, it may really have been on any road to the junction ahead.
+// This then returns it as if it were coming up to each road that leaves there.
+pub fn Stretch.before_exits(self, map: RoadMap, tolerance: Tolerance) -> List<Stretch> {
+  proved require @is_on(map)
+  claim every other in result { other.is_on(map) }
+
+  longest = 2 * search_radius(tolerance)
+  var edge = @last().edge, ahead = @distance + max(map.line(edge).length - @exit, 0)
+  if map.is_open(edge.reversed()) or ahead > longest { return [] }
+  while map.exits_after(edge) is [only] and ahead + map.line(only).length <= longest {
+    decreases longest - ahead
+
+    (edge, ahead) = (only, ahead + map.line(only).length)
+  }
+
+  map.exits_after(edge)
+    .map(exit => Stretch { ..self, edges: [exit], entry: -ahead, exit: @distance - ahead })
+}
+
+// Whether `next` is such a scrap, and there's a likelier way to its junction.
+pub fn Stretch.bypasses(self, map: RoadMap, next: Stretch, limits: Limits) -> Bool {
+  proved require @is_on(map), next.is_on(map)
+
+  next.before_exits(map, limits.tolerance).any(other => {
+    likeliest_onward(map, self, other, limits) is some((bridge, _))
+      and bridge.is_likelier_than(likeliest_onward(map, self, next, limits)?.0)
+  })
+}
+
+// Returns such a scrap as if it had gone through its junction and on along `next`, and how many
+// edges that adds.
+pub fn Stretch.through_junction(
+  self,
+  map: RoadMap,
+  next: Stretch,
+  limits: Limits,
+) -> (Stretch, Size)? {
+  proved require @is_on(map), next.is_on(map)
+  claim if result is some((onward, _)) { onward.is_on(map) }
+
+  var onward = try @before_exits(map, limits.tolerance).min_by(other => {
+    likeliest_onward(map, other, next, limits)?.0.cost else Int.max_value()
+  })
+
+  (bridge, later) = try likeliest_onward(map, onward, next, limits)
+  added = try onward.cross(proof_only(map), bridge, later)
+  (onward, added)
+}
+
+pub fn Stretch.end_at(edit self, time: Moment) { @end = time }
+
 // Adds `next` and the roads that lead to it, and returns how many edges those are, or none if
 // no roads are within the limits.
 pub fn Stretch.carry_on(edit self, map: RoadMap, next: Stretch, limits: Limits) -> Size? {
@@ -210,16 +265,30 @@ fn Stretch.cross(edit self, map: ProofOnly<RoadMap>, bridge: Bridge, next: Stret
 }
 
 // A way that a stretch may really have ended or begun, at its edge `index`. `place` is where that
-// puts the vehicle during the break, and `cost` is how unlikely it is.
-data End { index: Size, place: Place, turns: Bool = false, cost: u16 = 0 }
+// puts the vehicle during the break, and `cost` is how unlikely it is. `scrap` is the length of any
+// scrap that it leaves out.
+data End { index: Size, place: Place, turns: Bool = false, cost: u16 = 0, scrap: Scrap? = none }
 
-// Returns it as it was matched, and then with a turn back if the road allows one.
-fn End.with_turn(self, map: RoadMap, offset_back: Int) -> List<End> {
+type Scrap = Int where -longest_route <= it <= 2 * max_coordinate
+
+// Returns an end that leaves out whole edges of length `passed`, and `part` of one more.
+fn End.astray(index: Size, place: Place, passed: Int, part: Offset, tolerance: Tolerance) -> End {
+  require passed >= 0
+
+  if passed + part > 2 * tolerance or passed > 2 * search_radius(tolerance) {
+    return End { index, place, cost: straying_cost }
+  }
+
+  End { index, place, cost: scrap_cost, scrap: passed + part }
+}
+
+// Returns it with a turn back, if the road allows one.
+fn End.turned(self, map: RoadMap, offset_back: Int) -> End? {
   proved require map.has(@place.edge), offset_back.abs() <= 2 * longest_route
 
   place = Place { edge: @place.edge.reversed(), offset: offset_back }
-  if not map.is_open(place.edge) { return [self] }
-  [self, End { ..self, place, turns: true, cost: turn_back_cost }]
+  if not map.is_open(place.edge) { return none }
+  End { ..self, place, turns: true, cost: turn_back_cost }
 }
 
 // Returns the ends that leave out its last few edges, as far back as it may have strayed.
@@ -235,8 +304,9 @@ fn Stretch.earlier_ends(self, map: RoadMap, limits: Limits) -> List<End> {
       break
     }
 
+    place = Place { edge, offset: @exit + passed + map.line(edge).length }
+    ends.push(End.astray(index, place, passed, @exit, limits.tolerance))
     passed += map.line(edge).length
-    ends.push(End { index, place: Place { edge, offset: @exit + passed }, cost: straying_cost })
   }
 
   ends
@@ -247,7 +317,7 @@ fn Stretch.later_starts(self, map: RoadMap, limits: Limits) -> List<End> {
   proved require @is_on(map)
   claim every start in result { start.is_of(self, map) }
 
-  ahead = map.line(@edges[0]).length - @entry
+  ahead = Offset.of(map.line(@edges[0]).length - @entry) else return []
   var starts = List<End>(), passed = 0
   for index in 1..@edges.size {
     edge = @edges[index]
@@ -256,8 +326,52 @@ fn Stretch.later_starts(self, map: RoadMap, limits: Limits) -> List<End> {
       break
     }
 
-    starts.push(End { index, place: Place { edge, offset: -ahead - passed }, cost: straying_cost })
+    place = Place { edge, offset: -ahead - passed }
+    starts.push(End.astray(index, place, passed, ahead, limits.tolerance))
     passed += map.line(edge).length
+  }
+
+  starts
+}
+
+// Returns the ends that are tried across a break of any length: without its longest scrap, since a
+// bridge can go along that again, and turning back, either where it took a side road or at `left`.
+fn Stretch.likely_ends(self, map: RoadMap, left: End, earlier: [End]) -> List<End> {
+  proved require @is_on(map), left.is_of(self, map), not left.turns
+  claim every end in result { end.is_of(self, map) }
+
+  var ends: List<End> = [earlier.last_where(end => end.scrap is not none) else left]
+  for end in reverse earlier {
+    scrap = end.scrap else continue
+    if map.expected_after(end.place.edge) == @edges[end.index + 1] { continue }
+    if end.turned(map, scrap) is some(turned) { ends.push(turned) }
+    break
+  }
+
+  // A turn has to be on the edge, so any distance from there to the stretch is added.
+  if left.turned(map, map.line(left.place.edge).length - @exit.abs()) is some(end) {
+    ends.push(end)
+  }
+
+  ends
+}
+
+// The same, for its start.
+fn Stretch.likely_starts(self, map: RoadMap, reached: End, later: [End]) -> List<End> {
+  proved require @is_on(map), reached.is_of(self, map), not reached.turns
+  claim every start in result { start.is_of(self, map) }
+
+  var starts: List<End> = [later.last_where(start => start.scrap is not none) else reached]
+  for start in reverse later {
+    scrap = start.scrap else continue
+    back = start.place.edge.reversed()
+    if map.expected_after(back) == @edges[start.index - 1].reversed() { continue }
+    if start.turned(map, map.line(back).length - scrap) is some(turned) { starts.push(turned) }
+    break
+  }
+
+  if reached.turned(map, (map.line(reached.place.edge).length - @entry).abs()) is some(start) {
+    starts.push(start)
   }
 
   starts
@@ -285,20 +399,21 @@ fn Bridge.find(map: RoadMap, earlier: Stretch, next: Stretch, limits: Limits) ->
   left = End { index: earlier.edges.size - 1, place: earlier.last() }
   reached = End { index: 0, place: next.first() }
 
-  // A turn has to be on the edge, so any distance from there to the stretch is added.
+  (ends, starts) = (earlier.earlier_ends(map, limits), next.later_starts(map, limits))
   var best: Bridge? = none
-  for from in left.with_turn(map, map.line(left.place.edge).length - earlier.exit.abs()) {
-    for to in reached.with_turn(map, (map.line(reached.place.edge).length - next.entry).abs()) {
-      try_bridge(edit best, map, from, to, limits)
+  try_bridge(edit best, map, left, reached, limits)
+
+  likely_starts = next.likely_starts(map, reached, starts)
+  for from in earlier.likely_ends(map, left, ends) {
+    for to in likely_starts {
+      if from != left or to != reached { try_bridge(edit best, map, from, to, limits) }
     }
   }
 
-  // Only one of them can have strayed, since a lane that both have was really driven.
+  // Only one of them can have strayed further, since a lane that both have was really driven.
   nearby = Limits { ..limits, longest_way: min(limits.longest_way, wild_reach) }
-  for to in next.later_starts(map, limits) { try_bridge(edit best, map, left, to, nearby) }
-  for from in earlier.earlier_ends(map, limits) {
-    try_bridge(edit best, map, from, reached, nearby)
-  }
+  for to in starts { try_bridge(edit best, map, left, to, nearby) }
+  for from in ends { try_bridge(edit best, map, from, reached, nearby) }
 
   best
 }
@@ -320,20 +435,29 @@ fn try_bridge(edit best: Bridge?, map: RoadMap, from: End, to: End, limits: Limi
 
   if best is some(found) and found.cost <= Int(from.cost) + to.cost { return }
 
+  scraps = max(from.scrap else 0, 0) + max(to.scrap else 0, 0)
   var edges = List<Edge>(), distance = to.place.offset - from.place.offset
   if from.turns { edges.push(from.place.edge) }
   if from.place.edge != to.place.edge or distance < -most_astray(limits.tolerance) {
-    way = Way.find(map, from.place.edge, to.place.edge, limits.longest_way) else return
+    longest_way = min(limits.longest_way + scraps, longest_route)
+    way = Way.find(map, from.place.edge, to.place.edge, longest_way) else return
     edges.extend(way.edges)
     edges.push(to.place.edge)
     distance += map.line(from.place.edge).length + way.length
   }
 
-  if not -most_astray(limits.tolerance) <= distance <= limits.longest { return }
+  if not -max(most_astray(limits.tolerance), scraps) <= distance <= limits.longest { return }
   if to.turns { edges.push(to.place.edge.reversed()) }
 
-  // Going back costs double, so that a stretch is rather taken to face forward.
-  cost = Int(from.cost) + to.cost + max(distance, -2 * distance)
+  // Going back costs double, so that a stretch is rather taken to face forward. But giving up
+  // scraps has to cost less than turning on them.
+  var back = -2 * distance
+  if distance + scraps >= 0 {
+    is_at_junction = [from, to].any(end => end.turns and end.scrap is not none)
+    back = if is_at_junction { 0 } else { min(back, turn_back_cost - straying_cost) }
+  }
+
+  cost = Int(from.cost) + to.cost + max(distance, back)
   bridge = Bridge { from: from.index, to: to.index, edges, distance, cost }
   if bridge.is_likelier_than(best) { best = bridge }
 }

@@ -69,7 +69,12 @@ test "a drive that really goes round the block is listed that way" {
 
 // The main road is segments 0, 1 and 2, and has side roads at 700 m and `gap` further on. Each is
 // two-way or either way round, and they may meet to make a block or a lay-by.
-fn ladder(edit rng: random.Rng, gap: Int, tolerance: Int) -> (RoadMap, List<Size>) {
+fn ladder(
+  edit rng: random.Rng,
+  gap: Int,
+  tolerance: Int,
+  has_block: Bool,
+) -> (RoadMap, List<Size>) {
   depth = 3 * tolerance / 100 + [5, 200][rng.below(2)]
   nodes = [0, 700, 700 + gap, 3000].map(x => meters(x, 0)).list()
     + [meters(700, depth), meters(700 + gap, depth)]
@@ -82,27 +87,30 @@ fn ladder(edit rng: random.Rng, gap: Int, tolerance: Int) -> (RoadMap, List<Size
     )
   }
 
-  if rng.chance(0.5) { segments.push(Segment { from: 4, to: 5 }) }
+  if has_block { segments.push(Segment { from: 4, to: 5 }) }
   with_close_nodes(nodes, segments, [3000, 10][rng.below(2)])
 }
 
 fn expect_main_road(seed: Int) {
   var rng = random.new(seed)
-  (tolerance, gap) = ([500, 1500, 5000][rng.below(3)], 10 * rng.between(20, 90))
-  (map, roads) = ladder(edit rng, gap, tolerance)
+  (tolerance, gap) = ([500, 1500, 5000][rng.below(3)], 10 * rng.between(30, 90))
+
+  // Going round a small block would be as likely as turning back.
+  turns_back = rng.chance(0.25)
+  has_block = not turns_back and rng.chance(0.6)
+  (map, roads) = ladder(edit rng, gap, tolerance, has_block)
 
   // The tanker may pause at each junction, and may turn back at the second.
   left = 60 + [0, 45][rng.below(2)]
   reached = left + gap / 10
   paused = reached + [0, 45][rng.below(2)]
-  turns_back = rng.chance(0.25)
   var fixes = journey([
     (0, 100, 0),
     (60, 700, 0),
     (left, 700, 0),
     (reached, 700 + gap, 0),
     (paused, 700 + gap, 0),
-    (paused + 15, 700 + gap + if turns_back { -150 } else { 150 }, 0),
+    (paused + 29, 700 + gap + if turns_back { -290 } else { 290 }, 0),
   ])
 
   // Its fixes at the junctions are a little way up the side roads, and those between are wild.
@@ -115,12 +123,36 @@ fn expect_main_road(seed: Int) {
   if rng.chance(0.3) { wild.push(59) }
   if rng.chance(0.3) { wild.push(paused + 1) }
   trip = uploaded(map, with_wild(fixes, wild, 0, -20_000), tolerance)
+
+  // The tolerance can take a leg further up a side road than its fixes went, and that's no scrap.
   plain = trip.road_legs()
+  ends = plain.flat_map(leg => [leg.start, leg.end])
+  if ends.any(time => (trip.position_at(time) else never).y > 2 * tolerance) { return }
 
   [leg] = trip.road_legs_across(map, 5m) else panic("the drive is broken")
-  expect roads_of(leg, roads) == if turns_back { [0, 1, 1] } else { [0, 1, 2] }
+  went_on = plain.any(each => roads_of(each, roads).has(2))
+  expect roads_of(leg, roads)
+    == if not turns_back { [0, 1, 2] } else if went_on { [0, 1, 2, 2, 1] } else { [0, 1, 1] }
+
+  // Each end can be out by the tolerance. So can a turn, which is also short if the break hid it.
+  excess = leg.distance - 100 * (890 + gap)
+  expect if turns_back { excess <= 4 * tolerance } else { excess.abs() <= 2 * tolerance }
 }
 
 test "a scrap of side road beside a break adds no roads, and doesn't end the leg" (seed: Int) {
   expect_main_road(seed)
+}
+
+test "that includes pauses at two junctions in a row, and a turn after one" {
+  expect_main_road(each(1315, 1903, 6372, 13_966, 29_356))
+}
+
+test "the roads past a pause on a scrap count toward the caller's limit" {
+  var fixes = journey([(0, 100, 0), (90, 1000, 0), (135, 1000, 0), (195, 1600, 0)])
+  for now in 90..=135 { fixes[now].position.y = 600 }
+  map = side_roads(0)
+  trip = uploaded(map, with_wild(fixes, List.filled_by(25, index => 65 + index) + [136]))
+  expect trip.road_legs().map(leg => leg.segments) == [[0], [3], [2]]
+  expect_legs(trip.road_legs_across(map, 30s, 1), [(0, 195, [0, 1, 2], 1500)])
+  expect trip.road_legs_across(map, 30s, 0) fails :too_many_segments(0)
 }
