@@ -50,17 +50,19 @@ pub fn stop(farm: u32, arrived: Int, departed: Int) -> Stop {
   Stop { farm, arrived: second(arrived), departed: second(departed) }
 }
 
-// Logs a fix each second, passing each `(second, x, y)` and moving steadily between them.
-pub fn journey(waypoints: [(Int, Int, Int)]) -> List<Fix> {
+// Logs this many fixes a second, passing each `(second, x, y)` and moving steadily between them.
+pub fn journey(waypoints: [(Int, Int, Int)], per_second: Int = 1) -> List<Fix> {
   (start, start_x, start_y) = waypoints[0]
   var fixes: List<Fix> = [Fix { time: second(start), position: meters(start_x, start_y) }]
   for index in 1..waypoints.size {
     (left, from_x, from_y) = waypoints[index - 1]
     (reached, to_x, to_y) = waypoints[index]
-    for now in left + 1..=reached {
-      x = 100 * from_x + 100 * (to_x - from_x) * (now - left) / (reached - left)
-      y = 100 * from_y + 100 * (to_y - from_y) * (now - left) / (reached - left)
-      fixes.push(Fix { time: second(now), position: Point { x: i32(x), y: i32(y) } })
+    count = (reached - left) * per_second
+    for step in 1..=count {
+      x = 100 * from_x + 100 * (to_x - from_x) * step / count
+      y = 100 * from_y + 100 * (to_y - from_y) * step / count
+      time = second(left) + 1s * step / per_second
+      fixes.push(Fix { time, position: Point { x: i32(x), y: i32(y) } })
     }
   }
 
