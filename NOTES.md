@@ -11,7 +11,7 @@
 5. An upload that was damaged on the way is refused, and no upload can crash or hang the reader.
 6. On a road, the distance traveled never goes down.
 7. Every valid log gets an upload. A bug in matching may cost bytes, but never the trip.
-8. Slowing down for a wait on the road, and pulling away from it, doesn't take the tanker off the road. The rules below say which waits are on the road.
+8. Slowing down for a wait on the road, and pulling away from it, doesn't take the tanker off the road, however frequent the fixes. The rules below say which waits are on the road.
 9. An upload that's already stored always decodes the same way.
 10. Rules 1 to 9 hold for a round in parts too. Whichever parts have arrived, their fixes come back within tolerance, their stops come back exactly, and no route jumps.
 11. A position that the dairy has been given never changes when more parts arrive.
@@ -38,6 +38,7 @@
 - A fix more than 100 m from every road is off-road, however wide the tolerance. One that's within tolerance of a road by less than a centimeter may be too.
 - A gap in the log is filled with the shortest likely roads. If there are none, or they're over about three times the straight line, or they'd need over 250 km/h, the trip goes off-road for a fix instead.
 - That speed limit holds between any two fixes of a road leg. It's measured between the points that they're matched to, with an allowance at each end of the tolerance, or of 100 m if that's less. So at 15 m and a fix each second, a wild fix on the road within 99 m of the last one can still be taken for a drive, or within 129 m if noise had put that one behind.
+- A stop or a wait stands still from its first slow fix, so the drive to it may take up to four more of those allowances, if it lasts long enough to have driven them. Its first fix still has to be within the limit of the one before, in a straight line.
 - Driving the wrong way along a one-way segment is off-road.
 - Two road legs always have an off-road leg or a missing part between them. A turn in the middle of a road doesn't end a leg. It's stored near the furthest fix, however close the nodes are, or up to that same allowance short of it if there wasn't time to drive there. Noise could take a fix past a junction, so a turn stays there unless going on is nearer to that fix by half the tolerance, or by 10 m.
 - A trip that drives over 4 million segments is written as coordinates, so that `decode` reads it with its default limit.

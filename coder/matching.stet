@@ -51,9 +51,9 @@ pub data Match { events: List<Event> = [], overdraft: u16 = 0 }
 
 // Returns the likeliest history. The vehicle is within the search radius at each `seen`, and never
 // drives backward, or the wrong way along a one-way segment. Between any two `seen`s of a drive, it
-// goes no further than the top speed allows, plus a search radius at each end for the noise.
-// A turn is only beyond the last `seen` if there has been time to spare for that. `is_cut` says
-// that the log goes on in another part.
+// goes no further than the top speed allows, plus a search radius at each end for the noise. The
+// drive to a halt may use some of the halt's time. A turn is only beyond the last `seen` if there
+// has been time to spare for that. `is_cut` says that the log goes on in another part.
 pub fn match_roads(
   map: RoadMap,
   sightings: [Sighting],
@@ -170,6 +170,9 @@ type Matcher {
   off_road: Past = Past { link: no_link, cost: 0.0 },
   guesses: List<Guess> = [],
 
+  // How much of the last sighting's own time was lent for getting to it, as a range.
+  lent: F64 = 0.0,
+
   // The rest is scratch space for one sighting.
   offers: List<Guess> = [],
   best_offer: F64 = F64.infinity(),
@@ -185,6 +188,22 @@ fn Matcher.beam(self) -> F64 { beam_margin + 2.0 * F64(@radius) }
 fn Matcher.greatest_lag(self) -> F64 { 2.0 * F64(@radius) }
 
 pub fn longest_drive(time: Duration) -> F64 { top_speed * time.float_seconds() }
+
+// A halt has the fixes of slowing down, so its place may be well ahead of its first fix. Round a
+// corner, that's further from a guess than the greatest lag. So the drive there can have some of
+// the halt's own time, unless that fix was a leap.
+fn Matcher.loan(self, previous: Sighting, halt: Sighting, drivable: F64) -> F64 {
+  if not halt.is_halt() { return 0.0 }
+
+  leap = previous.fixes[previous.fixes.size - 1].position.distance(halt.fixes[0].position)
+  if leap > drivable + @greatest_lag() { return 0.0 }
+  min(longest_drive(halt.departed() - halt.arrived()), 2.0 * @greatest_lag())
+}
+
+// The range that a guess gains during the last sighting.
+fn Matcher.rested(self, last: Sighting) -> F64 {
+  longest_drive(last.departed() - last.arrived()) - @lent
+}
 
 // A trip can start on a road for nothing.
 fn Matcher.begin(edit self, map: RoadMap, sighting: Sighting) {
@@ -221,7 +240,7 @@ fn Matcher.finish(
     ending = other
   }
 
-  overdraft = @greatest_lag() - ending.range - longest_drive(last.departed() - last.arrived())
+  overdraft = @greatest_lag() - ending.range - @rested(last)
   Match {
     events: @history.events(ending.link),
     overdraft: u16(overdraft.ceil().to_int_clamped(0, 2 * search_radius(@radius))),
@@ -244,13 +263,14 @@ fn Matcher.advance(edit self, map: RoadMap, previous: Sighting, sighting: Sighti
   crossing_cost = off_road_cost_per_centimeter * previous.position.distance(sighting.position)
   join_cost = @off_road.cost + join_or_leave_cost + crossing_cost
 
-  rested = longest_drive(previous.departed() - previous.arrived())
+  rested = @rested(previous)
   drivable = longest_drive(sighting.arrived() - previous.departed())
+  @lent = @loan(previous, sighting, drivable)
   for index in 0..@guesses.size {
     last = @guesses[index]
     saved = min(last.range + rested, @greatest_lag())
     spare = last.spare + (last.range + rested - saved)
-    guess = Guess { ..last, range: saved + drivable, spare }
+    guess = Guess { ..last, range: saved + drivable + @lent, spare }
     if not @carry_on(map, sighting, guess) { @turn_back(map, sighting, guess) }
   }
 

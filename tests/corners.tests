@@ -59,3 +59,10 @@ fn expect_round_corner(seed: Int) {
 test "no wait beside a corner splits the drive, however frequent the fixes" (seed: Int) {
   expect_round_corner(seed)
 }
+
+test "a leap into a wait still isn't driven" {
+  leap = each(95, 105)
+  path = [(0, 100, 0), (30, 400, 0), (31, 400 + leap, 0), (120, 400 + leap, 0), (150, 800, 0)]
+  trip = decode(junction(), encode(junction(), journey(path), [stop(17, 31, 120)], 1500))
+  expect (trip.road_legs().size == 1) == (leap < 99)
+}
