@@ -1,9 +1,10 @@
 // A part can end while the tanker waits, before it's known which way that faces.
 
-import ../coder/fixtures { journey, meters }
-import ../tripcoder { join }
-import ./listings { expect_legs }
-import ./rounds { cut, junction, send }
+import random
+import ../coder/fixtures { journey, meters, stop, with_noise }
+import ../tripcoder { Stop, join }
+import ./listings { expect_legs, roads_of, with_close_nodes, with_wild }
+import ./rounds { cut, cuts_each, junction, junction_nodes, junction_segments, send }
 
 test "in parts, a wild fix during a wait adds no turns, and hides none" {
   (start, end) = each((900, 100), (100, 900), (900, 900), (100, 100))
@@ -16,4 +17,51 @@ test "in parts, a wild fix during a wait adds no turns, and hides none" {
   } else {
     expect_legs(listed, [(0, 160, [0], 800)])
   }
+}
+
+fn expect_no_false_turns(seed: Int) {
+  var rng = random.new(seed)
+  tolerance = [1000, 1500, 5000][rng.below(3)]
+  (map, roads) = with_close_nodes(junction_nodes, junction_segments, [1000, 70, 10][rng.below(3)])
+
+  // The wait is halfway along a road, or at the junction. The tanker goes on, or goes back.
+  (place, way) = ([500, 1000][rng.below(2)], [-400, 400][rng.below(2)])
+  goes_back = place == 500 and rng.chance(0.3)
+  departed = 40 + rng.between(20, 200)
+  end = if goes_back { place - way } else { place + way }
+  drive =
+    journey([(0, place - way, 0), (40, place, 0), (departed, place, 0), (departed + 40, end, 0)])
+  wild = List.filled_by(rng.between(1, 3), _ => rng.between(41, departed))
+  fixes = with_wild(if rng.chance(0.7) { with_noise(drive, seed) } else { drive }, wild, 0, -20_000)
+
+  stops: List<Stop> = if rng.chance(0.3) { [stop(17, 40, departed)] } else { [] }
+  cuts = cuts_each([10, 30, 120][rng.below(3)], rng.between(20, 140), fixes.size)
+  trip = join(map, send(map, cut(fixes, stops, cuts), tolerance)).trip
+
+  // A turn that a cut made just before a break is kept, as NOTES.md says.
+  if trip.road_legs().reversed()[1..].any(leg => leg.segments.size > Set.of(leg.segments).size) {
+    return
+  }
+
+  [leg] = trip.road_legs_across(map, 5m) else panic("the drive is broken")
+  driven: List<Size> = if goes_back {
+    [0, 0]
+  } else if place == 500 {
+    [0]
+  } else if way > 0 {
+    [0, 1]
+  } else {
+    [1, 0]
+  }
+
+  expect roads_of(leg, roads) == driven
+
+  // Each end can be out by the tolerance and the noise. So can a turn, which is also short if a
+  // break hid it.
+  (excess, give) = (leg.distance - 80_000, 2 * (tolerance + 400))
+  expect if goes_back { excess <= 2 * give } else { excess.abs() <= give }
+}
+
+test "no wild fixes and cuts during a wait add a turn or a road" (seed: Int) {
+  expect_no_false_turns(seed)
 }
