@@ -72,8 +72,9 @@
 - Noise or a wild fix can take the end of a road leg astray, by up to 100 m and twice the tolerance. So a leg that starts no further than that behind the end of the one before, on the same road and facing the same way, carries straight on. That road is counted once.
 - A scrap is up to twice the tolerance of road beside a break. It's left out if there's a shorter way without it, or one without a turn, however far apart the legs are, and even if both have it. If the tanker turned back in the break, a scrap that goes straight on from a junction is kept.
 - A whole road leg can be a scrap, as in a pause at a junction between two wild fixes. But a listed leg always has its first road leg's first segment, and its last one's last. So if such a scrap begins or ends a drive, it's listed, and a one-way one can still add roads or end the leg.
-- If the tanker would have to turn back because just one of the two legs has more of a side road than a scrap, or of a fork's wrong branch, but no more than it may have strayed, the listed leg leaves that out. The legs' other segments then have to be within 100 m of each other by road. Such a lane is kept if both legs have it, and so is any turn inside a road leg.
+- If the tanker would have to turn back because just one of the two legs has more of a side road than a scrap, or of a fork's wrong branch, but no more than it may have strayed, the listed leg leaves that out. The legs' other segments then have to be within 100 m of each other by road. Such a lane is kept if both legs have it, and so is any turn inside a road leg, except in a false start.
 - For rule 14, the distance is measured along the road, so a wait on a fork's wrong branch keeps that branch too. The tanker stands where a stop begins or ends, where it hardly moves during one, and where it's within the tolerance of its position a minute earlier or later.
 - A leg on one segment that moves no more than twice the tolerance may be facing either way, so it's taken to face the way that fits its neighbors.
+- A part that ends in a wait has to guess which way the tanker faces. So after a break, a road leg's first turns are a false start if it goes no more than twice the tolerance before each. They're left out if the tanker needn't have made them.
 - A break with a farm visit or a stop in it is like any other, and its off-road distance isn't counted.
 - The limit on segments counts only those that the breaks add.

@@ -3,7 +3,7 @@
 import ./geometry { Tolerance, max_coordinate }
 import ./matching { longest_drive, search_radius }
 import ./road_map { Edge, RoadMap }
-import ./route { longest_route }
+import ./route { Step, longest_route }
 import ./stands { Stands }
 import ./trip { Drive, Leg, RoadLeg }
 import ./ways { Way, are_connected }
@@ -86,7 +86,28 @@ pub type Stretch {
   // as can be if it never does.
   before_standing: Distance,
   after_standing: Distance,
+
+  // The last turn back that it makes before it has gone over twice the tolerance without one.
+  early_turn: Turn?,
 } where edges.size > 0
+
+// A stretch goes `distance`, and then turns back on to its edge `index`, at offset `entry`.
+data Turn { index: Size, entry: Offset, distance: Distance }
+
+fn Turn.early_in(drive: Drive, tolerance: Tolerance) -> Turn? {
+  (steps, start) = (drive.route.steps, drive.schedule.first().distance)
+  var found: Turn? = none
+  for index in 1..steps.size {
+    Step { edge, entry, origin, .. } = steps[index]
+    turned = max(origin + entry, start)
+    if turned - start - (found?.distance else 0) > 2 * tolerance { break }
+    if edge == steps[index - 1].edge.reversed() {
+      found = Turn { index, entry: try Offset.of(turned - origin), distance: turned - start }
+    }
+  }
+
+  found
+}
 
 // Returns none if the drive can't be driven on this map.
 pub fn Stretch.on(map: RoadMap, drive: Drive, stands: Stands) -> Stretch? {
@@ -112,6 +133,7 @@ pub fn Stretch.on(map: RoadMap, drive: Drive, stands: Stands) -> Stretch? {
     exit: last.distance - drive.route.last().origin,
     before_standing: if stood is some(span) { span.low - first.distance } else { longest_route },
     after_standing: if stood is some(span) { last.distance - span.high } else { longest_route },
+    early_turn: Turn.early_in(drive, stands.trip.tolerance),
   }
 }
 
@@ -151,6 +173,25 @@ fn Stretch.faced_about(self, map: RoadMap, tolerance: Tolerance) -> Stretch? {
   }
 }
 
+// Returns it from its early turn on, since a part that ends in a wait can only guess which way the
+// vehicle faces. The turn shows that it was there, as standing does.
+fn Stretch.without_false_start(self, map: ProofOnly<RoadMap>) -> Stretch? {
+  proved require @is_on(map)
+  claim if result is some(other) { other.is_on(map) and other.end == @end }
+
+  turn = try @early_turn
+  if turn.index >= @edges.size { return none }
+  Stretch {
+    ..self,
+    distance: max(@distance - turn.distance, 0),
+    edges: @edges[turn.index..],
+    entry: turn.entry,
+    exit: try Offset.of(@exit + max(turn.distance - @distance, 0)),
+    before_standing: 0,
+    early_turn: none,
+  }
+}
+
 // If it's all a scrap of a one-way road, it may really have been on any road to the junction ahead.
 // This then returns it as if it were coming up to each road that leaves there.
 pub fn Stretch.before_exits(self, map: RoadMap, tolerance: Tolerance) -> List<Stretch> {
@@ -166,8 +207,13 @@ pub fn Stretch.before_exits(self, map: RoadMap, tolerance: Tolerance) -> List<St
     (edge, ahead) = (only, ahead + map.line(only).length)
   }
 
-  map.exits_after(edge)
-    .map(exit => Stretch { ..self, edges: [exit], entry: -ahead, exit: @distance - ahead })
+  map.exits_after(edge).map(exit => Stretch {
+    ..self,
+    edges: [exit],
+    entry: -ahead,
+    exit: @distance - ahead,
+    early_turn: none,
+  })
 }
 
 // Whether `next` is such a scrap, and there's a likelier way to its junction.
@@ -223,8 +269,33 @@ pub fn Stretch.carry_on(edit self, map: RoadMap, next: Stretch, limits: Limits) 
   @cross(proof_only(map), bridge, later)
 }
 
-// Returns the bridge to `next`, and that stretch facing whichever way suits it.
+// Returns the bridge to `next`, and that stretch as it's likeliest to have been driven.
 fn likeliest_onward(
+  map: RoadMap,
+  earlier: Stretch,
+  next: Stretch,
+  limits: Limits,
+) -> (Bridge, Stretch)? {
+  proved require earlier.is_on(map), next.is_on(map)
+  claim if result is some((bridge, later)) {
+    later.is_on(map) and later.end == next.end and bridge.links(earlier, later, map)
+  }
+
+  var best = likeliest_facing(map, earlier, next, limits)
+
+  // The turn that this leaves out is worth a little more road, but not a trip round a block.
+  worth = min(4 * limits.tolerance, turn_back_cost)
+  if next.without_false_start(proof_only(map)) is some(other)
+      and likeliest_facing(map, earlier, other, limits) is some(onward)
+      and onward.0.cost - worth <= (best?.0.cost else Int.max_value()) {
+    best = onward
+  }
+
+  best
+}
+
+// The same, but with all of that stretch, facing whichever way suits it.
+fn likeliest_facing(
   map: RoadMap,
   earlier: Stretch,
   next: Stretch,

@@ -3,7 +3,7 @@
 import random
 import ../coder/fixtures { journey, meters, stop, with_noise }
 import ../tripcoder { Stop, join }
-import ./listings { expect_legs, roads_of, with_close_nodes, with_wild }
+import ./listings { expect_legs, roads_of, uploaded, with_close_nodes, with_wild }
 import ./rounds { cut, cuts_each, junction, junction_nodes, junction_segments, send }
 
 test "in parts, a wild fix during a wait adds no turns, and hides none" {
@@ -64,4 +64,21 @@ fn expect_no_false_turns(seed: Int) {
 
 test "no wild fixes and cuts during a wait add a turn or a road" (seed: Int) {
   expect_no_false_turns(seed)
+}
+
+test "that includes a leg that turns twice before the tanker pulls away" {
+  expect_no_false_turns(each(6768, 19_407, 25_045))
+}
+
+test "a real turn just after a break is kept, with its distance" {
+  fixes = with_wild(journey([(0, 100, 0), (50, 600, 0), (100, 100, 0)]), [each(46..50)])
+  listed = uploaded(junction(), fixes).road_legs_across(junction(), 5s)
+  expect_legs(listed, [(0, 100, [0, 0], 1000)])
+}
+
+test "so is a short trip up a lane that only the later leg has" {
+  drive = journey([(0, 500, 0), (50, 1000, 0), (62, 1000, 60), (74, 1000, 0), (124, 1500, 0)])
+  trip = uploaded(junction(), with_wild(drive, [50, 51, 52, 53, 54, 55], 4000, 4000))
+  expect trip.road_legs().map(leg => leg.segments) == [[0], [2, 2, 1]]
+  expect trip.road_legs_across(junction(), 10s).map(leg => leg.segments) == [[0, 2, 2, 1]]
 }
