@@ -1,7 +1,8 @@
 // A part can end while the tanker waits, before it's known which way that faces.
 
+import codec
 import random
-import ../coder/fixtures { journey, meters, stop, with_noise }
+import ../coder/fixtures { journey, meters, second, stop, with_noise }
 import ../tripcoder { Stop, join }
 import ./listings { expect_legs, roads_of, uploaded, with_close_nodes, with_wild }
 import ./rounds { cut, cuts_each, junction, junction_nodes, junction_segments, send }
@@ -81,4 +82,20 @@ test "so is a short trip up a lane that only the later leg has" {
   trip = uploaded(junction(), with_wild(drive, [50, 51, 52, 53, 54, 55], 4000, 4000))
   expect trip.road_legs().map(leg => leg.segments) == [[0], [2, 2, 1]]
   expect trip.road_legs_across(junction(), 10s).map(leg => leg.segments) == [[0, 2, 2, 1]]
+}
+
+test "stored parts keep their false start in their road legs, and are listed without it" {
+  stored = [
+    "81972b01901f6c841f07000000000000008069dcbfa11ff328b944c4000230551119851c64a964784d8018aeb31839"
+      + "dff328",
+    "81972b01901f6c841f0700000039dff32881e9dc9fa11ff328b97473080210c0c351b98018aeb1ad81147d68272822"
+      + "80c543ccc7",
+  ]
+
+  trip = join(junction(), stored.map(hex => codec.from_hex(hex) else never)).trip
+  expect trip.road_legs().map(leg => (leg.start, leg.end, leg.segments, leg.distance))
+    == [(second(0), second(79), [0], 41_250), (second(81), second(160), [0, 0], 40_751)]
+  expect [0, 79, 80, 100, 160].map(now => trip.position_at(second(now))?.x)
+    == [90_250, 49_000, 54_000, 48_501, 10_750]
+  expect_legs(trip.road_legs_across(junction(), 5s), [(0, 160, [0], 800)])
 }

@@ -1,8 +1,9 @@
 // Where a turn in the middle of a road is stored.
 
+import codec
 import random
 import ../coder/fixtures { at_angle, journey, meters, second, with_noise }
-import ../tripcoder { Fix, RoadLeg, RoadMap, Segment, Trip, join }
+import ../tripcoder { Fix, RoadLeg, RoadMap, Segment, Trip, decode, join }
 import ./listings { expect_legs, road_through, roads_of, uploaded, with_close_nodes }
 import ./rounds { cut, junction_nodes, junction_segments, send }
 
@@ -96,4 +97,11 @@ test "close nodes don't move a turn that's beside a cut" {
   })
 
   expect (turns[0] - turns[1]).abs() <= 1
+}
+
+test "a stored upload that has its turn early still decodes that way" {
+  hex = "01747123f20b8b096e4ee4fd08ff9945ca26200010a95c8df411ec4011452891c90c8d660801809a5c8cd5"
+  map = road_through(List.filled_by(201, at => meters(10 * at, 0)))
+  [leg] = decode(map, try codec.from_hex(hex)).road_legs() else panic("the drive is broken")
+  expect leg.distance == 55_501 and leg.segments.size == 56 and leg.segments.max() == 48
 }
