@@ -44,7 +44,7 @@ pub fn stretches(
 
     // Another map may have the same fingerprint.
     next = Stretch.on(map, drive, stands) else fail :wrong_map(trip.map_fingerprint)
-    var added: Size? = none
+    var added: Int? = none
     if previous is some(before) and next.start - trip.legs[before].end() <= longest_break {
       limits = Limits(trip.legs[before..at + 1], trip.tolerance)
       edit last = listed[listed.size - 1]
@@ -90,6 +90,7 @@ fn past_scraps(
   var scraps = List<(Size, Stretch)>()
   for index in at..trip.legs.size {
     invariant every each in scraps { each.0 < index and each.1.is_on(map) }
+    invariant every later in 1..scraps.size { scraps[later - 1].0 < scraps[later].0 }
 
     looked = index + 1
     if trip.has_gap_before(index) { break }
@@ -103,11 +104,13 @@ fn past_scraps(
       continue
     }
 
-    var after = index, added = 0
-    for (before, scrap) in reverse scraps {
+    var after = index, added: Size = 0
+    for left, (before, scrap) in reverse scraps {
+      invariant onward.is_on(map) and after <= index and (left == 0 or scraps[left - 1].0 < after)
+
       limits = Limits(trip.legs[before..after + 1], trip.tolerance)
       (longer, count) = try scrap.through_junction(map, onward, limits)
-      (onward, after, added) = (longer, before, added + count)
+      (onward, after, added) = (longer, before, try Size.of(added + count))
     }
 
     return (onward, added)

@@ -287,7 +287,7 @@ fn likeliest_onward(
   worth = min(4 * limits.tolerance, turn_back_cost)
   if next.without_false_start(proof_only(map)) is some(other)
       and likeliest_facing(map, earlier, other, limits) is some(onward)
-      and onward.0.cost - worth <= (best?.0.cost else Int.max_value()) {
+      and not (best is some((found, _)) and i128(found.cost) + worth < onward.0.cost) {
     best = onward
   }
 
@@ -365,7 +365,9 @@ fn End.turned(self, map: RoadMap, offset_back: Int) -> End? {
 // Returns the ends that leave out its last few edges, as far back as it may have strayed.
 fn Stretch.earlier_ends(self, map: RoadMap, limits: Limits) -> List<End> {
   proved require @is_on(map)
-  claim every end in result { end.is_of(self, map) }
+  claim every end in result {
+    end.is_of(self, map) and not end.turns and end.index + 1 < @edges.size
+  }
 
   var ends = List<End>(), passed = 0
   for index in reverse 0..@edges.size - 1 {
@@ -386,7 +388,9 @@ fn Stretch.earlier_ends(self, map: RoadMap, limits: Limits) -> List<End> {
 // The same, for its first few edges.
 fn Stretch.later_starts(self, map: RoadMap, limits: Limits) -> List<End> {
   proved require @is_on(map)
-  claim every start in result { start.is_of(self, map) }
+  claim every start in result {
+    start.is_of(self, map) and not start.turns and start.index > 0
+  }
 
   ahead = Offset.of(map.line(@edges[0]).length - @entry) else return []
   var starts = List<End>(), passed = 0
@@ -409,6 +413,10 @@ fn Stretch.later_starts(self, map: RoadMap, limits: Limits) -> List<End> {
 // bridge can go along that again, and turning back, either where it took a side road or at `left`.
 fn Stretch.likely_ends(self, map: RoadMap, left: End, earlier: [End]) -> List<End> {
   proved require @is_on(map), left.is_of(self, map), not left.turns
+  proved require every end in earlier {
+    end.is_of(self, map) and not end.turns and end.index + 1 < @edges.size
+  }
+
   claim every end in result { end.is_of(self, map) }
 
   var ends: List<End> = [earlier.last_where(end => end.scrap is not none) else left]
@@ -430,6 +438,10 @@ fn Stretch.likely_ends(self, map: RoadMap, left: End, earlier: [End]) -> List<En
 // The same, for its start.
 fn Stretch.likely_starts(self, map: RoadMap, reached: End, later: [End]) -> List<End> {
   proved require @is_on(map), reached.is_of(self, map), not reached.turns
+  proved require every start in later {
+    start.is_of(self, map) and not start.turns and start.index > 0
+  }
+
   claim every start in result { start.is_of(self, map) }
 
   var starts: List<End> = [later.last_where(start => start.scrap is not none) else reached]

@@ -102,15 +102,13 @@ pub fn Line.offsets_near(self, center: Point, radius: Tolerance) -> Span? {
   if low <= high { Span { low, high } } else { none }
 }
 
-// Returns the offset that's nearest to `point`.
-pub fn Line.nearest_offset(self, point: Point) -> Int {
-  claim 0 <= result <= @length
+// Returns the offset up to `furthest` that's nearest to `point`, and how far it is from that.
+pub fn Line.nearest(self, point: Point, furthest: Int) -> (Int, F64) {
+  require furthest >= 0
+  claim never panics
 
-  (@project(point).0 / F64(@length)).round().to_int_clamped(0, @length)
-}
-
-pub fn Line.distance_to(self, point: Point) -> F64 {
-  @point_at(@nearest_offset(point)).distance(point)
+  offset = (@project(point).0 / F64(@length)).round().to_int_clamped(0, min(furthest, @length))
+  (offset, @point_at(offset).distance(point))
 }
 
 // Returns how far `point` is to one side of the line, as if that had no ends.

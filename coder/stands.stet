@@ -5,8 +5,9 @@ import ./halts { shortest_wait }
 import ./schedule { Knot }
 import ./trip { Drive, Trip }
 
-// `arrivals` and `departures` are those of the trip's stops, each in order of time.
+// `arrivals` and `departures` are those of the trip's stops.
 pub type Stands { pub readonly trip: read Trip, arrivals: List<Moment>, departures: List<Moment> }
+  claim @arrivals.is_sorted() and @departures.is_sorted()
 
 pub fn Stands.new(trip: Trip) -> Stands {
   Stands {
@@ -19,6 +20,7 @@ pub fn Stands.new(trip: Trip) -> Stands {
 // Returns the distances at which one of the trip's drives first and last stands. It may miss a
 // place that's over `reach` from both its ends.
 pub fn Stands.of(self, drive: Drive, reach: Int) -> Span? {
+  claim never panics
   claim if result is some(span) {
     drive.schedule.first().distance <= span.low <= span.high <= drive.schedule.last().distance
   }
@@ -57,6 +59,9 @@ fn Stands.stops_for(self, knot: Knot, next: Knot) -> Bool {
 
 // Returns the times from `start` to `end`, including both.
 fn between(times: [Moment], start: Moment, end: Moment) -> [Moment] {
+  proved require times.is_sorted()
+  claim every time in result { start <= time <= end }
+
   later = times[times.partition_point(time => time < start)..]
   later[..later.partition_point(time => time <= end)]
 }

@@ -72,6 +72,7 @@ fn Turn.find(
   radius: Tolerance,
 ) -> Turn {
   proved require map.has(edge), 0 <= seen <= reach <= 1 << 33
+  claim never panics
 
   (line, likely) = (map.line(edge), min(reach, seen + radius))
   if likely <= line.length { return Turn { offset: likely } }
@@ -84,9 +85,9 @@ fn Turn.find(
   road = road_beyond(map, edge, reach - line.length, target)
   var count = 0, offset = Int(line.length), least_miss = line.end.distance(target)
   for index, piece in road {
-    nearest = min(map.line(piece.edge).nearest_offset(target), piece.length)
+    (nearest, distance) = map.line(piece.edge).nearest(target, piece.length)
     doubt = if piece.is_past_junction { min(radius / 2, widest_noise) } else { 0 }
-    miss = map.line(piece.edge).point_at(nearest).distance(target) + F64(doubt)
+    miss = distance + F64(doubt)
     if miss < least_miss { (count, offset, least_miss) = (index + 1, nearest, miss) }
   }
 
@@ -104,15 +105,21 @@ fn road_beyond(map: RoadMap, edge: Edge, length: Int, target: Point?) -> List<Pi
     map.has(piece.edge) and 0 <= piece.length <= map.line(piece.edge).length
   }
 
+  claim never panics
+  claim terminates
+
   var pieces = List<Piece>(), last = edge, left = length, is_past_junction = false
   while left > 0 {
+    invariant map.has(last)
     decreases left
 
     exits = map.exits_after(last).filter(exit => exit != last.reversed())
     is_past_junction = is_past_junction or exits.size > 1
+    prove every exit in exits { map.has(exit) and map.has(exit.reversed()) }
     two_way = exits.filter(exit => map.is_open(exit.reversed()))
+    prove every exit in two_way { map.has(exit) }
     last = match target {
-      some(point) => two_way.min_by(exit => map.line(exit).distance_to(point)) else break
+      some(point) => two_way.min_by(exit => map.line(exit).nearest(point, left).1) else break
       none => if is_past_junction { break } else { two_way.first() else break }
     }
 
