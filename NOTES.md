@@ -38,7 +38,7 @@
 - A fix more than 100 m from every road is off-road, however wide the tolerance. One that's within tolerance of a road by less than a centimeter may be too.
 - A gap in the log is filled with the shortest likely roads. If there are none, or they're over about three times the straight line, or they'd need over 250 km/h, the trip goes off-road for a fix instead.
 - That speed limit holds between any two fixes of a road leg. It's measured between the points that they're matched to, with an allowance at each end of the tolerance, or of 100 m if that's less. So at 15 m and a fix each second, a wild fix on the road within 99 m of the last one can still be taken for a drive, or within 129 m if noise had put that one behind.
-- A stop or a wait stands still from its first slow fix, so the drive to it may take up to four more of those allowances, if it lasts long enough to have driven them. Its first fix still has to be within the limit of the one before, in a straight line.
+- A stop or a wait stands still from its first slow fix, so the drive to it may be six of those allowances long however frequent the fixes, if it lasts long enough to have driven the excess. Its first fix still has to be within the limit of the one before, in a straight line.
 - Driving the wrong way along a one-way segment is off-road.
 - Two road legs always have an off-road leg or a missing part between them. A turn in the middle of a road doesn't end a leg. It's stored near the furthest fix, however close the nodes are, or up to that same allowance short of it if there wasn't time to drive there. Noise could take a fix past a junction, so a turn stays there unless going on is nearer to that fix by half the tolerance, or by 10 m.
 - A trip that drives over 4 million segments is written as coordinates, so that `decode` reads it with its default limit.
@@ -73,7 +73,7 @@
 - A scrap is up to twice the tolerance of road beside a break. It's left out if there's a shorter way without it, or one without a turn, however far apart the legs are, and even if both have it. If the tanker turned back in the break, a scrap that goes straight on from a junction is kept.
 - A whole road leg can be a scrap, as in a pause at a junction between two wild fixes. But a listed leg always has its first road leg's first segment, and its last one's last. So if such a scrap begins or ends a drive, it's listed, and a one-way one can still add roads or end the leg.
 - If the tanker would have to turn back because just one of the two legs has more of a side road than a scrap, or of a fork's wrong branch, but no more than it may have strayed, the listed leg leaves that out. The legs' other segments then have to be within 100 m of each other by road. Such a lane is kept if both legs have it, and so is any turn inside a road leg, except in a false start.
-- For rule 14, the distance is measured along the road, so a wait on a fork's wrong branch keeps that branch too. The tanker stands where a stop begins or ends, where it hardly moves during one, and where it's within the tolerance of its position a minute earlier or later.
+- For rule 14, the distance is measured along the road, so a wait on a fork's wrong branch keeps that branch too. The tanker stands where a stop begins or ends, where it hardly moves during one, and where it's within the tolerance of its positions half a minute and a minute earlier, or later.
 - A leg on one segment that moves no more than twice the tolerance may be facing either way, so it's taken to face the way that fits its neighbors.
 - A part that ends in a wait has to guess which way the tanker faces. So after a break, a road leg's first turns are a false start if it goes no more than twice the tolerance before each. They're left out if the tanker needn't have made them.
 - A break with a farm visit or a stop in it is like any other, and its off-road distance isn't counted.

@@ -190,14 +190,15 @@ fn Matcher.greatest_lag(self) -> F64 { 2.0 * F64(@radius) }
 pub fn longest_drive(time: Duration) -> F64 { top_speed * time.float_seconds() }
 
 // A halt has the fixes of slowing down, so its place may be well ahead of its first fix. Round a
-// corner, that's further from a guess than the greatest lag. So the drive there can have some of
-// the halt's own time, unless that fix was a leap.
+// corner, that can be three times the greatest lag from a guess. So the drive there can have some
+// of the halt's own time, unless that fix was a leap.
 fn Matcher.loan(self, previous: Sighting, halt: Sighting, drivable: F64) -> F64 {
   if not halt.is_halt() { return 0.0 }
 
   leap = previous.fixes[previous.fixes.size - 1].position.distance(halt.fixes[0].position)
   if leap > drivable + @greatest_lag() { return 0.0 }
-  min(longest_drive(halt.departed() - halt.arrived()), 2.0 * @greatest_lag())
+  needed = max(2.0 * @greatest_lag() - drivable, 0.0)
+  min(needed, longest_drive(halt.departed() - halt.arrived()))
 }
 
 // The range that a guess gains during the last sighting.

@@ -45,8 +45,10 @@ pub fn Stands.of(self, drive: Drive, reach: Int) -> Span? {
 // A wait can edge forward at a cut, and can go on beyond the drive if a wild fix breaks it.
 fn Stands.waits_at(self, drive: Drive, knot: Knot) -> Bool {
   place = drive.route.point_at(knot.distance)
-  [knot.time + shortest_wait, knot.time - shortest_wait].any(time => {
-    @trip.position_at(time) is some(position) and position.is_within(@trip.tolerance, place)
+  [shortest_wait, -shortest_wait].any(wait => {
+    [knot.time + wait, knot.time + wait / 2].all(time => {
+      @trip.position_at(time) is some(position) and position.is_within(@trip.tolerance, place)
+    })
   })
 }
 

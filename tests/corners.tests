@@ -61,8 +61,10 @@ test "no wait beside a corner splits the drive, however frequent the fixes" (see
 }
 
 test "a leap into a wait still isn't driven" {
-  leap = each(95, 105)
-  path = [(0, 100, 0), (30, 400, 0), (31, 400 + leap, 0), (120, 400 + leap, 0), (150, 800, 0)]
-  trip = decode(junction(), encode(junction(), journey(path), [stop(17, 31, 120)], 1500))
-  expect (trip.road_legs().size == 1) == (leap < 99)
+  // In a tenth of a second, 250 km/h and the allowances for noise come to 37 m.
+  leap = each(35, 40)
+  fixes = journey([(0, 100, 0), (30, 400, 0)], 10)
+    + journey([(30, 400 + leap, 0), (120, 400 + leap, 0), (150, 800, 0)], 10)[1..]
+  trip = decode(junction(), encode(junction(), fixes, [], 1500))
+  expect trip.road_legs().size == if leap < 37 { 1 } else { 2 }
 }
