@@ -26,8 +26,8 @@ pub fn stretches(
 
   stands = Stands(trip)
 
-  // `previous` is the index of the last drive, unless a part is missing since.
-  // The roads of the legs before `done` are listed, and those before `looked` have been looked at.
+  // `previous` is the index of the last drive, unless a part is missing since. `past_scraps` has
+  // read the legs before `looked`, and the roads of those before `done` are already listed.
   var listed = List<Stretch>(), previous: Size? = none, room = most_segments, done = 0, looked = 0
   for at, leg in trip.legs {
     invariant every stretch in listed { stretch.is_on(map) }
@@ -105,8 +105,8 @@ fn past_scraps(
     }
 
     var after = index, added: Size = 0
-    for left, (before, scrap) in reverse scraps {
-      invariant onward.is_on(map) and after <= index and (left == 0 or scraps[left - 1].0 < after)
+    for nth, (before, scrap) in reverse scraps {
+      invariant onward.is_on(map) and after <= index and (nth == 0 or scraps[nth - 1].0 < after)
 
       limits = Limits(trip.legs[before..after + 1], trip.tolerance)
       (longer, count) = try scrap.through_junction(map, onward, limits)

@@ -495,8 +495,13 @@ fn Bridge.find(map: RoadMap, earlier: Stretch, next: Stretch, limits: Limits) ->
 
   // Only one of them can have strayed further, since a lane that both have was really driven.
   nearby = Limits { ..limits, longest_way: min(limits.longest_way, wild_reach) }
-  for to in starts { try_bridge(edit best, map, left, to, nearby) }
-  for from in ends { try_bridge(edit best, map, from, reached, nearby) }
+  for to in starts {
+    if to.scrap is none { try_bridge(edit best, map, left, to, nearby) }
+  }
+
+  for from in ends {
+    if from.scrap is none { try_bridge(edit best, map, from, reached, nearby) }
+  }
 
   best
 }

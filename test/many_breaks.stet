@@ -26,6 +26,16 @@ fn main() {
   )
   hopping = logged(List.filled_by(100_000, index => point(1000 * index, 10_000 * (index / 50 % 2))))
   if run("two roads that never meet", apart, hopping, 1h) != 2000 { panic("a route jumps") }
+
+  // Each pause between two wild fixes is matched to a one-way side road that can't be reached.
+  nodes = [point(0, 0), point(100_000, 0), point(200_000, 0), point(100_000, 20_000)]
+  junction = RoadMap(nodes, links(3) + [Segment { from: 3, to: 1, is_one_way: true }])
+  parked = logged(List.filled_by(400_160, now => {
+    x = 100_000 + 1000 * (now - now.clamp(80, 400_080))
+    point(x, if x != 100_000 { 0 } else if now % 40 == 0 { -4000 } else { 600 })
+  }))
+
+  if run("parked by a side road", junction, parked, 1m) != 1 { panic("a scrap ends the leg") }
 }
 
 // Returns how many legs are listed.
