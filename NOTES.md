@@ -1,7 +1,7 @@
 # Notes
 
 ## Open question
-- What should a short break be listed as, if the tanker can't have gone by road? It may have cut across to a lane that doesn't connect, or only by a long way round. The ticket asks for one leg, but a route never jumps, and the long way round would add distance that nobody drove. So such a break still ends the leg, by the limits on speed and on a detour that a gap in the log already has.
+- What should be listed if a drive's first or last road leg is all a scrap of side road, as when the tanker parks at a junction just after a wild fix? The ticket says that a scrap mustn't add roads or end the leg. But a listed leg starts and ends where road legs do, and nothing else shows where the tanker was. So that scrap is listed, and a one-way one can still add roads or end the leg.
 
 ## Rules that always hold
 1. Ask where the tanker was at any logged moment, and the answer is within the tolerance of what was logged, however far that was from a road.
@@ -22,7 +22,7 @@
 ## Other rules
 - Positions are whole centimeters on a flat grid, such as UTM or a national grid. The caller projects latitude and longitude.
 - Logged times aren't stored. The caller supplies the moment that they ask about.
-- A position near a road may be coded off-road: a tanker that crosses a lane on a farm track stays off-road.
+- A position near a road may be coded off-road. A tanker that crosses a lane on a farm track usually stays off-road, but with frequent fixes or a wide tolerance the crossing can be a road leg.
 - A usual route is read a pair of segments at a time. So one that leaves out a turn back is taken to have made it, and where two segments join the same two nodes, a turn between them can be counted at the wrong end.
 - The caller isn't told when a whole trip, or a whole part, is written as coordinates.
 - Stops may overlap, be out of order or lie outside the log. They come back as they were given.
@@ -39,8 +39,8 @@
 - A gap in the log is filled with the shortest likely roads. If there are none, or they're over about three times the straight line, or they'd need over 250 km/h, the trip goes off-road for a fix instead.
 - That speed limit holds between any two fixes of a road leg. It's measured between the points that they're matched to, with an allowance at each end of the tolerance, or of 100 m if that's less. So at 15 m and a fix each second, a wild fix on the road within 99 m of the last one can still be taken for a drive, or within 129 m if noise had put that one behind.
 - A stop or a wait stands still from its first slow fix, so the drive to it may be six of those allowances long however frequent the fixes, if it lasts long enough to have driven the excess. Its first fix still has to be within the limit of the one before, in a straight line.
-- Driving the wrong way along a one-way segment is off-road.
-- Two road legs always have an off-road leg or a missing part between them. A turn in the middle of a road doesn't end a leg. It's stored near the furthest fix, however close the nodes are, or up to that same allowance short of it if there wasn't time to drive there. Noise could take a fix past a junction, so a turn stays there unless going on is nearer to that fix by half the tolerance, or by 10 m.
+- Driving the wrong way along a one-way segment is off-road. So may a fix be in a one-way hairpin whose sides are within tolerance of each other, if the fixes are frequent.
+- Two road legs always have an off-road leg or a missing part between them. A turn in the middle of a two-way road doesn't end a leg. It's stored near the furthest fix, however close the nodes are, or up to that same allowance short of it if there wasn't time to drive there. Noise could take a fix past a junction, so a turn stays there unless going on is nearer to that fix by half the tolerance, or by 10 m.
 - A trip that drives over 4 million segments is written as coordinates, so that `decode` reads it with its default limit.
 - A node that no segment uses isn't part of the map, so changing it doesn't make a different one.
 - A segment of no length counts as a centimeter long.
@@ -68,13 +68,14 @@
 ## Other rules for listing across breaks
 - A break is the time from the end of one road leg to the start of the next. If it's no longer than the longest break, the two are listed as one. Each break is judged alone, and a missing part always ends a leg.
 - A listed leg starts and ends where road legs do. It has the roads between them too, so listing needs the trip's map.
-- A break is filled with the shortest roads, and a turn in the road counts as 200 m. It still ends the leg if there are none, or they're 100 m more than 250 km/h allows, or they're over three times as long as the way that the trip's positions went, plus 400 m. Each leg's end is allowed the tolerance too.
-- Noise or a wild fix can take the end of a road leg astray, by up to 100 m and twice the tolerance. So a leg that starts no further than that behind the end of the one before, on the same road and facing the same way, carries straight on. That road is counted once.
+- A break is filled with the shortest roads, and a turn in the road counts as 200 m. A route never jumps, so it still ends the leg, however short it is, if there are none, or they're 100 m more than 250 km/h allows, or they're over three times as long as the way that the trip's positions went, plus 400 m. Each leg's end is allowed the tolerance too.
+- Noise or a wild fix can take the end of a road leg astray, by up to 100 m and twice the tolerance. So a leg that starts no further than that behind the end of the one before, on the same road and facing the same way, carries straight on. That road is counted once. If they're on different segments, a place where the tanker stood can only be astray by twice the tolerance.
 - A scrap is up to twice the tolerance of road beside a break. It's left out if there's a shorter way without it, or one without a turn, however far apart the legs are, and even if both have it. If the tanker turned back in the break, a scrap that goes straight on from a junction is kept.
-- A whole road leg can be a scrap, as in a pause at a junction between two wild fixes. But a listed leg always has its first road leg's first segment, and its last one's last. So if such a scrap begins or ends a drive, it's listed, and a one-way one can still add roads or end the leg.
+- A whole road leg can be a scrap, as in a pause at a junction between two wild fixes. But a listed leg always has its first road leg's first segment, and its last one's last.
 - If the tanker would have to turn back because just one of the two legs has more of a side road than a scrap, or of a fork's wrong branch, but no more than it may have strayed, the listed leg leaves that out. The legs' other segments then have to be within 100 m of each other by road. Such a lane is kept if both legs have it, and so is any turn inside a road leg, except in a false start.
 - For rule 14, the distance is measured along the road, so a wait on a fork's wrong branch keeps that branch too. The tanker stands where a stop begins or ends, where it hardly moves during one, and where it's within the tolerance of its positions half a minute and a minute earlier, or later.
 - A leg on one segment that moves no more than twice the tolerance may be facing either way, so it's taken to face the way that fits its neighbors.
 - A part that ends in a wait has to guess which way the tanker faces. So after a break, a road leg's first turns are a false start if it goes no more than twice the tolerance before each. They're left out if the tanker needn't have made them.
-- A break with a farm visit or a stop in it is like any other, and its off-road distance isn't counted.
+- A break with a farm visit or a stop in it is like any other, and its off-road distance isn't counted. So rule 14 doesn't cover a stop that's off-road.
+- A turn that a break hides is listed where one of the legs ends, so the road beyond that is lost.
 - The limit on segments counts only those that the breaks add.

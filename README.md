@@ -51,6 +51,11 @@ fn main() {
 
 Both ends have to build the map from the same lists, in the same order. The format is described at the top of coder/upload.stet.
 
+Road legs have these limits:
+- **Crossing a lane on a farm track can be a road leg,** as with five fixes a second at 15 m, or one a second at 25 m. Listing across breaks can then add the lane between two crossings.
+- **A one-way hairpin can split a drive,** if its sides are within tolerance of each other and the fixes are frequent. The segment that crosses over is then in neither leg.
+- **Each end of a leg can be out by the tolerance.** Where nodes are close it's usually short by most of that, so at 100 m a drive of 600 m may be given as 400 m.
+
 ## Listing a drive across wild fixes
 A fix that's tens of meters out ends a road leg. Give a longest break, and a drive that carries on within that time is listed as one leg, with the road that it passed meanwhile. That works on any trip, whole or joined. With the map from above:
 
@@ -73,7 +78,10 @@ for leg in broken.road_legs_across(map, longest_break: 5s) {
 It needs the trip's map, since a break can pass segments that neither leg has, and it fails with `:wrong_map` for any other. It fails with `:too_many_segments` if the breaks add more than the optional `most_segments`, which is 4 million by default. A longest break of zero or less gives the same list as `road_legs()`.
 - **A missing part always ends a leg. So does a break that can't have been driven by road,** because the roads don't connect, or are too far round. NOTES.md has the limits. Rarely, that includes a leg that had gone over 130 m up the wrong branch of a narrow fork.
 - **A wild fix that lands on a road may have been matched as a drive there and back.** That's stored inside a road leg, so its turns and its distance stay in the list.
-- **A break can be longer than its wild fixes,** since a wait or a few good fixes beside them may be off-road too.
+- **A break can be longer than its wild fixes,** since a wait or a few good fixes beside them may be off-road too. Two wild fixes in one wait can make a break of all the time between them.
+- **A short cut across a field is listed as the way round by road,** if that's within the limits.
+- **A side road that's beside a break may be taken for noise.** Up to twice the tolerance of it is left out if the drive is shorter without it, and up to 100 m more if only one leg has it and the legs are close. It stays if a road leg has the tanker standing further up it than twice the tolerance, for a marked stop or for a minute, even if that's the wrong branch of a fork.
+- **A drive's first and last segments are always those of its road legs.** So if one of those legs is only a pause on a one-way side road, the list may go round a block to reach it, or break there.
 
 ## Sending a round in parts
 The tanker can send what it has at any time, and the dairy joins whichever parts have arrived. With the map, fixes and stops from above:
@@ -102,7 +110,7 @@ Console.print("one drive, by segments {joined_later.trip.road_legs()[0].segments
 `join` fails with a JoinError, which has the `index` in the list of a part at fault, and the `problem`. That's `:damaged`, `:wrong_map`, `:whole_upload`, `:unknown_version` or `:too_many_segments`, or for parts that can't belong together, `:other_round`, `:other_tolerance`, `:number_taken`, `:after_last`, `:out_of_order` or `:follows_another`. The format is described at the top of coder/parts.stet.
 
 A part is made without the fixes that come after it, and what it says is never taken back. That has two limits:
-- **Where later fixes show that a part ended on the wrong road, or facing the wrong way, the drive may turn back or break there.** That happens at a narrow fork, and just after the tanker joins a road, so it's commoner with short parts.
+- **Where later fixes show that a part ended on the wrong road, or facing the wrong way, the drive may turn back or break there.** That happens at a narrow fork, and just after the tanker joins a road, so it's commoner with short parts. Listing across breaks leaves out such a turn if it comes just after a break, and within twice the tolerance.
 - **A stop or a wait moves at a cut, unless the place where the last part left it suits its next fixes.** On a road, a part ends as far back as its fixes allow, so a noisy stop there often edges forward.
 
 ## Size and speed
@@ -128,9 +136,9 @@ The same rounds cost this much in parts, at 15 m. Whole, they average 24 road le
 
 A part of two minutes takes about 40 us to make, however late in the round, and a day of them takes 0.6 ms to join. Joining 400,000 parts takes 0.4 s.
 
-With one fix in 200 wild, those rounds' 24 drives are 114 road legs, and 2.3 km short. Across breaks of 5 s they're 26 legs, and 0.8 km over. Listing a day takes under 0.1 ms, and a year 80 ms.
+With one fix in 200 wild, those rounds' 24 drives are 114 road legs, and 2.3 km short. Across breaks of 5 s they're 26 legs, and 0.8 km over. Listing a day takes 0.2 ms, and a year 130 ms.
 
-Time grows in line with the log, with these known exceptions. A long gap may search much of the map. So may each break that's listed across, as far as 250 km/h could go in it: a break of hours that no road fills takes up to 3 s on a map of a million segments. So keep the longest break to minutes for uploads that you don't trust. A fix may be read once for each stop that covers it. While the vehicle creeps, each fix may be compared with the last minute's, which takes about 5 us at ten fixes a second and 300 us at a thousand. And a junction costs the square of its roads, so one with 8,000 takes 0.4 s to build.
+Time grows in line with the log, with these known exceptions. A long gap may search much of the map. So may each break that's listed across, as far as 250 km/h could go in it: a break of hours that no road fills takes about 3 s on a map of a million segments. So keep the longest break to minutes for uploads that you don't trust. A fix may be read once for each stop that covers it. While the vehicle creeps, each fix may be compared with the last minute's, which takes about 5 us at ten fixes a second and 300 us at a thousand. And a junction costs the square of its roads, so one with 8,000 takes 0.4 s to build.
 
 ## How far to trust it
 The claims are in tripcoder.stet, coder/trip.stet and coder/proved.stet. They all suppose that memory doesn't run out.
@@ -160,7 +168,8 @@ The claims are in tripcoder.stet, coder/trip.stet and coder/proved.stet. They al
 - That it picks the roads that were really driven, gives each road leg the right times and distance, and makes small uploads.
 - The limits in NOTES.md of 250 km/h, of 100 m from a road, and on a detour.
 - That the vehicle stands still through stops and waits. Finding them is compared with a slow search.
-- That a wait on the road doesn't split the drive, on generated ways of slowing down and pulling away. Which slow fixes are let go is compared with a slow search too. NOTES.md says which waits stay off-road.
+- That a turn in the road is stored at its furthest fix, on generated bends, junctions and spacings of nodes.
+- That a wait on the road doesn't split the drive, on generated ways of slowing down and pulling away, and beside corners at up to 50 fixes a second. Which slow fixes are let go is compared with a slow search too. NOTES.md says which waits stay off-road.
 - That a changed map gets another fingerprint, and that a flipped bit or a cut spoils the checksum.
 - That uploads and parts from version 1 of the format can still be read.
 - That a trip starts at its first fix and ends at its last, and that a refused log names the item at fault.
@@ -168,7 +177,7 @@ The claims are in tripcoder.stet, coder/trip.stet and coder/proved.stet. They al
 - That joining refuses parts that can't belong together, names one at fault, and reports what's missing. A part is tied to the one before it by that one's 32-bit checksum.
 - That a joined trip has no stops but its parts', in their order. That between two parts' fixes the position never changes, and is none if a part is missing.
 - That a drive goes on across a cut with nothing repeated, and that the tanker stays where it was left.
-- That a short break is listed across at all, within the limits in NOTES.md, and that a listed leg has the right segments and distance. REVIEWS.md has cases where these fail.
+- That a short break is listed across at all, within the limits in NOTES.md, and that a listed leg has the right segments and distance. That includes keeping a lane that the tanker stood on, and leaving out scraps of side road and false starts, each on generated drives.
 - That `road_legs_across` fails with `:too_many_segments` when the breaks add too many, and only then. That a longest break of zero gives the very list of `road_legs()`. The search for the roads between two legs is compared with a slow one.
 - That building a RoadMap doesn't panic.
 - How long a call takes, and how that grows with the log. The proofs only say that it ends.

@@ -1,5 +1,7 @@
 # Reviews
 
+Both bugs of the first review are fixed, and so are bugs 2 and 3 of the second, apart from the one-way hairpin. README.md gives the rest as limits.
+
 ## 2027-01-08, of 4e8c5c6
 I called the package from throwaway programs:
 - Over 400,000 drives with a wild fix or a run of them, on generated lanes and towns with one-way streets, each compared with the same drive without it. They had a fix each 1, 10 or 30 s, waits, and tolerances of 5 to 50 m, and were sent whole or in parts. That found the two bugs below.
