@@ -132,7 +132,7 @@ The same rounds cost this much in parts, at 15 m. Whole, they average 24 road le
 | 10 s | 46.1 | 33.9 | 170,700 | 27 | 49% |
 | 30 s | 47.2 | 35.3 | 58,200 | 26 | 39% |
 | 2 minutes | 52.5 | 40.3 | 16,200 | 25 | 28% |
-| 10 minutes | 81.0 | 68.4 | 5,000 | 24 | 13% |
+| 10 minutes | 81.1 | 68.4 | 5,000 | 24 | 13% |
 
 A part of two minutes takes about 40 us to make, however late in the round, and a day of them takes 0.6 ms to join. Joining 400,000 parts takes 0.4 s.
 

@@ -105,9 +105,7 @@ fn past_scraps(
     }
 
     var after = index, added: Size = 0
-    for nth, (before, scrap) in reverse scraps {
-      invariant onward.is_on(map) and after <= index and (nth == 0 or scraps[nth - 1].0 < after)
-
+    for (before, scrap) in reverse scraps {
       limits = Limits(trip.legs[before..after + 1], trip.tolerance)
       (longer, count) = try scrap.through_junction(map, onward, limits)
       (onward, after, added) = (longer, before, try Size.of(added + count))

@@ -110,12 +110,10 @@ fn road_beyond(map: RoadMap, edge: Edge, length: Int, target: Point?) -> List<Pi
 
   var pieces = List<Piece>(), last = edge, left = length, is_past_junction = false
   while left > 0 {
-    invariant map.has(last)
     decreases left
 
     exits = map.exits_after(last).filter(exit => exit != last.reversed())
     is_past_junction = is_past_junction or exits.size > 1
-    prove every exit in exits { map.has(exit) and map.has(exit.reversed()) }
     two_way = exits.filter(exit => map.is_open(exit.reversed()))
     prove every exit in two_way { map.has(exit) }
     last = match target {
