@@ -82,6 +82,7 @@ It needs the trip's map, since a break can pass segments that neither leg has, a
 - **A short cut across a field is listed as the way round by road,** if that's within the limits.
 - **A side road that's beside a break may be taken for noise.** Up to twice the tolerance of it is left out if the drive is shorter without it, and up to 100 m more if only one leg has it and the legs are close. It stays if a road leg has the tanker standing further up it than twice the tolerance, for a marked stop or for a minute, even if that's the wrong branch of a fork.
 - **A drive's first and last segments are always those of its road legs.** So if one of those legs is only a pause on a one-way side road, the list may go round a block to reach it, or break there.
+- **Rarely, a wait with wild fixes and cuts in it is listed with two turns that weren't made.** One generated wait in 200,000 was, at a tolerance of 50 m with a node each 10 m.
 
 ## Sending a round in parts
 The tanker can send what it has at any time, and the dairy joins whichever parts have arrived. With the map, fixes and stops from above:

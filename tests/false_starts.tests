@@ -63,6 +63,8 @@ fn expect_no_false_turns(seed: Int) {
   expect if goes_back { excess <= 2 * give } else { excess.abs() <= give }
 }
 
+// Seed 153634 fails, since it lists two false turns. README.md gives that as a rare limit, so a
+// long run with `--for` may find it, or one like it.
 test "no wild fixes and cuts during a wait add a turn or a road" (seed: Int) {
   expect_no_false_turns(seed)
 }
