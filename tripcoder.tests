@@ -8,7 +8,8 @@ import ./coder/fixtures {
 }
 import ./coder/timeline { Timeline }
 import ./demo/countryside { Countryside }
-import ./tests/listings { expect_sound_listings }
+import ./tests/listings { expect_sound_listings, with_wild }
+import ./tests/rounds { junction, junction_nodes, junction_segments, left_turn }
 
 // Checks the promises in SPEC.md against the caller's own data, with none of the package's
 // geometry.
@@ -116,6 +117,13 @@ test "a map that differs by a centimeter, far from the trip, is refused" {
   needed = village().fingerprint
   expect map_fingerprint(bytes) == needed and decode(village(), bytes).map_fingerprint == needed
   expect decode(RoadMap(nodes, village_segments), bytes) fails :wrong_map(named) and named == needed
+}
+
+test "a node that no segment uses doesn't make a different map" {
+  larger = RoadMap(junction_nodes.list() + [Point { x: 5, y: 5 }], junction_segments)
+  bytes = encode(junction(), with_wild(left_turn(), [90]), [], 1500)
+  expect larger.fingerprint == junction().fingerprint
+  expect decode(larger, bytes) == decode(junction(), bytes)
 }
 
 test "an upload is refused by a map with any other roads" (

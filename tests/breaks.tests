@@ -6,7 +6,8 @@ import ../demo/countryside { Countryside }
 import ../tripcoder { Fix, Point, RoadLeg, RoadMap, Segment, Tolerance, Trip, decode, encode, join }
 import ./listings { expect_legs, road_through, uploaded, with_wild }
 import ./rounds {
-  cut, junction, junction_nodes, junction_segments, left_turn, moved_junction, pick, send,
+  cut, cuts_each, junction, junction_nodes, junction_segments, left_turn, moved_junction, pick,
+  send,
 }
 
 fn expect_whole_drive(trip: Trip, longest_break: Duration) {
@@ -58,6 +59,19 @@ test "a visit to a yard ends a leg, unless the longest break covers it" {
   expect_legs(trip.road_legs_across(junction(), 202s), [(0, 350, [0, 2], 1500)])
 }
 
+test "two wild fixes in one wait make a break of all the time between them" {
+  drive = journey([(0, 100, 0), (40, 500, 0), (640, 500, 0), (680, 900, 0)])
+  trip = uploaded(junction(), with_wild(drive, [200, 400]))
+  expect_legs(trip.road_legs_across(junction(), 201s), [(0, 199, [0], 400), (401, 680, [0], 400)])
+  expect_legs(trip.road_legs_across(junction(), 202s), [(0, 680, [0], 800)])
+}
+
+test "a wild fix that's taken for a drive there and back stays in the list" {
+  trip = uploaded(junction(), with_wild(journey([(0, 100, 0), (80, 900, 0)]), [40], 4000, 0))
+  expect_legs(trip.road_legs(), [(0, 80, [0, 0, 0], 860)])
+  expect trip.road_legs_across(junction(), 1h) == trip.road_legs()
+}
+
 test "a drive in parts is one leg across a wild fix beside a cut" {
   sent = send(junction(), cut(with_wild(left_turn(), [each(49, 50, 51)]), [], [50, 100]))
   expect_whole_drive(join(junction(), sent).trip, 5s)
@@ -84,6 +98,16 @@ test "listing refuses any other map" {
   other = each(moved_junction(), RoadMap([], []))
   expect trip.road_legs_across(other, each(0s, 5s)) fails :wrong_map(needed)
     and needed == junction().fingerprint
+}
+
+test "parts for a map with a usual route are joined and listed with that map alone" {
+  (plain, practiced) = (junction(), RoadMap(junction_nodes, junction_segments, [[0, 2]]))
+  sent = send(practiced, cut(with_wild(left_turn(), [90]), [], cuts_each(50, 50, 151)))
+  trip = join(practiced, sent).trip
+  expect_legs(trip.road_legs_across(practiced, 2s), [(0, 150, [0, 2], 1500)])
+  expect join(plain, sent) fails e and e.problem == :wrong_map(practiced.fingerprint)
+  expect trip.road_legs_across(plain, 2s) fails :wrong_map(needed)
+    and needed == practiced.fingerprint
 }
 
 // A break from 490 m to 550 m passes segments 1 and 2 altogether.

@@ -2,8 +2,9 @@
 
 import random
 import ../coder/fixtures { journey, meters, second }
-import ../tripcoder { Fix, RoadMap, Segment }
+import ../tripcoder { Fix, RoadLeg, RoadMap, Segment, join }
 import ./listings { expect_legs, roads_of, uploaded, with_close_nodes, with_wild }
+import ./rounds { cut, drives, pick, send }
 
 //              5 --(5)-- 4
 //              |         |
@@ -155,4 +156,32 @@ test "the roads past a pause on a scrap count toward the caller's limit" {
   expect trip.road_legs().map(leg => leg.segments) == [[0], [3], [2]]
   expect_legs(trip.road_legs_across(map, 30s, 1), [(0, 195, [0, 1, 2], 1500)])
   expect trip.road_legs_across(map, 30s, 0) fails :too_many_segments(0)
+}
+
+// The pause is matched to the one-way side road. The breaks beside it last 11 s and 26 s.
+fn pause_on_a_scrap() -> List<Fix> {
+  var fixes = journey([(0, 100, 0), (90, 1000, 0), (135, 1000, 0), (195, 1600, 0)])
+  for now in 90..=135 { fixes[now].position.y = 600 }
+  with_wild(fixes, List.filled_by(10, at => 80 + at) + List.filled_by(25, at => 136 + at))
+}
+
+fn expect_ends_on_the_scrap(legs: [RoadLeg]) {
+  expect legs.map(leg => (leg.start, leg.end))
+    == [(second(0), second(135)), (second(161), second(195))]
+  expect legs[0].segments.last() == 3 and legs[1].segments == [2]
+}
+
+test "a pause on a scrap is only left out if the break after it is short enough" {
+  map = side_roads(0)
+  trip = uploaded(map, pause_on_a_scrap())
+  expect drives(trip) == [(0, 79, [0, 1]), (90, 135, [3]), (161, 195, [2])]
+  expect_legs(trip.road_legs_across(map, 26s), [(0, 195, [0, 1, 2], 1500)])
+  expect_ends_on_the_scrap(trip.road_legs_across(map, 25s))
+}
+
+test "a pause on a scrap is only left out if no part is missing after it" {
+  map = side_roads(0)
+  sent = send(map, cut(pause_on_a_scrap(), [], [145, 150]))
+  expect_legs(join(map, sent).trip.road_legs_across(map, 26s), [(0, 195, [0, 1, 2], 1500)])
+  expect_ends_on_the_scrap(join(map, pick(sent, [0, 2])).trip.road_legs_across(map, 1h))
 }
