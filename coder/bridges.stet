@@ -1,5 +1,6 @@
 // Works out which roads were passed during a break, from where one drive ends and the next starts.
 
+import ./costs { longest_detour, scrap_cost, straying_cost, turn_back_cost }
 import ./geometry { Tolerance, max_coordinate }
 import ./matching { longest_drive, search_radius }
 import ./road_map { Edge, RoadMap }
@@ -13,20 +14,6 @@ part proofs/bridges
 // The matcher can take a wild fix for a drive if it's within about 100 m of the last one. So a leg
 // may end or start at the wild fix, with the break at a good one beside it.
 const wild_reach = 10_000
-
-// As in a gap in the log, the roads can be three times as long as going off them, and 400 m more.
-const detour_ratio = 3.0
-const detour_allowance = 40_000.0
-
-// As in matching, a turn in the road is only as likely as a detour of 200 m.
-const turn_back_cost = 20_000
-
-// It's likelier that the end of a leg was matched to the wrong road than that the vehicle turned.
-const straying_cost = 5000
-
-// A scrap is up to twice the tolerance of road at the end of a leg. Noise can put it on any road of
-// a junction, so it only settles a tie.
-const scrap_cost = 1
 
 // `longest_way` is the most road that a break can have passed between the two legs' edges.
 // `longest` is from where one ends to where the next starts, which can be out by the tolerance.
@@ -50,7 +37,7 @@ pub fn Limits.new(legs: [Leg], tolerance: Tolerance) -> Limits {
   off_road += position.distance(reached.position)
   longest_way = min(
     longest_drive(reached.time - left.time) + F64(wild_reach),
-    detour_ratio * off_road + detour_allowance,
+    longest_detour(off_road),
   ).to_int_clamped(0, longest_route)
 
   Limits { longest_way, longest: longest_way + 2 * tolerance, tolerance }

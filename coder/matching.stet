@@ -5,6 +5,10 @@
 // along its road than each sighting forces it to, so noise never makes it go backward, and most
 // sightings need neither a search of the graph nor a look at the grid.
 
+import ./costs {
+  join_or_leave_cost, off_road_cost_per_centimeter, sideways_cost_per_centimeter, surprise_cost,
+  turn_back_cost,
+}
 import ./geometry { Tolerance }
 import ./log { Sighting, offsets_near_all }
 import ./road_map { Edge, RoadMap }
@@ -16,13 +20,6 @@ part proofs/matching
 // only gives a turn the furthest offset that there was time for, and turnarounds.stet then places
 // it.
 pub type Event = enter(Edge) | turn_back(Int) | seen(Int) | off_road
-
-// Costs are in centimeters of driving.
-const surprise_cost = 1000.0
-const turn_back_cost = 20_000.0
-const join_or_leave_cost = 20_000.0
-const off_road_cost_per_centimeter = 3.0
-const sideways_cost_per_centimeter = 0.5
 
 // A guess that costs this much more than the best, beyond what the tolerance explains, is dropped.
 const beam_margin = 5000.0
@@ -276,7 +273,7 @@ fn Matcher.advance(edit self, map: RoadMap, previous: Sighting, sighting: Sighti
   }
 
   if not @frontier.is_empty() {
-    @search(map, sighting, min(join_cost, on_road.cost + drivable + turn_back_cost + @beam()))
+    @search(map, sighting, min(join_cost, on_road.cost + drivable + F64(turn_back_cost) + @beam()))
   }
 
   // A drive that's carried on from an earlier part has to leave the road before it can join one.
@@ -305,7 +302,7 @@ fn Matcher.turn_back(edit self, map: RoadMap, sighting: Sighting, guess: Guess) 
     edge: back,
     offset: length - guess.offset,
     range: guess.range,
-    cost: guess.cost + turn_back_cost,
+    cost: guess.cost + F64(turn_back_cost),
     link,
   })
 }
