@@ -52,15 +52,15 @@ fn report(name: Str, map: RoadMap, days: [Day], tolerance: tripcoder.Tolerance) 
 fn report_parts(map: RoadMap, days: [Day], seconds: Size, tolerance: tripcoder.Tolerance) {
   split = days.map(day => day.split(seconds))
   started = Clock.monotonic()
-  rounds = split.map(stretches => send(map, stretches, tolerance))
+  rounds = split.map(batches => send(map, batches, tolerance))
   sent = Clock.monotonic()
   trips = rounds.map(parts => tripcoder.join(map, parts).trip)
   joined = Clock.monotonic()
 
   count = rounds.sum(parts => parts.size)
   bytes = rounds.sum(parts => parts.sum(each => each.size))
-  separate = split.sum(stretches => {
-    stretches.sum(each => tripcoder.encode(map, each.fixes, each.stops, tolerance).size)
+  separate = split.sum(batches => {
+    batches.sum(each => tripcoder.encode(map, each.fixes, each.stops, tolerance).size)
   })
 
   moved = trips.sum(trip => {

@@ -3,7 +3,7 @@
 import ./bridges { Limits, Stretch }
 import ./road_map { RoadMap }
 import ./stands { Stands }
-import ./trip { Trip, are_in_turn }
+import ./trip { Trip, are_one_after_another }
 import ./upload { DecodeError }
 
 part proofs/breaks
@@ -18,7 +18,7 @@ pub fn stretches(
     every stretch in result { stretch.is_on(map) }
   }
 
-  claim if succeeds and are_in_turn(trip.legs) {
+  claim if succeeds and are_one_after_another(trip.legs) {
     are_times_of(result, trip, trip.legs.size, longest_break)
   }
 
@@ -31,7 +31,7 @@ pub fn stretches(
   var listed = List<Stretch>(), previous: Size? = none, room = most_segments, done = 0, looked = 0
   for at, leg in trip.legs {
     invariant every stretch in listed { stretch.is_on(map) }
-    invariant if are_in_turn(trip.legs) { are_times_of(listed, trip, at, longest_break) }
+    invariant if are_one_after_another(trip.legs) { are_times_of(listed, trip, at, longest_break) }
     invariant if previous is some(before) {
       before < at
         and trip.legs[before] is :on_road(_)

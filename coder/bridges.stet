@@ -74,22 +74,22 @@ pub type Stretch {
   before_standing: Distance,
   after_standing: Distance,
 
-  // The last turn back that it makes before it has gone over twice the tolerance without one.
-  early_turn: Turn?,
+  false_start: FalseStart?,
 } where edges.size > 0
 
-// A stretch goes `distance`, and then turns back on to its edge `index`, at offset `entry`.
-data Turn { index: Size, entry: Offset, distance: Distance }
+// A part that ends in a wait can only guess which way the vehicle faces, so a drive's first turns
+// may not be real. It goes `distance`, and the last of them is on to its edge `index`, at `entry`.
+data FalseStart { index: Size, entry: Offset, distance: Distance }
 
-fn Turn.early_in(drive: Drive, tolerance: Tolerance) -> Turn? {
+fn FalseStart.of(drive: Drive, tolerance: Tolerance) -> FalseStart? {
   (steps, start) = (drive.route.steps, drive.schedule.first().distance)
-  var found: Turn? = none
+  var found: FalseStart? = none
   for index in 1..steps.size {
     Step { edge, entry, origin, .. } = steps[index]
     turned = max(origin + entry, start)
     if turned - start - (found?.distance else 0) > 2 * tolerance { break }
     if edge == steps[index - 1].edge.reversed() {
-      found = Turn { index, entry: try Offset.of(turned - origin), distance: turned - start }
+      found = FalseStart { index, entry: try Offset.of(turned - origin), distance: turned - start }
     }
   }
 
@@ -120,7 +120,7 @@ pub fn Stretch.on(map: RoadMap, drive: Drive, stands: Stands) -> Stretch? {
     exit: last.distance - drive.route.last().origin,
     before_standing: if stood is some(span) { span.low - first.distance } else { longest_route },
     after_standing: if stood is some(span) { last.distance - span.high } else { longest_route },
-    early_turn: Turn.early_in(drive, stands.trip.tolerance),
+    false_start: FalseStart.of(drive, stands.trip.tolerance),
   }
 }
 
@@ -160,13 +160,12 @@ fn Stretch.faced_about(self, map: RoadMap, tolerance: Tolerance) -> Stretch? {
   }
 }
 
-// Returns it from its early turn on, since a part that ends in a wait can only guess which way the
-// vehicle faces. The turn shows that it was there, as standing does.
+// The last turn of a false start shows that the vehicle was there, as standing does.
 fn Stretch.without_false_start(self, map: ProofOnly<RoadMap>) -> Stretch? {
   proved require @is_on(map)
   claim if result is some(other) { other.is_on(map) and other.end == @end }
 
-  turn = try @early_turn
+  turn = try @false_start
   if turn.index >= @edges.size { return none }
   Stretch {
     ..self,
@@ -175,7 +174,7 @@ fn Stretch.without_false_start(self, map: ProofOnly<RoadMap>) -> Stretch? {
     entry: turn.entry,
     exit: try Offset.of(@exit + max(turn.distance - @distance, 0)),
     before_standing: 0,
-    early_turn: none,
+    false_start: none,
   }
 }
 
@@ -199,7 +198,7 @@ pub fn Stretch.before_exits(self, map: RoadMap, tolerance: Tolerance) -> List<St
     edges: [exit],
     entry: -ahead,
     exit: @distance - ahead,
-    early_turn: none,
+    false_start: none,
   })
 }
 

@@ -119,7 +119,8 @@ fn Writer.fixed(edit self, value: Number, width: Width) {
   }
 }
 
-fn Writer.zeros(edit self, count: Width) {
+// Writes this many zeros, and then a one.
+fn Writer.unary(edit self, count: Width) {
   claim @written() == old @written() + unary(count)
 
   for done in 0..count + 1 { @flag(done == count) }
@@ -137,7 +138,7 @@ pub fn Writer.number(edit self, number: Number, edit scale: Scale) {
   claim scale == (old scale).after(number)
 
   width = width_of(number, scale)
-  @zeros(width - scale.order())
+  @unary(width - scale.order())
   @fixed(number + (1 << scale.order()) - (1 << width), width)
   scale = scale.after(number)
 }
@@ -236,7 +237,8 @@ fn Reader.fixed(edit self, width: Width) -> Number fails Malformed {
   value
 }
 
-fn Reader.zeros(edit self, most: Width) -> Width fails Malformed {
+// Reads up to and including a one, and returns how many zeros came before it.
+fn Reader.unary(edit self, most: Width) -> Width fails Malformed {
   claim if succeeds {
     result <= most and @bits_left() == old @bits_left() - result - 1
   }
@@ -284,7 +286,7 @@ pub fn Reader.number(edit self, edit scale: Scale) -> Number fails Malformed {
   }
 
   order = scale.order()
-  width = order + @zeros(max_width - order)
+  width = order + @unary(max_width - order)
 
   number = Number.of((1 << width) - (1 << order) + @fixed(width)) else fail Malformed {}
   scale = scale.after(number)

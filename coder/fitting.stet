@@ -11,7 +11,7 @@ import ./route { Route, longest_route, most_steps }
 import ./schedule { Gate, NoFit, Schedule, distance_step }
 import ./track { Track, Waypoint }
 import ./turnarounds
-import ./trip { Drive, Leg, Trip, are_in_time_order, is_faithful }
+import ./trip { Drive, Leg, Trip, have_rising_times, is_faithful }
 
 // Only a bug in the matcher, or in thinning a schedule, can make this fail.
 pub fn fit_trip(map: RoadMap, fixes: [Fix], stops: [Stop], tolerance: Tolerance) -> Trip
@@ -88,7 +88,7 @@ fn standing(left: Waypoint, stayed: [Fix], tolerance: Tolerance) -> List<Fix> {
 
 // Puts a leg that stands still, where the part before left the vehicle, in front of the others.
 fn Fitted.after_stay(self, map: RoadMap, stay: Leg) -> Fitted fails NoFit {
-  proved require @can_be_written(map), stay.is_on(map), are_in_time_order([stay])
+  proved require @can_be_written(map), stay.is_on(map), have_rising_times([stay])
   proved require if @trip.legs.size > 0 { stay.end() < @trip.legs[0].start() }
   claim if succeeds {
     result.trip.stops == @trip.stops and result.can_be_written(map)
@@ -209,7 +209,7 @@ fn fit_legs(
 ) -> List<Leg> fails NoFit {
   proved require log.are_usable(sightings, tolerance)
   claim if succeeds {
-    are_in_time_order(result) and every leg in result { leg.is_on(map) }
+    have_rising_times(result) and every leg in result { leg.is_on(map) }
   }
 
   claim if succeeds and result.size > 0 {
@@ -268,7 +268,7 @@ fn fit_leg(
 ) -> Leg fails NoFit {
   require sightings.size > 0
   proved require log.are_usable(sightings, tolerance)
-  claim if succeeds { result.is_on(map) and are_in_time_order([result]) }
+  claim if succeeds { result.is_on(map) and have_rising_times([result]) }
   claim if succeeds {
     result.start() == sightings[0].arrived()
       and result.end() == sightings[sightings.size - 1].departed()
@@ -298,11 +298,11 @@ fn fit_leg(
 }
 
 // The step of a route that a sighting was matched to, and the distance along the route.
-data Place { step: Size, distance: Int } where 0 <= distance <= longest_route
+data RoutePlace { step: Size, distance: Int } where 0 <= distance <= longest_route
 
 fn allowed_distances(
   route: Route,
-  place: Place,
+  place: RoutePlace,
   sighting: Sighting,
   tolerance: Tolerance,
   pin: Pin,
@@ -316,13 +316,13 @@ fn allowed_distances(
 }
 
 // Returns a drive's route, and each sighting's place on it.
-fn follow(map: RoadMap, first: Edge, events: [Event]) -> (Route, List<Place>) fails NoFit {
+fn follow(map: RoadMap, first: Edge, events: [Event]) -> (Route, List<RoutePlace>) fails NoFit {
   claim if succeeds {
     result.0.is_on(map) and every place in result.1 { place.step < result.0.steps.size }
   }
 
   if not map.has(first) or not map.is_open(first) { fail NoFit {} }
-  var route = Route(map, first), places = List<Place>()
+  var route = Route(map, first), places = List<RoutePlace>()
   for event in events {
     invariant route.is_on(map) and every place in places { place.step < route.steps.size }
 
@@ -341,7 +341,7 @@ fn follow(map: RoadMap, first: Edge, events: [Event]) -> (Route, List<Place>) fa
       }
       :seen(offset) => {
         if not last.entry <= offset <= last.exit { fail NoFit {} }
-        places.push(Place { step: route.steps.size - 1, distance: last.origin + offset })
+        places.push(RoutePlace { step: route.steps.size - 1, distance: last.origin + offset })
       }
       :off_road => fail NoFit {}
     }

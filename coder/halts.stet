@@ -48,11 +48,11 @@ pub fn Halts.find(
   width = min(tolerance, widest_wait)
   halts.hold_waits(width)
   is_in_stop_or_wait = copy halts.is_still
-  for stretch in marked.gaps { halts.hold_clusters(stretch, width) }
+  for run in marked.gaps { halts.hold_clusters(run, width) }
 
   roads = map else return halts
-  for halt in halts.stretches() {
-    Stretch { start, end } = halt
+  for halt in halts.runs() {
+    Run { start, end } = halt
     if not is_too_wide_for(roads, fixes[start..end], tolerance) or marked.relies_on(halt) {
       continue
     }
@@ -60,7 +60,7 @@ pub fn Halts.find(
     is_still = copy marked.is_still[start..end]
     var narrowed = Halts { fixes: fixes[start..end], tolerance, is_still, roads }
     narrowed.hold_waits(width)
-    narrowed.hold_clusters(Stretch { start: 0, end: end - start }, width)
+    narrowed.hold_clusters(Run { start: 0, end: end - start }, width)
 
     // A wait that can't stand still on a road does so off it. A cluster may only be slow driving.
     is_wait = is_in_stop_or_wait[start..end].has(true) or is_noisy_wait(narrowed.fixes, width)
@@ -162,13 +162,13 @@ fn Halts.is_pulling_away(self, start: Size, place: Point) -> Bool {
 }
 
 // Returns each halt's fixes.
-fn Halts.stretches(self) -> List<Stretch> {
+fn Halts.runs(self) -> List<Run> {
   claim every halt in result { halt.start + 1 < halt.end <= @fixes.size }
 
-  var found = List<Stretch>(), start = 0
+  var found = List<Run>(), start = 0
   while start < @fixes.size {
     end = @end_of(start)
-    if end > start + 1 { found.push(Stretch { start, end }) }
+    if end > start + 1 { found.push(Run { start, end }) }
     start = end
   }
 
@@ -228,17 +228,17 @@ fn Halts.has_room(self, fixes: [Fix], halt: Halt) -> Bool {
 }
 
 // The fixes from `start` up to `end`.
-data Stretch { start: Size, end: Size }
+data Run { start: Size, end: Size }
 
 // `is_still` is for the stops alone, and `gaps` are what's left between them. `missed` has the
 // stops that couldn't be held whole, in order of their starts.
-data HeldStops { is_still: List<Bool>, gaps: List<Stretch>, missed: List<Stretch> }
+data HeldStops { is_still: List<Bool>, gaps: List<Run>, missed: List<Run> }
 
 fn Halts.hold_stops(edit self, stops: [Stop]) -> HeldStops {
   claim result.is_still.size == @fixes.size
   claim every gap in result.gaps { gap.end <= @fixes.size }
 
-  var gaps = List<Stretch>(), missed = List<Stretch>(), done = 0
+  var gaps = List<Run>(), missed = List<Run>(), done = 0
   for stop in stops.sorted_by(stop => stop.arrived) {
     start = @fixes.partition_point(fix => fix.time < stop.arrived)
     end = @fixes.partition_point(fix => fix.time <= stop.departed)
@@ -247,20 +247,20 @@ fn Halts.hold_stops(edit self, stops: [Stop]) -> HeldStops {
 
     has_place = resting_place(@fixes[start..end], @tolerance) is not none
     is_whole = has_place and @hold(start, end)
-    if not is_whole { missed.push(Stretch { start, end }) }
+    if not is_whole { missed.push(Run { start, end }) }
     if is_whole or (has_place and @hold(first_new, end)) {
-      gaps.push(Stretch { start: done, end: first_new })
+      gaps.push(Run { start: done, end: first_new })
       done = end
     }
   }
 
-  gaps.push(Stretch { start: done, end: @fixes.size })
+  gaps.push(Run { start: done, end: @fixes.size })
   HeldStops { is_still: @is_still, gaps, missed }
 }
 
 // Whether some stop only stands still as part of this halt. With under a centimeter to spare,
 // `resting_place` can miss a stop's place, and yet find it along with the fixes around it.
-fn HeldStops.relies_on(self, halt: Stretch) -> Bool {
+fn HeldStops.relies_on(self, halt: Run) -> Bool {
   for stop in @missed[@missed.partition_point(each => each.start < halt.start)..] {
     if stop.start >= halt.end { break }
     if stop.end <= halt.end { return true }
@@ -272,30 +272,30 @@ fn HeldStops.relies_on(self, halt: Stretch) -> Bool {
 // In a slow queue, waits overlap for too far to share a place. The search is then repeated among
 // them with half the width, which in the end leaves just the times when nothing moved.
 fn Halts.hold_waits(edit self, widest: Tolerance) {
-  var stretches: List<Stretch> = [Stretch { start: 0, end: @fixes.size }]
+  var runs: List<Run> = [Run { start: 0, end: @fixes.size }]
   for halvings in 0..=widest.bit_width() {
-    invariant every each in stretches { each.end <= @fixes.size }
+    invariant every each in runs { each.end <= @fixes.size }
 
-    var too_wide = List<Stretch>()
-    for stretch in stretches {
-      for wait in @waits_in(stretch, widest >> halvings) {
+    var too_wide = List<Run>()
+    for run in runs {
+      for wait in @waits_in(run, widest >> halvings) {
         if not @hold(wait.start, wait.end) { too_wide.push(wait) }
       }
     }
 
-    stretches = too_wide
+    runs = too_wide
   }
 }
 
 // A wait is a long enough run of fixes that are all within `width` of each other. Those that share
 // a fix are returned as one.
-fn Halts.waits_in(self, stretch: Stretch, width: Tolerance) -> List<Stretch> {
-  require stretch.end <= @fixes.size
-  claim every wait in result { wait.start < wait.end <= stretch.end }
+fn Halts.waits_in(self, run: Run, width: Tolerance) -> List<Run> {
+  require run.end <= @fixes.size
+  claim every wait in result { wait.start < wait.end <= run.end }
 
-  var waits = List<Stretch>(), start = stretch.start, bound: Circle? = none
-  for last in stretch.start..stretch.end {
-    invariant every wait in waits { wait.start < wait.end <= min(last, stretch.end) }
+  var waits = List<Run>(), start = run.start, bound: Circle? = none
+  for last in run.start..run.end {
+    invariant every wait in waits { wait.start < wait.end <= min(last, run.end) }
 
     // A long wait is a chain of the shortest ones, so there's no need to look further back.
     while start < last and @is_long_enough(start + 1, last - 1) { start += 1 }
@@ -317,7 +317,7 @@ fn Halts.waits_in(self, stretch: Stretch, width: Tolerance) -> List<Stretch> {
     if waits.size > 0 and start < waits[waits.size - 1].end {
       waits[waits.size - 1].end = last + 1
     } else {
-      waits.push(Stretch { start, end: last + 1 })
+      waits.push(Run { start, end: last + 1 })
     }
   }
 
@@ -332,13 +332,13 @@ fn circle_around(fixes: [Fix]) -> Circle {
 
 // Finds most of the waits that are too noisy for `hold_waits`, as long clusters of fixes that stay
 // within `radius` of their mean.
-fn Halts.hold_clusters(edit self, stretch: Stretch, radius: Tolerance) {
-  require stretch.end <= @fixes.size
+fn Halts.hold_clusters(edit self, run: Run, radius: Tolerance) {
+  require run.end <= @fixes.size
 
-  var held = stretch.start, clustered = stretch.start
-  while clustered < stretch.end {
+  var held = run.start, clustered = run.start
+  while clustered < run.end {
     var start = clustered
-    clustered += cluster_size(@fixes[start..stretch.end], radius)
+    clustered += cluster_size(@fixes[start..run.end], radius)
     var end = clustered
     if not @is_long_enough(start, end - 1) { continue }
 
@@ -406,7 +406,7 @@ fn is_noisy_wait(cluster: [Fix], radius: Tolerance) -> Bool {
 }
 
 fn Halts.has_wait_on(self, roads: RoadMap) -> Bool {
-  @stretches().any(halt => {
+  @runs().any(halt => {
     @is_long_enough(halt.start, halt.end - 1)
       and Spot.find(roads, @fixes[halt.start..halt.end], @tolerance) is not none
   })
@@ -427,7 +427,7 @@ fn Halts.hold_first_on(edit self, roads: RoadMap, width: Tolerance) -> Bool {
 
   size = @fixes.size
   last = furthest(0, size, at => Spot.find(roads, @fixes[..at + 1], @tolerance) is not none)
-  not @has_wait_in(Stretch { start: last + 1, end: size }, width) and @hold(0, last + 1)
+  not @has_wait_in(Run { start: last + 1, end: size }, width) and @hold(0, last + 1)
 }
 
 // The same, for the last fixes.
@@ -436,14 +436,14 @@ fn Halts.hold_last_on(edit self, roads: RoadMap, width: Tolerance) -> Bool {
 
   last = @fixes.size - 1
   more = furthest(0, last + 1, n => Spot.find(roads, @fixes[last - n..], @tolerance) is not none)
-  not @has_wait_in(Stretch { start: 0, end: last - more }, width) and @hold(last - more, last + 1)
+  not @has_wait_in(Run { start: 0, end: last - more }, width) and @hold(last - more, last + 1)
 }
 
-fn Halts.has_wait_in(self, stretch: Stretch, width: Tolerance) -> Bool {
-  require stretch.start <= stretch.end <= @fixes.size
+fn Halts.has_wait_in(self, run: Run, width: Tolerance) -> Bool {
+  require run.start <= run.end <= @fixes.size
 
-  fixes = @fixes[stretch.start..stretch.end]
-  @waits_in(stretch, width).size > 0 or (fixes.size > 1 and is_noisy_wait(fixes, width))
+  fixes = @fixes[run.start..run.end]
+  @waits_in(run, width).size > 0 or (fixes.size > 1 and is_noisy_wait(fixes, width))
 }
 
 // The search for a place nearly always ends within ten.

@@ -28,31 +28,31 @@ fn has_room(fixes: [Fix], tolerance: Tolerance, to_spare: Int = 1) -> Bool {
   false
 }
 
-// Each stretch has to be in one sighting, unless there's no room for all that it's chained to. That
+// Each run has to be in one sighting, unless there's no room for all that it's chained to. That
 // includes any stop that has no room to spare, since it may be held too.
-fn expect_still(fixes: [Fix], stops: [Stop], tolerance: Tolerance, stretches: [Stretch]) {
+fn expect_still(fixes: [Fix], stops: [Stop], tolerance: Tolerance, runs: [Run]) {
   found = log.sightings(fixes, stops, tolerance)
-  possible = stretches + stops.filter_map(mark => marked(fixes, mark, tolerance, to_spare: 0))
-  for stretch in stretches {
-    var chain = stretch
+  possible = runs + stops.filter_map(mark => marked(fixes, mark, tolerance, to_spare: 0))
+  for run in runs {
+    var chain = run
     for _ in fixes {
       for other in possible {
         if other.start < chain.end and chain.start < other.end {
-          chain = Stretch { start: min(chain.start, other.start), end: max(chain.end, other.end) }
+          chain = Run { start: min(chain.start, other.start), end: max(chain.end, other.end) }
         }
       }
     }
 
-    if chain != stretch and not has_room(fixes[chain.start..chain.end], tolerance) { continue }
+    if chain != run and not has_room(fixes[chain.start..chain.end], tolerance) { continue }
     expect found.any(
-      each => each.fixes.has(fixes[stretch.start]) and each.fixes.has(fixes[stretch.end - 1])
+      each => each.fixes.has(fixes[run.start]) and each.fixes.has(fixes[run.end - 1])
     )
   }
 }
 
 // Returns a stop's fixes, if it has any and they're within tolerance of their mean, or of any
 // other place with this much to spare.
-fn marked(fixes: [Fix], mark: Stop, tolerance: Tolerance, to_spare: Int = 1) -> Stretch? {
+fn marked(fixes: [Fix], mark: Stop, tolerance: Tolerance, to_spare: Int = 1) -> Run? {
   during = fixes.filter(fix => mark.arrived <= fix.time <= mark.departed)
   start = try fixes.find(try during.first())
   x = during.sum(fix => Int(fix.position.x)) / during.size
@@ -60,7 +60,7 @@ fn marked(fixes: [Fix], mark: Stop, tolerance: Tolerance, to_spare: Int = 1) -> 
   mean = try Point.of(x, y)
   is_near_mean = during.all(fix => fix.position.distance(mean) <= F64(tolerance))
   if not is_near_mean and not has_room(during, tolerance, to_spare) { return none }
-  Stretch { start, end: start + during.size }
+  Run { start, end: start + during.size }
 }
 
 test "each stop stands still, however they overlap" (visits: Visits, marks: List<(u8, Seconds)>) {
@@ -79,13 +79,16 @@ test "each halt that's found has a resting place" (visits: Visits, marks: List<(
 }
 
 // Tries every run of fixes, and every pair in it.
-fn waits(fixes: [Fix], tolerance: Tolerance) -> List<Stretch> {
-  var found = List<Stretch>()
+fn waits(fixes: [Fix], tolerance: Tolerance) -> List<Run> {
+  var found = List<Run>()
   for start in 0..fixes.size {
     for end in start + 1..=fixes.size {
-      run = fixes[start..end]
-      if run.any(a => run.any(b => a.position.distance(b.position) > F64(tolerance))) { break }
-      if fixes[end - 1].time - fixes[start].time >= 60s { found.push(Stretch { start, end }) }
+      during = fixes[start..end]
+      if during.any(a => during.any(b => a.position.distance(b.position) > F64(tolerance))) {
+        break
+      }
+
+      if fixes[end - 1].time - fixes[start].time >= 60s { found.push(Run { start, end }) }
     }
   }
 
@@ -98,8 +101,8 @@ test "each wait stands still, however it overlaps others and the stops" (
 ) {
   (fixes, tolerance) = (logged(visits), each(0, 4, 7, 10, 15))
   stops = marks.map(((start, length)) => stop(1, start, start + 2 * length))
-  stretches = stops.filter_map(mark => marked(fixes, mark, tolerance)) + waits(fixes, tolerance)
-  expect_still(fixes, stops, tolerance, stretches)
+  runs = stops.filter_map(mark => marked(fixes, mark, tolerance)) + waits(fixes, tolerance)
+  expect_still(fixes, stops, tolerance, runs)
 }
 
 test "the quick search for waits agrees with trying every run" (seed: Int) {
@@ -113,7 +116,7 @@ test "the quick search for waits agrees with trying every run" (seed: Int) {
     })
   }
 
-  found = Halts.find(fixes, [], 10).waits_in(Stretch { start: 0, end: fixes.size }, 10)
+  found = Halts.find(fixes, [], 10).waits_in(Run { start: 0, end: fixes.size }, 10)
   expected = waits(fixes, 10)
   for index in 1..fixes.size {
     expect found.count(wait => wait.start < index < wait.end)
@@ -182,16 +185,16 @@ fn suits_a_road(map: RoadMap, fixes: [Fix], tolerance: Tolerance) -> Bool {
   lines.any(line => log.offsets_near_all(fixes, line, tolerance) is not none)
 }
 
-// Returns what's left of the waits in a stretch, once their width has been halved until a point of
+// Returns what's left of the waits in a run, once their width has been halved until a point of
 // a road suits them.
 fn halved_waits(
   map: RoadMap,
   fixes: [Fix],
-  within: Stretch,
+  within: Run,
   width: Tolerance,
   tolerance: Tolerance,
-) -> List<Stretch> {
-  var chains = List<Stretch>()
+) -> List<Run> {
+  var chains = List<Run>()
   for wait in waits(fixes[..within.end], width) {
     if wait.start < within.start { continue }
     if edit chains.last() is some(chain) and wait.start < chain.end {
@@ -207,13 +210,13 @@ fn halved_waits(
   })
 }
 
-fn Halts.holds(self, stretch: Stretch) -> Bool { @end_of(stretch.start) >= stretch.end }
+fn Halts.holds(self, run: Run) -> Bool { @end_of(run.start) >= run.end }
 
 test "a wait is halved until a point of a road suits it, and is otherwise left alone" (seed: Int) {
   (map, fixes, _) = roadside(seed)
   tolerance = each(2..=10)
   (before, after) = (Halts.find(fixes, [], tolerance), Halts.find(fixes, [], tolerance, map))
-  for halt in before.stretches() {
+  for halt in before.runs() {
     during = fixes[halt.start..halt.end]
     left = halved_waits(map, fixes, halt, tolerance, tolerance)
     expect left.all(wait => after.holds(wait))
@@ -222,7 +225,7 @@ test "a wait is halved until a point of a road suits it, and is otherwise left a
     if is_in_yard or suits_a_road(map, during, tolerance) {
       expect after.holds(halt)
     } else if left.size > 0 {
-      parts = after.stretches().filter(part => halt.start <= part.start < halt.end)
+      parts = after.runs().filter(part => halt.start <= part.start < halt.end)
       expect parts.all(part => suits_a_road(map, fixes[part.start..part.end], tolerance))
     }
   }

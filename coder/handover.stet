@@ -5,7 +5,7 @@ import ./road_map { RoadMap }
 import ./route { Route }
 import ./schedule { Knot, Schedule }
 import ./track { Track, Waypoint }
-import ./trip { Drive, Leg, are_in_time_order }
+import ./trip { Drive, Leg, have_rising_times }
 
 // `last` is for the last fix that was sent, and `progress` is none if that was off-road.
 pub data Handover { last: Waypoint, progress: Progress? }
@@ -42,7 +42,7 @@ pub fn Handover.leg(self, map: RoadMap) -> Leg {
 pub fn Handover.stay(self, map: RoadMap, start: Moment, end: Moment) -> Leg {
   require start <= end
   proved require @is_on(map)
-  claim result.is_on(map) and are_in_time_order([result])
+  claim result.is_on(map) and have_rising_times([result])
   claim result.start() == start and result.end() == end
 
   if @progress is some(progress) {

@@ -5,8 +5,8 @@ import ./log { Stop }
 import ./parts { Contents, Part, PartError }
 import ./road_map { RoadMap }
 import ./trip {
-  Leg, Trip, are_in_turn, covers, joining_keeps_order, joining_keeps_positions, keeps_trip,
-  count_segments, segment_total,
+  Leg, Trip, are_one_after_another, covers, joining_keeps_order, joining_keeps_positions,
+  keeps_trip, count_segments, segment_total,
 }
 
 // `missing` has the numbers that haven't arrived, below the highest that has, in rising order.
@@ -28,7 +28,7 @@ pub fn join(map: RoadMap, arrived: [List<u8>], most_segments: Size) -> Joined fa
   }
 
   claim if succeeds {
-    are_in_turn(result.trip.legs) and result.trip.map_fingerprint == map.fingerprint
+    are_one_after_another(result.trip.legs) and result.trip.map_fingerprint == map.fingerprint
   }
 
   claim if succeeds { result.trip.segment_count() <= most_segments }
@@ -105,7 +105,7 @@ spec fn Joiner.is_sound(self, map: RoadMap) -> Bool {
   (every leg in @legs { leg.is_on(map) })
     and segment_total(@legs) == @segment_count
     and @segment_count <= @most_segments
-    and are_in_turn(@legs)
+    and are_one_after_another(@legs)
     and (every gap in @gaps { gap < @legs.size })
     and every leg in @legs { @sent_until is some(time) and leg.end() <= time }
 }
@@ -117,7 +117,7 @@ spec fn Joiner.has(self, own: Contents) -> Bool {
 }
 
 fn Joiner.finish(take self, map: RoadMap, has_last: Bool) -> Joined {
-  proved require are_in_turn(@legs)
+  proved require are_one_after_another(@legs)
   claim result.trip.legs == old @legs
   claim every own: Contents {
     if (old self).has(own) { is_in(own, result.trip) }

@@ -16,7 +16,7 @@ import ./route { longest_route }
 import ./schedule { Knot, Schedule, distance_step }
 import ./timeline { Timeline }
 import ./track { Track, Waypoint, are_in_order, grid_step }
-import ./trip { Drive, Leg, are_in_time_order, are_in_turn, are_sound }
+import ./trip { Drive, Leg, have_rising_times, are_one_after_another, are_sound }
 import ./turns { TooLong, TurnCoder, pays_for }
 
 part proofs/legs
@@ -25,7 +25,7 @@ const count_width = 4
 
 // The legs have to alternate.
 pub fn write_legs(edit out: Writer, map: RoadMap, legs: [Leg], tolerance: Tolerance) {
-  proved require are_in_time_order(legs), every leg in legs { leg.is_on(map) }
+  proved require have_rising_times(legs), every leg in legs { leg.is_on(map) }
   claim if are_off_road(legs) {
     any timeline: Timeline {
       can_time_legs(legs, timeline)
@@ -70,7 +70,7 @@ pub fn read_legs(
   tolerance: Tolerance,
   most_segments: Size,
 ) -> List<Leg> fails Malformed | TooLong {
-  claim if succeeds { are_sound(result, map) and are_in_turn(result) }
+  claim if succeeds { are_sound(result, map) and are_one_after_another(result) }
   claim if succeeds { result.sum(leg => leg.segment_count()) <= most_segments }
   claim if succeeds {
     pays_for(old input.bits_left() - input.bits_left(), result.sum(leg => leg.item_count()))
@@ -97,7 +97,8 @@ pub fn read_legs(
   spec starts_on_road = is_on_road
   for at in 0..count {
     invariant legs.size == at
-    invariant are_in_turn(legs) and every each in legs { each.end().micros() <= coder.timeline.now }
+    invariant are_one_after_another(legs)
+      and every each in legs { each.end().micros() <= coder.timeline.now }
     invariant room >= 0 and legs.sum(leg => leg.segment_count()) + room == most_segments
     invariant if at == 0 {
       coder == first_coder and input.rest() == first_input.rest() and is_on_road == starts_on_road

@@ -1,4 +1,4 @@
-// What a vehicle logs, and the stretches of it during which the vehicle stood still.
+// What a vehicle logs, and the runs of it during which the vehicle stood still.
 
 import ./geometry { Line, Point, Span, Tolerance }
 import ./halts { Cuts, Halts, resting_place }

@@ -22,7 +22,7 @@ import ./handover { Handover }
 import ./legs { are_off_road }
 import ./road_map { RoadMap }
 import ./timeline { Timeline }
-import ./trip { Leg, Trip, are_in_turn, are_joined, count_segments, segment_total }
+import ./trip { Leg, Trip, are_one_after_another, are_joined, count_segments, segment_total }
 import ./turns { TooLong, TurnCoder }
 import ./upload { checksum_size }
 
@@ -172,7 +172,7 @@ pub type Contents {
 pub spec fn Contents.is_sound(self, map: RoadMap, most_segments: Int) -> Bool {
   @trip.is_on(map)
     and @trip.gaps.size == 0
-    and are_in_turn(@trip.legs)
+    and are_one_after_another(@trip.legs)
     and segment_total(@legs()) <= most_segments
     and (@trip.legs.size > 0 or not @header.has_fixes)
 }

@@ -4,7 +4,7 @@ import ./bridges { Stretch }
 import ./breaks
 import ./parts
 import ./route { Route }
-import ./trip { are_in_turn, has_no_holes }
+import ./trip { are_one_after_another, has_no_holes }
 import ../tripcoder {
   Fix, Point, RoadMap, Segment, Stop, Tolerance, Trip, decode, default_most_segments, encode,
   first_part, join, next_part, part_label,
@@ -216,7 +216,7 @@ pub proof fn parts_for_another_map_are_refused(map: RoadMap, arrived: [List<u8>]
 // Whether it's in order of time, and for this map. The rules of listing across breaks need that.
 pub spec fn is_read_with(trip: Trip, map: RoadMap) -> Bool {
   trip.map_fingerprint == map.fingerprint
-    and are_in_turn(trip.legs)
+    and are_one_after_another(trip.legs)
     and every leg in trip.legs { leg.is_on(map) }
 }
 

@@ -7,7 +7,7 @@ import ./route { longest_route }
 pub data Gate { arrived: Moment, departed: Moment, allowed: Span }
   where arrived <= departed, 0 <= allowed.low <= allowed.high <= longest_route
 
-pub spec fn are_in_turn(gates: [Gate]) -> Bool {
+pub spec fn are_one_after_another(gates: [Gate]) -> Bool {
   every at, gate in gates {
     every earlier in 0..at { gates[earlier].departed < gate.arrived }
   }
@@ -89,7 +89,7 @@ pub fn distance_step(tolerance: Tolerance) -> Stride { max(tolerance / 2, 1) }
 // they can be.
 pub fn Schedule.fit(take gates: List<Gate>, step: Stride) -> Schedule fails NoFit {
   require gates.size > 0
-  proved require are_in_turn(gates)
+  proved require are_one_after_another(gates)
   claim if succeeds {
     result.first().time == (old gates)[0].arrived
       and result.last().time == (old gates)[old gates.size - 1].departed

@@ -41,7 +41,7 @@ pub fn Timeline.over(times: [Moment]) -> Timeline {
 
     finer = tick.gcd(time.micros() - times[0].micros())
     prove every each in times[..at] { divides(finer, each.micros() - times[0].micros()) } by {
-      divides_in_turn(finer, tick, each.micros() - times[0].micros())
+      divides_by_way_of(finer, tick, each.micros() - times[0].micros())
     }
 
     tick = finer

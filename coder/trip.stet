@@ -135,7 +135,7 @@ pub fn Leg.last(self) -> Waypoint {
 }
 
 // Whether the time rises from each knot or waypoint to the next.
-pub spec fn are_in_time_order(legs: [Leg]) -> Bool {
+pub spec fn have_rising_times(legs: [Leg]) -> Bool {
   (every leg in legs {
     if leg is :off_road(track) { are_in_order(track.waypoints) }
   }) and every at in 1..legs.size { legs[at - 1].end() < legs[at].start() }
@@ -204,7 +204,7 @@ pub spec fn Trip.segment_count(self) -> Int { @legs.sum(leg => leg.segment_count
 pub spec fn Trip.can_be_written(self, map: RoadMap) -> Bool {
   @map_fingerprint == map.fingerprint
     and @gaps.size == 0
-    and are_in_time_order(@legs)
+    and have_rising_times(@legs)
     and (every leg in @legs { leg.is_on(map) })
     and every stop in @stops { stop.arrived <= stop.departed }
 }

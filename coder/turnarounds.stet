@@ -37,7 +37,7 @@ pub fn place(
       :turn_back(reach) => {
         (last, seen) = (edge else fail NoFit {}, offset else fail NoFit {})
         if not map.has(last) or not 0 <= seen <= reach <= 1 << 33 { fail NoFit {} }
-        turn = Turn.find(map, last, seen, reach, furthest, search_radius(tolerance))
+        turn = Turnaround.find(map, last, seen, reach, furthest, search_radius(tolerance))
         placed.extend(turn.events(last))
         (edge, offset) = (last.reversed(), none)
         continue
@@ -51,10 +51,10 @@ pub fn place(
 }
 
 // The vehicle drives on along `edges`, if there are any, and turns at this offset of its last.
-data Turn { edges: List<Edge> = [], offset: Int }
+data Turnaround { edges: List<Edge> = [], offset: Int }
 
 // These take the vehicle on from `edge`, and leave it on the way back along that one.
-fn Turn.events(self, edge: Edge) -> List<Event> {
+fn Turnaround.events(self, edge: Edge) -> List<Event> {
   back = ([edge] + @edges).reversed()[1..].map(each => Event.enter(each.reversed()))
   @edges.map(each => Event.enter(each)) + [Event.turn_back(@offset)] + back
 }
@@ -63,23 +63,26 @@ fn Turn.events(self, edge: Edge) -> List<Event> {
 const widest_noise = 1000
 
 // The vehicle was last seen at offset `seen` of `edge`, and had time to get to `reach`.
-fn Turn.find(
+fn Turnaround.find(
   map: RoadMap,
   edge: Edge,
   seen: Int,
   reach: Int,
   furthest: Point?,
   radius: Tolerance,
-) -> Turn {
+) -> Turnaround {
   proved require map.has(edge), 0 <= seen <= reach <= 1 << 33
   claim never panics
 
   (line, likely) = (map.line(edge), min(reach, seen + radius))
-  if likely <= line.length { return Turn { offset: likely } }
+  if likely <= line.length { return Turnaround { offset: likely } }
 
   target = furthest else {
     road = road_beyond(map, edge, likely - line.length, none)
-    return Turn { edges: road.map(each => each.edge), offset: road.last()?.length else line.length }
+    return Turnaround {
+      edges: road.map(each => each.edge),
+      offset: road.last()?.length else line.length,
+    }
   }
 
   road = road_beyond(map, edge, reach - line.length, target)
@@ -91,7 +94,7 @@ fn Turn.find(
     if miss < least_miss { (count, offset, least_miss) = (index + 1, nearest, miss) }
   }
 
-  Turn { edges: road[..count].map(each => each.edge), offset }
+  Turnaround { edges: road[..count].map(each => each.edge), offset }
 }
 
 // The first `length` of an edge.

@@ -12,7 +12,7 @@ import ./legs
 import ./road_map { RoadMap }
 import ./stops { can_time_stops, read_stops, stops_code, write_stops }
 import ./timeline { Timeline }
-import ./trip { Trip, are_in_turn }
+import ./trip { Trip, are_one_after_another }
 import ./turns { TooLong, pays_for }
 
 pub const version = 1
@@ -156,7 +156,9 @@ fn read_body(map: RoadMap, body: [u8], most_segments: Size) -> Trip fails Malfor
 pub fn read_trip(edit input: Reader, map: RoadMap, most_segments: Size) -> Trip
     fails Malformed | TooLong {
   claim if succeeds {
-    result.is_on(map) and are_in_turn(result.legs) and result.segment_count() <= most_segments
+    result.is_on(map)
+      and are_one_after_another(result.legs)
+      and result.segment_count() <= most_segments
   }
 
   claim if succeeds { result.gaps.size == 0 }

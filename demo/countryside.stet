@@ -64,14 +64,14 @@ fn Countryside.add_lane(edit self, from: Int, to: Int, edit rng: Rng) {
 
 pub data Day { fixes: List<Fix> = [], stops: List<Stop> = [] }
 
-// Returns stretches of `size` fixes, each with the stops that ended during it.
+// Returns batches of `size` fixes, each with the stops that ended during it.
 pub fn Day.split(self, size: Size) -> List<Day> {
-  var stretches = @fixes.chunks(size).map(fixes => Day { fixes })
+  var batches = @fixes.chunks(size).map(fixes => Day { fixes })
   for stop in @stops {
-    stretches[@fixes.partition_point(fix => fix.time < stop.departed) / size].stops.push(stop)
+    batches[@fixes.partition_point(fix => fix.time < stop.departed) / size].stops.push(stop)
   }
 
-  stretches
+  batches
 }
 
 // Moves one fix in `spacing` by 40 m east and 40 m south, as a receiver may under trees.
@@ -84,11 +84,11 @@ pub fn with_wild_fixes(fixes: [Fix], spacing: Size) -> List<Fix> {
   wild
 }
 
-// Returns a round with a part for each stretch.
-pub fn send(map: RoadMap, stretches: [Day], tolerance: Tolerance) -> List<List<u8>> {
+// Returns a round with a part for each batch.
+pub fn send(map: RoadMap, batches: [Day], tolerance: Tolerance) -> List<List<u8>> {
   var parts = List<List<u8>>()
-  for index, each in stretches {
-    is_last = index == stretches.size - 1
+  for index, each in batches {
+    is_last = index == batches.size - 1
     parts.push(match parts.last() {
       none => tripcoder.first_part(map, 1, tolerance, each.fixes, each.stops, is_last)
       some(latest) => tripcoder.next_part(map, latest, each.fixes, each.stops, is_last)

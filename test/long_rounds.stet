@@ -46,11 +46,11 @@ fn endless_drive(land: Countryside) -> Day {
   }
 }
 
-fn run(name: Str, map: RoadMap, stretches: [Day]) {
-  (_, early_making, early_joining) = timed_round(map, stretches[..stretches.size / 16])
-  (legs, making, joining) = timed_round(map, stretches)
+fn run(name: Str, map: RoadMap, batches: [Day]) {
+  (_, early_making, early_joining) = timed_round(map, batches[..batches.size / 16])
+  (legs, making, joining) = timed_round(map, batches)
   Console.print(
-    "{name}: {stretches.size} parts and {legs} road legs,"
+    "{name}: {batches.size} parts and {legs} road legs,"
       + " made in {making.ms()} ms and joined in {joining.ms()} ms"
   )
 
@@ -62,9 +62,9 @@ fn run(name: Str, map: RoadMap, stretches: [Day]) {
 }
 
 // Returns how many road legs the round has, and the times to make it and to join it.
-fn timed_round(map: RoadMap, stretches: [Day]) -> (Size, Duration, Duration) {
+fn timed_round(map: RoadMap, batches: [Day]) -> (Size, Duration, Duration) {
   started = Clock.monotonic()
-  var parts = send(map, stretches, 1500)
+  var parts = send(map, batches, 1500)
   making = Clock.monotonic() - started
 
   var rng = random.new(1)
@@ -73,8 +73,8 @@ fn timed_round(map: RoadMap, stretches: [Day]) -> (Size, Duration, Duration) {
   trip = tripcoder.join(map, parts).trip
   joining = Clock.monotonic() - shuffled
 
-  for stretch in stretches {
-    for fix in stretch.fixes {
+  for batch in batches {
+    for fix in batch.fixes {
       position = trip.position_at(fix.time) else panic("a logged moment has no position")
       if not position.is_within(1500, fix.position) { panic("a position is out of tolerance") }
     }

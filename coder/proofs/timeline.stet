@@ -6,7 +6,7 @@ spec fn divides(divisor: Int, number: Int) -> Bool {
   if divisor == 0 { number == 0 } else { number % divisor == 0 }
 }
 
-proof fn divides_in_turn(small: Int, middle: Int, large: Int) {
+proof fn divides_by_way_of(small: Int, middle: Int, large: Int) {
   require small >= 0, middle >= 0, divides(small, middle), divides(middle, large)
   claim divides(small, large)
 }

@@ -68,7 +68,8 @@ proof fn keeps_next_drive(whole: Drive, linked: Route, next: Drive, skipped: Int
   }
 }
 
-pub spec fn are_in_turn(legs: [Leg]) -> Bool {
+// Whether each leg starts after all those before it have ended.
+pub spec fn are_one_after_another(legs: [Leg]) -> Bool {
   every at, leg in legs {
     leg.start() <= leg.end() and every earlier in 0..at { legs[earlier].end() < leg.start() }
   }
@@ -145,9 +146,13 @@ pub proof fn joining_keeps_positions(
 }
 
 pub proof fn joining_keeps_order(legs: [Leg], earlier: [Leg], later: [Leg]) {
-  require are_joined(legs, earlier, later), are_in_turn(earlier), are_in_turn(later), later.size > 0
+  require are_joined(legs, earlier, later),
+    are_one_after_another(earlier),
+    are_one_after_another(later),
+    later.size > 0
   require every leg in earlier { leg.end() < later[0].start() }
-  claim are_in_turn(legs) and every leg in legs { leg.end() <= later[later.size - 1].end() }
+  claim are_one_after_another(legs)
+    and every leg in legs { leg.end() <= later[later.size - 1].end() }
 }
 
 proof fn keeps_positions(
@@ -214,7 +219,7 @@ pub proof fn has_no_holes(trip: Trip, time: Moment) {
 }
 
 pub proof fn keeps_trip(whole: Trip, own: Trip) {
-  require are_in_turn(whole.legs), covers(whole.legs, whole.gaps, own.legs, [])
+  require are_one_after_another(whole.legs), covers(whole.legs, whole.gaps, own.legs, [])
   claim whole.keeps(own)
 
   prove every time: Moment {
