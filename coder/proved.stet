@@ -1,10 +1,11 @@
 // Rules that take several of the package's calls, stated in terms of the caller's own lists.
 
-import ./bridges { Stretch }
 import ./breaks
 import ./parts
+import ./road_map { Edge }
 import ./route { Route }
 import ./trip { are_one_after_another, has_no_holes }
+import ./ways { are_connected }
 import ../tripcoder {
   Fix, Point, RoadMap, Segment, Stop, Tolerance, Trip, decode, default_most_segments, encode,
   first_part, join, next_part, part_label,
@@ -71,23 +72,34 @@ pub proof fn road_legs_connect(
   }
 
   if RoadMap(nodes, segments, usual_routes) returns map and decode(map, bytes) returns trip {
-    prove every leg in trip.legs {
-      if leg is :on_road(drive) {
-        can_be_driven(drive.route.steps.map(step => step.edge.segment()), segments)
-      }
-    } by {
-      if leg is :on_road(drive) { route_connects(map, segments, drive.route) }
+    trip_connects(map, segments, trip)
+  }
+}
+
+proof fn trip_connects(map: RoadMap, segments: [Segment], trip: Trip) {
+  require map.is_made_of(segments), every leg in trip.legs { leg.is_on(map) }
+  claim every leg in trip.road_legs() { can_be_driven(leg.segments, segments) }
+
+  prove every leg in trip.legs {
+    if leg is :on_road(drive) {
+      can_be_driven(drive.route.steps.map(step => step.edge.segment()), segments)
+    }
+  } by {
+    if leg is :on_road(drive) {
+      edges = drive.route.steps.map(step => step.edge)
+      edges_connect(map, segments, edges)
+      prove edges.map(edge => edge.segment()) == drive.route.steps.map(step => step.edge.segment())
     }
   }
 }
 
-proof fn route_connects(map: RoadMap, segments: [Segment], route: Route) {
-  require map.is_made_of(segments), route.is_on(map)
+proof fn edges_connect(map: RoadMap, segments: [Segment], edges: [Edge]) {
+  require map.is_made_of(segments), are_connected(edges, map)
 
-  spec indexes = route.steps.map(step => step.edge.segment())
+  spec indexes = edges.map(edge => edge.segment())
   claim can_be_driven(indexes, segments)
 
-  prove is_way_along(indexes, segments, route.steps.map(step => Int(step.edge) % 2 == 0))
+  prove is_way_along(indexes, segments, edges.map(edge => Int(edge) % 2 == 0))
 }
 
 // Sharing a node's number isn't enough. The lines that positions come from have to meet there.
@@ -112,13 +124,7 @@ pub proof fn joined_road_legs_connect(
   }
 
   if RoadMap(nodes, segments, usual_routes) returns map and join(map, arrived) returns joined {
-    prove every leg in joined.trip.legs {
-      if leg is :on_road(drive) {
-        can_be_driven(drive.route.steps.map(step => step.edge.segment()), segments)
-      }
-    } by {
-      if leg is :on_road(drive) { route_connects(map, segments, drive.route) }
-    }
+    trip_connects(map, segments, joined.trip)
   }
 }
 
@@ -301,16 +307,7 @@ pub proof fn listed_legs_connect(
     prove every stretch in stretches {
       can_be_driven(stretch.edges.map(edge => edge.segment()), segments)
     } by {
-      stretch_connects(map, segments, stretch)
+      edges_connect(map, segments, stretch.edges)
     }
   }
-}
-
-proof fn stretch_connects(map: RoadMap, segments: [Segment], stretch: Stretch) {
-  require map.is_made_of(segments), stretch.is_on(map)
-
-  spec indexes = stretch.edges.map(edge => edge.segment())
-  claim can_be_driven(indexes, segments)
-
-  prove is_way_along(indexes, segments, stretch.edges.map(edge => Int(edge) % 2 == 0))
 }
