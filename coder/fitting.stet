@@ -1,7 +1,8 @@
 // Turns a log into a trip, by matching it to the roads and then thinning each leg.
 
+import ./cuts { Cuts }
 import ./geometry { Span, Tolerance }
-import ./halts { Cuts }
+import ./halts
 import ./handover { Handover }
 import ./legs { are_off_road }
 import ./log { Fix, Sighting, Stop }
@@ -21,7 +22,7 @@ pub fn fit_trip(map: RoadMap, fixes: [Fix], stops: [Stop], tolerance: Tolerance)
   claim never panics
   claim terminates
 
-  fit_afresh(map, fixes, stops, tolerance, is_last: true).trip
+  fit_afresh(map, fixes, stops, tolerance, Cuts {}).trip
 }
 
 // If a drive goes on from the part before, `link` is its route from that part's last step to this
@@ -45,27 +46,20 @@ pub fn fit_part(
   proved require log.is_valid(fixes, stops), if left is some(handover) { handover.is_on(map) }
   claim if succeeds { result.trip.stops == stops and result.can_be_written(map) }
 
-  handover = left else return fit_afresh(map, fixes, stops, tolerance, is_last)
+  cuts = Cuts { at_start: left?.progress is not none, at_end: not is_last }
+  handover = left else return fit_afresh(map, fixes, stops, tolerance, cuts)
   if fixes.is_empty() {
     overdraft = handover.progress?.overdraft else 0
     return Fitted { trip: Trip.of(map, tolerance, stops, [handover.leg(map)]), overdraft }
   }
 
-  cuts = Cuts { at_start: handover.progress is not none, at_end: not is_last }
   staying = halts.count_staying(map, fixes, stops, tolerance, handover.last.position, cuts)
   (stayed, rest) = (fixes[..staying], fixes[staying..])
   onward = if handover.progress is some(progress) {
-    fit_onward(
-      map,
-      progress,
-      standing(handover.last, stayed, tolerance),
-      rest,
-      stops,
-      tolerance,
-      is_last,
-    )
+    before = standing(handover.last, stayed, tolerance)
+    fit_onward(map, progress, before, rest, stops, tolerance, cuts)
   } else {
-    fit_afresh(map, rest, stops, tolerance, is_last)
+    fit_afresh(map, rest, stops, tolerance, cuts)
   }
 
   if stayed.is_empty() { return onward }
@@ -109,21 +103,16 @@ fn Fitted.after_stay(self, map: RoadMap, stay: Leg) -> Fitted fails NoFit {
 }
 
 // For fixes that don't carry on from a drive.
-fn fit_afresh(
-  map: RoadMap,
-  fixes: [Fix],
-  stops: [Stop],
-  tolerance: Tolerance,
-  is_last: Bool,
-) -> Fitted fails NoFit {
+fn fit_afresh(map: RoadMap, fixes: [Fix], stops: [Stop], tolerance: Tolerance, cuts: Cuts) -> Fitted
+    fails NoFit {
   proved require log.is_valid(fixes, stops)
   claim if succeeds { result.trip.stops == stops and result.can_be_written(map) }
   claim if succeeds { starts_with(result.trip.legs, fixes) }
 
-  sightings = log.sightings(fixes, stops, tolerance, map, Cuts { at_end: not is_last })
-  matched = matching.match_roads(map, sightings, tolerance, not is_last)
+  sightings = log.sightings(fixes, stops, tolerance, map, cuts)
+  matched = matching.match_roads(map, sightings, tolerance, cuts)
   events = turnarounds.place(map, none, matched.events, sightings, tolerance)
-  legs = fit_legs(map, events, sightings, tolerance, Pins { last: last_pin(is_last) })
+  legs = fit_legs(map, events, sightings, tolerance, cuts)
   Fitted { trip: Trip.of(map, tolerance, stops, legs), overdraft: matched.overdraft }
 }
 
@@ -135,7 +124,7 @@ fn fit_onward(
   fixes: [Fix],
   stops: [Stop],
   tolerance: Tolerance,
-  is_last: Bool,
+  cuts: Cuts,
 ) -> Fitted fails NoFit {
   require before.size > 0
   proved require log.is_valid(fixes, stops), progress.is_on(map)
@@ -143,24 +132,16 @@ fn fit_onward(
   claim if succeeds { starts_with(result.trip.legs, fixes) }
 
   previous = Sighting { fixes: before, position: before[0].position }
-  sightings =
-    log.sightings(fixes, stops, tolerance, map, Cuts { at_start: true, at_end: not is_last })
-  matched = matching.match_onward(map, progress, previous, sightings, tolerance, not is_last)
+  sightings = log.sightings(fixes, stops, tolerance, map, cuts)
+  matched = matching.match_onward(map, progress, previous, sightings, tolerance, cuts)
   var events = turnarounds.place(map, progress, matched.events, sightings, tolerance)
   link = split_off_link(map, progress.edge, edit events)
-  pins = Pins { first: :not_before_match, last: last_pin(is_last) }
-  legs = fit_legs(map, events, sightings, tolerance, pins)
+  legs = fit_legs(map, events, sightings, tolerance, cuts)
   Fitted { trip: Trip.of(map, tolerance, stops, legs), link, overdraft: matched.overdraft }
 }
 
 spec fn starts_with(legs: [Leg], fixes: [Fix]) -> Bool {
   legs.size == 0 or (fixes.size > 0 and legs[0].start() == fixes[0].time)
-}
-
-// The matcher moves no further than it has to. So if a part ends just there, no later fix can need
-// the vehicle to be further back.
-fn last_pin(is_last: Bool) -> Pin {
-  if is_last { :free } else { :at_match }
 }
 
 // If the first sighting is on a road, returns the route to it from `edge`, and leaves the events of
@@ -179,25 +160,10 @@ fn split_off_link(map: RoadMap, edge: Edge, edit events: List<Event>) -> Route? 
 // Where a drive's schedule may be at a sighting, beyond being within tolerance.
 type Pin = free | not_before_match | at_match
 
-// The pins on the first sighting and the last. If there's only one, `at_match` wins.
-data Pins { first: Pin = :free, last: Pin = :free }
-
-// Returns the pins on the sightings from `start` up to `end`, out of `count`.
-fn Pins.within(self, start: Int, end: Int, count: Int) -> Pins {
-  Pins {
-    first: if start == 0 { @first } else { :free },
-    last: if end == count { @last } else { :free },
-  }
-}
-
-fn Pins.on(self, index: Int, count: Int) -> Pin {
-  if index == count - 1 and @last is :at_match {
-    :at_match
-  } else if index == 0 {
-    @first
-  } else {
-    :free
-  }
+// Returns the pin on a sighting that's beside these cuts. The matcher moves no further than it has
+// to. So if a part ends just there, no later fix can need the vehicle to be further back.
+fn Pin.at(cuts: Cuts) -> Pin {
+  if cuts.at_end { :at_match } else if cuts.at_start { :not_before_match } else { :free }
 }
 
 fn fit_legs(
@@ -205,7 +171,7 @@ fn fit_legs(
   history: [Event],
   sightings: [Sighting],
   tolerance: Tolerance,
-  pins: Pins,
+  cuts: Cuts,
 ) -> List<Leg> fails NoFit {
   proved require log.are_usable(sightings, tolerance)
   claim if succeeds {
@@ -230,8 +196,8 @@ fn fit_legs(
 
     count = events.count(event => event is :seen(_) | :off_road)
     if not 0 < count <= sightings.size - done { fail NoFit {} }
-    leg_pins = pins.within(done, done + count, sightings.size)
-    legs.push(fit_leg(map, events, sightings[done..done + count], tolerance, leg_pins))
+    leg_cuts = cuts.reached_by(done, done + count, sightings.size)
+    legs.push(fit_leg(map, events, sightings[done..done + count], tolerance, leg_cuts))
     done += count
   }
 
@@ -264,7 +230,7 @@ fn fit_leg(
   events: [Event],
   sightings: [Sighting],
   tolerance: Tolerance,
-  pins: Pins,
+  cuts: Cuts,
 ) -> Leg fails NoFit {
   require sightings.size > 0
   proved require log.are_usable(sightings, tolerance)
@@ -287,7 +253,7 @@ fn fit_leg(
       gate.arrived == sightings[at].arrived() and gate.departed == sightings[at].departed()
     }
 
-    pin = pins.on(index, sightings.size)
+    pin = Pin.at(cuts.reached_by(index, index + 1, sightings.size))
     allowed = allowed_distances(route, places[index], sighting, tolerance, pin) else fail NoFit {}
     gates.push(Gate { arrived: sighting.arrived(), departed: sighting.departed(), allowed })
   }

@@ -5,6 +5,7 @@
 // vehicle off the road, its fixes get a second search, for halts that wouldn't.
 
 import ./circle { Circle }
+import ./cuts { Cuts }
 import ./geometry { Point, Tolerance, max_coordinate }
 import ./log { Fix, Stop, are_within }
 import ./matching { search_radius }
@@ -29,9 +30,6 @@ data Halt { start: Size, end: Size, place: Point, spot: Spot? = none }
 // driving at walking pace isn't taken for a series of them.
 pub const shortest_wait = 60s
 const widest_wait = 2000
-
-// Whether a drive comes in from the part before these fixes, and whether another part follows them.
-pub data Cuts { at_start: Bool = false, at_end: Bool = false }
 
 pub fn Halts.find(
   fixes: [Fix],
@@ -77,8 +75,9 @@ pub fn Halts.find(
       roads,
     }
 
-    if (cuts.at_end and end == fixes.size and narrowed.hold_last_on(roads, width))
-        or (cuts.at_start and start == 0 and narrowed.hold_first_on(roads, width)) {
+    reached = cuts.reached_by(start, end, fixes.size)
+    if (reached.at_end and narrowed.hold_last_on(roads, width))
+        or (reached.at_start and narrowed.hold_first_on(roads, width)) {
       halts.is_still[start..end].copy_from(narrowed.is_still)
     }
   }

@@ -1,7 +1,8 @@
 // What a vehicle logs, and the runs of it during which the vehicle stood still.
 
+import ./cuts { Cuts }
 import ./geometry { Line, Point, Span, Tolerance }
-import ./halts { Cuts, Halts, resting_place }
+import ./halts { Halts, resting_place }
 import ./road_map { RoadMap }
 
 // One logged position.

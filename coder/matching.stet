@@ -9,6 +9,7 @@ import ./costs {
   join_or_leave_cost, off_road_cost_per_centimeter, sideways_cost_per_centimeter, surprise_cost,
   turn_back_cost,
 }
+import ./cuts { Cuts }
 import ./geometry { Tolerance }
 import ./log { Sighting, offsets_near_all }
 import ./road_map { Edge, RoadMap }
@@ -50,12 +51,12 @@ pub data Match { events: List<Event> = [], overdraft: u16 = 0 }
 // drives backward, or the wrong way along a one-way segment. Between any two `seen`s of a drive, it
 // goes no further than the top speed allows, plus a search radius at each end for the noise. The
 // drive to a halt may use some of the halt's time. A turn is only beyond the last `seen` if there
-// has been time to spare for that. `is_cut` says that the log goes on in another part.
+// has been time to spare for that.
 pub fn match_roads(
   map: RoadMap,
   sightings: [Sighting],
   tolerance: Tolerance,
-  is_cut: Bool = false,
+  cuts: Cuts = Cuts {},
 ) -> Match {
   claim never panics
   claim terminates
@@ -64,7 +65,7 @@ pub fn match_roads(
   var matcher = Matcher { radius: search_radius(tolerance) }
   matcher.history.links.reserve(2 * sightings.size)
   matcher.begin(map, first)
-  matcher.finish(map, first, sightings[1..], is_cut)
+  matcher.finish(map, first, sightings[1..], cuts)
 }
 
 // The same, for a drive that had made this progress at `previous`. The events carry on from there.
@@ -74,7 +75,7 @@ pub fn match_onward(
   previous: Sighting,
   sightings: [Sighting],
   tolerance: Tolerance,
-  is_cut: Bool,
+  cuts: Cuts,
 ) -> Match {
   proved require progress.is_on(map)
 
@@ -88,7 +89,7 @@ pub fn match_onward(
     link: no_link,
   })
 
-  matcher.finish(map, previous, sightings, is_cut)
+  matcher.finish(map, previous, sightings, cuts)
 }
 
 // All the guesses' histories, as a tree in which each event links to the one before it. `path` is
@@ -217,7 +218,7 @@ fn Matcher.finish(
   map: RoadMap,
   previous: Sighting,
   sightings: [Sighting],
-  is_cut: Bool,
+  cuts: Cuts,
 ) -> Match {
   proved require @is_for(map)
 
@@ -228,7 +229,7 @@ fn Matcher.finish(
   cheapest = @cheapest_on_road()
   found = @guesses.find_where(guess => guess.link == cheapest.link and guess.cost <= @off_road.cost)
   var ending = @guesses[found else return Match { events: @history.events(@off_road.link) }]
-  if not is_cut { return Match { events: @history.events(ending.link) } }
+  if not cuts.at_end { return Match { events: @history.events(ending.link) } }
 
   // A guess that faces the wrong way is cheaper at first, since it needn't move until the sightings
   // have left it behind. The next part would then have to turn back.

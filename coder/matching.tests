@@ -129,7 +129,8 @@ fn onward(fixes: [Fix], overdraft: u16 = 0) -> Match {
   left = [Fix { time: second(0), position: meters(500, 0) }]
   progress = Progress { edge: Edge.forward(0), offset: 50_000, overdraft }
   previous = Sighting { fixes: left, position: left[0].position }
-  match_onward(village(), progress, previous, log.sightings(fixes, [], 1500), 1500, is_cut: true)
+  cuts = Cuts { at_start: true, at_end: true }
+  match_onward(village(), progress, previous, log.sightings(fixes, [], 1500), 1500, cuts)
 }
 
 test "a drive is carried on from where it was left" {
