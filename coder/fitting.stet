@@ -6,12 +6,12 @@ import ./halts
 import ./handover { Handover }
 import ./legs { are_off_road }
 import ./log { Fix, Sighting, Stop }
-import ./matching { Event, Progress }
+import ./matching { Progress }
 import ./road_map { Edge, RoadMap }
 import ./route { Route, longest_route, most_steps }
 import ./schedule { Gate, NoFit, Schedule, distance_step }
 import ./track { Track, Waypoint }
-import ./turnarounds
+import ./turnarounds { PlacedEvent }
 import ./trip { Drive, Leg, Trip, have_rising_times, is_faithful }
 
 // Only a bug in the matcher, or in thinning a schedule, can make this fail.
@@ -146,7 +146,7 @@ spec fn starts_with(legs: [Leg], fixes: [Fix]) -> Bool {
 
 // If the first sighting is on a road, returns the route to it from `edge`, and leaves the events of
 // a drive that starts there.
-fn split_off_link(map: RoadMap, edge: Edge, edit events: List<Event>) -> Route? fails NoFit {
+fn split_off_link(map: RoadMap, edge: Edge, edit events: List<PlacedEvent>) -> Route? fails NoFit {
   claim if succeeds and result is some(link) { link.is_on(map) }
 
   first = try events.find_where(event => event is :seen(_) | :off_road)
@@ -168,7 +168,7 @@ fn Pin.at(cuts: Cuts) -> Pin {
 
 fn fit_legs(
   map: RoadMap,
-  history: [Event],
+  history: [PlacedEvent],
   sightings: [Sighting],
   tolerance: Tolerance,
   cuts: Cuts,
@@ -227,7 +227,7 @@ pub fn fit_off_road(map: RoadMap, fixes: [Fix], stops: [Stop], tolerance: Tolera
 
 fn fit_leg(
   map: RoadMap,
-  events: [Event],
+  events: [PlacedEvent],
   sightings: [Sighting],
   tolerance: Tolerance,
   cuts: Cuts,
@@ -282,7 +282,8 @@ fn allowed_distances(
 }
 
 // Returns a drive's route, and each sighting's place on it.
-fn follow(map: RoadMap, first: Edge, events: [Event]) -> (Route, List<RoutePlace>) fails NoFit {
+fn follow(map: RoadMap, first: Edge, events: [PlacedEvent]) -> (Route, List<RoutePlace>)
+    fails NoFit {
   claim if succeeds {
     result.0.is_on(map) and every place in result.1 { place.step < result.0.steps.size }
   }
@@ -300,7 +301,7 @@ fn follow(map: RoadMap, first: Edge, events: [Event]) -> (Route, List<RoutePlace
         if edge == last.edge.reversed() { fail NoFit {} }
         route.go_on(map, edge)
       }
-      :turn_back(offset) => {
+      :turn_at(offset) => {
         if not map.is_open(last.edge.reversed()) { fail NoFit {} }
         if not last.entry <= offset <= last.exit { fail NoFit {} }
         route.turn_back(map, offset)

@@ -16,11 +16,10 @@ import ./road_map { Edge, RoadMap }
 
 part proofs/matching
 
-// `enter` after `off_road` joins a road, and `turn_back` reverses the last edge at that offset.
-// Each sighting has one `seen`, with its offset on the last edge, or one `off_road`. The matcher
-// only gives a turn the furthest offset that there was time for, and turnarounds.stet then places
-// it.
-pub type Event = enter(Edge) | turn_back(Int) | seen(Int) | off_road
+// `enter` after `off_road` joins a road. Each sighting has one `seen`, with its offset on the last
+// edge, or one `off_road`. `turn_before` reverses the last edge, and has the furthest offset that
+// there was time for, which may be past that edge's end. turnarounds.stet then places the turn.
+pub type Event = enter(Edge) | turn_before(Int) | seen(Int) | off_road
 
 // A guess that costs this much more than the best, beyond what the tolerance explains, is dropped.
 const beam_margin = 5000.0
@@ -298,7 +297,7 @@ fn Matcher.turn_back(edit self, map: RoadMap, sighting: Sighting, guess: Guess) 
   // the time.
   length = map.line(back).length
   overshoot = (guess.spare / 2.0).to_int_clamped(0, 2 * @radius)
-  link = @history.add(guess.link, :turn_back(guess.offset + overshoot))
+  link = @history.add(guess.link, :turn_before(guess.offset + overshoot))
   _ = @carry_on(map, sighting, Guess {
     edge: back,
     offset: length - guess.offset,

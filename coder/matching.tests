@@ -8,7 +8,7 @@ fn path_on(map: RoadMap, fixes: [Fix]) -> Text {
   var words = List<Text>(), last_edge = Edge.forward(0)
   for event in match_roads(map, log.sightings(fixes, [], 1500), 1500).events {
     match event {
-      :enter(_) | :turn_back(_) => {
+      :enter(_) | :turn_before(_) => {
         last_edge = if event is :enter(edge) { edge } else { last_edge.reversed() }
         words.push("{last_edge.segment()}{if Int(last_edge) % 2 == 1 { "'" } else { "" }}")
       }
@@ -102,7 +102,7 @@ test "no part of a drive needs over 250 km/h, whichever fixes are wild" (seed: I
         edge_start += map.line(last_edge).length
         last_edge = edge
       }
-      :turn_back(_) => {
+      :turn_before(_) => {
         edge_start += 2 * last_offset - map.line(last_edge).length
         last_edge = last_edge.reversed()
       }
@@ -138,7 +138,7 @@ test "a drive is carried on from where it was left" {
   expect onward(ahead).events == [:enter(Edge.forward(3)), :seen(28_501)]
 
   behind = [Fix { time: second(60), position: meters(400, 0) }]
-  expect onward(behind).events == [:turn_back(50_000), :seen(58_501)]
+  expect onward(behind).events == [:turn_before(50_000), :seen(58_501)]
 }
 
 test "a drive that can't be carried on goes off-road for a fix" {

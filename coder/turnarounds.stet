@@ -10,6 +10,13 @@ import ./matching { Event, Progress, search_radius }
 import ./road_map { Edge, RoadMap }
 import ./schedule { NoFit }
 
+// The same as a matcher's Event, but `turn_at` has the very offset of the turn, on the last edge.
+pub type PlacedEvent = enter(Edge) | turn_at(Int) | seen(Int) | off_road
+
+// An edge's length is a u32, and a turn's reach is at most 200 m past its end. The matcher isn't
+// proved to keep to that, so a reach that's well beyond it is refused before a sum can overflow.
+const longest_reach = 1 << 33
+
 // Returns the matcher's events with each turn on an edge, which may be one that this adds. `start`
 // is for a drive that's carried on from an earlier part.
 pub fn place(
@@ -18,33 +25,37 @@ pub fn place(
   events: [Event],
   sightings: [Sighting],
   tolerance: Tolerance,
-) -> List<Event> fails NoFit {
+) -> List<PlacedEvent> fails NoFit {
   // `furthest` is the last sighting that moved the vehicle, unless that was in an earlier part.
   var edge = start?.edge, offset = start.map(each => Int(each.offset)), furthest: Point? = none
-  var placed = List<Event>(), count = 0
+  var placed = List<PlacedEvent>(), count = 0
   placed.reserve(events.size)
   for event in events {
     match event {
-      :enter(next) => { (edge, offset) = (next, none) }
+      :enter(next) => {
+        placed.push(:enter(next))
+        (edge, offset) = (next, none)
+      }
       :seen(reached) => {
         if offset != reached {
           furthest = (sightings.get(count) else fail NoFit {}).position
         }
 
+        placed.push(:seen(reached))
         (offset, count) = (reached, count + 1)
       }
-      :off_road => count += 1
-      :turn_back(reach) => {
+      :off_road => {
+        placed.push(:off_road)
+        count += 1
+      }
+      :turn_before(reach) => {
         (last, seen) = (edge else fail NoFit {}, offset else fail NoFit {})
-        if not map.has(last) or not 0 <= seen <= reach <= 1 << 33 { fail NoFit {} }
+        if not map.has(last) or not 0 <= seen <= reach <= longest_reach { fail NoFit {} }
         turn = Turnaround.find(map, last, seen, reach, furthest, search_radius(tolerance))
         placed.extend(turn.events(last))
         (edge, offset) = (last.reversed(), none)
-        continue
       }
     }
-
-    placed.push(event)
   }
 
   placed
@@ -54,9 +65,9 @@ pub fn place(
 data Turnaround { edges: List<Edge> = [], offset: Int }
 
 // These take the vehicle on from `edge`, and leave it on the way back along that one.
-fn Turnaround.events(self, edge: Edge) -> List<Event> {
-  back = ([edge] + @edges).reversed()[1..].map(each => Event.enter(each.reversed()))
-  @edges.map(each => Event.enter(each)) + [Event.turn_back(@offset)] + back
+fn Turnaround.events(self, edge: Edge) -> List<PlacedEvent> {
+  back = ([edge] + @edges).reversed()[1..].map(each => PlacedEvent.enter(each.reversed()))
+  @edges.map(each => PlacedEvent.enter(each)) + [PlacedEvent.turn_at(@offset)] + back
 }
 
 // Noise this wide can take the furthest fix up a road that the vehicle never entered.
@@ -71,7 +82,7 @@ fn Turnaround.find(
   furthest: Point?,
   radius: Tolerance,
 ) -> Turnaround {
-  proved require map.has(edge), 0 <= seen <= reach <= 1 << 33
+  proved require map.has(edge), 0 <= seen <= reach <= longest_reach
   claim never panics
 
   (line, likely) = (map.line(edge), min(reach, seen + radius))
