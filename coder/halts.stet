@@ -1,8 +1,7 @@
 // Decides where in a log the vehicle stands still.
 //
 // Halts that share a fix have to be in one place, so they're joined if the tolerance allows. A
-// search never splits one again, so it finds those that matter most first. If a halt would take the
-// vehicle off the road, its fixes get a second search, for halts that wouldn't.
+// search never splits one again, so it finds those that matter most first.
 
 import ./circle { Circle }
 import ./cuts { Cuts }
@@ -13,15 +12,21 @@ import ./road_map { RoadMap }
 import ./spots { Spot }
 import ./track { furthest }
 
-// `is_still[n]` says that the vehicle doesn't move from fix n to the next. If there are `roads`,
-// a new halt has to be on one of them.
+part halts/narrowing, halts/at_cuts
+
+// `is_still[n]` says that the vehicle doesn't move from fix n to the next, and `is_stopped[n]` that
+// a marked stop is why. If there are `roads`, a new halt has to be on one of them.
 pub type Halts {
   pub readonly fixes: [Fix],
   tolerance: Tolerance,
   is_still: List<Bool>,
+  pub readonly is_stopped: List<Bool>,
   roads: read RoadMap? = none,
   latest: Halt? = none,
-} where is_still.size == fixes.size
+} where is_still.size == fixes.size, is_stopped.size == fixes.size
+
+// The fixes from `start` up to `end`.
+data Run { start: Size, end: Size }
 
 // There's room at `place`, and at any `spot`, for the fixes from `start` up to `end`.
 data Halt { start: Size, end: Size, place: Point, spot: Spot? = none }
@@ -41,50 +46,21 @@ pub fn Halts.find(
   from fixes
   claim result.fixes == fixes
 
-  var halts = Halts { fixes, tolerance, is_still: List.filled(fixes.size, false) }
+  is_still = List.filled(fixes.size, false)
+  var halts = Halts { fixes, tolerance, is_still, is_stopped: is_still }
   marked = halts.hold_stops(stops)
-  width = min(tolerance, widest_wait)
-  halts.hold_waits(width)
+  halts.hold_waits()
   is_in_stop_or_wait = copy halts.is_still
-  for run in marked.gaps { halts.hold_clusters(run, width) }
+  for gap in marked.gaps { halts.hold_clusters(gap) }
 
   roads = map else return halts
-  for halt in halts.runs() {
-    Run { start, end } = halt
-    if not is_too_wide_for(roads, fixes[start..end], tolerance) or marked.relies_on(halt) {
-      continue
-    }
-
-    is_still = copy marked.is_still[start..end]
-    var narrowed = Halts { fixes: fixes[start..end], tolerance, is_still, roads }
-    narrowed.hold_waits(width)
-    narrowed.hold_clusters(Run { start: 0, end: end - start }, width)
-
-    // A wait that can't stand still on a road does so off it. A cluster may only be slow driving.
-    is_wait = is_in_stop_or_wait[start..end].has(true) or is_noisy_wait(narrowed.fixes, width)
-    if narrowed.has_wait_on(roads) or not is_wait {
-      halts.is_still[start..end].copy_from(narrowed.is_still)
-      continue
-    }
-
-    // The rest of its minute on the road may be in another part.
-    narrowed = Halts {
-      fixes: fixes[start..end],
-      tolerance,
-      is_still: marked.is_still[start..end],
-      roads,
-    }
-
-    reached = cuts.reached_by(start, end, fixes.size)
-    if (reached.at_end and narrowed.hold_last_on(roads, width))
-        or (reached.at_start and narrowed.hold_first_on(roads, width)) {
-      halts.is_still[start..end].copy_from(narrowed.is_still)
-    }
-  }
-
-  if cuts.at_end { halts.hold_arrival(roads, width) }
+  halts.narrow_to(roads, marked, is_in_stop_or_wait, cuts)
+  if cuts.at_end { halts.hold_arrival(roads) }
   halts
 }
+
+// How close a wait's fixes have to stay.
+fn Halts.wait_width(self) -> Tolerance { min(@tolerance, widest_wait) }
 
 // Returns how many of a part's first fixes stay at `place`, where the part before left the vehicle.
 pub fn count_staying(
@@ -107,15 +83,13 @@ pub fn count_staying(
   if count == fixes.size { return count }
 
   halts = Halts.find(fixes, stops, tolerance, map, cuts)
-  var marked = Halts { fixes, tolerance, is_still: List.filled(fixes.size, false) }
-  _ = marked.hold_stops(stops)
-  stopped = marked.opening_stop_size(stops, suited)
+  stopped = halts.opening_stop_size(stops, suited)
   count = max(count, stopped)
   if 1 < halts.end_of(0) <= suited { count = max(count, halts.end_of(0)) }
   if count == 0 or halts.end_of(count - 1) == count { return count }
 
   // The place only suits the start of a halt.
-  if not marked.is_still[count - 1] and halts.is_pulling_away(count, place) { return count }
+  if not halts.is_stopped[count - 1] and halts.is_pulling_away(count, place) { return count }
   max(halts.start_of(count - 1), stopped)
 }
 
@@ -129,7 +103,7 @@ fn Halts.opening_stop_size(self, stops: [Stop], most: Size) -> Size {
   require 0 < most <= @fixes.size
   claim result <= most
 
-  size = @end_of(0)
+  size = 1 + (@is_stopped.find(false) else @fixes.size - 1)
   if size > 1 {
     return if size <= most { size } else { 0 }
   }
@@ -226,15 +200,11 @@ fn Halts.has_room(self, fixes: [Fix], halt: Halt) -> Bool {
   are_within(fixes, max(@tolerance - 1, 0), halt.place)
 }
 
-// The fixes from `start` up to `end`.
-data Run { start: Size, end: Size }
-
-// `is_still` is for the stops alone, and `gaps` are what's left between them. `missed` has the
-// stops that couldn't be held whole, in order of their starts.
-data HeldStops { is_still: List<Bool>, gaps: List<Run>, missed: List<Run> }
+// `gaps` are what's left between the stops that were held. `missed` has those that couldn't be held
+// whole, in order of their starts.
+data HeldStops { gaps: List<Run>, missed: List<Run> }
 
 fn Halts.hold_stops(edit self, stops: [Stop]) -> HeldStops {
-  claim result.is_still.size == @fixes.size
   claim every gap in result.gaps { gap.end <= @fixes.size }
 
   var gaps = List<Run>(), missed = List<Run>(), done = 0
@@ -254,23 +224,14 @@ fn Halts.hold_stops(edit self, stops: [Stop]) -> HeldStops {
   }
 
   gaps.push(Run { start: done, end: @fixes.size })
-  HeldStops { is_still: @is_still, gaps, missed }
-}
-
-// Whether some stop only stands still as part of this halt. With under a centimeter to spare,
-// `resting_place` can miss a stop's place, and yet find it along with the fixes around it.
-fn HeldStops.relies_on(self, halt: Run) -> Bool {
-  for stop in @missed[@missed.partition_point(each => each.start < halt.start)..] {
-    if stop.start >= halt.end { break }
-    if stop.end <= halt.end { return true }
-  }
-
-  false
+  @is_stopped.copy_from(@is_still)
+  HeldStops { gaps, missed }
 }
 
 // In a slow queue, waits overlap for too far to share a place. The search is then repeated among
 // them with half the width, which in the end leaves just the times when nothing moved.
-fn Halts.hold_waits(edit self, widest: Tolerance) {
+fn Halts.hold_waits(edit self) {
+  widest = @wait_width()
   var runs: List<Run> = [Run { start: 0, end: @fixes.size }]
   for halvings in 0..=widest.bit_width() {
     invariant every each in runs { each.end <= @fixes.size }
@@ -330,10 +291,11 @@ fn circle_around(fixes: [Fix]) -> Circle {
 }
 
 // Finds most of the waits that are too noisy for `hold_waits`, as long clusters of fixes that stay
-// within `radius` of their mean.
-fn Halts.hold_clusters(edit self, run: Run, radius: Tolerance) {
+// within a wait's width of their mean.
+fn Halts.hold_clusters(edit self, run: Run) {
   require run.end <= @fixes.size
 
+  radius = @wait_width()
   var held = run.start, clustered = run.start
   while clustered < run.end {
     var start = clustered
@@ -376,73 +338,6 @@ fn cluster_size(fixes: [Fix], radius: Tolerance) -> Size {
   }
 
   fixes.size
-}
-
-// Whether each fix could be on a road, but no one point of a road suits them all.
-fn is_too_wide_for(roads: RoadMap, fixes: [Fix], tolerance: Tolerance) -> Bool {
-  require fixes.size > 0
-
-  if Spot.find(roads, fixes, tolerance) is not none { return false }
-
-  // One fix's spot usually suits the next, which saves searching the map.
-  var latest: Spot? = none
-  for fix in fixes {
-    if latest is some(spot) and spot.suits([fix], tolerance) { continue }
-    latest = Spot.find(roads, [fix], tolerance) else return false
-  }
-
-  true
-}
-
-// Whether a cluster lasts as long as a wait, and isn't getting anywhere. The halves of a steady
-// crawl are half the radius apart.
-fn is_noisy_wait(cluster: [Fix], radius: Tolerance) -> Bool {
-  require cluster.size > 1
-
-  (early, late) = (cluster[..cluster.size / 2], cluster[cluster.size / 2..])
-  cluster[cluster.size - 1].time - cluster[0].time >= shortest_wait
-    and mean_position(early).is_within(radius / 4, mean_position(late))
-}
-
-fn Halts.has_wait_on(self, roads: RoadMap) -> Bool {
-  @runs().any(halt => {
-    @is_long_enough(halt.start, halt.end - 1)
-      and Spot.find(roads, @fixes[halt.start..halt.end], @tolerance) is not none
-  })
-}
-
-// A part that ends in a yard may end with the start of a stop, which isn't marked until it's over.
-// So this holds the last fixes that keep together, if they're in no halt and not on a road.
-fn Halts.hold_arrival(edit self, roads: RoadMap, width: Tolerance) {
-  size = @fixes.size
-  free = if @is_still.find_last_where(is_still => is_still) is some(last) { last + 2 } else { 0 }
-  if free >= size or Spot.find(roads, @fixes[size - 1..], @tolerance) is not none { return }
-  _ = @hold(size - cluster_size(@fixes[free..].reversed(), width / 2), size)
-}
-
-// Holds as many of the first fixes as a point of a road suits, unless the rest have a wait.
-fn Halts.hold_first_on(edit self, roads: RoadMap, width: Tolerance) -> Bool {
-  require @fixes.size > 0
-
-  size = @fixes.size
-  last = furthest(0, size, at => Spot.find(roads, @fixes[..at + 1], @tolerance) is not none)
-  not @has_wait_in(Run { start: last + 1, end: size }, width) and @hold(0, last + 1)
-}
-
-// The same, for the last fixes.
-fn Halts.hold_last_on(edit self, roads: RoadMap, width: Tolerance) -> Bool {
-  require @fixes.size > 0
-
-  last = @fixes.size - 1
-  more = furthest(0, last + 1, n => Spot.find(roads, @fixes[last - n..], @tolerance) is not none)
-  not @has_wait_in(Run { start: 0, end: last - more }, width) and @hold(last - more, last + 1)
-}
-
-fn Halts.has_wait_in(self, run: Run, width: Tolerance) -> Bool {
-  require run.start <= run.end <= @fixes.size
-
-  fixes = @fixes[run.start..run.end]
-  @waits_in(run, width).size > 0 or (fixes.size > 1 and is_noisy_wait(fixes, width))
 }
 
 // The search for a place nearly always ends within ten.
