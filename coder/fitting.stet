@@ -2,7 +2,6 @@
 
 import ./cuts { Cuts }
 import ./geometry { Span, Tolerance }
-import ./halts
 import ./handover { Handover }
 import ./legs { are_off_road }
 import ./log { Fix, Sighting, Stop }
@@ -10,6 +9,7 @@ import ./matching { Progress }
 import ./road_map { Edge, RoadMap }
 import ./route { Route, longest_route, most_steps }
 import ./schedule { Gate, NoFit, Schedule, distance_step }
+import ./staying { count_staying }
 import ./track { Track, Waypoint }
 import ./turnarounds { PlacedEvent }
 import ./trip { Drive, Leg, Trip, have_rising_times, is_faithful }
@@ -53,7 +53,7 @@ pub fn fit_part(
     return Fitted { trip: Trip.of(map, tolerance, stops, [handover.leg(map)]), overdraft }
   }
 
-  staying = halts.count_staying(map, fixes, stops, tolerance, handover.last.position, cuts)
+  staying = count_staying(map, fixes, stops, tolerance, handover.last.position, cuts)
   (stayed, rest) = (fixes[..staying], fixes[staying..])
   onward = if handover.progress is some(progress) {
     before = standing(handover.last, stayed, tolerance)

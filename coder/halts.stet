@@ -7,7 +7,6 @@ import ./circle { Circle }
 import ./cuts { Cuts }
 import ./geometry { Point, Tolerance, max_coordinate }
 import ./log { Fix, Stop, are_within }
-import ./matching { search_radius }
 import ./road_map { RoadMap }
 import ./spots { Spot }
 import ./track { furthest }
@@ -34,7 +33,7 @@ data Halt { start: Size, end: Size, place: Point, spot: Spot? = none }
 // A halt that nobody marked has to last this long and stay this close, in centimeters, so that
 // driving at walking pace isn't taken for a series of them.
 pub const shortest_wait = 60s
-const widest_wait = 2000
+pub const widest_wait = 2000
 
 pub fn Halts.find(
   fixes: [Fix],
@@ -62,78 +61,6 @@ pub fn Halts.find(
 // How close a wait's fixes have to stay.
 fn Halts.wait_width(self) -> Tolerance { min(@tolerance, widest_wait) }
 
-// Returns how many of a part's first fixes stay at `place`, where the part before left the vehicle.
-pub fn count_staying(
-  map: RoadMap,
-  fixes: [Fix],
-  stops: [Stop],
-  tolerance: Tolerance,
-  place: Point,
-  cuts: Cuts,
-) -> Size {
-  claim result <= fixes.size
-  claim never panics
-
-  suited = count_within(fixes, tolerance, place)
-  if suited == 0 { return 0 }
-
-  // Any first fixes may be the end of a wait, or in a stop that isn't marked yet. But the whole of
-  // a wide tolerance would swallow a drive, so only those that are known to be halted get that.
-  var count = count_within(fixes, min(tolerance, search_radius(tolerance) + widest_wait), place)
-  if count == fixes.size { return count }
-
-  halts = Halts.find(fixes, stops, tolerance, map, cuts)
-  stopped = halts.opening_stop_size(stops, suited)
-  count = max(count, stopped)
-  if 1 < halts.end_of(0) <= suited { count = max(count, halts.end_of(0)) }
-  if count == 0 or halts.end_of(count - 1) == count { return count }
-
-  // The place only suits the start of a halt.
-  if not halts.is_stopped[count - 1] and halts.is_pulling_away(count, place) { return count }
-  max(halts.start_of(count - 1), stopped)
-}
-
-fn count_within(fixes: [Fix], radius: Tolerance, place: Point) -> Size {
-  fixes.find_where(fix => not fix.position.is_within(radius, place)) else fixes.size
-}
-
-// Counts the fixes of a stop that has the first fix, and of those that are joined to it. Returns 0
-// if there's no such stop, or it has more than `most`.
-fn Halts.opening_stop_size(self, stops: [Stop], most: Size) -> Size {
-  require 0 < most <= @fixes.size
-  claim result <= most
-
-  size = 1 + (@is_stopped.find(false) else @fixes.size - 1)
-  if size > 1 {
-    return if size <= most { size } else { 0 }
-  }
-
-  (first, next) = (@fixes[0].time, @fixes.get(1)?.time)
-  Int(
-    stops.any(
-      stop => stop.arrived <= first <= stop.departed
-        and not (next is some(time) and time <= stop.departed)
-    )
-  )
-}
-
-// Whether the rest of a halt, from fix `start`, is the vehicle steadily leaving `place`, and
-// getting well beyond the noise in the halt's early fixes.
-fn Halts.is_pulling_away(self, start: Size, place: Point) -> Bool {
-  require 0 < start < @fixes.size
-
-  (first, end) = (@start_of(start - 1), @end_of(start))
-  leaving = @fixes[start - 1..min(end + 1, @fixes.size)].map(fix => fix.position.distance(place))
-  is_steady = leaving.size > 2 and every at in 1..leaving.size { leaving[at - 1] < leaving[at] }
-
-  early = @fixes[first..(first + start + 1) / 2]
-  center = mean_position(early)
-  reached = @fixes[end - 1].position.distance(center)
-  is_steady
-    and not @is_long_enough(start, end - 1)
-    and early.all(fix => 2.0 * fix.position.distance(center) < reached)
-}
-
 // Returns each halt's fixes.
 fn Halts.runs(self) -> List<Run> {
   claim every halt in result { halt.start + 1 < halt.end <= @fixes.size }
@@ -157,7 +84,7 @@ pub fn Halts.end_of(self, index: Size) -> Size {
   end
 }
 
-fn Halts.start_of(self, index: Size) -> Size {
+pub fn Halts.start_of(self, index: Size) -> Size {
   require index < @fixes.size
 
   var start = index
@@ -313,7 +240,7 @@ fn Halts.hold_clusters(edit self, run: Run) {
   }
 }
 
-fn Halts.is_long_enough(self, first: Size, last: Size) -> Bool {
+pub fn Halts.is_long_enough(self, first: Size, last: Size) -> Bool {
   @fixes[last].time - @fixes[first].time >= shortest_wait
 }
 
@@ -369,7 +296,7 @@ pub fn resting_place(fixes: [Fix], tolerance: Tolerance) -> Point? {
   none
 }
 
-fn mean_position(fixes: [Fix]) -> Point {
+pub fn mean_position(fixes: [Fix]) -> Point {
   require fixes.size > 0
 
   var x = i128(0), y = i128(0)
