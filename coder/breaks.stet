@@ -1,6 +1,7 @@
 // Lists a trip's drives, carrying each one on across its short breaks.
 
-import ./bridges { Limits, Stretch }
+import ./break_limits { Limits }
+import ./bridges { Stretch }
 import ./road_map { RoadMap }
 import ./stands { Stands }
 import ./trip { Trip, are_one_after_another }

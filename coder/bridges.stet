@@ -1,60 +1,18 @@
 // Works out which roads were passed during a break, from where one drive ends and the next starts.
 
-import ./costs { longest_detour, scrap_cost, straying_cost, turn_back_cost }
+import ./break_limits {
+  Distance, Limits, longest_false_start, longest_scrap, longest_unsure_leg, most_astray,
+}
+import ./costs { scrap_cost, straying_cost, turn_back_cost }
 import ./geometry { Tolerance, max_coordinate }
-import ./matching { longest_drive, search_radius }
+import ./matching { search_radius }
 import ./road_map { Edge, RoadMap }
 import ./route { Step, longest_route }
 import ./stands { Stands }
-import ./trip { Drive, Leg, RoadLeg }
+import ./trip { Drive, RoadLeg }
 import ./ways { Way, are_connected }
 
 part proofs/bridges
-
-// The matcher can take a wild fix for a drive if it's within about 100 m of the last one. So a leg
-// may end or start at the wild fix, with the break at a good one beside it.
-const wild_reach = 10_000
-
-// `longest_way` is the most road that a break can have passed between the two legs' edges.
-// `longest` is from where one ends to where the next starts, which can be out by the tolerance.
-pub data Limits { longest_way: Distance, longest: Int, tolerance: Tolerance }
-  where longest <= 2 * longest_route
-
-// The legs are two drives and whatever is between them.
-pub fn Limits.new(legs: [Leg], tolerance: Tolerance) -> Limits {
-  require legs.size > 0
-
-  (left, reached) = (legs[0].last(), legs[legs.size - 1].first())
-  var position = left.position, off_road = 0.0
-  for leg in legs {
-    :off_road(track) = leg else continue
-    for waypoint in track.waypoints {
-      off_road += position.distance(waypoint.position)
-      position = waypoint.position
-    }
-  }
-
-  off_road += position.distance(reached.position)
-  longest_way = min(
-    longest_drive(reached.time - left.time) + F64(wild_reach),
-    longest_detour(off_road),
-  ).to_int_clamped(0, longest_route)
-
-  Limits { longest_way, longest: longest_way + 2 * tolerance, tolerance }
-}
-
-// How far noise and a wild fix can take the end of a leg from where the vehicle was.
-fn most_astray(tolerance: Tolerance) -> Int { wild_reach + 2 * tolerance }
-
-// Whether a leg may have strayed along whole edges of length `passed`, and `part` of one more.
-// Edges are matched within the search radius, so a wider tolerance doesn't put more of them in
-// doubt. If the vehicle stood `to_stand` from that end, only noise can have put it there.
-fn Limits.may_stray(self, passed: Int, part: Int, to_stand: Distance) -> Bool {
-  passed + part <= min(most_astray(@tolerance), to_stand + 2 * @tolerance)
-    and passed <= most_astray(search_radius(@tolerance))
-}
-
-type Distance = Int where 0 <= it <= longest_route
 
 // A drive can start or end a little way from its first or last edge, so this can be off the edge.
 type Offset = Int where -longest_route <= it <= longest_route
@@ -87,7 +45,7 @@ fn FalseStart.of(drive: Drive, tolerance: Tolerance) -> FalseStart? {
   for index in 1..steps.size {
     Step { edge, entry, origin, .. } = steps[index]
     turned = max(origin + entry, start)
-    if turned - start - (found?.distance else 0) > 2 * tolerance { break }
+    if turned - start - (found?.distance else 0) > longest_false_start(tolerance) { break }
     if edge == steps[index - 1].edge.reversed() {
       found = FalseStart { index, entry: try Offset.of(turned - origin), distance: turned - start }
     }
@@ -147,7 +105,7 @@ fn Stretch.faced_about(self, map: RoadMap, tolerance: Tolerance) -> Stretch? {
   }
 
   [edge] = @edges else return none
-  if @distance > 2 * tolerance or not map.is_open(edge.reversed()) { return none }
+  if @distance > longest_unsure_leg(tolerance) or not map.is_open(edge.reversed()) { return none }
 
   length = map.line(edge).length
   Stretch {
@@ -184,7 +142,7 @@ pub fn Stretch.before_exits(self, map: RoadMap, tolerance: Tolerance) -> List<St
   proved require @is_on(map)
   claim every other in result { other.is_on(map) }
 
-  longest = 2 * search_radius(tolerance)
+  longest = longest_scrap(search_radius(tolerance))
   var edge = @last().edge, ahead = @distance + max(map.line(edge).length - @exit, 0)
   if map.is_open(edge.reversed()) or ahead > longest { return [] }
   while map.exits_after(edge) is [only] and ahead + map.line(only).length <= longest {
@@ -269,8 +227,8 @@ fn likeliest_onward(
 
   var best = likeliest_facing(map, earlier, next, limits)
 
-  // The turn that this leaves out is worth a little more road, but not a trip round a block.
-  worth = min(4 * limits.tolerance, turn_back_cost)
+  // Leaving out a false start is worth the road there and back, but not a trip round a block.
+  worth = min(2 * longest_false_start(limits.tolerance), turn_back_cost)
   if next.without_false_start(proof_only(map)) is some(other)
       and likeliest_facing(map, earlier, other, limits) is some(onward)
       and not (best is some((found, _)) and i128(found.cost) + worth < onward.0.cost) {
@@ -329,12 +287,10 @@ data End { index: Size, place: Place, turns: Bool = false, cost: u16 = 0, scrap:
 type Scrap = Int where -longest_route <= it <= 2 * max_coordinate
 
 // Returns an end that leaves out whole edges of length `passed`, and `part` of one more.
-fn End.astray(index: Size, place: Place, passed: Int, part: Offset, tolerance: Tolerance) -> End {
+fn End.astray(index: Size, place: Place, passed: Int, part: Offset, limits: Limits) -> End {
   require passed >= 0
 
-  if passed + part > 2 * tolerance or passed > 2 * search_radius(tolerance) {
-    return End { index, place, cost: straying_cost }
-  }
+  if not limits.is_scrap(passed, part) { return End { index, place, cost: straying_cost } }
 
   End { index, place, cost: scrap_cost, scrap: passed + part }
 }
@@ -364,7 +320,7 @@ fn Stretch.earlier_ends(self, map: RoadMap, limits: Limits) -> List<End> {
     }
 
     place = Place { edge, offset: @exit + passed + map.line(edge).length }
-    ends.push(End.astray(index, place, passed, @exit, limits.tolerance))
+    ends.push(End.astray(index, place, passed, @exit, limits))
     passed += map.line(edge).length
   }
 
@@ -388,7 +344,7 @@ fn Stretch.later_starts(self, map: RoadMap, limits: Limits) -> List<End> {
     }
 
     place = Place { edge, offset: -ahead - passed }
-    starts.push(End.astray(index, place, passed, ahead, limits.tolerance))
+    starts.push(End.astray(index, place, passed, ahead, limits))
     passed += map.line(edge).length
   }
 
@@ -480,7 +436,7 @@ fn Bridge.find(map: RoadMap, earlier: Stretch, next: Stretch, limits: Limits) ->
   }
 
   // Only one of them can have strayed further, since a lane that both have was really driven.
-  nearby = Limits { ..limits, longest_way: min(limits.longest_way, wild_reach) }
+  nearby = limits.after_straying()
   for to in starts {
     if to.scrap is none { try_bridge(edit best, map, left, to, nearby) }
   }
