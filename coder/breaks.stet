@@ -1,20 +1,18 @@
 // Lists a trip's drives, carrying each one on across its short breaks.
 
 import ./break_limits { Limits }
-import ./bridges { Stretch }
+import ./crossings { cross_facing_either_way }
+import ./pauses
 import ./road_map { RoadMap }
 import ./stands { Stands }
+import ./stretches { Stretch }
 import ./trip { Trip, are_one_after_another }
 import ./upload { DecodeError }
 
 part proofs/breaks
 
-pub fn stretches(
-  trip: Trip,
-  map: RoadMap,
-  longest_break: Duration,
-  most_segments: Size,
-) -> List<Stretch> fails DecodeError {
+pub fn list(trip: Trip, map: RoadMap, longest_break: Duration, most_segments: Size) -> List<Stretch>
+    fails DecodeError {
   claim if succeeds {
     every stretch in result { stretch.is_on(map) }
   }
@@ -53,14 +51,14 @@ pub fn stretches(
         last.end_at(next.end)
         added = 0
       } else if at + 1 >= looked
-          and last.bypasses(map, next, limits)
+          and pauses.is_bypassed(map, last, next, limits)
           and past_scraps(trip, map, stands, at, longest_break, edit looked)
             is some((onward, count))
-          and last.carry_on(map, onward, limits) is some(more) {
+          and cross_facing_either_way(edit last, map, onward, limits) is some(more) {
         last.end_at(next.end)
         (added, done) = (count + more, looked)
       } else {
-        added = last.carry_on(map, next, limits)
+        added = cross_facing_either_way(edit last, map, next, limits)
       }
     }
 
@@ -108,7 +106,7 @@ fn past_scraps(
     var after = index, added: Size = 0
     for (before, scrap) in reverse scraps {
       limits = Limits(trip.legs[before..after + 1], trip.tolerance)
-      (longer, count) = try scrap.through_junction(map, onward, limits)
+      (longer, count) = try pauses.through_junction(map, scrap, onward, limits)
       (onward, after, added) = (longer, before, try Size.of(added + count))
     }
 

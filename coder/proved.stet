@@ -303,7 +303,7 @@ pub proof fn listed_legs_connect(
   }
 
   if RoadMap(nodes, segments, usual_routes) returns map
-      and breaks.stretches(trip, map, longest_break, most_segments) returns stretches {
+      and breaks.list(trip, map, longest_break, most_segments) returns stretches {
     prove every stretch in stretches {
       can_be_driven(stretch.edges.map(edge => edge.segment()), segments)
     } by {

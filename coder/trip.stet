@@ -308,5 +308,5 @@ pub fn Trip.road_legs_across(
   claim terminates
 
   if map.fingerprint != @map_fingerprint { fail :wrong_map(@map_fingerprint) }
-  breaks.stretches(self, map, longest_break, most_segments).map(stretch => stretch.road_leg())
+  breaks.list(self, map, longest_break, most_segments).map(stretch => stretch.road_leg())
 }

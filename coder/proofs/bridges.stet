@@ -2,8 +2,6 @@
 
 part of bridges
 
-pub spec fn Stretch.is_on(self, map: RoadMap) -> Bool { are_connected(@edges, map) }
-
 // Whether its place is on that edge of the stretch, or on the way back along it if it turns.
 spec fn End.is_of(self, stretch: Stretch, map: RoadMap) -> Bool {
   @index < stretch.edges.size
@@ -12,7 +10,7 @@ spec fn End.is_of(self, stretch: Stretch, map: RoadMap) -> Bool {
     and @place.edge == if @turns { stretch.edges[@index].reversed() } else { stretch.edges[@index] }
 }
 
-spec fn Bridge.links(self, earlier: Stretch, next: Stretch, map: RoadMap) -> Bool {
+pub spec fn Bridge.links(self, earlier: Stretch, next: Stretch, map: RoadMap) -> Bool {
   @from < earlier.edges.size
     and @to < next.edges.size
     and are_connected([earlier.edges[@from]] + @edges, map)
