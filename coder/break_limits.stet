@@ -53,6 +53,12 @@ pub fn Limits.new(legs: [Leg], tolerance: Tolerance) -> Limits {
   Limits { longest_way, longest: longest_way + 2 * tolerance, tolerance }
 }
 
+// Whether a break can have gone this far. It can go back by as much as a leg may have strayed, or
+// by the length of the `scraps` that it leaves out.
+pub fn Limits.allows(self, distance: Int, scraps: Int) -> Bool {
+  -max(most_astray(@tolerance), scraps) <= distance <= @longest
+}
+
 // Returns the limits for a leg that strayed further than a scrap, which only a wild fix explains.
 pub fn Limits.after_straying(self) -> Limits {
   Limits { ..self, longest_way: min(@longest_way, wild_reach) }
