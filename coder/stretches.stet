@@ -91,8 +91,6 @@ pub fn Stretch.road_leg(self) -> RoadLeg {
   }
 }
 
-pub fn Stretch.end_at(edit self, time: Moment) { @end = time }
-
 // Adds the bridge and `next`, and returns how many edges are between the two stretches.
 pub fn Stretch.cross(edit self, map: ProofOnly<RoadMap>, bridge: Bridge, next: Stretch) -> Size? {
   proved require @is_on(map), next.is_on(map), bridge.links(self, next, map)

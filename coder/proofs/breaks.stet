@@ -39,10 +39,33 @@ pub spec fn holds(
     and (start == trip.legs[at].start() or follows_a_drive(trip, at, longest_break))
 }
 
-spec fn follows_a_drive(trip: Trip, at: Int, longest_break: Duration) -> Bool {
-  0 <= at < trip.legs.size and any before in 0..at {
-    trip.legs[before] is :on_road(_)
-      and trip.legs[at].start() - trip.legs[before].end() <= longest_break
-      and every index in before + 1..at + 1 { not trip.has_gap_before(index) }
-  }
+spec fn Listing.is_on(self, map: RoadMap) -> Bool {
+  every stretch in @stretches { stretch.is_on(map) }
+}
+
+// Whether these have the first `count` pieces, and only a piece that has limits is carried on to.
+spec fn are_made_of(listed: [Stretch], pieces: [Piece], count: Int) -> Bool {
+  0 <= count <= pieces.size
+    and (if count == 0 {
+      listed.size == 0
+    } else {
+      listed.size > 0 and listed[listed.size - 1].end == pieces[count - 1].stretch.end
+    })
+    and (every at, stretch in listed {
+      stretch.start <= stretch.end
+        and every earlier in 0..at { listed[earlier].end < stretch.start }
+    })
+    and (every stretch in listed {
+      (any at in 0..count { pieces[at].stretch.start == stretch.start })
+        and any at in 0..count { pieces[at].stretch.end == stretch.end }
+    })
+    and every at in 0..count {
+      any stretch in listed { has_piece(stretch.start, stretch.end, pieces[at]) }
+    }
+}
+
+spec fn has_piece(start: Moment, end: Moment, piece: Piece) -> Bool {
+  start <= piece.stretch.start
+    and piece.stretch.end <= end
+    and (start == piece.stretch.start or piece.limits is not none)
 }
