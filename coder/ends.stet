@@ -99,7 +99,9 @@ fn Tip.ends(self, map: RoadMap, limits: Limits) -> Ends {
   astray = @ends_astray(map, limits)
 
   // A bridge can go along a scrap again, so there's no need to try a shorter one than the longest.
-  var likely: List<End> = [astray.last_where(end => end.scrap is not none) else stored]
+  var likely = List<End>()
+  likely.reserve(3)
+  likely.push(astray.last_where(end => end.scrap is not none) else stored)
   if @turn_at_side_road(map, astray) is some(end) { likely.push(end) }
 
   // A turn has to be on the edge, so any distance from there to the stretch is added.
@@ -116,19 +118,16 @@ fn Tip.ends_astray(self, map: RoadMap, limits: Limits) -> List<End> {
   claim result.size < @edges.size
   claim every end in result { end.is_of(@edges, map) and not end.turns }
 
-  var ends = List<End>(), passed = 0
+  var ends = List<End>(), passed = 0, outer = @edges[@index(0)]
   for depth in 1..@edges.size {
     (index, edge) = (@index(depth), @edges[@index(depth)])
-    if edge == @edges[@index(depth - 1)].reversed()
-        or not limits.may_stray(passed, @covered, @to_stand) {
-      break
-    }
+    if edge == outer.reversed() or not limits.may_stray(passed, @covered, @to_stand) { break }
 
     (left_out, length) = (@covered + passed, map.line(edge).length)
     end = End { index, edge, covered: length + left_out, cost: straying_cost }
     is_scrap = limits.is_scrap(passed, @covered)
     ends.push(if is_scrap { End { ..end, scrap: left_out, cost: scrap_cost } } else { end })
-    passed += length
+    (passed, outer) = (passed + length, edge)
   }
 
   ends

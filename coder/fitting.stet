@@ -160,10 +160,11 @@ fn split_off_link(map: RoadMap, edge: Edge, edit events: List<PlacedEvent>) -> R
 // Where a drive's schedule may be at a sighting, beyond being within tolerance.
 type Pin = free | not_before_match | at_match
 
-// Returns the pin on a sighting that's beside these cuts. The matcher moves no further than it has
-// to. So if a part ends just there, no later fix can need the vehicle to be further back.
-fn Pin.at(cuts: Cuts) -> Pin {
-  if cuts.at_end { :at_match } else if cuts.at_start { :not_before_match } else { :free }
+// Returns the pin on one of `count` sightings. The matcher moves no further than it has to. So if a
+// part ends just there, no later fix can need the vehicle to be further back.
+fn Pin.at(index: Int, count: Int, cuts: Cuts) -> Pin {
+  if index == count - 1 and cuts.at_end { return :at_match }
+  if index == 0 and cuts.at_start { :not_before_match } else { :free }
 }
 
 fn fit_legs(
@@ -253,7 +254,7 @@ fn fit_leg(
       gate.arrived == sightings[at].arrived() and gate.departed == sightings[at].departed()
     }
 
-    pin = Pin.at(cuts.reached_by(index, index + 1, sightings.size))
+    pin = Pin.at(index, sightings.size, cuts)
     allowed = allowed_distances(route, places[index], sighting, tolerance, pin) else fail NoFit {}
     gates.push(Gate { arrived: sighting.arrived(), departed: sighting.departed(), allowed })
   }

@@ -26,6 +26,7 @@ pub fn pieces_of(trip: Trip, map: RoadMap, longest_break: Duration) -> List<Piec
 
   // `previous` is the index of the last drive, unless a part is missing since.
   var pieces = List<Piece>(), previous: Size? = none
+  pieces.reserve(trip.legs.size)
   for at, leg in trip.legs {
     invariant are_on(pieces, map) and are_drives_of(pieces, trip, at, longest_break)
     invariant if are_one_after_another(trip.legs) { are_apart(pieces) }

@@ -34,6 +34,7 @@ pub fn Stands.of(self, drive: Drive, reach: Int) -> Span? {
 
   for at, knot in knots {
     if min(knot.distance - first.distance, last.distance - knot.distance) > reach { continue }
+    if places.last() == knot.distance { continue }
     if @waits_at(drive, knot) or (knots.get(at + 1) is some(next) and @stops_for(knot, next)) {
       places.push(knot.distance)
     }

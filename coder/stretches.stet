@@ -64,7 +64,7 @@ pub fn Stretch.on(map: RoadMap, drive: Drive, stands: Stands) -> Stretch? {
   }
 
   edges = drive.route.steps.map(step => step.edge)
-  if not edges.all(edge => map.has(edge) and map.is_open(edge)) { return none }
+  if not edges.all(edge => map.has(edge)) or not map.is_open(edges[0]) { return none }
   if not every at in 1..edges.size { map.leads_to(edges[at - 1], edges[at]) } { return none }
 
   (first, last) = (drive.schedule.first(), drive.schedule.last())
