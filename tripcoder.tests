@@ -2,14 +2,16 @@ import codec
 import crc
 import random
 import ./coder/codes { Scale, Writer }
-import ./coder/fixtures {
-  Approach, roadworks, stands_still, straight_road, can_be_driven, farm_visit, journey, meters,
-  roundabout, second, stop, village, village_nodes, village_segments,
-}
 import ./coder/timeline { Timeline }
 import ./demo/countryside { Countryside }
-import ./tests/listings { expect_sound_listings, with_wild }
-import ./tests/rounds { junction, junction_nodes, junction_segments, left_turn }
+import ./tests/helpers/checks { can_be_driven, expect_sound_listings }
+import ./tests/helpers/drawn { Approach }
+import ./tests/helpers/logs { farm_visit, journey, left_turn, roadworks, second, stop, with_wild }
+import ./tests/helpers/maps {
+  junction, junction_nodes, junction_segments, meters, roundabout, straight_road, village,
+  village_nodes, village_segments,
+}
+import ./tests/helpers/trips { stands_still }
 
 // Checks the promises in SPEC.md against the caller's own data, with none of the package's
 // geometry.

@@ -1,5 +1,6 @@
 import random
-import ./fixtures { farm_visit, journey, meters, second, stop, village, with_noise }
+import ../tests/helpers/logs { farm_visit, journey, second, stop, with_noise }
+import ../tests/helpers/maps { meters, village }
 
 test "a visit to a farm has a drive on each side, and is within tolerance" (seed: Int) {
   fixes = farm_visit(seed)

@@ -1,5 +1,5 @@
 import random
-import ./fixtures { meters }
+import ../tests/helpers/maps { meters }
 
 fn visited(grid: Grid, center: Point, radius: Tolerance) -> Set<u32> {
   var found = Set<u32>()

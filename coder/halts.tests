@@ -1,6 +1,7 @@
 import random
-import ./fixtures { meters, second, stop }
 import ./road_map { Edge, Segment }
+import ../tests/helpers/logs { second, stop }
+import ../tests/helpers/maps { meters }
 
 // In so small a world, stops often overlap, and every place can be tried.
 type Near = i32 where 0 <= it <= 15

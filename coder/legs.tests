@@ -1,6 +1,7 @@
 import ./fitting { fit_trip }
-import ./fixtures { farm_visit, village }
 import ./log { Fix }
+import ../tests/helpers/logs { farm_visit }
+import ../tests/helpers/maps { village }
 
 fn expect_round_trip(fixes: [Fix], tolerance: Tolerance) {
   map = village()

@@ -1,4 +1,5 @@
-import ./fixtures { journey, meters, second, stop, with_noise }
+import ../tests/helpers/logs { journey, second, stop, with_noise }
+import ../tests/helpers/maps { meters }
 
 fn halts(fixes: [Fix], stops: [Stop], tolerance: Tolerance) -> List<(Moment, Moment)> {
   found = sightings(fixes, stops, tolerance)

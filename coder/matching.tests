@@ -1,7 +1,8 @@
 import random
-import ./fixtures { farm_visit, journey, meters, second, village, with_noise }
 import ./log { Fix }
 import ./road_map { Segment }
+import ../tests/helpers/logs { farm_visit, journey, second, with_noise }
+import ../tests/helpers/maps { meters, village }
 
 // Returns the edges entered, as in "0 1' off", where ' marks a segment that's driven backward.
 fn path_on(map: RoadMap, fixes: [Fix]) -> Text {

@@ -1,4 +1,4 @@
-import ./fixtures { meters, village, village_nodes, village_segments }
+import ../tests/helpers/maps { meters, village, village_nodes, village_segments }
 
 test "the expected turn is the straightest" {
   map = village()

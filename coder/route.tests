@@ -1,5 +1,6 @@
-import ./fixtures { meters, second, village }
 import ./log { Fix }
+import ../tests/helpers/logs { second }
+import ../tests/helpers/maps { meters, village }
 
 // East from node 0, north at node 1, and back south from 400 m up that lane.
 fn up_the_lane() -> Route {

@@ -1,4 +1,4 @@
-import ./fixtures { second }
+import ../tests/helpers/logs { second }
 
 fn gate(seconds: Int, low: Int, high: Int) -> Gate {
   Gate { arrived: second(seconds), departed: second(seconds), allowed: Span { low, high } }

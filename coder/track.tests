@@ -1,5 +1,6 @@
-import ./fixtures { journey, meters, second, stop, with_noise }
 import ./log { Fix, Stop }
+import ../tests/helpers/logs { journey, second, stop, with_noise }
+import ../tests/helpers/maps { meters }
 
 fn fit_log(fixes: [Fix], stops: [Stop], tolerance: Tolerance) -> Track {
   Track.fit(log.sightings(fixes, stops, tolerance), tolerance)

@@ -1,4 +1,4 @@
-import ./fixtures { roundabout, village }
+import ../tests/helpers/maps { roundabout, village }
 
 fn written(map: RoadMap, routes: [Route]) -> List<u8> {
   var out = Writer(), coder = TurnCoder()

@@ -1,7 +1,8 @@
 import random
 import cursor/bits
 import ./fitting { fit_trip }
-import ./fixtures { farm_visit, stop, village }
+import ../tests/helpers/logs { farm_visit, stop }
+import ../tests/helpers/maps { village }
 
 fn sample(map: RoadMap) -> List<u8> {
   write(map, fit_trip(map, farm_visit(1), [stop(7, 70, 370), stop(8, 490, 490)], 1500))

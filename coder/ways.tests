@@ -1,6 +1,6 @@
-import ./fixtures { village }
 import ./geometry { Point }
 import ./road_map { Segment }
+import ../tests/helpers/maps { village }
 
 fn segments_between(from: Edge, to: Edge, longest: Int) -> List<Size>? {
   (try Way.find(village(), from, to, longest)).edges.map(edge => edge.segment())

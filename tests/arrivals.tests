@@ -1,14 +1,14 @@
 // What has to hold whichever parts have arrived.
 
 import random
-import ../coder/fixtures { farm_visit, second, stop, village_nodes, village_segments }
 import ../demo/countryside { Countryside }
 import ../tripcoder { Fix, PartRange, Point, RoadMap, Segment, Stop, Tolerance, join }
-import ./listings { expect_sound_listings }
-import ./rounds {
-  Batch, cut, cuts_each, expect_holds, joined_trip, junction, junction_nodes, junction_segments,
-  left_turn, pick, positions, send,
+import ./helpers/checks { expect_holds, expect_sound_listings, joined_trip }
+import ./helpers/logs { farm_visit, left_turn, second, stop }
+import ./helpers/maps {
+  junction, junction_nodes, junction_segments, village_nodes, village_segments,
 }
+import ./helpers/trips { cut, cuts_each, pick, positions, send }
 
 test "each fix can be a part of its own" {
   batches = cut(left_turn(), [], cuts_each(1, 1, 151))

@@ -1,14 +1,14 @@
 // Listing a drive as one leg across its breaks.
 
 import random
-import ../coder/fixtures { journey, meters, second, village, with_noise }
 import ../demo/countryside { Countryside }
 import ../tripcoder { Fix, Point, RoadLeg, RoadMap, Segment, Tolerance, Trip, decode, encode, join }
-import ./listings { expect_legs, road_through, uploaded, with_wild }
-import ./rounds {
-  cut, cuts_each, junction, junction_nodes, junction_segments, left_turn, moved_junction, pick,
-  send,
+import ./helpers/checks { expect_legs }
+import ./helpers/logs { journey, left_turn, second, with_noise, with_wild }
+import ./helpers/maps {
+  junction, junction_nodes, junction_segments, meters, moved_junction, road_through, village,
 }
+import ./helpers/trips { cut, cuts_each, pick, send, uploaded }
 
 fn expect_whole_drive(trip: Trip, longest_break: Duration) {
   expect_legs(trip.road_legs_across(junction(), longest_break), [(0, 150, [0, 2], 1500)])

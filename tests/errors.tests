@@ -1,8 +1,9 @@
 // The words that errors are shown in.
 
-import ../coder/fixtures { second }
 import ../tripcoder { Fix, RoadMap, Segment, decode, encode, join }
-import ./rounds { junction, junction_nodes, left_turn, three_parts }
+import ./helpers/logs { left_turn, second }
+import ./helpers/maps { junction, junction_nodes }
+import ./helpers/trips { three_parts }
 
 test "an upload that has lost its last byte is shown as damaged" {
   (map, upload) = (junction(), encode(junction(), left_turn(), [], 1500))

@@ -2,10 +2,11 @@
 
 import codec
 import random
-import ../coder/fixtures { journey, meters, second, stop, with_noise }
 import ../tripcoder { Stop, join }
-import ./listings { expect_legs, roads_of, uploaded, with_close_nodes, with_wild }
-import ./rounds { cut, cuts_each, junction, junction_nodes, junction_segments, send }
+import ./helpers/checks { expect_legs }
+import ./helpers/logs { journey, second, stop, with_noise, with_wild }
+import ./helpers/maps { junction, junction_nodes, junction_segments, meters, with_close_nodes }
+import ./helpers/trips { cut, cuts_each, roads_of, send, uploaded }
 
 test "in parts, a wild fix during a wait adds no turns, and hides none" {
   (start, end) = each((900, 100), (100, 900), (900, 900), (100, 100))

@@ -3,11 +3,12 @@
 import crc
 import random
 import ../coder/fitting { Fitted }
-import ../coder/fixtures { can_be_driven, farm_visit, stop, village, village_segments }
 import ../coder/parts { Header }
 import ../tripcoder { JoinError, PartRange, RoadMap, Trip, join, next_part, part_label }
-import ./listings { expect_sound_listings }
-import ./rounds { cut, send }
+import ./helpers/checks { can_be_driven, expect_sound_listings }
+import ./helpers/logs { farm_visit, stop }
+import ./helpers/maps { village, village_segments }
+import ./helpers/trips { cut, send }
 
 // It has a cut in a drive, one in a yard, one at a turn, an empty part and a route between parts.
 fn sample(map: RoadMap) -> List<List<u8>> {

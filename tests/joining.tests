@@ -1,10 +1,9 @@
 import codec
-import ../coder/fixtures { farm_visit, second, stop, village, village_segments }
 import ../tripcoder { JoinError, PartRange, encode, first_part, join, next_part }
-import ./rounds {
-  Batch, cut, drives, expect_holds, junction, left_turn, moved_junction, pick, positions, send,
-  three_parts,
-}
+import ./helpers/checks { expect_holds }
+import ./helpers/logs { farm_visit, left_turn, second, stop }
+import ./helpers/maps { junction, moved_junction, village, village_segments }
+import ./helpers/trips { Batch, cut, drives, pick, positions, send, three_parts }
 
 test "order doesn't matter, and a repeat counts once" {
   joined = join(junction(), three_parts())

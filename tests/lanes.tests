@@ -1,10 +1,11 @@
 // A lane that the tanker stood on stays in the list across breaks.
 
 import random
-import ../coder/fixtures { journey, meters, second, stop, with_noise }
 import ../tripcoder { Fix, RoadMap, Segment, Stop, decode, encode, join }
-import ./listings { expect_legs, roads_of, with_close_nodes, with_wild }
-import ./rounds { cut, cuts_each, junction_nodes, junction_segments, send }
+import ./helpers/checks { expect_legs }
+import ./helpers/logs { journey, second, stop, with_noise, with_wild }
+import ./helpers/maps { junction_nodes, junction_segments, meters, with_close_nodes }
+import ./helpers/trips { cut, cuts_each, roads_of, send }
 
 // The lane is segment 2, and is 120 m long.
 fn farm() -> RoadMap {

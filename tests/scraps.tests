@@ -1,10 +1,11 @@
 // A scrap of side road beside a break doesn't change the list.
 
 import random
-import ../coder/fixtures { journey, meters, second }
 import ../tripcoder { Fix, RoadLeg, RoadMap, Segment, join }
-import ./listings { expect_legs, roads_of, uploaded, with_close_nodes, with_wild }
-import ./rounds { cut, drives, pick, send }
+import ./helpers/checks { expect_legs }
+import ./helpers/logs { journey, second, with_wild }
+import ./helpers/maps { meters, with_close_nodes }
+import ./helpers/trips { cut, drives, pick, roads_of, send, uploaded }
 
 //              5 --(5)-- 4
 //              |         |

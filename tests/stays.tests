@@ -1,15 +1,15 @@
 // Stops and waits that go on from one part into the next.
 
 import random
-import ../coder/fixtures {
-  Approach, farm_visit, journey, meters, roadworks, second, stands_still, stop, straight_road,
-  village_nodes, village_segments, with_noise,
-}
 import ../demo/countryside { Countryside }
 import ../tripcoder {
   Fix, PartRange, Point, RoadMap, decode, encode, Segment, Stop, Tolerance, Trip, join,
 }
-import ./rounds { Batch, cut, cuts_each, drives, joined_trip, junction, left_turn, pick, send }
+import ./helpers/checks { joined_trip }
+import ./helpers/drawn { Approach }
+import ./helpers/logs { farm_visit, journey, left_turn, roadworks, second, stop, with_noise }
+import ./helpers/maps { junction, straight_road, village_nodes, village_segments }
+import ./helpers/trips { Batch, cut, cuts_each, drives, pick, send, stands_still }
 
 fn on_straight_road(fixes: [Fix], stops: [Stop], cuts: [Int], tolerance: Tolerance = 1500) -> Trip {
   joined_trip(straight_road, [Segment { from: 0, to: 1 }], cut(fixes, stops, cuts), tolerance)

@@ -2,10 +2,13 @@
 
 import codec
 import random
-import ../coder/fixtures { at_angle, journey, meters, second, with_noise }
 import ../tripcoder { Fix, RoadLeg, RoadMap, Segment, Trip, decode, join }
-import ./listings { expect_legs, road_through, roads_of, uploaded, with_close_nodes }
-import ./rounds { cut, junction_nodes, junction_segments, send }
+import ./helpers/checks { expect_legs }
+import ./helpers/logs { journey, second, with_noise }
+import ./helpers/maps {
+  at_angle, junction_nodes, junction_segments, meters, road_through, with_close_nodes,
+}
+import ./helpers/trips { cut, roads_of, send, uploaded }
 
 test "a turn is near its furthest fix on a road with a node each 10 m" {
   map = road_through(List.filled_by(201, at => meters(10 * at, 0)))
