@@ -4,14 +4,14 @@ import random
 import ./coder/codes { Scale, Writer }
 import ./coder/timeline { Timeline }
 import ./demo/countryside { Countryside }
-import ./tests/helpers/checks { can_be_driven, expect_sound_listings }
-import ./tests/helpers/drawn { Approach }
+import ./tests/helpers/checks { expect_holds, expect_sound_listings }
+import ./tests/helpers/drawn { Approach, Extremes, Node, Sample, Tangle, Wandering, segments_of }
 import ./tests/helpers/logs { farm_visit, journey, left_turn, roadworks, second, stop, with_wild }
 import ./tests/helpers/maps {
   junction, junction_nodes, junction_segments, meters, roundabout, straight_road, village,
   village_nodes, village_segments,
 }
-import ./tests/helpers/trips { stands_still }
+import ./tests/helpers/trips { Batch, stands_still }
 
 // Checks the promises in SPEC.md against the caller's own data, with none of the package's
 // geometry.
@@ -29,20 +29,8 @@ fn expect_faithful(
   expect bytes == upload.write(map, fitting.fit_trip(map, fixes, stops, tolerance))
 
   decoded = decode(map, bytes)
-  expect decoded.stops == stops and decoded.tolerance == tolerance
-  expect decoded.start() == fixes.first()?.time and decoded.end() == fixes.last()?.time
-
-  for fix in fixes {
-    position = decoded.position_at(fix.time) else panic("a logged moment has no position")
-    (dx, dy) = (Int(position.x) - fix.position.x, Int(position.y) - fix.position.y)
-    expect dx * dx + dy * dy <= tolerance * tolerance
-  }
-
-  for leg in decoded.road_legs() {
-    expect leg.distance >= 0
-    expect can_be_driven(leg.segments.map(index => segments[index]))
-  }
-
+  expect decoded.tolerance == tolerance
+  expect_holds(decoded, segments, [Batch { fixes, stops }], tolerance)
   expect_sound_listings(map, segments, decoded)
 }
 
@@ -58,42 +46,16 @@ test "a trip can have no fixes, or one" {
   expect_faithful(village_nodes, village_segments, fixes[..each(0, 1)], [stop(1, -5, 900)], 1500)
 }
 
-type Node = u32 where it < 6
-
-// So small a world is full of loops, repeated roads, nodes in one place and near misses.
-test "any log on any tangle of roads is reproduced" (
-  places: [(i8, i8); 6],
-  links: List<(Node, Node, Bool)>,
-  moves: List<(u8, i8, i8)>,
-  marks: List<(u8, u8)>,
-  tolerance: u8,
-) {
-  // The larger scale makes turning back and leaving the road cheap enough to be chosen.
-  scale = each(1, 500)
-  nodes = places.map(((x, y)) => Point { x: i32(scale * x), y: i32(scale * y) })
-  segments = links.map(((from, to, is_one_way)) => Segment { from, to, is_one_way })
-  var fixes = List<Fix>(), now = 0
-  for (wait, x, y) in moves {
-    now += Int(wait) + 1
-    fixes.push(Fix { time: second(now), position: Point { x: i32(scale * x), y: i32(scale * y) } })
-  }
-
-  stops = marks.map(((start, length)) => stop(start, start, Int(start) + length))
-  expect_faithful(nodes, segments, fixes, stops, scale * tolerance)
+fn expect_sample_faithful(sample: Sample) {
+  expect_faithful(sample.nodes, sample.segments, sample.fixes, sample.stops, sample.tolerance)
 }
 
-test "the ends of time and of the grid are reproduced" (
-  nodes: [Point; 6],
-  links: List<(Node, Node)>,
-  visits: List<(Moment, Node)>,
-  marks: List<Stop>,
-  tolerance: Tolerance,
-) {
-  var fixes = visits.map(((time, node)) => Fix { time, position: nodes[node] })
-  fixes.sort_by(fix => fix.time)
-  fixes.dedup_by(fix => fix.time)
-  stops = marks.map(mark => Stop { ..mark, departed: max(mark.arrived, mark.departed) })
-  expect_faithful(nodes, links.map(((from, to)) => Segment { from, to }), fixes, stops, tolerance)
+test "any log on any tangle of roads is reproduced" (tangle: Tangle) {
+  expect_sample_faithful(tangle.at_each_scale())
+}
+
+test "the ends of time and of the grid are reproduced" (extremes: Extremes) {
+  expect_sample_faithful(extremes.sample())
 }
 
 test "stops keep their order and their microseconds, even if they overlap" {
@@ -136,7 +98,7 @@ test "an upload is refused by a map with any other roads" (
   maps = changes.map(change => {
     var all = links
     if change is some(link) { all.push(link) }
-    RoadMap(nodes, all.map(((from, to, is_one_way)) => Segment { from, to, is_one_way }))
+    RoadMap(nodes, segments_of(all))
   })
 
   bytes = encode(maps[0], [], [], 1500)
@@ -288,22 +250,15 @@ test "a drive is on the road just inside the tolerance, and off it just outside"
 }
 
 test "a round with gaps, wild fixes, doubling back and one-way lanes is reproduced" (seed: Int) {
-  var rng = random.new(seed)
-  var land = Countryside(3, rng.below(1000))
-  day = land.drive(6, round: rng.below(1000), date: rng.below(1000))
-  for edit segment in land.segments { segment.is_one_way = rng.chance(0.03) }
-
-  var fixes = List<Fix>(), at = 0, direction = 1, now = day.fixes[0].time
-  while 0 <= at < day.fixes.size and fixes.size < 1000 {
-    position = day.fixes[if rng.chance(0.01) { rng.below(day.fixes.size) } else { at }].position
-    fixes.push(Fix { time: now, position })
-    if rng.chance(0.005) { direction = -direction }
-    skipped = if rng.chance(0.02) { rng.below(100) } else { 0 }
-    at += direction * (1 + skipped)
-    now += 1s * (1 + skipped) + 1ms * rng.below(3)
+  round = Wandering {
+    most_fixes: 1000,
+    first_turn: 0,
+    turn_chance: 0.005,
+    gap_chance: 0.02,
+    gap: 100,
   }
 
-  expect_faithful(land.nodes, land.segments, fixes, day.stops, 1 << (7 + rng.below(9)))
+  expect_sample_faithful(round.sample(seed))
 }
 
 // Returns the trip that a log comes back as, on one road that runs through these nodes.

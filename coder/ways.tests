@@ -1,5 +1,6 @@
 import ./geometry { Point }
 import ./road_map { Segment }
+import ../tests/helpers/drawn { Node, segments_of }
 import ../tests/helpers/maps { village }
 
 fn segments_between(from: Edge, to: Edge, longest: Int) -> List<Size>? {
@@ -39,15 +40,13 @@ fn slow_length(map: RoadMap, open: [Edge], from: Edge, to: Edge) -> Int? {
   to_start.get(to)
 }
 
-type Node = u32 where it < 6
-
 test "a way is as short as a slow search finds, on any tangle of roads" (
   places: [(i8, i8); 6],
   links: [(Node, Node, Bool); 7],
   longest: u8,
 ) {
   nodes = places.map(((x, y)) => Point { x, y })
-  map = RoadMap(nodes, links.map(((from, to, is_one_way)) => Segment { from, to, is_one_way }))
+  map = RoadMap(nodes, segments_of(links))
   open = List.filled_by(14, index => Edge(u32(index))).filter(edge => map.is_open(edge))
   for from in open {
     for to in open {

@@ -4,6 +4,7 @@ import random
 import ../demo/countryside { Countryside }
 import ../tripcoder { Fix, PartRange, Point, RoadMap, Segment, Stop, Tolerance, join }
 import ./helpers/checks { expect_holds, expect_sound_listings, joined_trip }
+import ./helpers/drawn { Extremes, Sample, Tangle, Wandering }
 import ./helpers/logs { farm_visit, left_turn, second, stop }
 import ./helpers/maps {
   junction, junction_nodes, junction_segments, village_nodes, village_segments,
@@ -32,14 +33,8 @@ test "each fix can be a part of its own" {
 
 // Sends a log in parts of any size, and joins some of them, in any order and with repeats. A moment
 // has a position just if every part has arrived from the fix before it to the fix after it.
-fn expect_any_arrivals(
-  nodes: [Point],
-  segments: [Segment],
-  fixes: [Fix],
-  stops: [Stop],
-  tolerance: Tolerance,
-  seed: Int,
-) {
+fn expect_any_arrivals(sample: Sample, seed: Int) {
+  Sample { nodes, segments, fixes, stops, tolerance } = sample
   var rng = random.new(seed)
   cuts = List.filled_by(rng.below(12), _ => rng.below(fixes.size + 1)).sorted()
   (map, batches) = (RoadMap(nodes, segments), cut(fixes, stops, cuts))
@@ -88,66 +83,22 @@ fn span(first: Int, last: Int) -> List<Int> { List.filled_by(last - first + 1, a
 
 test "any parts of a farm visit join, at any tolerance" (seed: Int) {
   tolerance = each(0, 1, 300, 1500, 50_000, 1_000_000_000)
-  stops = [stop(7, 70, 370)]
-  expect_any_arrivals(village_nodes, village_segments, farm_visit(seed), stops, tolerance, seed)
+  (fixes, stops) = (farm_visit(seed), [stop(7, 70, 370)])
+  sample = Sample { nodes: village_nodes, segments: village_segments, fixes, stops, tolerance }
+  expect_any_arrivals(sample, seed)
 }
 
-type Node = u32 where it < 6
-
-test "any parts of any log on any tangle of roads join" (
-  places: [(i8, i8); 6],
-  links: List<(Node, Node, Bool)>,
-  moves: List<(u8, i8, i8)>,
-  marks: List<(u8, u8)>,
-  tolerance: u8,
-  seed: Int,
-) {
-  scale = each(1, 500)
-  nodes = places.map(((x, y)) => Point { x: i32(scale * x), y: i32(scale * y) })
-  segments = links.map(((from, to, is_one_way)) => Segment { from, to, is_one_way })
-  var fixes = List<Fix>(), now = 0
-  for (wait, x, y) in moves {
-    now += Int(wait) + 1
-    fixes.push(Fix { time: second(now), position: Point { x: i32(scale * x), y: i32(scale * y) } })
-  }
-
-  stops = marks.map(((start, length)) => stop(start, start, Int(start) + length))
-  expect_any_arrivals(nodes, segments, fixes, stops, scale * tolerance, seed)
+test "any parts of any log on any tangle of roads join" (tangle: Tangle, seed: Int) {
+  expect_any_arrivals(tangle.at_each_scale(), seed)
 }
 
-test "any parts join at the ends of time and of the grid" (
-  nodes: [Point; 6],
-  links: List<(Node, Node)>,
-  visits: List<(Moment, Node)>,
-  marks: List<Stop>,
-  tolerance: Tolerance,
-  seed: Int,
-) {
-  var fixes = visits.map(((time, node)) => Fix { time, position: nodes[node] })
-  fixes.sort_by(fix => fix.time)
-  fixes.dedup_by(fix => fix.time)
-  stops = marks.map(mark => Stop { ..mark, departed: max(mark.arrived, mark.departed) })
-  segments = links.map(((from, to)) => Segment { from, to })
-  expect_any_arrivals(nodes, segments, fixes, stops, tolerance, seed)
+test "any parts join at the ends of time and of the grid" (extremes: Extremes, seed: Int) {
+  expect_any_arrivals(extremes.sample(), seed)
 }
 
 test "any parts of a round with gaps, wild fixes, doubling back and one-way lanes join" (
   seed: Int,
 ) {
-  var rng = random.new(seed)
-  var land = Countryside(3, rng.below(1000))
-  day = land.drive(6, round: rng.below(1000), date: rng.below(1000))
-  for edit segment in land.segments { segment.is_one_way = rng.chance(0.03) }
-
-  var fixes = List<Fix>(), at = 0, direction = 1, now = day.fixes[0].time
-  while 0 <= at < day.fixes.size and fixes.size < 300 {
-    position = day.fixes[if rng.chance(0.01) { rng.below(day.fixes.size) } else { at }].position
-    fixes.push(Fix { time: now, position })
-    if at > 20 and rng.chance(0.05) { direction = -direction }
-    skipped = if rng.chance(0.1) { rng.below(20) } else { 0 }
-    at += direction * (1 + skipped)
-    now += 1s * (1 + skipped) + 1ms * rng.below(3)
-  }
-
-  expect_any_arrivals(land.nodes, land.segments, fixes, day.stops, 1 << (7 + rng.below(9)), seed)
+  round = Wandering { most_fixes: 300, first_turn: 21, turn_chance: 0.05, gap_chance: 0.1, gap: 20 }
+  expect_any_arrivals(round.sample(seed), seed)
 }

@@ -1,9 +1,99 @@
 // Maps and logs that are drawn at random, for more than one test.
 
 import random
-import ../../tripcoder { Fix, Point }
-import ./logs { second }
+import ../../demo/countryside { Countryside }
+import ../../tripcoder { Fix, Point, Segment, Stop, Tolerance }
+import ./logs { second, stop }
 import ./maps { beside_line }
+
+// All that `encode` is given.
+pub data Sample {
+  nodes: List<Point>,
+  segments: List<Segment>,
+  fixes: List<Fix>,
+  stops: List<Stop>,
+  tolerance: Tolerance,
+}
+
+// One of just six, so that roads often meet.
+pub type Node = u32 where it < 6
+
+pub fn segments_of(links: [(Node, Node, Bool)]) -> List<Segment> {
+  links.map(((from, to, is_one_way)) => Segment { from, to, is_one_way })
+}
+
+// So small a world is full of loops, repeated roads, nodes in one place and near misses.
+pub data Tangle {
+  places: [(i8, i8); 6],
+  links: List<(Node, Node, Bool)>,
+  moves: List<(u8, i8, i8)>,
+  marks: List<(u8, u8)>,
+  tolerance: u8,
+}
+
+pub fn Tangle.at_each_scale(self) -> Sample {
+  // The larger scale makes turning back and leaving the road cheap enough to be chosen.
+  scale = each(1, 500)
+  var fixes = List<Fix>(), now = 0
+  for (wait, x, y) in @moves {
+    now += Int(wait) + 1
+    fixes.push(Fix { time: second(now), position: Point { x: i32(scale * x), y: i32(scale * y) } })
+  }
+
+  Sample {
+    nodes: @places.map(((x, y)) => Point { x: i32(scale * x), y: i32(scale * y) }).list(),
+    segments: segments_of(@links),
+    fixes,
+    stops: @marks.map(((start, length)) => stop(start, start, Int(start) + length)),
+    tolerance: scale * @tolerance,
+  }
+}
+
+// A log that may go to the ends of time and of the grid.
+pub data Extremes {
+  nodes: [Point; 6],
+  links: List<(Node, Node)>,
+  visits: List<(Moment, Node)>,
+  marks: List<Stop>,
+  tolerance: Tolerance,
+}
+
+pub fn Extremes.sample(self) -> Sample {
+  var fixes = @visits.map(((time, node)) => Fix { time, position: @nodes[node] })
+  fixes.sort_by(fix => fix.time)
+  fixes.dedup_by(fix => fix.time)
+  Sample {
+    nodes: @nodes.list(),
+    segments: @links.map(((from, to)) => Segment { from, to }),
+    fixes,
+    stops: @marks.map(mark => Stop { ..mark, departed: max(mark.arrived, mark.departed) }),
+    tolerance: @tolerance,
+  }
+}
+
+// A round with gaps, wild fixes, doubling back and one-way lanes. The chances are for each fix. It
+// only doubles back once it has got to fix `first_turn` of the day, and a gap skips under `gap`.
+pub data Wandering { most_fixes: Int, first_turn: Int, turn_chance: F64, gap_chance: F64, gap: Int }
+
+pub fn Wandering.sample(self, seed: Int) -> Sample {
+  var rng = random.new(seed)
+  var land = Countryside(3, rng.below(1000))
+  day = land.drive(6, round: rng.below(1000), date: rng.below(1000))
+  for edit segment in land.segments { segment.is_one_way = rng.chance(0.03) }
+
+  var fixes = List<Fix>(), at = 0, direction = 1, now = day.fixes[0].time
+  while 0 <= at < day.fixes.size and fixes.size < @most_fixes {
+    position = day.fixes[if rng.chance(0.01) { rng.below(day.fixes.size) } else { at }].position
+    fixes.push(Fix { time: now, position })
+    if at >= @first_turn and rng.chance(@turn_chance) { direction = -direction }
+    skipped = if rng.chance(@gap_chance) { rng.below(@gap) } else { 0 }
+    at += direction * (1 + skipped)
+    now += 1s * (1 + skipped) + 1ms * rng.below(3)
+  }
+
+  tolerance = 1 << (7 + rng.below(9))
+  Sample { nodes: land.nodes, segments: land.segments, fixes, stops: day.stops, tolerance }
+}
 
 // A drive along one straight road through `nodes`, with a wait from one second to another.
 pub data Approach { nodes: List<Point>, fixes: List<Fix>, arrived: Int, departed: Int }
