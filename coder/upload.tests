@@ -1,6 +1,7 @@
 import random
 import cursor/bits
 import ./fitting { fit_trip }
+import ../tests/helpers/forging { resealed, tampered }
 import ../tests/helpers/logs { farm_visit, stop }
 import ../tests/helpers/maps { village }
 
@@ -9,13 +10,6 @@ fn sample(map: RoadMap) -> List<u8> {
 }
 
 fn read_unlimited(map: RoadMap, bytes: [u8]) -> Trip { read(map, bytes, 1 << 56) }
-
-// Gives changed bytes the right checksum, as a forger would.
-fn resealed(bytes: [u8]) -> List<u8> {
-  var sealed = copy bytes[..bytes.size - checksum_size]
-  sealed.put_le32(crc.crc32(0, sealed))
-  sealed
-}
 
 test "a flipped bit, a cut or an extra byte is refused" {
   map = village()
@@ -54,17 +48,7 @@ test "a forgery made from a real trip does no harm" (seed: Int) {
   bytes = sample(map)
   var rng = random.new(seed)
   for _ in 0..200 {
-    var forged = copy bytes
-    for _ in 0..=rng.below(3) {
-      at = header_size + rng.below(bytes.size - header_size - checksum_size)
-      match rng.below(3) {
-        0 => forged[at] ^= u8(1) << rng.below(8)
-        1 => forged[at] = u8(rng.below(256))
-        else => for _ in 0..rng.below(8) { forged.insert(at, 0) }
-      }
-    }
-
-    expect_harmless(map, forged)
+    expect_harmless(map, tampered(edit rng, bytes, header_size, most: 3))
   }
 }
 

@@ -1,11 +1,11 @@
 // Parts that have the right checksum, but that no tanker made.
 
-import crc
 import random
 import ../coder/fitting { Fitted }
 import ../coder/parts { Header }
 import ../tripcoder { JoinError, PartRange, RoadMap, Trip, join, next_part, part_label }
 import ./helpers/checks { can_be_driven, expect_sound_listings }
+import ./helpers/forging { resealed, tampered }
 import ./helpers/logs { farm_visit, stop }
 import ./helpers/maps { village, village_segments }
 import ./helpers/trips { cut, send }
@@ -14,12 +14,6 @@ import ./helpers/trips { cut, send }
 fn sample(map: RoadMap) -> List<List<u8>> {
   fixes = farm_visit(1)[..440] + farm_visit(1)[470..]
   send(map, cut(fixes, [stop(7, 70, 370)], [20, 200, 440, 440, 461]))
-}
-
-fn resealed(bytes: [u8]) -> List<u8> {
-  var sealed = copy bytes[..bytes.size - 4]
-  sealed.put_le32(crc.crc32(0, sealed))
-  sealed
 }
 
 // A forgery is refused, or else it leaves the other parts' positions alone, and its routes connect.
@@ -48,16 +42,7 @@ test "a forgery made from a real part does no harm" (seed: Int) {
   number = rng.below(sent.size)
   known = join(map, sent[..number]).trip
   for _ in 0..200 {
-    var forged = copy sent[number]
-    for _ in 0..=rng.below(2) {
-      at = 17 + rng.below(forged.size - 21)
-      match rng.below(3) {
-        0 => forged[at] ^= u8(1) << rng.below(8)
-        1 => forged[at] = u8(rng.below(256))
-        else => for _ in 0..rng.below(8) { forged.insert(at, 0) }
-      }
-    }
-
+    forged = tampered(edit rng, sent[number], header_size: 17, most: 2)
     expect_harmless(map, sent[..number], known, resealed(forged))
   }
 }
