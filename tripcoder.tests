@@ -3,7 +3,7 @@ import crc
 import random
 import ./coder/codes { Scale, Writer }
 import ./coder/timeline { Timeline }
-import ./demo/countryside { Countryside }
+import ./demo/countryside { Countryside, Day }
 import ./tests/helpers/checks { expect_holds, expect_sound_listings }
 import ./tests/helpers/drawn { Approach, Extremes, Node, Sample, Tangle, Wandering, segments_of }
 import ./tests/helpers/logs { farm_visit, journey, left_turn, roadworks, second, stop, with_wild }
@@ -11,7 +11,7 @@ import ./tests/helpers/maps {
   junction, junction_nodes, junction_segments, meters, roundabout, straight_road, village,
   village_nodes, village_segments,
 }
-import ./tests/helpers/trips { Batch, stands_still }
+import ./tests/helpers/trips { stands_still }
 
 // Checks the promises in SPEC.md against the caller's own data, with none of the package's
 // geometry.
@@ -30,7 +30,7 @@ fn expect_faithful(
 
   decoded = decode(map, bytes)
   expect decoded.tolerance == tolerance
-  expect_holds(decoded, segments, [Batch { fixes, stops }], tolerance)
+  expect_holds(decoded, segments, [Day { fixes, stops }], tolerance)
   expect_sound_listings(map, segments, decoded)
 }
 

@@ -62,6 +62,7 @@ fn Countryside.add_lane(edit self, from: Int, to: Int, edit rng: Rng) {
   @lanes[from].push(lane[1..].list())
 }
 
+// A day's log, or the batch of it that the tanker hands over for one part.
 pub data Day { fixes: List<Fix> = [], stops: List<Stop> = [] }
 
 // Returns batches of `size` fixes, each with the stops that ended during it.
@@ -85,12 +86,17 @@ pub fn with_wild_fixes(fixes: [Fix], spacing: Size) -> List<Fix> {
 }
 
 // Returns a round with a part for each batch.
-pub fn send(map: RoadMap, batches: [Day], tolerance: Tolerance) -> List<List<u8>> {
+pub fn send(
+  map: RoadMap,
+  batches: [Day],
+  tolerance: Tolerance = 1500,
+  round: u32 = 7,
+) -> List<List<u8>> {
   var parts = List<List<u8>>()
   for index, each in batches {
     is_last = index == batches.size - 1
     parts.push(match parts.last() {
-      none => tripcoder.first_part(map, 1, tolerance, each.fixes, each.stops, is_last)
+      none => tripcoder.first_part(map, round, tolerance, each.fixes, each.stops, is_last)
       some(latest) => tripcoder.next_part(map, latest, each.fixes, each.stops, is_last)
     })
   }

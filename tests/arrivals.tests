@@ -1,7 +1,7 @@
 // What has to hold whichever parts have arrived.
 
 import random
-import ../demo/countryside { Countryside }
+import ../demo/countryside { send }
 import ../tripcoder { Fix, PartRange, Point, RoadMap, Segment, Stop, Tolerance, join }
 import ./helpers/checks { expect_holds, expect_sound_listings, joined_trip }
 import ./helpers/drawn { Extremes, Sample, Tangle, Wandering }
@@ -9,7 +9,7 @@ import ./helpers/logs { farm_visit, left_turn, second, stop }
 import ./helpers/maps {
   junction, junction_nodes, junction_segments, village_nodes, village_segments,
 }
-import ./helpers/trips { cut, cuts_each, pick, positions, send }
+import ./helpers/trips { cut, cuts_each, pick, positions }
 
 test "each fix can be a part of its own" {
   batches = cut(left_turn(), [], cuts_each(1, 1, 151))

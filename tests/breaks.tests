@@ -1,14 +1,14 @@
 // Listing a drive as one leg across its breaks.
 
 import random
-import ../demo/countryside { Countryside }
+import ../demo/countryside { Countryside, send }
 import ../tripcoder { Fix, Point, RoadLeg, RoadMap, Segment, Tolerance, Trip, decode, encode, join }
 import ./helpers/checks { expect_legs }
 import ./helpers/logs { journey, left_turn, second, with_noise, with_wild }
 import ./helpers/maps {
   junction, junction_nodes, junction_segments, meters, moved_junction, road_through, village,
 }
-import ./helpers/trips { cut, cuts_each, pick, send, uploaded }
+import ./helpers/trips { cut, cuts_each, pick, uploaded }
 
 fn expect_whole_drive(trip: Trip, longest_break: Duration) {
   expect_legs(trip.road_legs_across(junction(), longest_break), [(0, 150, [0, 2], 1500)])

@@ -1,11 +1,12 @@
 // A wait beside a corner doesn't take the tanker off the road.
 
 import random
+import ../demo/countryside { send }
 import ../tripcoder { Fix, Segment, Stop, decode, encode, join }
 import ./helpers/checks { expect_legs }
 import ./helpers/logs { journey, second, stop }
 import ./helpers/maps { at_angle, junction, meters, with_close_nodes }
-import ./helpers/trips { cut, cuts_each, roads_of, send }
+import ./helpers/trips { cut, cuts_each, roads_of }
 
 test "a wait just past a turn doesn't split a drive with frequent fixes" {
   path = [(0, 710, 0), (29, 1000, 0), (30, 1000, 10), (120, 1000, 10), (150, 1000, 310)]

@@ -1,13 +1,14 @@
 // Drives that go on from one part into the next.
 
 import random
+import ../demo/countryside { send }
 import ../tripcoder { Fix, JoinError, Point, RoadMap, Segment, Trip, join }
 import ./helpers/checks { joined_trip }
 import ./helpers/logs { journey, left_turn, second, with_noise }
 import ./helpers/maps {
   junction, junction_nodes, junction_segments, meters, village_nodes, village_segments,
 }
-import ./helpers/trips { cut, cuts_each, drives, pick, send, three_parts }
+import ./helpers/trips { cut, cuts_each, drives, pick, three_parts }
 
 fn expect_left_turn(trip: Trip) {
   expect drives(trip) == [(0, 150, [0, 2])]

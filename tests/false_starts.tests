@@ -2,11 +2,12 @@
 
 import codec
 import random
+import ../demo/countryside { send }
 import ../tripcoder { Stop, join }
 import ./helpers/checks { expect_legs }
 import ./helpers/logs { journey, second, stop, with_noise, with_wild }
 import ./helpers/maps { junction, junction_nodes, junction_segments, meters, with_close_nodes }
-import ./helpers/trips { cut, cuts_each, roads_of, send, uploaded }
+import ./helpers/trips { cut, cuts_each, roads_of, uploaded }
 
 test "in parts, a wild fix during a wait adds no turns, and hides none" {
   (start, end) = each((900, 100), (100, 900), (900, 900), (100, 100))

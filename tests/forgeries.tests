@@ -3,12 +3,13 @@
 import random
 import ../coder/fitting { Fitted }
 import ../coder/parts { Header }
+import ../demo/countryside { send }
 import ../tripcoder { JoinError, PartRange, RoadMap, Trip, join, next_part, part_label }
 import ./helpers/checks { can_be_driven, expect_sound_listings }
 import ./helpers/forging { resealed, tampered }
 import ./helpers/logs { farm_visit, stop }
 import ./helpers/maps { village, village_segments }
-import ./helpers/trips { cut, send }
+import ./helpers/trips { cut }
 
 // It has a cut in a drive, one in a yard, one at a turn, an empty part and a route between parts.
 fn sample(map: RoadMap) -> List<List<u8>> {

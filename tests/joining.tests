@@ -1,9 +1,10 @@
 import codec
+import ../demo/countryside { Day, send }
 import ../tripcoder { JoinError, PartRange, encode, first_part, join, next_part }
 import ./helpers/checks { expect_holds }
 import ./helpers/logs { farm_visit, left_turn, second, stop }
 import ./helpers/maps { junction, moved_junction, village, village_segments }
-import ./helpers/trips { Batch, cut, drives, pick, positions, send, three_parts }
+import ./helpers/trips { cut, drives, pick, positions, three_parts }
 
 test "order doesn't matter, and a repeat counts once" {
   joined = join(junction(), three_parts())
@@ -55,9 +56,9 @@ test "empty parts only leave a gap if one of them is missing" {
 test "stops come in the order of their parts, and a part may have nothing else" {
   stops = [stop(17, 20, 30), stop(5, 0, 10), stop(3, 10, 20)]
   sent = send(junction(), [
-    Batch { fixes: left_turn() },
-    Batch { stops: stops[..2].list() },
-    Batch { stops: stops[2..].list() },
+    Day { fixes: left_turn() },
+    Day { stops: stops[..2].list() },
+    Day { stops: stops[2..].list() },
   ])
 
   expect join(junction(), pick(sent, [2, 1, 0, 1])).trip.stops == stops
@@ -146,7 +147,7 @@ test "parts from version 1 still join" {
   ]
 
   trip = join(village(), stored.filter_map(hex => codec.from_hex(hex))).trip
-  logged = Batch { fixes: farm_visit(1)[..440] + farm_visit(1)[470..], stops: [stop(7, 70, 370)] }
+  logged = Day { fixes: farm_visit(1)[..440] + farm_visit(1)[470..], stops: [stop(7, 70, 370)] }
   expect_holds(trip, village_segments, [logged], 1500)
   expect drives(trip) == [(0, 45, [0]), (395, 580, [0, 3, 3, 1])]
   expect trip.road_legs().map(leg => leg.distance) == [39_276, 179_550]

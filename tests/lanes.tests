@@ -1,11 +1,12 @@
 // A lane that the tanker stood on stays in the list across breaks.
 
 import random
+import ../demo/countryside { send }
 import ../tripcoder { Fix, RoadMap, Segment, Stop, decode, encode, join }
 import ./helpers/checks { expect_legs }
 import ./helpers/logs { journey, second, stop, with_noise, with_wild }
 import ./helpers/maps { junction_nodes, junction_segments, meters, with_close_nodes }
-import ./helpers/trips { cut, cuts_each, roads_of, send }
+import ./helpers/trips { cut, cuts_each, roads_of }
 
 // The lane is segment 2, and is 120 m long.
 fn farm() -> RoadMap {

@@ -1,11 +1,12 @@
 // A scrap of side road beside a break doesn't change the list.
 
 import random
+import ../demo/countryside { send }
 import ../tripcoder { Fix, RoadLeg, RoadMap, Segment, join }
 import ./helpers/checks { expect_legs }
 import ./helpers/logs { journey, second, with_wild }
 import ./helpers/maps { meters, with_close_nodes }
-import ./helpers/trips { cut, drives, pick, roads_of, send, uploaded }
+import ./helpers/trips { cut, drives, pick, roads_of, uploaded }
 
 //              5 --(5)-- 4
 //              |         |

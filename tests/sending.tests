@@ -1,9 +1,10 @@
+import ../demo/countryside { send }
 import ../tripcoder {
   PartLabel, decode, encode, first_part, map_fingerprint, next_part, part_label,
 }
 import ./helpers/logs { left_turn, stop }
 import ./helpers/maps { junction, moved_junction }
-import ./helpers/trips { cut, send, three_parts }
+import ./helpers/trips { cut, three_parts }
 
 test "a part tells its round, its number and its map, without the map" {
   (round, number) = (each(u32(0), 7, 4_294_967_295), each(0..3))

@@ -1,7 +1,7 @@
 // Stops and waits that go on from one part into the next.
 
 import random
-import ../demo/countryside { Countryside }
+import ../demo/countryside { Countryside, Day, send }
 import ../tripcoder {
   Fix, PartRange, Point, RoadMap, decode, encode, Segment, Stop, Tolerance, Trip, join,
 }
@@ -9,7 +9,7 @@ import ./helpers/checks { joined_trip }
 import ./helpers/drawn { Approach }
 import ./helpers/logs { farm_visit, journey, left_turn, roadworks, second, stop, with_noise }
 import ./helpers/maps { junction, straight_road, village_nodes, village_segments }
-import ./helpers/trips { Batch, cut, cuts_each, drives, pick, send, stands_still }
+import ./helpers/trips { cut, cuts_each, drives, pick, stands_still }
 
 fn on_straight_road(fixes: [Fix], stops: [Stop], cuts: [Int], tolerance: Tolerance = 1500) -> Trip {
   joined_trip(straight_road, [Segment { from: 0, to: 1 }], cut(fixes, stops, cuts), tolerance)
@@ -18,9 +18,9 @@ fn on_straight_road(fixes: [Fix], stops: [Stop], cuts: [Int], tolerance: Toleran
 test "a stop in a yard stands still across a cut" {
   fixes = left_turn()[..50] + journey([(50, 600, 40), (250, 600, 40)])
   sent = send(junction(), [
-    Batch { fixes: fixes[..150] },
-    Batch { fixes: fixes[150..], stops: [stop(17, 50, 250)] },
-    Batch { stops: [stop(3, 10, 20)] },
+    Day { fixes: fixes[..150] },
+    Day { fixes: fixes[150..], stops: [stop(17, 50, 250)] },
+    Day { stops: [stop(3, 10, 20)] },
   ])
 
   trip = join(junction(), pick(sent, [2, 1, 0])).trip

@@ -2,13 +2,14 @@
 
 import codec
 import random
+import ../demo/countryside { send }
 import ../tripcoder { Fix, RoadLeg, RoadMap, Segment, Trip, decode, join }
 import ./helpers/checks { expect_legs }
 import ./helpers/logs { journey, second, with_noise }
 import ./helpers/maps {
   at_angle, junction_nodes, junction_segments, meters, road_through, with_close_nodes,
 }
-import ./helpers/trips { cut, roads_of, send, uploaded }
+import ./helpers/trips { cut, roads_of, uploaded }
 
 test "a turn is near its furthest fix on a road with a node each 10 m" {
   map = road_through(List.filled_by(201, at => meters(10 * at, 0)))

@@ -3,9 +3,9 @@
 import ../../coder/fitting
 import ../../coder/handover { Handover }
 import ../../coder/parts { Part }
+import ../../demo/countryside { Day, send }
 import ../../tripcoder { Point, RoadLeg, RoadMap, Segment, Tolerance, Trip, join }
 import ./logs { second }
-import ./trips { Batch, send }
 
 // Whether each segment can be driven, in a direction that it allows, from where the last one ended.
 pub fn can_be_driven(route: [Segment]) -> Bool {
@@ -21,7 +21,7 @@ pub fn can_be_driven(route: [Segment]) -> Bool {
 }
 
 // Falling back to coordinates keeps the promises, but means that there's a bug.
-fn expect_matched(map: RoadMap, batches: [Batch], sent: [List<u8>], tolerance: Tolerance) {
+fn expect_matched(map: RoadMap, batches: [Day], sent: [List<u8>], tolerance: Tolerance) {
   var left: Handover? = none
   for index, batch in batches {
     opened = Part.open(sent[index])
@@ -36,7 +36,7 @@ fn expect_matched(map: RoadMap, batches: [Batch], sent: [List<u8>], tolerance: T
 }
 
 // Checks that a trip has just these batches' fixes and stops, and routes that never jump.
-pub fn expect_holds(trip: Trip, segments: [Segment], batches: [Batch], tolerance: Tolerance) {
+pub fn expect_holds(trip: Trip, segments: [Segment], batches: [Day], tolerance: Tolerance) {
   fixes = batches.flat_map(batch => batch.fixes)
   expect trip.stops == batches.flat_map(batch => batch.stops)
   expect trip.start() == fixes.first()?.time and trip.end() == fixes.last()?.time
@@ -55,7 +55,7 @@ pub fn expect_holds(trip: Trip, segments: [Segment], batches: [Batch], tolerance
 pub fn joined_trip(
   nodes: [Point],
   segments: [Segment],
-  batches: [Batch],
+  batches: [Day],
   tolerance: Tolerance = 1500,
 ) -> Trip {
   map = RoadMap(nodes, segments)

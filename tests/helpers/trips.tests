@@ -1,8 +1,7 @@
 // Ways to send a log, whole or in parts, and to read the trip that comes back.
 
-import ../../tripcoder {
-  Fix, Point, RoadLeg, RoadMap, Stop, Tolerance, Trip, decode, encode, first_part, next_part,
-}
+import ../../demo/countryside { Day, send }
+import ../../tripcoder { Fix, Point, RoadLeg, RoadMap, Stop, Tolerance, Trip, decode, encode }
 import ./logs { left_turn, second }
 import ./maps { junction }
 
@@ -10,13 +9,10 @@ pub fn uploaded(map: RoadMap, fixes: [Fix], tolerance: Tolerance = 1500) -> Trip
   decode(map, encode(map, fixes, [], tolerance))
 }
 
-// What the tanker hands over for one part.
-pub data Batch { fixes: List<Fix> = [], stops: List<Stop> = [] }
-
 // Starts a new batch at each of these indexes. A stop goes with the first fix that's not before its
 // end, or else in the last batch.
-pub fn cut(fixes: [Fix], stops: [Stop], cuts: [Int]) -> List<Batch> {
-  var batches = List.filled(cuts.size + 1, Batch {})
+pub fn cut(fixes: [Fix], stops: [Stop], cuts: [Int]) -> List<Day> {
+  var batches = List.filled(cuts.size + 1, Day {})
   for index, fix in fixes {
     batches[cuts.partition_point(at => at <= index)].fixes.push(fix)
   }
@@ -32,24 +28,6 @@ pub fn cut(fixes: [Fix], stops: [Stop], cuts: [Int]) -> List<Batch> {
 // Returns the cuts that make parts of `size` fixes, after a first part of `first`.
 pub fn cuts_each(size: Int, first: Int, count: Int) -> List<Int> {
   List.filled_by(max(count - first, 0).ceil_div(size), index => first + index * size)
-}
-
-pub fn send(
-  map: RoadMap,
-  batches: [Batch],
-  tolerance: Tolerance = 1500,
-  round: u32 = 7,
-) -> List<List<u8>> {
-  var sent = List<List<u8>>()
-  for index, batch in batches {
-    is_last = index == batches.size - 1
-    sent.push(match sent.last() {
-      none => first_part(map, round, tolerance, batch.fixes, batch.stops, is_last)
-      some(latest) => next_part(map, latest, batch.fixes, batch.stops, is_last)
-    })
-  }
-
-  sent
 }
 
 // Seconds 0 to 49, 50 to 99 and 100 to 150 of the left turn.
