@@ -8,8 +8,8 @@ import ./tests/helpers/checks { expect_holds, expect_sound_listings }
 import ./tests/helpers/drawn { Approach, Extremes, Node, Sample, Tangle, Wandering, segments_of }
 import ./tests/helpers/logs { farm_visit, journey, left_turn, roadworks, second, stop, with_wild }
 import ./tests/helpers/maps {
-  junction, junction_nodes, junction_segments, meters, roundabout, straight_road, village,
-  village_nodes, village_segments,
+  junction, junction_nodes, junction_segments, meters, nodes_each, road_through, roundabout,
+  segments_through, straight_road, village, village_nodes, village_segments,
 }
 import ./tests/helpers/trips { stands_still }
 
@@ -263,7 +263,7 @@ test "a round with gaps, wild fixes, doubling back and one-way lanes is reproduc
 
 // Returns the trip that a log comes back as, on one road that runs through these nodes.
 fn trip_along(nodes: [Point], fixes: [Fix], stops: [Stop], tolerance: Tolerance) -> Trip {
-  segments = List.filled_by(nodes.size - 1, at => Segment { from: u32(at), to: u32(at + 1) })
+  segments = segments_through(nodes)
   expect_faithful(nodes, segments, fixes, stops, tolerance)
   map = RoadMap(nodes, segments)
   decode(map, encode(map, fixes, stops, tolerance))
@@ -301,7 +301,7 @@ test "a segment of no length counts as a centimeter" {
 
 test "a wild fix further along the same road isn't driven to" {
   spacing = each(2000, 50)
-  nodes = List.filled_by(2000 / spacing + 1, index => meters(index * spacing, 0))
+  nodes = nodes_each(spacing, 2000)
   var fixes = journey([(0, 100, 0), (80, 900, 0)])
   fixes[40].position.x += each(100_000, 15_000, -15_000, -45_000)
 
@@ -313,7 +313,7 @@ test "a wild fix further along the same road isn't driven to" {
 
 test "a gap is driven at 249 km/h, but not at 251" {
   (speed, spacing) = (each(249, 251), each(30_000, 500))
-  nodes = List.filled_by(30_000 / spacing + 1, index => meters(index * spacing, 0))
+  nodes = nodes_each(spacing, 30_000)
   fixes = [
     Fix { time: second(0), position: meters(100, 0) },
     Fix { time: second(360), position: meters(100 + 100 * speed, 0) },
@@ -437,7 +437,7 @@ test "a wait stands still off-road, if no point of the road suits any minute of 
 
 test "a stored upload that has its wait off-road still decodes that way" {
   hex = "01a6ac438f49d6fb584ee5fd08ff9945ca2620001209a1988c1fbe603af90010ff42709a3e080e002321dcf2"
-  map = RoadMap(straight_road, [Segment { from: 0, to: 1 }])
+  map = road_through(straight_road)
   decoded = decode(map, try codec.from_hex(hex))
   expect drive_times(decoded) == [(second(0), second(26)), (second(124), second(150))]
   expect decoded.road_legs().sum(leg => leg.distance) == 24_000 and stands_still(decoded, 27, 123)

@@ -1,7 +1,7 @@
 import random
 import ./road_map { Edge, Segment }
 import ../tests/helpers/logs { second, stop }
-import ../tests/helpers/maps { meters }
+import ../tests/helpers/maps { meters, road_through }
 
 // In so small a world, stops often overlap, and every place can be tried.
 type Near = i32 where 0 <= it <= 15
@@ -166,7 +166,7 @@ test "a stop that stands still without the roads also does with them" (seed: Int
 }
 
 test "a stop whose place is only found with the wait around it keeps that wait" {
-  map = RoadMap([Point { x: 0, y: 10 }, Point { x: 15, y: 10 }], [Segment { from: 0, to: 1 }])
+  map = road_through([Point { x: 0, y: 10 }, Point { x: 15, y: 10 }])
   fixes = logged([
     (0, 5, 13),
     (49, 10, 13),

@@ -2,7 +2,7 @@ import random
 import ./log { Fix }
 import ./road_map { Segment }
 import ../tests/helpers/logs { farm_visit, journey, second, with_noise }
-import ../tests/helpers/maps { meters, village }
+import ../tests/helpers/maps { meters, nodes_each, road_through, village }
 
 // Returns the edges entered, as in "0 1' off", where ' marks a segment that's driven backward.
 fn path_on(map: RoadMap, fixes: [Fix]) -> Text {
@@ -80,8 +80,7 @@ test "of two roads within tolerance, the nearer is chosen" (seed: Int) {
 }
 
 test "a road with a node every meter is followed" (seed: Int) {
-  nodes = List.filled_by(501, x => meters(x, 0))
-  map = RoadMap(nodes, List.filled_by(500, x => Segment { from: u32(x), to: u32(x + 1) }))
+  map = road_through(nodes_each(1, 500))
   words = path_on(map, with_noise(journey([(0, 50, 0), (40, 450, 0)]), seed))
   expect words.contains("199 200 201") and not words.contains("off")
 }

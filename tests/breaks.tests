@@ -6,7 +6,8 @@ import ../tripcoder { Fix, Point, RoadLeg, RoadMap, Segment, Tolerance, Trip, de
 import ./helpers/checks { expect_legs }
 import ./helpers/logs { journey, left_turn, second, with_noise, with_wild }
 import ./helpers/maps {
-  junction, junction_nodes, junction_segments, meters, moved_junction, road_through, village,
+  junction, junction_nodes, junction_segments, meters, moved_junction, nodes_each, road_through,
+  village,
 }
 import ./helpers/trips { cut, cuts_each, pick, uploaded }
 
@@ -211,7 +212,7 @@ test "a break doesn't lead the wrong way along a one-way lane" {
 
 // A straight road of 2 km, with a node at each `spacing` meters.
 fn straight(spacing: Int, is_one_way: Bool = false) -> RoadMap {
-  road_through(List.filled_by(2000 / spacing + 1, at => meters(at * spacing, 0)), is_one_way)
+  road_through(nodes_each(spacing, 2000), is_one_way)
 }
 
 fn x_at(trip: Trip, time: Moment) -> Int {

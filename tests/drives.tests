@@ -6,7 +6,8 @@ import ../tripcoder { Fix, JoinError, Point, RoadMap, Segment, Trip, join }
 import ./helpers/checks { joined_trip }
 import ./helpers/logs { journey, left_turn, second, with_noise }
 import ./helpers/maps {
-  junction, junction_nodes, junction_segments, meters, village_nodes, village_segments,
+  junction, junction_nodes, junction_segments, meters, nodes_each, road_through, segments_through,
+  village_nodes, village_segments,
 }
 import ./helpers/trips { cut, cuts_each, drives, pick, three_parts }
 
@@ -55,8 +56,7 @@ test "the limit is on the segments of the joined trip" {
 }
 
 test "the roads between two parts count toward the limit" {
-  nodes = List.filled_by(11, index => meters(100 * index, 0))
-  map = RoadMap(nodes, List.filled_by(10, at => Segment { from: u32(at), to: u32(at + 1) }))
+  map = road_through(nodes_each(100, 1000))
   fixes = [0, 1, 90].map(now => journey([(0, 50, 0), (90, 950, 0)])[now]).list()
   sent = send(map, cut(fixes, [], [2]))
   expect join(map, sent, 10).trip.road_legs()[0].segments.size == 10
@@ -67,8 +67,8 @@ test "the roads between two parts count toward the limit" {
 test "no cut repeats a segment or a distance, however slow and noisy the drive" (seed: Int) {
   var rng = random.new(seed)
   (tolerance, spacing) = (each(500, 1500, 30_000), try rng.choice([1000, 10]))
-  nodes = List.filled_by(4000 / spacing + 1, at => meters(at * spacing, 0))
-  segments = List.filled_by(nodes.size - 1, at => Segment { from: u32(at), to: u32(at + 1) })
+  nodes = nodes_each(spacing, 4000)
+  segments = segments_through(nodes)
 
   // It starts briskly, so that the first part knows which way it faces.
   (noise, speed) = (rng.below(min(tolerance, 10_000) - 1), rng.below(1000))

@@ -5,7 +5,7 @@ import ../demo/countryside { send }
 import ../tripcoder { Fix, RoadLeg, RoadMap, Segment, join }
 import ./helpers/checks { expect_legs }
 import ./helpers/logs { journey, second, with_wild }
-import ./helpers/maps { meters, with_close_nodes }
+import ./helpers/maps { meters, segments_through, with_close_nodes }
 import ./helpers/trips { cut, drives, pick, roads_of, uploaded }
 
 //              5 --(5)-- 4
@@ -82,7 +82,7 @@ fn ladder(
   nodes = [0, 700, 700 + gap, 3000].map(x => meters(x, 0)).list()
     + [meters(700, depth), meters(700 + gap, depth)]
 
-  var segments = List.filled_by(3, at => Segment { from: u32(at), to: u32(at + 1) })
+  var segments = segments_through(nodes[..4])
   for (from, to) in [(1, 4), (2, 5)] {
     side = Segment { from: u32(from), to: u32(to), is_one_way: rng.chance(0.6) }
     segments.push(

@@ -8,11 +8,11 @@ import ../tripcoder {
 import ./helpers/checks { joined_trip }
 import ./helpers/drawn { Approach }
 import ./helpers/logs { farm_visit, journey, left_turn, roadworks, second, stop, with_noise }
-import ./helpers/maps { junction, straight_road, village_nodes, village_segments }
+import ./helpers/maps { junction, segments_through, straight_road, village_nodes, village_segments }
 import ./helpers/trips { cut, cuts_each, drives, pick, stands_still }
 
 fn on_straight_road(fixes: [Fix], stops: [Stop], cuts: [Int], tolerance: Tolerance = 1500) -> Trip {
-  joined_trip(straight_road, [Segment { from: 0, to: 1 }], cut(fixes, stops, cuts), tolerance)
+  joined_trip(straight_road, segments_through(straight_road), cut(fixes, stops, cuts), tolerance)
 }
 
 test "a stop in a yard stands still across a cut" {
@@ -129,7 +129,7 @@ test "a cut near either end of a wait doesn't take the tanker off the road" {
 fn expect_one_drive(seed: Int, tolerance: Tolerance) {
   var rng = random.new(seed)
   Approach { nodes, fixes, arrived, departed } = Approach(edit rng, tolerance)
-  segments = List.filled_by(nodes.size - 1, at => Segment { from: u32(at), to: u32(at + 1) })
+  segments = segments_through(nodes)
   stops: List<Stop> = each([], [stop(1, arrived, departed)], [stop(1, arrived + 20, arrived + 30)])
 
   // The first part has to go far enough to show which way the tanker faces.

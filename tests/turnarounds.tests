@@ -7,12 +7,12 @@ import ../tripcoder { Fix, RoadLeg, RoadMap, Segment, Trip, decode, join }
 import ./helpers/checks { expect_legs }
 import ./helpers/logs { journey, second, with_noise }
 import ./helpers/maps {
-  at_angle, junction_nodes, junction_segments, meters, road_through, with_close_nodes,
+  at_angle, junction_nodes, junction_segments, meters, nodes_each, road_through, with_close_nodes,
 }
 import ./helpers/trips { cut, roads_of, uploaded }
 
 test "a turn is near its furthest fix on a road with a node each 10 m" {
-  map = road_through(List.filled_by(201, at => meters(10 * at, 0)))
+  map = road_through(nodes_each(10, 2000))
   tolerance = each(1500, 5000, 10_000)
   trip = uploaded(map, journey([(0, 200, 0), (60, 500, 0), (120, 200, 0)]), tolerance)
   [leg] = trip.road_legs() else panic("the drive is broken")
@@ -92,9 +92,9 @@ test "a turn doesn't go on past a dead end, or along a one-way road" {
 
 test "close nodes don't move a turn that's beside a cut" {
   batches = cut(journey([(0, 200, 0), (60, 500, 0), (120, 200, 0)]), [], [each(50..=75)])
-  (tolerance, road) = (each(1500, 5000), [meters(0, 0), meters(2000, 0)])
+  tolerance = each(1500, 5000)
   turns = [2000, 10].map(spacing => {
-    (map, _) = with_close_nodes(road, [Segment { from: 0, to: 1 }], spacing)
+    map = road_through(nodes_each(spacing, 2000))
     trip = join(map, send(map, batches, tolerance)).trip
     [leg] = trip.road_legs() else panic("the drive is broken")
     turn_of(trip, leg)
@@ -105,7 +105,7 @@ test "close nodes don't move a turn that's beside a cut" {
 
 test "a stored upload that has its turn early still decodes that way" {
   hex = "01747123f20b8b096e4ee4fd08ff9945ca26200010a95c8df411ec4011452891c90c8d660801809a5c8cd5"
-  map = road_through(List.filled_by(201, at => meters(10 * at, 0)))
+  map = road_through(nodes_each(10, 2000))
   [leg] = decode(map, try codec.from_hex(hex)).road_legs() else panic("the drive is broken")
   expect leg.distance == 55_501 and leg.segments.size == 56 and leg.segments.max() == 48
 }

@@ -64,12 +64,18 @@ pub fn moved_junction() -> RoadMap {
   RoadMap(nodes, junction_segments)
 }
 
+// Returns nodes along the x axis, one each `spacing` meters from 0 to `length`.
+pub fn nodes_each(spacing: Int, length: Int) -> List<Point> {
+  List.filled_by(length / spacing + 1, at => meters(at * spacing, 0))
+}
+
+// Joins each node to the next.
+pub fn segments_through(nodes: [Point], is_one_way: Bool = false) -> List<Segment> {
+  List.filled_by(nodes.size - 1, at => Segment { from: u32(at), to: u32(at + 1), is_one_way })
+}
+
 pub fn road_through(nodes: [Point], is_one_way: Bool = false) -> RoadMap {
-  RoadMap(nodes, List.filled_by(nodes.size - 1, at => Segment {
-    from: u32(at),
-    to: u32(at + 1),
-    is_one_way,
-  }))
+  RoadMap(nodes, segments_through(nodes, is_one_way))
 }
 
 // Returns the map with a node at least each `spacing` meters along every segment, and for each of
