@@ -2,13 +2,14 @@
 // or take a time that grows with the square of its size.
 
 import random
-import tripcoder { Fix, Point, RoadMap, Segment, Stop, Tolerance }
+import tripcoder { Fix, RoadMap, Segment, Stop, Tolerance }
 import ../coder/fitting
 import ../coder/upload as format
 import ../demo/countryside { Countryside }
+import ./shared/growth { check_growth, start_of }
+import ./shared/inputs { links, logged, point }
 
 const time_limit = 60s
-const timing_noise = 2s
 
 fn main() {
   land = Countryside(60, 1)
@@ -83,11 +84,10 @@ fn run(name: Str, map: RoadMap, fixes: [Fix], stops: [Stop], tolerance: Toleranc
   Console.print("{name}: {fixes.size} fixes in {upload.size} bytes and {elapsed.ms()} ms")
   if elapsed > time_limit { panic("encoding took too long") }
 
-  // The whole log should take about 16 times as long as this part, and its square would be 256.
-  early_fixes = fixes[..fixes.size / 16]
+  early_fixes = start_of(fixes)
   early_stops = stops.filter(stop => stop.arrived < fixes[early_fixes.size].time)
   (_, early) = timed_upload(map, early_fixes, early_stops, tolerance)
-  if elapsed > early * 64 + timing_noise { panic("the time grows much faster than the log") }
+  check_growth("encoding", early, elapsed, noise: 2s)
 
   if upload != format.write(map, fitting.fit_trip(map, fixes, stops, tolerance)) {
     panic("the matched trip didn't reproduce its log")
@@ -105,15 +105,6 @@ fn timed_upload(
   (upload, Clock.monotonic() - started)
 }
 
-fn point(x: Int, y: Int) -> Point { Point { x: i32(x), y: i32(y) } }
-
-fn logged(positions: [Point], interval: Duration) -> List<Fix> {
-  List.filled_by(positions.size, index => Fix {
-    time: Moment.epoch() + interval * index,
-    position: positions[index],
-  })
-}
-
 // Many roads that fan out from the origin.
 fn star(roads: Size) -> RoadMap {
   nodes = [point(0, 0)] + List.filled_by(roads, index => point(100 * index, 100 * (roads - index)))
@@ -122,5 +113,5 @@ fn star(roads: Size) -> RoadMap {
 
 fn straight(meters: Size) -> RoadMap {
   nodes = List.filled_by(meters + 1, index => point(100 * index, 0))
-  RoadMap(nodes, List.filled_by(meters, index => Segment { from: u32(index), to: u32(index + 1) }))
+  RoadMap(nodes, links(nodes.size))
 }

@@ -2,10 +2,10 @@
 // the time to join can't grow with the square of the parts.
 
 import random
-import tripcoder { Fix, Point, RoadMap, Segment }
+import tripcoder { Fix, RoadMap }
 import ../demo/countryside { Countryside, Day, send }
-
-const timing_noise = 1s
+import ./shared/growth { check_growth, start_of }
+import ./shared/inputs { links, logged, point }
 
 fn main() {
   land = Countryside(60, 1)
@@ -25,12 +25,8 @@ fn main() {
   run("a wild fix each second", map, Day { fixes: wild }.split(3))
 
   // Each part is one wait, of which a point of the road only suits a little.
-  crawl = List.filled_by(112_000, index => Fix {
-    time: Moment.epoch() + 100ms * index,
-    position: Point { x: i32(2 * index), y: 1499 },
-  })
-
-  road = RoadMap([Point { x: 0, y: 0 }, Point { x: 300_000, y: 0 }], [Segment { from: 0, to: 1 }])
+  crawl = logged(List.filled_by(112_000, index => point(2 * index, 1499)), 100ms)
+  road = RoadMap([point(0, 0), point(300_000, 0)], links(2))
   run("a crawl that only just suits the road", road, Day { fixes: crawl }.split(700))
 }
 
@@ -38,27 +34,19 @@ fn main() {
 fn endless_drive(land: Countryside) -> Day {
   lane = land.lanes[0][0]
   lap = lane + lane[1..lane.size - 1].reversed()
-  Day {
-    fixes: List.filled_by(500_000, index => Fix {
-      time: Moment.epoch() + 5s * index,
-      position: land.nodes[lap[index % lap.size]],
-    }),
-  }
+  Day { fixes: logged(List.filled_by(500_000, index => land.nodes[lap[index % lap.size]]), 5s) }
 }
 
 fn run(name: Str, map: RoadMap, batches: [Day]) {
-  (_, early_making, early_joining) = timed_round(map, batches[..batches.size / 16])
+  (_, early_making, early_joining) = timed_round(map, start_of(batches))
   (legs, making, joining) = timed_round(map, batches)
   Console.print(
     "{name}: {batches.size} parts and {legs} road legs,"
       + " made in {making.ms()} ms and joined in {joining.ms()} ms"
   )
 
-  // The whole round should take about 16 times as long as its start, and its square would be 256.
-  if making > early_making * 64 + timing_noise { panic("late parts take much longer to make") }
-  if joining > early_joining * 64 + timing_noise {
-    panic("joining grows much faster than the round")
-  }
+  check_growth("making parts", early_making, making)
+  check_growth("joining", early_joining, joining)
 }
 
 // Returns how many road legs the round has, and the times to make it and to join it.

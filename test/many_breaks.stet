@@ -1,9 +1,9 @@
 // Lists long and awkward trips across their breaks. The time can't grow with the square of those.
 
-import tripcoder { Fix, Point, RoadMap, Segment }
+import tripcoder { Fix, RoadMap, Segment }
 import ../demo/countryside { Countryside, with_wild_fixes }
-
-const timing_noise = 1s
+import ./shared/growth { check_growth, start_of }
+import ./shared/inputs { links, logged, point }
 
 fn main() {
   land = Countryside(60, 1)
@@ -40,12 +40,10 @@ fn main() {
 
 // Returns how many legs are listed.
 fn run(name: Str, map: RoadMap, fixes: [Fix], longest_break: Duration) -> Size {
-  (_, _, early) = timed_listing(map, fixes[..fixes.size / 16], longest_break)
+  (_, _, early) = timed_listing(map, start_of(fixes), longest_break)
   (before, after, elapsed) = timed_listing(map, fixes, longest_break)
   Console.print("{name}: {before} road legs are listed as {after} in {elapsed.ms()} ms")
-
-  // The whole log should take about 16 times as long as its start, and its square would be 256.
-  if elapsed > early * 64 + timing_noise { panic("the time grows much faster than the log") }
+  check_growth("listing", early, elapsed)
   after
 }
 
@@ -55,18 +53,4 @@ fn timed_listing(map: RoadMap, fixes: [Fix], longest_break: Duration) -> (Size, 
   listed = trip.road_legs_across(map, longest_break)
   elapsed = Clock.monotonic() - started
   (trip.road_legs().size, listed.size, elapsed)
-}
-
-fn point(x: Int, y: Int) -> Point { Point { x: i32(x), y: i32(y) } }
-
-fn logged(positions: [Point]) -> List<Fix> {
-  List.filled_by(positions.size, index => Fix {
-    time: Moment.epoch() + 1s * index,
-    position: positions[index],
-  })
-}
-
-// Joins each of this many nodes to the next.
-fn links(count: Size) -> List<Segment> {
-  List.filled_by(count - 1, index => Segment { from: u32(index), to: u32(index + 1) })
 }
