@@ -7,7 +7,7 @@ fn visited(grid: Grid, center: Point, radius: Tolerance) -> Set<u32> {
   found
 }
 
-test "it finds each line that a search of them all does" (seed: Int) {
+test "a grid finds each line that a search of them all does" (seed: Int) {
   var rng = random.new(seed), lines = List<Line>()
   for index in 0..60 {
     (x, y) = (rng.below(4000) - 2000, rng.below(4000) - 2000)
@@ -28,7 +28,7 @@ test "it finds each line that a search of them all does" (seed: Int) {
   }
 }
 
-test "it looks at few of the lines that are far away" {
+test "a grid looks at few of the lines that are far away" {
   lines = List.filled_by(10_000, index => {
     (x, y) = (index % 100 * 200, index / 100 * 200)
     Line(meters(x, y), meters(x + 200, y))

@@ -71,7 +71,7 @@ test "no wild fixes and cuts during a wait add a turn or a road" (seed: Int) {
   expect_no_false_turns(seed)
 }
 
-test "that includes a leg that turns twice before the tanker pulls away" {
+test "a false start that turns twice before the tanker pulls away is left out" {
   expect_no_false_turns(each(6768, 19_407, 25_045))
 }
 
@@ -81,7 +81,7 @@ test "a real turn just after a break is kept, with its distance" {
   expect_legs(listed, [(0, 100, [0, 0], 1000)])
 }
 
-test "so is a short trip up a lane that only the later leg has" {
+test "a short trip up a lane is kept, though only the leg after the break has it" {
   drive = journey([(0, 500, 0), (50, 1000, 0), (62, 1000, 60), (74, 1000, 0), (124, 1500, 0)])
   trip = uploaded(junction(), with_wild(drive, [50, 51, 52, 53, 54, 55], 4000, 4000))
   expect trip.road_legs().map(leg => leg.segments) == [[0], [2, 2, 1]]

@@ -48,7 +48,7 @@ test "a noisy fix beside a junction, after a wild one, adds no roads" {
   expect_legs(uploaded(map, fixes).road_legs_across(map, 30s), [(0, 120, [0, 1, 2], 1800)])
 }
 
-test "nor does it after a run of wild fixes" {
+test "a noisy fix beside a junction, after a run of wild ones, adds no roads" {
   var fixes = with_wild(straight_drive(), List.filled_by(15, index => 45 + index))
   fixes[60].position = meters(986, 6)
   map = side_roads(each(0..3))
@@ -146,7 +146,7 @@ test "a scrap of side road beside a break adds no roads, and doesn't end the leg
   expect_main_road(seed)
 }
 
-test "that includes pauses at two junctions in a row, and a turn after one" {
+test "scraps at two junctions in a row, or with a turn after one, add no roads" {
   expect_main_road(each(1315, 1903, 6372, 13_966, 29_356))
 }
 

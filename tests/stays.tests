@@ -76,7 +76,7 @@ test "a stop stays where it was left for as long as that place suits it" (seed: 
   expect_stays(seed)
 }
 
-test "that includes a stop too noisy to be a wait, and one that's sent a fix at a time" {
+test "a stop stays where it was left, even if it's too noisy for a wait or sent a fix at a time" {
   expect_stays(each(56, 5_656_452_197_041))
 }
 
@@ -145,7 +145,7 @@ test "no cuts in slowing for a wait and pulling away take the tanker off the roa
   expect_one_drive(seed, each(500, 1500, 5000, 30_000))
 }
 
-test "nor does a cut early in a wait that follows over a minute of creeping" {
+test "a cut early in a wait, after over a minute of creeping, doesn't split the drive" {
   (seed, tolerance) = each((1605, 1500), (1626, 1500), (2498, 5000))
   expect_one_drive(seed, tolerance)
 }
