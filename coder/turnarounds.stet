@@ -98,9 +98,9 @@ fn Turnaround.find(
 
   road = road_beyond(map, edge, reach - line.length, target)
   var count = 0, offset = Int(line.length), least_miss = line.end.distance(target)
-  for index, piece in road {
-    (nearest, distance) = map.line(piece.edge).nearest(target, piece.length)
-    doubt = if piece.is_past_junction { min(radius / 2, widest_noise) } else { 0 }
+  for index, prefix in road {
+    (nearest, distance) = map.line(prefix.edge).nearest(target, prefix.length)
+    doubt = if prefix.is_past_junction { min(radius / 2, widest_noise) } else { 0 }
     miss = distance + F64(doubt)
     if miss < least_miss { (count, offset, least_miss) = (index + 1, nearest, miss) }
   }
@@ -109,20 +109,20 @@ fn Turnaround.find(
 }
 
 // The first `length` of an edge.
-data Piece { edge: Edge, length: Int, is_past_junction: Bool }
+data EdgePrefix { edge: Edge, length: Int, is_past_junction: Bool }
 
 // Returns up to `length` of the two-way road that follows an edge. At a junction it takes the
 // branch that comes nearest to `target`, or ends if there's none.
-fn road_beyond(map: RoadMap, edge: Edge, length: Int, target: Point?) -> List<Piece> {
+fn road_beyond(map: RoadMap, edge: Edge, length: Int, target: Point?) -> List<EdgePrefix> {
   proved require map.has(edge)
-  claim every piece in result {
-    map.has(piece.edge) and 0 <= piece.length <= map.line(piece.edge).length
+  claim every prefix in result {
+    map.has(prefix.edge) and 0 <= prefix.length <= map.line(prefix.edge).length
   }
 
   claim never panics
   claim terminates
 
-  var pieces = List<Piece>(), last = edge, left = length, is_past_junction = false
+  var prefixes = List<EdgePrefix>(), last = edge, left = length, is_past_junction = false
   while left > 0 {
     decreases left
 
@@ -135,9 +135,14 @@ fn road_beyond(map: RoadMap, edge: Edge, length: Int, target: Point?) -> List<Pi
       none => if is_past_junction { break } else { two_way.first() else break }
     }
 
-    pieces.push(Piece { edge: last, length: min(map.line(last).length, left), is_past_junction })
+    prefixes.push(EdgePrefix {
+      edge: last,
+      length: min(map.line(last).length, left),
+      is_past_junction,
+    })
+
     left -= map.line(last).length
   }
 
-  pieces
+  prefixes
 }
