@@ -33,9 +33,8 @@ A place *suits* some fixes if it's within tolerance of them all, with a centimet
 
 ## Matching to the roads
 The *allowance* for noise is the tolerance, or 100 m if that's less.
-- A fix more than 100 m from every road is off-road, however wide the tolerance, and so is driving the wrong way along a one-way segment. A nearer fix may be off-road too, as when it's within tolerance by less than a centimeter, or is in a halt that the tanker reached and left by an unmapped track.
-- A gap in the log is filled with the shortest likely roads. If there are none, or they're over about three times the straight line, or they'd need over 250 km/h, the trip goes off-road for a fix instead.
-- That speed limit holds between any two fixes of a road leg. It's measured between the points that they're matched to, with the allowance at each end. So at 15 m and a fix each second, a wild fix on the road within 99 m of the last one can still be taken for a drive, or within 129 m if noise had put that one behind.
+- A fix that's near a road may still be off-road, as when it's within tolerance by less than a centimeter, or is in a halt that the tanker reached and left by an unmapped track.
+- The limit of 250 km/h holds between any two fixes of a road leg. It's measured between the points that they're matched to, with the allowance at each end. So at 15 m and a fix each second, a wild fix on the road within 99 m of the last one can still be taken for a drive, or within 129 m if noise had put that one behind.
 - A stop or a wait stands still from its first slow fix, so the drive to it may be six allowances long however frequent the fixes, if it lasts long enough to have driven the excess. Its first fix still has to be within the speed limit of the one before, in a straight line.
 - A turn in the middle of a two-way road doesn't end a leg. It's stored near the furthest fix, however close the nodes are, or up to the allowance short of it if there wasn't time to drive there. Noise could take a fix past a junction, so a turn stays there unless going on is nearer to that fix by half the tolerance, or by 10 m.
 - Two road legs always have an off-road leg or a missing part between them.
@@ -53,7 +52,7 @@ The *allowance* for noise is the tolerance, or 100 m if that's less.
 
 ## Joining parts
 - Stops come in the order of the parts' numbers, and then as they were given.
-- Between the fixes on either side of a missing part there's no position and no road leg, even if that part had no fixes.
+- A missing part leaves a hole with no position and no road leg, even if that part had no fixes.
 - An empty list joins into a trip whose tolerance is 0.
 - Of two parts that can't belong together, the one that's named is the later in the list if they differ in round or share a number, and otherwise the one with the higher number.
 - Parts that aren't neighbors can't be told to come from different histories of one round, unless their times clash. A part with no fixes remembers the last time that was sent, so that time can clash too.
@@ -61,8 +60,8 @@ The *allowance* for noise is the tolerance, or 100 m if that's less.
 - `decode` and `map_fingerprint` refuse a part as `:unknown_version(129)`.
 
 ## Listing across breaks
-- Each break is judged alone, from the end of one road leg to the start of the next. One with a farm visit or a stop in it is like any other, and its off-road distance isn't counted. So rule 14 doesn't cover a stop that's off-road.
-- A break is filled with the shortest roads, and a turn in the road counts as 200 m. It still ends the leg, however short it is, if there are none, or they're 100 m more than 250 km/h allows, or they're over three times as long as the way that the trip's positions went, plus 400 m. Each leg's end is allowed the tolerance too.
+- Each break is judged alone, and is filled with the shortest roads, where a turn in the road counts as 200 m.
+- A break with a farm visit or a stop in it is like any other, and its off-road distance isn't counted. So rule 14 doesn't cover a stop that's off-road.
 - A turn that a break hides is listed where one of the legs ends, so the road beyond that is lost.
 - A *scrap* is up to twice the tolerance of road beside a break, and may be a whole road leg, as in a pause at a junction between two wild fixes. It's left out if there's a shorter way without it, or one without a turn, however far apart the legs are, and even if both have it. If the tanker turned back in the break, a scrap that goes straight on from a junction is kept.
 - A wild fix can take the end of a road leg *astray* by 100 m more than a scrap. So a leg that starts no further than that behind the end of the one before, on the same road and facing the same way, carries straight on, and that road is counted once. That much of a side road, or of a fork's wrong branch, is left out too, if the tanker would have to turn back on it, just one leg has it, and the legs' other segments are within 100 m of each other by road. If the legs are on different segments, a place where the tanker stood can only be astray by a scrap.
