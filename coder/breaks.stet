@@ -25,7 +25,6 @@ pub fn list(trip: Trip, map: RoadMap, longest_break: Duration, most_segments: Si
   pieces = pieces_of(trip, map, longest_break)
   var listing = Listing { most_segments, room: most_segments }, done = 0
   while done < pieces.size {
-    invariant listing.is_on(map)
     invariant if are_apart(pieces) { are_made_of(listing.stretches, pieces, done) }
 
     done = listing.add_from(map, pieces, done)
@@ -58,7 +57,6 @@ fn Listing.add_from(edit self, map: RoadMap, pieces: [Piece], at: Size) -> Size 
 
     // There's no way past it, so its scraps are listed like any other drives.
     for index in at..end {
-      invariant @is_on(map)
       invariant if are_apart(pieces) and are_made_of(old @stretches, pieces, at) {
         are_made_of(@stretches, pieces, index)
       }

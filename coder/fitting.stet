@@ -217,8 +217,10 @@ pub fn fit_off_road(map: RoadMap, fixes: [Fix], stops: [Stop], tolerance: Tolera
   spec track = fitted
   whole = Trip.of(map, tolerance, stops, [:off_road(fitted)])
 
-  // Each fix is in a sighting, the track passes them all, and the trip is just that track.
+  // Each fix is in a sighting, and the track passes them all.
   prove every fix in fixes { track.reproduces(fix, tolerance) }
+
+  // The trip is just that track.
   prove every fix in fixes { whole.position_at(fix.time) == track.position_at(fix.time) } by {
     trip.follows_its_only_track(whole, track, fix.time)
   }

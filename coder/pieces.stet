@@ -29,7 +29,6 @@ pub fn pieces_of(trip: Trip, map: RoadMap, longest_break: Duration) -> List<Piec
   pieces.reserve(trip.legs.size)
   for at, leg in trip.legs {
     invariant are_on(pieces, map) and are_drives_of(pieces, trip, at, longest_break)
-    invariant if are_one_after_another(trip.legs) { are_apart(pieces) }
     invariant if previous is some(before) {
       before < at
         and trip.legs[before] is :on_road(_)
