@@ -2,8 +2,9 @@
 
 import ./crossings { cross_facing_either_way }
 import ./pauses
-import ./pieces { Piece, are_apart, are_on, follows_a_drive, pieces_of }
+import ./pieces { Piece, are_apart, are_drives_of, are_on, follows_a_drive }
 import ./road_map { RoadMap }
+import ./stands { Stands }
 import ./stretches { Stretch }
 import ./trip { Trip, are_one_after_another }
 import ./upload { DecodeError }
@@ -22,67 +23,95 @@ pub fn list(trip: Trip, map: RoadMap, longest_break: Duration, most_segments: Si
 
   claim if (every leg in trip.legs { leg.is_on(map) }) { succeeds or fails :too_many_segments(_) }
 
-  pieces = pieces_of(trip, map, longest_break)
-  var listing = Listing { most_segments, room: most_segments }, done = 0
-  while done < pieces.size {
-    invariant if are_apart(pieces) { are_made_of(listing.stretches, pieces, done) }
+  stands = Stands(trip)
+  var listing = Listing { most_segments, room: most_segments }
+  spec var given = List<Piece>()
+  for at in 0..trip.legs.size {
+    invariant listing.is_on(map) and are_drives_of(given, trip, at, longest_break)
+    invariant if are_one_after_another(trip.legs) { are_apart(given) and listing.has(given) }
 
-    done = listing.add_from(map, pieces, done)
+    piece = Piece.read(map, stands, at, longest_break) else continue
+    spec given = given + [piece]
+    listing.add(map, piece)
   }
 
+  listing.give_up_pause(map)
   listing.stretches
 }
 
-// `room` is how many more segments the breaks may add.
-type Listing { stretches: List<Stretch> = [], most_segments: Size, room: Size }
-
-// Lists piece `at`, or all of a pause that begins with it, and returns the index of the next.
-fn Listing.add_from(edit self, map: RoadMap, pieces: [Piece], at: Size) -> Size fails DecodeError {
-  require at < pieces.size
-  proved require @is_on(map), are_on(pieces, map)
-  claim if succeeds { @is_on(map) and at < result <= pieces.size }
-  claim if succeeds and are_apart(pieces) and are_made_of(old @stretches, pieces, at) {
-    are_made_of(@stretches, pieces, result)
-  }
-
-  claim succeeds or fails :too_many_segments(_)
-
-  if edit @stretches.last() is some(last) and pauses.begins(map, last, pieces[at]) {
-    end = pauses.end_of(map, pieces, at)
-    if end < pieces.size
-        and pauses.cross(edit last, map, pieces[at..end], pieces[end]) is some(added) {
-      @use_room(added)
-      return end + 1
-    }
-
-    // There's no way past it, so its scraps are listed like any other drives.
-    for index in at..end {
-      invariant if are_apart(pieces) and are_made_of(old @stretches, pieces, at) {
-        are_made_of(@stretches, pieces, index)
-      }
-
-      @add(map, pieces, index)
-    }
-
-    return end
-  }
-
-  @add(map, pieces, at)
-  at + 1
+// `pause` has the scraps since the last of the `stretches`, which aren't listed until it's known
+// what follows them. `room` is how many more segments the breaks may add.
+type Listing {
+  stretches: List<Stretch> = [],
+  pause: List<Piece> = [],
+  most_segments: Size,
+  room: Size,
 }
 
-// Carries the last leg on to piece `at` if it can, and otherwise begins another.
-fn Listing.add(edit self, map: RoadMap, pieces: [Piece], at: Size) fails DecodeError {
-  require at < pieces.size
-  proved require @is_on(map), are_on(pieces, map)
-  claim @is_on(map)
-  claim if are_apart(pieces) and are_made_of(old @stretches, pieces, at) {
-    are_made_of(@stretches, pieces, at + 1)
+fn Listing.add(edit self, map: RoadMap, take next: Piece) fails DecodeError {
+  proved require @is_on(map), next.stretch.is_on(map)
+  claim succeeds or fails :too_many_segments(_)
+  claim if succeeds { @is_on(map) }
+  claim every given: List<Piece> {
+    if succeeds and (old self).has(given) and are_apart(given + [next]) { @has(given + [next]) }
   }
 
-  claim succeeds or fails :too_many_segments(_)
+  if not @pause.is_empty() {
+    if pauses.goes_on(map, next) {
+      @pause.push(next)
+      return
+    }
 
-  next = pieces[at]
+    if edit @stretches.last() is some(last)
+        and pauses.cross(edit last, map, @pause, next) is some(added) {
+      @pause.clear()
+      @use_room(added)
+      return
+    }
+
+    @give_up_pause(map)
+  }
+
+  if @stretches.last() is some(last) and pauses.begins(map, last, next) {
+    @pause.push(next)
+  } else {
+    @add_as_driven(map, next)
+  }
+}
+
+// With no way past a pause, its scraps are listed like any other drives.
+fn Listing.give_up_pause(edit self, map: RoadMap) fails DecodeError {
+  proved require @is_on(map)
+  claim succeeds or fails :too_many_segments(_)
+  claim if succeeds { @is_on(map) and @pause.size == 0 }
+  claim every given: List<Piece> {
+    if succeeds and (old self).has(given) and are_apart(given) { @has(given) }
+  }
+
+  scraps = replace(edit @pause, [])
+  for at, scrap in scraps {
+    invariant @is_on(map) and @pause.size == 0
+    invariant every given: List<Piece> {
+      if (old self).has(given) and are_apart(given) {
+        are_made_of(@stretches, given, given.size - scraps.size + at)
+      }
+    }
+
+    @add_as_driven(map, scrap)
+  }
+}
+
+// Carries the last leg on to `next` if it can, and otherwise begins another.
+fn Listing.add_as_driven(edit self, map: RoadMap, take next: Piece) fails DecodeError {
+  proved require @is_on(map), next.stretch.is_on(map)
+  claim succeeds or fails :too_many_segments(_)
+  claim @is_on(map) and @pause == old @pause
+  claim every given: List<Piece>, at: Size {
+    if are_apart(given) and are_made_of(old @stretches, given, at) and given.get(at) == next {
+      are_made_of(@stretches, given, at + 1)
+    }
+  }
+
   if next.limits is some(limits)
       and edit @stretches.last() is some(last)
       and cross_facing_either_way(edit last, map, next.stretch, limits) is some(added) {

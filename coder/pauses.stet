@@ -20,19 +20,9 @@ pub fn begins(map: RoadMap, earlier: Stretch, next: Piece) -> Bool {
   })
 }
 
-// Returns the index of the first piece after the pause that begins at `start`.
-pub fn end_of(map: RoadMap, pieces: [Piece], start: Size) -> Size {
-  require start < pieces.size
-  proved require are_on(pieces, map)
-  claim start < result <= pieces.size
-
-  var end = start + 1
-  while end < pieces.size and goes_on(map, pieces[end]) { end += 1 }
-  end
-}
-
-// With just one road ahead, a later scrap is likelier to lead away from the junction than to it.
-fn goes_on(map: RoadMap, next: Piece) -> Bool {
+// Whether `next` is one more scrap of a pause. With just one road ahead, it's likelier to lead away
+// from the junction than to it.
+pub fn goes_on(map: RoadMap, next: Piece) -> Bool {
   proved require next.stretch.is_on(map)
 
   next.limits is some(limits) and next.stretch.before_exits(map, limits.tolerance).size > 1

@@ -4,7 +4,7 @@ import ./break_limits { Limits }
 import ./road_map { RoadMap }
 import ./stands { Stands }
 import ./stretches { Stretch }
-import ./trip { Trip, are_one_after_another }
+import ./trip { Trip }
 import ./upload { DecodeError }
 
 part proofs/pieces
@@ -13,41 +13,42 @@ part proofs/pieces
 // missing. Otherwise it has to begin a listed leg.
 pub data Piece { stretch: Stretch, limits: Limits? }
 
-pub fn pieces_of(trip: Trip, map: RoadMap, longest_break: Duration) -> List<Piece>
+// Returns the trip's leg `at`, or none if that's off-road.
+pub fn Piece.read(map: RoadMap, stands: Stands, at: Size, longest_break: Duration) -> Piece?
     fails DecodeError {
-  claim if succeeds {
-    are_on(result, map) and are_drives_of(result, trip, trip.legs.size, longest_break)
+  require at < stands.trip.legs.size
+  claim if stands.trip.legs[at].is_on(map) { succeeds }
+  claim if succeeds and result is none { stands.trip.legs[at] is :off_road(_) }
+  claim if succeeds and result is some(piece) {
+    piece.stretch.is_on(map) and piece.is_leg(stands.trip, at, longest_break)
   }
 
-  claim if succeeds and are_one_after_another(trip.legs) { are_apart(result) }
-  claim if (every leg in trip.legs { leg.is_on(map) }) { succeeds }
+  trip = stands.trip
+  :on_road(drive) = trip.legs[at] else return none
 
-  stands = Stands(trip)
-
-  // `previous` is the index of the last drive, unless a part is missing since.
-  var pieces = List<Piece>(), previous: Size? = none
-  pieces.reserve(trip.legs.size)
-  for at, leg in trip.legs {
-    invariant are_on(pieces, map) and are_drives_of(pieces, trip, at, longest_break)
-    invariant if previous is some(before) {
-      before < at
-        and trip.legs[before] is :on_road(_)
-        and every index in before + 1..at { not trip.has_gap_before(index) }
-    }
-
-    if trip.has_gap_before(at) { previous = none }
-    :on_road(drive) = leg else continue
-
-    // Another map may have the same fingerprint.
-    stretch = Stretch.on(map, drive, stands) else fail :wrong_map(trip.map_fingerprint)
-    var limits: Limits? = none
-    if previous is some(before) and stretch.start - trip.legs[before].end() <= longest_break {
-      limits = Limits(trip.legs[before..at + 1], trip.tolerance)
-    }
-
-    pieces.push(Piece { stretch, limits })
-    previous = at
+  // Another map may have the same fingerprint.
+  stretch = Stretch.on(map, drive, stands) else fail :wrong_map(trip.map_fingerprint)
+  if drive_before(trip, at) is some(before)
+      and stretch.start - trip.legs[before].end() <= longest_break {
+    return Piece { stretch, limits: Limits(trip.legs[before..at + 1], trip.tolerance) }
   }
 
-  pieces
+  Piece { stretch, limits: none }
+}
+
+// Returns the index of the last drive before leg `at`, unless a part is missing since.
+fn drive_before(trip: Trip, at: Size) -> Size? {
+  require at < trip.legs.size
+  claim if result is some(before) {
+    before < at
+      and trip.legs[before] is :on_road(_)
+      and every index in before + 1..at + 1 { not trip.has_gap_before(index) }
+  }
+
+  for before in reverse 0..at {
+    if trip.has_gap_before(before + 1) { return none }
+    if trip.legs[before] is :on_road(_) { return before }
+  }
+
+  none
 }

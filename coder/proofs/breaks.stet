@@ -40,7 +40,14 @@ pub spec fn holds(
 }
 
 spec fn Listing.is_on(self, map: RoadMap) -> Bool {
-  every stretch in @stretches { stretch.is_on(map) }
+  (every stretch in @stretches { stretch.is_on(map) }) and are_on(@pause, map)
+}
+
+// Whether these pieces are all listed, apart from the last few, which are the pause.
+spec fn Listing.has(self, pieces: [Piece]) -> Bool {
+  count = pieces.size - @pause.size
+  are_made_of(@stretches, pieces, count)
+    and every at, scrap in @pause { pieces[count + at] == scrap }
 }
 
 // Whether these have the first `count` pieces, and only a piece that has limits is carried on to.

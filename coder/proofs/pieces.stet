@@ -32,7 +32,7 @@ pub spec fn are_drives_of(
     }
 }
 
-spec fn Piece.is_leg(self, trip: Trip, at: Int, longest_break: Duration) -> Bool {
+pub spec fn Piece.is_leg(self, trip: Trip, at: Int, longest_break: Duration) -> Bool {
   0 <= at < trip.legs.size
     and trip.legs[at] is :on_road(_)
     and @stretch.start == trip.legs[at].start()
