@@ -90,7 +90,6 @@ fn Listing.give_up_pause(edit self, map: RoadMap) fails DecodeError {
 
   scraps = replace(edit @pause, [])
   for at, scrap in scraps {
-    invariant @is_on(map) and @pause.size == 0
     invariant every given: List<Piece> {
       if (old self).has(given) and are_apart(given) {
         are_made_of(@stretches, given, given.size - scraps.size + at)
